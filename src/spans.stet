@@ -1,0 +1,38 @@
+// Places in a text, and edits to it. Every position counts UTF-8 bytes.
+
+// The bytes from `start` up to but not including `end`.
+pub data Span { start: Size, end: Size } where start <= end
+
+// Replaces a span with new text.
+pub data Edit { span: Span, text: Text }
+
+pub fn Span.new(start: Size, end: Size) -> Span {
+  require start <= end
+
+  Span { start, end }
+}
+
+pub fn Span.is_empty(self) -> Bool { @start == @end }
+
+// Whether the span is within the text, and cuts no character in two.
+pub fn Span.fits(self, text: Str) -> Bool {
+  @end <= text.size and text.is_boundary(@start) and text.is_boundary(@end)
+}
+
+// Makes the edit to a host's own copy of the text.
+pub fn Edit.apply_to(self, edit text: Text) {
+  require @span.fits(text)
+
+  text.replace_range(@span.start, @span.end, @text)
+}
+
+// Where the new text is, once the edit has been made.
+pub fn Edit.new_span(self) -> Span { Span(@span.start, @span.start + @text.size) }
+
+// How far the text after the edit moves.
+pub fn Edit.growth(self) -> Int { @text.size - (@span.end - @span.start) }
+
+// Where a caret ends up. One that was inside the replaced text goes to the end of the new text.
+pub fn Edit.moved_caret(self, caret: Size) -> Size {
+  if caret <= @span.start { caret } else { max(caret, @span.end) + @growth() }
+}
