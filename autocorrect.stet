@@ -34,7 +34,7 @@ pub fn Editor.selection(self) -> Span { @document.selection }
 
 // Types one character over the selection.
 pub fn Editor.press(edit self, key: Char) -> List<Edit> {
-  @document.write_at_caret("{key}")
+  @document.write_at_caret("{key}", is_typed: true)
   @document.take_edits()
 }
 
@@ -52,13 +52,13 @@ pub fn Editor.backspace(edit self) -> List<Edit> {
     @document.select(Span(unicode.grapheme_start(@text(), caret - 1), caret))
   }
 
-  @document.write_at_caret("")
+  @document.write_at_caret("", is_typed: false)
   @document.take_edits()
 }
 
 // Replaces the selection with `text`. To cut, paste "".
 pub fn Editor.paste(edit self, text: Str) -> List<Edit> {
-  @document.write_at_caret(text)
+  @document.write_at_caret(text, is_typed: false)
   @document.take_edits()
 }
 
@@ -74,7 +74,7 @@ pub fn Editor.select(edit self, anchor: Int, head: Int) fails BadPosition {
 // undo or a collaborator's edit.
 pub fn Editor.note_edit(edit self, change: Edit) fails BadPosition {
   @check_span(change.span)
-  @document.write(change)
+  @document.write(change, is_typed: false)
   _ = @document.take_edits()
 }
 

@@ -1,17 +1,32 @@
-// The package's copy of the text. Every change goes through `splice`, which keeps all that refers
-// to the text in step with it.
+// The package's copy of the text, and the corrections that stand in it. Every change goes through
+// `splice`, which keeps all that refers to the text in step with it.
 
 import ./spans { Edit, Span }
+
+pub type Kind = replacement | capital | quote | spacing
+
+// A correction that stands in the text, to be underlined. `span` holds `shown`, where the writer
+// typed `typed`. No other correction in the same Editor ever has its `id`.
+pub data Correction { id: Int, span: Span, kind: Kind, typed: Text, shown: Text }
+
+// A correction that a rule would like to make.
+pub data Proposal { span: Span, kind: Kind, shown: Text }
 
 pub type Document {
   pub readonly text: Text,
   pub readonly selection: Span,
+  // For each byte, whether it's past correcting: the writer didn't type it, or has overruled a
+  // correction there.
+  settled: List<Bool>,
+  // These are in the order of the text, and don't overlap.
+  pub readonly corrections: List<Correction> = [],
+  next_id: Int = 1,
   // The edits that the host hasn't been given yet.
   unsent: List<Edit> = [],
 }
 
 pub fn Document.new(text: Str) -> Document {
-  Document { text, selection: Span(text.size, text.size) }
+  Document { text, selection: Span(text.size, text.size), settled: List.filled(text.size, true) }
 }
 
 pub fn Document.select(edit self, span: Span) {
@@ -20,27 +35,96 @@ pub fn Document.select(edit self, span: Span) {
   @selection = span
 }
 
-// Makes a change that the writer or the host asked for.
-pub fn Document.write(edit self, take change: Edit) {
+// Makes a change that the writer or the host asked for. Only typed text can be corrected later.
+pub fn Document.write(edit self, take change: Edit, is_typed: Bool) {
   require change.span.fits(@text)
 
   if change.span.is_empty() and change.text.is_empty() { return }
-  @splice(change)
+
+  // Editing a correction by hand overrules it, so what's left of it isn't corrected again.
+  (first, last) = @overlapping(change.span)
+  for correction in @corrections[first..last] {
+    for at in correction.span.start..correction.span.end { @settled[at] = true }
+  }
+
+  @splice(change, is_settled: not is_typed)
 }
 
 // Replaces the selection, and leaves the caret after the new text.
-pub fn Document.write_at_caret(edit self, text: Str) {
+pub fn Document.write_at_caret(edit self, text: Str, is_typed: Bool) {
   change = Edit { span: @selection, text }
   caret = change.new_span().end
-  @write(change)
+  @write(change, is_typed)
   @selection = Span(caret, caret)
+}
+
+// Whether a correction may replace the span. It may swallow earlier ones, but only whole.
+pub fn Document.can_correct(self, span: Span) -> Bool {
+  (first, last) = @overlapping(span)
+  not @settled[span.start..span.end].has(true)
+    and @corrections[first..last].all(correction => span.contains(correction.span))
+}
+
+// What the writer typed in a span, before any correction.
+pub fn Document.as_typed(self, span: Span) -> Text {
+  (first, last) = @overlapping(span)
+  var typed = "", at = span.start
+  for correction in @corrections[first..last] {
+    typed.add(@text[at..correction.span.start])
+    typed.add(correction.typed)
+    at = correction.span.end
+  }
+
+  typed.add(@text[at..span.end])
+  typed
+}
+
+// Makes a correction if it's allowed, and returns its id. A proposal to show just what was typed
+// withdraws the corrections in its span, and isn't one itself.
+pub fn Document.correct(edit self, proposal: Proposal) -> Int? {
+  require proposal.span.fits(@text)
+
+  Proposal { span, kind, shown } = proposal
+  if not @can_correct(span) or @text[span.start..span.end] == shown { return none }
+
+  typed = @as_typed(span)
+  change = Edit { span, text: shown }
+  (index, _) = @overlapping(span)
+  @splice(change, is_settled: false)
+  if shown == typed { return none }
+
+  id = @next_id
+  @next_id += 1
+  @corrections.insert(index, Correction { id, span: change.new_span(), kind, typed, shown })
+  id
+}
+
+// Puts back what was typed, for good. Returns none if the correction no longer stands.
+pub fn Document.revert(edit self, id: Int) -> Correction? {
+  correction = copy @corrections[try @corrections.find_last_where(each => each.id == id)]
+  @splice(Edit { span: correction.span, text: correction.typed }, is_settled: true)
+  correction
 }
 
 // Hands over the edits that have been made since the last call, in order.
 pub fn Document.take_edits(edit self) -> List<Edit> { @unsent.take() }
 
-fn Document.splice(edit self, take change: Edit) {
+// The range of indexes of the corrections that overlap a span.
+fn Document.overlapping(self, span: Span) -> (Size, Size) {
+  first = @corrections.partition_point(correction => correction.span.end <= span.start)
+  last = @corrections.partition_point(correction => correction.span.start < span.end)
+  (first, last)
+}
+
+// Corrections that the change touches are dropped, and later ones move with their text.
+fn Document.splice(edit self, take change: Edit, is_settled: Bool) {
+  (first, last) = @overlapping(change.span)
+  @corrections.remove_range(first, last)
+  for edit later in @corrections[first..] { later.span = later.span.shifted(change.growth()) }
+
   change.apply_to(edit @text)
+  flags = List.filled(change.text.size, is_settled)
+  @settled.replace_range(change.span.start, change.span.end, flags)
   @selection = Span(change.moved_caret(@selection.start), change.moved_caret(@selection.end))
   @unsent.push(change)
 }

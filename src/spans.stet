@@ -14,6 +14,13 @@ pub fn Span.new(start: Size, end: Size) -> Span {
 
 pub fn Span.is_empty(self) -> Bool { @start == @end }
 
+// Whether the spans share a byte, or one is empty and strictly inside the other.
+pub fn Span.overlaps(self, other: Span) -> Bool { @start < other.end and other.start < @end }
+
+pub fn Span.contains(self, other: Span) -> Bool { @start <= other.start and other.end <= @end }
+
+pub fn Span.shifted(self, distance: Int) -> Span { Span(@start + distance, @end + distance) }
+
 // Whether the span is within the text, and cuts no character in two.
 pub fn Span.fits(self, text: Str) -> Bool {
   @end <= text.size and text.is_boundary(@start) and text.is_boundary(@end)
