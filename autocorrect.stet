@@ -7,11 +7,18 @@
 pub module
 
 import unicode
-import ./src/document { Document }
+import ./src/document { Document, Proposal }
+import ./src/proposals
+import ./src/rules
 import ./src/spans
+import ./src/words
 
 pub type Span = spans.Span
 pub type Edit = spans.Edit
+pub type Rules = rules.Rules
+pub type EmptyEntry = rules.EmptyEntry
+pub type Correction = document.Correction
+pub type Kind = document.Kind
 
 // A position was outside the text, or inside a character. The call changed nothing.
 pub data BadPosition { position: Int }
@@ -22,19 +29,30 @@ BadPosition is Shown {
   }
 }
 
-pub type Editor { document: Document }
+pub type Editor {
+  rules: Rules,
+  document: Document,
+  // The ids of the corrections that a Backspace would take back, in the order they were made.
+  latest: List<Int> = [],
+}
 
-// Starts with the caret at the end of `text`.
-pub fn Editor.new(text: Str = "") -> Editor { Editor { document: Document(text) } }
+// Starts with the caret at the end of `text`, which is left alone as if it had been pasted.
+pub fn Editor.new(take rules: Rules, text: Str = "") -> Editor {
+  Editor { rules, document: Document(text) }
+}
 
 pub fn Editor.text(self) -> Str { @document.text }
 
 // What's selected. An empty span is a caret.
 pub fn Editor.selection(self) -> Span { @document.selection }
 
-// Types one character over the selection.
+// The corrections that stand in the text, from first to last. Each has the span to underline.
+pub fn Editor.underlines(self) -> [Correction] { @document.corrections }
+
+// Types one character over the selection, and makes the corrections that it calls for.
 pub fn Editor.press(edit self, key: Char) -> List<Edit> {
   @document.write_at_caret("{key}", is_typed: true)
+  @latest = @correct(proposals.for_key(@document, @rules, key))
   @document.take_edits()
 }
 
@@ -45,8 +63,26 @@ pub fn Editor.press_each(edit self, keys: Str) -> List<Edit> {
   edits
 }
 
-// Deletes the selection, or else the character that the writer sees before the caret.
+// Corrects the word before the caret as a boundary would, such as before a message is sent.
+pub fn Editor.finish_word(edit self) -> List<Edit> {
+  caret = @selection().end
+  if not @selection().is_empty() or words.starts_with_word(@text()[caret..]) { return [] }
+
+  word = proposals.for_word(@document, @rules, caret) else return []
+  made = @correct([word])
+  edits = @document.take_edits()
+  if not edits.is_empty() { @latest = made }
+  edits
+}
+
+// Right after a correction, puts back what was typed and deletes nothing. Otherwise it deletes the
+// selection, or the character that the writer sees before the caret.
 pub fn Editor.backspace(edit self) -> List<Edit> {
+  if not @latest.is_empty() {
+    for id in reverse @latest.take() { _ = @document.revert(id) }
+    return @document.take_edits()
+  }
+
   caret = @selection().end
   if @selection().is_empty() and caret > 0 {
     @document.select(Span(unicode.grapheme_start(@text(), caret - 1), caret))
@@ -56,8 +92,16 @@ pub fn Editor.backspace(edit self) -> List<Edit> {
   @document.take_edits()
 }
 
-// Replaces the selection with `text`. To cut, paste "".
+// Takes back any correction that still stands, as when the writer clicks its underline. Returns no
+// edits if it's gone.
+pub fn Editor.revert(edit self, id: Int) -> List<Edit> {
+  if @document.revert(id) is not none { @latest.clear() }
+  @document.take_edits()
+}
+
+// Replaces the selection with `text`, which is never corrected. To cut, paste "".
 pub fn Editor.paste(edit self, text: Str) -> List<Edit> {
+  @latest.clear()
   @document.write_at_caret(text, is_typed: false)
   @document.take_edits()
 }
@@ -67,6 +111,9 @@ pub fn Editor.move_caret(edit self, position: Int) fails BadPosition { @select(p
 // Selects the text between two positions, which may come in either order.
 pub fn Editor.select(edit self, anchor: Int, head: Int) fails BadPosition {
   span = Span(@checked(min(anchor, head)), @checked(max(anchor, head)))
+
+  // Many hosts report the caret again after each edit. That isn't the writer moving on.
+  if span != @selection() { @latest.clear() }
   @document.select(span)
 }
 
@@ -74,8 +121,19 @@ pub fn Editor.select(edit self, anchor: Int, head: Int) fails BadPosition {
 // undo or a collaborator's edit.
 pub fn Editor.note_edit(edit self, change: Edit) fails BadPosition {
   @check_span(change.span)
+  @latest.clear()
   @document.write(change, is_typed: false)
   _ = @document.take_edits()
+}
+
+// Returns the ids of the corrections that were made.
+fn Editor.correct(edit self, proposed: [Proposal]) -> List<Int> {
+  var made = List<Int>()
+  for proposal in proposed {
+    if @document.correct(proposal) is some(id) { made.push(id) }
+  }
+
+  made
 }
 
 fn Editor.checked(self, position: Int) -> Size fails BadPosition {

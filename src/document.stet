@@ -58,6 +58,11 @@ pub fn Document.write_at_caret(edit self, text: Str, is_typed: Bool) {
   @selection = Span(caret, caret)
 }
 
+pub fn Document.correction_ending_at(self, end: Size) -> read Correction? {
+  correction = try @corrections.get(@corrections.partition_point(each => each.span.end < end))
+  if correction.span.end == end { correction } else { none }
+}
+
 // Whether a correction may replace the span. It may swallow earlier ones, but only whole.
 pub fn Document.can_correct(self, span: Span) -> Bool {
   (first, last) = @overlapping(span)

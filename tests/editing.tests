@@ -1,7 +1,7 @@
-import autocorrect { BadPosition, Edit, Editor, Span }
+import autocorrect { BadPosition, Edit, Editor, Rules, Span }
 
 test "a key, a paste and a Backspace each return the edit to make" {
-  var editor = Editor("né")
+  var editor = Editor(Rules(), "né")
   expect editor.press('e') == [Edit { span: Span(3, 3), text: "e" }]
   editor.select(3, 1)
   expect editor.paste("ic") == [Edit { span: Span(1, 3), text: "ic" }]
@@ -10,19 +10,19 @@ test "a key, a paste and a Backspace each return the edit to make" {
 }
 
 test "Backspace deletes one whole visible character" {
-  var editor = Editor("a" + each("é", "e\u{301}", "🇫🇷", "👩‍👩‍👧", "\r\n"))
+  var editor = Editor(Rules(), "a" + each("é", "e\u{301}", "🇫🇷", "👩‍👩‍👧", "\r\n"))
   _ = editor.backspace()
   expect editor.text() == "a"
 }
 
 test "Backspace at the start does nothing" {
-  var editor = Editor("a")
+  var editor = Editor(Rules(), "a")
   editor.move_caret(0)
   expect editor.backspace().is_empty() and editor.text() == "a"
 }
 
 test "a position outside the text or inside a character is refused" {
-  var editor = Editor("é")
+  var editor = Editor(Rules(), "é")
   position = each(-1, 1, 3, Int.max_value())
   expect editor.move_caret(position) fails BadPosition { .. }
   expect editor.select(0, position) fails BadPosition { .. }
@@ -31,7 +31,7 @@ test "a position outside the text or inside a character is refused" {
 }
 
 test "the selection follows its text through the host's own edits" {
-  var editor = Editor("one two")
+  var editor = Editor(Rules(), "one two")
   editor.select(4, 7)
   editor.note_edit(Edit { span: Span(0, 3), text: "1" })
   expect editor.text() == "1 two" and editor.selection() == Span(2, 5)

@@ -1,0 +1,43 @@
+// Decides what a keystroke should correct. Nothing here changes the document.
+
+import ./document { Document, Proposal }
+import ./replacements
+import ./rules { Rules }
+import ./spans { Span }
+import ./words
+
+// The corrections for a key that has just been typed before the caret. They don't overlap, and the
+// rightmost comes first, so making one doesn't move the next.
+pub fn for_key(document: Document, rules: Rules, key: Char) -> List<Proposal> {
+  caret = document.selection.end
+  key_span = Span(caret - key.utf8_size(), caret)
+  var proposals = List<Proposal>()
+  if for_symbol(document, rules, key, key_span) is some(symbol) {
+    proposals.push(symbol)
+    if symbol.span != key_span { return proposals }
+  }
+
+  if words.is_boundary(key) and for_word(document, rules, key_span.start) is some(word) {
+    proposals.push(word)
+  }
+
+  proposals
+}
+
+// The correction for a word that has been finished at `boundary`.
+pub fn for_word(document: Document, rules: Rules, boundary: Size) -> Proposal? {
+  // A closing single quote isn't a boundary, since it could have been an apostrophe.
+  before = words.without_last(document.text[..boundary], words.is_apostrophe)
+  if not words.ends_with_word(before) { return none }
+
+  found = try replacements.longest_match(document, rules, before.size)
+  Proposal { span: found.span, kind: :replacement, shown: found.shown }
+}
+
+// An entry that ends in a symbol, such as "(c)", is its own boundary.
+fn for_symbol(document: Document, rules: Rules, key: Char, key_span: Span) -> Proposal? {
+  if words.is_word_char(key) { return none }
+
+  found = try replacements.longest_match(document, rules, key_span.end)
+  Proposal { span: found.span, kind: :replacement, shown: found.shown }
+}

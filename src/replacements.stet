@@ -1,0 +1,30 @@
+// Finds entries of the replacement tables in what was typed.
+
+import ./document { Document }
+import ./rules { Rules }
+import ./spans { Span }
+import ./words
+
+pub data Match { span: Span, typed: Text, shown: Text }
+
+// The longest entry that was typed just before `end`, and doesn't begin in the middle of a word.
+// It's matched against the keys and not the text, so "---" is found after "--" has become a dash.
+pub fn longest_match(document: Document, rules: Rules, end: Size) -> Match? {
+  var longest: Match? = none
+  var start = end
+  while words.last_char(document.text[..start]) is some(previous) {
+    start = document.correction_ending_at(start)?.span.start else (start - previous.utf8_size())
+    span = Span(start, end)
+    if not document.can_correct(span) { break }
+
+    typed = document.as_typed(span)
+    if not rules.could_replace(typed) { break }
+
+    can_start = not words.starts_with_word(typed) or words.is_word_start(document.text[..start])
+    if can_start and rules.replacement(typed) is some(shown) {
+      longest = Match { span, typed, shown }
+    }
+  }
+
+  longest
+}

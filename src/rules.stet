@@ -1,0 +1,49 @@
+// What the developer supplies.
+
+import unicode
+import ./words
+
+// A table had an entry with nothing on one side, which couldn't be typed or couldn't be underlined.
+pub data EmptyEntry { index: Int }
+
+EmptyEntry is Shown {
+  fn text(self) -> Text { "entry {@index} of the table has an empty text" }
+}
+
+pub type Rules {
+  replacements: Map<Text, Text> = Map(),
+  // The number of characters in the longest key, which limits how far back a search looks.
+  longest_replaced: Int = 0,
+}
+
+pub fn Rules.new() -> Rules { Rules {} }
+
+// Adds a table of (typed, shown) pairs. An entry overrides any earlier one for the same text.
+pub fn Rules.add_replacements(edit self, table: [(Str, Str)]) fails EmptyEntry {
+  if table.find_where(((typed, shown)) => typed.is_empty() or shown.is_empty()) is some(index) {
+    fail EmptyEntry { index }
+  }
+
+  for (typed, shown) in table {
+    @replacements[words.straightened(typed)] = shown
+    @longest_replaced = max(@longest_replaced, typed.char_count())
+  }
+}
+
+internal fn Rules.could_replace(self, typed: Str) -> Bool {
+  typed.char_count() <= @longest_replaced
+}
+
+// An entry in lower case also matches the same text with capitals, and passes them on.
+internal fn Rules.replacement(self, typed: Str) -> Text? {
+  if @replacements.get(words.straightened(typed)) is some(exact) { return exact }
+
+  shown = try @replacements.get(words.folded(typed))
+  capitals = typed.char_list().count(unicode.is_upper)
+  if capitals > 1 and typed == unicode.upper(typed) { return unicode.upper(shown) }
+  if words.first_char(typed) is some(first) and unicode.is_upper(first) {
+    return words.capitalized(shown)
+  }
+
+  shown
+}

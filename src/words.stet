@@ -1,0 +1,65 @@
+// What counts as a word. A function that takes `before` looks back from the end of that text.
+
+import unicode
+
+// Letters and digits, with the accents and joiners that go between them.
+pub fn is_word_char(c: Char) -> Bool {
+  unicode.is_letter(c)
+    or unicode.is_digit(c)
+    or unicode.category(c) is :nonspacing_mark | :spacing_mark | :enclosing_mark
+    or c is '\u{ad}' | '\u{200c}' | '\u{200d}'
+}
+
+pub fn is_apostrophe(c: Char) -> Bool { c is '\'' | '’' }
+
+// Characters that are far likelier to be in an address, a path or code than in prose.
+fn is_address_char(c: Char) -> Bool {
+  c is '@' | '/' | '\\' | '_' | '=' | '#' | '$' | '%' | '&' | '+' | '^' | '|' | '`'
+}
+
+// Whether typing this key finishes the word before it.
+pub fn is_boundary(key: Char) -> Bool {
+  not (is_word_char(key) or is_apostrophe(key) or is_address_char(key))
+}
+
+pub fn first_char(text: Str) -> Char? {
+  var rest = text
+  rest.next_char()
+}
+
+pub fn last_char(text: Str) -> Char? {
+  var rest = text
+  rest.next_back()
+}
+
+// Removes the run of characters that pass a test from the end of a text.
+pub fn without_last(text: Str, test: fn(Char) -> Bool) -> Str {
+  unicode.split_suffix_where(text, test).0
+}
+
+pub fn starts_with_word(text: Str) -> Bool { first_char(text) is some(c) and is_word_char(c) }
+
+pub fn ends_with_word(text: Str) -> Bool { last_char(text) is some(c) and is_word_char(c) }
+
+// Whether a letter would begin a word here. The t in "don't" doesn't.
+pub fn is_word_start(before: Str) -> Bool {
+  not ends_with_word(without_last(before, is_apostrophe))
+}
+
+// Writes curly apostrophes as straight ones, since some keyboards type them.
+pub fn straightened(text: Str) -> Text { text.replace("’", "'") }
+
+// The form in which words are compared when case doesn't matter.
+pub fn folded(text: Str) -> Text { unicode.lower_simple(straightened(text)) }
+
+// Gives the first letter a capital, unless the first word has a case of its own, as iPhone and x86
+// do, or is an address.
+pub fn capitalized(text: Str) -> Text {
+  var rest = text
+  first = rest.next_char() else return text
+  (tail, _) = unicode.split_prefix_where(rest, c => not c.is_space())
+  is_special =
+    tail.char_list().any(c => unicode.is_upper(c) or unicode.is_digit(c) or is_address_char(c))
+
+  if is_special or not unicode.is_lower(first) { text } else { "{unicode.title_char(first)}{rest}" }
+}

@@ -1,0 +1,41 @@
+// Helpers that the other tests share.
+
+import autocorrect { Editor, Rules }
+
+pub fn sample_rules() -> Rules {
+  var rules = Rules()
+  rules.add_replacements([
+    ("teh", "the"),
+    ("i", "I"),
+    ("iphone", "iPhone"),
+    ("omw", "on my way"),
+    ("1/2", "½"),
+    ("could of", "could have"),
+    ("would'nt", "wouldn't"),
+    ("(c)", "©"),
+    ("--", "–"),
+    ("---", "—"),
+    ("...", "…"),
+    ("cafe", "café"),
+  ])
+
+  rules
+}
+
+// Presses each key, where ⌫ is Backspace, and checks the edits against a host's copy of the text.
+pub fn play(edit editor: Editor, keys: Str) -> Text {
+  var host: Text = editor.text()
+  for key in keys.chars {
+    edits = if key == '⌫' { editor.backspace() } else { editor.press(key) }
+    for change in edits { change.apply_to(edit host) }
+    expect host == editor.text()
+  }
+
+  host
+}
+
+// What a new editor shows after these keys.
+pub fn typed(keys: Str) -> Text {
+  var editor = Editor(sample_rules())
+  play(edit editor, keys)
+}
