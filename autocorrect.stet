@@ -9,6 +9,7 @@ pub module
 import unicode
 import ./src/document { Document, Proposal }
 import ./src/proposals
+import ./src/protection
 import ./src/rules
 import ./src/spans
 import ./src/words
@@ -18,6 +19,7 @@ pub type Edit = spans.Edit
 pub type Rules = rules.Rules
 pub type EmptyEntry = rules.EmptyEntry
 pub type Correction = document.Correction
+pub type Protection = protection.Protection
 pub type Kind = document.Kind
 
 // A position was outside the text, or inside a character. The call changed nothing.
@@ -125,6 +127,16 @@ pub fn Editor.note_edit(edit self, change: Edit) fails BadPosition {
   @document.write(change, is_typed: false)
   _ = @document.take_edits()
 }
+
+// Says which spans are off limits, in place of those given before. They may overlap, and they
+// follow later edits, so a host can call this once or after each parse.
+pub fn Editor.protect(edit self, protected: [Protection]) fails BadPosition {
+  for each in protected { @check_span(each.span) }
+  @document.protect(protected)
+}
+
+// The protected spans, where they are now.
+pub fn Editor.protected(self) -> [Protection] { @document.protected }
 
 // Returns the ids of the corrections that were made.
 fn Editor.correct(edit self, proposed: [Proposal]) -> List<Int> {

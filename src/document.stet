@@ -1,6 +1,7 @@
 // The package's copy of the text, and the corrections that stand in it. Every change goes through
 // `splice`, which keeps all that refers to the text in step with it.
 
+import ./protection { Protection }
 import ./spans { Edit, Span }
 
 pub type Kind = replacement | capital | quote | spacing
@@ -20,6 +21,7 @@ pub type Document {
   settled: List<Bool>,
   // These are in the order of the text, and don't overlap.
   pub readonly corrections: List<Correction> = [],
+  pub readonly protected: List<Protection> = [],
   next_id: Int = 1,
   // The edits that the host hasn't been given yet.
   unsent: List<Edit> = [],
@@ -33,6 +35,16 @@ pub fn Document.select(edit self, span: Span) {
   require span.fits(@text)
 
   @selection = span
+}
+
+pub fn Document.protect(edit self, protected: [Protection]) {
+  require protected.all(protection => protection.span.fits(@text))
+
+  @protected = protected.filter(protection => protection.grows or not protection.span.is_empty())
+}
+
+pub fn Document.is_protected(self, span: Span) -> Bool {
+  @protected.any(protection => protection.span.overlaps(span))
 }
 
 // Makes a change that the writer or the host asked for. Only typed text can be corrected later.
@@ -67,6 +79,7 @@ pub fn Document.correction_ending_at(self, end: Size) -> read Correction? {
 pub fn Document.can_correct(self, span: Span) -> Bool {
   (first, last) = @overlapping(span)
   not @settled[span.start..span.end].has(true)
+    and not @is_protected(span)
     and @corrections[first..last].all(correction => span.contains(correction.span))
 }
 
@@ -130,6 +143,7 @@ fn Document.splice(edit self, take change: Edit, is_settled: Bool) {
   change.apply_to(edit @text)
   flags = List.filled(change.text.size, is_settled)
   @settled.replace_range(change.span.start, change.span.end, flags)
+  @protected = @protected.filter_map(protection => protection.after(change))
   @selection = Span(change.moved_caret(@selection.start), change.moved_caret(@selection.end))
   @unsent.push(change)
 }
