@@ -8,11 +8,14 @@ pub module
 
 import unicode
 import ./src/document { Document, Proposal }
+import ./src/learning { Learning }
 import ./src/proposals
 import ./src/protection
 import ./src/rules
 import ./src/spans
 import ./src/words
+
+pub type Patience = learning.Patience
 
 pub type Span = spans.Span
 pub type Edit = spans.Edit
@@ -20,6 +23,7 @@ pub type Rules = rules.Rules
 pub type EmptyEntry = rules.EmptyEntry
 pub type Correction = document.Correction
 pub type Protection = protection.Protection
+pub type Exception = learning.Exception
 pub type Kind = document.Kind
 
 // A position was outside the text, or inside a character. The call changed nothing.
@@ -34,13 +38,14 @@ BadPosition is Shown {
 pub type Editor {
   rules: Rules,
   document: Document,
+  learning: Learning,
   // The ids of the corrections that a Backspace would take back, in the order they were made.
   latest: List<Int> = [],
 }
 
 // Starts with the caret at the end of `text`, which is left alone as if it had been pasted.
 pub fn Editor.new(take rules: Rules, text: Str = "") -> Editor {
-  Editor { rules, document: Document(text) }
+  Editor { rules, document: Document(text), learning: Learning() }
 }
 
 pub fn Editor.text(self) -> Str { @document.text }
@@ -54,7 +59,7 @@ pub fn Editor.underlines(self) -> [Correction] { @document.corrections }
 // Types one character over the selection, and makes the corrections that it calls for.
 pub fn Editor.press(edit self, key: Char) -> List<Edit> {
   @document.write_at_caret("{key}", is_typed: true)
-  @latest = @correct(proposals.for_key(@document, @rules, key))
+  @latest = @correct(proposals.for_key(@document, @rules, @learning, key))
   @document.take_edits()
 }
 
@@ -81,7 +86,7 @@ pub fn Editor.finish_word(edit self) -> List<Edit> {
 // selection, or the character that the writer sees before the caret.
 pub fn Editor.backspace(edit self) -> List<Edit> {
   if not @latest.is_empty() {
-    for id in reverse @latest.take() { _ = @document.revert(id) }
+    for id in reverse @latest.take() { _ = @reject(id) }
     return @document.take_edits()
   }
 
@@ -97,7 +102,7 @@ pub fn Editor.backspace(edit self) -> List<Edit> {
 // Takes back any correction that still stands, as when the writer clicks its underline. Returns no
 // edits if it's gone.
 pub fn Editor.revert(edit self, id: Int) -> List<Edit> {
-  if @document.revert(id) is not none { @latest.clear() }
+  if @reject(id) { @latest.clear() }
   @document.take_edits()
 }
 
@@ -138,10 +143,31 @@ pub fn Editor.protect(edit self, protected: [Protection]) fails BadPosition {
 // The protected spans, where they are now.
 pub fn Editor.protected(self) -> [Protection] { @document.protected }
 
+// What the writer has taught the editor to leave alone, oldest first. To keep them for another day,
+// save them and pass each to `add_exception`.
+pub fn Editor.exceptions(self) -> List<Exception> { @learning.exceptions.keys() }
+
+pub fn Editor.add_exception(edit self, exception: Exception) {
+  @learning.add(exception.normalized())
+}
+
+// Starts making the correction again, with no rejections counted against it.
+pub fn Editor.remove_exception(edit self, exception: Exception) {
+  @learning.remove(exception.normalized())
+}
+
+// Returns false if the correction no longer stands.
+fn Editor.reject(edit self, id: Int) -> Bool {
+  correction = @document.revert(id) else return false
+  @learning.reject(correction.suspects, @rules.patience)
+  true
+}
+
 // Returns the ids of the corrections that were made.
 fn Editor.correct(edit self, proposed: [Proposal]) -> List<Int> {
   var made = List<Int>()
   for proposal in proposed {
+    if not @learning.allows(proposal.suspects) { continue }
     if @document.correct(proposal) is some(id) { made.push(id) }
   }
 

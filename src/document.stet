@@ -1,17 +1,27 @@
 // The package's copy of the text, and the corrections that stand in it. Every change goes through
 // `splice`, which keeps all that refers to the text in step with it.
 
+import ./learning { Exception }
 import ./protection { Protection }
 import ./spans { Edit, Span }
 
 pub type Kind = replacement | capital | quote | spacing
 
-// A correction that stands in the text, to be underlined. `span` holds `shown`, where the writer
-// typed `typed`. No other correction in the same Editor ever has its `id`.
-pub data Correction { id: Int, span: Span, kind: Kind, typed: Text, shown: Text }
+// A correction that stands in the text, to be underlined.
+pub data Correction {
+  // No other correction in the same Editor ever has this id.
+  id: Int,
+  span: Span,
+  kind: Kind,
+  // What the writer typed, and what the span holds in its place.
+  typed: Text,
+  shown: Text,
+  // The exceptions that would each have prevented it, with the likeliest first.
+  suspects: List<Exception>,
+}
 
 // A correction that a rule would like to make.
-pub data Proposal { span: Span, kind: Kind, shown: Text }
+pub data Proposal { span: Span, kind: Kind, shown: Text, suspects: List<Exception> = [] }
 
 pub type Document {
   pub readonly text: Text,
@@ -102,7 +112,7 @@ pub fn Document.as_typed(self, span: Span) -> Text {
 pub fn Document.correct(edit self, proposal: Proposal) -> Int? {
   require proposal.span.fits(@text)
 
-  Proposal { span, kind, shown } = proposal
+  Proposal { span, kind, shown, suspects } = proposal
   if not @can_correct(span) or @text[span.start..span.end] == shown { return none }
 
   typed = @as_typed(span)
@@ -113,7 +123,8 @@ pub fn Document.correct(edit self, proposal: Proposal) -> Int? {
 
   id = @next_id
   @next_id += 1
-  @corrections.insert(index, Correction { id, span: change.new_span(), kind, typed, shown })
+  correction = Correction { id, span: change.new_span(), kind, typed, shown, suspects }
+  @corrections.insert(index, correction)
   id
 }
 

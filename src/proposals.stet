@@ -1,18 +1,19 @@
 // Decides what a keystroke should correct. Nothing here changes the document.
 
 import ./document { Document, Proposal }
-import ./replacements
+import ./learning { Exception, Learning }
+import ./replacements { Match }
 import ./rules { Rules }
 import ./spans { Span }
 import ./words
 
 // The corrections for a key that has just been typed before the caret. They don't overlap, and the
 // rightmost comes first, so making one doesn't move the next.
-pub fn for_key(document: Document, rules: Rules, key: Char) -> List<Proposal> {
+pub fn for_key(document: Document, rules: Rules, learning: Learning, key: Char) -> List<Proposal> {
   caret = document.selection.end
   key_span = Span(caret - key.utf8_size(), caret)
   var proposals = List<Proposal>()
-  if for_symbol(document, rules, key, key_span) is some(symbol) {
+  if for_symbol(document, rules, learning, key, key_span) is some(symbol) {
     proposals.push(symbol)
     if symbol.span != key_span { return proposals }
   }
@@ -31,13 +32,32 @@ pub fn for_word(document: Document, rules: Rules, boundary: Size) -> Proposal? {
   if not words.ends_with_word(before) { return none }
 
   found = try replacements.longest_match(document, rules, before.size)
-  Proposal { span: found.span, kind: :replacement, shown: found.shown }
+  replacement(found)
 }
 
 // An entry that ends in a symbol, such as "(c)", is its own boundary.
-fn for_symbol(document: Document, rules: Rules, key: Char, key_span: Span) -> Proposal? {
+fn for_symbol(
+  document: Document,
+  rules: Rules,
+  learning: Learning,
+  key: Char,
+  key_span: Span,
+) -> Proposal? {
   if words.is_word_char(key) { return none }
 
   found = try replacements.longest_match(document, rules, key_span.end)
-  Proposal { span: found.span, kind: :replacement, shown: found.shown }
+  proposal = replacement(found)
+
+  // A writer who has rejected the dash for "---" wants three hyphens, and not "–-".
+  if learning.allows(proposal.suspects) { proposal } else { withdrawal(document, found.span) }
+}
+
+fn replacement(found: Match) -> Proposal {
+  suspects: List<Exception> = [:word(words.folded(found.typed))]
+  Proposal { span: found.span, kind: :replacement, shown: found.shown, suspects }
+}
+
+// Puts back what was typed in a span. It isn't a rejection, so nothing is learned or settled.
+fn withdrawal(document: Document, span: Span) -> Proposal {
+  Proposal { span, kind: :replacement, shown: document.as_typed(span) }
 }

@@ -1,6 +1,7 @@
 // What the developer supplies.
 
 import unicode
+import ./learning { Patience }
 import ./words
 
 // A table had an entry with nothing on one side, which couldn't be typed or couldn't be underlined.
@@ -11,6 +12,8 @@ EmptyEntry is Shown {
 }
 
 pub type Rules {
+  // How many times a correction is rejected before it stops being made.
+  pub patience: Patience = 3,
   replacements: Map<Text, Text> = Map(),
   // The number of characters in the longest key, which limits how far back a search looks.
   longest_replaced: Int = 0,

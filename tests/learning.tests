@@ -1,0 +1,33 @@
+import autocorrect { Editor, Exception }
+import ./typing { play, sample_rules }
+
+test "the third rejection of a word is the last, whatever its case" {
+  var editor = Editor(sample_rules(), "So ")
+  expect play(edit editor, "teh ⌫teh Teh ⌫") == "So teh the Teh "
+  expect editor.exceptions().is_empty()
+  expect play(edit editor, "TEH ⌫teh omw ") == "So teh the Teh TEH teh on my way "
+  expect editor.exceptions() == [Exception.word("teh")]
+}
+
+test "reverting an underline is a rejection too, and patience can be changed" {
+  var rules = sample_rules()
+  rules.patience = 2
+  var editor = Editor(rules, "So ")
+  _ = play(edit editor, "teh teh ")
+  for id in editor.underlines().map(underline => underline.id) { _ = editor.revert(id) }
+  expect play(edit editor, "teh ") == "So teh teh teh "
+}
+
+test "an exception can be restored, and removed with its rejections" {
+  var editor = Editor(sample_rules(), "So ")
+  _ = play(edit editor, "teh ⌫teh ⌫")
+  editor.add_exception(:word("TEH"))
+  expect play(edit editor, "teh ") == "So teh teh teh "
+  editor.remove_exception(:word("Teh"))
+  expect play(edit editor, "teh ⌫teh ") == "So teh teh teh teh the "
+}
+
+test "a learned symbol is left whole, though its first part is still replaced" {
+  var editor = Editor(sample_rules(), "So ")
+  expect play(edit editor, "---⌫ ---⌫ ---⌫ --- -- ") == "So --- --- --- --- – "
+}
