@@ -75,7 +75,7 @@ pub fn Editor.finish_word(edit self) -> List<Edit> {
   caret = @selection().end
   if not @selection().is_empty() or words.starts_with_word(@text()[caret..]) { return [] }
 
-  word = proposals.for_word(@document, @rules, caret) else return []
+  word = proposals.for_word(@document, @rules, @learning, caret) else return []
   made = @correct([word])
   edits = @document.take_edits()
   if not edits.is_empty() { @latest = made }

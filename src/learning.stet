@@ -4,7 +4,8 @@ import ./words
 
 // Something to stop correcting.
 pub type Exception =
-  | word(Text)  // This word, or this key of a table, stays as it's typed.
+  | word(Text)          // This word, or this key of a table, stays as it's typed.
+  | abbreviation(Text)  // The period that this ends with doesn't end a sentence.
 
 // How many rejections it takes to learn an exception.
 pub type Patience = Int where it >= 1
@@ -23,6 +24,7 @@ pub fn Learning.new() -> Learning { Learning {} }
 pub fn Exception.normalized(self) -> Exception {
   match self {
     :word(text) => :word(words.folded(text))
+    :abbreviation(text) => :abbreviation(words.as_abbreviation(text))
   }
 }
 

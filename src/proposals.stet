@@ -4,6 +4,7 @@ import ./document { Document, Proposal }
 import ./learning { Exception, Learning }
 import ./replacements { Match }
 import ./rules { Rules }
+import ./sentences
 import ./spans { Span }
 import ./words
 
@@ -18,7 +19,7 @@ pub fn for_key(document: Document, rules: Rules, learning: Learning, key: Char) 
     if symbol.span != key_span { return proposals }
   }
 
-  if words.is_boundary(key) and for_word(document, rules, key_span.start) is some(word) {
+  if words.is_boundary(key) and for_word(document, rules, learning, key_span.start) is some(word) {
     proposals.push(word)
   }
 
@@ -26,13 +27,29 @@ pub fn for_key(document: Document, rules: Rules, learning: Learning, key: Char) 
 }
 
 // The correction for a word that has been finished at `boundary`.
-pub fn for_word(document: Document, rules: Rules, boundary: Size) -> Proposal? {
+pub fn for_word(document: Document, rules: Rules, learning: Learning, boundary: Size) -> Proposal? {
   // A closing single quote isn't a boundary, since it could have been an apostrophe.
   before = words.without_last(document.text[..boundary], words.is_apostrophe)
   if not words.ends_with_word(before) { return none }
 
-  found = try replacements.longest_match(document, rules, before.size)
-  replacement(found)
+  if replacements.longest_match(document, rules, before.size) is some(found) {
+    var proposal = replacement(found)
+    if sentences.starts_at(document, rules, learning, found.span.start) {
+      proposal.shown = words.capitalized(proposal.shown)
+    }
+
+    return proposal
+  }
+
+  start = words.last_word_start(before)
+  if not sentences.starts_at(document, rules, learning, start) { return none }
+
+  // The same word after the same period is more often an abbreviation than a name like npm.
+  var suspects = List<Exception>()
+  if sentences.suspected_abbreviation(before[..start]) is some(suspect) { suspects.push(suspect) }
+  suspects.push(:word(words.folded(before[start..])))
+  shown = words.capitalized(before[start..])
+  Proposal { span: Span(start, before.size), kind: :capital, shown, suspects }
 }
 
 // An entry that ends in a symbol, such as "(c)", is its own boundary.

@@ -12,8 +12,11 @@ EmptyEntry is Shown {
 }
 
 pub type Rules {
+  // Whether the first word of a sentence gets a capital.
+  pub capitals: Bool = true,
   // How many times a correction is rejected before it stops being made.
   pub patience: Patience = 3,
+  pub readonly abbreviations: Set<Text> = Set(),
   replacements: Map<Text, Text> = Map(),
   // The number of characters in the longest key, which limits how far back a search looks.
   longest_replaced: Int = 0,
@@ -31,6 +34,13 @@ pub fn Rules.add_replacements(edit self, table: [(Str, Str)]) fails EmptyEntry {
     @replacements[words.straightened(typed)] = shown
     @longest_replaced = max(@longest_replaced, typed.char_count())
   }
+}
+
+// Adds abbreviations such as "Dr" or "e.g.". Their case and their last period don't matter.
+pub fn Rules.add_abbreviations(edit self, table: [Str]) fails EmptyEntry {
+  if table.find_where(entry => entry is "" | ".") is some(index) { fail EmptyEntry { index } }
+
+  for entry in table { @abbreviations.add(words.as_abbreviation(entry)) }
 }
 
 internal fn Rules.could_replace(self, typed: Str) -> Bool {

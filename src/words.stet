@@ -12,6 +12,12 @@ pub fn is_word_char(c: Char) -> Bool {
 
 pub fn is_apostrophe(c: Char) -> Bool { c is '\'' | '’' }
 
+pub fn is_opener(c: Char) -> Bool { c is '(' | '[' | '{' | '“' | '‘' | '«' | '¿' | '¡' }
+
+pub fn is_closer(c: Char) -> Bool { c is ')' | ']' | '}' | '”' | '’' | '»' }
+
+pub fn is_line_break(c: Char) -> Bool { c is '\n' | '\r' | '\u{85}' | '\u{2028}' | '\u{2029}' }
+
 // Characters that are far likelier to be in an address, a path or code than in prose.
 fn is_address_char(c: Char) -> Bool {
   c is '@' | '/' | '\\' | '_' | '=' | '#' | '$' | '%' | '&' | '+' | '^' | '|' | '`'
@@ -49,8 +55,31 @@ pub fn is_word_start(before: Str) -> Bool {
 // Writes curly apostrophes as straight ones, since some keyboards type them.
 pub fn straightened(text: Str) -> Text { text.replace("’", "'") }
 
+// Where the word at the end of a text starts. Apostrophes inside it are part of it.
+pub fn last_word_start(text: Str) -> Size {
+  start = without_last(text, c => is_word_char(c) or is_apostrophe(c)).size
+  start + unicode.split_prefix_where(text[start..], is_apostrophe).0.size
+}
+
+fn folded_char(c: Char) -> Char {
+  if c == '’' { '\'' } else { unicode.lower_char(c) }
+}
+
 // The form in which words are compared when case doesn't matter.
-pub fn folded(text: Str) -> Text { unicode.lower_simple(straightened(text)) }
+pub fn folded(text: Str) -> Text { Text.from_chars(text.char_list().map(folded_char)) }
+
+// The form in which abbreviations are kept, which is folded and has its last period.
+pub fn as_abbreviation(text: Str) -> Text { folded(text.trim_suffix(".")) + "." }
+
+// Whether a text ends with a folded phrase, and not just with a longer word that ends the same way.
+pub fn ends_with_phrase(text: Str, phrase: Str) -> Bool {
+  var rest = text, wanted = phrase
+  while wanted.next_back() is some(expected) {
+    if not (rest.next_back() is some(c) and folded_char(c) == expected) { return false }
+  }
+
+  is_word_start(rest)
+}
 
 // Gives the first letter a capital, unless the first word has a case of its own, as iPhone and x86
 // do, or is an address.

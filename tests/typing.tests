@@ -19,6 +19,7 @@ pub fn sample_rules() -> Rules {
     ("cafe", "café"),
   ])
 
+  rules.add_abbreviations(["Dr", "e.g.", "i.e.", "etc.", "et al.", "st"])
   rules
 }
 

@@ -1,0 +1,63 @@
+// Finds where sentences start.
+
+import ./document { Document }
+import ./learning { Exception, Learning }
+import ./rules { Rules }
+import ./spans { Span }
+import ./words
+
+// What comes before a word, apart from the brackets and quotes that open with it.
+data Lead {
+  // The text up to its last word or mark, without the brackets and quotes that close after that.
+  body: Str,
+  closers: Str,
+  spaces: Str,
+}
+
+// Whether a word at this position should have a capital.
+pub fn starts_at(document: Document, rules: Rules, learning: Learning, position: Size) -> Bool {
+  if not rules.capitals { return false }
+
+  Lead { body, closers, spaces } = lead(document.text[..position])
+  line_breaks = spaces.replace("\r\n", "\n").char_list().count(words.is_line_break)
+  if (body.is_empty() and closers.is_empty()) or line_breaks > 1 { return true }
+  if spaces.is_empty() or ends_with_abbreviation(body, rules, learning) { return false }
+  if line_breaks == 1 { return true }
+
+  ends_sentence(body, closers) and not document.is_protected(Span(body.size - 1, body.size))
+}
+
+// The word before a sentence's period, which would be an abbreviation if the capital were wrong.
+pub fn suspected_abbreviation(before: Str) -> Exception? {
+  body = lead(before).body
+  word = body[words.without_last(body, c => c == '.' or words.is_word_char(c)).size..]
+  if word.ends_with(".") and words.starts_with_word(word) {
+    :abbreviation(words.as_abbreviation(word))
+  } else {
+    none
+  }
+}
+
+fn lead(before: Str) -> Lead {
+  spaced = words.without_last(before, c => words.is_opener(c) or c is '"' | '\'' | '’' | '*')
+  closed = words.without_last(spaced, c => c.is_space())
+  body = words.without_last(closed, c => words.is_closer(c) or c is '"' | '\'' | '*')
+  Lead { body, closers: closed[body.size..], spaces: spaced[closed.size..] }
+}
+
+// A sentence often carries on after an ellipsis, or as in `"Why?" she asked`.
+fn ends_sentence(body: Str, closers: Str) -> Bool {
+  match words.last_char(body) {
+    some('.') => not body.ends_with("..")
+    some('!' | '?') => closers.is_empty()
+    else => false
+  }
+}
+
+fn ends_with_abbreviation(body: Str, rules: Rules, learning: Learning) -> Bool {
+  body.ends_with(".")
+    and (rules.abbreviations.any(listed => words.ends_with_phrase(body, listed))
+      or learning.exceptions.any(exception => {
+        exception is :abbreviation(learned) and words.ends_with_phrase(body, learned)
+      }))
+}

@@ -1,0 +1,54 @@
+import autocorrect { Editor, EmptyEntry, Exception, Protection, Rules, Span }
+import ./typing { play, sample_rules, typed }
+
+expect typed("one. two! three? four, five\nsix ") == "One. Two! Three? Four, five\nSix "
+expect typed("  (él.) [ǆep] ") == "  (Él.) [ǅep] "
+expect typed("teh end. omw. could of ") == "The end. On my way. Could have "
+expect typed("iphone. eBay. mp3. 3rd ") == "iPhone. eBay. mp3. 3rd "
+expect typed("So... then.. (why?) she asked ") == "So… then.. (why?) she asked "
+
+test "a period after a listed abbreviation doesn't cause a capital" {
+  lead = each("See Dr.", "See DR.", "See (e.g.", "See (etc.)", "See Li et al.", "See x-st.")
+  gap = each(" ", "  ", "\n", "\r\n", " (")
+  expect typed("{lead}{gap}who ").ends_with("who ")
+  expect typed("{lead}{gap}teh ").ends_with("the ")
+}
+
+expect typed("At last. on the 1st. then etc.\n\nnew etc! go ")
+  == "At last. On the 1st. Then etc.\n\nNew etc! Go "
+
+expect typed("hello ⌫⌫, teh. teh ⌫") == "hello, the. teh "
+
+test "a sentence can end in pasted text, but not in protected text" {
+  var editor = Editor(sample_rules(), "Call save!")
+  is_code = each(true, false)
+  if is_code { editor.protect([Protection { span: Span(5, 10) }]) }
+  expect play(edit editor, " now ") == if is_code { "Call save! now " } else { "Call save! Now " }
+}
+
+test "rejections after one word teach an abbreviation" {
+  var editor = Editor(sample_rules())
+  _ = play(edit editor, "So approx. five ⌫approx. five ⌫approx. five ⌫")
+  expect editor.exceptions() == [Exception.abbreviation("approx.")]
+  expect play(edit editor, "approx. teh end. five ").ends_with("approx. the end. Five ")
+}
+
+test "rejections of one word teach that it has no capital" {
+  var editor = Editor(sample_rules())
+  _ = play(edit editor, "npm ⌫is. npm ⌫was. npm ⌫does. npm is. so ")
+  expect editor.text() == "npm is. npm was. npm does. npm is. So "
+  expect editor.exceptions() == [Exception.word("npm")]
+}
+
+test "capitals can be turned off" {
+  var rules = sample_rules()
+  rules.capitals = false
+  var editor = Editor(rules)
+  expect play(edit editor, "teh end. so ") == "the end. so "
+}
+
+test "an empty abbreviation is refused" {
+  var rules = Rules()
+  expect rules.add_abbreviations(["Dr", each("", ".")]) fails EmptyEntry { index: 1 }
+  expect rules.abbreviations.is_empty()
+}
