@@ -2,6 +2,7 @@
 
 import ./document { Document, Proposal }
 import ./learning { Exception, Learning }
+import ./quotes { Quote }
 import ./replacements { Match }
 import ./rules { Rules }
 import ./sentences
@@ -13,8 +14,10 @@ import ./words
 pub fn for_key(document: Document, rules: Rules, learning: Learning, key: Char) -> List<Proposal> {
   caret = document.selection.end
   key_span = Span(caret - key.utf8_size(), caret)
+  at_key = for_symbol(document, rules, learning, key, key_span)
+    else for_quote(document, rules, key, key_span)
   var proposals = List<Proposal>()
-  if for_symbol(document, rules, learning, key, key_span) is some(symbol) {
+  if at_key is some(symbol) {
     proposals.push(symbol)
     if symbol.span != key_span { return proposals }
   }
@@ -33,7 +36,7 @@ pub fn for_word(document: Document, rules: Rules, learning: Learning, boundary: 
   if not words.ends_with_word(before) { return none }
 
   if replacements.longest_match(document, rules, before.size) is some(found) {
-    var proposal = replacement(found)
+    var proposal = replacement(found, rules, learning)
     if sentences.starts_at(document, rules, learning, found.span.start) {
       proposal.shown = words.capitalized(proposal.shown)
     }
@@ -63,15 +66,24 @@ fn for_symbol(
   if words.is_word_char(key) { return none }
 
   found = try replacements.longest_match(document, rules, key_span.end)
-  proposal = replacement(found)
+  proposal = replacement(found, rules, learning)
 
   // A writer who has rejected the dash for "---" wants three hyphens, and not "–-".
   if learning.allows(proposal.suspects) { proposal } else { withdrawal(document, found.span) }
 }
 
-fn replacement(found: Match) -> Proposal {
+fn for_quote(document: Document, rules: Rules, key: Char, key_span: Span) -> Proposal? {
+  if not rules.quotes { return none }
+
+  curled = (try Quote.of_key(key)).after(document.text[..key_span.start])
+  Proposal { span: key_span, kind: :quote, shown: "{curled}", suspects: [:quote(key)] }
+}
+
+fn replacement(found: Match, rules: Rules, learning: Learning) -> Proposal {
+  curls = rules.quotes and learning.allows([:quote('\'')])
+  shown = if curls { quotes.with_curly_apostrophes(found.shown) } else { found.shown }
   suspects: List<Exception> = [:word(words.folded(found.typed))]
-  Proposal { span: found.span, kind: :replacement, shown: found.shown, suspects }
+  Proposal { span: found.span, kind: :replacement, shown, suspects }
 }
 
 // Puts back what was typed in a span. It isn't a rejection, so nothing is learned or settled.

@@ -14,6 +14,8 @@ EmptyEntry is Shown {
 pub type Rules {
   // Whether the first word of a sentence gets a capital.
   pub capitals: Bool = true,
+  // Whether quotes and apostrophes are curled.
+  pub quotes: Bool = true,
   // How many times a correction is rejected before it stops being made.
   pub patience: Patience = 3,
   pub readonly abbreviations: Set<Text> = Set(),

@@ -84,11 +84,13 @@ pub fn ends_with_phrase(text: Str, phrase: Str) -> Bool {
 // Gives the first letter a capital, unless the first word has a case of its own, as iPhone and x86
 // do, or is an address.
 pub fn capitalized(text: Str) -> Text {
-  var rest = text
+  (apostrophe, word) = unicode.split_prefix_where(text, is_apostrophe)
+  var rest = word
   first = rest.next_char() else return text
   (tail, _) = unicode.split_prefix_where(rest, c => not c.is_space())
   is_special =
     tail.char_list().any(c => unicode.is_upper(c) or unicode.is_digit(c) or is_address_char(c))
 
-  if is_special or not unicode.is_lower(first) { text } else { "{unicode.title_char(first)}{rest}" }
+  if is_special or not unicode.is_lower(first) { return text }
+  "{apostrophe}{unicode.title_char(first)}{rest}"
 }

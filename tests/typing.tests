@@ -17,6 +17,7 @@ pub fn sample_rules() -> Rules {
     ("---", "—"),
     ("...", "…"),
     ("cafe", "café"),
+    ("'tis", "'tis"),
   ])
 
   rules.add_abbreviations(["Dr", "e.g.", "i.e.", "etc.", "et al.", "st"])

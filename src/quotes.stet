@@ -1,0 +1,56 @@
+// Chooses which way a quote curls.
+
+import unicode
+import ./words
+
+pub table Quote | straight: Char | opening: Char | closing: Char {
+  single        | '\''           | '‘'           | '’'
+  double        | '"'            | '“'           | '”'
+}
+
+pub fn Quote.of_key(key: Char) -> Quote? { Quote.all.first_where(quote => quote.straight == key) }
+
+// The form that the quote takes after this text.
+pub fn Quote.after(self, before: Str) -> Char {
+  previous = words.last_char(before) else return @opening
+  if previous.is_space() or words.is_opener(previous) { return @opening }
+
+  // After a number it means feet or inches, unless there's a quotation for it to close.
+  if unicode.is_digit(previous) {
+    return if @is_open(before) { @closing } else { @straight }
+  }
+
+  if words.is_word_char(previous) or words.is_closer(previous) { return @closing }
+  if previous is '.' | ',' | '!' | '?' | '…' { return @closing }
+
+  // A dash can come on either side, as in `said—"stop—"`.
+  if @is_open(before) { @closing } else { @opening }
+}
+
+// Whether the last line of the text has a quotation that hasn't been closed.
+fn Quote.is_open(self, before: Str) -> Bool {
+  var rest = before
+  while rest.next_back() is some(c) and not words.is_line_break(c) {
+    if c == @opening { return true }
+
+    is_apostrophe = c == '’' and words.starts_with_word(before[rest.size + c.utf8_size()..])
+    if c == @closing and not is_apostrophe { return false }
+  }
+
+  false
+}
+
+// Curls the apostrophes in a replacement, such as those of "don't" and "'tis". Other quotes are
+// left as the table has them, since they may be code.
+pub fn with_curly_apostrophes(text: Str) -> Text {
+  var curled = ""
+  for (at, c) in unicode.char_indices(text) {
+    is_apostrophe = c == '\''
+      and words.starts_with_word(text[at + 1..])
+      and (words.ends_with_word(text[..at]) or (at == 0 and text.count("'") == 1))
+
+    curled.push_char(if is_apostrophe { '’' } else { c })
+  }
+
+  curled
+}

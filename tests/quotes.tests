@@ -1,0 +1,48 @@
+import autocorrect { Editor, Exception, Kind, Protection, Span }
+import ./typing { play, sample_rules, typed }
+
+expect typed(`"don't say 'teh' ("teh")." so `) == "“Don’t say ‘the’ (“the”).” So "
+expect typed(`"'hi,' I said—"`) == "“‘Hi,’ I said—”"
+expect typed(`He said—"go" to the dogs' `) == "He said—“go” to the dogs’ "
+expect typed(`A 5'10" man read "1984" and 'Ann's 22'`) == `A 5'10" man read “1984” and ‘Ann’s 22’`
+expect typed("\"Open\n5\"") == "“Open\n5\""
+expect typed("'tis so, I would'nt ") == "’Tis so, I wouldn’t "
+expect typed("I would’nt ") == "I wouldn’t "
+
+// Backspace gives back the keys, and not what an earlier correction had made of them.
+expect typed("I would'nt ⌫") == "I would'nt "
+expect typed("don't ⌫") == "don't "
+expect typed(`So "⌫teh `) == `So "the `
+
+test "one Backspace takes back both corrections of one key" {
+  expect typed(`So "teh"⌫`) == `So “teh"`
+}
+
+test "a word and the quote that ends it are reverted separately later" {
+  var editor = Editor(sample_rules())
+  _ = play(edit editor, `So "teh" `)
+  expect editor.underlines().map(underline => underline.kind) == [Kind.quote, :replacement, :quote]
+  _ = editor.revert(editor.underlines()[1].id)
+  expect editor.text() == "So “teh” "
+}
+
+test "quotes stay straight when pasted or protected" {
+  var editor = Editor(sample_rules())
+  _ = editor.paste(`"a" f()`)
+  editor.protect([Protection { span: Span(4, 7) }])
+  editor.move_caret(6)
+  expect play(edit editor, `"it's"`) == `"a" f("it's")`
+}
+
+test "each kind of quote is learned by itself" {
+  var editor = Editor(sample_rules())
+  expect play(edit editor, `A'⌫ b'⌫ c'⌫ "would'nt"`) == "A' b' c' “wouldn't”"
+  expect editor.exceptions() == [Exception.quote('\'')]
+}
+
+test "quotes can be turned off" {
+  var rules = sample_rules()
+  rules.quotes = false
+  var editor = Editor(rules)
+  expect play(edit editor, `"so 'tis, would'nt." it `) == `"So 'tis, wouldn't." It `
+}
