@@ -7,6 +7,9 @@ pub type Exception =
   | word(Text)          // This word, or this key of a table, stays as it's typed.
   | abbreviation(Text)  // The period that this ends with doesn't end a sentence.
   | quote(Char)         // This quote key, ' or ", stays straight.
+  // This spacing stays: " ?" for a space before that mark, "," for none after a comma, or two
+  // spaces.
+  | spacing(Text)
 
 // How many rejections it takes to learn an exception.
 pub type Patience = Int where it >= 1
@@ -26,7 +29,7 @@ pub fn Exception.normalized(self) -> Exception {
   match self {
     :word(text) => :word(words.folded(text))
     :abbreviation(text) => :abbreviation(words.as_abbreviation(text))
-    :quote(_) => self
+    :quote(_) | :spacing(_) => self
   }
 }
 

@@ -6,6 +6,7 @@ import ./quotes { Quote }
 import ./replacements { Match }
 import ./rules { Rules }
 import ./sentences
+import ./spacing
 import ./spans { Span }
 import ./words
 
@@ -24,6 +25,8 @@ pub fn for_key(document: Document, rules: Rules, learning: Learning, key: Char) 
 
   if words.is_boundary(key) and for_word(document, rules, learning, key_span.start) is some(word) {
     proposals.push(word)
+  } else if rules.spacing and spacing.for_key(document.text[..key_span.start], key) is some(mend) {
+    proposals.push(mend)
   }
 
   proposals

@@ -16,6 +16,8 @@ pub type Rules {
   pub capitals: Bool = true,
   // Whether quotes and apostrophes are curled.
   pub quotes: Bool = true,
+  // Whether spaces are mended around punctuation and between words.
+  pub spacing: Bool = true,
   // How many times a correction is rejected before it stops being made.
   pub patience: Patience = 3,
   pub readonly abbreviations: Set<Text> = Set(),

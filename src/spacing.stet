@@ -1,0 +1,45 @@
+// Mends the spaces around punctuation and between words. Each mend waits for the next key, which
+// tells "a , b" from "a .5", and "a,b" from "1,000".
+
+import unicode
+import ./document { Proposal }
+import ./spans { Span }
+import ./words
+
+// The correction for the end of `before`, now that `key` has been typed after it.
+pub fn for_key(before: Str, key: Char) -> Proposal? {
+  if key.is_space() { return space_before_mark(before) }
+  if not words.is_word_char(key) { return none }
+
+  if before.ends_with(",") { no_space_after_comma(before, key) } else { doubled_space(before) }
+}
+
+fn space_before_mark(before: Str) -> Proposal? {
+  mark = try words.last_char(before)
+  if mark is not ',' | '.' | ';' | '!' | '?' { return none }
+
+  clause = before[..before.size - 1].trim_end_chars(" ")
+  last = try words.last_char(clause)
+  if not (words.is_word_char(last) or words.is_closer(last)) { return none }
+  mend(before, clause.size, "{mark}", habit: " {mark}")
+}
+
+// Scripts without capitals are left out, since many of them don't put spaces between words.
+fn no_space_after_comma(before: Str, key: Char) -> Proposal? {
+  clause = before[..before.size - 1].trim_end_chars(" ")
+  if not (has_case(try words.last_char(clause)) and has_case(key)) { return none }
+  mend(before, clause.size, ", ", habit: ",")
+}
+
+// Two spaces after a sentence are a style, and more than two are there to line something up.
+fn doubled_space(before: Str) -> Proposal? {
+  clause = try before.strip_suffix("  ")
+  if not (words.ends_with_word(clause) or clause.ends_with(",")) { return none }
+  mend(before, clause.size, " ", habit: "  ")
+}
+
+fn has_case(c: Char) -> Bool { unicode.is_lower(c) or unicode.is_upper(c) }
+
+fn mend(before: Str, start: Size, shown: Str, habit: Str) -> Proposal {
+  Proposal { span: Span(start, before.size), kind: :spacing, shown, suspects: [:spacing(habit)] }
+}
