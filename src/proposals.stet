@@ -15,6 +15,8 @@ import ./words
 pub fn for_key(document: Document, rules: Rules, learning: Learning, key: Char) -> List<Proposal> {
   caret = document.selection.end
   key_span = Span(caret - key.utf8_size(), caret)
+  if for_address(document, key, key_span) is some(withdrawn) { return [withdrawn] }
+
   at_key = for_symbol(document, rules, learning, key, key_span)
     else for_quote(document, rules, key, key_span)
   var proposals = List<Proposal>()
@@ -56,6 +58,19 @@ pub fn for_word(document: Document, rules: Rules, learning: Learning, boundary: 
   suspects.push(:word(words.folded(before[start..])))
   shown = words.capitalized(before[start..])
   Proposal { span: Span(start, before.size), kind: :capital, shown, suspects }
+}
+
+// A period looks like the end of a word until the next key, so "i.e" and "www.example.com" have to
+// give back the correction that it caused.
+fn for_address(document: Document, key: Char, key_span: Span) -> Proposal? {
+  if not words.continues_address(document.text[..key_span.start], key) { return none }
+
+  correction = try document.correction_ending_at(key_span.start - 1)
+  if correction.kind is :replacement | :capital {
+    withdrawal(document, correction.span)
+  } else {
+    none
+  }
 }
 
 // An entry that ends in a symbol, such as "(c)", is its own boundary.

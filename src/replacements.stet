@@ -7,8 +7,9 @@ import ./words
 
 pub data Match { span: Span, typed: Text, shown: Text }
 
-// The longest entry that was typed just before `end`, and doesn't begin in the middle of a word.
-// It's matched against the keys and not the text, so "---" is found after "--" has become a dash.
+// The longest entry that was typed just before `end`, and doesn't begin in the middle of a word
+// or an address. It's matched against the keys and not the text, so "---" is found after "--" has
+// become a dash.
 pub fn longest_match(document: Document, rules: Rules, end: Size) -> Match? {
   var longest: Match? = none
   var start = end
@@ -20,8 +21,11 @@ pub fn longest_match(document: Document, rules: Rules, end: Size) -> Match? {
     typed = document.as_typed(span)
     if not rules.could_replace(typed) { break }
 
-    can_start = not words.starts_with_word(typed) or words.is_word_start(document.text[..start])
-    if can_start and rules.replacement(typed) is some(shown) {
+    if words.starts_with_word(typed) and not words.is_word_start(document.text[..start]) {
+      continue
+    }
+
+    if rules.replacement(typed) is some(shown) and not words.is_in_address(document.text, start) {
       longest = Match { span, typed, shown }
     }
   }

@@ -28,6 +28,7 @@ fn space_before_mark(before: Str) -> Proposal? {
 fn no_space_after_comma(before: Str, key: Char) -> Proposal? {
   clause = before[..before.size - 1].trim_end_chars(" ")
   if not (has_case(try words.last_char(clause)) and has_case(key)) { return none }
+  if words.is_in_address(before, clause.size) { return none }
   mend(before, clause.size, ", ", habit: ",")
 }
 

@@ -52,6 +52,30 @@ pub fn is_word_start(before: Str) -> Bool {
   not ends_with_word(without_last(before, is_apostrophe))
 }
 
+// Whether `next` makes the period or colon before it part of an address, a file's name or a number.
+pub fn continues_address(before: Str, next: Char) -> Bool {
+  match last_char(before) {
+    some('.') => not before.ends_with("..") and (unicode.is_lower(next) or unicode.is_digit(next))
+    some(':') => next == '/'
+    else => false
+  }
+}
+
+// Whether a position is inside something like a URL, a path, a tag or a command's flag, going by
+// what comes before it since the last space.
+pub fn is_in_address(text: Str, position: Size) -> Bool {
+  var rest = text[..position], next = first_char(text[position..])
+  while last_char(rest) is some(c) and not c.is_space() {
+    if is_address_char(c) or (next is some(after) and continues_address(rest, after)) {
+      return true
+    }
+
+    next = rest.next_back()
+  }
+
+  text[rest.size..position] is "-" | "--"
+}
+
 // Writes curly apostrophes as straight ones, since some keyboards type them.
 pub fn straightened(text: Str) -> Text { text.replace("’", "'") }
 
@@ -88,8 +112,8 @@ pub fn capitalized(text: Str) -> Text {
   var rest = word
   first = rest.next_char() else return text
   (tail, _) = unicode.split_prefix_where(rest, c => not c.is_space())
-  is_special =
-    tail.char_list().any(c => unicode.is_upper(c) or unicode.is_digit(c) or is_address_char(c))
+  is_special = is_in_address(tail, tail.size)
+    or tail.char_list().any(c => unicode.is_upper(c) or unicode.is_digit(c))
 
   if is_special or not unicode.is_lower(first) { return text }
   "{apostrophe}{unicode.title_char(first)}{rest}"
