@@ -128,7 +128,14 @@ pub fn Editor.select(edit self, anchor: Int, head: Int) fails BadPosition {
 // undo or a collaborator's edit.
 pub fn Editor.note_edit(edit self, change: Edit) fails BadPosition {
   @check_span(change.span)
-  @latest.clear()
+
+  // Someone else's edit, somewhere else, doesn't cost the writer their Backspace.
+  if @latest_span() is some(span)
+      and change.span.start <= span.end
+      and span.start <= change.span.end {
+    @latest.clear()
+  }
+
   @document.write(change, is_typed: false)
   _ = @document.take_edits()
 }
@@ -154,6 +161,13 @@ pub fn Editor.add_exception(edit self, exception: Exception) {
 // Starts making the correction again, with no rejections counted against it.
 pub fn Editor.remove_exception(edit self, exception: Exception) {
   @learning.remove(exception.normalized())
+}
+
+// From the start of the latest corrections to the caret.
+fn Editor.latest_span(self) -> Span? {
+  leftmost = try @latest.last()
+  correction = @underlines().last_where(each => each.id == leftmost) else panic("it still stands")
+  Span(correction.span.start, @selection().end)
 }
 
 // Returns false if the correction no longer stands.

@@ -73,3 +73,12 @@ test "a word that's typed into pasted text is corrected" {
   editor.move_caret(3)
   expect play(edit editor, "teh ") == "So the end"
 }
+
+test "the host's edit only ends the chance to Backspace if it's near the correction" {
+  var editor = Editor(sample_rules(), "So end")
+  editor.move_caret(3)
+  _ = editor.press_each("teh ")
+  (start, end, expected) = each((0, 1, "o teh end"), (8, 9, "So teh ed"), (7, 8, "So thend"))
+  editor.note_edit(Edit { span: Span(start, end), text: "" })
+  expect play(edit editor, "⌫") == expected
+}
