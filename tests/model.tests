@@ -1,0 +1,226 @@
+// Plays long random sessions against a model of the host's screen, with one cell for each
+// character. The model doesn't know which corrections should be made. It judges each one that is,
+// by the rules in NOTES.md.
+
+import autocorrect { Correction, Edit, Editor, Exception, Protection, Span }
+import random
+import ./typing { sample_rules }
+
+data Cell {
+  shown: Char,
+  // The keys behind it. The first cell of a correction has them all.
+  keys: Text,
+  // The id of the correction that it's part of.
+  id: Int? = none,
+  is_off_limits: Bool,
+  is_protected: Bool = false,
+}
+
+type Session {
+  editor: Editor,
+  cells: List<Cell> = [],
+  // What the text would be without the corrections that were made by the last step.
+  after_backspace: Text? = none,
+  rejected: List<List<Exception>> = [],
+  ids: Set<Int> = Set(),
+}
+
+fn shown(cells: [Cell]) -> Text { Text.from_chars(cells.map(cell => cell.shown)) }
+
+fn keys(cells: [Cell]) -> Text { cells.map(cell => cell.keys).join("") }
+
+fn plain_cells(text: Str, is_off_limits: Bool) -> List<Cell> {
+  text.char_list().map(c => Cell { shown: c, keys: "{c}", is_off_limits })
+}
+
+fn Session.position(self, index: Int) -> Size { shown(@cells[..index]).size }
+
+fn Session.indexes(self, span: Span) -> (Int, Int) {
+  text = shown(@cells)
+  (text[..span.start].char_count(), text[..span.end].char_count())
+}
+
+fn Session.any_span(self, edit rng: random.Rng) -> Span {
+  start = rng.below(@cells.size + 1)
+  Span(@position(start), @position(min(start + rng.below(5), @cells.size)))
+}
+
+// The cells that a change replaces, or those on both sides of an insertion.
+fn Session.around(self, span: Span) -> [Cell] {
+  (start, end) = @indexes(span)
+  if start < end { return @cells[start..end] }
+  if 0 < start < @cells.size { @cells[start - 1..start + 1] } else { @cells[..0] }
+}
+
+fn Session.put(edit self, span: Span, take cells: List<Cell>) {
+  around = @around(span)
+  is_protected = not around.is_empty() and around.all(cell => cell.is_protected)
+  for edit cell in cells { cell.is_protected = is_protected }
+  (start, end) = @indexes(span)
+  @cells.replace_range(start, end, cells)
+}
+
+// A change by the writer or the host ends each correction that it cuts into.
+fn Session.change_by_hand(edit self, change: Edit, is_typed: Bool) {
+  if change.span.is_empty() and change.text.is_empty() { return }
+
+  var ids = @around(change.span).map(cell => cell.id)
+  if change.span.is_empty() and ids.first() != ids.last() { ids.clear() }
+  for edit cell in @cells {
+    if cell.id is not none and ids.has(cell.id) {
+      cell = Cell { ..cell, keys: "{cell.shown}", id: none, is_off_limits: true }
+    }
+  }
+
+  @put(change.span, plain_cells(change.text, is_off_limits: not is_typed))
+}
+
+// Checks the edits that the package made by itself.
+fn Session.accept(edit self, edits: [Edit]) {
+  made = @editor.underlines()
+    .filter(underline => not @ids.has(underline.id))
+    .sorted_by(underline => underline.id)
+
+  var uncorrected = copy @cells, next = 0
+  for change in edits {
+    (start, end) = @indexes(change.span)
+    replaced = copy @cells[start..end]
+    expect start < end and not replaced.any(cell => cell.is_off_limits or cell.is_protected)
+
+    typed = keys(replaced)
+    uncorrected.replace_range(start, end, plain_cells(typed, is_off_limits: false))
+    var cells = plain_cells(change.text, is_off_limits: false)
+    if change.text != typed {
+      correction = made[next]
+      next += 1
+      expect @ids.add(correction.id)
+      expect @rejected.count(suspects => suspects == correction.suspects) < 3
+      for index, edit cell in cells {
+        cell.id = correction.id
+        cell.keys = if index == 0 { typed } else { "" }
+      }
+    }
+
+    @put(change.span, cells)
+  }
+
+  expect next == made.size
+  @after_backspace = if next > 0 { shown(uncorrected) } else { none }
+}
+
+fn Session.take_back(edit self, change: Edit, underlines: [Correction]) {
+  (start, end) = @indexes(change.span)
+  id = @cells[start].id else panic("only a correction can be taken back")
+  expect @cells.count(cell => cell.id == id) == end - start
+  expect change.text == keys(@cells[start..end])
+  for underline in underlines {
+    if underline.id == id { @rejected.push(underline.suspects) }
+  }
+
+  @put(change.span, plain_cells(change.text, is_off_limits: true))
+}
+
+fn Session.press(edit self, key: Char) {
+  own = Edit { span: @editor.selection(), text: "{key}" }
+  after = shown(@cells)[own.span.end..].size
+  edits = @editor.press(key)
+  expect edits[0] == own
+  @change_by_hand(own, is_typed: true)
+  @accept(edits[1..])
+  caret = shown(@cells).size - after
+  expect @editor.selection() == Span(caret, caret)
+}
+
+fn Session.backspace(edit self) {
+  underlines = copy @editor.underlines()
+  edits = @editor.backspace()
+  if @after_backspace.take() is some(expected) {
+    for change in edits { @take_back(change, underlines) }
+    expect @editor.text() == expected
+  } else {
+    expect edits.size <= 1 and edits.all(change => change.text.is_empty())
+    for change in edits { @change_by_hand(change, is_typed: false) }
+  }
+}
+
+fn Session.select(edit self, span: Span) {
+  if span != @editor.selection() { @after_backspace = none }
+  @editor.select(span.start, span.end)
+}
+
+const fragments: List<Text> = [
+  "teh ", "teh", "i", "i.e. ", "omw,", "could of ", "would'nt ", "'tis ", "(c)", "--", "-", "...",
+  "Dr. ", "é", "cafe\"", "1/2", "so ", "so. ", " ", " ", ",", ".", "?", "\"", "'", "\n", "🙂", "’",
+]
+
+fn Session.step(edit self, edit rng: random.Rng) {
+  fragment = fragments[rng.below(fragments.size)]
+  span = @any_span(edit rng)
+  match rng.below(24) {
+    0..=4 => @backspace()
+    5 => @select(span)
+    6 => @select(Span(span.end, span.end))
+    7 => {
+      @after_backspace = none
+      for change in @editor.paste(fragment) { @change_by_hand(change, is_typed: false) }
+    }
+    8 => {
+      change = Edit { span, text: if rng.below(2) == 0 { fragment } else { "" } }
+      @select(Span(0, 0))
+      @editor.note_edit(change)
+      @change_by_hand(change, is_typed: false)
+    }
+    9 => {
+      @editor.protect([Protection { span }])
+      (start, end) = @indexes(span)
+      for index, edit cell in @cells { cell.is_protected = start <= index < end }
+    }
+    10 => {
+      underlines = copy @editor.underlines()
+      chosen = rng.choice(underlines) else return
+      [change] = @editor.revert(chosen.id) else panic("a revert is one edit")
+      expect change.span == chosen.span
+      @take_back(change, underlines)
+      @after_backspace = none
+    }
+    11 => {
+      edits = @editor.finish_word()
+      if not edits.is_empty() { @accept(edits) }
+    }
+    else => for key in fragment.chars { @press(key) }
+  }
+}
+
+fn Session.check(self) {
+  expect @editor.text() == shown(@cells)
+  expect @editor.underlines().sum(underline => underline.shown.char_count())
+    == @cells.count(cell => cell.id is not none)
+
+  for underline in @editor.underlines() {
+    (start, end) = @indexes(underline.span)
+    cells = @cells[start..end]
+    expect cells.all(cell => cell.id == underline.id)
+    expect underline.shown == shown(cells) and underline.typed == keys(cells)
+  }
+
+  (start, end) = @indexes(@editor.protected().first()?.span else Span(0, 0))
+  expect @cells[start..end].all(cell => cell.is_protected)
+  expect @cells.count(cell => cell.is_protected) == end - start
+}
+
+test "random sessions keep every rule" (seed: u32) {
+  set_time_limit(120s)
+  var rng = random.new(seed), session = Session { editor: Editor(sample_rules()) }
+  for _ in 0..120 {
+    session.step(edit rng)
+    session.check()
+  }
+}
+
+test "reverting every correction gives back the keys" (picks: List<u8>, others: Text) {
+  pressed = picks.map(pick => fragments[Int(pick) % fragments.size]).join("") + others
+  var editor = Editor(sample_rules())
+  _ = editor.press_each(pressed)
+  for id in editor.underlines().map(underline => underline.id) { _ = editor.revert(id) }
+  expect editor.text() == pressed
+}
