@@ -12,7 +12,7 @@ import ./src/learning { Learning }
 import ./src/proposals
 import ./src/protection
 import ./src/rules
-import ./src/spans
+import ./src/spans { replayed }
 import ./src/words
 
 pub type Patience = learning.Patience
@@ -42,6 +42,7 @@ pub type Editor {
   // The ids of the corrections that a Backspace would take back, in the order they were made.
   latest: List<Int> = [],
 }
+  claim @document.unsent.is_empty()
 
 // Starts with the caret at the end of `text`, which is left alone as if it had been pasted.
 pub fn Editor.new(take rules: Rules, text: Str = "") -> Editor {
@@ -58,25 +59,38 @@ pub fn Editor.underlines(self) -> [Correction] { @document.corrections }
 
 // Types one character over the selection, and makes the corrections that it calls for.
 pub fn Editor.press(edit self, key: Char) -> List<Edit> {
+  claim replayed((old self).text().bytes, result) == @text().bytes
+
   @document.write_at_caret("{key}", is_typed: true)
-  @latest = @correct(proposals.for_key(@document, @rules, @learning, key))
+  @latest = correct(edit @document, @learning, proposals.for_key(@document, @rules, @learning, key))
   @document.take_edits()
 }
 
 // Presses a key for each character, as when an input method commits a word.
 pub fn Editor.press_each(edit self, keys: Str) -> List<Edit> {
+  claim replayed((old self).text().bytes, result) == @text().bytes
+
   var edits = List<Edit>()
-  for key in keys.chars { edits.append(@press(key)) }
+  for key in keys.chars {
+    invariant replayed((old self).text().bytes, edits) == @text().bytes
+
+    more = @press(key)
+    proof spans.replay_in_parts((old self).text().bytes, edits, more)
+    edits.append(more)
+  }
+
   edits
 }
 
 // Corrects the word before the caret as a boundary would, such as before a message is sent.
 pub fn Editor.finish_word(edit self) -> List<Edit> {
+  claim replayed((old self).text().bytes, result) == @text().bytes
+
   caret = @selection().end
   if not @selection().is_empty() or words.starts_with_word(@text()[caret..]) { return [] }
 
   word = proposals.for_word(@document, @rules, @learning, caret) else return []
-  made = @correct([word])
+  made = correct(edit @document, @learning, [word])
   edits = @document.take_edits()
   if not edits.is_empty() { @latest = made }
   edits
@@ -85,8 +99,14 @@ pub fn Editor.finish_word(edit self) -> List<Edit> {
 // Right after a correction, puts back what was typed and deletes nothing. Otherwise it deletes the
 // selection, or the character that the writer sees before the caret.
 pub fn Editor.backspace(edit self) -> List<Edit> {
+  claim replayed((old self).text().bytes, result) == @text().bytes
+
   if not @latest.is_empty() {
-    for id in reverse @latest.take() { _ = @reject(id) }
+    for id in reverse @latest.take() {
+      correction = @document.revert(id) else panic("the latest corrections still stand")
+      @learning.reject(correction.suspects, @rules.patience)
+    }
+
     return @document.take_edits()
   }
 
@@ -102,12 +122,18 @@ pub fn Editor.backspace(edit self) -> List<Edit> {
 // Takes back any correction that still stands, as when the writer clicks its underline. Returns no
 // edits if it's gone.
 pub fn Editor.revert(edit self, id: Int) -> List<Edit> {
-  if @reject(id) { @latest.clear() }
+  claim replayed((old self).text().bytes, result) == @text().bytes
+
+  correction = @document.revert(id) else return []
+  @learning.reject(correction.suspects, @rules.patience)
+  @latest.clear()
   @document.take_edits()
 }
 
 // Replaces the selection with `text`, which is never corrected. To cut, paste "".
 pub fn Editor.paste(edit self, text: Str) -> List<Edit> {
+  claim replayed((old self).text().bytes, result) == @text().bytes
+
   @latest.clear()
   @document.write_at_caret(text, is_typed: false)
   @document.take_edits()
@@ -127,6 +153,9 @@ pub fn Editor.select(edit self, anchor: Int, head: Int) fails BadPosition {
 // Reports a change that the host has already made to its own copy, such as a forward delete, an
 // undo or a collaborator's edit.
 pub fn Editor.note_edit(edit self, change: Edit) fails BadPosition {
+  claim fails == not change.span.fits((old self).text())
+  claim if succeeds { @text().bytes == replayed((old self).text().bytes, [change]) }
+
   @check_span(change.span)
 
   // Someone else's edit, somewhere else, doesn't cost the writer their Backspace.
@@ -170,24 +199,6 @@ fn Editor.latest_span(self) -> Span? {
   Span(correction.span.start, @selection().end)
 }
 
-// Returns false if the correction no longer stands.
-fn Editor.reject(edit self, id: Int) -> Bool {
-  correction = @document.revert(id) else return false
-  @learning.reject(correction.suspects, @rules.patience)
-  true
-}
-
-// Returns the ids of the corrections that were made.
-fn Editor.correct(edit self, proposed: [Proposal]) -> List<Int> {
-  var made = List<Int>()
-  for proposal in proposed {
-    if not @learning.allows(proposal.suspects) { continue }
-    if @document.correct(proposal) is some(id) { made.push(id) }
-  }
-
-  made
-}
-
 fn Editor.checked(self, position: Int) -> Size fails BadPosition {
   if not (0 <= position <= @text().size and @text().is_boundary(position)) {
     fail BadPosition { position }
@@ -199,4 +210,17 @@ fn Editor.checked(self, position: Int) -> Size fails BadPosition {
 fn Editor.check_span(self, span: Span) fails BadPosition {
   _ = @checked(span.start)
   _ = @checked(span.end)
+}
+
+// Returns the ids of the corrections that were made.
+fn correct(edit document: Document, learning: Learning, proposed: [Proposal]) -> List<Int> {
+  claim document.sent == old document.sent
+
+  var made = List<Int>()
+  for proposal in proposed {
+    if not learning.allows(proposal.suspects) { continue }
+    if document.correct(proposal) is some(id) { made.push(id) }
+  }
+
+  made
 }

@@ -3,7 +3,7 @@
 
 import ./learning { Exception }
 import ./protection { Protection }
-import ./spans { Edit, Span }
+import ./spans { Edit, Span, edited, replayed }
 
 pub type Kind = replacement | capital | quote | spacing
 
@@ -18,7 +18,7 @@ pub data Correction {
   shown: Text,
   // The exceptions that would each have prevented it, with the likeliest first.
   suspects: List<Exception>,
-}
+} where span.start < span.end
 
 // A correction that a rule would like to make.
 pub data Proposal { span: Span, kind: Kind, shown: Text, suspects: List<Exception> = [] }
@@ -28,17 +28,38 @@ pub type Document {
   pub readonly selection: Span,
   // For each byte, whether it's past correcting: the writer didn't type it, or has overruled a
   // correction there.
-  settled: List<Bool>,
+  pub readonly settled: List<Bool>,
   // These are in the order of the text, and don't overlap.
   pub readonly corrections: List<Correction> = [],
   pub readonly protected: List<Protection> = [],
   next_id: Int = 1,
   // The edits that the host hasn't been given yet.
-  unsent: List<Edit> = [],
+  pub readonly unsent: List<Edit> = [],
+  // The text that the host has until it's given them.
+  pub readonly sent: ProofOnly<List<u8>>,
+}
+  claim replayed(@sent, @unsent) == @text.bytes
+  claim @settled.size == @text.size
+  claim in_order(@corrections)
+  claim every correction in @corrections { correction.stands_in(@text.bytes) }
+
+pub spec fn in_order(corrections: [Correction]) -> Bool {
+  every j in 0..corrections.size {
+    every i in 0..j { corrections[i].span.end <= corrections[j].span.start }
+  }
+}
+
+pub spec fn Correction.stands_in(self, text: [u8]) -> Bool {
+  @span.end <= text.size and text[@span.start..@span.end] == @shown.bytes
 }
 
 pub fn Document.new(text: Str) -> Document {
-  Document { text, selection: Span(text.size, text.size), settled: List.filled(text.size, true) }
+  Document {
+    text,
+    selection: Span(text.size, text.size),
+    settled: List.filled(text.size, true),
+    sent: proof_only(text.bytes),
+  }
 }
 
 pub fn Document.select(edit self, span: Span) {
@@ -136,10 +157,21 @@ pub fn Document.revert(edit self, id: Int) -> Correction? {
 }
 
 // Hands over the edits that have been made since the last call, in order.
-pub fn Document.take_edits(edit self) -> List<Edit> { @unsent.take() }
+pub fn Document.take_edits(edit self) -> List<Edit> {
+  claim replayed(old @sent, result) == @text.bytes
+
+  @sent = proof_only(@text.bytes)
+  @unsent.take()
+}
 
 // The range of indexes of the corrections that overlap a span.
 fn Document.overlapping(self, span: Span) -> (Size, Size) {
+  claim result.0 <= result.1 <= @corrections.size
+  claim every i, correction in @corrections {
+    (i < result.0) == (correction.span.end <= span.start)
+      and (i < result.1) == (correction.span.start < span.end)
+  }
+
   first = @corrections.partition_point(correction => correction.span.end <= span.start)
   last = @corrections.partition_point(correction => correction.span.start < span.end)
   (first, last)
@@ -147,6 +179,10 @@ fn Document.overlapping(self, span: Span) -> (Size, Size) {
 
 // Corrections that the change touches are dropped, and later ones move with their text.
 fn Document.splice(edit self, take change: Edit, is_settled: Bool) {
+  require change.span.fits(@text)
+
+  claim @text.bytes == edited((old @text).bytes, (old change).span, (old change).text.bytes)
+
   (first, last) = @overlapping(change.span)
   @corrections.remove_range(first, last)
   for edit later in @corrections[first..] { later.span = later.span.shifted(change.growth()) }

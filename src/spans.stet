@@ -43,3 +43,20 @@ pub fn Edit.growth(self) -> Int { @text.size - (@span.end - @span.start) }
 pub fn Edit.moved_caret(self, caret: Size) -> Size {
   if caret <= @span.start { caret } else { max(caret, @span.end) + @growth() }
 }
+
+// What an edit makes of a text.
+pub spec fn edited(text: [u8], span: Span, new_text: [u8]) -> [u8] {
+  if span.end <= text.size { text[..span.start] + new_text + text[span.end..] } else { text }
+}
+
+// What a host has after making each edit in turn.
+pub spec fn replayed(text: [u8], edits: [Edit]) -> [u8] {
+  last = edits.last() else return text
+  edited(replayed(text, edits[..edits.size - 1]), last.span, last.text.bytes)
+}
+
+pub proof fn replay_in_parts(text: [u8], first: [Edit], second: [Edit]) {
+  claim replayed(text, first + second) == replayed(replayed(text, first), second)
+
+  if second.size > 0 { replay_in_parts(text, first, second[..second.size - 1]) }
+}
