@@ -134,6 +134,8 @@ pub fn Editor.revert(edit self, id: Int) -> List<Edit> {
 pub fn Editor.paste(edit self, text: Str) -> List<Edit> {
   claim replayed((old self).text().bytes, result) == @text().bytes
 
+  claim @document.follows(old @document, Edit { span: (old self).selection(), text }, true)
+
   @latest.clear()
   @document.write_at_caret(text, is_typed: false)
   @document.take_edits()
@@ -215,6 +217,7 @@ fn Editor.check_span(self, span: Span) fails BadPosition {
 // Returns the ids of the corrections that were made.
 fn correct(edit document: Document, learning: Learning, proposed: [Proposal]) -> List<Int> {
   claim document.sent == old document.sent
+  claim before Document.correct(_, made) { learning.allows(made.suspects) }
 
   var made = List<Int>()
   for proposal in proposed {

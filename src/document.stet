@@ -41,6 +41,9 @@ pub type Document {
   claim replayed(@sent, @unsent) == @text.bytes
   claim @settled.size == @text.size
   claim in_order(@corrections)
+  claim every j, correction in @corrections {
+    correction.id < @next_id and every i in 0..j { @corrections[i].id != correction.id }
+  }
   claim every correction in @corrections { correction.stands_in(@text.bytes) }
 
 pub spec fn in_order(corrections: [Correction]) -> Bool {
@@ -53,7 +56,33 @@ pub spec fn Correction.stands_in(self, text: [u8]) -> Bool {
   @span.end <= text.size and text[@span.start..@span.end] == @shown.bytes
 }
 
+// Whether a span has a byte that was pasted, taken back or protected.
+pub spec fn Document.is_off_limits(self, span: Span) -> Bool {
+  any at in span.start..span.end {
+    @settled.get(at) == true or any each in @protected { each.span.start <= at < each.span.end }
+  }
+}
+
+// Whether `change` is all that has happened to the text since `before`, and every byte around it
+// that was settled still is.
+pub spec fn Document.follows(self, before: Document, change: Edit, is_settled: Bool) -> Bool {
+  Span { start, end } = change.span
+  @text.bytes == edited(before.text.bytes, change.span, change.text.bytes)
+    and @settled.size == @text.size
+    and every at in 0..@settled.size {
+      if at < start {
+        if before.settled.get(at) == true { @settled[at] }
+      } else if at < start + change.text.size {
+        @settled[at] == is_settled
+      } else {
+        if before.settled.get(at - change.text.size + (end - start)) == true { @settled[at] }
+      }
+    }
+}
+
 pub fn Document.new(text: Str) -> Document {
+  claim result.text == text and result.settled.all(is_settled => is_settled)
+
   Document {
     text,
     selection: Span(text.size, text.size),
@@ -81,6 +110,8 @@ pub fn Document.is_protected(self, span: Span) -> Bool {
 // Makes a change that the writer or the host asked for. Only typed text can be corrected later.
 pub fn Document.write(edit self, take change: Edit, is_typed: Bool) {
   require change.span.fits(@text)
+
+  claim @follows(old self, old change, not is_typed)
 
   if change.span.is_empty() and change.text.is_empty() { return }
 
@@ -116,6 +147,10 @@ pub fn Document.can_correct(self, span: Span) -> Bool {
 
 // What the writer typed in a span, before any correction.
 pub fn Document.as_typed(self, span: Span) -> Text {
+  claim if not @corrections.any(each => each.span.overlaps(span)) {
+    result.bytes == @text.bytes[span.start..span.end]
+  }
+
   (first, last) = @overlapping(span)
   var typed = "", at = span.start
   for correction in @corrections[first..last] {
@@ -132,6 +167,14 @@ pub fn Document.as_typed(self, span: Span) -> Text {
 // withdraws the corrections in its span, and isn't one itself.
 pub fn Document.correct(edit self, proposal: Proposal) -> Int? {
   require proposal.span.fits(@text)
+
+  claim if (old self).is_off_limits(proposal.span) { identical(self, old self) }
+  claim if result is some(id) {
+    @corrections.any(made => made.id == id and made.shown == proposal.shown)
+  }
+
+  claim identical(self, old self)
+    or @follows(old self, Edit { span: proposal.span, text: proposal.shown }, false)
 
   Proposal { span, kind, shown, suspects } = proposal
   if not @can_correct(span) or @text[span.start..span.end] == shown { return none }
@@ -151,6 +194,18 @@ pub fn Document.correct(edit self, proposal: Proposal) -> Int? {
 
 // Puts back what was typed, for good. Returns none if the correction no longer stands.
 pub fn Document.revert(edit self, id: Int) -> Correction? {
+  claim every correction in old @corrections {
+    if correction.id == id { result == correction }
+  }
+
+  claim if result is some(correction) {
+    correction.id == id
+      and (old @corrections).has(correction)
+      and @follows(old self, Edit { span: correction.span, text: correction.typed }, true)
+  } else {
+    identical(self, old self)
+  }
+
   correction = copy @corrections[try @corrections.find_last_where(each => each.id == id)]
   @splice(Edit { span: correction.span, text: correction.typed }, is_settled: true)
   correction
@@ -181,7 +236,22 @@ fn Document.overlapping(self, span: Span) -> (Size, Size) {
 fn Document.splice(edit self, take change: Edit, is_settled: Bool) {
   require change.span.fits(@text)
 
-  claim @text.bytes == edited((old @text).bytes, (old change).span, (old change).text.bytes)
+  claim @follows(old self, old change, is_settled)
+  claim every before in old @protected {
+    if before.after(old change) is some(moved) { @protected.has(moved) }
+  }
+
+  claim every correction in old @corrections {
+    if correction.span.end <= (old change).span.start {
+      @corrections.has(correction)
+    } else if correction.span.start >= (old change).span.end {
+      any moved in @corrections {
+        moved.id == correction.id
+          and moved.typed == correction.typed
+          and moved.span.start == correction.span.start + (old change).growth()
+      }
+    }
+  }
 
   (first, last) = @overlapping(change.span)
   @corrections.remove_range(first, last)

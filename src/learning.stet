@@ -19,7 +19,7 @@ pub type Patience = Int where it >= 1
 pub type Learning {
   pub readonly exceptions: Set<Exception> = Set(),
   // The suspects of each rejection that no exception explains yet.
-  unexplained: List<List<Exception>> = [],
+  pub readonly unexplained: List<List<Exception>> = [],
 }
 
 pub fn Learning.new() -> Learning { Learning {} }
@@ -34,11 +34,15 @@ pub fn Exception.normalized(self) -> Exception {
 }
 
 pub fn Learning.allows(self, suspects: [Exception]) -> Bool {
+  claim result == every suspect in suspects { not @exceptions.has(suspect) }
+
   not suspects.any(suspect => @exceptions.has(suspect))
 }
 
 // The rejections that the new exception explains no longer count against their other suspects.
 pub fn Learning.add(edit self, take exception: Exception) {
+  claim @unexplained == (old @unexplained).filter(suspects => not suspects.has(old exception))
+
   @unexplained.retain(suspects => not suspects.has(exception))
   @exceptions.add(exception)
 }
@@ -49,6 +53,17 @@ pub fn Learning.remove(edit self, exception: Exception) {
 
 // Counts a rejection, and learns the first of its suspects to have had enough of them.
 pub fn Learning.reject(edit self, suspects: [Exception], patience: Patience) {
+  // Nothing is forgotten, and nothing is learned before its time.
+  claim every exception in old @exceptions { @exceptions.has(exception) }
+  claim every exception in @exceptions {
+    (old @exceptions).has(exception)
+      or (suspects.has(exception) and (old self).rejections(exception) + 1 >= patience)
+  }
+
+  claim every suspect in suspects {
+    if (old self).rejections(suspect) + 1 >= patience { not @allows(suspects) }
+  }
+
   if not @allows(suspects) { return }
 
   @unexplained.push(copy suspects)

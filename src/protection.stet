@@ -13,6 +13,15 @@ fn Protection.takes_in(self, replaced: Span) -> Bool {
 
 // Returns none if the edit leaves nothing of the span.
 internal fn Protection.after(self, change: Edit) -> Protection? {
+  // Every protected byte that outlives the edit is still protected.
+  claim every at in @span.start..@span.end {
+    if at < change.span.start {
+      result is some(moved) and moved.span.start <= at < moved.span.end
+    } else if at >= change.span.end {
+      result is some(moved) and moved.span.start <= at + change.growth() < moved.span.end
+    }
+  }
+
   Span { start, end } = @span
   replaced = change.span
   span = if @takes_in(replaced) {

@@ -1,0 +1,88 @@
+// Laws about several calls. This file is only here for its proofs.
+
+import ./src/document { Document, Proposal }
+import ./src/learning { Exception, Learning, Patience }
+
+// Taking back a correction that has just been made restores the text, unless it swallowed others.
+pub fn correct_then_revert(edit document: Document, proposal: Proposal) {
+  require not document.corrections.any(earlier => earlier.span.overlaps(proposal.span))
+
+  claim document.text == old document.text
+
+  if document.correct(proposal) is some(id) { _ = document.revert(id) }
+}
+
+// A correction that's been rejected often enough is no longer allowed, whatever else was rejected
+// in between. Each correction is given by its suspects.
+pub fn keep_rejecting(
+  edit learning: Learning,
+  history: [List<Exception>],
+  patience: Patience,
+  unwanted: List<Exception>,
+) {
+  require not unwanted.is_empty()
+
+  claim if times(history, unwanted) >= patience { not learning.allows(unwanted) }
+
+  for at, suspects in history {
+    invariant if learning.allows(unwanted) {
+      times(history[..at], unwanted) < patience
+        and times(history[..at], unwanted) <= times(learning.unexplained, unwanted)
+    }
+
+    reject_once(edit learning, suspects, patience, unwanted)
+  }
+}
+
+spec fn times(rejections: [List<Exception>], unwanted: [Exception]) -> Int {
+  rejections.count(suspects => suspects == unwanted)
+}
+
+fn reject_once(
+  edit learning: Learning,
+  suspects: List<Exception>,
+  patience: Patience,
+  unwanted: List<Exception>,
+) {
+  require not unwanted.is_empty()
+
+  claim if learning.allows(unwanted) { (old learning).allows(unwanted) }
+  claim if learning.allows(unwanted) {
+    times(learning.unexplained, unwanted) == times(old learning.unexplained + [suspects], unwanted)
+  }
+
+  claim if learning.allows(unwanted) and suspects == unwanted {
+    times(old learning.unexplained, unwanted) + 1 < patience
+  }
+
+  proof each_counts_against(learning.unexplained, unwanted, unwanted[0])
+  spec counted = learning.unexplained + [suspects]
+  learning.reject(suspects, patience)
+  prove every culprit in suspects {
+    if not unwanted.has(culprit) {
+      times(counted.filter(each => not each.has(culprit)), unwanted) == times(counted, unwanted)
+    }
+  } by {
+    others_are_kept(counted, unwanted, culprit)
+  }
+}
+
+proof fn each_counts_against(
+  rejections: [List<Exception>],
+  unwanted: [Exception],
+  suspect: Exception,
+) {
+  require unwanted.has(suspect)
+
+  claim times(rejections, unwanted) <= rejections.count(suspects => suspects.has(suspect))
+}
+
+proof fn others_are_kept(rejections: [List<Exception>], unwanted: [Exception], culprit: Exception) {
+  claim if not unwanted.has(culprit) {
+    times(rejections.filter(each => not each.has(culprit)), unwanted) == times(rejections, unwanted)
+  }
+
+  if rejections.size > 0 {
+    others_are_kept(rejections[..rejections.size - 1], unwanted, culprit)
+  }
+}
