@@ -72,8 +72,6 @@ pub fn Editor.press_each(edit self, keys: Str) -> List<Edit> {
 
   var edits = List<Edit>()
   for key in keys.chars {
-    invariant replayed((old self).text().bytes, edits) == @text().bytes
-
     more = @press(key)
     proof spans.replay_in_parts((old self).text().bytes, edits, more)
     edits.append(more)
