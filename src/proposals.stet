@@ -15,7 +15,9 @@ import ./words
 pub fn for_key(document: Document, rules: Rules, learning: Learning, key: Char) -> List<Proposal> {
   caret = document.selection.end
   key_span = Span(caret - key.utf8_size(), caret)
-  if for_address(document, key, key_span) is some(withdrawn) { return [withdrawn] }
+  if for_inner_period(document, rules, learning, key, key_span) is some(withdrawn) {
+    return [withdrawn]
+  }
 
   at_key = for_symbol(document, rules, learning, key, key_span)
     else for_quote(document, rules, key, key_span)
@@ -40,7 +42,8 @@ pub fn for_word(document: Document, rules: Rules, learning: Learning, boundary: 
   before = words.without_last(document.text[..boundary], words.is_apostrophe)
   if not words.ends_with_word(before) { return none }
 
-  if replacements.longest_match(document, rules, before.size) is some(found) {
+  if replacements.longest_match(document, rules, before.size) is some(found)
+      and not spoils_abbreviation(document.text, found, rules, learning) {
     var proposal = replacement(found, rules, learning)
     if sentences.starts_at(document, rules, learning, found.span.start) {
       proposal.shown = words.capitalized(proposal.shown)
@@ -60,17 +63,33 @@ pub fn for_word(document: Document, rules: Rules, learning: Learning, boundary: 
   Proposal { span: Span(start, before.size), kind: :capital, shown, suspects }
 }
 
-// A period looks like the end of a word until the next key, so "i.e" and "www.example.com" have to
-// give back the correction that it caused.
-fn for_address(document: Document, key: Char, key_span: Span) -> Proposal? {
-  if not words.continues_address(document.text[..key_span.start], key) { return none }
+// Without its abbreviation, a period would seem to end the sentence. Changing its case is harmless.
+fn spoils_abbreviation(text: Str, found: Match, rules: Rules, learning: Learning) -> Bool {
+  text.get(found.span.end) == '.'
+    and sentences.ends_with_abbreviation(text[..found.span.end + 1], rules, learning)
+    and words.folded(found.shown) != words.folded(found.typed)
+}
 
-  correction = try document.correction_ending_at(key_span.start - 1)
-  if correction.kind is :replacement | :capital {
-    withdrawal(document, correction.span)
-  } else {
-    none
-  }
+// A period looks like the end of a word until the next key, so "U.S" and "www.example.com" have to
+// give back the correction that it caused.
+fn for_inner_period(
+  document: Document,
+  rules: Rules,
+  learning: Learning,
+  key: Char,
+  key_span: Span,
+) -> Proposal? {
+  before = document.text[..key_span.start]
+  if words.last_char(before) is not some('.' | ':') { return none }
+
+  correction = try document.correction_ending_at(before.size - 1)
+  if correction.kind is :quote | :spacing { return none }
+
+  keys = correction.typed + document.text[correction.span.end..key_span.end]
+  carries_on = words.continues_address(before, key)
+    or (words.is_word_char(key) and sentences.is_part_of_abbreviation(keys, rules, learning))
+
+  if carries_on { withdrawal(document, correction.span) } else { none }
 }
 
 // An entry that ends in a symbol, such as "(c)", is its own boundary.

@@ -54,10 +54,17 @@ fn ends_sentence(body: Str, closers: Str) -> Bool {
   }
 }
 
-fn ends_with_abbreviation(body: Str, rules: Rules, learning: Learning) -> Bool {
+pub fn ends_with_abbreviation(body: Str, rules: Rules, learning: Learning) -> Bool {
   body.ends_with(".")
     and (rules.abbreviations.any(listed => words.ends_with_phrase(body, listed))
       or learning.exceptions.any(exception => {
         exception is :abbreviation(learned) and words.ends_with_phrase(body, learned)
       }))
+}
+
+// Whether some abbreviation has this text in it, as "U.S.A." has "s.a".
+pub fn is_part_of_abbreviation(text: Str, rules: Rules, learning: Learning) -> Bool {
+  part = words.folded(text)
+  rules.abbreviations.any(listed => listed.contains(part))
+    or learning.exceptions.any(each => each is :abbreviation(learned) and learned.contains(part))
 }

@@ -52,3 +52,30 @@ test "an empty abbreviation is refused" {
   expect rules.add_abbreviations(["Dr", each("", ".")]) fails EmptyEntry { index: 1 }
   expect rules.abbreviations.is_empty()
 }
+
+test "a table doesn't rewrite an abbreviation into something that ends a sentence" {
+  var rules = Rules()
+  rules.add_replacements([("u", "you"), ("s", "is"), ("dept", "department"), ("dr", "Dr")])
+  rules.add_abbreviations(["U.S.", "U.S.A.", "dept.", "Dr."])
+  var editor = Editor(rules)
+  expect play(edit editor, "dept. of U.S. and U.S.A. and dr. who, dept u. so ")
+    == "Dept. of U.S. and U.S.A. and Dr. who, department you. So "
+}
+
+type Part = i | teh | u | cafe
+
+test "no abbreviation causes a capital, whatever the tables make of its parts" (
+  first: Part,
+  rest: List<(Part, Bool)>,
+) {
+  var abbreviation = "{first.name}."
+  for (part, is_upper) in rest {
+    abbreviation.add("{if is_upper { part.name.upper_ascii() } else { part.name }}.")
+  }
+
+  var rules = sample_rules()
+  rules.add_replacements([("u", "you")])
+  rules.add_abbreviations([abbreviation])
+  var editor = Editor(rules)
+  expect play(edit editor, "So {abbreviation} next ").ends_with(" next ")
+}
