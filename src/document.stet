@@ -20,8 +20,9 @@ pub data Correction {
   suspects: List<Exception>,
 } where span.start < span.end
 
-// A correction that a rule would like to make.
+// A correction that a rule would like to make. It has to show something, to be underlined.
 pub data Proposal { span: Span, kind: Kind, shown: Text, suspects: List<Exception> = [] }
+  where not shown.is_empty()
 
 pub type Document {
   pub readonly text: Text,

@@ -5,6 +5,8 @@ fn typed_document(text: Str) -> Document {
 }
 
 fn Document.replace(edit self, start: Size, end: Size, shown: Str) -> Int? {
+  require not shown.is_empty()
+
   @correct(Proposal { span: Span(start, end), kind: :replacement, shown })
 }
 
