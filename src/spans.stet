@@ -19,7 +19,7 @@ pub fn Span.overlaps(self, other: Span) -> Bool { @start < other.end and other.s
 
 pub fn Span.contains(self, other: Span) -> Bool { @start <= other.start and other.end <= @end }
 
-pub fn Span.shifted(self, distance: Int) -> Span { Span(@start + distance, @end + distance) }
+internal fn Span.shifted(self, distance: Int) -> Span { Span(@start + distance, @end + distance) }
 
 // Whether the span is within the text, and cuts no character in two.
 pub fn Span.fits(self, text: Str) -> Bool {
@@ -34,13 +34,13 @@ pub fn Edit.apply_to(self, edit text: Text) {
 }
 
 // Where the new text is, once the edit has been made.
-pub fn Edit.new_span(self) -> Span { Span(@span.start, @span.start + @text.size) }
+internal fn Edit.new_span(self) -> Span { Span(@span.start, @span.start + @text.size) }
 
 // How far the text after the edit moves.
-pub fn Edit.growth(self) -> Int { @text.size - (@span.end - @span.start) }
+internal fn Edit.growth(self) -> Int { @text.size - (@span.end - @span.start) }
 
 // Where a caret ends up. One that was inside the replaced text goes to the end of the new text.
-pub fn Edit.moved_caret(self, caret: Size) -> Size {
+internal fn Edit.moved_caret(self, caret: Size) -> Size {
   if caret <= @span.start { caret } else { max(caret, @span.end) + @growth() }
 }
 
