@@ -14,3 +14,28 @@
 5. An underline stays on its correction however I edit around it, and reverting it changes nothing else.
 6. A correction that I keep rejecting stops being made.
 7. The edits that my editor is handed always leave it with the same text as the package has.
+
+## Other rules
+**Words and tables**
+- Any key but a letter, a digit, an accent, an apostrophe or one of ``@ / \ _ = # $ % & + ^ | ` `` finishes a word. Moving the caret or pasting doesn't.
+- An entry that ends in a symbol is replaced as soon as it's complete. The longest entry wins, and it's matched against the keys, so `---` is found after `--` has become a dash.
+- An entry in lower case also matches with capitals, and passes them on. One with capitals only matches exactly. A table with an empty text on either side is refused whole.
+- Nothing is replaced in what looks like an address, a path or a flag. If the key after a period or a colon shows that it was inside an address or an abbreviation (`www.e`, `U.S`), the correction before it is withdrawn, and that isn't a rejection.
+- A table may change an abbreviation's case, but not its letters.
+
+**Capitals, quotes and spacing**
+- No capital follows an ellipsis, a `?` or `!` inside quotes or brackets, or a protected period. After an abbreviation, only a blank line starts a sentence.
+- Words such as `eBay` and `mp3` get no capital.
+- Quotes curl the English way. After a digit they stay straight, unless a quotation is open on that line.
+- Spaces are removed before `, . ; ! ?` once a space follows the mark. Two spaces after a sentence, and runs of three or more, are kept.
+
+**Taking back**
+- One Backspace takes back all that the last key corrected, as with the word and the quote in `teh"`. Later they're reverted one at a time.
+- "Right after" ends with any other key, a paste, a revert, a real move of the caret, or a host's edit between the correction and the caret. Otherwise Backspace deletes one visible character.
+- Editing inside a correction by hand removes its underline, and what's left of it isn't corrected again. That isn't counted as a rejection.
+- The starting text and the host's own edits count as pasted. A word with any pasted, restored or protected character is left alone.
+
+**Learning**
+- A word's exception ignores case, and stops both its replacement and its capital.
+- A rejected capital counts against its word, and against the word before the period as an abbreviation. The first to reach the limit is learned (the abbreviation, on a tie), and those rejections then stop counting against the other.
+- Rejections that haven't yet led to an exception last only as long as the Editor.
