@@ -65,7 +65,7 @@ Keep one `Editor` for each text field. **Positions count UTF-8 bytes.** One that
 
 After three rejections (`rules.patience`), the editor learns an exception: a word to leave alone, an abbreviation, a quote to keep straight, or a habit of spacing. NOTES.md has the finer rules.
 
-In a megabyte of text with 117,000 corrections, a key took about 2 µs at the end and 3 ms at the start, where every underline has to move.
+In a megabyte of text with 117,000 corrections, a key took about 3 µs at the end and 3 to 4 ms at the start, where every underline has to move.
 
 ## What's proved
 These hold for every call that returns.
