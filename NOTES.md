@@ -1,11 +1,5 @@
 # Notes
 
-## Open questions about the spec
-- **Does the Backspace that takes a correction back also delete the key that caused it?** It doesn't here: `teh␣` becomes `the␣`, and Backspace gives `teh␣`, which is "exactly what was typed".
-- **How often is "keeps rejecting"?** Three times in all, not necessarily in a row. The developer can choose another number.
-- **When does an occurrence stop being "that occurrence"?** When the last of its characters is deleted. The same word typed afresh is a new one.
-- **What if a span is protected after a correction was made in it?** The correction stays, and the writer can still take it back.
-
 ## Rules that must always hold
 1. Backspace right after a correction gives me back exactly what I typed.
 2. What I took back is never corrected again.
@@ -30,12 +24,16 @@
 - Spaces are removed before `, . ; ! ?` once a space follows the mark. Two spaces after a sentence, and runs of three or more, are kept.
 
 **Taking back**
+- The Backspace that takes a correction back keeps the key that caused it: `teh␣` becomes `the␣`, and Backspace gives `teh␣`.
+- An occurrence that was taken back ends when the last of its characters is deleted. The same word typed afresh is a new one.
+- If a span is protected after a correction was made in it, the correction stays, and the writer can still take it back.
 - One Backspace takes back all that the last key corrected, as with the word and the quote in `teh"`. Later they're reverted one at a time.
 - "Right after" ends with any other key, a paste, a revert, a real move of the caret, or a host's edit between the correction and the caret. Otherwise Backspace deletes one visible character.
 - Editing inside a correction by hand removes its underline, and what's left of it isn't corrected again. That isn't counted as a rejection.
 - The starting text and the host's own edits count as pasted. A word with any pasted, restored or protected character is left alone.
 
 **Learning**
+- "Keeps rejecting" is three times in all, not necessarily in a row. The developer can choose another number.
 - A word's exception ignores case, and stops both its replacement and its capital.
 - A rejected capital counts against its word, and against the word before the period as an abbreviation. The first to reach the limit is learned (the abbreviation, on a tie), and those rejections then stop counting against the other.
 - Rejections that haven't yet led to an exception last only as long as the Editor.
