@@ -1,6 +1,7 @@
 // Helpers that the other tests share.
 
 import autocorrect { Editor, Rules }
+import ../english
 
 pub fn sample_rules() -> Rules {
   var rules = Rules()
@@ -39,5 +40,18 @@ pub fn play(edit editor: Editor, keys: Str) -> Text {
 // What a new editor shows after these keys.
 pub fn typed(keys: Str) -> Text {
   var editor = Editor(sample_rules())
+  play(edit editor, keys)
+}
+
+// An empty editor with the starter tables, and these abbreviations too.
+pub fn english_editor(abbreviations: [Str] = []) -> Editor {
+  var rules = english.rules()
+  rules.add_abbreviations(abbreviations)
+  Editor(rules)
+}
+
+// What that editor shows after these keys.
+pub fn in_english(keys: Str, abbreviations: [Str] = []) -> Text {
+  var editor = english_editor(abbreviations)
   play(edit editor, keys)
 }
