@@ -1,6 +1,24 @@
-import ./typing { in_english }
+import ./typing { english_editor, in_english, play }
 
 expect in_english("open 9a.m. to 5p.m. daily ") == "Open 9a.m. to 5p.m. daily "
 
 expect in_english("add 10oz. of milk on the 21st. then stir ", ["oz."])
   == "Add 10oz. of milk on the 21st. Then stir "
+
+test "an abbreviation counts wherever it isn't the end of a word, a number or an ordinal" {
+  lead = each("", "(", "x-", "9", "10:30", "2.5", "B2", "٣", "fir", "é", "l'")
+  abbreviation = each("oz.", "a.m.", "et al.", "µg.", "sts.", "st.", "ND.", "rd.", "th.", "1.")
+  is_learned = each(true, false)
+
+  var editor = english_editor(if is_learned { [] } else { [abbreviation] })
+  if is_learned { editor.add_exception(:abbreviation(abbreviation)) }
+
+  counts = match lead {
+    "" | "(" | "x-" => true
+    "fir" | "é" | "l'" => false
+    else => abbreviation is not "st." | "ND." | "rd." | "th." | "1."
+  }
+
+  shown = play(edit editor, "So {lead}{abbreviation} next ")
+  expect shown.ends_with(if counts { " next " } else { " Next " })
+}
