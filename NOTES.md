@@ -19,6 +19,7 @@
 
 **Capitals, quotes and spacing**
 - No capital follows an ellipsis, a `?` or `!` inside quotes or brackets, or a protected period. After an abbreviation, only a blank line starts a sentence.
+- A listed or learned abbreviation counts straight after a digit (`9a.m.`), unless it's an ordinal's ending there (`21st.`) or starts with a digit itself. The end of a longer word (`first.`) is no abbreviation.
 - Words such as `eBay` and `mp3` get no capital.
 - Quotes curl the English way. After a digit they stay straight, unless a quotation is open on that line.
 - Spaces are removed before `, . ; ! ?` once a space follows the mark. Two spaces after a sentence, and runs of three or more, are kept.

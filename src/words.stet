@@ -102,7 +102,19 @@ pub fn ends_with_phrase(text: Str, phrase: Str) -> Bool {
     if not (rest.next_back() is some(c) and folded_char(c) == expected) { return false }
   }
 
-  is_word_start(rest)
+  can_start_phrase(rest, phrase)
+}
+
+// A phrase can start where a word can, or straight after a number, as "oz." does in "10oz.". There
+// it mustn't be more of the number, or the ending of an ordinal such as "21st".
+fn can_start_phrase(before: Str, phrase: Str) -> Bool {
+  if not (last_char(before) is some(previous) and unicode.is_digit(previous)) {
+    return is_word_start(before)
+  }
+
+  (first_word, _) = unicode.split_prefix_where(phrase, is_word_char)
+  is_more_digits = first_char(phrase) is some(first) and unicode.is_digit(first)
+  not is_more_digits and first_word is not "st" | "nd" | "rd" | "th"
 }
 
 // Gives the first letter a capital, unless the first word has a case of its own, as iPhone and x86

@@ -15,7 +15,9 @@ test "an abbreviation counts wherever it isn't the end of a word, a number or an
 
   counts = match lead {
     "" | "(" | "x-" => true
-    "fir" | "é" | "l'" => false
+    "fir" | "é" => false
+    // Rejecting the capital after "l'oz." teaches "oz.", so that exception has to stop it.
+    "l'" => is_learned and not abbreviation.contains(" ")
     else => abbreviation is not "st." | "ND." | "rd." | "th." | "1."
   }
 
