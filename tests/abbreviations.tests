@@ -24,3 +24,12 @@ test "an abbreviation counts wherever it isn't the end of a word, a number or an
   shown = play(edit editor, "So {lead}{abbreviation} next ")
   expect shown.ends_with(if counts { " next " } else { " Next " })
 }
+
+expect in_english("lay ten sq. ft. of tile in the sq. then stop ", ["sq. ft."])
+  == "Lay ten sq. ft. of tile in the sq. Then stop "
+
+test "the capitals inside an abbreviation go, and so do their underlines" {
+  var editor = english_editor(["U. S. A."])
+  expect play(edit editor, "made in the u. s. a. last year ") == "Made in the u. s. a. last year "
+  expect editor.underlines().map(underline => underline.shown) == ["Made"]
+}
