@@ -1,3 +1,5 @@
+import autocorrect { Editor }
+import ../english
 import ./typing { english_editor, in_english, play }
 
 expect in_english("open 9a.m. to 5p.m. daily ") == "Open 9a.m. to 5p.m. daily "
@@ -32,4 +34,47 @@ test "the capitals inside an abbreviation go, and so do their underlines" {
   var editor = english_editor(["U. S. A."])
   expect play(edit editor, "made in the u. s. a. last year ") == "Made in the u. s. a. last year "
   expect editor.underlines().map(underline => underline.shown) == ["Made"]
+}
+
+// The starter tables change the case of "i", and the letters of "teh" and "alot".
+table Part | keys: Str {
+  sq       | "sq"
+  ft       | "Ft"
+  e        | "é"
+  i        | "i"
+  teh      | "teh"
+  alot     | "Alot"
+}
+
+table Joint | keys: Str {
+  spaced    | ". "
+  tight     | "."
+  space     | " "
+  hyphen    | ".-"
+  comma     | ".,"
+}
+
+test "an abbreviation of several parts ends up as it was typed" (
+  first: Part,
+  second: (Joint, Part),
+  others: List<(Joint, Part)>,
+) {
+  abbreviation =
+    first.keys + ([second] + others).map(((joint, part)) => joint.keys + part.keys).join("") + "."
+
+  // One rejection would be enough to learn from.
+  var rules = english.rules()
+  rules.patience = 1
+  rules.add_abbreviations([abbreviation])
+  for lead in ["So ", "So 10", "So ("] {
+    var editor = Editor(rules)
+    keys = "{lead}{abbreviation} next {abbreviation} next "
+    expect play(edit editor, keys) == keys
+    expect editor.underlines().is_empty() and editor.exceptions().is_empty()
+  }
+}
+
+test "the parts of an abbreviation that's left unfinished still end sentences" {
+  (keys, shown) = each(("u. ", "u. "), ("u. s. ", "u. S. "), ("u. s. a! ", "u. S. A! "))
+  expect in_english("So {keys}then ", ["U. S. A."]) == "So {shown}Then "
 }
