@@ -4,7 +4,7 @@
 1. Backspace right after a correction gives me back exactly what I typed.
 2. What I took back is never corrected again.
 3. What I pasted, and what's in a protected span, is never corrected.
-4. A period after a listed abbreviation never gives me a capital.
+4. A period of a listed abbreviation, inner or last, never leaves me with a capital that I didn't type.
 5. An underline stays on its correction however I edit around it, and reverting it changes nothing else.
 6. A correction that I keep rejecting stops being made.
 7. The edits that my editor is handed always leave it with the same text as the package has.
@@ -15,11 +15,12 @@
 - An entry that ends in a symbol is replaced as soon as it's complete. The longest entry wins, and it's matched against the keys, so `---` is found after `--` has become a dash.
 - An entry in lower case also matches with capitals, and passes them on. One with capitals only matches exactly. A table with an empty text on either side is refused whole.
 - Nothing is replaced in what looks like an address, a path or a flag. If the key after a period or a colon shows that it was inside an address or an abbreviation (`www.e`, `U.S`), the correction before it is withdrawn, and that isn't a rejection.
-- A table may change an abbreviation's case, but not its letters.
+- A table may change an abbreviation's case, but not its letters, and not a lone letter among several parts (`i. e.`).
 
 **Capitals, quotes and spacing**
 - No capital follows an ellipsis, a `?` or `!` inside quotes or brackets, or a protected period. After an abbreviation, only a blank line starts a sentence.
 - A listed or learned abbreviation counts straight after a digit (`9a.m.`), unless it's an ordinal's ending there (`21st.`) or starts with a digit itself. The end of a longer word (`first.`) is no abbreviation.
+- Until an abbreviation of several parts (`sq. ft.`) is whole, its parts are corrected as words and sentences. Typing its last period withdraws the capitals that its inner periods caused, and any replacement that changed its letters, and that isn't a rejection. Completing it some other way, such as by a paste, withdraws nothing.
 - Words such as `eBay` and `mp3` get no capital.
 - Quotes curl the English way. After a digit they stay straight, unless a quotation is open on that line.
 - Spaces are removed before `, . ; ! ?` once a space follows the mark. Two spaces after a sentence, and runs of three or more, are kept.

@@ -87,8 +87,7 @@ pub fn Editor.finish_word(edit self) -> List<Edit> {
   caret = @selection().end
   if not @selection().is_empty() or words.starts_with_word(@text()[caret..]) { return [] }
 
-  word = proposals.for_word(@document, @rules, @learning, caret) else return []
-  made = correct(edit @document, @learning, [word])
+  made = correct(edit @document, @learning, proposals.for_word(@document, @rules, @learning, caret))
   edits = @document.take_edits()
   if not edits.is_empty() { @latest = made }
   edits

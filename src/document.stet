@@ -138,6 +138,11 @@ pub fn Document.correction_ending_at(self, end: Size) -> read Correction? {
   if correction.span.end == end { correction } else { none }
 }
 
+pub fn Document.corrections_over(self, span: Span) -> [Correction] {
+  (first, last) = @overlapping(span)
+  @corrections[first..last]
+}
+
 // Whether a correction may replace the span. It may swallow earlier ones, but only whole.
 pub fn Document.can_correct(self, span: Span) -> Bool {
   (first, last) = @overlapping(span)

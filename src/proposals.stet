@@ -1,6 +1,7 @@
 // Decides what a keystroke should correct. Nothing here changes the document.
 
-import ./document { Document, Proposal }
+import ./abbreviations { Abbreviation, Place }
+import ./document { Correction, Document, Proposal }
 import ./learning { Exception, Learning }
 import ./quotes { Quote }
 import ./replacements { Match }
@@ -24,11 +25,21 @@ pub fn for_key(document: Document, rules: Rules, learning: Learning, key: Char) 
   var proposals = List<Proposal>()
   if at_key is some(symbol) {
     proposals.push(symbol)
-    if symbol.span != key_span { return proposals }
+    if symbol.span != key_span {
+      // The entry has the last word, but its period may still have completed an abbreviation.
+      mends = for_abbreviation(document, rules, learning, key_span.start) else []
+      return proposals + mends.filter(mend => mend.span.end <= symbol.span.start)
+    }
   }
 
-  if words.is_boundary(key) and for_word(document, rules, learning, key_span.start) is some(word) {
-    proposals.push(word)
+  finished = if words.is_boundary(key) {
+    for_word(document, rules, learning, key_span.start)
+  } else {
+    []
+  }
+
+  if not finished.is_empty() {
+    proposals.append(finished)
   } else if rules.spacing and spacing.for_key(document.text[..key_span.start], key) is some(mend) {
     proposals.push(mend)
   }
@@ -36,8 +47,24 @@ pub fn for_key(document: Document, rules: Rules, learning: Learning, key: Char) 
   proposals
 }
 
-// The correction for a word that has been finished at `boundary`.
-pub fn for_word(document: Document, rules: Rules, learning: Learning, boundary: Size) -> Proposal? {
+// The corrections for a word that has been finished at `boundary`, with the rightmost first.
+pub fn for_word(
+  document: Document,
+  rules: Rules,
+  learning: Learning,
+  boundary: Size,
+) -> List<Proposal> {
+  if for_abbreviation(document, rules, learning, boundary) is some(mends) { return mends }
+
+  if for_plain_word(document, rules, learning, boundary) is some(word) { [word] } else { [] }
+}
+
+fn for_plain_word(
+  document: Document,
+  rules: Rules,
+  learning: Learning,
+  boundary: Size,
+) -> Proposal? {
   // A closing single quote isn't a boundary, since it could have been an apostrophe.
   before = words.without_last(document.text[..boundary], words.is_apostrophe)
   if not words.ends_with_word(before) { return none }
@@ -67,7 +94,70 @@ pub fn for_word(document: Document, rules: Rules, learning: Learning, boundary: 
 fn spoils_abbreviation(text: Str, found: Match, rules: Rules, learning: Learning) -> Bool {
   text.get(found.span.end) == '.'
     and sentences.ends_with_abbreviation(text[..found.span.end + 1], rules, learning)
-    and words.folded(found.shown) != words.folded(found.typed)
+    and not words.is_same_but_for_case(found.typed, found.shown)
+}
+
+// The period that completes "u. s. a." shows that its parts were neither words nor sentences, so it
+// mends what was done to them. Returns none if there's no such period at `boundary`.
+fn for_abbreviation(
+  document: Document,
+  rules: Rules,
+  learning: Learning,
+  boundary: Size,
+) -> List<Proposal>? {
+  after = document.text[boundary..]
+  if not after.starts_with(".") { return none }
+
+  as_typed = abbreviations.find(document, rules, learning, Place { position: boundary, after })
+
+  // A table may change the case of the last part, or mend a slip in it.
+  if replacements.longest_match(document, rules, boundary) is some(found)
+      and (as_typed is none
+        or (words.is_same_but_for_case(found.typed, found.shown) and not is_initial(found))) {
+    place = Place { position: found.span.start, word: found.shown, after }
+    abbreviation = try abbreviations.find(document, rules, learning, place)
+    return [replacement(found, rules, learning)]
+      + for_parts(document, rules, learning, abbreviation, found.span.start)
+  }
+
+  for_parts(document, rules, learning, try as_typed, boundary)
+}
+
+// Mends the corrections in an abbreviation up to `end`, with the rightmost first.
+fn for_parts(
+  document: Document,
+  rules: Rules,
+  learning: Learning,
+  abbreviation: Abbreviation,
+  end: Size,
+) -> List<Proposal> {
+  var mends = List<Proposal>()
+  for part in reverse document.corrections_over(Span(abbreviation.start, end)) {
+    Correction { id, span, kind, typed, .. } = part
+    opens_sentence = span.start <= abbreviation.start
+      and sentences.starts_at(document, rules, learning, span.start)
+
+    if abbreviation.spoilers.has(id) or (kind is :capital and not opens_sentence) {
+      mends.push(withdrawal(document, span))
+    } else if kind is :replacement and not opens_sentence {
+      // The entry stays, without the capital that a period may have added to it.
+      found = Match { span, typed, shown: rules.replacement(typed) else panic("an entry made it") }
+      mends.push(
+        if is_initial(found) {
+          withdrawal(document, span)
+        } else {
+          replacement(found, rules, learning)
+        }
+      )
+    }
+  }
+
+  mends
+}
+
+// A lone letter in an abbreviation isn't the word that a table gives a capital, as in "i. e.".
+fn is_initial(found: Match) -> Bool {
+  found.typed.char_count() == 1 and words.is_same_but_for_case(found.typed, found.shown)
 }
 
 // A period looks like the end of a word until the next key, so "U.S" and "www.example.com" have to

@@ -85,12 +85,23 @@ pub fn last_word_start(text: Str) -> Size {
   start + unicode.split_prefix_where(text[start..], is_apostrophe).0.size
 }
 
-fn folded_char(c: Char) -> Char {
+pub fn folded_char(c: Char) -> Char {
   if c == '’' { '\'' } else { unicode.lower_char(c) }
 }
 
 // The form in which words are compared when case doesn't matter.
 pub fn folded(text: Str) -> Text { Text.from_chars(text.char_list().map(folded_char)) }
+
+pub fn is_same_but_for_case(a: Str, b: Str) -> Bool { folded(a) == folded(b) }
+
+pub fn starts_with_folded(text: Str, prefix: Str) -> Bool {
+  var rest = text
+  for expected in prefix.chars {
+    if not (rest.next_char() is some(c) and folded_char(c) == expected) { return false }
+  }
+
+  true
+}
 
 // The form in which abbreviations are kept, which is folded and has its last period.
 pub fn as_abbreviation(text: Str) -> Text { folded(text.trim_suffix(".")) + "." }
@@ -107,7 +118,7 @@ pub fn ends_with_phrase(text: Str, phrase: Str) -> Bool {
 
 // A phrase can start where a word can, or straight after a number, as "oz." does in "10oz.". There
 // it mustn't be more of the number, or the ending of an ordinal such as "21st".
-fn can_start_phrase(before: Str, phrase: Str) -> Bool {
+pub fn can_start_phrase(before: Str, phrase: Str) -> Bool {
   if not (last_char(before) is some(previous) and unicode.is_digit(previous)) {
     return is_word_start(before)
   }

@@ -1,4 +1,4 @@
-import autocorrect { Editor }
+import autocorrect { Editor, Protection, Span }
 import ../english
 import ./typing { english_editor, in_english, play }
 
@@ -77,4 +77,60 @@ test "an abbreviation of several parts ends up as it was typed" (
 test "the parts of an abbreviation that's left unfinished still end sentences" {
   (keys, shown) = each(("u. ", "u. "), ("u. s. ", "u. S. "), ("u. s. a! ", "u. S. A! "))
   expect in_english("So {keys}then ", ["U. S. A."]) == "So {shown}Then "
+}
+
+fn spaced(keys: Str) -> Text { in_english(keys, ["sq. ft.", "u. s. a.", "s. a.", "i. e."]) }
+
+expect spaced("sq. ft. is it. i. e. so ") == "Sq. ft. is it. I. e. so "
+expect spaced("So esq. ft. so ") == "So esq. Ft. So "
+expect spaced("So sq. ft x⌫⌫. so ") == "So sq. ft. so "
+expect spaced("So u. s ⌫⌫. a. so ") == "So u. s. a. so "
+
+// Nothing was corrected by the last period, so Backspace deletes it.
+expect spaced("So u. s. a.⌫") == "So u. s. a"
+
+test "a learned abbreviation has no capital inside either" {
+  var editor = english_editor()
+  editor.add_exception(:abbreviation("U. S. A."))
+  expect play(edit editor, "So u. s. a. so ") == "So u. s. a. so "
+}
+
+test "pasted and protected parts stay as they are, and the others are mended" {
+  var editor = english_editor(["a. b. c. d. e."])
+  _ = play(edit editor, "So a. b. ")
+  _ = editor.paste("C.")
+  _ = play(edit editor, " d. ")
+  editor.protect([Protection { span: Span(12, 13) }])
+  expect play(edit editor, "e. so ") == "So a. b. C. D. e. so "
+}
+
+test "a part that's typed again inside a whole abbreviation gets no capital" {
+  var editor = english_editor(["u. s. a."])
+  _ = play(edit editor, "So u. s. a. so ")
+  (keys, end) = each(("s.", 8), ("s", 7))
+  editor.select(6, end)
+  _ = play(edit editor, keys)
+  _ = editor.finish_word()
+  expect editor.text() == "So u. s. a. so "
+}
+
+test "a table can mend a part or change its case, but can't spoil it" {
+  var rules = english.rules()
+  rules.add_replacements([("cti", "cit"), ("dr", "Dr"), ("per sq", "per square"), ("med.", "Med.")])
+  rules.add_abbreviations([
+    "op. cit.", "loc. cit. p.", "Prof. Dr.", "Dr. h. c.", "c. h. med.", "sq. ft.",
+  ])
+  (keys, shown) = each(
+    ("op. cti. so ", "op. cit. so "),
+    ("op. cti.⌫", "op. cti."),
+    ("loc. cti. p. so ", "loc. cit. p. so "),
+    ("loc. cti. p.⌫", "loc. cti. p."),
+    ("prof. dr. so ", "prof. Dr. so "),
+    ("dr. h. c. so ", "Dr. h. c. so "),
+    ("c. h. med. so ", "c. h. Med. so "),
+    ("per sq. ft. so ", "per sq. ft. so "),
+  )
+
+  var editor = Editor(rules)
+  expect play(edit editor, "So {keys}") == "So {shown}"
 }

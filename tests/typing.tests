@@ -21,7 +21,7 @@ pub fn sample_rules() -> Rules {
     ("'tis", "'tis"),
   ])
 
-  rules.add_abbreviations(["Dr", "e.g.", "i.e.", "etc.", "et al.", "st"])
+  rules.add_abbreviations(["Dr", "e.g.", "i.e.", "etc.", "et al.", "st", "u. s. a.", "i. teh. so."])
   rules
 }
 
