@@ -1,6 +1,6 @@
 import autocorrect { Editor }
 import ../english
-import ./typing { in_english, play }
+import ./typing { english_editor, in_english, play }
 
 test "a flag stays as it was typed, and nothing is learned from that" {
   var rules = english.rules()
@@ -13,3 +13,26 @@ test "a flag stays as it was typed, and nothing is learned from that" {
 
 expect in_english("-for-i ") == "-for-i "
 expect in_english("wait -- no, a--b ---and --Mark ") == "Wait – no, a–b —and –Mark "
+
+test "a flag stays as it was typed, whatever is in it" (picks: List<u8>) {
+  set_time_limit(120s)
+  entries = english.spellings + english.contractions + english.symbols
+  pieces = entries.map(entry => entry.0) + ["-", "-", "-", ",", ",", ".", "=", "\"", "'", "X", ":"]
+  rest = picks.map(pick => pieces[Int(pick) % pieces.size]).join("")
+  for lead in ["", "So ", "So.\n", "So\t", "So\u{a0}"] {
+    for start in ["-a", "--a", "--é-"] {
+      var editor = english_editor()
+      expect play(edit editor, "{lead}{start}{rest} ") == "{lead}{start}{rest} "
+      expect editor.underlines().is_empty()
+      expect play(edit editor, "X teh ").ends_with(" X the ")
+    }
+  }
+}
+
+test "hyphens that don't start a flag become dashes" {
+  (hyphens, dash) = each(("--", "–"), ("---", "—"))
+  lead = each("", "So ", "So", "So (", "5")
+  next = each("x", "X", "5", " ", "(", "你")
+  is_flag = hyphens == "--" and lead is "" | "So " and next == "x"
+  expect in_english(lead + hyphens + next) == lead + (if is_flag { hyphens } else { dash }) + next
+}
