@@ -14,7 +14,8 @@
 - Any key but a letter, a digit, an accent, an apostrophe or one of ``@ / \ _ = # $ % & + ^ | ` `` finishes a word. Moving the caret or pasting doesn't.
 - An entry that ends in a symbol is replaced as soon as it's complete. The longest entry wins, and it's matched against the keys, so `---` is found after `--` has become a dash.
 - An entry in lower case also matches with capitals, and passes them on. One with capitals only matches exactly. A table with an empty text on either side is refused whole.
-- Nothing is replaced in what looks like an address, a path or a flag. If the key after a period or a colon shows that it was inside an address or an abbreviation (`www.e`, `U.S`), the correction before it is withdrawn, and that isn't a rejection.
+- Nothing is replaced in what looks like an address or a path, or straight after hyphens that start a word and are still hyphens (`-Teh`). If the key after a period or a colon shows that it was inside an address or an abbreviation (`www.e`, `U.S`), the correction before it is withdrawn, and that isn't a rejection.
+- A flag is one or two hyphens, at the start of the text or after white space, followed directly by a lower-case letter, and it runs to the next white space. Typing that letter withdraws the dash, and that isn't a rejection. Nothing in a flag is replaced, no space is added to it, and its quotes stay straight unless they close a quotation that's open on that line.
 - A table may change an abbreviation's case, but not its letters, and not a lone letter among several parts (`i. e.`).
 
 **Capitals, quotes and spacing**

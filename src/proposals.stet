@@ -1,7 +1,9 @@
 // Decides what a keystroke should correct. Nothing here changes the document.
 
+import unicode
 import ./abbreviations { Abbreviation, Place }
 import ./document { Correction, Document, Proposal }
+import ./flags
 import ./learning { Exception, Learning }
 import ./quotes { Quote }
 import ./replacements { Match }
@@ -40,6 +42,8 @@ pub fn for_key(document: Document, rules: Rules, learning: Learning, key: Char) 
 
   if not finished.is_empty() {
     proposals.append(finished)
+  } else if for_hyphens(document, rules, learning, key, key_span.start) is some(hyphens) {
+    proposals.push(hyphens)
   } else if rules.spacing and spacing.for_key(document.text[..key_span.start], key) is some(mend) {
     proposals.push(mend)
   }
@@ -182,6 +186,21 @@ fn for_inner_period(
   if carries_on { withdrawal(document, correction.span) } else { none }
 }
 
+// Only the key after "--" shows whether it's a flag. A lower-case letter withdraws the dash, and
+// any other key makes one that was held back because such a letter used to follow.
+fn for_hyphens(
+  document: Document,
+  rules: Rules,
+  learning: Learning,
+  key: Char,
+  end: Size,
+) -> Proposal? {
+  hyphens = try flags.opening_hyphens(document, end)
+  if unicode.is_lower(key) { return withdrawal(document, hyphens) }
+
+  replacement(try replacements.longest_match(document, rules, end), rules, learning)
+}
+
 // An entry that ends in a symbol, such as "(c)", is its own boundary.
 fn for_symbol(
   document: Document,
@@ -202,7 +221,14 @@ fn for_symbol(
 fn for_quote(document: Document, rules: Rules, key: Char, key_span: Span) -> Proposal? {
   if not rules.quotes { return none }
 
-  curled = (try Quote.of_key(key)).after(document.text[..key_span.start])
+  quote = try Quote.of_key(key)
+  before = document.text[..key_span.start]
+  curled = if flags.overlap(document.text, key_span) {
+    quote.straight_unless_open(before)
+  } else {
+    quote.after(before)
+  }
+
   Proposal { span: key_span, kind: :quote, shown: "{curled}", suspects: [:quote(key)] }
 }
 

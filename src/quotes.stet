@@ -16,15 +16,17 @@ pub fn Quote.after(self, before: Str) -> Char {
   if previous.is_space() or words.is_opener(previous) { return @opening }
 
   // After a number it means feet or inches, unless there's a quotation for it to close.
-  if unicode.is_digit(previous) {
-    return if @is_open(before) { @closing } else { @straight }
-  }
+  if unicode.is_digit(previous) { return @straight_unless_open(before) }
 
   if words.is_word_char(previous) or words.is_closer(previous) { return @closing }
   if previous is '.' | ',' | '!' | '?' | '…' { return @closing }
 
   // A dash can come on either side, as in `said—"stop—"`.
   if @is_open(before) { @closing } else { @opening }
+}
+
+pub fn Quote.straight_unless_open(self, before: Str) -> Char {
+  if @is_open(before) { @closing } else { @straight }
 }
 
 // Whether the last line of the text has a quotation that hasn't been closed.

@@ -1,15 +1,16 @@
 // Finds entries of the replacement tables in what was typed.
 
 import ./document { Document }
+import ./flags
 import ./rules { Rules }
 import ./spans { Span }
 import ./words
 
 pub data Match { span: Span, typed: Text, shown: Text }
 
-// The longest entry that was typed just before `end`, and doesn't begin in the middle of a word
-// or an address. It's matched against the keys and not the text, so "---" is found after "--" has
-// become a dash.
+// The longest entry that was typed just before `end`, doesn't begin in the middle of a word or an
+// address, and touches no flag. It's matched against the keys and not the text, so "---" is found
+// after "--" has become a dash.
 pub fn longest_match(document: Document, rules: Rules, end: Size) -> Match? {
   var longest: Match? = none
   var start = end
@@ -25,7 +26,9 @@ pub fn longest_match(document: Document, rules: Rules, end: Size) -> Match? {
       continue
     }
 
-    if rules.replacement(typed) is some(shown) and not words.is_in_address(document.text, start) {
+    if rules.replacement(typed) is some(shown)
+        and not words.is_in_address(document.text, start)
+        and not flags.overlap(document.text, span) {
       longest = Match { span, typed, shown }
     }
   }

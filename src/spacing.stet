@@ -3,6 +3,7 @@
 
 import unicode
 import ./document { Proposal }
+import ./flags
 import ./spans { Span }
 import ./words
 
@@ -29,6 +30,7 @@ fn no_space_after_comma(before: Str, key: Char) -> Proposal? {
   clause = before[..before.size - 1].trim_end_chars(" ")
   if not (has_case(try words.last_char(clause)) and has_case(key)) { return none }
   if words.is_in_address(before, clause.size) { return none }
+  if flags.overlap(before, Span(clause.size, before.size)) { return none }
   mend(before, clause.size, ", ", habit: ",")
 }
 

@@ -61,8 +61,8 @@ pub fn continues_address(before: Str, next: Char) -> Bool {
   }
 }
 
-// Whether a position is inside something like a URL, a path, a tag or a command's flag, going by
-// what comes before it since the last space.
+// Whether a position is inside something like a URL, a path, a tag or an option such as "-I", going
+// by what comes before it since the last space.
 pub fn is_in_address(text: Str, position: Size) -> Bool {
   var rest = text[..position], next = first_char(text[position..])
   while last_char(rest) is some(c) and not c.is_space() {

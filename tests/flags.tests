@@ -1,4 +1,4 @@
-import autocorrect { Editor }
+import autocorrect { Editor, Protection, Rules }
 import ../english
 import ./typing { english_editor, in_english, play }
 
@@ -35,4 +35,41 @@ test "hyphens that don't start a flag become dashes" {
   next = each("x", "X", "5", " ", "(", "你")
   is_flag = hyphens == "--" and lead is "" | "So " and next == "x"
   expect in_english(lead + hyphens + next) == lead + (if is_flag { hyphens } else { dash }) + next
+}
+
+expect in_english(`use "--all" or "ls --all" -x="y" `) == `Use “–all” or “ls --all” -x="y" `
+
+// The letter corrected nothing, so Backspace deletes it, and the hyphens are then no flag.
+expect in_english("So --a⌫") == "So --"
+expect in_english("So --a⌫ x") == "So – x"
+expect in_english("So --a⌫ ⌫") == "So -- "
+expect in_english("So --⌫all ") == "So --all "
+
+test "hyphens that are typed in front of a word make a flag, until something comes between" {
+  (keys, shown) = each(("--", "--"), ("-- ", "– "), ("---", "—"), ("--X", "–X"), ("--x", "--x"))
+  var editor = english_editor()
+  _ = editor.paste("So all")
+  editor.move_caret(3)
+  expect play(edit editor, keys) == "So {shown}all"
+}
+
+test "a dash that was pasted or protected stays in front of a letter" {
+  var editor = english_editor()
+  if each(true, false) {
+    _ = editor.paste("So –")
+  } else {
+    _ = play(edit editor, "So --")
+    editor.protect([Protection { span: editor.underlines()[0].span }])
+  }
+
+  expect play(edit editor, "all ") == "So –all "
+}
+
+test "no table reaches into a flag" {
+  var rules = Rules()
+  rules.add_replacements([
+    each(("-", "−"), (" --", " –"), ("--all", "x"), ("ls -l", "x"), ("l so", "x")),
+  ])
+  var editor = Editor(rules)
+  expect play(edit editor, "So ls -l so --all so ") == "So ls -l so --all so "
 }

@@ -151,7 +151,7 @@ fn Session.select(edit self, span: Span) {
 const fragments: List<Text> = [
   "teh ", "teh", "i", "i.e. ", "omw,", "could of ", "would'nt ", "'tis ", "(c)", "--", "-", "...",
   "Dr. ", "é", "cafe\"", "1/2", "so ", "so. ", " ", " ", ",", ".", "?", "\"", "'", "\n", "🙂", "’",
-  "u. s. ", "a.", "i. teh. ",
+  "u. s. ", "a.", "i. teh. ", " --", " -a",
 ]
 
 fn Session.step(edit self, edit rng: random.Rng) {

@@ -1,0 +1,47 @@
+// Finds a command's flags. A flag is one or two hyphens, at the start of the text or after white
+// space, followed directly by a lower-case letter. It runs to the next white space.
+
+import unicode
+import ./document { Document }
+import ./spans { Span }
+import ./words
+
+// Whether any of a span is in a flag.
+pub fn overlap(text: Str, span: Span) -> Bool {
+  starts_with_space = words.first_char(text[span.start..]) is some(first) and first.is_space()
+  start = if starts_with_space {
+    span.start
+  } else {
+    words.without_last(text[..span.start], c => not c.is_space()).size
+  }
+
+  for at in start..span.end {
+    if text[at] == '-' and starts_at(text, at) { return true }
+  }
+
+  false
+}
+
+// The hyphens that were typed just before `end`, if a lower-case letter would make them a flag.
+// They may have been replaced, even together with the space before them.
+pub fn opening_hyphens(document: Document, end: Size) -> Span? {
+  var start = end
+  while words.last_char(document.text[..start]) is some(previous)
+      and not words.is_word_char(previous) {
+    start = document.correction_ending_at(start)?.span.start else (start - previous.utf8_size())
+    keys = document.as_typed(Span(start, end))
+    (spaces, hyphens) = unicode.split_prefix_where(keys, c => c.is_space())
+    if hyphens is not "-" | "--" { break }
+    if not spaces.is_empty() or can_follow(document.text[..start]) { return Span(start, end) }
+  }
+
+  none
+}
+
+fn starts_at(text: Str, position: Size) -> Bool {
+  name =
+    text[position..].strip_prefix("--") else text[position..].strip_prefix("-") else return false
+  can_follow(text[..position]) and words.first_char(name) is some(first) and unicode.is_lower(first)
+}
+
+fn can_follow(before: Str) -> Bool { (words.last_char(before) else ' ').is_space() }
