@@ -24,6 +24,7 @@
 - Until an abbreviation of several parts (`sq. ft.`) is whole, its parts are corrected as words and sentences. Typing its last period withdraws the capitals that its inner periods caused, and any replacement that changed its letters, and that isn't a rejection. Completing it some other way, such as by a paste, withdraws nothing.
 - Words such as `eBay` and `mp3` get no capital.
 - Quotes curl the English way. After a digit they stay straight, unless a quotation is open on that line.
+- An entry that starts with an apostrophe and stays the same (`'em`, `'90s`) only curls that apostrophe, and keeps the case that was typed. No entry starts at an apostrophe between digits (`1'30s`).
 - Spaces are removed before `, . ; ! ?` once a space follows the mark. Two spaces after a sentence, and runs of three or more, are kept.
 
 **Taking back**

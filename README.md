@@ -60,8 +60,10 @@ Keep one `Editor` for each text field. **Positions count UTF-8 bytes.** One that
 |-|-|-|
 | Replacements | `teh` → `the`, `Teh` → `The`, `(c)` → `©`. An entry may have several words, and a later one overrides an earlier one | Add no table |
 | Capitals | The first word of a sentence or a line, unless it follows an abbreviation | `rules.capitals = false` |
-| Quotes | `"it's"` → `“it’s”`, while `5'10"` stays | `rules.quotes = false` |
+| Quotes | `"it's"` → `“it’s”`, while `5'10"` stays. With the starter tables, `'90s` → `’90s` | `rules.quotes = false` |
 | Spacing | `a , b` and `a,b` → `a, b`, and two spaces between words → one | `rules.spacing = false` |
+
+A bare `'99` can't be told from the start of a quotation, so it gets an opening quote: `‘99`.
 
 After three rejections (`rules.patience`), the editor learns an exception: a word to leave alone, an abbreviation, a quote to keep straight, or a habit of spacing. NOTES.md has the finer rules.
 

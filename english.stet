@@ -39,6 +39,16 @@ pub const contractions: List<(Str, Str)> = [
   ("'til", "'til"),
   ("'tis", "'tis"),
   ("'twas", "'twas"),
+  ("'00s", "'00s"),
+  ("'10s", "'10s"),
+  ("'20s", "'20s"),
+  ("'30s", "'30s"),
+  ("'40s", "'40s"),
+  ("'50s", "'50s"),
+  ("'60s", "'60s"),
+  ("'70s", "'70s"),
+  ("'80s", "'80s"),
+  ("'90s", "'90s"),
 ]
 
 pub const symbols: List<(Str, Str)> = [

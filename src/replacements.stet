@@ -22,9 +22,9 @@ pub fn longest_match(document: Document, rules: Rules, end: Size) -> Match? {
     typed = document.as_typed(span)
     if not rules.could_replace(typed) { break }
 
-    if words.starts_with_word(typed) and not words.is_word_start(document.text[..start]) {
-      continue
-    }
+    before = document.text[..start]
+    if words.starts_with_word(typed) and not words.is_word_start(before) { continue }
+    if words.is_mark_in_number(before, typed) { continue }
 
     if rules.replacement(typed) is some(shown)
         and not words.is_in_address(document.text, start)

@@ -53,9 +53,14 @@ internal fn Rules.could_replace(self, typed: Str) -> Bool {
 
 // An entry in lower case also matches the same text with capitals, and passes them on.
 internal fn Rules.replacement(self, typed: Str) -> Text? {
-  if @replacements.get(words.straightened(typed)) is some(exact) { return exact }
+  exact = words.straightened(typed)
+  key = if @replacements.has(exact) { exact } else { words.folded(typed) }
+  shown = try @replacements.get(key)
 
-  shown = try @replacements.get(words.folded(typed))
+  // An entry that stays the same, such as "'90s", is only there for its apostrophe.
+  if shown == key and key.starts_with("'") { return typed }
+  if key == exact { return shown }
+
   capitals = typed.char_list().count(unicode.is_upper)
   if capitals > 1 and typed == unicode.upper(typed) { return unicode.upper(shown) }
   if words.first_char(typed) is some(first) and unicode.is_upper(first) {

@@ -47,9 +47,20 @@ pub fn starts_with_word(text: Str) -> Bool { first_char(text) is some(c) and is_
 
 pub fn ends_with_word(text: Str) -> Bool { last_char(text) is some(c) and is_word_char(c) }
 
+fn starts_with_digit(text: Str) -> Bool { first_char(text) is some(c) and unicode.is_digit(c) }
+
+fn ends_with_digit(text: Str) -> Bool { last_char(text) is some(c) and unicode.is_digit(c) }
+
 // Whether a letter would begin a word here. The t in "don't" doesn't.
 pub fn is_word_start(before: Str) -> Bool {
   not ends_with_word(without_last(before, is_apostrophe))
+}
+
+// Whether `rest` starts with an apostrophe between digits, which means feet or minutes, as in
+// 1'30s.
+pub fn is_mark_in_number(before: Str, rest: Str) -> Bool {
+  (marks, after) = unicode.split_prefix_where(rest, is_apostrophe)
+  not marks.is_empty() and ends_with_digit(before) and starts_with_digit(after)
 }
 
 // Whether `next` makes the period or colon before it part of an address, a file's name or a number.
@@ -119,13 +130,10 @@ pub fn ends_with_phrase(text: Str, phrase: Str) -> Bool {
 // A phrase can start where a word can, or straight after a number, as "oz." does in "10oz.". There
 // it mustn't be more of the number, or the ending of an ordinal such as "21st".
 pub fn can_start_phrase(before: Str, phrase: Str) -> Bool {
-  if not (last_char(before) is some(previous) and unicode.is_digit(previous)) {
-    return is_word_start(before)
-  }
+  if not ends_with_digit(before) { return is_word_start(before) }
 
   (first_word, _) = unicode.split_prefix_where(phrase, is_word_char)
-  is_more_digits = first_char(phrase) is some(first) and unicode.is_digit(first)
-  not is_more_digits and first_word is not "st" | "nd" | "rd" | "th"
+  not starts_with_digit(phrase) and first_word is not "st" | "nd" | "rd" | "th"
 }
 
 // Gives the first letter a capital, unless the first word has a case of its own, as iPhone and x86
