@@ -29,10 +29,12 @@ fn find_phrase(document: Document, phrase: Str, place: Place) -> Abbreviation? {
       continue
     }
 
+    is_first_part = words.without_last(phrase[..period], c => not words.is_boundary(c)).is_empty()
+    if is_first_part { break }
+
     wanted = phrase[..period].strip_suffix(words.folded(place.word)) else continue
     found = ending_at(document, place.position, wanted) else continue
     if found.start < place.position
-        and phrase[..period].char_list().any(words.is_boundary)
         and words.can_start_phrase(document.text[..found.start], phrase) {
       return found
     }

@@ -27,7 +27,7 @@ pub fn overlap(text: Str, span: Span) -> Bool {
 pub fn opening_hyphens(document: Document, end: Size) -> Span? {
   var start = end
   while words.last_char(document.text[..start]) is some(previous)
-      and not words.is_word_char(previous) {
+      and not (words.is_word_char(previous) or previous.is_space()) {
     start = document.correction_ending_at(start)?.span.start else (start - previous.utf8_size())
     keys = document.as_typed(Span(start, end))
     (spaces, hyphens) = unicode.split_prefix_where(keys, c => c.is_space())
@@ -39,8 +39,8 @@ pub fn opening_hyphens(document: Document, end: Size) -> Span? {
 }
 
 fn starts_at(text: Str, position: Size) -> Bool {
-  name =
-    text[position..].strip_prefix("--") else text[position..].strip_prefix("-") else return false
+  rest = text[position..]
+  name = rest.strip_prefix("--") else rest.strip_prefix("-") else return false
   can_follow(text[..position]) and words.first_char(name) is some(first) and unicode.is_lower(first)
 }
 

@@ -29,7 +29,7 @@ pub fn for_key(document: Document, rules: Rules, learning: Learning, key: Char) 
     proposals.push(symbol)
     if symbol.span != key_span {
       // The entry has the last word, but its period may still have completed an abbreviation.
-      mends = for_abbreviation(document, rules, learning, key_span.start) else []
+      mends = for_abbreviation(document, rules, learning, key_span.start, entry: none) else []
       return proposals + mends.filter(mend => mend.span.end <= symbol.span.start)
     }
   }
@@ -58,23 +58,28 @@ pub fn for_word(
   learning: Learning,
   boundary: Size,
 ) -> List<Proposal> {
-  if for_abbreviation(document, rules, learning, boundary) is some(mends) { return mends }
+  // A closing single quote isn't a boundary, since it could have been an apostrophe.
+  before = words.without_last(document.text[..boundary], words.is_apostrophe)
+  is_word = words.ends_with_word(before)
+  entry = if is_word { replacements.longest_match(document, rules, before.size) } else { none }
+  if for_abbreviation(document, rules, learning, boundary, entry) is some(mends) { return mends }
 
-  if for_plain_word(document, rules, learning, boundary) is some(word) { [word] } else { [] }
+  if is_word and for_plain_word(document, rules, learning, before, entry) is some(word) {
+    [word]
+  } else {
+    []
+  }
 }
 
+// The correction for the word at the end of `before`, given the tables' entry for it.
 fn for_plain_word(
   document: Document,
   rules: Rules,
   learning: Learning,
-  boundary: Size,
+  before: Str,
+  entry: Match?,
 ) -> Proposal? {
-  // A closing single quote isn't a boundary, since it could have been an apostrophe.
-  before = words.without_last(document.text[..boundary], words.is_apostrophe)
-  if not words.ends_with_word(before) { return none }
-
-  if replacements.longest_match(document, rules, before.size) is some(found)
-      and not spoils_abbreviation(document.text, found, rules, learning) {
+  if entry is some(found) and not spoils_abbreviation(document.text, found, rules, learning) {
     var proposal = replacement(found, rules, learning)
     if sentences.starts_at(document, rules, learning, found.span.start) {
       proposal.shown = words.capitalized(proposal.shown)
@@ -108,6 +113,7 @@ fn for_abbreviation(
   rules: Rules,
   learning: Learning,
   boundary: Size,
+  entry: Match?,
 ) -> List<Proposal>? {
   after = document.text[boundary..]
   if not after.starts_with(".") { return none }
@@ -115,10 +121,15 @@ fn for_abbreviation(
   as_typed = abbreviations.find(document, rules, learning, Place { position: boundary, after })
 
   // A table may change the case of the last part, or mend a slip in it.
-  if replacements.longest_match(document, rules, boundary) is some(found)
+  if entry is some(found)
       and (as_typed is none
         or (words.is_same_but_for_case(found.typed, found.shown) and not is_initial(found))) {
-    place = Place { position: found.span.start, word: found.shown, after }
+    place = Place {
+      position: found.span.start,
+      word: found.shown,
+      after: document.text[found.span.end..],
+    }
+
     abbreviation = try abbreviations.find(document, rules, learning, place)
     return [replacement(found, rules, learning)]
       + for_parts(document, rules, learning, abbreviation, found.span.start)

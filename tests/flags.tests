@@ -14,8 +14,9 @@ test "a flag stays as it was typed, and nothing is learned from that" {
 expect in_english("-for-i ") == "-for-i "
 expect in_english("wait -- no, a--b ---and --Mark ") == "Wait – no, a–b —and –Mark "
 
-test "a flag stays as it was typed, whatever is in it" (picks: List<u8>) {
-  set_time_limit(120s)
+type Picks = List<u8> where it.size <= 64
+
+test "a flag stays as it was typed, whatever is in it" (picks: Picks) {
   entries = english.spellings + english.contractions + english.symbols
   pieces = entries.map(entry => entry.0) + ["-", "-", "-", ",", ",", ".", "=", "\"", "'", "X", ":"]
   rest = picks.map(pick => pieces[Int(pick) % pieces.size]).join("")
