@@ -59,15 +59,17 @@ Keep one `Editor` for each text field. **Positions count UTF-8 bytes.** One that
 | Kind | Examples | To turn it off |
 |-|-|-|
 | Replacements | `teh` → `the`, `Teh` → `The`, `(c)` → `©`. An entry may have several words, and a later one overrides an earlier one | Add no table |
-| Capitals | The first word of a sentence or a line, unless it follows an abbreviation | `rules.capitals = false` |
+| Capitals | The first word of a sentence or a line, unless it follows an abbreviation (`9a.m. to`) or is inside one (`sq. ft.`, if that's listed) | `rules.capitals = false` |
 | Quotes | `"it's"` → `“it’s”`, while `5'10"` stays. With the starter tables, `'90s` → `’90s` | `rules.quotes = false` |
 | Spacing | `a , b` and `a,b` → `a, b`, and two spaces between words → one | `rules.spacing = false` |
+
+A command's flag, such as `--all` or `-for-i`, stays as it's typed.
 
 A bare `'99` can't be told from the start of a quotation, so it gets an opening quote: `‘99`.
 
 After three rejections (`rules.patience`), the editor learns an exception: a word to leave alone, an abbreviation, a quote to keep straight, or a habit of spacing. NOTES.md has the finer rules.
 
-In a megabyte of text with 117,000 corrections, a key took about 3 µs at the end and 3 to 4 ms at the start, where every underline has to move.
+In a megabyte of text with 117,000 corrections, a key took about 3 µs at the end and 3 to 4 ms at the start, where every underline has to move. A quote or a replacement also looks back to the last white space, which took about 0.3 ms for each 100 KB without any.
 
 ## What's proved
 These hold for every call that returns.
@@ -79,5 +81,5 @@ These hold for every call that returns.
 
 ## What's only tested
 - That Backspace picks the corrections of the last key, and that what was typed is restored when one correction swallowed another, as `---` does `--`. Random sessions check these and the rules above against a model of the host's screen.
-- Which corrections are chosen, including that an abbreviation's period causes no capital, and which exceptions a rejection counts against.
+- Which corrections are chosen, including that an abbreviation's periods leave no capital and that a flag stays as it's typed, and which exceptions a rejection counts against.
 - That no call panics. Indexes and character boundaries are checked at run time.
