@@ -38,6 +38,7 @@
 - One Backspace takes back all that the last key corrected, as with the word and the quote in `teh"`. Later they're reverted one at a time.
 - "Right after" ends with any other key, a paste, a revert, a real move of the caret, or a host's edit between the correction and the caret. Otherwise Backspace deletes one visible character.
 - Editing inside a correction by hand removes its underline, and what's left of it isn't corrected again. That isn't counted as a rejection.
+- Text that replaces a selection joins a protected span only if the whole selection was inside it. A span ends when its text is replaced together with text outside it, even if it grows.
 - The starting text and the host's own edits count as pasted. A word with any pasted, restored or protected character is left alone.
 
 **Learning**

@@ -13,12 +13,15 @@ data Cell {
   // The id of the correction that it's part of.
   id: Int? = none,
   is_off_limits: Bool,
-  is_protected: Bool = false,
 }
+
+// A protected span, as the number of cells before it and inside it.
+data Fence { before: Int, inside: Int, grows: Bool }
 
 type Session {
   editor: Editor,
   cells: List<Cell> = [],
+  fences: List<Fence> = [],
   // What the text would be without the corrections that were made by the last step.
   after_backspace: Text? = none,
   rejected: List<List<Exception>> = [],
@@ -31,6 +34,35 @@ fn keys(cells: [Cell]) -> Text { cells.map(cell => cell.keys).join("") }
 
 fn plain_cells(text: Str, is_off_limits: Bool) -> List<Cell> {
   text.char_list().map(c => Cell { shown: c, keys: "{c}", is_off_limits })
+}
+
+fn Fence.has(self, index: Int) -> Bool { @before <= index < @before + @inside }
+
+// What's left of it once `added` cells have replaced those from `start` to `end`.
+fn Fence.after(self, start: Int, end: Int, added: Int) -> Fence? {
+  var before = @before, inside = @inside
+  for index in start..end {
+    if index < @before { before -= 1 } else if @has(index) { inside -= 1 }
+  }
+
+  is_at_edge = start == end and (start == @before or start == @before + @inside)
+  joins = if start < end {
+    @has(start) and @has(end - 1)
+  } else {
+    (@has(start - 1) and @has(start)) or (@grows and is_at_edge)
+  }
+
+  if joins { inside += added } else if start < @before or end == @before { before += added }
+
+  // One that grows can be empty, unless it was lost in a change to the text around it.
+  is_lost = not joins and start < @before + @inside and @before < end
+  if inside == 0 and (is_lost or not @grows) { return none }
+  Fence { before, inside, grows: @grows }
+}
+
+fn Session.can_change(self, start: Int, end: Int) -> Bool {
+  not @cells[start..end].any(cell => cell.is_off_limits)
+    and not @fences.any(fence => start < fence.before + fence.inside and fence.before < end)
 }
 
 fn Session.position(self, index: Int) -> Size { shown(@cells[..index]).size }
@@ -53,10 +85,8 @@ fn Session.around(self, span: Span) -> [Cell] {
 }
 
 fn Session.put(edit self, span: Span, take cells: List<Cell>) {
-  around = @around(span)
-  is_protected = not around.is_empty() and around.all(cell => cell.is_protected)
-  for edit cell in cells { cell.is_protected = is_protected }
   (start, end) = @indexes(span)
+  @fences = @fences.filter_map(fence => fence.after(start, end, cells.size))
   @cells.replace_range(start, end, cells)
 }
 
@@ -85,7 +115,7 @@ fn Session.accept(edit self, edits: [Edit]) {
   for change in edits {
     (start, end) = @indexes(change.span)
     replaced = copy @cells[start..end]
-    expect start < end and not replaced.any(cell => cell.is_off_limits or cell.is_protected)
+    expect start < end and @can_change(start, end)
 
     typed = keys(replaced)
     uncorrected.replace_range(start, end, plain_cells(typed, is_off_limits: false))
@@ -148,6 +178,24 @@ fn Session.select(edit self, span: Span) {
   @editor.select(span.start, span.end)
 }
 
+fn Session.protect(edit self, protected: [Protection]) {
+  @editor.protect(protected)
+  @fences.clear()
+  for each in protected {
+    (start, end) = @indexes(each.span)
+    fence = Fence { before: start, inside: end - start, grows: each.grows }
+    if fence.inside > 0 or fence.grows { @fences.push(fence) }
+  }
+}
+
+// Up to three spans, which may overlap. Some end at the caret, where the next key meets their edge.
+fn Session.any_protections(self, edit rng: random.Rng) -> List<Protection> {
+  List.filled_by(rng.below(4), _ => {
+    span = if rng.below(4) == 0 { @editor.selection() } else { @any_span(edit rng) }
+    Protection { span, grows: rng.below(2) == 0 }
+  })
+}
+
 const fragments: List<Text> = [
   "teh ", "teh", "i", "i.e. ", "omw,", "could of ", "would'nt ", "'tis ", "(c)", "--", "-", "...",
   "Dr. ", "é", "cafe\"", "1/2", "so ", "so. ", " ", " ", ",", ".", "?", "\"", "'", "\n", "🙂", "’",
@@ -171,11 +219,7 @@ fn Session.step(edit self, edit rng: random.Rng) {
       @editor.note_edit(change)
       @change_by_hand(change, is_typed: false)
     }
-    9 => {
-      @editor.protect([Protection { span }])
-      (start, end) = @indexes(span)
-      for index, edit cell in @cells { cell.is_protected = start <= index < end }
-    }
+    9 => @protect(@any_protections(edit rng))
     10 => {
       underlines = copy @editor.underlines()
       chosen = rng.choice(underlines) else return
@@ -204,9 +248,10 @@ fn Session.check(self) {
     expect underline.shown == shown(cells) and underline.typed == keys(cells)
   }
 
-  (start, end) = @indexes(@editor.protected().first()?.span else Span(0, 0))
-  expect @cells[start..end].all(cell => cell.is_protected)
-  expect @cells.count(cell => cell.is_protected) == end - start
+  expect @editor.protected() == @fences.map(fence => {
+    span = Span(@position(fence.before), @position(fence.before + fence.inside))
+    Protection { span, grows: fence.grows }
+  })
 }
 
 test "random sessions keep every rule" (seed: u32) {
