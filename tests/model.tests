@@ -22,8 +22,9 @@ type Session {
   editor: Editor,
   cells: List<Cell> = [],
   fences: List<Fence> = [],
-  // What the text would be without the corrections that were made by the last step.
-  after_backspace: Text? = none,
+  selection: Span = Span(0, 0),
+  // The ids of the corrections that a Backspace has to take back.
+  latest: List<Int> = [],
   rejected: List<List<Exception>> = [],
   ids: Set<Int> = Set(),
 }
@@ -72,8 +73,14 @@ fn Session.indexes(self, span: Span) -> (Int, Int) {
   (text[..span.start].char_count(), text[..span.end].char_count())
 }
 
+// Half of these start near the caret, where they're likeliest to matter.
 fn Session.any_span(self, edit rng: random.Rng) -> Span {
-  start = rng.below(@cells.size + 1)
+  start = if rng.below(2) == 0 {
+    rng.below(@cells.size + 1)
+  } else {
+    (@indexes(@selection).0 + 2 - rng.below(10)).clamp(0, @cells.size)
+  }
+
   Span(@position(start), @position(min(start + rng.below(5), @cells.size)))
 }
 
@@ -87,7 +94,18 @@ fn Session.around(self, span: Span) -> [Cell] {
 fn Session.put(edit self, span: Span, take cells: List<Cell>) {
   (start, end) = @indexes(span)
   @fences = @fences.filter_map(fence => fence.after(start, end, cells.size))
+  size = shown(cells).size
+  @selection = Span(moved(@selection.start, span, size), moved(@selection.end, span, size))
   @cells.replace_range(start, end, cells)
+}
+
+// A caret keeps its distance from the start of the text, or else from its end.
+fn moved(caret: Size, replaced: Span, new_size: Size) -> Size {
+  if caret <= replaced.start {
+    caret
+  } else {
+    replaced.start + new_size + max(caret - replaced.end, 0)
+  }
 }
 
 // A change by the writer or the host ends each correction that it cuts into.
@@ -105,20 +123,26 @@ fn Session.change_by_hand(edit self, change: Edit, is_typed: Bool) {
   @put(change.span, plain_cells(change.text, is_off_limits: not is_typed))
 }
 
+fn Session.write_at_caret(edit self, text: Str, is_typed: Bool) {
+  caret = @selection.start + text.size
+  @change_by_hand(Edit { span: @selection, text }, is_typed)
+  @selection = Span(caret, caret)
+  @latest.clear()
+}
+
 // Checks the edits that the package made by itself.
 fn Session.accept(edit self, edits: [Edit]) {
   made = @editor.underlines()
     .filter(underline => not @ids.has(underline.id))
     .sorted_by(underline => underline.id)
 
-  var uncorrected = copy @cells, next = 0
+  var next = 0
   for change in edits {
     (start, end) = @indexes(change.span)
     replaced = copy @cells[start..end]
     expect start < end and @can_change(start, end)
 
     typed = keys(replaced)
-    uncorrected.replace_range(start, end, plain_cells(typed, is_off_limits: false))
     var cells = plain_cells(change.text, is_off_limits: false)
     if change.text != typed {
       correction = made[next]
@@ -135,7 +159,7 @@ fn Session.accept(edit self, edits: [Edit]) {
   }
 
   expect next == made.size
-  @after_backspace = if next > 0 { shown(uncorrected) } else { none }
+  @latest = made.map(correction => correction.id)
 }
 
 fn Session.take_back(edit self, change: Edit, underlines: [Correction]) {
@@ -151,31 +175,58 @@ fn Session.take_back(edit self, change: Edit, underlines: [Correction]) {
 }
 
 fn Session.press(edit self, key: Char) {
-  own = Edit { span: @editor.selection(), text: "{key}" }
-  after = shown(@cells)[own.span.end..].size
   edits = @editor.press(key)
-  expect edits[0] == own
-  @change_by_hand(own, is_typed: true)
+  expect edits[0] == Edit { span: @selection, text: "{key}" }
+  @write_at_caret("{key}", is_typed: true)
+  after = shown(@cells).size - @selection.end
   @accept(edits[1..])
   caret = shown(@cells).size - after
   expect @editor.selection() == Span(caret, caret)
 }
 
+fn Session.paste(edit self, text: Str) {
+  expect @editor.paste(text) == [Edit { span: @selection, text }]
+  @write_at_caret(text, is_typed: false)
+}
+
 fn Session.backspace(edit self) {
   underlines = copy @editor.underlines()
   edits = @editor.backspace()
-  if @after_backspace.take() is some(expected) {
+  if not @latest.is_empty() {
+    latest = @latest.take()
+    expected = @cells
+      .map(cell => if cell.id is some(id) and latest.has(id) { cell.keys } else { "{cell.shown}" })
+      .join("")
+
     for change in edits { @take_back(change, underlines) }
     expect @editor.text() == expected
-  } else {
-    expect edits.size <= 1 and edits.all(change => change.text.is_empty())
-    for change in edits { @change_by_hand(change, is_typed: false) }
+    return
   }
+
+  // Each character that the sessions type is one that the writer sees.
+  (start, end) = @indexes(@selection)
+  if start == end and start > 0 { @selection = Span(@position(start - 1), @selection.end) }
+  expect edits == if @selection.is_empty() { [] } else { [Edit { span: @selection, text: "" }] }
+  @write_at_caret("", is_typed: false)
 }
 
 fn Session.select(edit self, span: Span) {
-  if span != @editor.selection() { @after_backspace = none }
+  if span != @selection { @latest.clear() }
+  @selection = span
   @editor.select(span.start, span.end)
+}
+
+// The writer keeps their Backspace unless the edit meets what's between its corrections and the
+// caret.
+fn Session.note_edit(edit self, change: Edit) {
+  if @cells.find_where(cell => cell.id is some(id) and @latest.has(id)) is some(first)
+      and @position(first) <= change.span.end
+      and change.span.start <= @selection.end {
+    @latest.clear()
+  }
+
+  @editor.note_edit(change)
+  @change_by_hand(change, is_typed: false)
 }
 
 fn Session.protect(edit self, protected: [Protection]) {
@@ -191,7 +242,7 @@ fn Session.protect(edit self, protected: [Protection]) {
 // Up to three spans, which may overlap. Some end at the caret, where the next key meets their edge.
 fn Session.any_protections(self, edit rng: random.Rng) -> List<Protection> {
   List.filled_by(rng.below(4), _ => {
-    span = if rng.below(4) == 0 { @editor.selection() } else { @any_span(edit rng) }
+    span = if rng.below(4) == 0 { @selection } else { @any_span(edit rng) }
     Protection { span, grows: rng.below(2) == 0 }
   })
 }
@@ -209,15 +260,10 @@ fn Session.step(edit self, edit rng: random.Rng) {
     0..=4 => @backspace()
     5 => @select(span)
     6 => @select(Span(span.end, span.end))
-    7 => {
-      @after_backspace = none
-      for change in @editor.paste(fragment) { @change_by_hand(change, is_typed: false) }
-    }
+    7 => @paste(fragment)
     8 => {
-      change = Edit { span, text: if rng.below(2) == 0 { fragment } else { "" } }
-      @select(Span(0, 0))
-      @editor.note_edit(change)
-      @change_by_hand(change, is_typed: false)
+      @note_edit(Edit { span, text: if rng.below(2) == 0 { fragment } else { "" } })
+      if rng.below(2) == 0 { @backspace() }
     }
     9 => @protect(@any_protections(edit rng))
     10 => {
@@ -226,7 +272,7 @@ fn Session.step(edit self, edit rng: random.Rng) {
       [change] = @editor.revert(chosen.id) else panic("a revert is one edit")
       expect change.span == chosen.span
       @take_back(change, underlines)
-      @after_backspace = none
+      @latest.clear()
     }
     11 => {
       edits = @editor.finish_word()
@@ -237,7 +283,7 @@ fn Session.step(edit self, edit rng: random.Rng) {
 }
 
 fn Session.check(self) {
-  expect @editor.text() == shown(@cells)
+  expect @editor.text() == shown(@cells) and @editor.selection() == @selection
   expect @editor.underlines().sum(underline => underline.shown.char_count())
     == @cells.count(cell => cell.id is not none)
 
