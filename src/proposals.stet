@@ -157,13 +157,11 @@ fn for_parts(
     } else if kind is :replacement and not opens_sentence {
       // The entry stays, without the capital that a period may have added to it.
       found = Match { span, typed, shown: rules.replacement(typed) else panic("an entry made it") }
-      mends.push(
-        if is_initial(found) {
-          withdrawal(document, span)
-        } else {
-          replacement(found, rules, learning)
-        }
-      )
+      mend = replacement(found, rules, learning)
+
+      // An entry that has had an exception since can't be made again, so it goes with its capital.
+      is_stuck = mend.shown != part.shown and not learning.allows(mend.suspects)
+      mends.push(if is_initial(found) or is_stuck { withdrawal(document, span) } else { mend })
     }
   }
 

@@ -134,3 +134,14 @@ test "a table can mend a part or change its case, but can't spoil it" {
   var editor = Editor(rules)
   expect play(edit editor, "So {keys}") == "So {shown}"
 }
+
+test "a part loses its capital even if its entry has had an exception since" {
+  var rules = english.rules()
+  rules.add_replacements([("cti", "cit"), ("dr", "Dr")])
+  rules.add_abbreviations(["loc. cit. p.", "prof. dr. p."])
+  (lead, part, shown) = each(("loc.", "cti", "cti"), ("prof.", "dr", "Dr"))
+  var editor = Editor(rules)
+  _ = play(edit editor, "So {lead} {part}. ")
+  editor.add_exception(:word(part))
+  expect play(edit editor, "p.") == "So {lead} {shown}. p."
+}
