@@ -25,7 +25,7 @@
 **Capitals, quotes and spacing**
 - No capital follows an ellipsis, a `?` or `!` inside quotes or brackets, or a protected period. After an abbreviation, only a blank line starts a sentence.
 - A listed or learned abbreviation counts straight after a digit (`9a.m.`), unless it's an ordinal's ending there (`21st.`) or starts with a digit itself. The end of a longer word (`first.`) is no abbreviation.
-- Until an abbreviation of several parts (`sq. ft.`) is whole, its parts are corrected as words and sentences. Typing its last period withdraws the capitals that its inner periods caused, and any replacement that changed its letters, and that isn't a rejection. Its parts have to be spaced as they're listed. Completing it some other way, such as by a paste, withdraws nothing.
+- Until an abbreviation of several parts (`sq. ft.`) is whole, its parts are corrected as words and sentences. Typing its last period withdraws the capitals that its inner periods caused, and any replacement that changed its letters, and that isn't a rejection. Its parts have to be spaced as they're listed. A later part that's typed again inside it gets no capital. Completing it some other way, such as by a paste, withdraws nothing.
 - Words such as `eBay` and `mp3` get no capital.
 - Quotes curl the English way. After a digit they stay straight, unless a quotation is open on that line.
 - An entry that starts with an apostrophe and stays the same (`'em`, `'90s`) only curls that apostrophe, and keeps the case that was typed. No entry starts at an apostrophe between digits (`1'30s`).

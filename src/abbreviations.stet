@@ -12,8 +12,8 @@ pub data Abbreviation { start: Size, spoilers: List<Int> }
 // A place in the text as it's about to be: `word` goes at `position`, and `after` follows it.
 pub data Place { position: Size, word: Str = "", after: Str }
 
-// The longest listed or learned abbreviation in which `place.after` starts with the period of a
-// later part than the first.
+// The longest listed or learned abbreviation in which `place.after` starts with the period or other
+// boundary that ends a later part than the first.
 pub fn find(document: Document, rules: Rules, learning: Learning, place: Place) -> Abbreviation? {
   listed = rules.abbreviations.filter_map(phrase => find_phrase(document, phrase, place))
   learned = learning.exceptions.filter_map(exception => {
@@ -24,15 +24,16 @@ pub fn find(document: Document, rules: Rules, learning: Learning, place: Place) 
 }
 
 fn find_phrase(document: Document, phrase: Str, place: Place) -> Abbreviation? {
-  for period in reverse 0..phrase.size {
-    if phrase[period] != '.' or not words.starts_with_folded(place.after, phrase[period..]) {
+  boundary = try place.after.get(0)
+  for end in reverse 0..phrase.size {
+    if phrase[end] != boundary or not words.starts_with_folded(place.after, phrase[end..]) {
       continue
     }
 
-    is_first_part = words.without_last(phrase[..period], c => not words.is_boundary(c)).is_empty()
+    is_first_part = words.without_last(phrase[..end], c => not words.is_boundary(c)).is_empty()
     if is_first_part { break }
 
-    wanted = phrase[..period].strip_suffix(words.folded(place.word)) else continue
+    wanted = phrase[..end].strip_suffix(words.folded(place.word)) else continue
     found = ending_at(document, place.position, wanted) else continue
     if found.start < place.position
         and words.can_start_phrase(document.text[..found.start], phrase) {

@@ -107,7 +107,8 @@ fn spoils_abbreviation(text: Str, found: Match, rules: Rules, learning: Learning
 }
 
 // The period that completes "u. s. a." shows that its parts were neither words nor sentences, so it
-// mends what was done to them. Returns none if there's no such period at `boundary`.
+// mends what was done to them. So does the end of a part that's typed again inside it. Returns none
+// if `boundary` is neither.
 fn for_abbreviation(
   document: Document,
   rules: Rules,
@@ -116,7 +117,7 @@ fn for_abbreviation(
   entry: Match?,
 ) -> List<Proposal>? {
   after = document.text[boundary..]
-  if not after.starts_with(".") { return none }
+  if not after.has('.') { return none }
 
   as_typed = abbreviations.find(document, rules, learning, Place { position: boundary, after })
 

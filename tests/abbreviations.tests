@@ -114,6 +114,15 @@ test "a part that's typed again inside a whole abbreviation gets no capital" {
   expect editor.text() == "So u. s. a. so "
 }
 
+test "nor does one that ends with something other than a period" {
+  (keys, shown) = each(("in", "in"), ("teh", "teh"), ("i", "i"), ("adn", "and"))
+  joint = each(" ", "-", ",", "·")
+  var editor = english_editor(["sq. {shown}{joint}Oz."])
+  _ = play(edit editor, "So sq. {shown}{joint}Oz. so ")
+  editor.select(7, 7 + shown.size + joint.size)
+  expect play(edit editor, keys + joint) == "So sq. {shown}{joint}Oz. so "
+}
+
 test "a table can mend a part or change its case, but can't spoil it" {
   var rules = english.rules()
   rules.add_replacements([("cti", "cit"), ("dr", "Dr"), ("per sq", "per square"), ("med.", "Med.")])
