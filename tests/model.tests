@@ -4,6 +4,8 @@
 
 import autocorrect { Correction, Edit, Editor, Exception, Protection, Span }
 import random
+import unicode
+import ./reading
 import ./typing { sample_rules }
 
 data Cell {
@@ -20,6 +22,7 @@ data Fence { before: Int, inside: Int, grows: Bool }
 
 type Session {
   editor: Editor,
+  listed: List<Text>,
   cells: List<Cell> = [],
   fences: List<Fence> = [],
   selection: Span = Span(0, 0),
@@ -27,6 +30,12 @@ type Session {
   latest: List<Int> = [],
   rejected: List<List<Exception>> = [],
   ids: Set<Int> = Set(),
+}
+
+fn Session.new() -> Session {
+  var rules = sample_rules()
+  rules.add_abbreviations(["sq. ft. in oz.", "op. café. p."])
+  Session { editor: Editor(rules), listed: rules.abbreviations.keys() }
 }
 
 fn shown(cells: [Cell]) -> Text { Text.from_chars(cells.map(cell => cell.shown)) }
@@ -160,6 +169,58 @@ fn Session.accept(edit self, edits: [Edit]) {
 
   expect next == made.size
   @latest = made.map(correction => correction.id)
+  for correction in made { @judge_capital(correction) }
+}
+
+fn Session.screen(self) -> List<Char> { @cells.map(cell => cell.shown) }
+
+fn Session.abbreviations(self) -> List<Text> {
+  @listed
+    + @editor.exceptions().filter_map(each => if each is :abbreviation(text) { text } else { none })
+}
+
+fn has_added_capital(correction: Correction) -> Bool {
+  capitals = correction.shown.char_list().count(unicode.is_upper)
+  capitals > correction.typed.char_list().count(unicode.is_upper)
+}
+
+// Rule 4: no period of an abbreviation on the screen is the cause of a new capital.
+fn Session.judge_capital(self, correction: Correction) {
+  if not has_added_capital(correction) { return }
+
+  (start, _) = @indexes(correction.span)
+  period = reading.period_before(@screen(), start) else return
+  for found in reading.abbreviations_in(@screen(), @abbreviations()) {
+    // The table gives "i" its capital wherever it's a word.
+    is_from_table = correction.typed == "i" and start >= found.end
+    expect is_from_table or not (found.start <= period < found.end)
+  }
+}
+
+// Rule 4: typing an abbreviation's last period takes off the capitals that its inner ones caused.
+// Its parts count both as they're shown and as they were typed.
+fn Session.judge_last_period(self) {
+  (caret, _) = @indexes(@selection)
+  for is_as_typed in [false, true] {
+    var screen = List<Char>(), sources = List<Int>()
+    for index, cell in @cells[..caret] {
+      for c in (if is_as_typed { cell.keys } else { "{cell.shown}" }).chars {
+        screen.push(c)
+        sources.push(index)
+      }
+    }
+
+    for found in reading.abbreviations_in(screen, @abbreviations()) {
+      if found.end < screen.size { continue }
+
+      for underline in @editor.underlines() {
+        (start, end) = @indexes(underline.span)
+        if sources[found.start] < start < caret and @can_change(start, end) {
+          expect not has_added_capital(underline)
+        }
+      }
+    }
+  }
 }
 
 fn Session.take_back(edit self, change: Edit, underlines: [Correction]) {
@@ -182,6 +243,7 @@ fn Session.press(edit self, key: Char) {
   @accept(edits[1..])
   caret = shown(@cells).size - after
   expect @editor.selection() == Span(caret, caret)
+  if key == '.' { @judge_last_period() }
 }
 
 fn Session.paste(edit self, text: Str) {
@@ -253,10 +315,33 @@ const fragments: List<Text> = [
   "u. s. ", "a.", "i. teh. ", " --", " -a",
 ]
 
-fn Session.step(edit self, edit rng: random.Rng) {
+fn Session.revert(edit self, id: Int) {
+  underlines = copy @editor.underlines()
+  [change] = @editor.revert(id) else panic("a revert is one edit")
+  expect underlines.any(underline => underline.id == id and underline.span == change.span)
+  @take_back(change, underlines)
+  @latest.clear()
+}
+
+fn Session.finish_word(edit self) {
+  edits = @editor.finish_word()
+  if not edits.is_empty() { @accept(edits) }
+}
+
+const exceptions: List<Exception> = [
+  :word("cafe"),
+  :word("teh"),
+  :word("s"),
+  :abbreviation("so. i"),
+]
+
+// The steps with lower numbers than this are those that type no key.
+const other_steps = 13
+
+fn Session.act(edit self, step: Int, edit rng: random.Rng) {
   fragment = fragments[rng.below(fragments.size)]
   span = @any_span(edit rng)
-  match rng.below(24) {
+  match step {
     0..=4 => @backspace()
     5 => @select(span)
     6 => @select(Span(span.end, span.end))
@@ -266,18 +351,9 @@ fn Session.step(edit self, edit rng: random.Rng) {
       if rng.below(2) == 0 { @backspace() }
     }
     9 => @protect(@any_protections(edit rng))
-    10 => {
-      underlines = copy @editor.underlines()
-      chosen = rng.choice(underlines) else return
-      [change] = @editor.revert(chosen.id) else panic("a revert is one edit")
-      expect change.span == chosen.span
-      @take_back(change, underlines)
-      @latest.clear()
-    }
-    11 => {
-      edits = @editor.finish_word()
-      if not edits.is_empty() { @accept(edits) }
-    }
+    10 => if rng.choice(@editor.underlines())?.id is some(id) { @revert(id) }
+    11 => @finish_word()
+    12 => @editor.add_exception(exceptions[rng.below(exceptions.size)])
     else => for key in fragment.chars { @press(key) }
   }
 }
@@ -302,11 +378,65 @@ fn Session.check(self) {
 
 test "random sessions keep every rule" (seed: u32) {
   set_time_limit(120s)
-  var rng = random.new(seed), session = Session { editor: Editor(sample_rules()) }
+  var rng = random.new(seed), session = Session()
   for _ in 0..120 {
-    session.step(edit rng)
+    session.act(rng.below(2 * other_steps), edit rng)
     session.check()
   }
+}
+
+// Something happens between two keys of a phrase, and the caret then comes back.
+fn Session.interrupt(edit self, edit rng: random.Rng) {
+  after = shown(@cells).size - @selection.end
+  if rng.below(2) == 0 { @select(Span(0, 0)) }
+  @act(rng.below(other_steps), edit rng)
+  @check()
+  text = shown(@cells)
+  caret = text.size - text.last_bytes(after).size
+  @select(Span(caret, caret))
+}
+
+// Types a phrase, though a key may be pasted, or may follow some other step.
+fn Session.type_among_steps(edit self, phrase: Str, edit rng: random.Rng) {
+  for key in phrase.chars {
+    if rng.below(6) == 0 { @interrupt(edit rng) }
+    if rng.below(20) == 0 { @paste("{key}") } else { @press(key) }
+    @check()
+  }
+}
+
+// Types some text again over itself, which finishes its words in the middle of a phrase.
+fn Session.retype(edit self, edit rng: random.Rng) {
+  span = @any_span(edit rng)
+  (start, end) = @indexes(span)
+  pressed = shown(@cells[start..end]).lower_ascii()
+  @select(span)
+  for key in pressed.chars { @press(key) }
+  if rng.below(2) == 0 { @finish_word() }
+  @check()
+  @select(Span(@position(@cells.size), @position(@cells.size)))
+}
+
+// Steps that are chosen one at a time would seldom spell out a long phrase.
+fn play_phrases(phrases: [Str], seed: u32) {
+  var rng = random.new(seed), session = Session()
+  for _ in 0..10 {
+    session.type_among_steps(phrases[rng.below(phrases.size)], edit rng)
+    if rng.below(2) == 0 { session.retype(edit rng) }
+    if rng.below(2) == 0 {
+      session.type_among_steps(fragments[rng.below(fragments.size)], edit rng)
+    }
+  }
+}
+
+test "no abbreviation leaves a capital, among caret moves, pastes and reverts" (seed: u32) {
+  set_time_limit(120s)
+  phrases: List<Str> = [
+    "dr. so ", "(etc.) teh ", "1e.g.\n\"so ", "i.e. i ", "et al. omw ", "u. s. a. so ",
+    "i. teh. so. so ", "sq. ft. in oz. so ", "op. cafe. p. so ",
+  ]
+
+  play_phrases(phrases, seed)
 }
 
 test "reverting every correction gives back the keys" (picks: List<u8>, others: Text) {

@@ -1,0 +1,53 @@
+// Reads a screen as its writer would, for the random sessions. This is written from NOTES.md, and
+// shares no code with the package. Positions count characters.
+
+import unicode
+
+pub data Stretch { start: Int, end: Int }
+
+fn is_alphanumeric(c: Char) -> Bool { unicode.is_letter(c) or c.is_digit() }
+
+// Where the run of characters that pass a test starts, going back from `end`.
+fn run_start(screen: [Char], end: Int, test: fn(Char) -> Bool) -> Int {
+  (screen[..end].find_last_where(c => not test(c)) else -1) + 1
+}
+
+// Each place that spells one of the abbreviations, and isn't the end of a longer word or number.
+pub fn abbreviations_in(screen: [Char], abbreviations: [Text]) -> List<Stretch> {
+  lower = screen.map(c => if c == '’' { '\'' } else { unicode.lower_char(c) })
+  var found = List<Stretch>()
+  for abbreviation in abbreviations {
+    wanted = abbreviation.char_list()
+    for start in 0..lower.size {
+      if not lower[start..].starts_with(wanted) { continue }
+
+      previous = lower[..run_start(lower, start, c => c == '\'')].last() else ' '
+      counts = if lower.get(start - 1) is some(c) and c.is_digit() {
+        not wanted[0].is_digit() and abbreviation != "st."
+      } else {
+        not is_alphanumeric(previous)
+      }
+
+      if counts { found.push(Stretch { start, end: start + wanted.size }) }
+    }
+  }
+
+  found
+}
+
+// The period that a word would owe its capital to. After a blank line, it owes it to that.
+pub fn period_before(screen: [Char], word: Int) -> Int? {
+  opened = run_start(screen, word, c => c is '(' | '"' | '\'' | '“' | '‘' | '’')
+  spaced = run_start(screen, opened, c => c.is_space())
+  closed = run_start(screen, spaced, c => c is ')' | '"' | '\'' | '”' | '’')
+  is_blank_line = screen[spaced..opened].count(c => c == '\n') > 1
+  if screen.get(closed - 1) == '.' and not is_blank_line { closed - 1 } else { none }
+}
+
+test "the periods of abbreviations are found" {
+  screen = "9Dr. (so) Mdr. 1st.\n\nu. S.".char_list()
+  expect abbreviations_in(screen, ["dr.", "st.", "u. s."])
+    == [Stretch { start: 1, end: 4 }, Stretch { start: 21, end: 26 }]
+
+  expect [1, 6, 10, 21, 24].map(word => period_before(screen, word)) == [none, 3, none, none, 22]
+}
