@@ -157,6 +157,7 @@ fn Session.accept(edit self, edits: [Edit]) {
       correction = made[next]
       next += 1
       expect @ids.add(correction.id)
+      @judge_flags(start, end, change.text)
       expect @rejected.count(suspects => suspects == correction.suspects) < 3
       for index, edit cell in cells {
         cell.id = correction.id
@@ -177,6 +178,26 @@ fn Session.screen(self) -> List<Char> { @cells.map(cell => cell.shown) }
 fn Session.abbreviations(self) -> List<Text> {
   @listed
     + @editor.exceptions().filter_map(each => if each is :abbreviation(text) { text } else { none })
+}
+
+// Nothing in a flag is corrected, apart from a quote that closes a quotation.
+fn Session.judge_flags(self, start: Int, end: Int, shown: Str) {
+  screen = @screen()
+  closes = match shown {
+    "”" => reading.is_open(screen[..start], '“', '”')
+    "’" => reading.is_open(screen[..start], '‘', '’')
+    else => false
+  }
+
+  for at in start..end { expect closes or not reading.is_in_flag(screen, at) }
+}
+
+// The letter that makes a flag gives its hyphens back, unless their dash is off limits.
+fn Session.judge_letter(self) {
+  (caret, _) = @indexes(@selection)
+  dash = @cells.get(caret - 2) else return
+  starts_flag = dash.keys == "--" and (@cells.get(caret - 3)?.shown else ' ').is_space()
+  if starts_flag { expect not @can_change(caret - 2, caret - 1) }
 }
 
 fn has_added_capital(correction: Correction) -> Bool {
@@ -244,6 +265,7 @@ fn Session.press(edit self, key: Char) {
   caret = shown(@cells).size - after
   expect @editor.selection() == Span(caret, caret)
   if key == '.' { @judge_last_period() }
+  if unicode.is_lower(key) { @judge_letter() }
 }
 
 fn Session.paste(edit self, text: Str) {
@@ -434,6 +456,26 @@ test "no abbreviation leaves a capital, among caret moves, pastes and reverts" (
   phrases: List<Str> = [
     "dr. so ", "(etc.) teh ", "1e.g.\n\"so ", "i.e. i ", "et al. omw ", "u. s. a. so ",
     "i. teh. so. so ", "sq. ft. in oz. so ", "op. cafe. p. so ",
+  ]
+
+  play_phrases(phrases, seed)
+}
+
+test "a flag stays as it was typed, among caret moves, pastes and reverts" (seed: u32) {
+  set_time_limit(120s)
+  phrases: List<Str> = [
+    " --all ",
+    "\n--teh ",
+    " -for-i ",
+    " -a--b...c(c) ",
+    " --é,teh,i ",
+    ` -x="y" `,
+    " -a'tis ",
+    ` "so --all" `,
+    " 'so -a' ",
+    " -dr. so ",
+    " -op. cafe. p. ",
+    " -could of ",
   ]
 
   play_phrases(phrases, seed)

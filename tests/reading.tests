@@ -44,6 +44,33 @@ pub fn period_before(screen: [Char], word: Int) -> Int? {
   if screen.get(closed - 1) == '.' and not is_blank_line { closed - 1 } else { none }
 }
 
+// Whether a character is in a flag, which is one of the runs between white space.
+pub fn is_in_flag(screen: [Char], at: Int) -> Bool {
+  if screen[at].is_space() { return false }
+
+  run = screen[run_start(screen, at, c => not c.is_space())..]
+  hyphens = run.find_where(c => c != '-') else return false
+  hyphens is 1 | 2 and unicode.is_lower(run[hyphens])
+}
+
+// Whether a quotation is open on the last line of the screen.
+pub fn is_open(screen: [Char], opening: Char, closing: Char) -> Bool {
+  var is_open = false
+  for at, c in screen {
+    is_apostrophe = c == '’' and is_alphanumeric(screen.get(at + 1) else ' ')
+    if c == opening { is_open = true }
+    if c == '\n' or (c == closing and not is_apostrophe) { is_open = false }
+  }
+
+  is_open
+}
+
+test "flags are found" {
+  screen = "-a --b,C ---d e-f -G --".char_list()
+  marks = List.filled_by(screen.size, at => if is_in_flag(screen, at) { '^' } else { ' ' })
+  expect Text.from_chars(marks).trim_end() == "^^ ^^^^^"
+}
+
 test "the periods of abbreviations are found" {
   screen = "9Dr. (so) Mdr. 1st.\n\nu. S.".char_list()
   expect abbreviations_in(screen, ["dr.", "st.", "u. s."])
