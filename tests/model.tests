@@ -2,7 +2,7 @@
 // character. The model doesn't know which corrections should be made. It judges each one that is,
 // by the rules in NOTES.md.
 
-import autocorrect { Correction, Edit, Editor, Exception, Protection, Span }
+import autocorrect { Correction, Edit, Editor, Exception, Patience, Protection, Span }
 import random
 import unicode
 import ./reading
@@ -28,14 +28,16 @@ type Session {
   selection: Span = Span(0, 0),
   // The ids of the corrections that a Backspace has to take back.
   latest: List<Int> = [],
-  rejected: List<List<Exception>> = [],
+  patience: Patience,
+  rejected: List<Correction> = [],
   ids: Set<Int> = Set(),
 }
 
-fn Session.new() -> Session {
+fn Session.new(edit rng: random.Rng) -> Session {
   var rules = sample_rules()
+  rules.patience = 1 + rng.below(3)
   rules.add_abbreviations(["sq. ft. in oz.", "op. café. p."])
-  Session { editor: Editor(rules), listed: rules.abbreviations.keys() }
+  Session { editor: Editor(rules), listed: rules.abbreviations.keys(), patience: rules.patience }
 }
 
 fn shown(cells: [Cell]) -> Text { Text.from_chars(cells.map(cell => cell.shown)) }
@@ -158,7 +160,7 @@ fn Session.accept(edit self, edits: [Edit]) {
       next += 1
       expect @ids.add(correction.id)
       @judge_flags(start, end, change.text)
-      expect @rejected.count(suspects => suspects == correction.suspects) < 3
+      @judge_patience(correction)
       for index, edit cell in cells {
         cell.id = correction.id
         cell.keys = if index == 0 { typed } else { "" }
@@ -178,6 +180,24 @@ fn Session.screen(self) -> List<Char> { @cells.map(cell => cell.shown) }
 fn Session.abbreviations(self) -> List<Text> {
   @listed
     + @editor.exceptions().filter_map(each => if each is :abbreviation(text) { text } else { none })
+}
+
+// Rule 6: what the writer sees as the same correction stops, whichever suspects it's given. A
+// capital isn't the same after another word, so there the suspects have to say.
+fn Session.judge_patience(self, correction: Correction) {
+  expect @rejected.count(earlier => earlier.suspects == correction.suspects) < @patience
+  if correction.kind is :capital {
+    expect correction.suspects.has(:word(unicode.lower(correction.typed).replace("’", "'")))
+    return
+  }
+
+  alike = @rejected.count(earlier => {
+    earlier.kind == correction.kind
+      and unicode.lower(earlier.typed) == unicode.lower(correction.typed)
+      and (earlier.kind is not :spacing or earlier.shown == correction.shown)
+  })
+
+  expect alike < @patience
 }
 
 // Nothing in a flag is corrected, apart from a quote that closes a quotation.
@@ -250,7 +270,7 @@ fn Session.take_back(edit self, change: Edit, underlines: [Correction]) {
   expect @cells.count(cell => cell.id == id) == end - start
   expect change.text == keys(@cells[start..end])
   for underline in underlines {
-    if underline.id == id { @rejected.push(underline.suspects) }
+    if underline.id == id { @rejected.push(underline) }
   }
 
   @put(change.span, plain_cells(change.text, is_off_limits: true))
@@ -358,7 +378,7 @@ const exceptions: List<Exception> = [
 ]
 
 // The steps with lower numbers than this are those that type no key.
-const other_steps = 13
+const other_steps = 14
 
 fn Session.act(edit self, step: Int, edit rng: random.Rng) {
   fragment = fragments[rng.below(fragments.size)]
@@ -376,6 +396,10 @@ fn Session.act(edit self, step: Int, edit rng: random.Rng) {
     10 => if rng.choice(@editor.underlines())?.id is some(id) { @revert(id) }
     11 => @finish_word()
     12 => @editor.add_exception(exceptions[rng.below(exceptions.size)])
+    13 => if rng.choice(@editor.exceptions()) is some(exception) {
+      @editor.remove_exception(exception)
+      @rejected.retain(correction => not correction.suspects.has(exception))
+    }
     else => for key in fragment.chars { @press(key) }
   }
 }
@@ -400,7 +424,8 @@ fn Session.check(self) {
 
 test "random sessions keep every rule" (seed: u32) {
   set_time_limit(120s)
-  var rng = random.new(seed), session = Session()
+  var rng = random.new(seed)
+  var session = Session(edit rng)
   for _ in 0..120 {
     session.act(rng.below(2 * other_steps), edit rng)
     session.check()
@@ -441,7 +466,8 @@ fn Session.retype(edit self, edit rng: random.Rng) {
 
 // Steps that are chosen one at a time would seldom spell out a long phrase.
 fn play_phrases(phrases: [Str], seed: u32) {
-  var rng = random.new(seed), session = Session()
+  var rng = random.new(seed)
+  var session = Session(edit rng)
   for _ in 0..10 {
     session.type_among_steps(phrases[rng.below(phrases.size)], edit rng)
     if rng.below(2) == 0 { session.retype(edit rng) }
