@@ -2,14 +2,27 @@
 
 import ./src/document { Document, Proposal }
 import ./src/learning { Exception, Learning, Patience }
+import ./src/originals { uncorrected }
+import ./src/spans { edited }
 
-// Taking back a correction that has just been made restores the text, unless it swallowed others.
-pub fn correct_then_revert(edit document: Document, proposal: Proposal) {
-  require not document.corrections.any(earlier => earlier.span.overlaps(proposal.span))
+// Taking back a correction that has just been made leaves what was typed in its span, even under
+// the corrections that it swallowed. If there were none, that's the text as it was.
+pub fn correct_then_revert(edit document: Document, proposal: Proposal) -> Bool {
+  spec span = proposal.span
+  spec text = (old document.text).bytes
 
-  claim document.text == old document.text
+  claim if result {
+    document.text.bytes
+      == edited(text, span, uncorrected(text, old document.corrections, span.start, span.end))
+  }
 
-  if document.correct(proposal) is some(id) { _ = document.revert(id) }
+  claim if not (old document.corrections).any(earlier => earlier.span.overlaps(span)) {
+    document.text == old document.text
+  }
+
+  id = document.correct(proposal) else return false
+  _ = document.revert(id)
+  true
 }
 
 // A correction that's been rejected often enough is no longer allowed, whatever else was rejected

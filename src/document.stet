@@ -2,6 +2,7 @@
 // `splice`, which keeps all that refers to the text in step with it.
 
 import ./learning { Exception }
+import ./originals { are_carried, uncorrected }
 import ./protection { Protection }
 import ./spans { Edit, Span, edited, replayed }
 
@@ -55,6 +56,11 @@ pub spec fn in_order(corrections: [Correction]) -> Bool {
 
 pub spec fn Correction.stands_in(self, text: [u8]) -> Bool {
   @span.end <= text.size and text[@span.start..@span.end] == @shown.bytes
+}
+
+// All that the writer typed or pasted, with every correction taken back.
+pub spec fn Document.original(self) -> [u8] {
+  uncorrected(@text.bytes, @corrections, 0, @text.size)
 }
 
 // Whether a span has a byte that was pasted, taken back or protected.
@@ -157,15 +163,29 @@ pub fn Document.as_typed(self, span: Span) -> Text {
     result.bytes == @text.bytes[span.start..span.end]
   }
 
+  claim result.bytes == uncorrected(@text.bytes, @corrections, span.start, span.end)
+
   (first, last) = @overlapping(span)
   var typed = "", at = span.start
-  for correction in @corrections[first..last] {
+  for index, correction in @corrections[first..last] {
+    invariant at == if index == 0 { span.start } else { @corrections[first + index - 1].span.end }
+    invariant span.start <= at
+      and typed.bytes == uncorrected(@text.bytes, @corrections, span.start, at)
+
     typed.add(@text[at..correction.span.start])
     typed.add(correction.typed)
+    proof originals.plain_text(@text.bytes, @corrections, at, correction.span.start)
+    proof originals.corrected_text(@text.bytes, @corrections, correction, correction.span.end)
+    proof originals.in_parts(@text.bytes, @corrections, span.start, at, correction.span.start)
+    proof originals.in_parts(
+      @text.bytes, @corrections, span.start, correction.span.start, correction.span.end,
+    )
     at = correction.span.end
   }
 
   typed.add(@text[at..span.end])
+  proof originals.plain_text(@text.bytes, @corrections, at, span.end)
+  proof originals.in_parts(@text.bytes, @corrections, span.start, at, span.end)
   typed
 }
 
@@ -176,11 +196,30 @@ pub fn Document.correct(edit self, proposal: Proposal) -> Int? {
 
   claim if (old self).is_off_limits(proposal.span) { identical(self, old self) }
   claim if result is some(id) {
-    @corrections.any(made => made.id == id and made.shown == proposal.shown)
+    any made in @corrections {
+      made.id == id
+        and made.shown == proposal.shown
+        and made.suspects == proposal.suspects
+        and made.typed.bytes == uncorrected(
+          (old @text).bytes,
+          old @corrections,
+          proposal.span.start,
+          proposal.span.end,
+        )
+    }
   }
 
   claim identical(self, old self)
     or @follows(old self, Edit { span: proposal.span, text: proposal.shown }, false)
+
+  claim @original() == (old self).original()
+  claim identical(self, old self)
+    or are_carried(
+      @corrections,
+      old @corrections,
+      Edit { span: proposal.span, text: proposal.shown },
+      result,
+    )
 
   Proposal { span, kind, shown, suspects } = proposal
   if not @can_correct(span) or @text[span.start..span.end] == shown { return none }
@@ -189,12 +228,22 @@ pub fn Document.correct(edit self, proposal: Proposal) -> Int? {
   change = Edit { span, text: shown }
   (index, _) = @overlapping(span)
   @splice(change, is_settled: false)
-  if shown == typed { return none }
+  if shown == typed {
+    proof originals.withdrawn((old @text).bytes, old @corrections, change, @corrections)
+    return none
+  }
 
   id = @next_id
   @next_id += 1
   correction = Correction { id, span: change.new_span(), kind, typed, shown, suspects }
   @corrections.insert(index, correction)
+  proof originals.corrected(
+    (old @text).bytes,
+    old @corrections,
+    change,
+    @corrections,
+    @corrections[index],
+  )
   id
 }
 
@@ -212,8 +261,18 @@ pub fn Document.revert(edit self, id: Int) -> Correction? {
     identical(self, old self)
   }
 
+  claim @original() == (old self).original()
+
   correction = copy @corrections[try @corrections.find_last_where(each => each.id == id)]
+  spec change = Edit { span: correction.span, text: correction.typed }
   @splice(Edit { span: correction.span, text: correction.typed }, is_settled: true)
+  proof originals.corrected_text(
+    (old @text).bytes,
+    old @corrections,
+    correction,
+    correction.span.end,
+  )
+  proof originals.withdrawn((old @text).bytes, old @corrections, change, @corrections)
   correction
 }
 
@@ -258,6 +317,8 @@ fn Document.splice(edit self, take change: Edit, is_settled: Bool) {
       }
     }
   }
+
+  claim are_carried(@corrections, old @corrections, old change, none)
 
   (first, last) = @overlapping(change.span)
   @corrections.remove_range(first, last)

@@ -1,0 +1,246 @@
+// Says what the writer typed, given a text and the corrections that stand in it. Only claims use
+// this.
+
+import ./document { Correction }
+import ./spans { Edit, Span, edited }
+
+// The text from `start` to `end`, with each of the corrections taken back.
+pub spec fn uncorrected(text: [u8], corrections: [Correction], start: Int, end: Int) -> [u8] {
+  decreases end - start
+
+  if end <= start { return [] }
+
+  uncorrected(text, corrections, start, end - 1) + typed_at(text, corrections, end - 1)
+}
+
+// The first byte of a correction stands for all that was typed under it.
+spec fn typed_at(text: [u8], corrections: [Correction], at: Int) -> [u8] {
+  opaque
+
+  if corrections.find_where(each => each.span.start <= at < each.span.end) is some(index) {
+    if at == corrections[index].span.start { corrections[index].typed.bytes } else { [] }
+  } else if 0 <= at < text.size {
+    [text[at]]
+  } else {
+    []
+  }
+}
+
+pub spec fn are_apart(corrections: [Correction]) -> Bool {
+  every a in corrections {
+    every b in corrections { a == b or not a.span.overlaps(b.span) }
+  }
+}
+
+// Whether this is the same correction, with the same record, and now starts at `start`.
+pub spec fn is_moved(moved: Correction, before: Correction, start: Int) -> Bool {
+  moved.id == before.id
+    and moved.kind == before.kind
+    and moved.typed == before.typed
+    and moved.shown == before.shown
+    and moved.suspects == before.suspects
+    and moved.span.start == start
+    and moved.span.end == start + before.span.end - before.span.start
+}
+
+// Whether the edit doesn't touch a correction, and makes `moved` of it.
+pub spec fn is_carried(moved: Correction, before: Correction, change: Edit) -> Bool {
+  distance = if before.span.end <= change.span.start { 0 } else { change.growth() }
+  not before.span.overlaps(change.span) and is_moved(moved, before, before.span.start + distance)
+}
+
+// Whether the corrections after an edit are those that it doesn't touch, and perhaps one that was
+// made by it.
+pub spec fn are_carried(
+  after: [Correction],
+  before: [Correction],
+  change: Edit,
+  made: Int?,
+) -> Bool {
+  (every earlier in before {
+    earlier.span.overlaps(change.span) or any moved in after { is_carried(moved, earlier, change) }
+  })
+    and every moved in after {
+      if moved.id == made {
+        moved.span.start == change.span.start
+          and moved.span.end == change.span.start + change.text.size
+      } else {
+        any earlier in before { is_carried(moved, earlier, change) }
+      }
+    }
+}
+
+pub proof fn in_parts(text: [u8], corrections: [Correction], start: Int, middle: Int, end: Int) {
+  require start <= middle <= end
+
+  claim uncorrected(text, corrections, start, end)
+    == uncorrected(text, corrections, start, middle) + uncorrected(text, corrections, middle, end)
+
+  decreases end - middle
+
+  if middle < end { in_parts(text, corrections, start, middle, end - 1) }
+}
+
+proof fn plain_byte(text: [u8], corrections: [Correction], at: Int) {
+  require 0 <= at < text.size
+  require every each in corrections { not (each.span.start <= at < each.span.end) }
+
+  claim typed_at(text, corrections, at) == [text[at]]
+}
+
+proof fn corrected_byte(text: [u8], corrections: [Correction], correction: Correction, at: Int) {
+  require are_apart(corrections), corrections.has(correction)
+  require correction.span.start <= at < correction.span.end
+
+  claim typed_at(text, corrections, at)
+    == if at == correction.span.start { correction.typed.bytes } else { [] }
+}
+
+pub proof fn plain_text(text: [u8], corrections: [Correction], start: Int, end: Int) {
+  require 0 <= start <= end <= text.size
+  require start == end
+    or every each in corrections { each.span.end <= start or end <= each.span.start }
+
+  claim uncorrected(text, corrections, start, end) == text[start..end]
+
+  decreases end - start
+
+  if start < end {
+    plain_text(text, corrections, start, end - 1)
+    plain_byte(text, corrections, end - 1)
+  }
+}
+
+pub proof fn corrected_text(
+  text: [u8],
+  corrections: [Correction],
+  correction: Correction,
+  end: Int,
+) {
+  require are_apart(corrections), corrections.has(correction)
+  require correction.span.start < end <= correction.span.end
+
+  claim uncorrected(text, corrections, correction.span.start, end) == correction.typed.bytes
+
+  decreases end - correction.span.start
+
+  corrected_byte(text, corrections, correction, end - 1)
+  if correction.span.start < end - 1 { corrected_text(text, corrections, correction, end - 1) }
+}
+
+// Whether an edit was made to a text, and took only whole corrections with it.
+pub spec fn is_clean_edit(
+  text: [u8],
+  before: [Correction],
+  change: Edit,
+  after: [Correction],
+  made: Int?,
+) -> Bool {
+  change.span.end <= text.size
+    and are_apart(before)
+    and are_apart(after)
+    and are_carried(after, before, change, made)
+    and every each in before {
+      change.span.contains(each.span) or not each.span.overlaps(change.span)
+    }
+}
+
+// Putting back what was typed in a span doesn't change what was typed.
+pub proof fn withdrawn(text: [u8], before: [Correction], change: Edit, after: [Correction]) {
+  require is_clean_edit(text, before, change, after, none)
+  require change.text.bytes == uncorrected(text, before, change.span.start, change.span.end)
+
+  spec new_text = edited(text, change.span, change.text.bytes)
+
+  claim uncorrected(new_text, after, 0, new_text.size) == uncorrected(text, before, 0, text.size)
+
+  around_edit(text, before, change, after, none)
+  plain_text(new_text, after, change.span.start, change.span.start + change.text.size)
+}
+
+// Nor does a correction that records it.
+pub proof fn corrected(
+  text: [u8],
+  before: [Correction],
+  change: Edit,
+  after: [Correction],
+  made: Correction,
+) {
+  require is_clean_edit(text, before, change, after, made.id), after.has(made)
+  require made.typed.bytes == uncorrected(text, before, change.span.start, change.span.end)
+
+  spec new_text = edited(text, change.span, change.text.bytes)
+
+  claim uncorrected(new_text, after, 0, new_text.size) == uncorrected(text, before, 0, text.size)
+
+  around_edit(text, before, change, after, made.id)
+  corrected_text(new_text, after, made, made.span.end)
+}
+
+// What was typed on either side of an edit is the same after it.
+proof fn around_edit(
+  text: [u8],
+  before: [Correction],
+  change: Edit,
+  after: [Correction],
+  made: Int?,
+) {
+  require is_clean_edit(text, before, change, after, made)
+
+  spec new_text = edited(text, change.span, change.text.bytes)
+  spec new_end = change.span.start + change.text.size
+  spec left = uncorrected(text, before, 0, change.span.start)
+  spec right = uncorrected(text, before, change.span.end, text.size)
+
+  claim uncorrected(text, before, 0, text.size)
+    == left + uncorrected(text, before, change.span.start, change.span.end) + right
+  claim uncorrected(new_text, after, 0, new_text.size)
+    == left + uncorrected(new_text, after, change.span.start, new_end) + right
+
+  in_parts(text, before, 0, change.span.start, change.span.end)
+  in_parts(text, before, 0, change.span.end, text.size)
+  in_parts(new_text, after, 0, change.span.start, new_end)
+  in_parts(new_text, after, 0, new_end, new_text.size)
+  beside_edit(text, before, change, after, made, 0, change.span.start, 0)
+  beside_edit(text, before, change, after, made, change.span.end, text.size, change.growth())
+}
+
+proof fn beside_edit(
+  text: [u8],
+  before: [Correction],
+  change: Edit,
+  after: [Correction],
+  made: Int?,
+  start: Int,
+  end: Int,
+  distance: Int,
+) {
+  require is_clean_edit(text, before, change, after, made)
+  require 0 <= start <= end <= text.size
+  require (end <= change.span.start and distance == 0)
+    or (change.span.end <= start and distance == change.growth())
+
+  spec new_text = edited(text, change.span, change.text.bytes)
+
+  claim uncorrected(new_text, after, start + distance, end + distance)
+    == uncorrected(text, before, start, end)
+
+  decreases end - start
+
+  if start == end { return }
+
+  beside_edit(text, before, change, after, made, start, end - 1, distance)
+  at = end - 1
+  prove typed_at(new_text, after, at + distance) == typed_at(text, before, at) by {
+    if before.first_where(each => each.span.start <= at < each.span.end) is some(earlier) {
+      corrected_byte(text, before, earlier, at)
+      prove not earlier.span.overlaps(change.span)
+      if after.first_where(each => is_carried(each, earlier, change)) is some(moved) {
+        corrected_byte(new_text, after, moved, at + distance)
+      }
+    } else {
+      plain_byte(text, before, at)
+      plain_byte(new_text, after, at + distance)
+    }
+  }
+}
