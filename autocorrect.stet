@@ -13,6 +13,7 @@ import ./src/proposals
 import ./src/protection
 import ./src/rules
 import ./src/spans { replayed }
+import ./src/tracking { keeps, landing, spares }
 import ./src/words
 
 pub type Patience = learning.Patience
@@ -46,6 +47,8 @@ pub type Editor {
 
 // Starts with the caret at the end of `text`, which is left alone as if it had been pasted.
 pub fn Editor.new(take rules: Rules, text: Str = "") -> Editor {
+  claim result.text() == text and every at in 0..text.size { result.document.is_settled_at(at) }
+
   Editor { rules, document: Document(text), learning: Learning() }
 }
 
@@ -60,19 +63,54 @@ pub fn Editor.underlines(self) -> [Correction] { @document.corrections }
 // Types one character over the selection, and makes the corrections that it calls for.
 pub fn Editor.press(edit self, key: Char) -> List<Edit> {
   claim replayed((old self).text().bytes, result) == @text().bytes
+  claim keeps(@document, old @document, result)
+  claim spares(old @document, result, (old self).selection())
+  claim @selection().is_empty()
+
+  // The first edit is the key, which is left alone too if it was typed in a protected span.
+  claim result.first() is some(own) and own.span == (old self).selection() and own.text == "{key}"
+  claim if (old self).protected().any(each => each.surrounds(result[0].span)) {
+    every at in result[0].span.start..result[0].span.start + result[0].text.size {
+      landing(at, 1, result[1..]) is some(to) and @document.is_protected_at(to)
+    }
+  }
 
   @document.write_at_caret("{key}", is_typed: true)
+  spec written = @document
   @latest = correct(edit @document, @learning, proposals.for_key(@document, @rules, @learning, key))
+  proof tracking.chain(@document, written, old @document, (old self).selection())
   @document.take_edits()
 }
 
 // Presses a key for each character, as when an input method commits a word.
 pub fn Editor.press_each(edit self, keys: Str) -> List<Edit> {
   claim replayed((old self).text().bytes, result) == @text().bytes
+  claim keeps(@document, old @document, result)
+  claim spares(old @document, result, (old self).selection())
 
+  proof tracking.no_edits(@document, @document)
   var edits = List<Edit>()
   for key in keys.chars {
+    invariant keeps(@document, old @document, edits)
+    invariant spares(old @document, edits, (old self).selection())
+    invariant @selection().is_empty() or (edits.is_empty() and identical(@document, old @document))
+
+    spec before = @document
     more = @press(key)
+    proof tracking.more_edits(@document, before, old @document, edits, more)
+    prove spares(old @document, edits + more, (old self).selection()) by {
+      if before.selection.is_empty() {
+        tracking.still_spared(
+          before,
+          old @document,
+          edits,
+          more,
+          (old self).selection(),
+          before.selection,
+        )
+      }
+    }
+
     proof spans.replay_in_parts((old self).text().bytes, edits, more)
     edits.append(more)
   }
@@ -83,7 +121,10 @@ pub fn Editor.press_each(edit self, keys: Str) -> List<Edit> {
 // Corrects the word before the caret as a boundary would, such as before a message is sent.
 pub fn Editor.finish_word(edit self) -> List<Edit> {
   claim replayed((old self).text().bytes, result) == @text().bytes
+  claim keeps(@document, old @document, result)
+  claim spares(old @document, result, Span(0, 0))
 
+  proof tracking.no_edits(@document, @document)
   caret = @selection().end
   if not @selection().is_empty() or words.starts_with_word(@text()[caret..]) { return [] }
 
@@ -97,10 +138,16 @@ pub fn Editor.finish_word(edit self) -> List<Edit> {
 // selection, or the character that the writer sees before the caret.
 pub fn Editor.backspace(edit self) -> List<Edit> {
   claim replayed((old self).text().bytes, result) == @text().bytes
+  claim keeps(@document, old @document, result)
 
   if not @latest.is_empty() {
+    proof tracking.no_edits(@document, @document)
     for id in reverse @latest.take() {
+      invariant @document.continues(old @document)
+
+      spec before = @document
       correction = @document.revert(id) else panic("the latest corrections still stand")
+      proof tracking.chain(@document, before, old @document, Span(0, 0))
       @learning.reject(correction.suspects, @rules.patience)
     }
 
@@ -120,6 +167,7 @@ pub fn Editor.backspace(edit self) -> List<Edit> {
 // edits if it's gone.
 pub fn Editor.revert(edit self, id: Int) -> List<Edit> {
   claim replayed((old self).text().bytes, result) == @text().bytes
+  claim keeps(@document, old @document, result)
 
   correction = @document.revert(id) else return []
   @learning.reject(correction.suspects, @rules.patience)
@@ -130,6 +178,7 @@ pub fn Editor.revert(edit self, id: Int) -> List<Edit> {
 // Replaces the selection with `text`, which is never corrected. To cut, paste "".
 pub fn Editor.paste(edit self, text: Str) -> List<Edit> {
   claim replayed((old self).text().bytes, result) == @text().bytes
+  claim keeps(@document, old @document, result)
 
   claim @document.follows(old @document, Edit { span: (old self).selection(), text }, true)
 
@@ -138,10 +187,16 @@ pub fn Editor.paste(edit self, text: Str) -> List<Edit> {
   @document.take_edits()
 }
 
-pub fn Editor.move_caret(edit self, position: Int) fails BadPosition { @select(position, position) }
+pub fn Editor.move_caret(edit self, position: Int) fails BadPosition {
+  claim @document.is_marked_as(old @document) and @protected() == (old self).protected()
+
+  @select(position, position)
+}
 
 // Selects the text between two positions, which may come in either order.
 pub fn Editor.select(edit self, anchor: Int, head: Int) fails BadPosition {
+  claim @document.is_marked_as(old @document) and @protected() == (old self).protected()
+
   span = Span(@checked(min(anchor, head)), @checked(max(anchor, head)))
 
   // Many hosts report the caret again after each edit. That isn't the writer moving on.
@@ -154,6 +209,16 @@ pub fn Editor.select(edit self, anchor: Int, head: Int) fails BadPosition {
 pub fn Editor.note_edit(edit self, change: Edit) fails BadPosition {
   claim fails == not change.span.fits((old self).text())
   claim if succeeds { @text().bytes == replayed((old self).text().bytes, [change]) }
+  claim if succeeds {
+    @document.follows(old @document, change, true)
+      and keeps(
+        @document,
+        old @document,
+        if change.span.is_empty() and change.text.is_empty() { [] } else { [change] },
+      )
+  }
+
+  claim if fails { identical(self, old self) }
 
   @check_span(change.span)
 
@@ -171,6 +236,13 @@ pub fn Editor.note_edit(edit self, change: Edit) fails BadPosition {
 // Says which spans are off limits, in place of those given before. They may overlap, and they
 // follow later edits, so a host can call this once or after each parse.
 pub fn Editor.protect(edit self, protected: [Protection]) fails BadPosition {
+  claim fails == protected.any(each => not each.span.fits((old self).text()))
+  claim if fails { identical(self, old self) }
+  claim @document.is_marked_as(old @document)
+  claim every each in protected {
+    every at in each.span.start..each.span.end { fails or @document.is_protected_at(at) }
+  }
+
   for each in protected { @check_span(each.span) }
   @document.protect(protected)
 }
@@ -215,11 +287,22 @@ fn Editor.check_span(self, span: Span) fails BadPosition {
 fn correct(edit document: Document, learning: Learning, proposed: [Proposal]) -> List<Int> {
   claim document.sent == old document.sent
   claim before Document.correct(_, made) { learning.allows(made.suspects) }
+  claim document.continues(old document)
+  claim document.spared(old document, Span(0, 0))
+  claim if (old document).selection.is_empty() { document.selection.is_empty() }
 
+  proof tracking.no_edits(document, document)
   var made = List<Int>()
   for proposal in proposed {
+    invariant document.continues(old document)
+    invariant document.spared(old document, Span(0, 0))
+    invariant if (old document).selection.is_empty() { document.selection.is_empty() }
+
     if not learning.allows(proposal.suspects) { continue }
+
+    spec before = document
     if document.correct(proposal) is some(id) { made.push(id) }
+    proof tracking.chain(document, before, old document, Span(0, 0))
   }
 
   made

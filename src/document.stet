@@ -5,6 +5,7 @@ import ./learning { Exception }
 import ./originals { are_carried, uncorrected }
 import ./protection { Protection }
 import ./spans { Edit, Span, edited, replayed }
+import ./tracking { keeps, spares }
 
 pub type Kind = replacement | capital | quote | spacing
 
@@ -21,9 +22,10 @@ pub data Correction {
   suspects: List<Exception>,
 } where span.start < span.end
 
-// A correction that a rule would like to make. It has to show something, to be underlined.
+// A correction that a rule would like to make. It has to show something, to be underlined, and to
+// replace something, so that it can't come between two bytes that are off limits.
 pub data Proposal { span: Span, kind: Kind, shown: Text, suspects: List<Exception> = [] }
-  where not shown.is_empty()
+  where not shown.is_empty() and not span.is_empty()
 
 pub type Document {
   pub readonly text: Text,
@@ -63,15 +65,39 @@ pub spec fn Document.original(self) -> [u8] {
   uncorrected(@text.bytes, @corrections, 0, @text.size)
 }
 
+// Whether a byte was pasted or taken back.
+pub spec fn Document.is_settled_at(self, at: Int) -> Bool { @settled.get(at) == true }
+
+pub spec fn Document.is_protected_at(self, at: Int) -> Bool {
+  any each in @protected { each.span.start <= at < each.span.end }
+}
+
 // Whether a span has a byte that was pasted, taken back or protected.
 pub spec fn Document.is_off_limits(self, span: Span) -> Bool {
-  any at in span.start..span.end {
-    @settled.get(at) == true or any each in @protected { each.span.start <= at < each.span.end }
-  }
+  any at in span.start..span.end { @is_settled_at(at) or @is_protected_at(at) }
+}
+
+// Whether the text, its corrections and what's settled in it are all unchanged.
+pub spec fn Document.is_marked_as(self, before: Document) -> Bool {
+  @text == before.text and @corrections == before.corrections and @settled == before.settled
+}
+
+pub spec fn Document.edits_since(self, before: Document) -> [Edit] {
+  @unsent[min(before.unsent.size, @unsent.size)..]
+}
+
+// Whether the edits since `before` have kept all that they didn't touch.
+pub spec fn Document.continues(self, before: Document) -> Bool {
+  @unsent == before.unsent + @edits_since(before) and keeps(self, before, @edits_since(before))
+}
+
+// Whether they've touched nothing that was off limits, apart from what was typed over.
+pub spec fn Document.spared(self, before: Document, typed_over: Span) -> Bool {
+  spares(before, @edits_since(before), typed_over)
 }
 
 // Whether `change` is all that has happened to the text since `before`, and every byte around it
-// that was settled still is.
+// that was settled or protected still is.
 pub spec fn Document.follows(self, before: Document, change: Edit, is_settled: Bool) -> Bool {
   Span { start, end } = change.span
   @text.bytes == edited(before.text.bytes, change.span, change.text.bytes)
@@ -84,6 +110,14 @@ pub spec fn Document.follows(self, before: Document, change: Edit, is_settled: B
       } else {
         if before.settled.get(at - change.text.size + (end - start)) == true { @settled[at] }
       }
+    }
+    and every at in 0..before.text.size {
+      if before.is_protected_at(at) and not (start <= at < end) {
+        @is_protected_at(if at < start { at } else { at + change.text.size - (end - start) })
+      }
+    }
+    and every at in start..start + change.text.size {
+      if before.protected.any(each => each.surrounds(change.span)) { @is_protected_at(at) }
     }
 }
 
@@ -107,6 +141,10 @@ pub fn Document.select(edit self, span: Span) {
 pub fn Document.protect(edit self, protected: [Protection]) {
   require protected.all(protection => protection.span.fits(@text))
 
+  claim every each in protected {
+    every at in each.span.start..each.span.end { @is_protected_at(at) }
+  }
+
   @protected = protected.filter(protection => protection.grows or not protection.span.is_empty())
 }
 
@@ -119,8 +157,18 @@ pub fn Document.write(edit self, take change: Edit, is_typed: Bool) {
   require change.span.fits(@text)
 
   claim @follows(old self, old change, not is_typed)
+  claim @continues(old self) and @spared(old self, (old change).span)
+  claim if (old change).span.is_empty() and (old change).text.is_empty() {
+    identical(self, old self)
+  } else {
+    @unsent == old @unsent + [old change]
+      and are_carried(@corrections, old @corrections, old change, none)
+  }
 
-  if change.span.is_empty() and change.text.is_empty() { return }
+  if change.span.is_empty() and change.text.is_empty() {
+    proof tracking.no_edits(self, self)
+    return
+  }
 
   // Editing a correction by hand overrules it, so what's left of it isn't corrected again.
   (first, last) = @overlapping(change.span)
@@ -129,6 +177,7 @@ pub fn Document.write(edit self, take change: Edit, is_typed: Bool) {
   }
 
   @splice(change, is_settled: not is_typed)
+  proof tracking.one_edit(self, old self, old change, not is_typed, none)
 }
 
 // Replaces the selection, and leaves the caret after the new text.
@@ -221,8 +270,13 @@ pub fn Document.correct(edit self, proposal: Proposal) -> Int? {
       result,
     )
 
+  claim @continues(old self) and @spared(old self, Span(0, 0))
+
   Proposal { span, kind, shown, suspects } = proposal
-  if not @can_correct(span) or @text[span.start..span.end] == shown { return none }
+  if not @can_correct(span) or @text[span.start..span.end] == shown {
+    proof tracking.no_edits(self, self)
+    return none
+  }
 
   typed = @as_typed(span)
   change = Edit { span, text: shown }
@@ -230,6 +284,7 @@ pub fn Document.correct(edit self, proposal: Proposal) -> Int? {
   @splice(change, is_settled: false)
   if shown == typed {
     proof originals.withdrawn((old @text).bytes, old @corrections, change, @corrections)
+    proof tracking.one_edit(self, old self, change, false, none)
     return none
   }
 
@@ -244,6 +299,7 @@ pub fn Document.correct(edit self, proposal: Proposal) -> Int? {
     @corrections,
     @corrections[index],
   )
+  proof tracking.one_edit(self, old self, change, false, id)
   id
 }
 
@@ -262,7 +318,9 @@ pub fn Document.revert(edit self, id: Int) -> Correction? {
   }
 
   claim @original() == (old self).original()
+  claim @continues(old self)
 
+  proof tracking.no_edits(self, self)
   correction = copy @corrections[try @corrections.find_last_where(each => each.id == id)]
   spec change = Edit { span: correction.span, text: correction.typed }
   @splice(Edit { span: correction.span, text: correction.typed }, is_settled: true)
@@ -273,12 +331,14 @@ pub fn Document.revert(edit self, id: Int) -> Correction? {
     correction.span.end,
   )
   proof originals.withdrawn((old @text).bytes, old @corrections, change, @corrections)
+  proof tracking.one_edit(self, old self, change, true, none)
   correction
 }
 
 // Hands over the edits that have been made since the last call, in order.
 pub fn Document.take_edits(edit self) -> List<Edit> {
   claim replayed(old @sent, result) == @text.bytes
+  claim result == old @unsent
 
   @sent = proof_only(@text.bytes)
   @unsent.take()
@@ -319,6 +379,7 @@ fn Document.splice(edit self, take change: Edit, is_settled: Bool) {
   }
 
   claim are_carried(@corrections, old @corrections, old change, none)
+  claim @unsent == old @unsent + [old change]
 
   (first, last) = @overlapping(change.span)
   @corrections.remove_range(first, last)

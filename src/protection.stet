@@ -6,6 +6,15 @@ import ./spans { Edit, Span }
 // either edge, which suits a code span that's still open, or is still empty.
 pub data Protection { span: Span, grows: Bool = false }
 
+// Whether text that's typed over a selection, or at a caret, is typed in the span.
+pub spec fn Protection.surrounds(self, selection: Span) -> Bool {
+  if selection.start == selection.end and not @grows {
+    @span.start < selection.start < @span.end
+  } else {
+    @span.start <= selection.start and selection.end <= @span.end
+  }
+}
+
 // Whether the new text of an edit joins the span.
 fn Protection.takes_in(self, replaced: Span) -> Bool {
   @span.contains(replaced) and (@grows or @span.overlaps(replaced))
@@ -20,6 +29,12 @@ internal fn Protection.after(self, change: Edit) -> Protection? {
     } else if at >= change.span.end {
       result is some(moved) and moved.span.start <= at + change.growth() < moved.span.end
     }
+  }
+
+  claim if @surrounds(change.span) and not change.text.is_empty() {
+    result is some(moved)
+      and moved.span.start <= change.span.start
+      and change.span.start + change.text.size <= moved.span.end
   }
 
   Span { start, end } = @span

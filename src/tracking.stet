@@ -1,0 +1,158 @@
+// Follows text through a list of edits, to say what they leave alone. Only claims use this.
+
+import ./document { Document }
+import ./originals { are_carried, is_moved }
+import ./spans { Edit, Span }
+
+// Where `size` bytes that began at `start` are after the edits, if no edit touched them.
+pub spec fn landing(start: Int, size: Int, edits: [Edit]) -> Int? {
+  last = edits.last() else return start
+  at = try landing(start, size, edits[..edits.size - 1])
+  if at + size <= last.span.start {
+    at
+  } else if at >= last.span.end {
+    at + last.text.size - (last.span.end - last.span.start)
+  } else {
+    none
+  }
+}
+
+// Whether all that the edits don't touch has moved with its text: each byte is as settled and as
+// protected as it was, and each correction still stands.
+pub spec fn keeps(after: Document, before: Document, edits: [Edit]) -> Bool {
+  opaque
+
+  (every at in 0..before.text.size {
+    if landing(at, 1, edits) is some(to) { is_same_byte(after, to, before, at) }
+  })
+    and every earlier in before.corrections {
+      if landing(earlier.span.start, earlier.span.end - earlier.span.start, edits) is some(to) {
+        any moved in after.corrections { is_moved(moved, earlier, to) }
+      }
+    }
+}
+
+spec fn is_same_byte(after: Document, to: Int, before: Document, at: Int) -> Bool {
+  0 <= to < after.text.size
+    and after.text.bytes.get(to) == before.text.bytes.get(at)
+    and (after.is_settled_at(to) or not before.is_settled_at(at))
+    and (after.is_protected_at(to) or not before.is_protected_at(at))
+}
+
+// Whether the edits touch no byte that's off limits, apart from those that the writer typed over.
+pub spec fn spares(before: Document, edits: [Edit], typed_over: Span) -> Bool {
+  opaque
+
+  every at in 0..before.text.size {
+    if before.is_settled_at(at) or before.is_protected_at(at) {
+      typed_over.start <= at < typed_over.end or landing(at, 1, edits) is not none
+    }
+  }
+}
+
+pub proof fn landing_in_parts(start: Int, size: Int, first: [Edit], second: [Edit]) {
+  claim landing(start, size, first + second)
+    == if landing(start, size, first) is some(at) { landing(at, size, second) } else { none }
+
+  if second.size > 0 {
+    landing_in_parts(start, size, first, second[..second.size - 1])
+  }
+}
+
+pub proof fn no_edits(after: Document, before: Document) {
+  require after.text == before.text and after.corrections == before.corrections
+  require after.settled == before.settled and after.protected == before.protected
+
+  claim keeps(after, before, [])
+  claim every typed_over: Span { spares(before, [], typed_over) }
+}
+
+pub proof fn one_edit(
+  after: Document,
+  before: Document,
+  change: Edit,
+  is_settled: Bool,
+  made: Int?,
+) {
+  require change.span.end <= before.text.size
+  require after.follows(before, change, is_settled)
+  require are_carried(after.corrections, before.corrections, change, made)
+
+  claim keeps(after, before, [change])
+  claim spares(before, [change], change.span)
+  claim if not before.is_off_limits(change.span) { spares(before, [change], Span(0, 0)) }
+
+  prove every at in 0..before.text.size {
+    if landing(at, 1, [change]) is some(to) { is_same_byte(after, to, before, at) }
+  } by {
+    unfold landing(at, 1, [change]) 2
+  }
+}
+
+pub proof fn more_edits(
+  after: Document,
+  middle: Document,
+  before: Document,
+  first: [Edit],
+  second: [Edit],
+) {
+  require keeps(middle, before, first), keeps(after, middle, second)
+
+  claim keeps(after, before, first + second)
+
+  prove every at in 0..before.text.size {
+    if landing(at, 1, first + second) is some(to) { is_same_byte(after, to, before, at) }
+  } by {
+    landing_in_parts(at, 1, first, second)
+  }
+
+  prove every earlier in before.corrections {
+    if landing(earlier.span.start, earlier.span.end - earlier.span.start, first + second)
+        is some(to) {
+      any moved in after.corrections { is_moved(moved, earlier, to) }
+    }
+  } by {
+    landing_in_parts(earlier.span.start, earlier.span.end - earlier.span.start, first, second)
+  }
+}
+
+pub proof fn still_spared(
+  middle: Document,
+  before: Document,
+  first: [Edit],
+  second: [Edit],
+  typed_over: Span,
+  caret: Span,
+) {
+  require keeps(middle, before, first), spares(before, first, typed_over)
+  require spares(middle, second, caret), caret.is_empty()
+
+  claim spares(before, first + second, typed_over)
+
+  prove every at in 0..before.text.size {
+    if before.is_settled_at(at) or before.is_protected_at(at) {
+      typed_over.start <= at < typed_over.end or landing(at, 1, first + second) is not none
+    }
+  } by {
+    landing_in_parts(at, 1, first, second)
+  }
+}
+
+// What holds of two runs of unsent edits holds of them together.
+pub proof fn chain(after: Document, middle: Document, before: Document, typed_over: Span) {
+  require middle.continues(before), after.continues(middle)
+
+  claim after.continues(before)
+  claim after.edits_since(before) == middle.edits_since(before) + after.edits_since(middle)
+  claim if middle.spared(before, typed_over) and after.spared(middle, Span(0, 0)) {
+    after.spared(before, typed_over)
+  }
+
+  first = middle.edits_since(before)
+  second = after.edits_since(middle)
+  prove after.edits_since(before) == first + second
+  more_edits(after, middle, before, first, second)
+  if middle.spared(before, typed_over) and after.spared(middle, Span(0, 0)) {
+    still_spared(middle, before, first, second, typed_over, Span(0, 0))
+  }
+}
