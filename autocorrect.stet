@@ -9,11 +9,12 @@ pub module
 import unicode
 import ./src/document { Document, Proposal }
 import ./src/learning { Learning }
+import ./src/originals { has_same_keys }
 import ./src/proposals
 import ./src/protection
 import ./src/rules
-import ./src/spans { replayed }
-import ./src/tracking { keeps, landing, spares }
+import ./src/spans { edited, replayed }
+import ./src/tracking { keeps, landing, spares, writes_off_limits }
 import ./src/words
 
 pub type Patience = learning.Patience
@@ -60,6 +61,26 @@ pub fn Editor.selection(self) -> Span { @document.selection }
 // The corrections that stand in the text, from first to last. Each has the span to underline.
 pub fn Editor.underlines(self) -> [Correction] { @document.corrections }
 
+// The ids of the corrections that stand.
+pub spec fn Editor.ids(self) -> [Int] { @underlines().map(each => each.id) }
+
+// What the text would be after a change by hand, with all but the `kept` corrections taken back.
+pub spec fn Editor.typed_with(self, change: Edit, kept: [Int]) -> [u8] {
+  claim if change.span.end <= @text().size and every id in @ids() { kept.has(id) } {
+    result == edited(@text().bytes, change.span, change.text.bytes)
+  } by {
+    originals.all_kept(@document, kept)
+  }
+
+  @document.original_with(change, kept)
+}
+
+// Whether Backspace would take back just the corrections that have been made since `before`.
+spec fn Editor.offers_back(self, before: Editor) -> Bool {
+  (every id in @latest { not before.document.has(id) })
+    and every each in @underlines() { before.document.has(each.id) or @latest.has(each.id) }
+}
+
 // Types one character over the selection, and makes the corrections that it calls for.
 pub fn Editor.press(edit self, key: Char) -> List<Edit> {
   claim replayed((old self).text().bytes, result) == @text().bytes
@@ -75,8 +96,18 @@ pub fn Editor.press(edit self, key: Char) -> List<Edit> {
     }
   }
 
+  // Under its corrections, the text is the old one with the key in it.
+  claim every kept: List<Int> {
+    if (old @document).has_all(kept) and @document.has_all(kept) {
+      @document.original(kept) == (old self).typed_with(result[0], kept)
+    }
+  }
+
+  claim @offers_back(old self)
+
   @document.write_at_caret("{key}", is_typed: true)
   spec written = @document
+  proof originals.written(written, old @document, written.unsent[0])
   @latest = correct(edit @document, @learning, proposals.for_key(@document, @rules, @learning, key))
   proof tracking.chain(@document, written, old @document, (old self).selection())
   @document.take_edits()
@@ -123,8 +154,11 @@ pub fn Editor.finish_word(edit self) -> List<Edit> {
   claim replayed((old self).text().bytes, result) == @text().bytes
   claim keeps(@document, old @document, result)
   claim spares(old @document, result, Span(0, 0))
+  claim has_same_keys(@document, old @document)
+  claim if result.is_empty() { @latest == old @latest } else { @offers_back(old self) }
 
   proof tracking.no_edits(@document, @document)
+  proof originals.no_change(@document, @document)
   caret = @selection().end
   if not @selection().is_empty() or words.starts_with_word(@text()[caret..]) { return [] }
 
@@ -140,17 +174,46 @@ pub fn Editor.backspace(edit self) -> List<Edit> {
   claim replayed((old self).text().bytes, result) == @text().bytes
   claim keeps(@document, old @document, result)
 
+  claim @latest.is_empty()
+
+  // The latest corrections give way to what was typed, for good, and the others stay.
+  claim if not (old @latest).is_empty() {
+    has_same_keys(@document, old @document)
+      and @text().bytes == (old @document).original(@ids())
+      and writes_off_limits(@document, old @document, result)
+      and every id: Int {
+        @document.has(id) == ((old @document).has(id) and not (old @latest).has(id))
+      }
+  }
+
+  claim if (old @latest).is_empty() {
+    result.size <= 1 and result.all(each => each.text.is_empty())
+  }
+
   if not @latest.is_empty() {
     proof tracking.no_edits(@document, @document)
-    for id in reverse @latest.take() {
-      invariant @document.continues(old @document)
+    proof originals.no_change(@document, @document)
+    for index, id in reverse @latest.take() {
+      invariant @document.continues(old @document) and has_same_keys(@document, old @document)
+      invariant writes_off_limits(@document, old @document, @document.unsent)
+      invariant every other: Int {
+        @document.has(other)
+          == ((old @document).has(other) and not (old @latest)[index..].has(other))
+      }
 
       spec before = @document
       correction = @document.revert(id) else panic("the latest corrections still stand")
       proof tracking.chain(@document, before, old @document, Span(0, 0))
+      proof originals.chain(@document, before, old @document)
+      proof tracking.one_revert(@document, before, old @document, Edit {
+        span: correction.span,
+        text: correction.typed,
+      })
+
       @learning.reject(correction.suspects, @rules.patience)
     }
 
+    proof originals.all_kept(@document, @ids())
     return @document.take_edits()
   }
 
@@ -168,6 +231,18 @@ pub fn Editor.backspace(edit self) -> List<Edit> {
 pub fn Editor.revert(edit self, id: Int) -> List<Edit> {
   claim replayed((old self).text().bytes, result) == @text().bytes
   claim keeps(@document, old @document, result)
+
+  claim if not (old @document).has(id) { result.is_empty() and identical(self, old self) }
+  claim every correction in (old self).underlines() {
+    if correction.id == id {
+      result == [Edit { span: correction.span, text: correction.typed }]
+        and @document.follows(old @document, result[0], true)
+    }
+  }
+
+  claim every other: Int {
+    @document.has(other) == ((old @document).has(other) and other != id)
+  }
 
   correction = @document.revert(id) else return []
   @learning.reject(correction.suspects, @rules.patience)
@@ -189,6 +264,7 @@ pub fn Editor.paste(edit self, text: Str) -> List<Edit> {
 
 pub fn Editor.move_caret(edit self, position: Int) fails BadPosition {
   claim @document.is_marked_as(old @document) and @protected() == (old self).protected()
+  claim if succeeds { @selection() == Span(position, position) }
 
   @select(position, position)
 }
@@ -196,6 +272,8 @@ pub fn Editor.move_caret(edit self, position: Int) fails BadPosition {
 // Selects the text between two positions, which may come in either order.
 pub fn Editor.select(edit self, anchor: Int, head: Int) fails BadPosition {
   claim @document.is_marked_as(old @document) and @protected() == (old self).protected()
+  claim if succeeds { @selection() == Span(min(anchor, head), max(anchor, head)) }
+  claim if @selection() == (old self).selection() { @latest == old @latest }
 
   span = Span(@checked(min(anchor, head)), @checked(max(anchor, head)))
 
@@ -238,7 +316,7 @@ pub fn Editor.note_edit(edit self, change: Edit) fails BadPosition {
 pub fn Editor.protect(edit self, protected: [Protection]) fails BadPosition {
   claim fails == protected.any(each => not each.span.fits((old self).text()))
   claim if fails { identical(self, old self) }
-  claim @document.is_marked_as(old @document)
+  claim @document.is_marked_as(old @document) and @latest == old @latest
   claim every each in protected {
     every at in each.span.start..each.span.end { fails or @document.is_protected_at(at) }
   }
@@ -290,19 +368,29 @@ fn correct(edit document: Document, learning: Learning, proposed: [Proposal]) ->
   claim document.continues(old document)
   claim document.spared(old document, Span(0, 0))
   claim if (old document).selection.is_empty() { document.selection.is_empty() }
+  claim has_same_keys(document, old document)
+  claim every id in result { id >= old document.next_id }
+  claim every each in document.corrections { (old document).has(each.id) or result.has(each.id) }
 
   proof tracking.no_edits(document, document)
+  proof originals.no_change(document, document)
   var made = List<Int>()
   for proposal in proposed {
     invariant document.continues(old document)
     invariant document.spared(old document, Span(0, 0))
     invariant if (old document).selection.is_empty() { document.selection.is_empty() }
+    invariant has_same_keys(document, old document) and document.next_id >= old document.next_id
+    invariant every id in made { id >= old document.next_id }
+    invariant every each in document.corrections {
+      (old document).has(each.id) or made.has(each.id)
+    }
 
     if not learning.allows(proposal.suspects) { continue }
 
     spec before = document
     if document.correct(proposal) is some(id) { made.push(id) }
     proof tracking.chain(document, before, old document, Span(0, 0))
+    proof originals.chain(document, before, old document)
   }
 
   made

@@ -1,9 +1,67 @@
 // Laws about several calls. This file is only here for its proofs.
 
+import ./autocorrect { Editor }
 import ./src/document { Document, Proposal }
 import ./src/learning { Exception, Learning, Patience }
 import ./src/originals { uncorrected }
-import ./src/spans { edited }
+import ./src/spans { Edit, edited }
+import ./src/tracking { landing }
+
+// Rule 1, however many corrections the key makes, and whichever earlier ones they swallow. Returns
+// false if it makes none.
+pub fn press_then_backspace(edit editor: Editor, key: Char) -> Bool {
+  spec own = Edit { span: (old editor).selection(), text: "{key}" }
+
+  // The text is the old one with the key in it, and with what was typed under any correction that's
+  // gone. No new one is left.
+  claim if result {
+    editor.text().bytes == (old editor).typed_with(own, editor.ids())
+      and every id in editor.ids() { (old editor).ids().has(id) }
+  }
+
+  // So if none is gone, the key is all that has changed.
+  claim if result and every id in (old editor).ids() { editor.ids().has(id) } {
+    editor.text().bytes == edited((old editor).text().bytes, own.span, own.text.bytes)
+  }
+
+  earlier = editor.underlines().map(each => each.id)
+  _ = editor.press(key)
+  if editor.underlines().all(each => earlier.has(each.id)) { return false }
+
+  _ = editor.backspace()
+  true
+}
+
+// Rule 2. What a revert puts back outlasts any keys, wherever they're typed. Returns their edits.
+pub fn revert_then_type(edit editor: Editor, id: Int, caret: Int, keys: Str) -> List<Edit> {
+  claim every correction in (old editor).underlines() {
+    if succeeds and correction.id == id {
+      outlasts(correction.typed.bytes, correction.span.start, result, editor.text().bytes)
+    }
+  }
+
+  _ = editor.revert(id)
+  editor.move_caret(caret)
+  editor.press_each(keys)
+}
+
+// Rule 3. So does what's pasted.
+pub fn paste_then_type(edit editor: Editor, pasted: Str, caret: Int, keys: Str) -> List<Edit> {
+  claim if succeeds {
+    outlasts(pasted.bytes, (old editor).selection().start, result, editor.text().bytes)
+  }
+
+  _ = editor.paste(pasted)
+  editor.move_caret(caret)
+  editor.press_each(keys)
+}
+
+// Whether no edit touches a byte of `part`, which began at `start`, and `text` still has each one.
+spec fn outlasts(part: [u8], start: Int, edits: [Edit], text: [u8]) -> Bool {
+  every at in start..start + part.size {
+    landing(at, 1, edits) is some(to) and text.get(to) == part[at - start]
+  }
+}
 
 // Taking back a correction that has just been made leaves what was typed in its span, even under
 // the corrections that it swallowed. If there were none, that's the text as it was.

@@ -2,7 +2,7 @@
 // `splice`, which keeps all that refers to the text in step with it.
 
 import ./learning { Exception }
-import ./originals { are_carried, uncorrected }
+import ./originals { all_but, are_carried, has_same_keys, uncorrected }
 import ./protection { Protection }
 import ./spans { Edit, Span, edited, replayed }
 import ./tracking { keeps, spares }
@@ -36,7 +36,7 @@ pub type Document {
   // These are in the order of the text, and don't overlap.
   pub readonly corrections: List<Correction> = [],
   pub readonly protected: List<Protection> = [],
-  next_id: Int = 1,
+  pub readonly next_id: Int = 1,
   // The edits that the host hasn't been given yet.
   pub readonly unsent: List<Edit> = [],
   // The text that the host has until it's given them.
@@ -60,9 +60,25 @@ pub spec fn Correction.stands_in(self, text: [u8]) -> Bool {
   @span.end <= text.size and text[@span.start..@span.end] == @shown.bytes
 }
 
-// All that the writer typed or pasted, with every correction taken back.
-pub spec fn Document.original(self) -> [u8] {
-  uncorrected(@text.bytes, @corrections, 0, @text.size)
+pub spec fn Document.has(self, id: Int) -> Bool {
+  any each in @corrections { each.id == id }
+}
+
+pub spec fn Document.has_all(self, ids: [Int]) -> Bool {
+  every id in ids { @has(id) }
+}
+
+// The text with every correction taken back, apart from those whose ids are `kept`.
+pub spec fn Document.original(self, kept: [Int]) -> [u8] {
+  uncorrected(@text.bytes, all_but(@corrections, kept), 0, @text.size)
+}
+
+// The same, with a change made by hand. What's left of a correction that it cuts into stays.
+pub spec fn Document.original_with(self, change: Edit, kept: [Int]) -> [u8] {
+  others = all_but(@corrections, kept).filter(each => not each.span.overlaps(change.span))
+  uncorrected(@text.bytes, others, 0, change.span.start)
+    + change.text.bytes
+    + uncorrected(@text.bytes, others, change.span.end, @text.size)
 }
 
 // Whether a byte was pasted or taken back.
@@ -261,7 +277,9 @@ pub fn Document.correct(edit self, proposal: Proposal) -> Int? {
   claim identical(self, old self)
     or @follows(old self, Edit { span: proposal.span, text: proposal.shown }, false)
 
-  claim @original() == (old self).original()
+  claim has_same_keys(self, old self)
+  claim if result is some(id) { id >= old @next_id }
+  claim every each in @corrections { (old self).has(each.id) or each.id == result }
   claim identical(self, old self)
     or are_carried(
       @corrections,
@@ -275,6 +293,7 @@ pub fn Document.correct(edit self, proposal: Proposal) -> Int? {
   Proposal { span, kind, shown, suspects } = proposal
   if not @can_correct(span) or @text[span.start..span.end] == shown {
     proof tracking.no_edits(self, self)
+    proof originals.no_change(self, self)
     return none
   }
 
@@ -283,7 +302,7 @@ pub fn Document.correct(edit self, proposal: Proposal) -> Int? {
   (index, _) = @overlapping(span)
   @splice(change, is_settled: false)
   if shown == typed {
-    proof originals.withdrawn((old @text).bytes, old @corrections, change, @corrections)
+    proof originals.one_change(self, old self, change, none)
     proof tracking.one_edit(self, old self, change, false, none)
     return none
   }
@@ -292,13 +311,7 @@ pub fn Document.correct(edit self, proposal: Proposal) -> Int? {
   @next_id += 1
   correction = Correction { id, span: change.new_span(), kind, typed, shown, suspects }
   @corrections.insert(index, correction)
-  proof originals.corrected(
-    (old @text).bytes,
-    old @corrections,
-    change,
-    @corrections,
-    @corrections[index],
-  )
+  proof originals.one_change(self, old self, change, id)
   proof tracking.one_edit(self, old self, change, false, id)
   id
 }
@@ -312,15 +325,19 @@ pub fn Document.revert(edit self, id: Int) -> Correction? {
   claim if result is some(correction) {
     correction.id == id
       and (old @corrections).has(correction)
+      and @unsent == old @unsent + [Edit { span: correction.span, text: correction.typed }]
       and @follows(old self, Edit { span: correction.span, text: correction.typed }, true)
   } else {
     identical(self, old self)
   }
 
-  claim @original() == (old self).original()
+  claim has_same_keys(self, old self)
   claim @continues(old self)
 
+  claim every other: Int { @has(other) == ((old self).has(other) and other != id) }
+
   proof tracking.no_edits(self, self)
+  proof originals.no_change(self, self)
   correction = copy @corrections[try @corrections.find_last_where(each => each.id == id)]
   spec change = Edit { span: correction.span, text: correction.typed }
   @splice(Edit { span: correction.span, text: correction.typed }, is_settled: true)
@@ -330,7 +347,7 @@ pub fn Document.revert(edit self, id: Int) -> Correction? {
     correction,
     correction.span.end,
   )
-  proof originals.withdrawn((old @text).bytes, old @corrections, change, @corrections)
+  proof originals.one_change(self, old self, change, none)
   proof tracking.one_edit(self, old self, change, true, none)
   correction
 }

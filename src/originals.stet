@@ -1,7 +1,7 @@
 // Says what the writer typed, given a text and the corrections that stand in it. Only claims use
 // this.
 
-import ./document { Correction }
+import ./document { Correction, Document }
 import ./spans { Edit, Span, edited }
 
 // The text from `start` to `end`, with each of the corrections taken back.
@@ -24,6 +24,24 @@ spec fn typed_at(text: [u8], corrections: [Correction], at: Int) -> [u8] {
   } else {
     []
   }
+}
+
+pub spec fn all_but(corrections: [Correction], kept: [Int]) -> [Correction] {
+  corrections.filter(each => not kept.has(each.id))
+}
+
+// Whether only corrections have come and gone since `before`. With the others taken back, any of
+// those that stood throughout give the same text as they did.
+pub spec fn has_same_keys(after: Document, before: Document) -> Bool {
+  opaque
+
+  after.next_id >= before.next_id
+    and (every each in after.corrections { before.has(each.id) or each.id >= before.next_id })
+    and every kept: List<Int> {
+      if before.has_all(kept) and after.has_all(kept) {
+        after.original(kept) == before.original(kept)
+      }
+    }
 }
 
 pub spec fn are_apart(corrections: [Correction]) -> Bool {
@@ -145,36 +163,145 @@ pub spec fn is_clean_edit(
     }
 }
 
-// Putting back what was typed in a span doesn't change what was typed.
-pub proof fn withdrawn(text: [u8], before: [Correction], change: Edit, after: [Correction]) {
-  require is_clean_edit(text, before, change, after, none)
-  require change.text.bytes == uncorrected(text, before, change.span.start, change.span.end)
+pub proof fn no_change(after: Document, before: Document) {
+  require after.text == before.text and after.corrections == before.corrections
+  require after.next_id == before.next_id
 
-  spec new_text = edited(text, change.span, change.text.bytes)
-
-  claim uncorrected(new_text, after, 0, new_text.size) == uncorrected(text, before, 0, text.size)
-
-  around_edit(text, before, change, after, none)
-  plain_text(new_text, after, change.span.start, change.span.start + change.text.size)
+  claim has_same_keys(after, before)
 }
 
-// Nor does a correction that records it.
-pub proof fn corrected(
-  text: [u8],
+pub proof fn chain(after: Document, middle: Document, before: Document) {
+  require has_same_keys(middle, before), has_same_keys(after, middle)
+
+  claim has_same_keys(after, before)
+
+  prove every kept: List<Int> {
+    if before.has_all(kept) and after.has_all(kept) {
+      after.original(kept) == before.original(kept)
+    }
+  } by {
+    prove middle.has_all(kept)
+  }
+}
+
+// Putting back what was typed in a span doesn't change the keys, and nor does a correction that
+// records it.
+pub proof fn one_change(after: Document, before: Document, change: Edit, made: Int?) {
+  spec typed =
+    uncorrected(before.text.bytes, before.corrections, change.span.start, change.span.end)
+
+  require is_clean_edit(before.text.bytes, before.corrections, change, after.corrections, made)
+  require after.text.bytes == edited(before.text.bytes, change.span, change.text.bytes)
+  require after.next_id >= before.next_id
+  require if made is some(id) {
+    id >= before.next_id
+      and any each in after.corrections { each.id == id and each.typed.bytes == typed }
+  } else {
+    change.text.bytes == typed
+  }
+
+  claim has_same_keys(after, before)
+
+  prove every kept: List<Int> {
+    if before.has_all(kept) and after.has_all(kept) {
+      after.original(kept) == before.original(kept)
+    }
+  } by {
+    earlier = all_but(before.corrections, kept)
+    later = all_but(after.corrections, kept)
+    prove every each in before.corrections {
+      not (kept.has(each.id) and each.span.overlaps(change.span))
+    }
+
+    same_text(before.text.bytes, before.corrections, earlier, change.span.start, change.span.end)
+    carried_but(after.corrections, before.corrections, change, made, kept)
+    around_edit(before.text.bytes, earlier, change, later, made)
+    if after.corrections.first_where(each => each.id == made) is some(correction) {
+      corrected_text(after.text.bytes, later, correction, correction.span.end)
+    } else {
+      plain_text(after.text.bytes, later, change.span.start, change.span.start + change.text.size)
+    }
+  }
+}
+
+proof fn carried_but(
+  after: [Correction],
   before: [Correction],
   change: Edit,
-  after: [Correction],
-  made: Correction,
+  made: Int?,
+  kept: [Int],
 ) {
-  require is_clean_edit(text, before, change, after, made.id), after.has(made)
-  require made.typed.bytes == uncorrected(text, before, change.span.start, change.span.end)
+  require are_apart(after), are_apart(before), are_carried(after, before, change, made)
 
-  spec new_text = edited(text, change.span, change.text.bytes)
+  claim are_apart(all_but(after, kept)) and are_apart(all_but(before, kept))
+  claim are_carried(all_but(after, kept), all_but(before, kept), change, made)
+}
 
-  claim uncorrected(new_text, after, 0, new_text.size) == uncorrected(text, before, 0, text.size)
+proof fn untouched(after: [Correction], before: [Correction], change: Edit) {
+  require are_apart(before), are_carried(after, before, change, none)
 
-  around_edit(text, before, change, after, made.id)
-  corrected_text(new_text, after, made, made.span.end)
+  spec others = before.filter(each => not each.span.overlaps(change.span))
+
+  claim are_apart(others) and are_carried(after, others, change, none)
+}
+
+// Corrections that are somewhere else make no difference.
+proof fn same_text(text: [u8], all: [Correction], some_of: [Correction], start: Int, end: Int) {
+  require 0 <= start <= end <= text.size and are_apart(all)
+  require every each in some_of { all.has(each) }
+  require every each in all {
+    some_of.has(each) or each.span.end <= start or end <= each.span.start
+  }
+
+  claim uncorrected(text, some_of, start, end) == uncorrected(text, all, start, end)
+
+  decreases end - start
+
+  if start == end { return }
+
+  same_text(text, all, some_of, start, end - 1)
+  if all.first_where(each => each.span.start < end <= each.span.end) is some(correction) {
+    corrected_byte(text, all, correction, end - 1)
+    corrected_byte(text, some_of, correction, end - 1)
+  } else {
+    plain_byte(text, all, end - 1)
+    plain_byte(text, some_of, end - 1)
+  }
+}
+
+// A change by hand puts its text among the keys.
+pub proof fn written(after: Document, before: Document, change: Edit) {
+  require change.span.end <= before.text.size
+  require are_carried(after.corrections, before.corrections, change, none)
+  require after.text.bytes == edited(before.text.bytes, change.span, change.text.bytes)
+
+  claim every kept: List<Int> { after.original(kept) == before.original_with(change, kept) } by {
+    earlier = all_but(before.corrections, kept).filter(each => not each.span.overlaps(change.span))
+    later = all_but(after.corrections, kept)
+    carried_but(after.corrections, before.corrections, change, none, kept)
+    untouched(later, all_but(before.corrections, kept), change)
+    around_edit(before.text.bytes, earlier, change, later, none)
+    plain_text(after.text.bytes, later, change.span.start, change.span.start + change.text.size)
+  }
+}
+
+// With all of its corrections kept, a document's original is its text.
+pub proof fn all_kept(document: Document, kept: [Int]) {
+  require every each in document.corrections { kept.has(each.id) }
+
+  claim document.original(kept) == document.text.bytes
+  claim every change: Edit {
+    if change.span.end <= document.text.size {
+      document.original_with(change, kept)
+        == edited(document.text.bytes, change.span, change.text.bytes)
+    }
+  } by {
+    others = all_but(document.corrections, kept).filter(each => not each.span.overlaps(change.span))
+    plain_text(document.text.bytes, others, 0, change.span.start)
+    plain_text(document.text.bytes, others, change.span.end, document.text.size)
+  }
+
+  plain_text(document.text.bytes, all_but(document.corrections, kept), 0, document.text.size)
 }
 
 // What was typed on either side of an edit is the same after it.

@@ -50,6 +50,15 @@ pub spec fn spares(before: Document, edits: [Edit], typed_over: Span) -> Bool {
   }
 }
 
+// Whether all that the edits wrote is settled, and so is past correcting.
+pub spec fn writes_off_limits(after: Document, before: Document, edits: [Edit]) -> Bool {
+  opaque
+
+  every to in 0..after.text.size {
+    after.is_settled_at(to) or any at in 0..before.text.size { landing(at, 1, edits) == to }
+  }
+}
+
 pub proof fn landing_in_parts(start: Int, size: Int, first: [Edit], second: [Edit]) {
   claim landing(start, size, first + second)
     == if landing(start, size, first) is some(at) { landing(at, size, second) } else { none }
@@ -64,6 +73,10 @@ pub proof fn no_edits(after: Document, before: Document) {
   require after.settled == before.settled and after.protected == before.protected
 
   claim keeps(after, before, [])
+  claim writes_off_limits(after, before, []) by {
+    prove every to in 0..after.text.size { landing(to, 1, []) == to }
+  }
+
   claim every typed_over: Span { spares(before, [], typed_over) }
 }
 
@@ -154,5 +167,25 @@ pub proof fn chain(after: Document, middle: Document, before: Document, typed_ov
   more_edits(after, middle, before, first, second)
   if middle.spared(before, typed_over) and after.spared(middle, Span(0, 0)) {
     still_spared(middle, before, first, second, typed_over, Span(0, 0))
+  }
+}
+
+pub proof fn one_revert(after: Document, middle: Document, before: Document, change: Edit) {
+  require writes_off_limits(middle, before, middle.unsent)
+  require change.span.end <= middle.text.size and after.follows(middle, change, true)
+  require after.unsent == middle.unsent + [change]
+
+  claim writes_off_limits(after, before, after.unsent)
+
+  prove every to in 0..after.text.size {
+    after.is_settled_at(to) or any at in 0..before.text.size { landing(at, 1, after.unsent) == to }
+  } by {
+    from = if to < change.span.start { to } else { to - change.growth() }
+    if not after.is_settled_at(to) {
+      prove 0 <= from < middle.text.size and not middle.is_settled_at(from)
+      prove every at in 0..before.text.size {
+        if landing(at, 1, middle.unsent) == from { landing(at, 1, after.unsent) == to }
+      }
+    }
   }
 }
