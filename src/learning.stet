@@ -48,6 +48,7 @@ pub fn Learning.add(edit self, take exception: Exception) {
 }
 
 pub fn Learning.remove(edit self, exception: Exception) {
+  @unexplained.retain(suspects => not suspects.has(exception))
   @exceptions.retain(other => other != exception)
 }
 

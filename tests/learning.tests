@@ -27,6 +27,13 @@ test "an exception can be restored, and removed with its rejections" {
   expect play(edit editor, "teh ⌫teh ") == "So teh teh teh teh the "
 }
 
+test "removing an exception that hasn't been learned yet clears its rejections too" {
+  var editor = Editor(sample_rules(), "So ")
+  _ = play(edit editor, "teh ⌫teh ⌫")
+  editor.remove_exception(:word("teh"))
+  expect play(edit editor, "teh ⌫teh ⌫teh ") == "So teh teh teh teh the "
+}
+
 test "a learned symbol is left whole, though its first part is still replaced" {
   var editor = Editor(sample_rules(), "So ")
   expect play(edit editor, "---⌫ ---⌫ ---⌫ --- -- ") == "So --- --- --- --- – "
