@@ -8,7 +8,7 @@ pub module
 
 import unicode
 import ./src/document { Document, Proposal }
-import ./src/learning { Learning }
+import ./src/learning { Learning, times }
 import ./src/originals { has_same_keys }
 import ./src/proposals
 import ./src/protection
@@ -45,6 +45,10 @@ pub type Editor {
   latest: List<Int> = [],
 }
   claim @document.unsent.is_empty()
+  claim every pub method except [backspace, revert, add_exception, remove_exception] {
+    identical(@learning, old @learning)
+  }
+  claim @learning.is_up_to_date(@rules.patience)
 
 // Starts with the caret at the end of `text`, which is left alone as if it had been pasted.
 pub fn Editor.new(take rules: Rules, text: Str = "") -> Editor {
@@ -81,6 +85,25 @@ spec fn Editor.offers_back(self, before: Editor) -> Bool {
     and every each in @underlines() { before.document.has(each.id) or @latest.has(each.id) }
 }
 
+// Whether nothing has been learned or counted since `before`, and each correction made since has no
+// exception and has been rejected fewer than `patience` times.
+spec fn Editor.has_heeded(self, before: Editor) -> Bool {
+  identical(@learning, before.learning)
+    and @document.adds_only_allowed(before.document, @learning)
+    and every each in @underlines() {
+      before.document.has(each.id)
+        or each.suspects.is_empty()
+        or times(@learning.rejected, each.suspects) < @rules.patience
+    }
+}
+
+// Whether each of these corrections of `before` has been counted as a rejection, in order, and no
+// other has.
+spec fn Editor.has_counted(self, before: Editor, ids: [Int]) -> Bool {
+  @learning.has_counted(before.learning, before.underlines(), ids)
+    and @learning.has_grown_from(before.learning, @rules.patience)
+}
+
 // Types one character over the selection, and makes the corrections that it calls for.
 pub fn Editor.press(edit self, key: Char) -> List<Edit> {
   claim replayed((old self).text().bytes, result) == @text().bytes
@@ -104,7 +127,9 @@ pub fn Editor.press(edit self, key: Char) -> List<Edit> {
   }
 
   claim @offers_back(old self)
+  claim @has_heeded(old self)
 
+  proof learning.allowed_is_seldom_rejected(@learning, @rules.patience)
   @document.write_at_caret("{key}", is_typed: true)
   spec written = @document
   proof originals.written(written, old @document, written.unsent[0])
@@ -118,13 +143,17 @@ pub fn Editor.press_each(edit self, keys: Str) -> List<Edit> {
   claim replayed((old self).text().bytes, result) == @text().bytes
   claim keeps(@document, old @document, result)
   claim spares(old @document, result, (old self).selection())
+  claim @has_heeded(old self)
 
+  proof learning.allowed_is_seldom_rejected(@learning, @rules.patience)
   proof tracking.no_edits(@document, @document)
   var edits = List<Edit>()
   for key in keys.chars {
     invariant keeps(@document, old @document, edits)
     invariant spares(old @document, edits, (old self).selection())
     invariant @selection().is_empty() or (edits.is_empty() and identical(@document, old @document))
+    invariant identical(@learning, old @learning) and @rules.patience == old @rules.patience
+    invariant @document.adds_only_allowed(old @document, @learning)
 
     spec before = @document
     more = @press(key)
@@ -156,7 +185,9 @@ pub fn Editor.finish_word(edit self) -> List<Edit> {
   claim spares(old @document, result, Span(0, 0))
   claim has_same_keys(@document, old @document)
   claim if result.is_empty() { @latest == old @latest } else { @offers_back(old self) }
+  claim @has_heeded(old self)
 
+  proof learning.allowed_is_seldom_rejected(@learning, @rules.patience)
   proof tracking.no_edits(@document, @document)
   proof originals.no_change(@document, @document)
   caret = @selection().end
@@ -175,6 +206,7 @@ pub fn Editor.backspace(edit self) -> List<Edit> {
   claim keeps(@document, old @document, result)
 
   claim @latest.is_empty()
+  claim @has_counted(old self, (old @latest).reversed())
 
   // The latest corrections give way to what was typed, for good, and the others stay.
   claim if not (old @latest).is_empty() {
@@ -196,6 +228,14 @@ pub fn Editor.backspace(edit self) -> List<Edit> {
     for index, id in reverse @latest.take() {
       invariant @document.continues(old @document) and has_same_keys(@document, old @document)
       invariant writes_off_limits(@document, old @document, @document.unsent)
+      invariant @learning.is_up_to_date(@rules.patience)
+      invariant @learning.has_grown_from(old @learning, @rules.patience)
+      invariant @learning.has_counted(
+        old @learning,
+        old @document.corrections,
+        (old @latest)[index..].reversed(),
+      )
+      invariant every each in @document.corrections { each.is_one_of(old @document.corrections) }
       invariant every other: Int {
         @document.has(other)
           == ((old @document).has(other) and not (old @latest)[index..].has(other))
@@ -243,6 +283,8 @@ pub fn Editor.revert(edit self, id: Int) -> List<Edit> {
   claim every other: Int {
     @document.has(other) == ((old @document).has(other) and other != id)
   }
+
+  claim @has_counted(old self, if (old @document).has(id) { [id] } else { [] })
 
   correction = @document.revert(id) else return []
   @learning.reject(correction.suspects, @rules.patience)
@@ -333,11 +375,19 @@ pub fn Editor.protected(self) -> [Protection] { @document.protected }
 pub fn Editor.exceptions(self) -> List<Exception> { @learning.exceptions.keys() }
 
 pub fn Editor.add_exception(edit self, exception: Exception) {
+  claim identical(self, Editor { ..old self, learning: @learning })
+  claim @learning.exceptions.has(exception.normalized())
+
   @learning.add(exception.normalized())
 }
 
 // Starts making the correction again, with no rejections counted against it.
 pub fn Editor.remove_exception(edit self, exception: Exception) {
+  claim identical(self, Editor { ..old self, learning: @learning })
+  claim not @learning.exceptions.has(exception.normalized())
+  claim @learning.rejected
+    == (old @learning.rejected).filter(suspects => not suspects.has(exception.normalized()))
+
   @learning.remove(exception.normalized())
 }
 
@@ -369,6 +419,7 @@ fn correct(edit document: Document, learning: Learning, proposed: [Proposal]) ->
   claim document.spared(old document, Span(0, 0))
   claim if (old document).selection.is_empty() { document.selection.is_empty() }
   claim has_same_keys(document, old document)
+  claim document.adds_only_allowed(old document, learning)
   claim every id in result { id >= old document.next_id }
   claim every each in document.corrections { (old document).has(each.id) or result.has(each.id) }
 
@@ -380,6 +431,7 @@ fn correct(edit document: Document, learning: Learning, proposed: [Proposal]) ->
     invariant document.spared(old document, Span(0, 0))
     invariant if (old document).selection.is_empty() { document.selection.is_empty() }
     invariant has_same_keys(document, old document) and document.next_id >= old document.next_id
+    invariant document.adds_only_allowed(old document, learning)
     invariant every id in made { id >= old document.next_id }
     invariant every each in document.corrections {
       (old document).has(each.id) or made.has(each.id)

@@ -2,7 +2,7 @@
 
 import ./autocorrect { Editor }
 import ./src/document { Document, Proposal }
-import ./src/learning { Exception, Learning, Patience }
+import ./src/learning { Exception, Learning, Patience, times }
 import ./src/originals { uncorrected }
 import ./src/spans { Edit, edited }
 import ./src/tracking { landing }
@@ -103,10 +103,6 @@ pub fn keep_rejecting(
 
     reject_once(edit learning, suspects, patience, unwanted)
   }
-}
-
-spec fn times(rejections: [List<Exception>], unwanted: [Exception]) -> Int {
-  rejections.count(suspects => suspects == unwanted)
 }
 
 fn reject_once(

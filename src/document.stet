@@ -1,7 +1,7 @@
 // The package's copy of the text, and the corrections that stand in it. Every change goes through
 // `splice`, which keeps all that refers to the text in step with it.
 
-import ./learning { Exception }
+import ./learning { Exception, Learning }
 import ./originals { all_but, are_carried, has_same_keys, uncorrected }
 import ./protection { Protection }
 import ./spans { Edit, Span, edited, replayed }
@@ -58,6 +58,17 @@ pub spec fn in_order(corrections: [Correction]) -> Bool {
 
 pub spec fn Correction.stands_in(self, text: [u8]) -> Bool {
   @span.end <= text.size and text[@span.start..@span.end] == @shown.bytes
+}
+
+// Whether it's in the list, though perhaps at another place in the text.
+pub spec fn Correction.is_one_of(self, corrections: [Correction]) -> Bool {
+  any each in corrections { each.id == @id and each.suspects == @suspects }
+}
+
+pub spec fn Document.adds_only_allowed(self, before: Document, learning: Learning) -> Bool {
+  every each in @corrections {
+    each.is_one_of(before.corrections) or learning.allows(each.suspects)
+  }
 }
 
 pub spec fn Document.has(self, id: Int) -> Bool {
@@ -279,7 +290,10 @@ pub fn Document.correct(edit self, proposal: Proposal) -> Int? {
 
   claim has_same_keys(self, old self)
   claim if result is some(id) { id >= old @next_id }
-  claim every each in @corrections { (old self).has(each.id) or each.id == result }
+  claim every each in @corrections {
+    each.is_one_of(old @corrections) or (each.id == result and each.suspects == proposal.suspects)
+  }
+
   claim identical(self, old self)
     or are_carried(
       @corrections,
@@ -334,6 +348,7 @@ pub fn Document.revert(edit self, id: Int) -> Correction? {
   claim has_same_keys(self, old self)
   claim @continues(old self)
 
+  claim every each in @corrections { each.is_one_of(old @corrections) }
   claim every other: Int { @has(other) == ((old self).has(other) and other != id) }
 
   proof tracking.no_edits(self, self)

@@ -1,5 +1,8 @@
 // Learns which corrections the writer doesn't want.
 
+part proofs/learning
+
+import ./document { Correction }
 import ./words
 
 // Something to stop correcting.
@@ -20,6 +23,50 @@ pub type Learning {
   pub readonly exceptions: Set<Exception> = Set(),
   // The suspects of each rejection that no exception explains yet.
   pub readonly unexplained: List<List<Exception>> = [],
+  // The suspects of every rejection, apart from those that `remove` has cleared.
+  pub readonly rejected: ProofOnly<List<List<Exception>>> = proof_only([]),
+}
+  claim @unexplained == @rejected.filter(suspects => is_unexplained(suspects, @exceptions))
+
+spec fn is_unexplained(suspects: [Exception], exceptions: Set<Exception>) -> Bool {
+  every suspect in suspects { not exceptions.has(suspect) }
+}
+
+// How often the correction with these suspects has been rejected.
+pub spec fn times(rejections: [List<Exception>], unwanted: [Exception]) -> Int {
+  rejections.count(suspects => suspects == unwanted)
+}
+
+// Whether every suspect that's had enough rejections has been learned.
+pub spec fn Learning.is_up_to_date(self, patience: Patience) -> Bool {
+  every suspect: Exception {
+    @unexplained.count(suspects => suspects.has(suspect)) < patience
+  }
+}
+
+// Whether the rejections since `before` are those of the corrections with these ids, in order.
+pub spec fn Learning.has_counted(
+  self,
+  before: Learning,
+  corrections: [Correction],
+  ids: [Int],
+) -> Bool {
+  @rejected.size == before.rejected.size + ids.size
+    and @rejected[..before.rejected.size] == before.rejected
+    and every index, id in ids {
+      any each in corrections {
+        each.id == id and each.suspects == @rejected[before.rejected.size + index]
+      }
+    }
+}
+
+// Whether nothing has been forgotten since `before`, or learned with too few rejections.
+pub spec fn Learning.has_grown_from(self, before: Learning, patience: Patience) -> Bool {
+  (every exception in before.exceptions { @exceptions.has(exception) })
+    and every exception in @exceptions {
+      before.exceptions.has(exception)
+        or @rejected.count(suspects => suspects.has(exception)) >= patience
+    }
 }
 
 pub fn Learning.new() -> Learning { Learning {} }
@@ -42,14 +89,27 @@ pub fn Learning.allows(self, suspects: [Exception]) -> Bool {
 // The rejections that the new exception explains no longer count against their other suspects.
 pub fn Learning.add(edit self, take exception: Exception) {
   claim @unexplained == (old @unexplained).filter(suspects => not suspects.has(old exception))
+  claim @rejected == old @rejected
+  claim every other: Exception {
+    @exceptions.has(other) == ((old @exceptions).has(other) or other == old exception)
+  }
 
   @unexplained.retain(suspects => not suspects.has(exception))
   @exceptions.add(exception)
+  proof one_differs(@rejected, old @exceptions, @exceptions, old exception)
 }
 
 pub fn Learning.remove(edit self, exception: Exception) {
+  claim @unexplained == (old @unexplained).filter(suspects => not suspects.has(exception))
+  claim @rejected == (old @rejected).filter(suspects => not suspects.has(exception))
+  claim every other: Exception {
+    @exceptions.has(other) == ((old @exceptions).has(other) and other != exception)
+  }
+
+  @rejected = proof_only(@rejected.filter(suspects => not suspects.has(exception)))
   @unexplained.retain(suspects => not suspects.has(exception))
   @exceptions.retain(other => other != exception)
+  proof one_differs(old @rejected, old @exceptions, @exceptions, exception)
 }
 
 // Counts a rejection, and learns the first of its suspects to have had enough of them.
@@ -65,11 +125,27 @@ pub fn Learning.reject(edit self, suspects: [Exception], patience: Patience) {
     if (old self).rejections(suspect) + 1 >= patience { not @allows(suspects) }
   }
 
-  if not @allows(suspects) { return }
+  claim @rejected == old @rejected + [suspects]
+  claim @has_grown_from(old self, patience)
+  claim if (old self).is_up_to_date(patience) { @is_up_to_date(patience) }
+
+  is_new = @allows(suspects)
+  @rejected = proof_only(@rejected + [suspects])
+  if not is_new { return }
 
   @unexplained.push(copy suspects)
   if suspects.first_where(suspect => @rejections(suspect) >= patience) is some(culprit) {
+    proof fewer_are_left(@rejected, each => is_unexplained(each, @exceptions), culprit)
     @add(culprit)
+
+    // The new rejection has gone with the others that the culprit explains.
+    prove @unexplained == (old @unexplained).filter(each => not each.has(culprit))
+    prove every suspect: Exception {
+      @unexplained.count(each => each.has(suspect))
+        <= (old @unexplained).count(each => each.has(suspect))
+    } by {
+      fewer_are_left(old @unexplained, each => not each.has(culprit), suspect)
+    }
   }
 }
 
