@@ -146,31 +146,14 @@ pub fn Editor.press_each(edit self, keys: Str) -> List<Edit> {
   claim @has_heeded(old self)
 
   proof learning.allowed_is_seldom_rejected(@learning, @rules.patience)
-  proof tracking.no_edits(@document, @document)
   var edits = List<Edit>()
   for key in keys.chars {
-    invariant keeps(@document, old @document, edits)
-    invariant spares(old @document, edits, (old self).selection())
     invariant @selection().is_empty() or (edits.is_empty() and identical(@document, old @document))
-    invariant identical(@learning, old @learning) and @rules.patience == old @rules.patience
     invariant @document.adds_only_allowed(old @document, @learning)
 
     spec before = @document
     more = @press(key)
     proof tracking.more_edits(@document, before, old @document, edits, more)
-    prove spares(old @document, edits + more, (old self).selection()) by {
-      if before.selection.is_empty() {
-        tracking.still_spared(
-          before,
-          old @document,
-          edits,
-          more,
-          (old self).selection(),
-          before.selection,
-        )
-      }
-    }
-
     proof spans.replay_in_parts((old self).text().bytes, edits, more)
     edits.append(more)
   }
@@ -188,8 +171,6 @@ pub fn Editor.finish_word(edit self) -> List<Edit> {
   claim @has_heeded(old self)
 
   proof learning.allowed_is_seldom_rejected(@learning, @rules.patience)
-  proof tracking.no_edits(@document, @document)
-  proof originals.no_change(@document, @document)
   caret = @selection().end
   if not @selection().is_empty() or words.starts_with_word(@text()[caret..]) { return [] }
 
@@ -244,7 +225,6 @@ pub fn Editor.backspace(edit self) -> List<Edit> {
       spec before = @document
       correction = @document.revert(id) else panic("the latest corrections still stand")
       proof tracking.chain(@document, before, old @document, Span(0, 0))
-      proof originals.chain(@document, before, old @document)
       proof tracking.one_revert(@document, before, old @document, Edit {
         span: correction.span,
         text: correction.typed,

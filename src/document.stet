@@ -192,10 +192,7 @@ pub fn Document.write(edit self, take change: Edit, is_typed: Bool) {
       and are_carried(@corrections, old @corrections, old change, none)
   }
 
-  if change.span.is_empty() and change.text.is_empty() {
-    proof tracking.no_edits(self, self)
-    return
-  }
+  if change.span.is_empty() and change.text.is_empty() { return }
 
   // Editing a correction by hand overrules it, so what's left of it isn't corrected again.
   (first, last) = @overlapping(change.span)
@@ -303,6 +300,7 @@ pub fn Document.correct(edit self, proposal: Proposal) -> Int? {
     )
 
   claim @continues(old self) and @spared(old self, Span(0, 0))
+  claim if (old @selection).is_empty() { @selection.is_empty() }
 
   Proposal { span, kind, shown, suspects } = proposal
   if not @can_correct(span) or @text[span.start..span.end] == shown {
@@ -351,8 +349,6 @@ pub fn Document.revert(edit self, id: Int) -> Correction? {
   claim every each in @corrections { each.is_one_of(old @corrections) }
   claim every other: Int { @has(other) == ((old self).has(other) and other != id) }
 
-  proof tracking.no_edits(self, self)
-  proof originals.no_change(self, self)
   correction = copy @corrections[try @corrections.find_last_where(each => each.id == id)]
   spec change = Edit { span: correction.span, text: correction.typed }
   @splice(Edit { span: correction.span, text: correction.typed }, is_settled: true)

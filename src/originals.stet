@@ -99,13 +99,6 @@ pub proof fn in_parts(text: [u8], corrections: [Correction], start: Int, middle:
   if middle < end { in_parts(text, corrections, start, middle, end - 1) }
 }
 
-proof fn plain_byte(text: [u8], corrections: [Correction], at: Int) {
-  require 0 <= at < text.size
-  require every each in corrections { not (each.span.start <= at < each.span.end) }
-
-  claim typed_at(text, corrections, at) == [text[at]]
-}
-
 proof fn corrected_byte(text: [u8], corrections: [Correction], correction: Correction, at: Int) {
   require are_apart(corrections), corrections.has(correction)
   require correction.span.start <= at < correction.span.end
@@ -123,10 +116,7 @@ pub proof fn plain_text(text: [u8], corrections: [Correction], start: Int, end: 
 
   decreases end - start
 
-  if start < end {
-    plain_text(text, corrections, start, end - 1)
-    plain_byte(text, corrections, end - 1)
-  }
+  if start < end { plain_text(text, corrections, start, end - 1) }
 }
 
 pub proof fn corrected_text(
@@ -142,7 +132,6 @@ pub proof fn corrected_text(
 
   decreases end - correction.span.start
 
-  corrected_byte(text, corrections, correction, end - 1)
   if correction.span.start < end - 1 { corrected_text(text, corrections, correction, end - 1) }
 }
 
@@ -174,14 +163,6 @@ pub proof fn chain(after: Document, middle: Document, before: Document) {
   require has_same_keys(middle, before), has_same_keys(after, middle)
 
   claim has_same_keys(after, before)
-
-  prove every kept: List<Int> {
-    if before.has_all(kept) and after.has_all(kept) {
-      after.original(kept) == before.original(kept)
-    }
-  } by {
-    prove middle.has_all(kept)
-  }
 }
 
 // Putting back what was typed in a span doesn't change the keys, and nor does a correction that
@@ -209,9 +190,6 @@ pub proof fn one_change(after: Document, before: Document, change: Edit, made: I
   } by {
     earlier = all_but(before.corrections, kept)
     later = all_but(after.corrections, kept)
-    prove every each in before.corrections {
-      not (kept.has(each.id) and each.span.overlaps(change.span))
-    }
 
     same_text(before.text.bytes, before.corrections, earlier, change.span.start, change.span.end)
     carried_but(after.corrections, before.corrections, change, made, kept)
@@ -237,14 +215,6 @@ proof fn carried_but(
   claim are_carried(all_but(after, kept), all_but(before, kept), change, made)
 }
 
-proof fn untouched(after: [Correction], before: [Correction], change: Edit) {
-  require are_apart(before), are_carried(after, before, change, none)
-
-  spec others = before.filter(each => not each.span.overlaps(change.span))
-
-  claim are_apart(others) and are_carried(after, others, change, none)
-}
-
 // Corrections that are somewhere else make no difference.
 proof fn same_text(text: [u8], all: [Correction], some_of: [Correction], start: Int, end: Int) {
   require 0 <= start <= end <= text.size and are_apart(all)
@@ -262,10 +232,6 @@ proof fn same_text(text: [u8], all: [Correction], some_of: [Correction], start: 
   same_text(text, all, some_of, start, end - 1)
   if all.first_where(each => each.span.start < end <= each.span.end) is some(correction) {
     corrected_byte(text, all, correction, end - 1)
-    corrected_byte(text, some_of, correction, end - 1)
-  } else {
-    plain_byte(text, all, end - 1)
-    plain_byte(text, some_of, end - 1)
   }
 }
 
@@ -279,7 +245,6 @@ pub proof fn written(after: Document, before: Document, change: Edit) {
     earlier = all_but(before.corrections, kept).filter(each => not each.span.overlaps(change.span))
     later = all_but(after.corrections, kept)
     carried_but(after.corrections, before.corrections, change, none, kept)
-    untouched(later, all_but(before.corrections, kept), change)
     around_edit(before.text.bytes, earlier, change, later, none)
     plain_text(after.text.bytes, later, change.span.start, change.span.start + change.text.size)
   }
@@ -297,11 +262,11 @@ pub proof fn all_kept(document: Document, kept: [Int]) {
     }
   } by {
     others = all_but(document.corrections, kept).filter(each => not each.span.overlaps(change.span))
+
+    // Nothing is taken back on either side of the change.
     plain_text(document.text.bytes, others, 0, change.span.start)
     plain_text(document.text.bytes, others, change.span.end, document.text.size)
   }
-
-  plain_text(document.text.bytes, all_but(document.corrections, kept), 0, document.text.size)
 }
 
 // What was typed on either side of an edit is the same after it.
@@ -357,17 +322,4 @@ proof fn beside_edit(
   if start == end { return }
 
   beside_edit(text, before, change, after, made, start, end - 1, distance)
-  at = end - 1
-  prove typed_at(new_text, after, at + distance) == typed_at(text, before, at) by {
-    if before.first_where(each => each.span.start <= at < each.span.end) is some(earlier) {
-      corrected_byte(text, before, earlier, at)
-      prove not earlier.span.overlaps(change.span)
-      if after.first_where(each => is_carried(each, earlier, change)) is some(moved) {
-        corrected_byte(new_text, after, moved, at + distance)
-      }
-    } else {
-      plain_byte(text, before, at)
-      plain_byte(new_text, after, at + distance)
-    }
-  }
 }

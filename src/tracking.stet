@@ -73,10 +73,7 @@ pub proof fn no_edits(after: Document, before: Document) {
   require after.settled == before.settled and after.protected == before.protected
 
   claim keeps(after, before, [])
-  claim writes_off_limits(after, before, []) by {
-    prove every to in 0..after.text.size { landing(to, 1, []) == to }
-  }
-
+  claim writes_off_limits(after, before, [])
   claim every typed_over: Span { spares(before, [], typed_over) }
 }
 
@@ -94,12 +91,6 @@ pub proof fn one_edit(
   claim keeps(after, before, [change])
   claim spares(before, [change], change.span)
   claim if not before.is_off_limits(change.span) { spares(before, [change], Span(0, 0)) }
-
-  prove every at in 0..before.text.size {
-    if landing(at, 1, [change]) is some(to) { is_same_byte(after, to, before, at) }
-  } by {
-    unfold landing(at, 1, [change]) 2
-  }
 }
 
 pub proof fn more_edits(
@@ -119,6 +110,7 @@ pub proof fn more_edits(
     landing_in_parts(at, 1, first, second)
   }
 
+  // A correction goes the same way as a byte, but has to stay whole.
   prove every earlier in before.corrections {
     if landing(earlier.span.start, earlier.span.end - earlier.span.start, first + second)
         is some(to) {
@@ -126,28 +118,6 @@ pub proof fn more_edits(
     }
   } by {
     landing_in_parts(earlier.span.start, earlier.span.end - earlier.span.start, first, second)
-  }
-}
-
-pub proof fn still_spared(
-  middle: Document,
-  before: Document,
-  first: [Edit],
-  second: [Edit],
-  typed_over: Span,
-  caret: Span,
-) {
-  require keeps(middle, before, first), spares(before, first, typed_over)
-  require spares(middle, second, caret), caret.is_empty()
-
-  claim spares(before, first + second, typed_over)
-
-  prove every at in 0..before.text.size {
-    if before.is_settled_at(at) or before.is_protected_at(at) {
-      typed_over.start <= at < typed_over.end or landing(at, 1, first + second) is not none
-    }
-  } by {
-    landing_in_parts(at, 1, first, second)
   }
 }
 
@@ -163,11 +133,7 @@ pub proof fn chain(after: Document, middle: Document, before: Document, typed_ov
 
   first = middle.edits_since(before)
   second = after.edits_since(middle)
-  prove after.edits_since(before) == first + second
   more_edits(after, middle, before, first, second)
-  if middle.spared(before, typed_over) and after.spared(middle, Span(0, 0)) {
-    still_spared(middle, before, first, second, typed_over, Span(0, 0))
-  }
 }
 
 pub proof fn one_revert(after: Document, middle: Document, before: Document, change: Edit) {
@@ -176,16 +142,4 @@ pub proof fn one_revert(after: Document, middle: Document, before: Document, cha
   require after.unsent == middle.unsent + [change]
 
   claim writes_off_limits(after, before, after.unsent)
-
-  prove every to in 0..after.text.size {
-    after.is_settled_at(to) or any at in 0..before.text.size { landing(at, 1, after.unsent) == to }
-  } by {
-    from = if to < change.span.start { to } else { to - change.growth() }
-    if not after.is_settled_at(to) {
-      prove 0 <= from < middle.text.size and not middle.is_settled_at(from)
-      prove every at in 0..before.text.size {
-        if landing(at, 1, middle.unsent) == from { landing(at, 1, after.unsent) == to }
-      }
-    }
-  }
 }
