@@ -95,6 +95,12 @@ test "a learned abbreviation has no capital inside either" {
   expect play(edit editor, "So u. s. a. so ") == "So u. s. a. so "
 }
 
+test "the key after a learned abbreviation's inner period withdraws the correction before it" {
+  var editor = english_editor()
+  editor.add_exception(:abbreviation("i.D."))
+  expect play(edit editor, "So i.D") == "So i.D" and in_english("So i.D") == "So I.D"
+}
+
 test "pasted and protected parts stay as they are, and the others are mended" {
   var editor = english_editor(["a. b. c. d. e."])
   _ = play(edit editor, "So a. b. ")

@@ -40,6 +40,9 @@ test "hyphens that don't start a flag become dashes" {
 
 expect in_english(`use "--all" or "ls --all" -x="y" `) == `Use “–all” or “ls --all” -x="y" `
 
+// The space after a flag isn't part of it. See the open question in NOTES.md.
+expect in_english("So -a , b ") == "So -a, b "
+
 // The letter corrected nothing, so Backspace deletes it, and the hyphens are then no flag.
 expect in_english("So --a⌫") == "So --"
 expect in_english("So --a⌫ x") == "So – x"

@@ -1,5 +1,5 @@
 import autocorrect { Editor, Exception }
-import ./typing { play, sample_rules }
+import ./typing { play, sample_rules, typed }
 
 test "the third rejection of a word is the last, whatever its case" {
   var editor = Editor(sample_rules(), "So ")
@@ -37,4 +37,21 @@ test "removing an exception that hasn't been learned yet clears its rejections t
 test "a learned symbol is left whole, though its first part is still replaced" {
   var editor = Editor(sample_rules(), "So ")
   expect play(edit editor, "---⌫ ---⌫ ---⌫ --- -- ") == "So --- --- --- --- – "
+}
+
+test "each kind of exception that's learned can be saved, and works in another editor" {
+  (rejected, keys) = each(
+    ("Teh ⌫", "Teh "),
+    ("oz. so ⌫", "oz. then "),
+    ("\"⌫ ", "\" "),
+    ("a ? ⌫B ", "b ? "),
+    ("a,b⌫ ", "c,d "),
+    ("a  b⌫ ", "c  d "),
+  )
+
+  var first = Editor(sample_rules(), "So "), second = Editor(sample_rules(), "So ")
+  _ = play(edit first, rejected.repeat(3))
+  [learned] = first.exceptions() else panic("three rejections teach one exception")
+  second.add_exception(learned)
+  expect play(edit second, keys) == "So {keys}" and typed("So {keys}") != "So {keys}"
 }

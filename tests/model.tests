@@ -1,6 +1,6 @@
 // Plays long random sessions against a model of the host's screen, with one cell for each
 // character. The model doesn't know which corrections should be made. It judges each one that is,
-// by the rules in NOTES.md.
+// by the rules in NOTES.md, and reads abbreviations and flags off its own screen.
 
 import autocorrect { Correction, Edit, Editor, Exception, Patience, Protection, Span }
 import random

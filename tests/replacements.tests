@@ -82,3 +82,10 @@ test "the host's edit only ends the chance to Backspace if it's near the correct
   editor.note_edit(Edit { span: Span(start, end), text: "" })
   expect play(edit editor, "⌫") == expected
 }
+
+test "so does an edit in the first of two corrections that one key made" {
+  var editor = Editor(sample_rules())
+  expect play(edit editor, `So omw"`) == "So on my way”"
+  editor.note_edit(Edit { span: Span(3, 4), text: "i" })
+  expect play(edit editor, "⌫") == "So in my way"
+}
