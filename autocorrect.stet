@@ -3,6 +3,9 @@
 // Keep an Editor beside each text field, and pass it whatever the writer does. A call that changes
 // the text returns edits, which the host makes to its own copy, in order. They include the
 // keystroke itself. Every position counts UTF-8 bytes.
+//
+// The claims use the terms of src/originals.stet for what was typed, and of src/tracking.stet for
+// what edits leave alone.
 
 pub module
 
@@ -77,31 +80,6 @@ pub spec fn Editor.typed_with(self, change: Edit, kept: [Int]) -> [u8] {
   }
 
   @document.original_with(change, kept)
-}
-
-// Whether Backspace would take back just the corrections that have been made since `before`.
-spec fn Editor.offers_back(self, before: Editor) -> Bool {
-  (every id in @latest { not before.document.has(id) })
-    and every each in @underlines() { before.document.has(each.id) or @latest.has(each.id) }
-}
-
-// Whether nothing has been learned or counted since `before`, and each correction made since has no
-// exception and has been rejected fewer than `patience` times.
-spec fn Editor.has_heeded(self, before: Editor) -> Bool {
-  identical(@learning, before.learning)
-    and @document.adds_only_allowed(before.document, @learning)
-    and every each in @underlines() {
-      before.document.has(each.id)
-        or each.suspects.is_empty()
-        or times(@learning.rejected, each.suspects) < @rules.patience
-    }
-}
-
-// Whether each of these corrections of `before` has been counted as a rejection, in order, and no
-// other has.
-spec fn Editor.has_counted(self, before: Editor, ids: [Int]) -> Bool {
-  @learning.has_counted(before.learning, before.underlines(), ids)
-    and @learning.has_grown_from(before.learning, @rules.patience)
 }
 
 // Types one character over the selection, and makes the corrections that it calls for.
@@ -369,6 +347,31 @@ pub fn Editor.remove_exception(edit self, exception: Exception) {
     == (old @learning.rejected).filter(suspects => not suspects.has(exception.normalized()))
 
   @learning.remove(exception.normalized())
+}
+
+// Whether Backspace would take back just the corrections that have been made since `before`.
+spec fn Editor.offers_back(self, before: Editor) -> Bool {
+  (every id in @latest { not before.document.has(id) })
+    and every each in @underlines() { before.document.has(each.id) or @latest.has(each.id) }
+}
+
+// Whether nothing has been learned or counted since `before`, and each correction made since has no
+// exception and has been rejected fewer than `patience` times.
+spec fn Editor.has_heeded(self, before: Editor) -> Bool {
+  identical(@learning, before.learning)
+    and @document.adds_only_allowed(before.document, @learning)
+    and every each in @underlines() {
+      before.document.has(each.id)
+        or each.suspects.is_empty()
+        or times(@learning.rejected, each.suspects) < @rules.patience
+    }
+}
+
+// Whether each of these corrections of `before` has been counted as a rejection, in order, and no
+// other has.
+spec fn Editor.has_counted(self, before: Editor, ids: [Int]) -> Bool {
+  @learning.has_counted(before.learning, before.underlines(), ids)
+    and @learning.has_grown_from(before.learning, @rules.patience)
 }
 
 // From the start of the latest corrections to the caret.
