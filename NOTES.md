@@ -3,6 +3,8 @@
 ## Open questions about the spec
 - **Is curling a quote in a flag "replacing" it?** It's taken to be, since it breaks the command: `-x="y"` stays straight. A quote that closes an open quotation still curls.
 - **May a table give a capital to a part of an abbreviation?** Yes (`prof. Dr.`), but not to a lone letter, or `i. e.` would become `I. e.`.
+- **Is the space after a flag part of it?** It's taken not to be, since a flag runs to the next white space. So a space before a mark is removed there as anywhere else, which mends `-a , b` but turns `ls -a . ` into `ls -a. `.
+- **Does rule 4 cover an abbreviation that's completed by a paste, or by editing its middle?** It's taken not to: only typing withdraws a correction, so the capital stays, underlined, until it's reverted.
 
 ## Rules that must always hold
 1. Backspace right after a correction gives me back exactly what I typed.
@@ -20,6 +22,7 @@
 - An entry in lower case also matches with capitals, and passes them on. One with capitals only matches exactly. A table with an empty text on either side is refused whole.
 - Nothing is replaced in what looks like an address or a path, or straight after hyphens that start a word and are still hyphens (`-Teh`). If the key after a period or a colon shows that it was inside an address or an abbreviation (`www.e`, `U.S`), the correction before it is withdrawn, and that isn't a rejection.
 - A flag is one or two hyphens, at the start of the text or after white space, followed directly by a lower-case letter, and it runs to the next white space. Typing that letter withdraws the dash, and that isn't a rejection. Nothing in a flag is replaced, no space is added to it, and its quotes stay straight unless they close a quotation that's open on that line.
+- If a corrected part of an abbreviation has had an exception since, it goes back to what was typed in order to lose its capital.
 - A table may change an abbreviation's case, but not its letters, and not a lone letter among several parts (`i. e.`).
 
 **Capitals, quotes and spacing**

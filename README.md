@@ -72,14 +72,19 @@ After three rejections (`rules.patience`), the editor learns an exception: a wor
 In a megabyte of text with 117,000 corrections, a key took about 3 µs at the end and 3 to 4 ms at the start, where every underline has to move. A quote or a replacement also looks back to the last white space, which took about 0.3 ms for each 100 KB without any.
 
 ## What's proved
-These hold for every call that returns.
-- The edits that a call returns, made in order, turn the text that you had into the editor's.
-- Underlines are in order, never overlap, have different ids, and each covers exactly its corrected text. One that an edit doesn't touch moves with its text, and keeps its record of what was typed.
-- Reverting a correction puts that record in its place, and changes no other text. Making one and reverting it restores the text exactly, if it swallowed no earlier correction.
-- Pasted and reverted text is marked as off limits, and those marks and protected spans follow their text through every edit. Each correction is checked against them as it's made, and changes nothing if it covers any.
-- A correction that's been rejected `patience` times has an exception, whatever else was rejected in between, and the editor checks each correction against the exceptions before making it. A rejection never teaches an exception that has fewer than `patience` counted against it.
+These hold for every call that returns, with any tables and any text. The claims are on the `Editor`'s own calls in autocorrect.stet, and proved.stet puts several calls together. The numbers are those of the rules in NOTES.md.
+
+| Rule | What's proved | Where the proof stops |
+|-|-|-|
+| 1. Backspace | After `press` or `finish_word` has made corrections, Backspace takes back all of them and no others. That leaves the text that you had, with the key in it. Where the key swallowed or withdrew an earlier correction, as `---` does `--`, what was typed is back there too | The same after `press_each`, what ends "right after", and what a plain Backspace deletes are only tested |
+| 2. Taken back | What Backspace or `revert` puts back is marked as off limits, and the mark follows it through every call. No correction changes a marked byte | That the rest of its word is left alone is only tested |
+| 3. Pasted and protected | The starting text, pastes and the host's edits are marked in the same way. Protected bytes stay protected until the next `protect`, and no correction changes one. A key that's pressed inside a protected span, or at the edge of one that grows, is protected too | That a span covers no more than it should, that an empty one stays in place, and that one goes on growing are only tested |
+| 5. Underlines | They're in order, never overlap, have different ids, and each covers exactly its corrected text. One that no edit touches moves with its text, and keeps its record of what was typed. `revert` puts that record in its place, and changes no other text | |
+| 6. Learning | Backspace and `revert` count one rejection for each correction that they take back, and no other call counts any. A correction isn't made if it has an exception, or has been rejected `patience` times since `remove_exception` last cleared it. No exception is learned from fewer than `patience` rejections | Here two corrections are the same if they have the same `suspects`, the exceptions that would prevent them. That each has the right ones, and at least one, is only tested |
+| 7. Edits | The edits that a call returns, made in order, turn the text that you had into the editor's | Where the caret ends up after an edit is only tested |
 
 ## What's only tested
-- That Backspace picks the corrections of the last key, and that what was typed is restored when one correction swallowed another, as `---` does `--`. Random sessions check these and the rules above against a model of the host's screen.
-- Which corrections are chosen, including that an abbreviation's periods leave no capital and that a flag stays as it's typed, and which exceptions a rejection counts against.
-- That no call panics. Indexes and character boundaries are checked at run time.
+- **Which corrections are chosen,** and that any is made at all. That includes rule 4, that an abbreviation's periods leave no capital, and that a flag stays as it's typed. Both have a limit: an abbreviation or a flag that's completed by a paste, or by editing its middle, keeps the corrections that it already had.
+- **That no call panics.** Indexes and character boundaries are checked at run time. So is that a correction replaces some text and shows some, and that the ones Backspace is to take back still stand.
+
+Random sessions (tests/model.tests) mix keys, caret moves, pastes, reverts, the host's edits, exceptions, and overlapping and growing protected spans. They judge all seven rules and the rule for flags against a model of the host's screen.
