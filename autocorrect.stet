@@ -335,6 +335,7 @@ pub fn Editor.exceptions(self) -> List<Exception> { @learning.exceptions.keys() 
 pub fn Editor.add_exception(edit self, exception: Exception) {
   claim identical(self, Editor { ..old self, learning: @learning })
   claim @learning.exceptions.has(exception.normalized())
+  claim @learning.rejected == old @learning.rejected
 
   @learning.add(exception.normalized())
 }
