@@ -40,6 +40,18 @@ test "rejections of one word teach that it has no capital" {
   expect editor.exceptions() == [Exception.word("npm")]
 }
 
+test "a capital that swallows a correction counts against the word that it was given to" {
+  var rules = sample_rules()
+  rules.patience = 1
+  var editor = Editor(rules)
+  _ = play(edit editor, "So\nSo teh ")
+  editor.select(3, 6)
+  _ = editor.paste("")
+  editor.move_caret(6)
+  expect play(edit editor, "m ") == "So\nThem  " and play(edit editor, "⌫") == "So\ntehm  "
+  expect editor.exceptions() == [Exception.word("them")]
+}
+
 test "capitals can be turned off" {
   var rules = sample_rules()
   rules.capitals = false

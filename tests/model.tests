@@ -187,7 +187,7 @@ fn Session.abbreviations(self) -> List<Text> {
 fn Session.judge_patience(self, correction: Correction) {
   expect @rejected.count(earlier => earlier.suspects == correction.suspects) < @patience
   if correction.kind is :capital {
-    expect correction.suspects.has(:word(unicode.lower(correction.typed).replace("’", "'")))
+    expect correction.suspects.has(:word(unicode.lower(correction.shown).replace("’", "'")))
     return
   }
 
