@@ -1,10 +1,44 @@
 // What the writer sees as one character may be several Chars, as "\r\n" and many emoji are.
 
-import ./typing { english_editor, play }
+import unicode
+import ./typing { english_editor, in_english, play }
 
 test "Backspace takes back what Enter corrected, where Enter is two Chars" {
   var editor = english_editor()
   _ = play(edit editor, "So teh")
   _ = editor.press_each("\r\n")
   expect play(edit editor, "⌫") == "So teh\r\n"
+}
+
+// Each of these characters should act as the single Char that it's paired with.
+const alike: List<(Str, Str)> = [
+  ("\r\n", "\n"),
+  ("e\u{301}", "é"),
+  ("👍🏽", "🙂"),
+  ("🇫🇷", "🙂"),
+  ("👩‍👩‍👧", "🙂"),
+]
+
+const surroundings: List<Str> = ["teh", "so", "e.g.", "--", ",", ".", " ", " ", "\"", "'", "⌫", "⌫"]
+
+type Picks = List<u8> where it.size <= 24
+
+// What's shown after the keys, where each run between Backspaces is committed at once.
+fn committed(keys: Str) -> Text {
+  var editor = english_editor()
+  for index, run in keys.split_text("⌫").list() {
+    if index > 0 { _ = editor.backspace() }
+    _ = editor.press_each(run)
+  }
+
+  editor.text()
+}
+
+test "a character of several Chars is one key" (picks: Picks) {
+  for (several, single) in alike {
+    pieces = surroundings + [several, several, several]
+    keys = "So " + picks.map(pick => pieces[Int(pick) % pieces.size]).join("")
+    expect committed(keys).replace(several, single).replace("E\u{301}", "É")
+      == in_english(keys.replace(several, single))
+  }
 }
