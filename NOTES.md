@@ -39,6 +39,7 @@
 - An occurrence that was taken back ends when the last of its characters is deleted. The same word typed afresh is a new one.
 - If a span is protected after a correction was made in it, the correction stays, and the writer can still take it back.
 - One Backspace takes back all that the last key corrected, as with the word and the quote in `teh"`. Later they're reverted one at a time.
+- In one call of `press_each`, what I see as one character (CR LF, `👍🏽`) is one key. Each call of `press` is a key of its own.
 - "Right after" ends with any other key, a paste, a revert, a real move of the caret, or a host's edit between the correction and the caret. Otherwise Backspace deletes one visible character.
 - Editing inside a correction by hand removes its underline, and what's left of it isn't corrected again. That isn't counted as a rejection.
 - Text that replaces a selection joins a protected span only if the whole selection was inside it. A span ends when its text is replaced together with text outside it, even if it grows.

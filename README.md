@@ -44,7 +44,8 @@ Keep one `Editor` for each text field. **Positions count UTF-8 bytes.** One that
 
 | When | Call |
 |-|-|
-| A key is typed, or an input method commits text | `press(key)`, `press_each(keys)` |
+| A key is typed | `press(key)` |
+| An input method commits text, or a key is several `Char`s, as `"\r\n"` and many emoji are | `press_each(keys)` |
 | Backspace | `backspace()` |
 | A paste or a cut | `paste(text)`, `paste("")` |
 | The caret or the selection moves | `move_caret(position)`, `select(anchor, head)` |

@@ -116,7 +116,8 @@ pub fn Editor.press(edit self, key: Char) -> List<Edit> {
   @document.take_edits()
 }
 
-// Presses a key for each character, as when an input method commits a word.
+// Presses a key for each character, as when an input method commits a word. For Backspace, what the
+// writer sees as one character is one key, such as "\r\n" or an emoji of several Chars.
 pub fn Editor.press_each(edit self, keys: Str) -> List<Edit> {
   claim replayed((old self).text().bytes, result) == @text().bytes
   claim keeps(@document, old @document, result)
@@ -125,12 +126,17 @@ pub fn Editor.press_each(edit self, keys: Str) -> List<Edit> {
 
   proof learning.allowed_is_seldom_rejected(@learning, @rules.patience)
   var edits = List<Edit>()
-  for key in keys.chars {
+  for (at, key) in unicode.char_indices(keys) {
     invariant @selection().is_empty() or (edits.is_empty() and identical(@document, old @document))
     invariant @document.adds_only_allowed(old @document, @learning)
 
     spec before = @document
+    latest = @latest.take()
     more = @press(key)
+    if not latest.is_empty() and more.size == 1 and unicode.grapheme_start(keys, at) < at {
+      @latest = latest
+    }
+
     proof tracking.more_edits(@document, before, old @document, edits, more)
     proof spans.replay_in_parts((old self).text().bytes, edits, more)
     edits.append(more)

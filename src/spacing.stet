@@ -28,7 +28,8 @@ fn space_before_mark(before: Str) -> Proposal? {
 // Scripts without capitals are left out, since many of them don't put spaces between words.
 fn no_space_after_comma(before: Str, key: Char) -> Proposal? {
   clause = before[..before.size - 1].trim_end_chars(" ")
-  if not (has_case(try words.last_char(clause)) and has_case(key)) { return none }
+  letter = try words.last_char(words.without_last(clause, words.is_accent))
+  if not (has_case(letter) and has_case(key)) { return none }
   if words.is_in_address(before, clause.size) { return none }
   if flags.overlap(before, Span(clause.size, before.size)) { return none }
   mend(before, clause.size, ", ", habit: ",")

@@ -6,8 +6,13 @@ import unicode
 pub fn is_word_char(c: Char) -> Bool {
   unicode.is_letter(c)
     or unicode.is_digit(c)
-    or unicode.category(c) is :nonspacing_mark | :spacing_mark | :enclosing_mark
+    or is_accent(c)
     or c is '\u{ad}' | '\u{200c}' | '\u{200d}'
+}
+
+// A mark that's part of the letter before it.
+pub fn is_accent(c: Char) -> Bool {
+  unicode.category(c) is :nonspacing_mark | :spacing_mark | :enclosing_mark
 }
 
 pub fn is_apostrophe(c: Char) -> Bool { c is '\'' | '’' }

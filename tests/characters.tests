@@ -42,3 +42,5 @@ test "a character of several Chars is one key" (picks: Picks) {
       == in_english(keys.replace(several, single))
   }
 }
+
+expect in_english("So cafe\u{301},so ") == "So cafe\u{301}, so "
