@@ -44,3 +44,5 @@ test "a character of several Chars is one key" (picks: Picks) {
 }
 
 expect in_english("So cafe\u{301},so ") == "So cafe\u{301}, so "
+
+expect in_english("So ➡\u{fe0f}e.g. this ") == "So ➡\u{fe0f}e.g. this "
