@@ -17,6 +17,10 @@ const alike: List<(Str, Str)> = [
   ("👍🏽", "🙂"),
   ("🇫🇷", "🙂"),
   ("👩‍👩‍👧", "🙂"),
+  ("❤\u{fe0f}", "🙂"),
+  ("❤\u{fe0e}", "🙂"),
+  ("🏃‍♀\u{fe0f}", "🙂"),
+  ("🏴\u{e0067}\u{e0062}\u{e0077}\u{e006c}\u{e0073}\u{e007f}", "🙂"),
 ]
 
 const surroundings: List<Str> = ["teh", "so", "e.g.", "--", ",", ".", " ", " ", "\"", "'", "⌫", "⌫"]
@@ -46,3 +50,8 @@ test "a character of several Chars is one key" (picks: Picks) {
 expect in_english("So cafe\u{301},so ") == "So cafe\u{301}, so "
 
 expect in_english("So ➡\u{fe0f}e.g. this ") == "So ➡\u{fe0f}e.g. this "
+
+test "a keycap or a letter that's drawn as an emoji isn't the start of the next word" {
+  emoji = each("1\u{fe0f}\u{20e3}", "#\u{fe0f}\u{20e3}", "ℹ\u{fe0f}")
+  expect in_english("So {emoji}e.g. this ") == "So {emoji}e.g. this "
+}
