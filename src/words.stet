@@ -10,9 +10,11 @@ pub fn is_word_char(c: Char) -> Bool {
     or c is '\u{ad}' | '\u{200c}' | '\u{200d}'
 }
 
-// A mark that's part of the letter before it.
+// A mark that's part of the letter before it. The selectors and the keycap that end many emoji are
+// marks too, but belong to no word.
 pub fn is_accent(c: Char) -> Bool {
   unicode.category(c) is :nonspacing_mark | :spacing_mark | :enclosing_mark
+    and c is not '\u{fe0e}' | '\u{fe0f}' | '\u{20e3}'
 }
 
 pub fn is_apostrophe(c: Char) -> Bool { c is '\'' | '’' }
