@@ -33,6 +33,25 @@ test "rejections after one word teach an abbreviation" {
   expect play(edit editor, "approx. teh end. five ").ends_with("approx. the end. Five ")
 }
 
+test "a word with an apostrophe is learned whole, as an abbreviation" {
+  var editor = Editor(sample_rules())
+  _ = play(edit editor, "So gov't. one ⌫gov't. two ⌫gov't. six ⌫")
+  expect play(edit editor, "I can't. then ").ends_with(" Then ")
+  expect editor.exceptions() == [Exception.abbreviation("gov't.")]
+}
+
+test "a blank line starts a sentence after a learned abbreviation" {
+  var editor = Editor(sample_rules())
+  editor.add_exception(:abbreviation("oz."))
+  expect play(edit editor, "Ten oz.\n\nthen ") == "Ten oz.\n\nThen "
+}
+
+test "a capital that's rejected after a blank line teaches no abbreviation" {
+  var editor = Editor(sample_rules())
+  _ = play(edit editor, "So" + " end.\n\nnpm ⌫".repeat(3))
+  expect editor.exceptions() == [Exception.word("npm")]
+}
+
 test "rejections of one word teach that it has no capital" {
   var editor = Editor(sample_rules())
   _ = play(edit editor, "npm ⌫is. npm ⌫was. npm ⌫does. npm is. so ")
