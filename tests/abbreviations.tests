@@ -17,9 +17,7 @@ test "an abbreviation counts wherever it isn't the end of a word, a number or an
 
   counts = match lead {
     "" | "(" | "x-" => true
-    "fir" | "é" => false
-    // Rejecting the capital after "l'oz." teaches "oz.", so that exception has to stop it.
-    "l'" => is_learned and not abbreviation.contains(" ")
+    "fir" | "é" | "l'" => false
     else => abbreviation is not "st." | "ND." | "rd." | "th." | "1."
   }
 
@@ -159,4 +157,24 @@ test "a part loses its capital even if its entry has had an exception since" {
   _ = play(edit editor, "So {lead} {part}. ")
   editor.add_exception(:word(part))
   expect play(edit editor, "p.") == "So {lead} {shown}. p."
+}
+
+const pieces: List<Str> = [
+  "t.", "can't.", "oz.", "so ", "so ", "teh ", "9", ".", " ", "\n", "\n\n", "'", "\"", ")", "-",
+]
+
+type Picks = List<u8> where it.size <= 12
+
+// Whatever is blamed for a capital should be what would have prevented it, and nothing more.
+test "learning a suspected abbreviation does just what listing it would" (picks: Picks) {
+  keys = picks.map(pick => pieces[Int(pick) % pieces.size]).join("") + " so "
+  var editor = english_editor()
+  _ = play(edit editor, keys)
+  for underline in editor.underlines() {
+    [:abbreviation(suspect), ..] = underline.suspects else continue
+
+    var taught = english_editor()
+    taught.add_exception(:abbreviation(suspect))
+    expect play(edit taught, keys) == in_english(keys, [suspect])
+  }
 }
