@@ -1,5 +1,6 @@
 // Finds where sentences start.
 
+import unicode
 import ./document { Document }
 import ./learning { Exception, Learning }
 import ./rules { Rules }
@@ -19,7 +20,7 @@ pub fn starts_at(document: Document, rules: Rules, learning: Learning, position:
   if not rules.capitals { return false }
 
   Lead { body, closers, spaces } = lead(document.text[..position])
-  line_breaks = spaces.replace("\r\n", "\n").char_list().count(words.is_line_break)
+  line_breaks = count_line_breaks(spaces)
   if (body.is_empty() and closers.is_empty()) or line_breaks > 1 { return true }
   if spaces.is_empty() or ends_with_abbreviation(body, rules, learning) { return false }
   if line_breaks == 1 { return true }
@@ -27,15 +28,23 @@ pub fn starts_at(document: Document, rules: Rules, learning: Learning, position:
   ends_sentence(body, closers) and not document.is_protected(Span(body.size - 1, body.size))
 }
 
-// The word before a sentence's period, which would be an abbreviation if the capital were wrong.
+// The word before a sentence's period, if the sentence wouldn't start here were that word an
+// abbreviation.
 pub fn suspected_abbreviation(before: Str) -> Exception? {
-  body = lead(before).body
-  word = body[words.without_last(body, c => c == '.' or words.is_word_char(c)).size..]
+  Lead { body, spaces, .. } = lead(before)
+  if count_line_breaks(spaces) > 1 { return none }
+
+  rest = words.without_last(body, c => c == '.' or words.is_word_char(c) or words.is_apostrophe(c))
+  (_, word) = unicode.split_prefix_where(body[rest.size..], words.is_apostrophe)
   if word.ends_with(".") and words.starts_with_word(word) {
     :abbreviation(words.as_abbreviation(word))
   } else {
     none
   }
+}
+
+fn count_line_breaks(spaces: Str) -> Int {
+  spaces.replace("\r\n", "\n").char_list().count(words.is_line_break)
 }
 
 fn lead(before: Str) -> Lead {
