@@ -1,5 +1,5 @@
 import autocorrect { Editor }
-import ./typing { play, sample_rules, typed }
+import ./typing { in_english, play, sample_rules, typed }
 
 test "addresses, paths and numbers end up as they were typed" {
   address = each(
@@ -34,4 +34,22 @@ test "a replacement that's an address gets no capital" {
   rules.add_replacements([("me", address)])
   var editor = Editor(rules)
   expect play(edit editor, "me ") == "{address} "
+}
+
+expect in_english("package-lock.json ") == "package-lock.json "
+expect in_english("See my-teh-site.com or i-d@x.org ") == "See my-teh-site.com or i-d@x.org "
+expect in_english("Ask o'brien@x.org ") == "Ask o'brien@x.org "
+
+test "a face in the table doesn't take a URL's colon" {
+  var rules = sample_rules()
+  rules.add_replacements([(":/", "😕")])
+  var editor = Editor(rules)
+  expect play(edit editor, "See http://x.org :/") == "See http://x.org 😕"
+}
+
+test "sending a message with the caret in an address leaves the address alone" {
+  var editor = Editor(sample_rules())
+  _ = play(edit editor, "See teh_file.txt")
+  editor.move_caret(7)
+  expect editor.finish_word().is_empty()
 }
