@@ -1,4 +1,5 @@
 import autocorrect { Editor }
+import ../english
 import ./typing { in_english, play, sample_rules, typed }
 
 test "addresses, paths and numbers end up as they were typed" {
@@ -52,4 +53,61 @@ test "sending a message with the caret in an address leaves the address alone" {
   _ = play(edit editor, "See teh_file.txt")
   editor.move_caret(7)
   expect editor.finish_word().is_empty()
+}
+
+// The starter tables change each of these words but the first, which can only get a capital.
+table Part | keys: Str {
+  ann      | "ann"
+  i        | "i"
+  teh      | "teh"
+  alot     | "alot"
+  dont     | "Dont"
+}
+
+table Joint | keys: Str {
+  hyphen    | "-"
+  period    | "."
+  colon     | ":"
+  low_line  | "_"
+}
+
+type Parts = List<(Joint, Part)> where it.size <= 4
+
+test "an address stays as it was typed, however it starts and wherever the caret is left" (
+  first: Part,
+  others: Parts,
+) {
+  name = first.keys + others.map(((joint, part)) => joint.keys + part.keys).join("")
+  var rules = english.rules()
+  rules.add_replacements([(":/", "😕")])
+  for lead in ["", "So (", "So. "] {
+    for ending in [".org", "@x.org", "-o'b@x.org", "/x", "\\x", "://x"] {
+      address = name + ending
+      var editor = Editor(rules)
+      expect play(edit editor, lead + address) == lead + address
+      for caret in lead.size..=lead.size + address.size {
+        editor.move_caret(caret)
+        expect editor.finish_word().is_empty()
+      }
+    }
+  }
+}
+
+test "the prose around an address keeps its corrections" {
+  (keys, shown) = each(
+    ("teh--my-teh.org ", "The–my-teh.org "),
+    ("teh...teh-x@y.org ", "The…teh-x@y.org "),
+    (`"teh-x@y.org" teh `, "“teh-x@y.org” the "),
+    ("pre-2.0 teh-x ", "Pre-2.0 the-x "),
+    ("So don't/won't ", "So don’t/won’t "),
+  )
+
+  expect in_english(keys) == shown
+}
+
+test "a slash that's added to a finished word doesn't bring its slip back" {
+  var editor = Editor(sample_rules())
+  _ = play(edit editor, "So teh ")
+  editor.move_caret(6)
+  expect play(edit editor, "/a") == "So the/a "
 }
