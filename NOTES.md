@@ -21,6 +21,8 @@
 - An entry that ends in a symbol is replaced as soon as it's complete. The longest entry wins, and it's matched against the keys, so `---` is found after `--` has become a dash.
 - An entry in lower case also matches with capitals, and passes them on. One with capitals only matches exactly. A table with an empty text on either side is refused whole.
 - Nothing is replaced in what looks like an address or a path, or straight after hyphens that start a word and are still hyphens (`-Teh`). If the key after a period or a colon shows that it was inside an address or an abbreviation (`www.e`, `U.S`), the correction before it is withdrawn, and that isn't a rejection.
+- An `@`, a slash or such a period also withdraws the corrections of earlier words that are joined to it by hyphens, periods or colons (`my-teh-site.com`), and an `@` straightens their apostrophes (`o'brien@`). A number's point (`pre-2.0`) doesn't. A dash ends the name.
+- `finish_word` does nothing while the caret is in the middle of a word or an address.
 - A flag is one or two hyphens, at the start of the text or after white space, followed directly by a lower-case letter, and it runs to the next white space. Typing that letter withdraws the dash, and that isn't a rejection. Nothing in a flag is replaced, no space is added to it, and its quotes stay straight unless they close a quotation that's open on that line.
 - If a corrected part of an abbreviation has had an exception since, it goes back to what was typed in order to lose its capital.
 - A table may change an abbreviation's case, but not its letters, and not a lone letter among several parts (`i. e.`).

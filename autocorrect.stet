@@ -10,6 +10,7 @@
 pub module
 
 import unicode
+import ./src/addresses
 import ./src/document { Document, Proposal }
 import ./src/learning { Learning, times }
 import ./src/originals { has_same_keys }
@@ -18,7 +19,6 @@ import ./src/protection
 import ./src/rules
 import ./src/spans { edited, replayed }
 import ./src/tracking { keeps, landing, spares, writes_off_limits }
-import ./src/words
 
 pub type Patience = learning.Patience
 
@@ -145,7 +145,8 @@ pub fn Editor.press_each(edit self, keys: Str) -> List<Edit> {
   edits
 }
 
-// Corrects the word before the caret as a boundary would, such as before a message is sent.
+// Corrects the word before the caret as a boundary would, such as before a message is sent. A
+// caret in the middle of a word or an address finishes nothing.
 pub fn Editor.finish_word(edit self) -> List<Edit> {
   claim replayed((old self).text().bytes, result) == @text().bytes
   claim keeps(@document, old @document, result)
@@ -156,7 +157,7 @@ pub fn Editor.finish_word(edit self) -> List<Edit> {
 
   proof learning.allowed_is_seldom_rejected(@learning, @rules.patience)
   caret = @selection().end
-  if not @selection().is_empty() or words.starts_with_word(@text()[caret..]) { return [] }
+  if not @selection().is_empty() or addresses.carries_on(@text()[caret..]) { return [] }
 
   made = correct(edit @document, @learning, proposals.for_word(@document, @rules, @learning, caret))
   edits = @document.take_edits()

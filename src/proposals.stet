@@ -2,6 +2,7 @@
 
 import unicode
 import ./abbreviations { Abbreviation, Place }
+import ./addresses
 import ./document { Correction, Document, Proposal }
 import ./flags
 import ./learning { Exception, Learning }
@@ -18,9 +19,8 @@ import ./words
 pub fn for_key(document: Document, rules: Rules, learning: Learning, key: Char) -> List<Proposal> {
   caret = document.selection.end
   key_span = Span(caret - key.utf8_size(), caret)
-  if for_inner_period(document, rules, learning, key, key_span) is some(withdrawn) {
-    return [withdrawn]
-  }
+  withdrawals = for_address(document, rules, learning, key, key_span)
+  if not withdrawals.is_empty() { return withdrawals }
 
   at_key = for_symbol(document, rules, learning, key, key_span)
     else for_quote(document, rules, key, key_span)
@@ -172,6 +172,25 @@ fn for_parts(
 // A lone letter in an abbreviation isn't the word that a table gives a capital, as in "i. e.".
 fn is_initial(found: Match) -> Bool {
   found.typed.char_count() == 1 and words.is_same_but_for_case(found.typed, found.shown)
+}
+
+// Withdraws what was done to the text that a key shows to be an address, with the rightmost first.
+fn for_address(
+  document: Document,
+  rules: Rules,
+  learning: Learning,
+  key: Char,
+  key_span: Span,
+) -> List<Proposal> {
+  spoilers = addresses.spoilers(document, key, key_span.start)
+  var withdrawals = spoilers.map(part => withdrawal(document, part.span))
+
+  // The word before a URL's colon is found both ways.
+  if for_inner_period(document, rules, learning, key, key_span) is some(last) {
+    withdrawals.push_unique(last)
+  }
+
+  withdrawals.reversed()
 }
 
 // A period looks like the end of a word until the next key, so "U.S" and "www.example.com" have to

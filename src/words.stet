@@ -56,7 +56,7 @@ pub fn ends_with_word(text: Str) -> Bool { last_char(text) is some(c) and is_wor
 
 fn starts_with_digit(text: Str) -> Bool { first_char(text) is some(c) and unicode.is_digit(c) }
 
-fn ends_with_digit(text: Str) -> Bool { last_char(text) is some(c) and unicode.is_digit(c) }
+pub fn ends_with_digit(text: Str) -> Bool { last_char(text) is some(c) and unicode.is_digit(c) }
 
 // Whether a letter would begin a word here. The t in "don't" doesn't.
 pub fn is_word_start(before: Str) -> Bool {
@@ -82,6 +82,15 @@ pub fn continues_address(before: Str, next: Char) -> Bool {
 // Whether a position is inside something like a URL, a path, a tag or an option such as "-I", going
 // by what comes before it since the last space.
 pub fn is_in_address(text: Str, position: Size) -> Bool {
+  before = text[..position]
+  hyphens = before.strip_suffix("--") else before.strip_suffix("-")
+  (hyphens is some(rest) and (last_char(rest) else ' ').is_space())
+    or (ends_with_word(before) and text[position..].starts_with(":/"))
+    or has_address_mark(text, position)
+}
+
+// Whether something between the last space and a position marks an address.
+pub fn has_address_mark(text: Str, position: Size) -> Bool {
   var rest = text[..position], next = first_char(text[position..])
   while last_char(rest) is some(c) and not c.is_space() {
     if is_address_char(c) or (next is some(after) and continues_address(rest, after)) {
@@ -91,7 +100,7 @@ pub fn is_in_address(text: Str, position: Size) -> Bool {
     next = rest.next_back()
   }
 
-  text[rest.size..position] is "-" | "--"
+  false
 }
 
 // Writes curly apostrophes as straight ones, since some keyboards type them.

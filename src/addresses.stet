@@ -1,0 +1,50 @@
+// Finds the start of an address, a path or a file's name. Until a key shows what it is, as the @ of
+// "mary-ann@x.org" does, its parts look like words, so they may have been corrected.
+
+import unicode
+import ./document { Correction, Document }
+import ./spans { Span }
+import ./words
+
+// The corrections in the name that `key`, typed at `position`, shows to be an address. One that
+// ends right at the telltale mark is left out, since that's a word that had been finished before.
+pub fn spoilers(document: Document, key: Char, position: Size) -> List<Correction> {
+  mark = telltale_mark(document.text[..position], key) else return []
+  document.corrections_over(Span(name_start(document, mark), mark)).filter(part => {
+    // Prose has apostrophes before a slash or a period, as in "don't/won't".
+    is_spoiler = words.ends_with_word(part.typed) or (key == '@' and part.typed == "'")
+    is_spoiler and part.span.end < mark
+  })
+}
+
+// Whether the text after a caret carries on a word or an address that's before it.
+pub fn carries_on(after: Str) -> Bool {
+  (name, _) = unicode.split_prefix_where(after, is_name_char)
+  words.starts_with_word(unicode.split_prefix_where(name, words.is_apostrophe).1)
+    or words.has_address_mark(name, name.size)
+}
+
+// Where the @, slash or period is that makes an address of the text before it, now that `key` has
+// been typed. A number's point, as in "pre-2.0", makes none.
+fn telltale_mark(before: Str, key: Char) -> Size? {
+  if key is '@' | '/' | '\\' { return before.size }
+
+  name = try before.strip_suffix(".")
+  is_number = words.ends_with_digit(name) and unicode.is_digit(key)
+  if words.continues_address(before, key) and not is_number { name.size } else { none }
+}
+
+// A word's correction belongs to the name whatever it shows, as "a lot" does in "x-alot.org".
+fn name_start(document: Document, end: Size) -> Size {
+  var start = end
+  loop {
+    start = words.without_last(document.text[..start], is_name_char).size
+    if start == 0 { return start }
+
+    part = document.corrections_over(Span(start - 1, start)).first() else return start
+    if not words.ends_with_word(part.typed) { return start }
+    start = part.span.start
+  }
+}
+
+fn is_name_char(c: Char) -> Bool { not words.is_boundary(c) or c is '-' | '.' | ':' }
