@@ -111,3 +111,5 @@ test "a slash that's added to a finished word doesn't bring its slip back" {
   editor.move_caret(6)
   expect play(edit editor, "/a") == "So the/a "
 }
+
+expect in_english("See https://x.org/Moore's_law ") == "See https://x.org/Moore's_law "
