@@ -113,3 +113,19 @@ test "a slash that's added to a finished word doesn't bring its slip back" {
 }
 
 expect in_english("See https://x.org/Moore's_law ") == "See https://x.org/Moore's_law "
+
+type Picks = List<u8> where it.size <= 16
+
+test "a link or a path stays as it was typed, whatever is in it" (picks: Picks) {
+  entries = english.spellings + english.contractions + english.symbols
+  pieces = entries.map(entry => entry.0) + ["'", "'", "'", "\"", "\"", "/", "=", ",", ".", "(", "X"]
+  rest = picks.map(pick => pieces[Int(pick) % pieces.size]).join("")
+  for lead in ["", "So ", "So ("] {
+    for start in ["https://", "www.x.org/", "x.org/", "/", "~/", "./", "../", "C:\\"] {
+      expect in_english("{lead}{start}{rest} ") == "{lead}{start}{rest} "
+    }
+  }
+}
+
+expect in_english(`So "x.org/a" 'x.org/a' AT&T's x.org's "a"/"b" he/she's `)
+  == "So “x.org/a” ‘x.org/a’ AT&T’s x.org’s “a”/“b” he/she’s "
