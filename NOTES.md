@@ -1,7 +1,7 @@
 # Notes
 
 ## Open questions about the spec
-- **Is curling a quote in a flag "replacing" it?** It's taken to be, since it breaks the command: `-x="y"` stays straight. A quote that closes an open quotation still curls.
+- **Is curling a quote in a flag or a link "replacing" it?** It's taken to be, since it breaks them: `-x="y"` stays straight. A quote that closes an open quotation still curls.
 - **May a table give a capital to a part of an abbreviation?** Yes (`prof. Dr.`), but not to a lone letter, or `i. e.` would become `I. e.`.
 - **Is the space after a flag part of it?** It's taken not to be, since a flag runs to the next white space. So a space before a mark is removed there as anywhere else, which mends `-a , b` but turns `ls -a . ` into `ls -a. `.
 - **Does rule 4 cover an abbreviation that's completed by a paste, or by editing its middle?** It's taken not to: only typing withdraws a correction, so the capital stays, underlined, until it's reverted.
@@ -32,7 +32,7 @@
 - A listed or learned abbreviation counts straight after a digit (`9a.m.`), unless it's an ordinal's ending there (`21st.`) or starts with a digit itself. The end of a longer word (`first.`) is no abbreviation.
 - Until an abbreviation of several parts (`sq. ft.`) is whole, its parts are corrected as words and sentences. Typing its last period withdraws the capitals that its inner periods caused, and any replacement that changed its letters, and that isn't a rejection. Its parts have to be spaced as they're listed. A later part that's typed again inside it gets no capital. Completing it some other way, such as by a paste, withdraws nothing.
 - Words such as `eBay` and `mp3` get no capital.
-- Quotes curl the English way. After a digit they stay straight, unless a quotation is open on that line.
+- Quotes curl the English way. After a digit they stay straight, unless a quotation is open on that line. So they do in a URL, and in a path that has a backslash, starts with `/` or `~/`, or has a period before a slash. In `AT&T's` and `he/she's` they curl.
 - An entry that starts with an apostrophe and stays the same (`'em`, `'90s`) only curls that apostrophe, and keeps the case that was typed. No entry starts at an apostrophe between digits (`1'30s`).
 - Spaces are removed before `, . ; ! ?` once a space follows the mark. Two spaces after a sentence, and runs of three or more, are kept.
 

@@ -1,4 +1,4 @@
-// Finds the start of an address, a path or a file's name. Until a key shows what it is, as the @ of
+// Finds addresses, paths and files' names. Until a key shows what one is, as the @ of
 // "mary-ann@x.org" does, its parts look like words, so they may have been corrected.
 
 import unicode
@@ -22,6 +22,19 @@ pub fn carries_on(after: Str) -> Bool {
   (name, _) = unicode.split_prefix_where(after, is_name_char)
   words.starts_with_word(unicode.split_prefix_where(name, words.is_apostrophe).1)
     or words.has_address_mark(name, name.size)
+}
+
+// Whether the text ends in a URL or a path. That's narrower than an address, which takes in prose
+// such as "AT&T" and "he/she".
+pub fn ends_in_link(text: Str) -> Bool {
+  (_, run) = unicode.split_suffix_where(text, c => {
+    c is '!'..='~' or words.is_word_char(c) or words.is_closer(c)
+  })
+
+  (folders, name) = unicode.split_prefix_where(run, words.is_opener).1.cut_last('/')
+  run.has('\\')
+    or (name is not none
+      and (folders.cut('/').0 is "" | "~" or folders.has('.') or folders.contains(":/")))
 }
 
 // Where the @, slash or period is that makes an address of the text before it, now that `key` has

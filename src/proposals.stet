@@ -252,7 +252,7 @@ fn for_quote(document: Document, rules: Rules, key: Char, key_span: Span) -> Pro
 
   quote = try Quote.of_key(key)
   before = document.text[..key_span.start]
-  curled = if flags.overlap(document.text, key_span) {
+  curled = if flags.overlap(document.text, key_span) or addresses.ends_in_link(before) {
     quote.straight_unless_open(before)
   } else {
     quote.after(before)
