@@ -46,3 +46,5 @@ test "quotes can be turned off" {
   var editor = Editor(rules)
   expect play(edit editor, `"so 'tis, would'nt." it `) == `"So 'tis, wouldn't." It `
 }
+
+expect typed(`So "" and '' `) == "So “” and ‘’ "
