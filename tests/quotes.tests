@@ -48,3 +48,16 @@ test "quotes can be turned off" {
 }
 
 expect typed(`So "" and '' `) == "So “” and ‘’ "
+
+test "a quotation opens and closes, whatever it holds and wherever it stands" {
+  (key, opening, closing, inner_keys, inner_shown) =
+    each(("\"", "“", "”", "''", "‘’"), ("'", "‘", "’", `""`, "“”"))
+
+  lead = each("So ", "So (", "So—", "So: ", "So\n")
+  (keys, shown) = each(
+    ["", "A", "A.", "A?", "5", "A—", "(A)", "🙂", "A;", "…"].map(text => (text, text))
+      + [(inner_keys, inner_shown), ("A {inner_keys}", "A {inner_shown}")]
+  )
+
+  expect typed("{lead}{key}{keys}{key} ".repeat(2)) == "{lead}{opening}{shown}{closing} ".repeat(2)
+}
