@@ -13,6 +13,7 @@ pub fn Quote.of_key(key: Char) -> Quote? { Quote.all.first_where(quote => quote.
 // The form that the quote takes after this text.
 pub fn Quote.after(self, before: Str) -> Char {
   previous = words.last_char(before) else return @opening
+  if previous == @opening { return @closing }
   if previous.is_space() or words.is_opener(previous) { return @opening }
 
   // After a number it means feet or inches, unless there's a quotation for it to close.
