@@ -1,5 +1,6 @@
 import autocorrect { Editor, Exception }
-import ./typing { play, sample_rules, typed }
+import ../english
+import ./typing { english_editor, play, sample_rules, typed }
 
 test "the third rejection of a word is the last, whatever its case" {
   var editor = Editor(sample_rules(), "So ")
@@ -54,4 +55,16 @@ test "each kind of exception that's learned can be saved, and works in another e
   [learned] = first.exceptions() else panic("three rejections teach one exception")
   second.add_exception(learned)
   expect play(edit second, keys) == "So {keys}" and typed("So {keys}") != "So {keys}"
+}
+
+test "a learned word is left whole, though its first part is an entry" {
+  var rules = english.rules()
+  rules.add_replacements([("w/", "with"), ("w/o", "without")])
+  var editor = Editor(rules, "So ")
+  expect play(edit editor, "w/o ⌫w/o ⌫w/o ⌫w/o ") == "So w/o w/o w/o w/o "
+}
+
+test "a learned decade doesn't get an opening quote" {
+  var editor = english_editor()
+  expect play(edit editor, "So '90s ⌫'90s ⌫'90s ⌫'90s ") == "So '90s '90s '90s '90s "
 }
