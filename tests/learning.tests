@@ -68,3 +68,32 @@ test "a learned decade doesn't get an opening quote" {
   var editor = english_editor()
   expect play(edit editor, "So '90s ⌫'90s ⌫'90s ⌫'90s ") == "So '90s '90s '90s '90s "
 }
+
+test "any entry that has an exception stays as it's typed, whichever entries are inside it" {
+  nested: List<(Str, Str)> = [
+    ("w/", "with"),
+    ("w/o", "without"),
+    ("a--b...c", "x"),
+    ("i teh-x", "x"),
+    ("(c)(r)", "x"),
+  ]
+
+  var rules = english.rules()
+  rules.add_replacements(nested)
+  (keys, _) = each(nested + english.spellings + english.contractions + english.symbols)
+  boundary = each(" ", ")")
+  var editor = Editor(rules, "So ")
+  editor.add_exception(:word(keys))
+
+  // An apostrophe inside a word is a correction of its own, and still curls.
+  shown = keys[..1] + keys[1..].replace("'", "’")
+  expect play(edit editor, keys + boundary) == "So {shown}{boundary}"
+  expect editor.exceptions().size == 1
+}
+
+test "an exception leaves a correction that was made before it" {
+  var editor = Editor(sample_rules(), "So ")
+  _ = play(edit editor, "teh x⌫⌫")
+  editor.add_exception(:word("teh"))
+  expect play(edit editor, " ") == "So the "
+}
