@@ -64,11 +64,24 @@ pub fn for_word(
   entry = if is_word { replacements.longest_match(document, rules, before.size) } else { none }
   if for_abbreviation(document, rules, learning, boundary, entry) is some(mends) { return mends }
 
+  if entry is some(found) and not learning.allows(found.suspects()) {
+    return for_unwanted(document, found.span)
+  }
+
   if is_word and for_plain_word(document, rules, learning, before, entry) is some(word) {
     [word]
   } else {
     []
   }
+}
+
+// A writer who has rejected the entry for "w/o" or "'90s" doesn't want "witho" or "‘90s" instead.
+fn for_unwanted(document: Document, entry: Span) -> List<Proposal> {
+  parts = document.corrections_over(entry).filter(part => {
+    part.span != entry and (part.kind is :replacement or part.shown == "‘")
+  })
+
+  parts.reversed().map(part => withdrawal(document, part.span))
 }
 
 // The correction for the word at the end of `before`, given the tables' entry for it.
@@ -264,8 +277,7 @@ fn for_quote(document: Document, rules: Rules, key: Char, key_span: Span) -> Pro
 fn replacement(found: Match, rules: Rules, learning: Learning) -> Proposal {
   curls = rules.quotes and learning.allows([:quote('\'')])
   shown = if curls { quotes.with_curly_apostrophes(found.shown) } else { found.shown }
-  suspects: List<Exception> = [:word(words.folded(found.typed))]
-  Proposal { span: found.span, kind: :replacement, shown, suspects }
+  Proposal { span: found.span, kind: :replacement, shown, suspects: found.suspects() }
 }
 
 // Puts back what was typed in a span. It isn't a rejection, so nothing is learned or settled.

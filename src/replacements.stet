@@ -2,11 +2,15 @@
 
 import ./document { Document }
 import ./flags
+import ./learning { Exception }
 import ./rules { Rules }
 import ./spans { Span }
 import ./words
 
 pub data Match { span: Span, typed: Text, shown: Text }
+
+// The exceptions that would prevent the replacement.
+pub fn Match.suspects(self) -> List<Exception> { [:word(words.folded(@typed))] }
 
 // The longest entry that was typed just before `end`, doesn't begin in the middle of a word or an
 // address, and touches no flag. It's matched against the keys and not the text, so "---" is found
