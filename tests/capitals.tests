@@ -1,5 +1,5 @@
 import autocorrect { Editor, EmptyEntry, Exception, Protection, Rules, Span }
-import ./typing { play, sample_rules, typed }
+import ./typing { in_english, play, sample_rules, typed }
 
 expect typed("one. two! three? four, five\nsix ") == "One. Two! Three? Four, five\nSix "
 expect typed("  (él.) [ǆep] ") == "  (Él.) [ǅep] "
@@ -110,3 +110,13 @@ test "no abbreviation causes a capital, whatever the tables make of its parts" (
   var editor = Editor(rules)
   expect play(edit editor, "So {abbreviation} next ").ends_with(" next ")
 }
+
+test "a word that's learned to have no capital gets none from an entry" {
+  var rules = sample_rules()
+  rules.add_replacements([("npm isntall", "npm install")])
+  var editor = Editor(rules)
+  editor.add_exception(:word("npm"))
+  expect play(edit editor, "npm isntall ") == "npm install "
+}
+
+expect in_english("get'em now ") == "Get’em now "
