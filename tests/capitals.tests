@@ -120,3 +120,27 @@ test "a word that's learned to have no capital gets none from an entry" {
 }
 
 expect in_english("get'em now ") == "Get’em now "
+
+test "an entry that ends in a word gets the capital that its text would have got if it were typed" {
+  (keys, shown) = each(
+    ("nmp", "npm"),
+    ("npm isntall", "npm install"),
+    ("npms", "npm's"),
+    ("npmx", "npm-x"),
+    ("omw", "on my way"),
+    ("'npm", "'npm"),
+  )
+
+  leads: List<Str> = ["", "So ", "So. ", "So Dr. ", "So\n", "("]
+  lead = each(if keys.starts_with("'") { leads + ["get"] } else { leads })
+  var rules = sample_rules()
+  var plain = Editor(rules)
+  rules.add_replacements([(keys, shown)])
+  var editor = Editor(rules)
+  if each<Exception?>(none, :word("npm"), :word("on")) is some(exception) {
+    plain.add_exception(exception)
+    editor.add_exception(exception)
+  }
+
+  expect play(edit editor, "{lead}{keys} ") == play(edit plain, "{lead}{shown} ").replace("‘", "’")
+}
