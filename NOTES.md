@@ -49,7 +49,7 @@
 
 **Learning**
 - "Keeps rejecting" is three times in all, not necessarily in a row. The developer can choose another number.
-- A word's exception ignores case, and stops both its replacement and its capital.
+- A word's exception ignores case, and stops both its replacement and its capital. That includes the capital of an entry's text that starts with the word.
 - Finishing an entry that has an exception withdraws the shorter entries inside it (`w/` in `w/o`), and an opening quote (`'90s`).
 - A rejected capital counts against its word, and against the whole word before the period (`gov't.`) as an abbreviation, unless a blank line came between. The first to reach the limit is learned (the abbreviation, on a tie), and those rejections then stop counting against the other.
 - Rejections that haven't yet led to an exception last only as long as the Editor.

@@ -94,7 +94,8 @@ fn for_plain_word(
 ) -> Proposal? {
   if entry is some(found) and not spoils_abbreviation(document.text, found, rules, learning) {
     var proposal = replacement(found, rules, learning)
-    if sentences.starts_at(document, rules, learning, found.span.start) {
+    if sentences.starts_at(document, rules, learning, found.span.start)
+        and learning.allows([:word(words.folded(words.first_word(found.shown)))]) {
       proposal.shown = words.capitalized(proposal.shown)
     }
 

@@ -30,9 +30,13 @@ pub fn longest_match(document: Document, rules: Rules, end: Size) -> Match? {
     if words.starts_with_word(typed) and not words.is_word_start(before) { continue }
     if words.is_mark_in_number(before, typed) { continue }
 
-    if rules.replacement(typed) is some(shown)
-        and not words.is_in_address(document.text, start)
-        and not flags.overlap(document.text, span) {
+    shown = rules.replacement(typed) else continue
+
+    // The apostrophe of "get'em" has curled already, so its entry has nothing to add.
+    is_for_apostrophe = shown == typed and words.straightened(typed).starts_with("'")
+    if is_for_apostrophe and words.ends_with_word(before) { continue }
+
+    if not words.is_in_address(document.text, start) and not flags.overlap(document.text, span) {
       longest = Match { span, typed, shown }
     }
   }

@@ -106,6 +106,12 @@ pub fn has_address_mark(text: Str, position: Size) -> Bool {
 // Writes curly apostrophes as straight ones, since some keyboards type them.
 pub fn straightened(text: Str) -> Text { text.replace("’", "'") }
 
+// The word that a text starts with. Apostrophes inside it are part of it.
+pub fn first_word(text: Str) -> Str {
+  (word, _) = unicode.split_prefix_where(text, c => is_word_char(c) or is_apostrophe(c))
+  unicode.trim_where(word, is_apostrophe)
+}
+
 // Where the word at the end of a text starts. Apostrophes inside it are part of it.
 pub fn last_word_start(text: Str) -> Size {
   start = without_last(text, c => is_word_char(c) or is_apostrophe(c)).size
@@ -148,8 +154,8 @@ pub fn ends_with_phrase(text: Str, phrase: Str) -> Bool {
 pub fn can_start_phrase(before: Str, phrase: Str) -> Bool {
   if not ends_with_digit(before) { return is_word_start(before) }
 
-  (first_word, _) = unicode.split_prefix_where(phrase, is_word_char)
-  not starts_with_digit(phrase) and first_word is not "st" | "nd" | "rd" | "th"
+  (ending, _) = unicode.split_prefix_where(phrase, is_word_char)
+  not starts_with_digit(phrase) and ending is not "st" | "nd" | "rd" | "th"
 }
 
 // Gives the first letter a capital, unless the first word has a case of its own, as iPhone and x86
