@@ -354,7 +354,7 @@ fn Session.any_protections(self, edit rng: random.Rng) -> List<Protection> {
 const fragments: List<Text> = [
   "teh ", "teh", "i", "i.e. ", "omw,", "could of ", "would'nt ", "'tis ", "(c)", "--", "-", "...",
   "Dr. ", "é", "cafe\"", "1/2", "so ", "so. ", " ", " ", ",", ".", "?", "\"", "'", "\n", "🙂", "’",
-  "u. s. ", "a.", "i. teh. ", " --", " -a",
+  "u. s. ", "a.", "i. teh. ", " --", " -a", "teh-", "o'b@", "/", ":",
 ]
 
 fn Session.revert(edit self, id: Int) {
@@ -374,6 +374,7 @@ const exceptions: List<Exception> = [
   :word("cafe"),
   :word("teh"),
   :word("s"),
+  :word("'tis"),
   :abbreviation("so. i"),
 ]
 
