@@ -64,13 +64,13 @@ Keep one `Editor` for each text field. **Positions count UTF-8 bytes.** One that
 | Quotes | `"it's"` → `“it’s”`, while `5'10"` stays. With the starter tables, `'90s` → `’90s` | `rules.quotes = false` |
 | Spacing | `a , b` and `a,b` → `a, b`, and two spaces between words → one | `rules.spacing = false` |
 
-A command's flag, such as `--all` or `-for-i`, stays as it's typed.
+A command's flag, such as `--all` or `-for-i`, stays as it's typed. So does an address or a path, such as `mary-ann@x.org` or `package-lock.json`.
 
 A bare `'99` can't be told from the start of a quotation, so it gets an opening quote: `‘99`.
 
 After three rejections (`rules.patience`), the editor learns an exception: a word to leave alone, an abbreviation, a quote to keep straight, or a habit of spacing. NOTES.md has the finer rules.
 
-In a megabyte of text with 117,000 corrections, a key took about 3 µs at the end and 3 to 4 ms at the start, where every underline has to move. A quote or a replacement also looks back to the last white space, which took about 0.3 ms for each 100 KB without any.
+In a megabyte of text with 117,000 corrections, a key took about 3 µs at the end and 3 to 4 ms at the start, where every underline has to move. A quote, a replacement or a key in an address also looks back to the last white space, and a quote after a digit to the start of its line. That took about 0.4 ms for each 100 KB.
 
 ## What's proved
 These hold for every call that returns, with any tables and any text. The claims are on the `Editor`'s own calls in autocorrect.stet, and proved.stet puts several calls together. The numbers are those of the rules in NOTES.md.
@@ -79,13 +79,13 @@ These hold for every call that returns, with any tables and any text. The claims
 |-|-|-|
 | 1. Backspace | After `press` or `finish_word` has made corrections, Backspace takes back all of them and no others. That leaves the text that you had, with the key in it. Where the key swallowed or withdrew an earlier correction, as `---` does `--`, what was typed is back there too | The same after `press_each`, what ends "right after", and what a plain Backspace deletes are only tested |
 | 2. Taken back | What Backspace or `revert` puts back is marked as off limits, and the mark follows it through every call. No correction changes a marked byte | That the rest of its word is left alone is only tested |
-| 3. Pasted and protected | The starting text, pastes and the host's edits are marked in the same way. Protected bytes stay protected until the next `protect`, and no correction changes one. A key that's pressed inside a protected span, or at the edge of one that grows, is protected too | That a span covers no more than it should, that an empty one stays in place, and that one goes on growing are only tested |
+| 3. Pasted and protected | The starting text, pastes and the host's edits are marked in the same way. Protected bytes stay protected until the next `protect`, and no correction changes one. A key that `press` types inside a protected span, or at the edge of one that grows, is protected too | The same for `press_each`, that a span covers no more than it should, that an empty one stays in place, and that one goes on growing are only tested |
 | 5. Underlines | They're in order, never overlap, have different ids, and each covers exactly its corrected text. One that no edit touches moves with its text, and keeps its record of what was typed. `revert` puts that record in its place, and changes no other text | |
 | 6. Learning | Backspace and `revert` count one rejection for each correction that they take back, and no other call counts any. A correction isn't made if it has an exception, or has been rejected `patience` times since `remove_exception` last cleared it. No exception is learned from fewer than `patience` rejections | Here two corrections are the same if they have the same `suspects`, the exceptions that would prevent them. That each has the right ones, and at least one, is only tested |
 | 7. Edits | The edits that a call returns, made in order, turn the text that you had into the editor's | Where the caret ends up after an edit is only tested |
 
 ## What's only tested
-- **Which corrections are chosen,** and that any is made at all. That includes rule 4, that an abbreviation's periods leave no capital, and that a flag stays as it's typed. Both have a limit: an abbreviation or a flag that's completed by a paste, or by editing its middle, keeps the corrections that it already had.
+- **Which corrections are chosen,** and that any is made at all. That includes rule 4, that an abbreviation's periods leave no capital, and that a flag or an address stays as it's typed. They share a limit: one that's completed by a paste, or by editing its middle, keeps the corrections that it already had. The open questions in NOTES.md have the other limits.
 - **That no call panics.** Indexes and character boundaries are checked at run time. So is that a correction replaces some text and shows some, and that the ones Backspace is to take back still stand.
 
 Random sessions (tests/model.tests) mix keys, caret moves, pastes, reverts, the host's edits, exceptions, and overlapping and growing protected spans. They judge all seven rules and the rule for flags against a model of the host's screen.

@@ -5,7 +5,12 @@ test "typing inside a protected span is left alone, and typing after it isn't" {
   var editor = Editor(sample_rules(), "Run ``")
   editor.protect([Protection { span: Span(4, 6) }])
   editor.move_caret(5)
-  _ = play(edit editor, "a teh i-- ")
+  if each(true, false) {
+    _ = play(edit editor, "a teh i-- ")
+  } else {
+    _ = editor.press_each("a teh i-- ")
+  }
+
   editor.move_caret(editor.text().size)
   expect play(edit editor, " teh ") == "Run `a teh i-- ` the "
 }
