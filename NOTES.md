@@ -5,6 +5,11 @@
 - **May a table give a capital to a part of an abbreviation?** Yes (`prof. Dr.`), but not to a lone letter, or `i. e.` would become `I. e.`.
 - **Is the space after a flag part of it?** It's taken not to be, since a flag runs to the next white space. So a space before a mark is removed there as anywhere else, which mends `-a , b` but turns `ls -a . ` into `ls -a. `.
 - **Does rule 4 cover an abbreviation that's completed by a paste, or by editing its middle?** It's taken not to: only typing withdraws a correction, so the capital stays, underlined, until it's reverted.
+- **Does an entry that ends in a symbol outrank an abbreviation?** It's taken to, since it's replaced as soon as it's complete. So `etc.` → `et cetera.` ends a sentence, and `w/` → `with` spoils a listed `w/o.`, and both are followed by a capital. Such an entry gets no capital of its own either (`thx!` → `thanks!`). The alternative is to wait for the next key.
+- **Is `--` in front of an address part of it?** It's taken to be a dash, which suits `see it--x.org` but breaks `xn--bcher.com`. An address that's completed by a paste, or by editing its middle, keeps its corrections too.
+- **Does a quoted value belong to its flag?** Only up to the next white space, so `--msg="a b"` gets a curly closing quote. Protecting the command avoids that.
+- **Should one Backspace count against both corrections of a key?** It does, so rejecting `teh"` three times also teaches straight double quotes. The alternative is to count only the word.
+- **Should case be ignored by each language's own rules?** It's ignored letter by letter, so a listed `κος.` isn't found in `ΚΟΣ.`, which then causes a capital. Listing both forms avoids that.
 
 ## Rules that must always hold
 1. Backspace right after a correction gives me back exactly what I typed.
@@ -25,14 +30,14 @@
 - `finish_word` does nothing while the caret is in the middle of a word or an address.
 - A flag is one or two hyphens, at the start of the text or after white space, followed directly by a lower-case letter, and it runs to the next white space. Typing that letter withdraws the dash, and that isn't a rejection. Nothing in a flag is replaced, no space is added to it, and its quotes stay straight unless they close a quotation that's open on that line.
 - If a corrected part of an abbreviation has had an exception since, it goes back to what was typed in order to lose its capital.
-- A table may change an abbreviation's case, but not its letters, and not a lone letter among several parts (`i. e.`).
+- A table may change an abbreviation's case, but not its letters, and not a lone letter among several parts (`i. e.`). Entries that end in a symbol are the exception, as above.
 
 **Capitals, quotes and spacing**
 - No capital follows an ellipsis, a `?` or `!` inside quotes or brackets, or a protected period. After an abbreviation, only a blank line starts a sentence.
 - A listed or learned abbreviation counts straight after a digit (`9a.m.`), unless it's an ordinal's ending there (`21st.`) or starts with a digit itself. The end of a longer word (`first.`) is no abbreviation.
 - Until an abbreviation of several parts (`sq. ft.`) is whole, its parts are corrected as words and sentences. Typing its last period withdraws the capitals that its inner periods caused, and any replacement that changed its letters, and that isn't a rejection. Its parts have to be spaced as they're listed. A later part that's typed again inside it gets no capital. Completing it some other way, such as by a paste, withdraws nothing.
 - Words such as `eBay` and `mp3` get no capital.
-- Quotes curl the English way. After a digit they stay straight, unless a quotation is open on that line. So they do in a URL, and in a path that has a backslash, starts with `/` or `~/`, or has a period before a slash. In `AT&T's` and `he/she's` they curl.
+- Quotes curl the English way, and `""` is an empty quotation. After a digit they stay straight, unless a quotation is open on that line. So they do in a URL, and in a path that has a backslash, starts with `/` or `~/`, or has a period before a slash. In `AT&T's` and `he/she's` they curl.
 - An entry that starts with an apostrophe and stays the same (`'em`, `'90s`) only curls that apostrophe, and keeps the case that was typed. No entry starts at an apostrophe between digits (`1'30s`).
 - Spaces are removed before `, . ; ! ?` once a space follows the mark. Two spaces after a sentence, and runs of three or more, are kept.
 
@@ -41,7 +46,7 @@
 - An occurrence that was taken back ends when the last of its characters is deleted. The same word typed afresh is a new one.
 - If a span is protected after a correction was made in it, the correction stays, and the writer can still take it back.
 - One Backspace takes back all that the last key corrected, as with the word and the quote in `teh"`. Later they're reverted one at a time.
-- In one call of `press_each`, what I see as one character (CR LF, `👍🏽`) is one key. Each call of `press` is a key of its own.
+- In one call of `press_each`, what the writer sees as one character (CR LF, `👍🏽`) is one key. Each call of `press` is a key of its own.
 - "Right after" ends with any other key, a paste, a revert, a real move of the caret, or a host's edit between the correction and the caret. Otherwise Backspace deletes one visible character.
 - Editing inside a correction by hand removes its underline, and what's left of it isn't corrected again. That isn't counted as a rejection.
 - Text that replaces a selection joins a protected span only if the whole selection was inside it. A span ends when its text is replaced together with text outside it, even if it grows.
