@@ -1,12 +1,7 @@
 # Notes
 
 ## Open questions about the spec
-- **Is curling a quote in a flag or a link "replacing" it?** It's taken to be, since it breaks them: `-x="y"` stays straight. A quote that closes an open quotation still curls.
-- **May a table give a capital to a part of an abbreviation?** Yes (`prof. Dr.`), but not to a lone letter, or `i. e.` would become `I. e.`.
-- **Is the space after a flag part of it?** It's taken not to be, since a flag runs to the next white space. So a space before a mark is removed there as anywhere else, which mends `-a , b` but turns `ls -a . ` into `ls -a. `.
-- **Does rule 4 cover an abbreviation that's completed by a paste, or by editing its middle?** It's taken not to: only typing withdraws a correction, so the capital stays, underlined, until it's reverted.
 - **Does an entry that ends in a symbol outrank an abbreviation?** It's taken to, since it's replaced as soon as it's complete. So `etc.` → `et cetera.` ends a sentence, and `w/` → `with` spoils a listed `w/o.`, and both are followed by a capital. Such an entry gets no capital of its own either (`thx!` → `thanks!`). The alternative is to wait for the next key.
-- **Is `--` in front of an address part of it?** It's taken to be a dash, which suits `see it--x.org` but breaks `xn--bcher.com`. An address that's completed by a paste, or by editing its middle, keeps its corrections too.
 - **Does a quoted value belong to its flag?** Only up to the next white space, so `--msg="a b"` gets a curly closing quote. Protecting the command avoids that.
 - **Should one Backspace count against both corrections of a key?** It does, so rejecting `teh"` three times also teaches straight double quotes. The alternative is to count only the word.
 - **Should case be ignored by each language's own rules?** It's ignored letter by letter, so a listed `κος.` isn't found in `ΚΟΣ.`, which then causes a capital. Listing both forms avoids that.
@@ -15,7 +10,7 @@
 1. Backspace right after a correction gives me back exactly what I typed.
 2. What I took back is never corrected again.
 3. What I pasted, and what's in a protected span, is never corrected.
-4. A period of a listed abbreviation, inner or last, never leaves me with a capital that I didn't type.
+4. A period of a listed abbreviation, inner or last, never leaves me with a capital that I didn't type, whatever the tables do to it. The limit is an abbreviation that's completed by a paste, or by an edit in its middle, which keeps the corrections that it had.
 5. An underline stays on its correction however I edit around it, and reverting it changes nothing else.
 6. A correction that I keep rejecting stops being made.
 7. The edits that my editor is handed always leave it with the same text as the package has.
@@ -26,16 +21,18 @@
 - An entry that ends in a symbol is replaced as soon as it's complete. The longest entry wins, and it's matched against the keys, so `---` is found after `--` has become a dash.
 - An entry in lower case also matches with capitals, and passes them on. One with capitals only matches exactly. A table with an empty text on either side is refused whole.
 - Nothing is replaced in what looks like an address or a path, or straight after hyphens that start a word and are still hyphens (`-Teh`). If the key after a period or a colon shows that it was inside an address or an abbreviation (`www.e`, `U.S`), the correction before it is withdrawn, and that isn't a rejection.
-- An `@`, a slash or such a period also withdraws the corrections of earlier words that are joined to it by hyphens, periods or colons (`my-teh-site.com`), and an `@` straightens their apostrophes (`o'brien@`). A number's point (`pre-2.0`) doesn't. A dash ends the name.
+- An `@`, a slash or such a period also withdraws the corrections of earlier words that are joined to it by hyphens, periods or colons (`my-teh-site.com`), and an `@` straightens their apostrophes (`o'brien@`). A number's point (`pre-2.0`) doesn't. A dash ends the name, and `--` in front of an address is a dash (`so--e.g.`).
+- An address that's completed by a paste, or by an edit in its middle, keeps the corrections that it had.
 - `finish_word` does nothing while the caret is in the middle of a word or an address.
 - A flag is one or two hyphens, at the start of the text or after white space, followed directly by a lower-case letter, and it runs to the next white space. Typing that letter withdraws the dash, and that isn't a rejection. Nothing in a flag is replaced, no space is added to it, and its quotes stay straight unless they close a quotation that's open on that line.
+- The space after a flag isn't part of it, so it's removed before a mark as anywhere else (`-a , b`).
 - If a corrected part of an abbreviation has had an exception since, it goes back to what was typed in order to lose its capital.
-- A table may change an abbreviation's case, but not its letters, and not a lone letter among several parts (`i. e.`). Entries that end in a symbol are the exception, as above.
+- A table may change an abbreviation's case (`prof. Dr.`), but not its letters, and gives no capital to a lone letter among several parts (`i. e.`). Entries that end in a symbol are the exception, as above.
 
 **Capitals, quotes and spacing**
 - No capital follows an ellipsis, a `?` or `!` inside quotes or brackets, or a protected period. After an abbreviation, only a blank line starts a sentence.
 - A listed or learned abbreviation counts straight after a digit (`9a.m.`), unless it's an ordinal's ending there (`21st.`) or starts with a digit itself. The end of a longer word (`first.`) is no abbreviation.
-- Until an abbreviation of several parts (`sq. ft.`) is whole, its parts are corrected as words and sentences. Typing its last period withdraws the capitals that its inner periods caused, and any replacement that changed its letters, and that isn't a rejection. Its parts have to be spaced as they're listed. A later part that's typed again inside it gets no capital. Completing it some other way, such as by a paste, withdraws nothing.
+- Until an abbreviation of several parts (`sq. ft.`) is whole, its parts are corrected as words and sentences. Typing its last period withdraws the capitals that its inner periods caused, and any replacement that changed its letters, and that isn't a rejection. Its parts have to be spaced as they're listed. A later part that's typed again inside it gets no capital.
 - Words such as `eBay` and `mp3` get no capital.
 - Quotes curl the English way, and `""` is an empty quotation. After a digit they stay straight, unless a quotation is open on that line. So they do in a URL, and in a path that has a backslash, starts with `/` or `~/`, or has a period before a slash. In `AT&T's` and `he/she's` they curl.
 - An entry that starts with an apostrophe and stays the same (`'em`, `'90s`) only curls that apostrophe, and keeps the case that was typed. No entry starts at an apostrophe between digits (`1'30s`).

@@ -66,7 +66,10 @@ Keep one `Editor` for each text field. **Positions count UTF-8 bytes.** One that
 
 A command's flag, such as `--all` or `-for-i`, stays as it's typed. So does an address or a path, such as `mary-ann@x.org` or `package-lock.json`.
 
-A bare `'99` can't be told from the start of a quotation, so it gets an opening quote: `‘99`.
+Some things can't be told from prose:
+- `ls -a . ` and `git add . then` look like slips, so they lose the space before the period. It's up to the host to `protect` commands.
+- `--` in front of an address is a dash, which suits `so--e.g.` but breaks a bare `xn--bcher.com`.
+- A bare `'99` looks like the start of a quotation, so it gets an opening quote: `‘99`.
 
 After three rejections (`rules.patience`), the editor learns an exception: a word to leave alone, an abbreviation, a quote to keep straight, or a habit of spacing. NOTES.md has the finer rules.
 
@@ -85,7 +88,7 @@ These hold for every call that returns, with any tables and any text. The claims
 | 7. Edits | The edits that a call returns, made in order, turn the text that you had into the editor's | Where the caret ends up after an edit is only tested |
 
 ## What's only tested
-- **Which corrections are chosen,** and that any is made at all. That includes rule 4, that an abbreviation's periods leave no capital, and that a flag or an address stays as it's typed. They share a limit: one that's completed by a paste, or by editing its middle, keeps the corrections that it already had. The open questions in NOTES.md have the other limits.
+- **Which corrections are chosen,** and that any is made at all. That includes rule 4, that an abbreviation's periods leave no capital, and that a flag or an address stays as it's typed. They share a limit: one that's completed by a paste, or by editing its middle, keeps the corrections that it already had.
 - **That no call panics.** Indexes and character boundaries are checked at run time. So is that a correction replaces some text and shows some, and that the ones Backspace is to take back still stand.
 
 Random sessions (tests/model.tests) mix keys, caret moves, pastes, reverts, the host's edits, exceptions, and overlapping and growing protected spans. They judge all seven rules and the rule for flags against a model of the host's screen.

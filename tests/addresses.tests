@@ -1,6 +1,6 @@
 import autocorrect { Editor }
 import ../english
-import ./typing { in_english, play, sample_rules, typed }
+import ./typing { english_editor, in_english, play, sample_rules, typed }
 
 test "addresses, paths and numbers end up as they were typed" {
   address = each(
@@ -103,6 +103,16 @@ test "the prose around an address keeps its corrections" {
   )
 
   expect in_english(keys) == shown
+}
+
+expect in_english("so--e.g. at xn--bcher.com ") == "So–e.g. at xn–bcher.com "
+
+test "an address or an abbreviation that's completed by a paste keeps its corrections" {
+  (keys, pasted, shown) = each(("my-teh-", "x.org", "my-the-x.org"), ("u. s. ", "a.", "u. S. a."))
+  var editor = english_editor(["u. s. a."])
+  _ = play(edit editor, "So {keys}")
+  _ = editor.paste(pasted)
+  expect play(edit editor, " ") == "So {shown} "
 }
 
 test "a slash that's added to a finished word doesn't bring its slip back" {

@@ -40,8 +40,17 @@ test "hyphens that don't start a flag become dashes" {
 
 expect in_english(`use "--all" or "ls --all" -x="y" `) == `Use “–all” or “ls --all” -x="y" `
 
-// The space after a flag isn't part of it. See the open question in NOTES.md.
+// The space after a flag isn't part of it.
 expect in_english("So -a , b ") == "So -a, b "
+
+test "a command's lone period looks like a slip, unless the host protects the command" {
+  (keys, shown) = each(("ls -a . ", "Ls -a. "), ("git add . then ", "Git add. Then "))
+  expect in_english(keys) == shown
+
+  var editor = english_editor()
+  editor.protect([Protection { span: editor.selection(), grows: true }])
+  expect play(edit editor, keys) == keys
+}
 
 // The letter corrected nothing, so Backspace deletes it, and the hyphens are then no flag.
 expect in_english("So --a⌫") == "So --"
