@@ -178,3 +178,6 @@ test "learning a suspected abbreviation does just what listing it would" (picks:
     expect play(edit taught, keys) == in_english(keys, [suspect])
   }
 }
+
+expect in_english("Ο ΚΟΣ. παπάς ", ["κος."]) == "Ο ΚΟΣ. παπάς "
+expect in_english("Ο κος. παπάς ", ["ΚΟΣ."]) == "Ο κος. παπάς "
