@@ -4,7 +4,6 @@
 - **Does an entry that ends in a symbol outrank an abbreviation?** It's taken to, since it's replaced as soon as it's complete. So `etc.` → `et cetera.` ends a sentence, and `w/` → `with` spoils a listed `w/o.`, and both are followed by a capital. Such an entry gets no capital of its own either (`thx!` → `thanks!`). The alternative is to wait for the next key.
 - **Does a quoted value belong to its flag?** Only up to the next white space, so `--msg="a b"` gets a curly closing quote. Protecting the command avoids that.
 - **Should one Backspace count against both corrections of a key?** It does, so rejecting `teh"` three times also teaches straight double quotes. The alternative is to count only the word.
-- **Should case be ignored by each language's own rules?** It's ignored letter by letter, so a listed `κος.` isn't found in `ΚΟΣ.`, which then causes a capital. Listing both forms avoids that.
 
 ## Rules that must always hold
 1. Backspace right after a correction gives me back exactly what I typed.
@@ -20,6 +19,7 @@
 - Any key but a letter, a digit, an accent, an apostrophe or one of ``@ / \ _ = # $ % & + ^ | ` `` finishes a word. Moving the caret or pasting doesn't.
 - An entry that ends in a symbol is replaced as soon as it's complete. The longest entry wins, and it's matched against the keys, so `---` is found after `--` has become a dash.
 - An entry in lower case also matches with capitals, and passes them on. One with capitals only matches exactly. A table with an empty text on either side is refused whole.
+- Entries in lower case that differ only in `σ` and `ς` are the same entry, so the later one wins. An exception is kept and listed with `σ`, and can be added or removed with either.
 - Nothing is replaced in what looks like an address or a path, or straight after hyphens that start a word and are still hyphens (`-Teh`). If the key after a period or a colon shows that it was inside an address or an abbreviation (`www.e`, `U.S`), the correction before it is withdrawn, and that isn't a rejection.
 - An `@`, a slash or such a period also withdraws the corrections of earlier words that are joined to it by hyphens, periods or colons (`my-teh-site.com`), and an `@` straightens their apostrophes (`o'brien@`). A number's point (`pre-2.0`) doesn't. A dash ends the name, and `--` in front of an address is a dash (`so--e.g.`).
 - An address that's completed by a paste, or by an edit in its middle, keeps the corrections that it had.

@@ -66,6 +66,8 @@ Keep one `Editor` for each text field. **Positions count UTF-8 bytes.** One that
 
 A command's flag, such as `--all` or `-for-i`, stays as it's typed. So does an address or a path, such as `mary-ann@x.org` or `package-lock.json`.
 
+Where case is ignored, in abbreviations, entries and exceptions, `Σ`, `σ` and `ς` are one letter. Otherwise it's ignored letter by letter, and by no language's own rules, so `ß` doesn't match `SS`.
+
 Some things can't be told from prose:
 - `ls -a . ` and `git add . then` look like slips, so they lose the space before the period. It's up to the host to `protect` commands.
 - `--` in front of an address is a dash, which suits `so--e.g.` but breaks a bare `xn--bcher.com`.

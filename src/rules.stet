@@ -11,6 +11,8 @@ EmptyEntry is Shown {
   fn text(self) -> Text { "entry {@index} of the table has an empty text" }
 }
 
+data Entry { typed: Text, shown: Text }
+
 pub type Rules {
   // Whether the first word of a sentence gets a capital.
   pub capitals: Bool = true,
@@ -21,7 +23,8 @@ pub type Rules {
   // How many times a correction is rejected before it stops being made.
   pub patience: Patience = 3,
   pub readonly abbreviations: Set<Text> = Set(),
-  replacements: Map<Text, Text> = Map(),
+  // An entry in lower case ignores case, so its key is folded.
+  replacements: Map<Text, Entry> = Map(),
   // The number of characters in the longest key, which limits how far back a search looks.
   longest_replaced: Int = 0,
 }
@@ -35,7 +38,10 @@ pub fn Rules.add_replacements(edit self, table: [(Str, Str)]) fails EmptyEntry {
   }
 
   for (typed, shown) in table {
-    @replacements[words.straightened(typed)] = shown
+    exact = words.straightened(typed)
+    is_lower = typed.char_list().all(c => unicode.lower_char(c) == c)
+    key = if is_lower { words.folded(typed) } else { exact }
+    @replacements[key] = Entry { typed: exact, shown }
     @longest_replaced = max(@longest_replaced, typed.char_count())
   }
 }
@@ -55,10 +61,11 @@ internal fn Rules.could_replace(self, typed: Str) -> Bool {
 internal fn Rules.replacement(self, typed: Str) -> Text? {
   exact = words.straightened(typed)
   key = if @replacements.has(exact) { exact } else { words.folded(typed) }
-  shown = try @replacements.get(key)
+  entry = try @replacements.get(key)
+  shown = entry.shown
 
   // An entry that stays the same, such as "'90s", is only there for its apostrophe.
-  if shown == key and key.starts_with("'") { return typed }
+  if shown == entry.typed and key.starts_with("'") { return typed }
   if key == exact { return shown }
 
   capitals = typed.char_list().count(unicode.is_upper)

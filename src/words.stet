@@ -119,7 +119,11 @@ pub fn last_word_start(text: Str) -> Size {
 }
 
 pub fn folded_char(c: Char) -> Char {
-  if c == '’' { '\'' } else { unicode.lower_char(c) }
+  match c {
+    '’' => '\''
+    'ς' => 'σ'  // Both are Σ in lower case.
+    else => unicode.lower_char(c)
+  }
 }
 
 // The form in which words are compared when case doesn't matter.
