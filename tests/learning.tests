@@ -1,6 +1,6 @@
 import autocorrect { Editor, Exception }
 import ../english
-import ./typing { english_editor, play, sample_rules, typed }
+import ./typing { english_editor, in_english, play, sample_rules, typed }
 
 test "the third rejection of a word is the last, whatever its case" {
   var editor = Editor(sample_rules(), "So ")
@@ -97,3 +97,11 @@ test "an exception leaves a correction that was made before it" {
   editor.add_exception(:word("teh"))
   expect play(edit editor, " ") == "So the "
 }
+
+test "rejecting a word that a quote finished doesn't turn curly quotes off" {
+  var editor = english_editor()
+  expect play(edit editor, `x teh"⌫ teh"⌫ teh"⌫ "a" teh `) == `X teh" teh" teh" “a” teh `
+  expect editor.exceptions() == [Exception.word("teh")]
+}
+
+expect in_english(`x "⌫ "⌫ "⌫ "a" `) == `X " " " "a" `
