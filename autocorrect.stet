@@ -172,7 +172,7 @@ pub fn Editor.backspace(edit self) -> List<Edit> {
   claim keeps(@document, old @document, result)
 
   claim @latest.is_empty()
-  claim @has_counted(old self, (old @latest).reversed())
+  claim @has_counted(old self, (old @latest).reversed().filter(id => (old self).is_rejected(id)))
 
   // The latest corrections give way to what was typed, for good, and the others stay.
   claim if not (old @latest).is_empty() {
@@ -380,6 +380,17 @@ spec fn Editor.has_heeded(self, before: Editor) -> Bool {
 spec fn Editor.has_counted(self, before: Editor, ids: [Int]) -> Bool {
   @learning.has_counted(before.learning, before.underlines(), ids)
     and @learning.has_grown_from(before.learning, @rules.patience)
+}
+
+// Whether a Backspace that takes back this correction rejects it. It rejects all but a quote that
+// goes together with a word's replacement or capital.
+spec fn Editor.is_rejected(self, id: Int) -> Bool {
+  is_quote = any each in @underlines() { each.id == id and each.kind is :quote }
+  has_word = any each in @underlines() {
+    @latest.has(each.id) and each.kind is :replacement | :capital
+  }
+
+  not (is_quote and has_word)
 }
 
 // From the start of the latest corrections to the caret.

@@ -105,3 +105,31 @@ test "rejecting a word that a quote finished doesn't turn curly quotes off" {
 }
 
 expect in_english(`x "⌫ "⌫ "⌫ "a" `) == `X " " " "a" `
+
+test "a word teaches the same whichever key finished it, and then its quote counts alone" {
+  keys = each(" teh", " omw", " could of", " 1/2", "\n\nnpm", "\n\nteh", "\n\nit's", " oz. so")
+  var rules = sample_rules()
+  rules.patience = each(1..=3)
+  var editor = Editor(rules, "So"), plain = Editor(rules, "So")
+  rejections = "{keys}\"⌫".repeat(rules.patience)
+  expect play(edit editor, rejections) == "So" + rejections.replace("⌫", "")
+  _ = play(edit plain, "{keys})⌫".repeat(rules.patience))
+  expect editor.exceptions().size == 1 and editor.exceptions() == plain.exceptions()
+
+  for _ in 0..rules.patience {
+    expect editor.exceptions() == plain.exceptions()
+    _ = play(edit editor, "{keys}\"⌫")
+  }
+
+  expect editor.exceptions() == plain.exceptions() + [Exception.quote('"')]
+}
+
+test "a quote that's reverted counts, though its key corrected a word too" {
+  var editor = english_editor()
+  for _ in 0..3 {
+    _ = play(edit editor, ` teh"`)
+    _ = editor.revert(editor.underlines().last()?.id else panic("the quote has curled"))
+  }
+
+  expect editor.exceptions() == [Exception.quote('"')]
+}

@@ -264,12 +264,13 @@ fn Session.judge_last_period(self) {
   }
 }
 
-fn Session.take_back(edit self, change: Edit, underlines: [Correction]) {
+// It's a rejection if the correction is one of `counted`.
+fn Session.take_back(edit self, change: Edit, counted: [Correction]) {
   (start, end) = @indexes(change.span)
   id = @cells[start].id else panic("only a correction can be taken back")
   expect @cells.count(cell => cell.id == id) == end - start
   expect change.text == keys(@cells[start..end])
-  for underline in underlines {
+  for underline in counted {
     if underline.id == id { @rejected.push(underline) }
   }
 
@@ -302,7 +303,13 @@ fn Session.backspace(edit self) {
       .map(cell => if cell.id is some(id) and latest.has(id) { cell.keys } else { "{cell.shown}" })
       .join("")
 
-    for change in edits { @take_back(change, underlines) }
+    // A quote that comes back with a word isn't what the writer objected to.
+    var counted = underlines.filter(underline => latest.has(underline.id))
+    if counted.any(underline => underline.kind is :replacement | :capital) {
+      counted.retain(underline => underline.kind is not :quote)
+    }
+
+    for change in edits { @take_back(change, counted) }
     expect @editor.text() == expected
     return
   }
@@ -415,6 +422,12 @@ fn Session.check(self) {
     cells = @cells[start..end]
     expect cells.all(cell => cell.id == underline.id)
     expect underline.shown == shown(cells) and underline.typed == keys(cells)
+  }
+
+  // No step adds an exception for a quote, so it's there just if it's been rejected enough.
+  for key in ['"', '\''] {
+    rejections = @rejected.count(each => each.kind is :quote and each.typed == "{key}")
+    expect @editor.exceptions().has(:quote(key)) == (rejections >= @patience)
   }
 
   expect @editor.protected() == @fences.map(fence => {
