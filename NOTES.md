@@ -3,7 +3,6 @@
 ## Open questions about the spec
 - **Does an entry that ends in a symbol outrank an abbreviation?** It's taken to, since it's replaced as soon as it's complete. So `etc.` → `et cetera.` ends a sentence, and `w/` → `with` spoils a listed `w/o.`, and both are followed by a capital. Such an entry gets no capital of its own either (`thx!` → `thanks!`). The alternative is to wait for the next key.
 - **Does a quoted value belong to its flag?** Only up to the next white space, so `--msg="a b"` gets a curly closing quote. Protecting the command avoids that.
-- **Should one Backspace count against both corrections of a key?** It does, so rejecting `teh"` three times also teaches straight double quotes. The alternative is to count only the word.
 
 ## Rules that must always hold
 1. Backspace right after a correction gives me back exactly what I typed.
@@ -51,6 +50,7 @@
 
 **Learning**
 - "Keeps rejecting" is three times in all, not necessarily in a row. The developer can choose another number.
+- When one Backspace takes back a quote together with a word's replacement or capital (`teh"`), only the word's correction counts as a rejection. A quote that's taken back alone, by Backspace or `revert`, counts.
 - A word's exception ignores case, and stops both its replacement and its capital. That includes the capital of an entry's text that starts with the word.
 - Finishing an entry that has an exception withdraws the shorter entries inside it (`w/` in `w/o`), and an opening quote (`'90s`).
 - A rejected capital counts against its word, and against the whole word before the period (`gov't.`) as an abbreviation, unless a blank line came between. The first to reach the limit is learned (the abbreviation, on a tie), and those rejections then stop counting against the other.

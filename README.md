@@ -86,7 +86,7 @@ These hold for every call that returns, with any tables and any text. The claims
 | 2. Taken back | What Backspace or `revert` puts back is marked as off limits, and the mark follows it through every call. No correction changes a marked byte | That the rest of its word is left alone is only tested |
 | 3. Pasted and protected | The starting text, pastes and the host's edits are marked in the same way. Protected bytes stay protected until the next `protect`, and no correction changes one. A key that `press` types inside a protected span, or at the edge of one that grows, is protected too | The same for `press_each`, that a span covers no more than it should, that an empty one stays in place, and that one goes on growing are only tested |
 | 5. Underlines | They're in order, never overlap, have different ids, and each covers exactly its corrected text. One that no edit touches moves with its text, and keeps its record of what was typed. `revert` puts that record in its place, and changes no other text | |
-| 6. Learning | Backspace and `revert` count one rejection for each correction that they take back, and no other call counts any. A correction isn't made if it has an exception, or has been rejected `patience` times since `remove_exception` last cleared it. No exception is learned from fewer than `patience` rejections | Here two corrections are the same if they have the same `suspects`, the exceptions that would prevent them. That each has the right ones, and at least one, is only tested |
+| 6. Learning | Backspace and `revert` count one rejection for each correction that they take back, except for a quote that one Backspace takes back together with a word's replacement or capital. No other call counts any. A correction isn't made if it has an exception, or has been rejected `patience` times since `remove_exception` last cleared it. No exception is learned from fewer than `patience` rejections | Here two corrections are the same if they have the same `suspects`, the exceptions that would prevent them. That each has the right ones, and at least one, is only tested |
 | 7. Edits | The edits that a call returns, made in order, turn the text that you had into the editor's | Where the caret ends up after an edit is only tested |
 
 ## What's only tested

@@ -189,19 +189,12 @@ pub fn Editor.backspace(edit self) -> List<Edit> {
   }
 
   if not @latest.is_empty() {
+    @reject_latest()
     proof tracking.no_edits(@document, @document)
     proof originals.no_change(@document, @document)
     for index, id in reverse @latest.take() {
       invariant @document.continues(old @document) and has_same_keys(@document, old @document)
       invariant writes_off_limits(@document, old @document, @document.unsent)
-      invariant @learning.is_up_to_date(@rules.patience)
-      invariant @learning.has_grown_from(old @learning, @rules.patience)
-      invariant @learning.has_counted(
-        old @learning,
-        old @document.corrections,
-        (old @latest)[index..].reversed(),
-      )
-      invariant every each in @document.corrections { each.is_one_of(old @document.corrections) }
       invariant every other: Int {
         @document.has(other)
           == ((old @document).has(other) and not (old @latest)[index..].has(other))
@@ -214,11 +207,11 @@ pub fn Editor.backspace(edit self) -> List<Edit> {
         span: correction.span,
         text: correction.typed,
       })
-
-      @learning.reject(correction.suspects, @rules.patience)
     }
 
     proof originals.all_kept(@document, @ids())
+    prove @document.has_all(@ids()) and (old @document).has_all(@ids())
+    prove @document.original(@ids()) == (old @document).original(@ids())
     return @document.take_edits()
   }
 
@@ -393,11 +386,31 @@ spec fn Editor.is_rejected(self, id: Int) -> Bool {
   not (is_quote and has_word)
 }
 
+// A writer who takes back `teh"` wants their word, and has nothing against the quote.
+fn Editor.reject_latest(edit self) {
+  claim identical(self, Editor { ..old self, learning: @learning })
+  claim @has_counted(old self, @latest.reversed().filter(id => (old self).is_rejected(id)))
+
+  latest = @latest.reversed()
+  has_word = latest.any(id => @standing(id).kind is :replacement | :capital)
+  for index, id in latest {
+    invariant @learning.is_up_to_date(@rules.patience)
+    invariant @has_counted(old self, latest[..index].filter(each => (old self).is_rejected(each)))
+
+    correction = @standing(id)
+    if has_word and correction.kind is :quote { continue }
+
+    @learning.reject(correction.suspects, @rules.patience)
+  }
+}
+
 // From the start of the latest corrections to the caret.
 fn Editor.latest_span(self) -> Span? {
-  leftmost = try @latest.last()
-  correction = @underlines().last_where(each => each.id == leftmost) else panic("it still stands")
-  Span(correction.span.start, @selection().end)
+  Span(@standing(try @latest.last()).span.start, @selection().end)
+}
+
+fn Editor.standing(self, id: Int) -> read Correction {
+  @underlines().last_where(each => each.id == id) else panic("the latest corrections still stand")
 }
 
 fn Editor.checked(self, position: Int) -> Size fails BadPosition {

@@ -107,7 +107,7 @@ test "rejecting a word that a quote finished doesn't turn curly quotes off" {
 expect in_english(`x "⌫ "⌫ "⌫ "a" `) == `X " " " "a" `
 
 test "a word teaches the same whichever key finished it, and then its quote counts alone" {
-  keys = each(" teh", " omw", " could of", " 1/2", "\n\nnpm", "\n\nteh", "\n\nit's", " oz. so")
+  keys = each(" teh", " omw", " could of", " “1/2", "\n\nnpm", "\n\nteh", "\n\nit's", " oz. so")
   var rules = sample_rules()
   rules.patience = each(1..=3)
   var editor = Editor(rules, "So"), plain = Editor(rules, "So")
