@@ -1,0 +1,76 @@
+// A flag's quoted value, as in --msg="a b", keeps both of its quotes straight.
+
+import autocorrect { Editor }
+import ../english
+import ./typing { english_editor, in_english, play }
+
+table Mark | key: Str | opening: Str | closing: Str | other: Str {
+  single   | "'"      | "‘"          | "’"          | "\""
+  double   | "\""     | "“"          | "”"          | "'"
+}
+
+const pieces: List<Str> = [
+  " ", " ", " ", "a", "teh", "dont", "i", "5", "=", "=", ".", ",", "(", ")", "--", " -x=", "’", "”",
+]
+
+type Values = List<List<u8>> where it.size <= 3 and it.all(picks => picks.size <= 12)
+
+test "each value on a line has two straight quotes, whatever it holds, and later ones curl" (
+  values: Values,
+) {
+  for mark in Mark.all {
+    var editor = english_editor()
+    _ = play(edit editor, "So ")
+    for picks in values {
+      choices = pieces + [mark.other]
+      value = picks.map(pick => choices[Int(pick) % choices.size]).join("")
+      expect play(edit editor, "--a={mark.key}{value}{mark.key} ").ends_with("{mark.key} ")
+    }
+
+    shown = play(edit editor, "{mark.key}C{mark.key} ")
+    expect shown.count(mark.key) == 2 * values.size
+    expect shown.ends_with(" {mark.opening}C{mark.closing} ")
+  }
+}
+
+test "no table takes a value's closing quote, or curls it" {
+  var rules = english.rules()
+  rules.add_replacements([("goin'", "going"), (`."`, "”."), (`"!`, "!”")])
+  (keys, shown) = each(
+    ("'a goin' ", "'a goin' "),
+    (`"a b." `, `"a b." `),
+    (`"a b"! `, `"a b"! `),
+    ("'a i'm ", "'a I'm "),
+    ("'a 'tis ", "'a 'tis "),
+    ("'a b' goin' i'm ", "'a b' going I’m "),
+  )
+
+  var editor = Editor(rules)
+  expect play(edit editor, "So -m={keys}") == "So -m={shown}"
+}
+
+test "a value is only opened by a straight quote right after a flag's =, and ends with its line" {
+  (keys, shown) = each(
+    (`-m "a b" `, `-m “a b” `),
+    (`m="a b" `, `m=“a b” `),
+    (`-m=x"a b" `, `-m=x"a b” `),
+    (`x.org/?m="a b" `, `x.org/?m="a b” `),
+    (`"so -m=" "a" `, `“so -m=” “a” `),
+    ("-m=\"a\n\"B\" ", "-m=\"a\n“B” "),
+    (`-k="YQ==" "a" `, `-k="YQ==" “a” `),
+    (`"so -m="⌫a b" c" `, `“so -m="a b" c” `),
+  )
+
+  expect in_english("So {keys}") == "So {shown}"
+}
+
+// The words after the value's first space are prose.
+expect in_english(`So -m="teh teh it's teh" `) == `So -m="teh the it’s the" `
+expect in_english(`So -m="a teh"⌫`) == `So -m="a teh"`
+expect in_english("So -m='a dont b' ") == "So -m='a don’t b' "
+
+test "a value that was opened by a paste, or has lost its closing quote, is closed straight" {
+  var editor = english_editor()
+  _ = editor.paste(`So -m="a “b”`)
+  expect play(edit editor, ` c"⌫ d" "E"`) == `So -m="a “b” c d" “E”`
+}
