@@ -2,7 +2,6 @@
 
 ## Open questions about the spec
 - **Does an entry that ends in a symbol outrank an abbreviation?** It's taken to, since it's replaced as soon as it's complete. So `etc.` → `et cetera.` ends a sentence, and `w/` → `with` spoils a listed `w/o.`, and both are followed by a capital. Such an entry gets no capital of its own either (`thx!` → `thanks!`). The alternative is to wait for the next key.
-- **Does a quoted value belong to its flag?** Only up to the next white space, so `--msg="a b"` gets a curly closing quote. Protecting the command avoids that.
 
 ## Rules that must always hold
 1. Backspace right after a correction gives me back exactly what I typed.
@@ -24,6 +23,7 @@
 - An address that's completed by a paste, or by an edit in its middle, keeps the corrections that it had.
 - `finish_word` does nothing while the caret is in the middle of a word or an address.
 - A flag is one or two hyphens, at the start of the text or after white space, followed directly by a lower-case letter, and it runs to the next white space. Typing that letter withdraws the dash, and that isn't a rejection. Nothing in a flag is replaced, no space is added to it, and its quotes stay straight unless they close a quotation that's open on that line.
+- When a quote stays straight directly after an `=` in a flag, it opens a value, and the next quote of the same kind on that line stays straight too. No entry takes or curls that one. It opens no value itself (`--key="YQ=="`), and later quotes curl as usual. A pasted straight quote counts as either. An apostrophe that a table adds (`dont`), and a quote that's typed or pasted curly, don't.
 - The space after a flag isn't part of it, so it's removed before a mark as anywhere else (`-a , b`).
 - If a corrected part of an abbreviation has had an exception since, it goes back to what was typed in order to lose its capital.
 - A table may change an abbreviation's case (`prof. Dr.`), but not its letters, and gives no capital to a lone letter among several parts (`i. e.`). Entries that end in a symbol are the exception, as above.

@@ -3,18 +3,14 @@
 
 import unicode
 import ./document { Document }
+import ./quotes { Quote }
 import ./spans { Span }
 import ./words
 
 // Whether any of a span is in a flag.
 pub fn overlap(text: Str, span: Span) -> Bool {
   starts_with_space = words.first_char(text[span.start..]) is some(first) and first.is_space()
-  start = if starts_with_space {
-    span.start
-  } else {
-    words.without_last(text[..span.start], c => not c.is_space()).size
-  }
-
+  start = if starts_with_space { span.start } else { run_start(text, span.start) }
   for at in start..span.end {
     if text[at] == '-' and starts_at(text, at) { return true }
   }
@@ -36,6 +32,37 @@ pub fn opening_hyphens(document: Document, end: Size) -> Span? {
   }
 
   none
+}
+
+// Whether this quote would close a flag's value, as in --msg="a b", if it were typed at `position`.
+// A straight one right after a flag's = opens a value, unless it closes one, as in --key="YQ==".
+pub fn is_value_open(document: Document, quote: Quote, position: Size) -> Bool {
+  var rest = document.text[..position], is_open = false, flag_start = position
+  while rest.next_back() is some(c) and not words.is_line_break(c) {
+    if not was_typed_as(document, quote, c, rest.size) { continue }
+    if c != quote.straight or not rest.ends_with("=") { break }
+
+    if rest.size < flag_start { flag_start = run_start(document.text, rest.size) }
+    if not starts_at(document.text, flag_start) { break }
+    is_open = not is_open
+  }
+
+  is_open
+}
+
+// Whether the character `c` at `position` came from this quote's key. The apostrophe that a table
+// adds to "dont" didn't.
+fn was_typed_as(document: Document, quote: Quote, c: Char, position: Size) -> Bool {
+  if c != quote.straight and c != quote.opening and c != quote.closing { return false }
+
+  correction =
+    document.corrections_over(Span(position, position + 1)).first() else return c == quote.straight
+  quote.is_straight_in(correction.typed)
+}
+
+// Just after the last white space before a position.
+fn run_start(text: Str, position: Size) -> Size {
+  words.without_last(text[..position], c => not c.is_space()).size
 }
 
 fn starts_at(text: Str, position: Size) -> Bool {

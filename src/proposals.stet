@@ -93,7 +93,7 @@ fn for_plain_word(
   entry: Match?,
 ) -> Proposal? {
   if entry is some(found) and not spoils_abbreviation(document.text, found, rules, learning) {
-    var proposal = replacement(found, rules, learning)
+    var proposal = replacement(document, rules, learning, found)
     if sentences.starts_at(document, rules, learning, found.span.start)
         and learning.allows([:word(words.folded(words.first_word(found.shown)))]) {
       proposal.shown = words.capitalized(proposal.shown)
@@ -146,7 +146,7 @@ fn for_abbreviation(
     }
 
     abbreviation = try abbreviations.find(document, rules, learning, place)
-    return [replacement(found, rules, learning)]
+    return [replacement(document, rules, learning, found)]
       + for_parts(document, rules, learning, abbreviation, found.span.start)
   }
 
@@ -172,7 +172,7 @@ fn for_parts(
     } else if kind is :replacement and not opens_sentence {
       // The entry stays, without the capital that a period may have added to it.
       found = Match { span, typed, shown: rules.replacement(typed) else panic("an entry made it") }
-      mend = replacement(found, rules, learning)
+      mend = replacement(document, rules, learning, found)
 
       // An entry that has had an exception since can't be made again, so it goes with its capital.
       is_stuck = mend.shown != part.shown and not learning.allows(mend.suspects)
@@ -241,7 +241,7 @@ fn for_hyphens(
   hyphens = try flags.opening_hyphens(document, end)
   if unicode.is_lower(key) { return withdrawal(document, hyphens) }
 
-  replacement(try replacements.longest_match(document, rules, end), rules, learning)
+  replacement(document, rules, learning, try replacements.longest_match(document, rules, end))
 }
 
 // An entry that ends in a symbol, such as "(c)", is its own boundary.
@@ -255,7 +255,7 @@ fn for_symbol(
   if words.is_word_char(key) { return none }
 
   found = try replacements.longest_match(document, rules, key_span.end)
-  proposal = replacement(found, rules, learning)
+  proposal = replacement(document, rules, learning, found)
 
   // A writer who has rejected the dash for "---" wants three hyphens, and not "–-".
   if learning.allows(proposal.suspects) { proposal } else { withdrawal(document, found.span) }
@@ -265,6 +265,8 @@ fn for_quote(document: Document, rules: Rules, key: Char, key_span: Span) -> Pro
   if not rules.quotes { return none }
 
   quote = try Quote.of_key(key)
+  if flags.is_value_open(document, quote, key_span.start) { return none }
+
   before = document.text[..key_span.start]
   curled = if flags.overlap(document.text, key_span) or addresses.ends_in_link(before) {
     quote.straight_unless_open(before)
@@ -275,8 +277,9 @@ fn for_quote(document: Document, rules: Rules, key: Char, key_span: Span) -> Pro
   Proposal { span: key_span, kind: :quote, shown: "{curled}", suspects: [:quote(key)] }
 }
 
-fn replacement(found: Match, rules: Rules, learning: Learning) -> Proposal {
-  curls = rules.quotes and learning.allows([:quote('\'')])
+fn replacement(document: Document, rules: Rules, learning: Learning, found: Match) -> Proposal {
+  curls =
+    rules.quotes and learning.allows([:quote('\'')]) and not found.closes_value(document, :single)
   shown = if curls { quotes.with_curly_apostrophes(found.shown) } else { found.shown }
   Proposal { span: found.span, kind: :replacement, shown, suspects: found.suspects() }
 }

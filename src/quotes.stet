@@ -10,6 +10,8 @@ pub table Quote | straight: Char | opening: Char | closing: Char {
 
 pub fn Quote.of_key(key: Char) -> Quote? { Quote.all.first_where(quote => quote.straight == key) }
 
+pub fn Quote.is_straight_in(self, text: Str) -> Bool { text.contains("{@straight}") }
+
 // The form that the quote takes after this text.
 pub fn Quote.after(self, before: Str) -> Char {
   previous = words.last_char(before) else return @opening

@@ -3,6 +3,7 @@
 import ./document { Document }
 import ./flags
 import ./learning { Exception }
+import ./quotes { Quote }
 import ./rules { Rules }
 import ./spans { Span }
 import ./words
@@ -12,9 +13,14 @@ pub data Match { span: Span, typed: Text, shown: Text }
 // The exceptions that would prevent the replacement.
 pub fn Match.suspects(self) -> List<Exception> { [:word(words.folded(@typed))] }
 
+// Whether one of its keys is the quote that closes a flag's value.
+pub fn Match.closes_value(self, document: Document, quote: Quote) -> Bool {
+  quote.is_straight_in(@typed) and flags.is_value_open(document, quote, @span.start)
+}
+
 // The longest entry that was typed just before `end`, doesn't begin in the middle of a word or an
-// address, and touches no flag. It's matched against the keys and not the text, so "---" is found
-// after "--" has become a dash.
+// address, touches no flag, and takes no closing quote from a flag's value. It's matched against
+// the keys and not the text, so "---" is found after "--" has become a dash.
 pub fn longest_match(document: Document, rules: Rules, end: Size) -> Match? {
   var longest: Match? = none
   var start = end
@@ -36,9 +42,14 @@ pub fn longest_match(document: Document, rules: Rules, end: Size) -> Match? {
     is_for_apostrophe = shown == typed and words.straightened(typed).starts_with("'")
     if is_for_apostrophe and words.ends_with_word(before) { continue }
 
-    if not words.is_in_address(document.text, start) and not flags.overlap(document.text, span) {
-      longest = Match { span, typed, shown }
-    }
+    if words.is_in_address(document.text, start) or flags.overlap(document.text, span) { continue }
+
+    found = Match { span, typed, shown }
+    takes_quote = Quote.all.any(quote => {
+      not quote.is_straight_in(found.shown) and found.closes_value(document, quote)
+    })
+
+    if not takes_quote { longest = found }
   }
 
   longest

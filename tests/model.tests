@@ -220,6 +220,24 @@ fn Session.judge_letter(self) {
   if starts_flag { expect not @can_change(caret - 2, caret - 1) }
 }
 
+// The quote that closes a flag's value stays straight.
+fn Session.judge_quote(self, key: Char) {
+  (caret, _) = @indexes(@selection)
+  screen = @screen()
+  var is_in_value = false
+  for at, cell in @cells[..caret - 1] {
+    if cell.shown == '\n' { is_in_value = false }
+    if cell.shown == key or cell.keys.contains("{key}") {
+      is_in_value = not is_in_value
+        and cell.shown == key
+        and screen.get(at - 1) == '='
+        and reading.is_in_flag(screen, at)
+    }
+  }
+
+  if is_in_value { expect screen[caret - 1] == key }
+}
+
 fn has_added_capital(correction: Correction) -> Bool {
   capitals = correction.shown.char_list().count(unicode.is_upper)
   capitals > correction.typed.char_list().count(unicode.is_upper)
@@ -286,6 +304,7 @@ fn Session.press(edit self, key: Char) {
   caret = shown(@cells).size - after
   expect @editor.selection() == Span(caret, caret)
   if key == '.' { @judge_last_period() }
+  if key is '"' | '\'' { @judge_quote(key) }
   if unicode.is_lower(key) { @judge_letter() }
 }
 
@@ -510,6 +529,8 @@ test "a flag stays as it was typed, among caret moves, pastes and reverts" (seed
     " -a--b...c(c) ",
     " --é,teh,i ",
     ` -x="y" `,
+    ` -x="y teh" "z" `,
+    " -x='y i' 'z' ",
     " -a'tis ",
     ` "so --all" `,
     " 'so -a' ",
