@@ -29,3 +29,46 @@ test "an entry that's withdrawn by the next key hasn't been rejected" {
   expect play(edit editor, "go w/o w/o w/o w/ ") == "Go w/o w/o w/o with "
   expect editor.exceptions().is_empty()
 }
+
+test "an entry's text never runs into the very next key, and otherwise it stays" {
+  keys = each("w/", "ty!", "o'", "b4.", "(x)", "+", "a b&")
+  (shown, ends_in_word) =
+    each(("with", true), ("H2", true), ("e\u{301}", true), ("with!", false), ("©", false))
+
+  (next, is_word) = each(("o", true), ("Ж", true), ("7", true), (" ", false), ("_", false))
+  is_committed = each(true, false)
+
+  // One rejection would be enough to learn from.
+  var rules = english.rules()
+  rules.patience = 1
+  rules.add_replacements([(keys, shown)])
+  var editor = Editor(rules, "So ")
+  if is_committed { _ = editor.press_each(keys + next) } else { _ = play(edit editor, keys + next) }
+
+  is_withdrawn = ends_in_word and is_word
+  expect editor.text() == "So {if is_withdrawn { keys } else { shown }}{next}"
+  expect editor.underlines().is_empty() == is_withdrawn and editor.exceptions().is_empty()
+}
+
+test "the key that withdraws an entry does all that it would have done without the entry" {
+  (entry, keys) = each(("x.", "my-teh-x.org "), ("ty,", "ty,al "), ("--", "--all "))
+  expect typed_with([(entry, "thanks")], "So {keys}") == typed_with([], "So {keys}")
+}
+
+test "a letter that's added later leaves the entry alone" {
+  var editor = editor_with([("w/", "with")])
+  _ = play(edit editor, "So w/ it")
+  editor.move_caret(7)
+  expect play(edit editor, "in") == "So within it"
+  expect typed_with([("w/", "with")], "So w/ ⌫in ") == "So within "
+}
+
+test "a letter doesn't withdraw a word's entry, even right after it was made" {
+  var editor = editor_with([])
+  _ = play(edit editor, "So teh")
+  _ = editor.finish_word()
+  expect play(edit editor, "m") == "So them"
+}
+
+// The letter corrected nothing, so Backspace deletes it.
+expect typed_with([("w/", "with")], "So w/o⌫") == "So w/"
