@@ -1,7 +1,7 @@
 # Notes
 
 ## Open questions about the spec
-- **Does an entry that ends in a symbol outrank an abbreviation?** It's taken to, since it's replaced as soon as it's complete. So `etc.` → `et cetera.` ends a sentence, and `w/` → `with` spoils a listed `w/o.`, and both are followed by a capital. Such an entry gets no capital of its own either (`thx!` → `thanks!`). The alternative is to wait for the next key.
+- **Does an entry that ends in a symbol outrank an abbreviation?** It's taken to, since it's replaced as soon as it's complete. So `etc.` → `et cetera.` ends a sentence, and is followed by a capital. Such an entry gets no capital of its own either (`thx!` → `thanks!`). The alternative is to wait for the next key.
 
 ## Rules that must always hold
 1. Backspace right after a correction gives me back exactly what I typed.
@@ -16,6 +16,7 @@
 **Words and tables**
 - Any key but a letter, a digit, an accent, an apostrophe or one of ``@ / \ _ = # $ % & + ^ | ` `` finishes a word. Moving the caret or pasting doesn't.
 - An entry that ends in a symbol is replaced as soon as it's complete. The longest entry wins, and it's matched against the keys, so `---` is found after `--` has become a dash.
+- If such an entry's text ends in a letter or a digit, and the very next key is a letter or a digit, the replacement is withdrawn (`w/o`), and that isn't a rejection. A longer entry is still found when it's finished. The key has to come "right after", as a Backspace does, so a letter that's added later leaves the replacement.
 - An entry in lower case also matches with capitals, and passes them on. One with capitals only matches exactly. A table with an empty text on either side is refused whole.
 - Entries in lower case that differ only in `σ` and `ς` are the same entry, so the later one wins. An exception is kept and listed with `σ`, and can be added or removed with either.
 - Nothing is replaced in what looks like an address or a path, or straight after hyphens that start a word and are still hyphens (`-Teh`). If the key after a period or a colon shows that it was inside an address or an abbreviation (`www.e`, `U.S`), the correction before it is withdrawn, and that isn't a rejection.

@@ -111,6 +111,12 @@ pub fn Editor.press(edit self, key: Char) -> List<Edit> {
   @document.write_at_caret("{key}", is_typed: true)
   spec written = @document
   proof originals.written(written, old @document, written.unsent[0])
+
+  // The key is judged by the text that it leaves once it has withdrawn an entry.
+  if proposals.for_run_on(@document, @latest, key) is some(withdrawal) {
+    _ = @document.correct(withdrawal)
+  }
+
   @latest = correct(edit @document, @learning, proposals.for_key(@document, @rules, @learning, key))
   proof tracking.chain(@document, written, old @document, (old self).selection())
   @document.take_edits()
@@ -131,7 +137,7 @@ pub fn Editor.press_each(edit self, keys: Str) -> List<Edit> {
     invariant @document.adds_only_allowed(old @document, @learning)
 
     spec before = @document
-    latest = @latest.take()
+    latest = @latest
     more = @press(key)
     if not latest.is_empty() and more.size == 1 and unicode.grapheme_start(keys, at) < at {
       @latest = latest

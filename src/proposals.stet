@@ -14,6 +14,16 @@ import ./spacing
 import ./spans { Span }
 import ./words
 
+// Withdraws an entry such as "w/" if its text would run into the key that has just been typed.
+// `latest` has the ids of the corrections that were made right before that key.
+pub fn for_run_on(document: Document, latest: [Int], key: Char) -> Proposal? {
+  if latest.is_empty() or not (unicode.is_letter(key) or unicode.is_digit(key)) { return none }
+
+  entry = try document.correction_ending_at(document.selection.end - key.utf8_size())
+  runs_on = words.ends_with_word(entry.shown) and not words.ends_with_word(entry.typed)
+  if runs_on and latest.has(entry.id) { withdrawal(document, entry.span) } else { none }
+}
+
 // The corrections for a key that has just been typed before the caret. They don't overlap, and the
 // rightmost comes first, so making one doesn't move the next.
 pub fn for_key(document: Document, rules: Rules, learning: Learning, key: Char) -> List<Proposal> {
