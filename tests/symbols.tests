@@ -72,3 +72,6 @@ test "a letter doesn't withdraw a word's entry, even right after it was made" {
 
 // The letter corrected nothing, so Backspace deletes it.
 expect typed_with([("w/", "with")], "So w/o⌫") == "So w/"
+
+expect typed_with([("etc.", "et cetera.")], "see etc. then ") == "See et cetera. then "
+expect typed_with([("etc.", "et cetera.")], "see etc.\n\nthen ") == "See et cetera.\n\nThen "
