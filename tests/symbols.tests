@@ -75,3 +75,40 @@ expect typed_with([("w/", "with")], "So w/o⌫") == "So w/"
 
 expect typed_with([("etc.", "et cetera.")], "see etc. then ") == "See et cetera. then "
 expect typed_with([("etc.", "et cetera.")], "see etc.\n\nthen ") == "See et cetera.\n\nThen "
+
+// The entry is any run of the keys that ends in a symbol and has some of the abbreviation in it. It
+// may start before that, and go on after it.
+test "whatever an entry makes of an abbreviation, the next word gets no capital" {
+  abbreviation = each("oz.", "w/o.", "e.g.", "sq. ft.", "R&D.")
+  shown = each("x.", "x", "x!", "(x.)", "x. ", "x. x", "·")
+  (opener, closer, gap) = each((" ", "", " "), (" (", ")", " "), (" \"", "\"", "\n"))
+  is_learned = each(true, false)
+
+  keys = "So{opener}{abbreviation}{closer}{gap}"
+  first = "So{opener}".size
+  for end in first + 1..=keys.size {
+    if keys[end - 1].is_letter() { continue }
+
+    for start in 2..min(end, first + abbreviation.size) {
+      var editor =
+        editor_with([(keys[start..end], shown)], if is_learned { [] } else { [abbreviation] })
+      if is_learned { editor.add_exception(:abbreviation(abbreviation)) }
+
+      expect play(edit editor, "{keys}next ").ends_with("next ")
+      expect play(edit editor, "\n{keys}\n\nnext ").ends_with("Next ")
+    }
+  }
+}
+
+test "an entry's period still ends a sentence if its keys were no abbreviation" {
+  (entry, keys) =
+    each(("fin.", "fin."), ("st.", "1 x-fir'st."), ("etc!", "etc!"), ("etc.", "etc. x."))
+  expect typed_with([(entry, "end.")], "So {keys} next ").ends_with(". Next ")
+}
+
+test "an abbreviation that was replaced still counts when a word is typed after it later" {
+  var editor = editor_with([("etc.", "et cetera.")])
+  _ = play(edit editor, "So etc. end")
+  editor.move_caret(14)
+  expect play(edit editor, "teh ") == "So et cetera. the end"
+}
