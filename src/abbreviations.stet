@@ -1,5 +1,5 @@
-// Finds abbreviations of several parts, such as "sq. ft.". Until one is whole, its parts look like
-// words and sentences, so they may have been corrected.
+// Finds abbreviations that may have been corrected. A table can replace any of one, and until one
+// such as "sq. ft." is whole, its parts look like words and sentences.
 
 import ./document { Document }
 import ./learning { Learning }
@@ -23,6 +23,27 @@ pub fn find(document: Document, rules: Rules, learning: Learning, place: Place) 
   (listed + learned).min_by(abbreviation => abbreviation.start)
 }
 
+// Whether a listed or learned abbreviation ends with `keys`, which were typed at `position`.
+pub fn ends_with_keys(
+  document: Document,
+  rules: Rules,
+  learning: Learning,
+  position: Size,
+  keys: Str,
+) -> Bool {
+  rules.abbreviations.any(listed => is_ended_by(document, listed, position, keys))
+    or learning.exceptions.any(exception => {
+      exception is :abbreviation(learned) and is_ended_by(document, learned, position, keys)
+    })
+}
+
+fn is_ended_by(document: Document, phrase: Str, position: Size, keys: Str) -> Bool {
+  if begins_inside(keys, phrase) { return true }
+
+  wanted = phrase.strip_suffix(words.folded(keys)) else return false
+  ending_at(document, position, wanted, phrase) is not none
+}
+
 fn find_phrase(document: Document, phrase: Str, place: Place) -> Abbreviation? {
   boundary = try place.after.get(0)
   for end in reverse 0..phrase.size {
@@ -30,23 +51,20 @@ fn find_phrase(document: Document, phrase: Str, place: Place) -> Abbreviation? {
       continue
     }
 
-    is_first_part = words.without_last(phrase[..end], c => not words.is_boundary(c)).is_empty()
+    is_first_part = words.without_last(phrase[..end], words.is_in_word).is_empty()
     if is_first_part { break }
 
     wanted = phrase[..end].strip_suffix(words.folded(place.word)) else continue
-    found = ending_at(document, place.position, wanted) else continue
-    if found.start < place.position
-        and words.can_start_phrase(document.text[..found.start], phrase) {
-      return found
-    }
+    found = ending_at(document, place.position, wanted, phrase) else continue
+    if found.start < place.position { return found }
   }
 
   none
 }
 
-// Matches a folded text backward from `end`. A correction matches by its keys, or else by what it
-// shows.
-fn ending_at(document: Document, end: Size, text: Str) -> Abbreviation? {
+// Matches `text`, which is the start of a folded phrase, backward from `end`. A correction matches
+// by its keys, or else by what it shows.
+fn ending_at(document: Document, end: Size, text: Str, phrase: Str) -> Abbreviation? {
   var start = end, wanted = text, spoilers = List<Int>()
   while not wanted.is_empty() {
     if document.correction_ending_at(start) is some(correction)
@@ -56,6 +74,7 @@ fn ending_at(document: Document, end: Size, text: Str) -> Abbreviation? {
       }
 
       start = correction.span.start
+      if begins_inside(correction.typed, wanted) { return Abbreviation { start, spoilers } }
       wanted = rest
     } else {
       previous = try words.last_char(document.text[..start])
@@ -64,12 +83,15 @@ fn ending_at(document: Document, end: Size, text: Str) -> Abbreviation? {
     }
   }
 
+  if not words.can_start_phrase(document.text[..start], phrase) { return none }
   Abbreviation { start, spoilers }
 }
 
-// An entry of several words may have begun before the abbreviation did.
 fn without_keys(wanted: Str, keys: Str) -> Str? {
-  if words.ends_with_phrase(keys, wanted) { return wanted[..0] }
+  if begins_inside(keys, wanted) { wanted[..0] } else { wanted.strip_suffix(words.folded(keys)) }
+}
 
-  wanted.strip_suffix(words.folded(keys))
+// An entry may have begun before the abbreviation did, with another word or a space.
+fn begins_inside(keys: Str, wanted: Str) -> Bool {
+  words.ends_with_phrase(keys, wanted) and keys.char_count() > wanted.char_count()
 }

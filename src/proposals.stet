@@ -105,7 +105,8 @@ fn for_plain_word(
   if entry is some(found) and not spoils_abbreviation(document.text, found, rules, learning) {
     var proposal = replacement(document, rules, learning, found)
     if sentences.starts_at(document, rules, learning, found.span.start)
-        and learning.allows([:word(words.folded(words.first_word(found.shown)))]) {
+        and learning.allows([:word(words.folded(words.first_word(found.shown)))])
+        and not is_later_part(document, rules, learning, found) {
       proposal.shown = words.capitalized(proposal.shown)
     }
 
@@ -121,6 +122,14 @@ fn for_plain_word(
   suspects.push(:word(words.folded(before[start..])))
   shown = words.capitalized(before[start..])
   Proposal { span: Span(start, before.size), kind: :capital, shown, suspects }
+}
+
+// Whether an entry starts inside an abbreviation, as "ft." does in "sq. ft.".
+fn is_later_part(document: Document, rules: Rules, learning: Learning, found: Match) -> Bool {
+  (word, rest) = unicode.split_prefix_where(found.typed, words.is_in_word)
+  after = "{rest}{document.text[found.span.end..]}"
+  abbreviations.find(document, rules, learning, Place { position: found.span.start, word, after })
+    is not none
 }
 
 // Without its abbreviation, a period would seem to end the sentence. Changing its case is harmless.

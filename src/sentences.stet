@@ -1,6 +1,7 @@
 // Finds where sentences start.
 
 import unicode
+import ./abbreviations
 import ./document { Document }
 import ./learning { Exception, Learning }
 import ./rules { Rules }
@@ -23,9 +24,30 @@ pub fn starts_at(document: Document, rules: Rules, learning: Learning, position:
   line_breaks = count_line_breaks(spaces)
   if (body.is_empty() and closers.is_empty()) or line_breaks > 1 { return true }
   if spaces.is_empty() or ends_with_abbreviation(body, rules, learning) { return false }
-  if line_breaks == 1 { return true }
 
-  ends_sentence(body, closers) and not document.is_protected(Span(body.size - 1, body.size))
+  follows_end = line_breaks == 1
+    or (ends_sentence(body, closers) and not document.is_protected(Span(body.size - 1, body.size)))
+  follows_end and not has_hidden_abbreviation(document, rules, learning, body, position)
+}
+
+// Whether the keys before a word end in an abbreviation, though a table has made something else of
+// it, such as "et cetera.".
+fn has_hidden_abbreviation(
+  document: Document,
+  rules: Rules,
+  learning: Learning,
+  body: Str,
+  position: Size,
+) -> Bool {
+  mark = words.last_char(body) else return false
+  var start = body.size - mark.utf8_size()
+  for part in document.corrections_over(Span(start, position)) {
+    if part.span.end > position { return false }
+    start = min(start, part.span.start)
+  }
+
+  keys = document.as_typed(Span(start, position))
+  abbreviations.ends_with_keys(document, rules, learning, start, lead(keys).body)
 }
 
 // The word before a sentence's period, if the sentence wouldn't start here were that word an

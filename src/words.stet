@@ -19,6 +19,8 @@ pub fn is_accent(c: Char) -> Bool {
 
 pub fn is_apostrophe(c: Char) -> Bool { c is '\'' | '’' }
 
+pub fn is_in_word(c: Char) -> Bool { is_word_char(c) or is_apostrophe(c) }
+
 pub fn is_opener(c: Char) -> Bool { c is '(' | '[' | '{' | '“' | '‘' | '«' | '¿' | '¡' }
 
 pub fn is_closer(c: Char) -> Bool { c is ')' | ']' | '}' | '”' | '’' | '»' }
@@ -108,13 +110,13 @@ pub fn straightened(text: Str) -> Text { text.replace("’", "'") }
 
 // The word that a text starts with. Apostrophes inside it are part of it.
 pub fn first_word(text: Str) -> Str {
-  (word, _) = unicode.split_prefix_where(text, c => is_word_char(c) or is_apostrophe(c))
+  (word, _) = unicode.split_prefix_where(text, is_in_word)
   unicode.trim_where(word, is_apostrophe)
 }
 
 // Where the word at the end of a text starts. Apostrophes inside it are part of it.
 pub fn last_word_start(text: Str) -> Size {
-  start = without_last(text, c => is_word_char(c) or is_apostrophe(c)).size
+  start = without_last(text, is_in_word).size
   start + unicode.split_prefix_where(text[start..], is_apostrophe).0.size
 }
 

@@ -78,8 +78,8 @@ expect typed_with([("etc.", "et cetera.")], "see etc.\n\nthen ") == "See et cete
 
 // The entry is any run of the keys that ends in a symbol and has some of the abbreviation in it. It
 // may start before that, and go on after it.
-test "whatever an entry makes of an abbreviation, the next word gets no capital" {
-  abbreviation = each("oz.", "w/o.", "e.g.", "sq. ft.", "R&D.")
+test "whatever an entry makes of an abbreviation, none of its periods leaves a capital" {
+  abbreviation = each("oz.", "w/o.", "e.g.", "sq. ft.", "r&d.")
   shown = each("x.", "x", "x!", "(x.)", "x. ", "x. x", "·")
   (opener, closer, gap) = each((" ", "", " "), (" (", ")", " "), (" \"", "\"", "\n"))
   is_learned = each(true, false)
@@ -90,11 +90,15 @@ test "whatever an entry makes of an abbreviation, the next word gets no capital"
     if keys[end - 1].is_letter() { continue }
 
     for start in 2..min(end, first + abbreviation.size) {
+      // That would replace the spaces outside the abbreviation too, and may end a sentence there.
+      if keys[start..end] == " " { continue }
+
       var editor =
         editor_with([(keys[start..end], shown)], if is_learned { [] } else { [abbreviation] })
       if is_learned { editor.add_exception(:abbreviation(abbreviation)) }
 
-      expect play(edit editor, "{keys}next ").ends_with("next ")
+      text = play(edit editor, "{keys}next ")
+      expect text.ends_with("next ") and text[1..] == text[1..].lower_ascii()
       expect play(edit editor, "\n{keys}\n\nnext ").ends_with("Next ")
     }
   }
