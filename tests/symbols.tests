@@ -116,3 +116,6 @@ test "an abbreviation that was replaced still counts when a word is typed after 
   editor.move_caret(14)
   expect play(edit editor, "teh ") == "So et cetera. the end"
 }
+
+expect typed_with([("thx!", "thanks!")], "thx! ok, thx! ") == "Thanks! Ok, thanks! "
+expect typed_with([("thx!", "thanks!")], "thx!⌫") == "thx!"
