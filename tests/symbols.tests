@@ -1,7 +1,7 @@
 // An entry that ends in a symbol is replaced as soon as it's complete, before the next key can say
 // what it was part of.
 
-import autocorrect { Editor }
+import autocorrect { Editor, Exception }
 import ../english
 import ./typing { play }
 
@@ -119,3 +119,38 @@ test "an abbreviation that was replaced still counts when a word is typed after 
 
 expect typed_with([("thx!", "thanks!")], "thx! ok, thx! ") == "Thanks! Ok, thanks! "
 expect typed_with([("thx!", "thanks!")], "thx!⌫") == "thx!"
+
+test "an entry that starts with a letter gets the same capital, however it ends" {
+  name = each("ty", "TY", "é", "no ty")
+  symbol = each("!", ".", "/", "'", "🙂")
+  shown = each("thanks!", "npm it", "iPhone.", "x.org!", "'tis so!")
+  lead = each("", "So ", "So. ", "So Dr. ", "So\n", "(")
+  exception = each<Exception?>(none, :word("npm"))
+
+  entry = name.lower_ascii()
+  var editor = editor_with([(entry + symbol, shown)]), plain = editor_with([(entry, shown)])
+  if exception is some(word) {
+    editor.add_exception(word)
+    plain.add_exception(word)
+  }
+
+  _ = play(edit plain, lead + name)
+  _ = plain.finish_word()
+  expect play(edit editor, lead + name + symbol) == plain.text()
+  expect play(edit editor, "⌫") == lead + name + symbol
+}
+
+test "an entry that starts with a symbol gets no capital from its own last key" {
+  expect typed_with([(":)", "smile!")], ":) ") == "smile! "
+}
+
+test "an entry that's rejected at the start of a sentence stops being made" {
+  var editor = editor_with([("thx!", "thanks!")])
+  expect play(edit editor, "thx!⌫ thx!⌫ thx!⌫ thx! ") == "thx! thx! thx! thx! "
+  expect editor.exceptions() == [Exception.word("thx!")]
+}
+
+test "an entry keeps the capital of a sentence that an abbreviation starts, but no other" {
+  (entry, shown) = each(("sq. ft.", "X. then "), ("ft.", "Sq. x. then "), ("sq.", "sq. ft. then "))
+  expect typed_with([(entry, "x.")], "sq. ft. then ", ["sq. ft."]) == shown
+}
