@@ -1,7 +1,7 @@
 # Notes
 
 ## Open questions about the spec
-- **Does an entry that ends in a symbol get a sentence's capital?** It gets none (`thx!` → `thanks!`).
+None.
 
 ## Rules that must always hold
 1. Backspace right after a correction gives me back exactly what I typed.
@@ -15,7 +15,7 @@
 ## Other rules
 **Words and tables**
 - Any key but a letter, a digit, an accent, an apostrophe or one of ``@ / \ _ = # $ % & + ^ | ` `` finishes a word. Moving the caret or pasting doesn't.
-- An entry that ends in a symbol is replaced as soon as it's complete. The longest entry wins, and it's matched against the keys, so `---` is found after `--` has become a dash.
+- An entry that ends in a symbol is replaced as soon as it's complete. If it starts with a letter, it gets a sentence's capital as any other entry does (`thx!`). The longest entry wins, and it's matched against the keys, so `---` is found after `--` has become a dash.
 - If such an entry's text ends in a letter or a digit, and the very next key is a letter or a digit, the replacement is withdrawn (`w/o`), and that isn't a rejection. A longer entry is still found when it's finished. The key has to come "right after", as a Backspace does, so a letter that's added later leaves the replacement.
 - An entry in lower case also matches with capitals, and passes them on. One with capitals only matches exactly. A table with an empty text on either side is refused whole.
 - Entries in lower case that differ only in `σ` and `ς` are the same entry, so the later one wins. An exception is kept and listed with `σ`, and can be added or removed with either.
@@ -27,7 +27,7 @@
 - When a quote stays straight directly after an `=` in a flag, it opens a value, and the next quote of the same kind on that line stays straight too. No entry takes or curls that one. It opens no value itself (`--key="YQ=="`), and later quotes curl as usual. A pasted straight quote counts as either. An apostrophe that a table adds (`dont`), and a quote that's typed or pasted curly, don't.
 - The space after a flag isn't part of it, so it's removed before a mark as anywhere else (`-a , b`).
 - If a corrected part of an abbreviation has had an exception since, it goes back to what was typed in order to lose its capital.
-- A table may change an abbreviation's case (`prof. Dr.`), but not its letters, and gives no capital to a lone letter among several parts (`i. e.`). Entries that end in a symbol are the exception, as above.
+- A table may change an abbreviation's case (`prof. Dr.`), but not its letters, and gives no capital to a lone letter among several parts (`i. e.`). An entry that ends in a symbol is the exception: it's replaced even there, and only the last period of a longer abbreviation withdraws it.
 
 **Capitals, quotes and spacing**
 - No capital follows an ellipsis, a `?` or `!` inside quotes or brackets, or a protected period. After an abbreviation, only a blank line starts a sentence.

@@ -59,7 +59,7 @@ Keep one `Editor` for each text field. **Positions count UTF-8 bytes.** One that
 ## What gets corrected
 | Kind | Examples | To turn it off |
 |-|-|-|
-| Replacements | `teh` → `the`, `Teh` → `The`, `(c)` → `©`. An entry may have several words, and a later one overrides an earlier one | Add no table |
+| Replacements | `teh` → `the`, `Teh` → `The`, `(c)` → `©`. An entry may have several words, and a later one overrides an earlier one. One that ends in a symbol is replaced at once, but `w/` → `with` gives way to `w/o` | Add no table |
 | Capitals | The first word of a sentence or a line, unless it follows an abbreviation (`9a.m. to`) or is inside one (`sq. ft.`, if that's listed) | `rules.capitals = false` |
 | Quotes | `"it's"` → `“it’s”`, while `5'10"` stays. With the starter tables, `'90s` → `’90s` | `rules.quotes = false` |
 | Spacing | `a , b` and `a,b` → `a, b`, and two spaces between words → one | `rules.spacing = false` |

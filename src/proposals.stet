@@ -103,14 +103,7 @@ fn for_plain_word(
   entry: Match?,
 ) -> Proposal? {
   if entry is some(found) and not spoils_abbreviation(document.text, found, rules, learning) {
-    var proposal = replacement(document, rules, learning, found)
-    if sentences.starts_at(document, rules, learning, found.span.start)
-        and learning.allows([:word(words.folded(words.first_word(found.shown)))])
-        and not is_later_part(document, rules, learning, found) {
-      proposal.shown = words.capitalized(proposal.shown)
-    }
-
-    return proposal
+    return capitalized_replacement(document, rules, learning, found)
   }
 
   start = words.last_word_start(before)
@@ -122,14 +115,6 @@ fn for_plain_word(
   suspects.push(:word(words.folded(before[start..])))
   shown = words.capitalized(before[start..])
   Proposal { span: Span(start, before.size), kind: :capital, shown, suspects }
-}
-
-// Whether an entry starts inside an abbreviation, as "ft." does in "sq. ft.".
-fn is_later_part(document: Document, rules: Rules, learning: Learning, found: Match) -> Bool {
-  (word, rest) = unicode.split_prefix_where(found.typed, words.is_in_word)
-  after = "{rest}{document.text[found.span.end..]}"
-  abbreviations.find(document, rules, learning, Place { position: found.span.start, word, after })
-    is not none
 }
 
 // Without its abbreviation, a period would seem to end the sentence. Changing its case is harmless.
@@ -274,10 +259,15 @@ fn for_symbol(
   if words.is_word_char(key) { return none }
 
   found = try replacements.longest_match(document, rules, key_span.end)
-  proposal = replacement(document, rules, learning, found)
 
   // A writer who has rejected the dash for "---" wants three hyphens, and not "–-".
-  if learning.allows(proposal.suspects) { proposal } else { withdrawal(document, found.span) }
+  if not learning.allows(found.suspects()) { return withdrawal(document, found.span) }
+
+  if words.first_char(found.typed) is some(first) and unicode.is_letter(first) {
+    capitalized_replacement(document, rules, learning, found)
+  } else {
+    replacement(document, rules, learning, found)
+  }
 }
 
 fn for_quote(document: Document, rules: Rules, key: Char, key_span: Span) -> Proposal? {
@@ -301,6 +291,31 @@ fn replacement(document: Document, rules: Rules, learning: Learning, found: Matc
     rules.quotes and learning.allows([:quote('\'')]) and not found.closes_value(document, :single)
   shown = if curls { quotes.with_curly_apostrophes(found.shown) } else { found.shown }
   Proposal { span: found.span, kind: :replacement, shown, suspects: found.suspects() }
+}
+
+// The replacement, with a capital if it starts a sentence.
+fn capitalized_replacement(
+  document: Document,
+  rules: Rules,
+  learning: Learning,
+  found: Match,
+) -> Proposal {
+  var proposal = replacement(document, rules, learning, found)
+  if sentences.starts_at(document, rules, learning, found.span.start)
+      and learning.allows([:word(words.folded(words.first_word(found.shown)))])
+      and not is_later_part(document, rules, learning, found) {
+    proposal.shown = words.capitalized(proposal.shown)
+  }
+
+  proposal
+}
+
+// Whether an entry starts inside an abbreviation, as "ft." does in "sq. ft.".
+fn is_later_part(document: Document, rules: Rules, learning: Learning, found: Match) -> Bool {
+  (word, rest) = unicode.split_prefix_where(found.typed, words.is_in_word)
+  after = "{rest}{document.text[found.span.end..]}"
+  abbreviations.find(document, rules, learning, Place { position: found.span.start, word, after })
+    is not none
 }
 
 // Puts back what was typed in a span. It isn't a rejection, so nothing is learned or settled.
