@@ -83,8 +83,16 @@ fn ending_at(document: Document, end: Size, text: Str, phrase: Str) -> Abbreviat
     }
   }
 
-  if not words.can_start_phrase(document.text[..start], phrase) { return none }
-  Abbreviation { start, spoilers }
+  if can_start_at(document, start, phrase) { Abbreviation { start, spoilers } } else { none }
+}
+
+// An entry's text may end in a letter where its keys didn't, as with "w/".
+fn can_start_at(document: Document, start: Size, phrase: Str) -> Bool {
+  if words.can_start_phrase(document.text[..start], phrase) { return true }
+
+  end = words.without_last(document.text[..start], words.is_apostrophe).size
+  entry = document.correction_ending_at(end) else return false
+  words.can_start_phrase(entry.typed + document.text[end..start], phrase)
 }
 
 fn without_keys(wanted: Str, keys: Str) -> Str? {

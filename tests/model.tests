@@ -36,7 +36,8 @@ type Session {
 fn Session.new(edit rng: random.Rng) -> Session {
   var rules = sample_rules()
   rules.patience = 1 + rng.below(3)
-  rules.add_abbreviations(["sq. ft. in oz.", "op. café. p."])
+  rules.add_abbreviations(["sq. ft. in oz.", "op. café. p.", "w/o.", "per cu. yd."])
+  rules.add_replacements([("w/", "with"), ("etc.", "et cetera."), ("yd.", "yard"), ("ty!", "ta!")])
   Session { editor: Editor(rules), listed: rules.abbreviations.keys(), patience: rules.patience }
 }
 
@@ -243,16 +244,34 @@ fn has_added_capital(correction: Correction) -> Bool {
   capitals > correction.typed.char_list().count(unicode.is_upper)
 }
 
-// Rule 4: no period of an abbreviation on the screen is the cause of a new capital.
+// Rule 4: no period of an abbreviation on the screen is the cause of a new capital, and nor is the
+// last period of one that a table has hidden.
 fn Session.judge_capital(self, correction: Correction) {
   if not has_added_capital(correction) { return }
 
   (start, _) = @indexes(correction.span)
+  pressed = keys(@cells[..start]).char_list()
+  if correction.typed != "i" and reading.period_before(pressed, pressed.size) is some(last) {
+    expect reading.abbreviations_in(pressed, @abbreviations()).all(found => found.end != last + 1)
+  }
+
   period = reading.period_before(@screen(), start) else return
   for found in reading.abbreviations_in(@screen(), @abbreviations()) {
     // The table gives "i" its capital wherever it's a word.
     is_from_table = correction.typed == "i" and start >= found.end
     expect is_from_table or not (found.start <= period < found.end)
+  }
+}
+
+// A letter or a digit has just been typed, right after the corrections with these ids. No entry
+// that ends in a symbol is left to run into it, unless it's off limits.
+fn Session.judge_run_on(self, latest: [Int]) {
+  (caret, _) = @indexes(@selection)
+  for underline in @editor.underlines() {
+    (start, end) = @indexes(underline.span)
+    if latest.has(underline.id) and end == caret - 1 and underline.typed is "w/" | "yd." {
+      expect not @can_change(start, end)
+    }
   }
 }
 
@@ -296,6 +315,7 @@ fn Session.take_back(edit self, change: Edit, counted: [Correction]) {
 }
 
 fn Session.press(edit self, key: Char) {
+  latest = @latest
   edits = @editor.press(key)
   expect edits[0] == Edit { span: @selection, text: "{key}" }
   @write_at_caret("{key}", is_typed: true)
@@ -305,6 +325,7 @@ fn Session.press(edit self, key: Char) {
   expect @editor.selection() == Span(caret, caret)
   if key == '.' { @judge_last_period() }
   if key is '"' | '\'' { @judge_quote(key) }
+  if unicode.is_letter(key) or key.is_digit() { @judge_run_on(latest) }
   if unicode.is_lower(key) { @judge_letter() }
 }
 
@@ -380,7 +401,7 @@ fn Session.any_protections(self, edit rng: random.Rng) -> List<Protection> {
 const fragments: List<Text> = [
   "teh ", "teh", "i", "i.e. ", "omw,", "could of ", "would'nt ", "'tis ", "(c)", "--", "-", "...",
   "Dr. ", "é", "cafe\"", "1/2", "so ", "so. ", " ", " ", ",", ".", "?", "\"", "'", "\n", "🙂", "’",
-  "u. s. ", "a.", "i. teh. ", " --", " -a", "teh-", "o'b@", "/", ":",
+  "u. s. ", "a.", "i. teh. ", " --", " -a", "teh-", "o'b@", "/", ":", "w/", "etc.", "ty!",
 ]
 
 fn Session.revert(edit self, id: Int) {
@@ -514,7 +535,8 @@ test "no abbreviation leaves a capital, among caret moves, pastes and reverts" (
   set_time_limit(120s)
   phrases: List<Str> = [
     "dr. so ", "(etc.) teh ", "1e.g.\n\"so ", "i.e. i ", "et al. omw ", "u. s. a. so ",
-    "i. teh. so. so ", "sq. ft. in oz. so ", "op. cafe. p. so ",
+    "i. teh. so. so ", "sq. ft. in oz. so ", "op. cafe. p. so ", "w/o. so ",
+    "per cu. yd.\nso ", "etc. ty! ",
   ]
 
   play_phrases(phrases, seed)

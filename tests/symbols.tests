@@ -110,6 +110,10 @@ test "an entry's period still ends a sentence if its keys were no abbreviation" 
   expect typed_with([(entry, "end.")], "So {keys} next ").ends_with(". Next ")
 }
 
+// The entry's text makes the abbreviation look like the end of a longer word.
+expect typed_with([("w/", "with")], "So w/ ⌫w/o. so ", ["w/o."]) == "So withw/o. so "
+expect typed_with([("w/", "with")], "So w/'etc.' so ") == "So with’etc.’ so "
+
 test "an abbreviation that was replaced still counts when a word is typed after it later" {
   var editor = editor_with([("etc.", "et cetera.")])
   _ = play(edit editor, "So etc. end")
