@@ -113,11 +113,15 @@ pub fn Editor.press(edit self, key: Char) -> List<Edit> {
   proof originals.written(written, old @document, written.unsent[0])
 
   // The key is judged by the text that it leaves once it has withdrawn an entry.
-  if proposals.for_run_on(@document, @latest, key) is some(withdrawal) {
-    _ = @document.correct(withdrawal)
-  }
-
-  @latest = correct(edit @document, @learning, proposals.for_key(@document, @rules, @learning, key))
+  @latest = correct(edit @document, @learning, proposals.for_run_on(@document, @latest, key))
+  spec withdrawn = @document
+  @latest += correct(
+    edit @document,
+    @learning,
+    proposals.for_key(@document, @rules, @learning, key),
+  )
+  proof tracking.chain(@document, withdrawn, written, Span(0, 0))
+  proof originals.chain(@document, withdrawn, written)
   proof tracking.chain(@document, written, old @document, (old self).selection())
   @document.take_edits()
 }

@@ -16,12 +16,12 @@ import ./words
 
 // Withdraws an entry such as "w/" if its text would run into the key that has just been typed.
 // `latest` has the ids of the corrections that were made right before that key.
-pub fn for_run_on(document: Document, latest: [Int], key: Char) -> Proposal? {
-  if latest.is_empty() or not (unicode.is_letter(key) or unicode.is_digit(key)) { return none }
+pub fn for_run_on(document: Document, latest: [Int], key: Char) -> List<Proposal> {
+  if latest.is_empty() or not (unicode.is_letter(key) or unicode.is_digit(key)) { return [] }
 
-  entry = try document.correction_ending_at(document.selection.end - key.utf8_size())
+  entry = document.correction_ending_at(document.selection.end - key.utf8_size()) else return []
   runs_on = words.ends_with_word(entry.shown) and not words.ends_with_word(entry.typed)
-  if runs_on and latest.has(entry.id) { withdrawal(document, entry.span) } else { none }
+  if runs_on and latest.has(entry.id) { [withdrawal(document, entry.span)] } else { [] }
 }
 
 // The corrections for a key that has just been typed before the caret. They don't overlap, and the
