@@ -21,7 +21,7 @@ None.
 - Entries in lower case that differ only in `σ` and `ς` are the same entry, so the later one wins. An exception is kept and listed with `σ`, and can be added or removed with either.
 - Nothing is replaced in what looks like an address or a path, or straight after hyphens that start a word and are still hyphens (`-Teh`). If the key after a period or a colon shows that it was inside an address or an abbreviation (`www.e`, `U.S`), the correction before it is withdrawn, and that isn't a rejection.
 - An `@`, a slash or such a period also withdraws the corrections of earlier words that are joined to it by hyphens, periods or colons (`my-teh-site.com`), and an `@` straightens their apostrophes (`o'brien@`). A number's point (`pre-2.0`) doesn't. A dash ends the name, and `--` in front of an address is a dash (`so--e.g.`).
-- An address that's completed by a paste, or by an edit in its middle, keeps the corrections that it had.
+- An address that's completed by a paste, or by an edit in its middle, keeps the corrections that it had. So does one that starts with an entry whose keys and text both end in a symbol (`etc.com`, with `etc.` → `et cetera.`).
 - `finish_word` does nothing while the caret is in the middle of a word or an address.
 - A flag is one or two hyphens, at the start of the text or after white space, followed directly by a lower-case letter, and it runs to the next white space. Typing that letter withdraws the dash, and that isn't a rejection. Nothing in a flag is replaced, no space is added to it, and its quotes stay straight unless they close a quotation that's open on that line.
 - When a quote stays straight directly after an `=` in a flag, it opens a value, and the next quote of the same kind on that line stays straight too. No entry takes or curls that one. It opens no value itself (`--key="YQ=="`), and later quotes curl as usual. A pasted straight quote counts as either. An apostrophe that a table adds (`dont`), and a quote that's typed or pasted curly, don't.

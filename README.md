@@ -76,7 +76,7 @@ Some things can't be told from prose:
 
 After three rejections (`rules.patience`), the editor learns an exception: a word to leave alone, an abbreviation, a quote to keep straight, or a habit of spacing. NOTES.md has the finer rules.
 
-In a megabyte of text with 117,000 corrections, a key took about 3 µs at the end and 3 to 4 ms at the start, where every underline has to move. A quote, a replacement or a key in an address also looks back to the last white space, and a quote after a digit to the start of its line. That took about 0.4 ms for each 100 KB.
+In a megabyte of text with 117,000 corrections, a key took about 3 µs at the end and 3 to 4 ms at the start, where every underline has to move. A quote, a replacement or a key in an address also looks back to the last white space, and a quote may look back as far as the start of its line. That took about 0.4 ms for each 100 KB.
 
 ## What's proved
 These hold for every call that returns, with any tables and any text. The claims are on the `Editor`'s own calls in autocorrect.stet, and proved.stet puts several calls together. The numbers are those of the rules in NOTES.md.
@@ -87,11 +87,11 @@ These hold for every call that returns, with any tables and any text. The claims
 | 2. Taken back | What Backspace or `revert` puts back is marked as off limits, and the mark follows it through every call. No correction changes a marked byte | That the rest of its word is left alone is only tested |
 | 3. Pasted and protected | The starting text, pastes and the host's edits are marked in the same way. Protected bytes stay protected until the next `protect`, and no correction changes one. A key that `press` types inside a protected span, or at the edge of one that grows, is protected too | The same for `press_each`, that a span covers no more than it should, that an empty one stays in place, and that one goes on growing are only tested |
 | 5. Underlines | They're in order, never overlap, have different ids, and each covers exactly its corrected text. One that no edit touches moves with its text, and keeps its record of what was typed. `revert` puts that record in its place, and changes no other text | |
-| 6. Learning | Backspace and `revert` count one rejection for each correction that they take back, except for a quote that one Backspace takes back together with a word's replacement or capital. No other call counts any. A correction isn't made if it has an exception, or has been rejected `patience` times since `remove_exception` last cleared it. No exception is learned from fewer than `patience` rejections | Here two corrections are the same if they have the same `suspects`, the exceptions that would prevent them. That each has the right ones, and at least one, is only tested |
+| 6. Learning | Backspace and `revert` count one rejection for each correction that they take back, except for a quote that one Backspace takes back together with a word's replacement or capital. No other call counts any. A correction isn't made if it has an exception, or has been rejected `patience` times since `remove_exception` last cleared it. No exception is learned from fewer than `patience` rejections | Here two corrections are the same if they have the same `suspects`, the exceptions that would prevent them. That each has the right ones, and at least one, is only tested. So is that each has the right `kind`, which is what tells a quote from a word |
 | 7. Edits | The edits that a call returns, made in order, turn the text that you had into the editor's | Where the caret ends up after an edit is only tested |
 
 ## What's only tested
-- **Which corrections are chosen,** and that any is made at all. That includes rule 4, that an abbreviation's periods leave no capital, and that a flag or an address stays as it's typed. They share a limit: one that's completed by a paste, or by editing its middle, keeps the corrections that it already had.
+- **Which corrections are chosen,** and that any is made at all. That includes rule 4, that an abbreviation's periods leave no capital, that a flag or an address stays as it's typed, that a value's quotes stay straight, and how case is ignored. An abbreviation or an address that's completed by a paste, or by editing its middle, keeps the corrections that it already had.
 - **That no call panics.** Indexes and character boundaries are checked at run time. So is that a correction replaces some text and shows some, and that the ones Backspace is to take back still stand.
 
-Random sessions (tests/model.tests) mix keys, caret moves, pastes, reverts, the host's edits, exceptions, and overlapping and growing protected spans. They judge all seven rules and the rule for flags against a model of the host's screen.
+Random sessions (tests/model.tests) mix keys, caret moves, pastes, reverts, the host's edits, exceptions, and overlapping and growing protected spans. They judge all seven rules and the rules for flags, their values and entries that end in a symbol against a model of the host's screen.

@@ -1,4 +1,5 @@
-// Types a megabyte, which is about a novel, then edits its start and reverts its corrections.
+// Types a megabyte, which is about a novel, then edits its start and reverts its corrections. Then
+// it types one on a single line, where a quote could look back a long way.
 
 import autocorrect { Editor }
 import ../english
@@ -6,6 +7,14 @@ import ../english
 const keys = "teh sign said \"dont walk\"---i didnt , of course. see Dr. who in 1984 or so.\n"
 const shown = "The sign said “don’t walk”—I didn’t, of course. See Dr. who in 1984 or so.\n"
 const lines = 13_000
+
+fn can_type_one_line() -> Bool {
+  var rules = english.rules()
+  rules.add_replacements([("w/", "with"), ("etc.", "et cetera."), ("thx!", "thanks!")])
+  var editor = Editor(rules)
+  _ = editor.press_each(`thx! w/o w/ etc. so -m="a b" it's "c". `.repeat(26_000))
+  editor.text() == `Thanks! w/o with et cetera. so -m="a b" it’s “c”. `.repeat(26_000)
+}
 
 fn main() -> u8 {
   var editor = Editor(english.rules()), host = ""
@@ -26,6 +35,11 @@ fn main() -> u8 {
 
   if host != keys.repeat(lines + 1) {
     Log.line("reverting didn't give back the keys")
+    return 1
+  }
+
+  if not can_type_one_line() {
+    Log.line("the long line is wrong")
     return 1
   }
 
