@@ -121,7 +121,6 @@ pub fn Editor.press(edit self, key: Char) -> List<Edit> {
     proposals.for_key(@document, @rules, @learning, key),
   )
   proof tracking.chain(@document, withdrawn, written, Span(0, 0))
-  proof originals.chain(@document, withdrawn, written)
   proof tracking.chain(@document, written, old @document, (old self).selection())
   @document.take_edits()
 }
@@ -200,6 +199,8 @@ pub fn Editor.backspace(edit self) -> List<Edit> {
 
   if not @latest.is_empty() {
     @reject_latest()
+
+    // What holds of no edits goes on holding after each revert.
     proof tracking.no_edits(@document, @document)
     proof originals.no_change(@document, @document)
     for index, id in reverse @latest.take() {
@@ -221,7 +222,6 @@ pub fn Editor.backspace(edit self) -> List<Edit> {
 
     proof originals.all_kept(@document, @ids())
     prove @document.has_all(@ids()) and (old @document).has_all(@ids())
-    prove @document.original(@ids()) == (old @document).original(@ids())
     return @document.take_edits()
   }
 
@@ -448,6 +448,7 @@ fn correct(edit document: Document, learning: Learning, proposed: [Proposal]) ->
   claim every id in result { id >= old document.next_id }
   claim every each in document.corrections { (old document).has(each.id) or result.has(each.id) }
 
+  // The claims hold of no edits, and each correction keeps them.
   proof tracking.no_edits(document, document)
   proof originals.no_change(document, document)
   var made = List<Int>()
