@@ -7,10 +7,12 @@ None.
 1. Backspace right after a correction gives me back exactly what I typed.
 2. What I took back is never corrected again.
 3. What I pasted, and what's in a protected span, is never corrected.
-4. A period of a listed abbreviation, inner or last, never leaves me with a capital that I didn't type, whatever the tables do to it. The limit is an abbreviation that's completed by a paste, or by an edit in its middle, which keeps the corrections that it had.
+4. A period of a listed abbreviation, inner or last, never leaves me with a capital that I didn't type, whatever the tables do to it. The limit is an abbreviation that's completed by a paste, or by an edit in its middle, which keeps the corrections that it had, and a correction that I've accepted, which stays. An abbreviation that an accepted correction replaced still causes no capital.
 5. An underline stays on its correction however I edit around it, and reverting it changes nothing else.
-6. A correction that I keep rejecting stops being made.
+6. A correction that I keep rejecting stops being made, even if I reject it just once in each text, unless accepting cancels those rejections.
 7. The edits that my editor is handed always leave it with the same text as the package has.
+8. Saving and loading loses nothing. With the same rules, a loaded editor corrects and learns in a new text exactly as the one that saved would have, whatever characters are in my words.
+9. Accepting never changes my text, and never teaches an exception.
 
 ## Other rules
 **Words and tables**
@@ -45,10 +47,10 @@ None.
 - If a span is protected after a correction was made in it, the correction stays, and the writer can still take it back.
 - One Backspace takes back all that the last key corrected, as with the word and the quote in `teh"`. Later they're reverted one at a time.
 - In one call of `press_each`, what the writer sees as one character (CR LF, `👍🏽`) is one key. Each call of `press` is a key of its own.
-- "Right after" ends with any other key, a paste, a revert, a real move of the caret, or a host's edit between the correction and the caret. Otherwise Backspace deletes one visible character.
+- "Right after" ends with any other key, a paste, a revert, a real move of the caret, a host's edit between the correction and the caret, or accepting a correction that Backspace would take back. Otherwise Backspace deletes one visible character.
 - Editing inside a correction by hand removes its underline, and what's left of it isn't corrected again. That isn't counted as a rejection.
 - Text that replaces a selection joins a protected span only if the whole selection was inside it. A span ends when its text is replaced together with text outside it, even if it grows.
-- The starting text and the host's own edits count as pasted. A word with any pasted, restored or protected character is left alone.
+- The starting text and the host's own edits count as pasted. A word with any pasted, restored, accepted or protected character is left alone.
 
 **Learning**
 - "Keeps rejecting" is three times in all, not necessarily in a row. The developer can choose another number.
@@ -56,4 +58,20 @@ None.
 - A word's exception ignores case, and stops both its replacement and its capital. That includes the capital of an entry's text that starts with the word.
 - Finishing an entry that has an exception withdraws the shorter entries inside it (`w/` in `w/o`), and an opening quote (`'90s`).
 - A rejected capital counts against its word, and against the whole word before the period (`gov't.`) as an abbreviation, unless a blank line came between. The first to reach the limit is learned (the abbreviation, on a tie), and those rejections then stop counting against the other.
-- Rejections that haven't yet led to an exception last only as long as the Editor.
+- Where that word starts with a number (`10oz.`, `3.5oz.`), the abbreviation is what follows the number, if a listed one would count there. A bare number and an ordinal (`21st.`) count whole. The number takes in its points (`.5oz.`, `10.oz.`), and apostrophes between its digits (`5'10in.`).
+- If the Backspace that took corrections back is followed straight away by another, the writer was erasing. The memory goes back to what it was before the first, so an exception that it taught goes too. A revert is never undone in this way.
+- Whatever ends "right after" ends that chance too, and so does loading, accepting a correction, or adding or removing an exception. Saving doesn't, and nor does a load that's refused or a call that finds nothing to accept.
+
+**Accepting**
+- The host accepts one correction by its id, or all that lie wholly inside a span. An id that's gone does nothing.
+- An accepted correction loses its underline, and is never taken back or withdrawn. Its text is left alone as pasted text is. Until it's edited by hand, its keys still say whether it was an abbreviation, or the quote of a flag's value.
+- For each exception that reverting it would have counted towards, accepting cancels the oldest rejection that still counts towards that exception. So it cancels none once any exception would prevent the correction. Nothing is stored up against later rejections, and no learned exception is removed.
+- A rejection that's cancelled for one exception goes on counting towards its other one, even if the first is learned or removed later.
+- A correction that's withdrawn, or edited by hand, counts neither way.
+
+**Saving and loading**
+- A saved memory is one text, with the exceptions in order and the rejections that still count. It holds nothing else of the writer's text.
+- Loading replaces the editor's own memory. It changes no text or underline, and Backspace still takes back what it would have.
+- Under a lower patience, the loaded rejections count as if they were made again in order. Under a higher one, the exceptions stay.
+- A text that isn't a saved memory, or is cut short, is refused and changes nothing.
+- The counts are listed in the order of each exception's oldest rejection that still counts.
