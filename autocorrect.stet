@@ -342,6 +342,9 @@ pub fn Editor.protected(self) -> [Protection] { @document.protected }
 // save them and pass each to `add_exception`.
 pub fn Editor.exceptions(self) -> List<Exception> { @learning.exceptions.keys() }
 
+// Each exception that has rejections counting towards it, with their number.
+pub fn Editor.rejection_counts(self) -> Map<Exception, Int> { @learning.counts() }
+
 pub fn Editor.add_exception(edit self, exception: Exception) {
   claim identical(self, Editor { ..old self, learning: @learning })
   claim @learning.exceptions.has(exception.normalized())

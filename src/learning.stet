@@ -86,6 +86,16 @@ pub fn Learning.allows(self, suspects: [Exception]) -> Bool {
   not suspects.any(suspect => @exceptions.has(suspect))
 }
 
+// How many rejections count towards each exception that has any, by its oldest one.
+pub fn Learning.counts(self) -> Map<Exception, Int> {
+  var counts = Map<Exception, Int>()
+  for suspects in @unexplained {
+    for suspect in suspects { counts.increment(suspect) }
+  }
+
+  counts
+}
+
 // The rejections that the new exception explains no longer count against their other suspects.
 pub fn Learning.add(edit self, take exception: Exception) {
   claim @unexplained == (old @unexplained).filter(suspects => not suspects.has(old exception))

@@ -1,6 +1,6 @@
 import autocorrect { Editor, Exception }
 import ../english
-import ./typing { english_editor, in_english, play, sample_rules, typed }
+import ./typing { english_editor, has_counts, in_english, play, sample_rules, typed }
 
 test "the third rejection of a word is the last, whatever its case" {
   var editor = Editor(sample_rules(), "So ")
@@ -132,4 +132,19 @@ test "a quote that's reverted counts, though its key corrected a word too" {
   }
 
   expect editor.exceptions() == [Exception.quote('"')]
+}
+
+test "the counts list each suspect of a rejection, until an exception explains it" {
+  var editor = english_editor()
+  expect has_counts(editor, [])
+  _ = play(edit editor, "x oz. of ⌫Teh ⌫oz. to ⌫")
+  expect has_counts(editor, [
+    (:abbreviation("oz."), 2),
+    (:word("of"), 1),
+    (:word("teh"), 1),
+    (:word("to"), 1),
+  ])
+
+  _ = play(edit editor, "oz. in ⌫")
+  expect has_counts(editor, [(:word("teh"), 1)])
 }

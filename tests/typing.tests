@@ -1,6 +1,6 @@
 // Helpers that the other tests share.
 
-import autocorrect { Editor, Rules }
+import autocorrect { Editor, Exception, Rules }
 import ../english
 
 pub fn sample_rules() -> Rules {
@@ -54,4 +54,9 @@ pub fn english_editor(abbreviations: [Str] = []) -> Editor {
 pub fn in_english(keys: Str, abbreviations: [Str] = []) -> Text {
   var editor = english_editor(abbreviations)
   play(edit editor, keys)
+}
+
+// Whether these are the editor's only counts of rejections, in this order.
+pub fn has_counts(editor: Editor, counts: [(Exception, Int)]) -> Bool {
+  editor.rejection_counts().map((exception, count) => (exception, count)) == counts
 }
