@@ -51,18 +51,29 @@ fn has_hidden_abbreviation(
 }
 
 // The word before a sentence's period, if the sentence wouldn't start here were that word an
-// abbreviation.
+// abbreviation. Of "10oz." that's just the unit, so that every amount teaches the same one.
 pub fn suspected_abbreviation(before: Str) -> Exception? {
   Lead { body, spaces, .. } = lead(before)
   if count_line_breaks(spaces) > 1 { return none }
 
   rest = words.without_last(body, c => c == '.' or words.is_word_char(c) or words.is_apostrophe(c))
   (_, word) = unicode.split_prefix_where(body[rest.size..], words.is_apostrophe)
-  if word.ends_with(".") and words.starts_with_word(word) {
-    :abbreviation(words.as_abbreviation(word))
-  } else {
-    none
-  }
+  if not word.ends_with(".") { return none }
+  if unit_in(word) is some(unit) { return :abbreviation(unit) }
+
+  if words.starts_with_word(word) { :abbreviation(words.as_abbreviation(word)) } else { none }
+}
+
+// What follows the number that a word starts with, if a listed abbreviation would count there.
+fn unit_in(word: Str) -> Text? {
+  (run, _) =
+    unicode.split_prefix_where(word, c => unicode.is_digit(c) or c == '.' or words.is_apostrophe(c))
+
+  number = words.without_last(run, words.is_apostrophe)
+  if number == word or not number.char_list().any(unicode.is_digit) { return none }
+
+  unit = words.as_abbreviation(word[number.size..])
+  if words.can_start_phrase(number, unit) { unit } else { none }
 }
 
 fn count_line_breaks(spaces: Str) -> Int {
