@@ -13,6 +13,7 @@ import unicode
 import ./src/addresses
 import ./src/document { Document, Proposal }
 import ./src/learning { Learning, times }
+import ./src/memory
 import ./src/originals { has_same_keys }
 import ./src/proposals
 import ./src/protection
@@ -30,6 +31,7 @@ pub type Correction = document.Correction
 pub type Protection = protection.Protection
 pub type Exception = learning.Exception
 pub type Kind = document.Kind
+pub type BadMemory = memory.BadMemory
 
 // A position was outside the text, or inside a character. The call changed nothing.
 pub data BadPosition { position: Int }
@@ -48,7 +50,7 @@ pub type Editor {
   latest: List<Int> = [],
 }
   claim @document.unsent.is_empty()
-  claim every pub method except [backspace, revert, add_exception, remove_exception] {
+  claim every pub method except [backspace, revert, add_exception, remove_exception, load_memory] {
     identical(@learning, old @learning)
   }
   claim @learning.is_up_to_date(@rules.patience)
@@ -338,8 +340,7 @@ pub fn Editor.protect(edit self, protected: [Protection]) fails BadPosition {
 // The protected spans, where they are now.
 pub fn Editor.protected(self) -> [Protection] { @document.protected }
 
-// What the writer has taught the editor to leave alone, oldest first. To keep them for another day,
-// save them and pass each to `add_exception`.
+// What the writer has taught the editor to leave alone, oldest first.
 pub fn Editor.exceptions(self) -> List<Exception> { @learning.exceptions.keys() }
 
 // Each exception that has rejections counting towards it, with their number.
@@ -361,6 +362,18 @@ pub fn Editor.remove_exception(edit self, exception: Exception) {
     == (old @learning.rejected).filter(suspects => not suspects.has(exception.normalized()))
 
   @learning.remove(exception.normalized())
+}
+
+// The exceptions and the rejections that still count, as one text for `load_memory`. It holds
+// nothing else of the writer's text.
+pub fn Editor.memory(self) -> Text { memory.save(@learning) }
+
+// Takes a text that any editor's `memory` gave, in place of this one's own memory.
+pub fn Editor.load_memory(edit self, saved: Str) fails BadMemory {
+  claim identical(self, Editor { ..old self, learning: @learning })
+  claim if fails { identical(self, old self) }
+
+  @learning = memory.load(saved, @rules.patience)
 }
 
 // Whether Backspace would take back just the corrections that have been made since `before`.
