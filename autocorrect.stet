@@ -42,18 +42,27 @@ BadPosition is Shown {
   }
 }
 
+// A Backspace that took corrections back, which the next one would show to have been erasing.
+data TakenBack {
+  // How far before the caret the text that it put back starts.
+  distance: Size,
+  learning_before: Learning,
+}
+
 pub type Editor {
   rules: Rules,
   document: Document,
   learning: Learning,
   // The ids of the corrections that a Backspace would take back, in the order they were made.
   latest: List<Int> = [],
+  taken_back: TakenBack? = none,
 }
   claim @document.unsent.is_empty()
   claim every pub method except [backspace, revert, add_exception, remove_exception, load_memory] {
     identical(@learning, old @learning)
   }
   claim @learning.is_up_to_date(@rules.patience)
+  claim if @taken_back is some(last) { last.learning_before.is_up_to_date(@rules.patience) }
 
 // Starts with the caret at the end of `text`, which is left alone as if it had been pasted.
 pub fn Editor.new(take rules: Rules, text: Str = "") -> Editor {
@@ -110,6 +119,7 @@ pub fn Editor.press(edit self, key: Char) -> List<Edit> {
   claim @has_heeded(old self)
 
   proof learning.allowed_is_seldom_rejected(@learning, @rules.patience)
+  @taken_back = none
   @document.write_at_caret("{key}", is_typed: true)
   spec written = @document
   proof originals.written(written, old @document, written.unsent[0])
@@ -172,18 +182,33 @@ pub fn Editor.finish_word(edit self) -> List<Edit> {
 
   made = correct(edit @document, @learning, proposals.for_word(@document, @rules, @learning, caret))
   edits = @document.take_edits()
-  if not edits.is_empty() { @latest = made }
+  if not edits.is_empty() {
+    @move_on()
+    @latest = made
+  }
+
   edits
 }
 
 // Right after a correction, puts back what was typed and deletes nothing. Otherwise it deletes the
-// selection, or the character that the writer sees before the caret.
+// selection, or the character that the writer sees before the caret. Two in a row are erasing, so
+// the second undoes what the first counted and taught.
 pub fn Editor.backspace(edit self) -> List<Edit> {
   claim replayed((old self).text().bytes, result) == @text().bytes
   claim keeps(@document, old @document, result)
 
   claim @latest.is_empty()
-  claim @has_counted(old self, (old @latest).reversed().filter(id => (old self).is_rejected(id)))
+  claim if (old @latest).is_empty() and old @taken_back is some(last) {
+    identical(@learning, last.learning_before)
+  } else {
+    @has_counted(old self, (old @latest).reversed().filter(id => (old self).is_rejected(id)))
+  }
+
+  claim if (old @latest).is_empty() {
+    @taken_back is none
+  } else {
+    @taken_back is some(last) and identical(last.learning_before, old @learning)
+  }
 
   // The latest corrections give way to what was typed, for good, and the others stay.
   claim if not (old @latest).is_empty() {
@@ -199,7 +224,9 @@ pub fn Editor.backspace(edit self) -> List<Edit> {
     result.size <= 1 and result.all(each => each.text.is_empty())
   }
 
-  if not @latest.is_empty() {
+  if @latest.last() is some(leftmost) {
+    start = @standing(leftmost).span.start
+    learning_before = @learning
     @reject_latest()
 
     // What holds of no edits goes on holding after each revert.
@@ -224,8 +251,11 @@ pub fn Editor.backspace(edit self) -> List<Edit> {
 
     proof originals.all_kept(@document, @ids())
     prove @document.has_all(@ids()) and (old @document).has_all(@ids())
+    @taken_back = TakenBack { distance: @selection().end - start, learning_before }
     return @document.take_edits()
   }
+
+  if @taken_back.take() is some(last) { @learning = last.learning_before }
 
   caret = @selection().end
   if @selection().is_empty() and caret > 0 {
@@ -258,7 +288,7 @@ pub fn Editor.revert(edit self, id: Int) -> List<Edit> {
 
   correction = @document.revert(id) else return []
   @learning.reject(correction.suspects, @rules.patience)
-  @latest.clear()
+  @move_on()
   @document.take_edits()
 }
 
@@ -269,7 +299,7 @@ pub fn Editor.paste(edit self, text: Str) -> List<Edit> {
 
   claim @document.follows(old @document, Edit { span: (old self).selection(), text }, true)
 
-  @latest.clear()
+  @move_on()
   @document.write_at_caret(text, is_typed: false)
   @document.take_edits()
 }
@@ -290,7 +320,7 @@ pub fn Editor.select(edit self, anchor: Int, head: Int) fails BadPosition {
   span = Span(@checked(min(anchor, head)), @checked(max(anchor, head)))
 
   // Many hosts report the caret again after each edit. That isn't the writer moving on.
-  if span != @selection() { @latest.clear() }
+  if span != @selection() { @move_on() }
   @document.select(span)
 }
 
@@ -316,7 +346,7 @@ pub fn Editor.note_edit(edit self, change: Edit) fails BadPosition {
   if @latest_span() is some(span)
       and change.span.start <= span.end
       and span.start <= change.span.end {
-    @latest.clear()
+    @move_on()
   }
 
   @document.write(change, is_typed: false)
@@ -347,21 +377,23 @@ pub fn Editor.exceptions(self) -> List<Exception> { @learning.exceptions.keys() 
 pub fn Editor.rejection_counts(self) -> Map<Exception, Int> { @learning.counts() }
 
 pub fn Editor.add_exception(edit self, exception: Exception) {
-  claim identical(self, Editor { ..old self, learning: @learning })
+  claim identical(self, Editor { ..old self, learning: @learning, taken_back: none })
   claim @learning.exceptions.has(exception.normalized())
   claim @learning.rejected == old @learning.rejected
 
   @learning.add(exception.normalized())
+  @taken_back = none
 }
 
 // Starts making the correction again, with no rejections counted against it.
 pub fn Editor.remove_exception(edit self, exception: Exception) {
-  claim identical(self, Editor { ..old self, learning: @learning })
+  claim identical(self, Editor { ..old self, learning: @learning, taken_back: none })
   claim not @learning.exceptions.has(exception.normalized())
   claim @learning.rejected
     == (old @learning.rejected).filter(suspects => not suspects.has(exception.normalized()))
 
   @learning.remove(exception.normalized())
+  @taken_back = none
 }
 
 // The exceptions and the rejections that still count, as one text for `load_memory`. It holds
@@ -370,10 +402,14 @@ pub fn Editor.memory(self) -> Text { memory.save(@learning) }
 
 // Takes a text that any editor's `memory` gave, in place of this one's own memory.
 pub fn Editor.load_memory(edit self, saved: Str) fails BadMemory {
-  claim identical(self, Editor { ..old self, learning: @learning })
+  claim if succeeds {
+    identical(self, Editor { ..old self, learning: @learning, taken_back: none })
+  }
+
   claim if fails { identical(self, old self) }
 
   @learning = memory.load(saved, @rules.patience)
+  @taken_back = none
 }
 
 // Whether Backspace would take back just the corrections that have been made since `before`.
@@ -430,9 +466,18 @@ fn Editor.reject_latest(edit self) {
   }
 }
 
-// From the start of the latest corrections to the caret.
+// Ends "right after", so the next Backspace neither takes anything back nor undoes a rejection.
+fn Editor.move_on(edit self) {
+  @latest.clear()
+  @taken_back = none
+}
+
+// From the start of the latest corrections, or of what was just put back for them, to the caret.
 fn Editor.latest_span(self) -> Span? {
-  Span(@standing(try @latest.last()).span.start, @selection().end)
+  caret = @selection().end
+  if @taken_back is some(last) { return Span(caret - last.distance, caret) }
+
+  Span(@standing(try @latest.last()).span.start, caret)
 }
 
 fn Editor.standing(self, id: Int) -> read Correction {

@@ -20,6 +20,9 @@ data Cell {
 // A protected span, as the number of cells before it and inside it.
 data Fence { before: Int, inside: Int, grows: Bool }
 
+// A Backspace that took corrections back: where they started, and what was remembered before it.
+data TakenBack { start: Size, rejected: List<Correction>, memory: Text }
+
 type Session {
   editor: Editor,
   listed: List<Text>,
@@ -30,6 +33,7 @@ type Session {
   latest: List<Int> = [],
   patience: Patience,
   rejected: List<Correction> = [],
+  taken_back: TakenBack? = none,
   ids: Set<Int> = Set(),
 }
 
@@ -109,6 +113,12 @@ fn Session.put(edit self, span: Span, take cells: List<Cell>) {
   size = shown(cells).size
   @selection = Span(moved(@selection.start, span, size), moved(@selection.end, span, size))
   @cells.replace_range(start, end, cells)
+  if edit @taken_back is some(last) { last.start = moved(last.start, span, size) }
+}
+
+fn Session.move_on(edit self) {
+  @latest.clear()
+  @taken_back = none
 }
 
 // A caret keeps its distance from the start of the text, or else from its end.
@@ -139,7 +149,7 @@ fn Session.write_at_caret(edit self, text: Str, is_typed: Bool) {
   caret = @selection.start + text.size
   @change_by_hand(Edit { span: @selection, text }, is_typed)
   @selection = Span(caret, caret)
-  @latest.clear()
+  @move_on()
 }
 
 // Checks the edits that the package made by itself.
@@ -172,6 +182,7 @@ fn Session.accept(edit self, edits: [Edit]) {
   }
 
   expect next == made.size
+  @move_on()
   @latest = made.map(correction => correction.id)
   for correction in made { @judge_capital(correction) }
 }
@@ -336,6 +347,7 @@ fn Session.paste(edit self, text: Str) {
 
 fn Session.backspace(edit self) {
   underlines = copy @editor.underlines()
+  before = TakenBack { start: 0, rejected: @rejected, memory: @editor.memory() }
   edits = @editor.backspace()
   if not @latest.is_empty() {
     latest = @latest.take()
@@ -351,8 +363,14 @@ fn Session.backspace(edit self) {
 
     for change in edits { @take_back(change, counted) }
     expect @editor.text() == expected
+    @taken_back = TakenBack { ..before, start: edits[0].span.start }
     return
   }
+
+  // A second one in a row was erasing.
+  restored = @taken_back else before
+  expect @editor.memory() == restored.memory
+  @rejected = restored.rejected
 
   // Each character that the sessions type is one that the writer sees.
   (start, end) = @indexes(@selection)
@@ -362,7 +380,7 @@ fn Session.backspace(edit self) {
 }
 
 fn Session.select(edit self, span: Span) {
-  if span != @selection { @latest.clear() }
+  if span != @selection { @move_on() }
   @selection = span
   @editor.select(span.start, span.end)
 }
@@ -370,10 +388,11 @@ fn Session.select(edit self, span: Span) {
 // The writer keeps their Backspace unless the edit meets what's between its corrections and the
 // caret.
 fn Session.note_edit(edit self, change: Edit) {
-  if @cells.find_where(cell => cell.id is some(id) and @latest.has(id)) is some(first)
-      and @position(first) <= change.span.end
+  first = @cells.find_where(cell => cell.id is some(id) and @latest.has(id))
+  if (first.map(index => @position(index)) else @taken_back?.start) is some(start)
+      and start <= change.span.end
       and change.span.start <= @selection.end {
-    @latest.clear()
+    @move_on()
   }
 
   @editor.note_edit(change)
@@ -409,7 +428,7 @@ fn Session.revert(edit self, id: Int) {
   [change] = @editor.revert(id) else panic("a revert is one edit")
   expect underlines.any(underline => underline.id == id and underline.span == change.span)
   @take_back(change, underlines)
-  @latest.clear()
+  @move_on()
 }
 
 fn Session.finish_word(edit self) {
@@ -443,10 +462,14 @@ fn Session.act(edit self, step: Int, edit rng: random.Rng) {
     9 => @protect(@any_protections(edit rng))
     10 => if rng.choice(@editor.underlines())?.id is some(id) { @revert(id) }
     11 => @finish_word()
-    12 => @editor.add_exception(exceptions[rng.below(exceptions.size)])
+    12 => {
+      @editor.add_exception(exceptions[rng.below(exceptions.size)])
+      @taken_back = none
+    }
     13 => if rng.choice(@editor.exceptions()) is some(exception) {
       @editor.remove_exception(exception)
       @rejected.retain(correction => not correction.suspects.has(exception))
+      @taken_back = none
     }
     else => for key in fragment.chars { @press(key) }
   }
