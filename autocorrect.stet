@@ -292,6 +292,19 @@ pub fn Editor.revert(edit self, id: Int) -> List<Edit> {
   @document.take_edits()
 }
 
+// Keeps a correction for good. It loses its underline, and its text is left alone as if it had been
+// pasted. An id that's gone does nothing.
+pub fn Editor.accept(edit self, id: Int) {
+  span = @underlines().last_where(each => each.id == id)?.span else return
+  @accept_all(span)
+}
+
+// Accepts each correction that lies wholly inside a span, as when a message is sent.
+pub fn Editor.accept_within(edit self, span: Span) fails BadPosition {
+  @check_span(span)
+  @accept_all(span)
+}
+
 // Replaces the selection with `text`, which is never corrected. To cut, paste "".
 pub fn Editor.paste(edit self, text: Str) -> List<Edit> {
   claim replayed((old self).text().bytes, result) == @text().bytes
@@ -464,6 +477,14 @@ fn Editor.reject_latest(edit self) {
 
     @learning.reject(correction.suspects, @rules.patience)
   }
+}
+
+fn Editor.accept_all(edit self, span: Span) {
+  accepted = @document.accept(span)
+  if accepted.is_empty() { return }
+
+  if accepted.any(each => @latest.has(each.id)) { @latest.clear() }
+  @taken_back = none
 }
 
 // Ends "right after", so the next Backspace neither takes anything back nor undoes a rejection.

@@ -30,8 +30,8 @@ pub data Proposal { span: Span, kind: Kind, shown: Text, suspects: List<Exceptio
 pub type Document {
   pub readonly text: Text,
   pub readonly selection: Span,
-  // For each byte, whether it's past correcting: the writer didn't type it, or has overruled a
-  // correction there.
+  // For each byte, whether it's past correcting: the writer didn't type it, or has overruled or
+  // accepted a correction there.
   pub readonly settled: List<Bool>,
   // These are in the order of the text, and don't overlap.
   pub readonly corrections: List<Correction> = [],
@@ -92,14 +92,14 @@ pub spec fn Document.original_with(self, change: Edit, kept: [Int]) -> [u8] {
     + uncorrected(@text.bytes, others, change.span.end, @text.size)
 }
 
-// Whether a byte was pasted or taken back.
+// Whether a byte was pasted, taken back or accepted.
 pub spec fn Document.is_settled_at(self, at: Int) -> Bool { @settled.get(at) == true }
 
 pub spec fn Document.is_protected_at(self, at: Int) -> Bool {
   any each in @protected { each.span.start <= at < each.span.end }
 }
 
-// Whether a span has a byte that was pasted, taken back or protected.
+// Whether a span has a byte that's settled or protected.
 pub spec fn Document.is_off_limits(self, span: Span) -> Bool {
   any at in span.start..span.end { @is_settled_at(at) or @is_protected_at(at) }
 }
@@ -361,6 +361,21 @@ pub fn Document.revert(edit self, id: Int) -> Correction? {
   proof originals.one_change(self, old self, change, none)
   proof tracking.one_edit(self, old self, change, true, none)
   correction
+}
+
+// Settles the corrections that lie wholly inside a span, and returns them. They no longer stand.
+pub fn Document.accept(edit self, span: Span) -> List<Correction> {
+  first = @corrections.partition_point(each => each.span.start < span.start)
+  last = @corrections.partition_point(each => each.span.end <= span.end)
+  if last <= first { return [] }
+
+  accepted = copy @corrections[first..last]
+  @corrections.remove_range(first, last)
+  for correction in accepted {
+    for at in correction.span.start..correction.span.end { @settled[at] = true }
+  }
+
+  accepted
 }
 
 // Hands over the edits that have been made since the last call, in order.

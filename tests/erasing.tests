@@ -48,6 +48,7 @@ table Step       | ends_chance: Bool {
   edit_at_caret  | true
   edit_twice     | true
   load           | true
+  accept         | true
   add            | true
   remove         | true
   same_caret     | false
@@ -55,6 +56,8 @@ table Step       | ends_chance: Bool {
   edit_before    | false
   edit_after     | false
   revert_gone    | false
+  accept_gone    | false
+  accept_nothing | false
   finish_nothing | false
   protect        | false
   save           | false
@@ -75,6 +78,7 @@ test "what ends `right after` ends the chance, and so does a change to the memor
     :edit_at_caret => editor.insert(10)
     :edit_twice => for at in [3, 8] { editor.insert(at) }
     :load => editor.load_memory(editor.memory())
+    :accept => editor.accept(editor.underlines()[0].id)
     :add => editor.add_exception(:word("adn"))
     :remove => editor.remove_exception(:word("adn"))
     :same_caret => editor.move_caret(10)
@@ -82,6 +86,8 @@ test "what ends `right after` ends the chance, and so does a change to the memor
     :edit_before => for at in [5, 7] { editor.insert(at) }
     :edit_after => editor.insert(11)
     :revert_gone => _ = editor.revert(99)
+    :accept_gone => editor.accept(99)
+    :accept_nothing => editor.accept_within(Span(1, 13))
     :finish_nothing => _ = editor.finish_word()
     :protect => editor.protect([Protection { span: Span(6, 10) }])
     :save => _ = editor.memory()

@@ -1,6 +1,6 @@
 // Helpers that the other tests share.
 
-import autocorrect { Editor, Exception, Rules }
+import autocorrect { Editor, Exception, Rules, Span }
 import ../english
 
 pub fn sample_rules() -> Rules {
@@ -25,12 +25,18 @@ pub fn sample_rules() -> Rules {
   rules
 }
 
-// Presses each key, where ⌫ is Backspace, and checks the edits against a host's copy of the text.
+// Presses each key, and checks the edits against a host's copy of the text. ⌫ is Backspace, and ✓
+// accepts everything.
 pub fn play(edit editor: Editor, keys: Str) -> Text {
   var host: Text = editor.text()
   for key in keys.chars {
-    edits = if key == '⌫' { editor.backspace() } else { editor.press(key) }
-    for change in edits { change.apply_to(edit host) }
+    if key == '✓' {
+      editor.accept_within(Span(0, host.size))
+    } else {
+      edits = if key == '⌫' { editor.backspace() } else { editor.press(key) }
+      for change in edits { change.apply_to(edit host) }
+    }
+
     expect host == editor.text()
   }
 
