@@ -63,11 +63,11 @@ fn find_phrase(document: Document, phrase: Str, place: Place) -> Abbreviation? {
 }
 
 // Matches `text`, which is the start of a folded phrase, backward from `end`. A correction matches
-// by its keys, or else by what it shows.
+// by its keys, or else by what it shows, even once it's been accepted.
 fn ending_at(document: Document, end: Size, text: Str, phrase: Str) -> Abbreviation? {
   var start = end, wanted = text, spoilers = List<Int>()
   while not wanted.is_empty() {
-    if document.correction_ending_at(start) is some(correction)
+    if document.record_ending_at(start) is some(correction)
         and without_keys(wanted, correction.typed) is some(rest) {
       if not words.is_same_but_for_case(correction.typed, correction.shown) {
         spoilers.push(correction.id)
@@ -91,7 +91,7 @@ fn can_start_at(document: Document, start: Size, phrase: Str) -> Bool {
   if words.can_start_phrase(document.text[..start], phrase) { return true }
 
   end = words.without_last(document.text[..start], words.is_apostrophe).size
-  entry = document.correction_ending_at(end) else return false
+  entry = document.record_ending_at(end) else return false
   words.can_start_phrase(entry.typed + document.text[end..start], phrase)
 }
 

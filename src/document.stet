@@ -35,6 +35,9 @@ pub type Document {
   pub readonly settled: List<Bool>,
   // These are in the order of the text, and don't overlap.
   pub readonly corrections: List<Correction> = [],
+  // The corrections that were accepted and haven't been edited since, in the same order. They're
+  // only kept so that their keys can be read, as "etc." is under "et cetera.".
+  accepted: List<Correction> = [],
   pub readonly protected: List<Protection> = [],
   pub readonly next_id: Int = 1,
   // The edits that the host hasn't been given yet.
@@ -213,13 +216,34 @@ pub fn Document.write_at_caret(edit self, text: Str, is_typed: Bool) {
 }
 
 pub fn Document.correction_ending_at(self, end: Size) -> read Correction? {
-  correction = try @corrections.get(@corrections.partition_point(each => each.span.end < end))
-  if correction.span.end == end { correction } else { none }
+  ending_at(@corrections, end)
 }
 
 pub fn Document.corrections_over(self, span: Span) -> [Correction] {
   (first, last) = @overlapping(span)
   @corrections[first..last]
+}
+
+// A record is a correction that either stands or has been accepted.
+pub fn Document.record_ending_at(self, end: Size) -> read Correction? {
+  ending_at(@corrections, end) else ending_at(@accepted, end)
+}
+
+pub fn Document.record_at(self, at: Size) -> read Correction? {
+  byte = Span(at, at + 1)
+  @corrections_over(byte).first() else @accepted_over(byte).first()
+}
+
+// What the writer typed in a span that cuts no record in two, even where that's been accepted.
+pub fn Document.keys(self, span: Span) -> Text {
+  var keys = "", at = span.start
+  for record in @accepted_over(span) {
+    keys.add(@as_typed(Span(at, record.span.start)))
+    keys.add(record.typed)
+    at = record.span.end
+  }
+
+  keys + @as_typed(Span(at, span.end))
 }
 
 // Whether a correction may replace the span. It may swallow earlier ones, but only whole.
@@ -375,6 +399,11 @@ pub fn Document.accept(edit self, span: Span) -> List<Correction> {
     for at in correction.span.start..correction.span.end { @settled[at] = true }
   }
 
+  // Some that were accepted earlier may lie between these.
+  (low, high) =
+    overlapping(@accepted, Span(accepted[0].span.start, accepted[last - first - 1].span.end))
+  merged = (@accepted[low..high] + accepted).sorted_by(each => each.span.start)
+  @accepted.replace_range(low, high, merged)
   accepted
 }
 
@@ -395,9 +424,23 @@ fn Document.overlapping(self, span: Span) -> (Size, Size) {
       and (i < result.1) == (correction.span.start < span.end)
   }
 
-  first = @corrections.partition_point(correction => correction.span.end <= span.start)
-  last = @corrections.partition_point(correction => correction.span.start < span.end)
+  overlapping(@corrections, span)
+}
+
+fn Document.accepted_over(self, span: Span) -> [Correction] {
+  (first, last) = overlapping(@accepted, span)
+  @accepted[first..last]
+}
+
+fn overlapping(corrections: [Correction], span: Span) -> (Size, Size) {
+  first = corrections.partition_point(correction => correction.span.end <= span.start)
+  last = corrections.partition_point(correction => correction.span.start < span.end)
   (first, last)
+}
+
+fn ending_at(corrections: [Correction], end: Size) -> read Correction? {
+  correction = try corrections.get(corrections.partition_point(each => each.span.end < end))
+  if correction.span.end == end { correction } else { none }
 }
 
 // Corrections that the change touches are dropped, and later ones move with their text.
@@ -427,6 +470,10 @@ fn Document.splice(edit self, take change: Edit, is_settled: Bool) {
   (first, last) = @overlapping(change.span)
   @corrections.remove_range(first, last)
   for edit later in @corrections[first..] { later.span = later.span.shifted(change.growth()) }
+
+  (low, high) = overlapping(@accepted, change.span)
+  @accepted.remove_range(low, high)
+  for edit later in @accepted[low..] { later.span = later.span.shifted(change.growth()) }
 
   change.apply_to(edit @text)
   flags = List.filled(change.text.size, is_settled)

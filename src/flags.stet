@@ -55,8 +55,7 @@ pub fn is_value_open(document: Document, quote: Quote, position: Size) -> Bool {
 fn was_typed_as(document: Document, quote: Quote, c: Char, position: Size) -> Bool {
   if c != quote.straight and c != quote.opening and c != quote.closing { return false }
 
-  correction =
-    document.corrections_over(Span(position, position + 1)).first() else return c == quote.straight
+  correction = document.record_at(position) else return c == quote.straight
   quote.is_straight_in(correction.typed)
 }
 

@@ -41,12 +41,10 @@ fn has_hidden_abbreviation(
 ) -> Bool {
   mark = words.last_char(body) else return false
   var start = body.size - mark.utf8_size()
-  for part in document.corrections_over(Span(start, position)) {
-    if part.span.end > position { return false }
-    start = min(start, part.span.start)
-  }
+  if document.record_at(position - 1) is some(last) and last.span.end > position { return false }
+  if document.record_at(start) is some(first) { start = first.span.start }
 
-  keys = document.as_typed(Span(start, position))
+  keys = document.keys(Span(start, position))
   abbreviations.ends_with_keys(document, rules, learning, start, lead(keys).body)
 }
 

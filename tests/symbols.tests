@@ -1,7 +1,7 @@
 // An entry that ends in a symbol is replaced as soon as it's complete, before the next key can say
 // what it was part of.
 
-import autocorrect { Editor, Exception }
+import autocorrect { Edit, Editor, Exception, Span }
 import ../english
 import ./typing { play }
 
@@ -102,6 +102,36 @@ test "whatever an entry makes of an abbreviation, none of its periods leaves a c
       expect play(edit editor, "\n{keys}\n\nnext ").ends_with("Next ")
     }
   }
+}
+
+expect typed_with([("etc.", "et cetera.")], "see etc.✓ then ") == "See et cetera. then "
+expect typed_with([("dept", "department")], "So dept ✓⌫. then ") == "So department. then "
+expect typed_with([("w/", "with")], "So w/✓'etc.' so ") == "So with’etc.’ so "
+
+test "an abbreviation that's been replaced leaves no capital, whenever it's accepted" {
+  entry = each("sq.", "ft.", "sq. ft.", "ft.)", "(sq.")
+  shown = each("x.", "x!", "x")
+  keys = "So (sq. ft.) next "
+  at = each(0..keys.size)
+  text = typed_with([(entry, shown)], "{keys[..at]}✓{keys[at..]}", ["sq. ft."])
+  expect text.ends_with(" next ") and text[1..] == text[1..].lower_ascii()
+}
+
+test "an accepted abbreviation follows edits around it, until it's edited itself" {
+  var editor = editor_with([("etc.", "et cetera.")])
+  _ = play(edit editor, "So teh etc. adn etc. i etc. end")
+
+  // Those that are accepted later lie on both sides of the first.
+  editor.accept(editor.underlines()[3].id)
+  _ = play(edit editor, "✓")
+  editor.note_edit(Edit { span: Span(0, 2), text: "Well," })
+  editor.note_edit(Edit { span: Span(42, 43), text: "c" })
+  for caret in [49, 36, 21] {
+    editor.move_caret(caret)
+    _ = play(edit editor, "so ")
+  }
+
+  expect editor.text() == "Well, the et cetera. so and et cetera. so I et cctera. So end"
 }
 
 test "an entry's period still ends a sentence if its keys were no abbreviation" {

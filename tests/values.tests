@@ -74,3 +74,10 @@ test "a value that was opened by a paste, or has lost its closing quote, is clos
   _ = editor.paste(`So -m="a “b”`)
   expect play(edit editor, ` c"⌫ d" "E"`) == `So -m="a “b” c d" “E”`
 }
+
+test "a quote that a table added closes no value, even once it's accepted" {
+  var rules = english.rules()
+  rules.add_replacements([("inch", "\"")])
+  var editor = Editor(rules)
+  expect play(edit editor, `So -m="a inch ` + each("", "✓") + `b" `) == `So -m="a " b" `
+}
