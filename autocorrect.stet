@@ -58,9 +58,15 @@ pub type Editor {
   taken_back: TakenBack? = none,
 }
   claim @document.unsent.is_empty()
-  claim every pub method except [backspace, revert, add_exception, remove_exception, load_memory] {
-    identical(@learning, old @learning)
-  }
+  claim every pub method except [
+    backspace,
+    revert,
+    accept,
+    accept_within,
+    add_exception,
+    remove_exception,
+    load_memory,
+  ] { identical(@learning, old @learning) }
   claim @learning.is_up_to_date(@rules.patience)
   claim if @taken_back is some(last) { last.learning_before.is_up_to_date(@rules.patience) }
 
@@ -293,7 +299,8 @@ pub fn Editor.revert(edit self, id: Int) -> List<Edit> {
 }
 
 // Keeps a correction for good. It loses its underline, and its text is left alone as if it had been
-// pasted. An id that's gone does nothing.
+// pasted. It cancels the oldest rejection of each exception that rejecting it would have counted
+// towards. An id that's gone does nothing.
 pub fn Editor.accept(edit self, id: Int) {
   span = @underlines().last_where(each => each.id == id)?.span else return
   @accept_all(span)
@@ -483,6 +490,7 @@ fn Editor.accept_all(edit self, span: Span) {
   accepted = @document.accept(span)
   if accepted.is_empty() { return }
 
+  for correction in accepted { @learning.accept(correction.suspects) }
   if accepted.any(each => @latest.has(each.id)) { @latest.clear() }
   @taken_back = none
 }

@@ -21,9 +21,10 @@ pub type Patience = Int where it >= 1
 // counts against all of them, since the writer doesn't say which they meant.
 pub type Learning {
   pub readonly exceptions: Set<Exception> = Set(),
-  // The suspects of each rejection that no exception explains yet.
+  // The suspects of each rejection that no exception explains yet, oldest first. `accept` takes
+  // suspects out.
   pub readonly unexplained: List<List<Exception>> = [],
-  // The suspects of every rejection, apart from those that `remove` has cleared.
+  // The suspects of every rejection, apart from those that `remove` or `accept` has cleared.
   pub readonly rejected: ProofOnly<List<List<Exception>>> = proof_only([]),
 }
   claim @unexplained == @rejected.filter(suspects => is_unexplained(suspects, @exceptions))
@@ -157,6 +158,23 @@ pub fn Learning.reject(edit self, suspects: [Exception], patience: Patience) {
       fewer_are_left(old @unexplained, each => not each.has(culprit), suspect)
     }
   }
+}
+
+// Cancels one rejection for each suspect that rejecting this correction would have counted against.
+pub fn Learning.accept(edit self, suspects: [Exception]) {
+  if not @allows(suspects) { return }
+
+  for suspect in suspects { @cancel_oldest(suspect) }
+}
+
+// The rejection goes on counting against its other suspects.
+fn Learning.cancel_oldest(edit self, suspect: Exception) {
+  oldest = @unexplained.find_where(suspects => suspects.has(suspect)) else return
+  others = @unexplained[oldest].filter(other => other != suspect)
+  if others.is_empty() { _ = @unexplained.remove(oldest) } else { @unexplained[oldest] = others }
+  @rejected = proof_only(
+    @rejected.filter(suspects => not is_unexplained(suspects, @exceptions)) + @unexplained,
+  )
 }
 
 fn Learning.rejections(self, suspect: Exception) -> Int {
