@@ -2,11 +2,12 @@
 // character. The model doesn't know which corrections should be made. It judges each one that is,
 // by the rules in NOTES.md, and reads abbreviations and flags off its own screen.
 
-import autocorrect { Correction, Edit, Editor, Exception, Patience, Protection, Span }
+import autocorrect { Correction, Edit, Editor, Exception, Patience, Protection, Rules, Span }
 import random
 import unicode
+import ./ledger { Ledger }
 import ./reading
-import ./typing { sample_rules }
+import ./typing { play, sample_rules }
 
 data Cell {
   shown: Char,
@@ -15,13 +16,17 @@ data Cell {
   // The id of the correction that it's part of.
   id: Int? = none,
   is_off_limits: Bool,
+  is_accepted: Bool = false,
 }
 
 // A protected span, as the number of cells before it and inside it.
 data Fence { before: Int, inside: Int, grows: Bool }
 
+// What the model and the editor remembered at some time.
+data Saved { ledger: Ledger, memory: Text }
+
 // A Backspace that took corrections back: where they started, and what was remembered before it.
-data TakenBack { start: Size, rejected: List<Correction>, memory: Text }
+data TakenBack { start: Size, before: Saved }
 
 type Session {
   editor: Editor,
@@ -32,16 +37,22 @@ type Session {
   // The ids of the corrections that a Backspace has to take back.
   latest: List<Int> = [],
   patience: Patience,
-  rejected: List<Correction> = [],
+  ledger: Ledger = Ledger {},
+  saved: Saved? = none,
   taken_back: TakenBack? = none,
   ids: Set<Int> = Set(),
 }
 
-fn Session.new(edit rng: random.Rng) -> Session {
+fn session_rules(patience: Patience) -> Rules {
   var rules = sample_rules()
-  rules.patience = 1 + rng.below(3)
+  rules.patience = patience
   rules.add_abbreviations(["sq. ft. in oz.", "op. café. p.", "w/o.", "per cu. yd."])
   rules.add_replacements([("w/", "with"), ("etc.", "et cetera."), ("yd.", "yard"), ("ty!", "ta!")])
+  rules
+}
+
+fn Session.new(edit rng: random.Rng) -> Session {
+  rules = session_rules(1 + rng.below(3))
   Session { editor: Editor(rules), listed: rules.abbreviations.keys(), patience: rules.patience }
 }
 
@@ -138,7 +149,7 @@ fn Session.change_by_hand(edit self, change: Edit, is_typed: Bool) {
   if change.span.is_empty() and ids.first() != ids.last() { ids.clear() }
   for edit cell in @cells {
     if cell.id is not none and ids.has(cell.id) {
-      cell = Cell { ..cell, keys: "{cell.shown}", id: none, is_off_limits: true }
+      cell = Cell { shown: cell.shown, keys: "{cell.shown}", is_off_limits: true }
     }
   }
 
@@ -153,7 +164,7 @@ fn Session.write_at_caret(edit self, text: Str, is_typed: Bool) {
 }
 
 // Checks the edits that the package made by itself.
-fn Session.accept(edit self, edits: [Edit]) {
+fn Session.judge_edits(edit self, edits: [Edit]) {
   made = @editor.underlines()
     .filter(underline => not @ids.has(underline.id))
     .sorted_by(underline => underline.id)
@@ -197,13 +208,13 @@ fn Session.abbreviations(self) -> List<Text> {
 // Rule 6: what the writer sees as the same correction stops, whichever suspects it's given. A
 // capital isn't the same after another word, so there the suspects have to say.
 fn Session.judge_patience(self, correction: Correction) {
-  expect @rejected.count(earlier => earlier.suspects == correction.suspects) < @patience
+  expect @ledger.rejected.count(earlier => earlier.suspects == correction.suspects) < @patience
   if correction.kind is :capital {
     expect correction.suspects.has(:word(unicode.lower(correction.shown).replace("’", "'")))
     return
   }
 
-  alike = @rejected.count(earlier => {
+  alike = @ledger.rejected.count(earlier => {
     earlier.kind == correction.kind
       and unicode.lower(earlier.typed) == unicode.lower(correction.typed)
       and (earlier.kind is not :spacing or earlier.shown == correction.shown)
@@ -319,7 +330,7 @@ fn Session.take_back(edit self, change: Edit, counted: [Correction]) {
   expect @cells.count(cell => cell.id == id) == end - start
   expect change.text == keys(@cells[start..end])
   for underline in counted {
-    if underline.id == id { @rejected.push(underline) }
+    if underline.id == id { @ledger.reject(underline, @patience) }
   }
 
   @put(change.span, plain_cells(change.text, is_off_limits: true))
@@ -331,7 +342,7 @@ fn Session.press(edit self, key: Char) {
   expect edits[0] == Edit { span: @selection, text: "{key}" }
   @write_at_caret("{key}", is_typed: true)
   after = shown(@cells).size - @selection.end
-  @accept(edits[1..])
+  @judge_edits(edits[1..])
   caret = shown(@cells).size - after
   expect @editor.selection() == Span(caret, caret)
   if key == '.' { @judge_last_period() }
@@ -347,7 +358,7 @@ fn Session.paste(edit self, text: Str) {
 
 fn Session.backspace(edit self) {
   underlines = copy @editor.underlines()
-  before = TakenBack { start: 0, rejected: @rejected, memory: @editor.memory() }
+  before = @save()
   edits = @editor.backspace()
   if not @latest.is_empty() {
     latest = @latest.take()
@@ -363,14 +374,14 @@ fn Session.backspace(edit self) {
 
     for change in edits { @take_back(change, counted) }
     expect @editor.text() == expected
-    @taken_back = TakenBack { ..before, start: edits[0].span.start }
+    @taken_back = TakenBack { start: edits[0].span.start, before }
     return
   }
 
   // A second one in a row was erasing.
-  restored = @taken_back else before
+  restored = @taken_back?.before else before
   expect @editor.memory() == restored.memory
-  @rejected = restored.rejected
+  @ledger = restored.ledger
 
   // Each character that the sessions type is one that the writer sees.
   (start, end) = @indexes(@selection)
@@ -433,7 +444,34 @@ fn Session.revert(edit self, id: Int) {
 
 fn Session.finish_word(edit self) {
   edits = @editor.finish_word()
-  if not edits.is_empty() { @accept(edits) }
+  if not edits.is_empty() { @judge_edits(edits) }
+}
+
+fn Session.accept(edit self, span: Span, id: Int?) {
+  for underline in @editor.underlines() {
+    if underline.span.start < span.start or underline.span.end > span.end { continue }
+
+    @ledger.accept(underline)
+    @taken_back = none
+    if @latest.has(underline.id) { @latest.clear() }
+    for edit cell in @cells {
+      if cell.id == underline.id {
+        cell = Cell { ..cell, is_off_limits: true, is_accepted: true }
+      }
+    }
+  }
+
+  if id is some(one) { @editor.accept(one) } else { @editor.accept_within(span) }
+}
+
+fn Session.save(self) -> Saved { Saved { ledger: @ledger, memory: @editor.memory() } }
+
+// Goes back to the memory that was saved last, and saves the one that it replaces.
+fn Session.swap_memory(edit self) {
+  saved = replace(edit @saved, @save()) else return
+  @editor.load_memory(saved.memory)
+  @ledger = saved.ledger
+  @taken_back = none
 }
 
 const exceptions: List<Exception> = [
@@ -441,11 +479,11 @@ const exceptions: List<Exception> = [
   :word("teh"),
   :word("s"),
   :word("'tis"),
-  :abbreviation("so. i"),
+  :abbreviation("so. i."),
 ]
 
 // The steps with lower numbers than this are those that type no key.
-const other_steps = 14
+const other_steps = 17
 
 fn Session.act(edit self, step: Int, edit rng: random.Rng) {
   fragment = fragments[rng.below(fragments.size)]
@@ -463,14 +501,19 @@ fn Session.act(edit self, step: Int, edit rng: random.Rng) {
     10 => if rng.choice(@editor.underlines())?.id is some(id) { @revert(id) }
     11 => @finish_word()
     12 => {
-      @editor.add_exception(exceptions[rng.below(exceptions.size)])
+      exception = exceptions[rng.below(exceptions.size)]
+      @editor.add_exception(exception)
+      @ledger.learned.push_unique(exception)
       @taken_back = none
     }
     13 => if rng.choice(@editor.exceptions()) is some(exception) {
       @editor.remove_exception(exception)
-      @rejected.retain(correction => not correction.suspects.has(exception))
+      @ledger.remove(exception)
       @taken_back = none
     }
+    14 => @accept(if rng.below(3) == 0 { Span(0, @editor.text().size) } else { span }, none)
+    15 => if rng.choice(copy @editor.underlines()) is some(each) { @accept(each.span, each.id) }
+    16 => @swap_memory()
     else => for key in fragment.chars { @press(key) }
   }
 }
@@ -478,18 +521,20 @@ fn Session.act(edit self, step: Int, edit rng: random.Rng) {
 fn Session.check(self) {
   expect @editor.text() == shown(@cells) and @editor.selection() == @selection
   expect @editor.underlines().sum(underline => underline.shown.char_count())
-    == @cells.count(cell => cell.id is not none)
+    == @cells.count(cell => cell.id is not none and not cell.is_accepted)
 
   for underline in @editor.underlines() {
     (start, end) = @indexes(underline.span)
     cells = @cells[start..end]
-    expect cells.all(cell => cell.id == underline.id)
+    expect cells.all(cell => cell.id == underline.id and not cell.is_accepted)
     expect underline.shown == shown(cells) and underline.typed == keys(cells)
   }
 
+  @ledger.check(@editor)
+
   // No step adds an exception for a quote, so it's there just if it's been rejected enough.
   for key in ['"', '\''] {
-    rejections = @rejected.count(each => each.kind is :quote and each.typed == "{key}")
+    rejections = @ledger.rejected.count(each => each.kind is :quote and each.typed == "{key}")
     expect @editor.exceptions().has(:quote(key)) == (rejections >= @patience)
   }
 
@@ -506,6 +551,37 @@ test "random sessions keep every rule" (seed: u32) {
   for _ in 0..120 {
     session.act(rng.below(2 * other_steps), edit rng)
     session.check()
+  }
+}
+
+// Few words and many Backspaces, so that rejections pile up for accepting and erasing to meet.
+fn Session.quarrel(edit self, edit rng: random.Rng) {
+  phrases: List<Str> = ["9oz. so ", "lb. so ", "oz. to ", "teh ", "teh\"", " \"", "a,b"]
+  for key in phrases[rng.below(phrases.size)].chars { @press(key) }
+  if rng.below(3) > 0 { @backspace() }
+  @check()
+  if rng.below(2) == 0 { @act(rng.below(other_steps), edit rng) }
+  if rng.below(4) == 0 { @backspace() }
+  @check()
+}
+
+test "a loaded editor goes on in a new text just as the one that saved does" (seed: u32) {
+  set_time_limit(120s)
+  var rng = random.new(seed)
+  var session = Session(edit rng)
+  for _ in 0..25 { session.quarrel(edit rng) }
+
+  var loaded = Editor(session_rules(session.patience))
+  loaded.load_memory(session.editor.memory())
+
+  var saver = copy session.editor
+  saver.protect([])
+  saver.select(0, saver.text().size)
+  _ = saver.paste("")
+  choices: List<Str> = ["9oz. so ", "lb. so ", "oz. to ", "teh ", "\"", "a,b", "⌫", "⌫", "⌫", "✓"]
+  for _ in 0..40 {
+    next = choices[rng.below(choices.size)]
+    expect play(edit loaded, next) == play(edit saver, next) and loaded.memory() == saver.memory()
   }
 }
 
