@@ -257,7 +257,7 @@ pub fn Editor.backspace(edit self) -> List<Edit> {
 
     proof originals.all_kept(@document, @ids())
     prove @document.has_all(@ids()) and (old @document).has_all(@ids())
-    @taken_back = TakenBack { distance: @selection().end - start, learning_before }
+    @taken_back = TakenBack { distance: @document.selection.end - start, learning_before }
     return @document.take_edits()
   }
 
@@ -294,20 +294,29 @@ pub fn Editor.revert(edit self, id: Int) -> List<Edit> {
 
   correction = @document.revert(id) else return []
   @learning.reject(correction.suspects, @rules.patience)
+  edits = @document.take_edits()
   @move_on()
-  @document.take_edits()
+  edits
 }
 
 // Keeps a correction for good. It loses its underline, and its text is left alone as if it had been
 // pasted. It cancels the oldest rejection of each exception that rejecting it would have counted
 // towards. An id that's gone does nothing.
 pub fn Editor.accept(edit self, id: Int) {
+  claim if not (old @document).has(id) { identical(self, old self) }
+  claim every correction in (old self).underlines() {
+    if correction.id == id { @has_accepted(old self, correction.span) }
+  }
+
   span = @underlines().last_where(each => each.id == id)?.span else return
   @accept_all(span)
 }
 
 // Accepts each correction that lies wholly inside a span, as when a message is sent.
 pub fn Editor.accept_within(edit self, span: Span) fails BadPosition {
+  claim fails == not span.fits((old self).text())
+  claim if succeeds { @has_accepted(old self, span) } else { identical(self, old self) }
+
   @check_span(span)
   @accept_all(span)
 }
@@ -486,11 +495,21 @@ fn Editor.reject_latest(edit self) {
   }
 }
 
+// Whether the corrections of `before` that lie inside a span have been accepted, and no others.
+spec fn Editor.has_accepted(self, before: Editor, span: Span) -> Bool {
+  accepted = before.underlines().filter(each => span.contains(each.span))
+  @document.has_accepted(before.document, span)
+    and @learning.has_cancelled(before.learning, accepted)
+    and @latest == if accepted.any(each => before.latest.has(each.id)) { [] } else { before.latest }
+}
+
 fn Editor.accept_all(edit self, span: Span) {
+  claim @has_accepted(old self, span)
+
   accepted = @document.accept(span)
   if accepted.is_empty() { return }
 
-  for correction in accepted { @learning.accept(correction.suspects) }
+  @learning.accept(accepted)
   if accepted.any(each => @latest.has(each.id)) { @latest.clear() }
   @taken_back = none
 }

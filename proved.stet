@@ -3,6 +3,7 @@
 import ./autocorrect { Editor }
 import ./src/document { Document, Proposal }
 import ./src/learning { Exception, Learning, Patience, times }
+import ./src/memory
 import ./src/originals { uncorrected }
 import ./src/spans { Edit, edited }
 import ./src/tracking { landing }
@@ -28,6 +29,20 @@ pub fn press_then_backspace(edit editor: Editor, key: Char) -> Bool {
   _ = editor.press(key)
   if editor.underlines().all(each => earlier.has(each.id)) { return false }
 
+  _ = editor.backspace()
+  true
+}
+
+// Erasing isn't rejecting. Whatever the first Backspace takes back, the second leaves the memory as
+// it was. Returns false if the key makes no correction.
+pub fn press_then_erase(edit editor: Editor, key: Char) -> Bool {
+  claim editor.memory() == (old editor).memory()
+
+  earlier = editor.underlines().map(each => each.id)
+  _ = editor.press(key)
+  if editor.underlines().all(each => earlier.has(each.id)) { return false }
+
+  _ = editor.backspace()
   _ = editor.backspace()
   true
 }
@@ -81,6 +96,21 @@ pub fn correct_then_revert(edit document: Document, proposal: Proposal) -> Bool 
   id = document.correct(proposal) else return false
   _ = document.revert(id)
   true
+}
+
+// Rule 8. What's loaded has every exception that was saved. Unless the patience is too low for the
+// rejections, it has just the same exceptions and rejections, in the same order.
+pub fn save_then_load(learning: Learning, patience: Patience) -> Learning {
+  claim if succeeds {
+    every exception in learning.exceptions { result.exceptions.has(exception) }
+  }
+
+  claim if succeeds and learning.is_up_to_date(patience) {
+    result.exceptions.keys() == learning.exceptions.keys()
+      and result.unexplained == learning.unexplained
+  }
+
+  memory.load(memory.save(learning), patience)
 }
 
 // A correction that's been rejected often enough is no longer allowed, whatever else was rejected

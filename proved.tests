@@ -8,3 +8,9 @@ test "the law for Backspace applies when a key makes one correction, two, or one
   expect press_then_backspace(edit editor, last)
   expect editor.text() == "{keys}{last}"
 }
+
+test "the law for erasing applies when a key makes a correction" {
+  var editor = Editor(english.rules())
+  _ = editor.press_each("So teh")
+  expect press_then_erase(edit editor, ' ') and editor.text() == "So teh"
+}

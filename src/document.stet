@@ -112,6 +112,21 @@ pub spec fn Document.is_marked_as(self, before: Document) -> Bool {
   @text == before.text and @corrections == before.corrections and @settled == before.settled
 }
 
+// Whether the corrections inside a span have become settled text since `before`, and nothing else
+// has changed.
+pub spec fn Document.has_accepted(self, before: Document, span: Span) -> Bool {
+  @text == before.text
+    and @selection == before.selection
+    and @protected == before.protected
+    and @corrections == before.corrections.filter(each => not span.contains(each.span))
+    and every at in 0..@text.size {
+      @is_settled_at(at)
+        == (before.is_settled_at(at) or any each in before.corrections {
+          span.contains(each.span) and each.span.start <= at < each.span.end
+        })
+    }
+}
+
 pub spec fn Document.edits_since(self, before: Document) -> [Edit] {
   @unsent[min(before.unsent.size, @unsent.size)..]
 }
@@ -199,9 +214,7 @@ pub fn Document.write(edit self, take change: Edit, is_typed: Bool) {
 
   // Editing a correction by hand overrules it, so what's left of it isn't corrected again.
   (first, last) = @overlapping(change.span)
-  for correction in @corrections[first..last] {
-    for at in correction.span.start..correction.span.end { @settled[at] = true }
-  }
+  for correction in @corrections[first..last] { settle(edit @settled, correction.span) }
 
   @splice(change, is_settled: not is_typed)
   proof tracking.one_edit(self, old self, old change, not is_typed, none)
@@ -389,14 +402,28 @@ pub fn Document.revert(edit self, id: Int) -> Correction? {
 
 // Settles the corrections that lie wholly inside a span, and returns them. They no longer stand.
 pub fn Document.accept(edit self, span: Span) -> List<Correction> {
+  claim @has_accepted(old self, span)
+  claim result == (old @corrections).filter(each => span.contains(each.span))
+  claim if result.is_empty() { identical(self, old self) }
+
   first = @corrections.partition_point(each => each.span.start < span.start)
   last = @corrections.partition_point(each => each.span.end <= span.end)
+  prove every i, each in @corrections { span.contains(each.span) == (first <= i < last) }
   if last <= first { return [] }
+
+  proof one_run(@corrections, span, first, last)
 
   accepted = copy @corrections[first..last]
   @corrections.remove_range(first, last)
-  for correction in accepted {
-    for at in correction.span.start..correction.span.end { @settled[at] = true }
+  for index, correction in accepted {
+    invariant @settled.size == @text.size
+    invariant every at in 0..@settled.size {
+      @settled[at]
+        == (old @settled[at]
+          or any each in accepted[..index] { each.span.start <= at < each.span.end })
+    }
+
+    settle(edit @settled, correction.span)
   }
 
   // Some that were accepted earlier may lie between these.
@@ -436,6 +463,30 @@ fn overlapping(corrections: [Correction], span: Span) -> (Size, Size) {
   first = corrections.partition_point(correction => correction.span.end <= span.start)
   last = corrections.partition_point(correction => correction.span.start < span.end)
   (first, last)
+}
+
+fn settle(edit settled: List<Bool>, span: Span) {
+  claim settled.size == old settled.size
+  claim every at in 0..settled.size {
+    settled[at] == (old settled[at] or span.start <= at < span.end)
+  }
+
+  for at in span.start..span.end { settled[at] = true }
+}
+
+// The corrections inside a span are next to each other in the list.
+proof fn one_run(corrections: [Correction], span: Span, first: Int, last: Int) {
+  require 0 <= first <= last <= corrections.size
+  require every i, each in corrections { span.contains(each.span) == (first <= i < last) }
+
+  claim corrections.filter(each => span.contains(each.span)) == corrections[first..last]
+  claim corrections.filter(each => not span.contains(each.span))
+    == corrections[..first] + corrections[last..]
+
+  if corrections.size > 0 {
+    end = corrections.size - 1
+    one_run(corrections[..end], span, min(first, end), min(last, end))
+  }
 }
 
 fn ending_at(corrections: [Correction], end: Size) -> read Correction? {

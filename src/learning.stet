@@ -70,6 +70,22 @@ pub spec fn Learning.has_grown_from(self, before: Learning, patience: Patience) 
     }
 }
 
+// Whether the exceptions are as they were `before`, and each other one has lost a rejection, while
+// it had any, for each time that rejecting these corrections would have counted against it.
+pub spec fn Learning.has_cancelled(self, before: Learning, accepted: [Correction]) -> Bool {
+  identical(@exceptions, before.exceptions) and every suspect: Exception {
+    cancelled = accepted.sum(each => {
+      if is_unexplained(each.suspects, before.exceptions) {
+        each.suspects.count(other => other == suspect)
+      } else {
+        0
+      }
+    })
+
+    @rejections(suspect) == max(0, before.rejections(suspect) - cancelled)
+  }
+}
+
 pub fn Learning.new() -> Learning { Learning {} }
 
 // The form in which an exception is kept and compared.
@@ -100,6 +116,10 @@ pub fn Learning.counts(self) -> Map<Exception, Int> {
 // The rejections that the new exception explains no longer count against their other suspects.
 pub fn Learning.add(edit self, take exception: Exception) {
   claim @unexplained == (old @unexplained).filter(suspects => not suspects.has(old exception))
+  claim if not (old @exceptions).has(old exception) {
+    @exceptions.keys() == (old @exceptions).keys() + [old exception]
+  }
+
   claim @rejected == old @rejected
   claim every other: Exception {
     @exceptions.has(other) == ((old @exceptions).has(other) or other == old exception)
@@ -136,6 +156,11 @@ pub fn Learning.reject(edit self, suspects: [Exception], patience: Patience) {
     if (old self).rejections(suspect) + 1 >= patience { not @allows(suspects) }
   }
 
+  claim if (old self).allows(suspects)
+      and every suspect in suspects { (old self).rejections(suspect) + 1 < patience } {
+    identical(@exceptions, old @exceptions) and @unexplained == old @unexplained + [suspects]
+  }
+
   claim @rejected == old @rejected + [suspects]
   claim @has_grown_from(old self, patience)
   claim if (old self).is_up_to_date(patience) { @is_up_to_date(patience) }
@@ -160,21 +185,51 @@ pub fn Learning.reject(edit self, suspects: [Exception], patience: Patience) {
   }
 }
 
-// Cancels one rejection for each suspect that rejecting this correction would have counted against.
-pub fn Learning.accept(edit self, suspects: [Exception]) {
-  if not @allows(suspects) { return }
+// Cancels one rejection for each suspect that rejecting a correction would have counted against.
+pub fn Learning.accept(edit self, accepted: [Correction]) {
+  claim @has_cancelled(old self, accepted)
 
-  for suspect in suspects { @cancel_oldest(suspect) }
+  for index, correction in accepted {
+    invariant @has_cancelled(old self, accepted[..index])
+
+    if not @allows(correction.suspects) { continue }
+
+    spec before = self
+    for at, suspect in correction.suspects {
+      invariant identical(@exceptions, before.exceptions)
+      invariant every other: Exception {
+        @rejections(other) == max(
+          0,
+          before.rejections(other) - correction.suspects[..at].count(each => each == other),
+        )
+      }
+
+      @cancel_oldest(suspect)
+    }
+  }
 }
 
 // The rejection goes on counting against its other suspects.
 fn Learning.cancel_oldest(edit self, suspect: Exception) {
+  claim identical(@exceptions, old @exceptions)
+  claim every other: Exception {
+    @rejections(other)
+      == max(0, (old self).rejections(other) - if other == suspect { 1 } else { 0 })
+  }
+
   oldest = @unexplained.find_where(suspects => suspects.has(suspect)) else return
   others = @unexplained[oldest].filter(other => other != suspect)
   if others.is_empty() { _ = @unexplained.remove(oldest) } else { @unexplained[oldest] = others }
   @rejected = proof_only(
     @rejected.filter(suspects => not is_unexplained(suspects, @exceptions)) + @unexplained,
   )
+
+  proof explained_first(old @rejected, @unexplained, @exceptions)
+  spec earlier = (old @unexplained)[..oldest]
+  spec later = (old @unexplained)[oldest + 1..]
+  prove old @unexplained == earlier + [(old @unexplained)[oldest]] + later
+  spec left = (old @unexplained)[oldest].filter(other => other != suspect)
+  prove @unexplained == if left.is_empty() { earlier + later } else { earlier + [left] + later }
 }
 
 fn Learning.rejections(self, suspect: Exception) -> Int {

@@ -65,3 +65,21 @@ proof fn fewer_are_left(
   claim rejections.filter(is_kept).count(each => each.has(suspect))
     <= rejections.count(each => each.has(suspect))
 }
+
+// What's unexplained in a history that lists all of that last.
+proof fn explained_first(
+  rejected: [List<Exception>],
+  unexplained: [List<Exception>],
+  exceptions: Set<Exception>,
+) {
+  require every suspects in unexplained { is_unexplained(suspects, exceptions) }
+
+  spec explained = rejected.filter(suspects => not is_unexplained(suspects, exceptions))
+
+  claim (explained + unexplained).filter(suspects => is_unexplained(suspects, exceptions))
+    == unexplained
+
+  if unexplained.size > 0 {
+    explained_first(rejected, unexplained[..unexplained.size - 1], exceptions)
+  }
+}
