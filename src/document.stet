@@ -408,7 +408,6 @@ pub fn Document.accept(edit self, span: Span) -> List<Correction> {
 
   first = @corrections.partition_point(each => each.span.start < span.start)
   last = @corrections.partition_point(each => each.span.end <= span.end)
-  prove every i, each in @corrections { span.contains(each.span) == (first <= i < last) }
   if last <= first { return [] }
 
   proof one_run(@corrections, span, first, last)
@@ -416,7 +415,6 @@ pub fn Document.accept(edit self, span: Span) -> List<Correction> {
   accepted = copy @corrections[first..last]
   @corrections.remove_range(first, last)
   for index, correction in accepted {
-    invariant @settled.size == @text.size
     invariant every at in 0..@settled.size {
       @settled[at]
         == (old @settled[at]

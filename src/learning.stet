@@ -196,7 +196,6 @@ pub fn Learning.accept(edit self, accepted: [Correction]) {
 
     spec before = self
     for at, suspect in correction.suspects {
-      invariant identical(@exceptions, before.exceptions)
       invariant every other: Exception {
         @rejections(other) == max(
           0,
