@@ -1,7 +1,8 @@
 // Types a megabyte, which is about a novel, then edits its start and reverts its corrections. Then
-// it types one on a single line, where a quote could look back a long way.
+// it types one on a single line, where a quote could look back a long way. Last, it carries a large
+// memory to another editor, and accepts a megabyte there.
 
-import autocorrect { Editor }
+import autocorrect { Editor, Span }
 import ../english
 
 const keys = "teh sign said \"dont walk\"---i didnt , of course. see Dr. who in 1984 or so.\n"
@@ -14,6 +15,34 @@ fn can_type_one_line() -> Bool {
   var editor = Editor(rules)
   _ = editor.press_each(`thx! w/o w/ etc. so -m="a b" it's "c". `.repeat(26_000))
   editor.text() == `Thanks! w/o with et cetera. so -m="a b" it’s “c”. `.repeat(26_000)
+}
+
+// A different word of letters for each number.
+fn word(number: Int) -> Text {
+  Text.from_chars(number.zero_pad(5).char_list().map(digit => Char(u8(Int(digit) - '0' + 'a'))))
+}
+
+fn can_carry_and_accept() -> Bool {
+  var first = Editor(english.rules(), "So. ")
+  for number in 0..1_000 {
+    _ = first.press_each("{word(number)}.")
+    _ = first.backspace()
+    _ = first.press(' ')
+  }
+
+  _ = first.press_each("teh ")
+  _ = first.backspace()
+
+  var second = Editor(english.rules())
+  second.load_memory(first.memory())
+  if second.memory() != first.memory() or second.rejection_counts().size != 2_001 { return false }
+
+  _ = second.press_each(keys.repeat(lines))
+  second.accept_within(Span(0, second.text().size))
+  second.text() == shown.repeat(lines)
+    and second.underlines().is_empty()
+    and second.rejection_counts().size == 2_000
+    and not second.rejection_counts().has(:word("teh"))
 }
 
 fn main() -> u8 {
@@ -40,6 +69,11 @@ fn main() -> u8 {
 
   if not can_type_one_line() {
     Log.line("the long line is wrong")
+    return 1
+  }
+
+  if not can_carry_and_accept() {
+    Log.line("the large memory or the accepted text is wrong")
     return 1
   }
 
