@@ -54,7 +54,51 @@ Keep one `Editor` for each text field. **Positions count UTF-8 bytes.** One that
 | You changed the text yourself, as for Delete, undo or a collaborator | `note_edit(change)` |
 | You know where the code is | `protect([Protection { span }])`. With `grows: true`, it also takes in what's typed at its edges |
 | You draw the text | `underlines()`, each with its `span`, `kind`, `typed` and `shown` |
-| You save, load or show what was learned | `exceptions()`, `add_exception(e)`, `remove_exception(e)` |
+| The writer keeps one correction, or all that lie wholly inside a span | `accept(underline.id)`, `accept_within(span)` |
+| You save or load what was learned | `memory()`, which is one text, and `load_memory(text)`. That fails with `BadMemory`, and changes nothing, unless it's given a whole saved memory |
+| You show or change what was learned | `exceptions()`, `rejection_counts()`, `add_exception(e)`, `remove_exception(e)` |
+
+## One memory for several fields
+Keep one saved memory for the writer, and store it wherever you keep their settings. Loading replaces an editor's memory and doesn't merge, so the fields take turns: load when one gets the focus, and save when it loses it. Do the same around a revert or an accept in a field that doesn't have the focus.
+
+```stet
+import local/autocorrect { Editor, Span }
+import local/autocorrect/english
+
+fn main() {
+  var subject = Editor(english.rules()), body = Editor(english.rules())
+  var memory = subject.memory()  // Or the text that you stored last time.
+
+  // The subject has the focus, and the writer takes a correction back.
+  subject.load_memory(memory)
+  _ = subject.press_each("my teh ")
+  _ = subject.backspace()
+  memory = subject.memory()
+
+  // The focus moves to the body, where they do it again.
+  body.load_memory(memory)
+  _ = body.press_each("more teh ")
+  _ = body.backspace()
+  _ = body.press_each("adn cake")
+  _ = body.finish_word()
+  memory = body.memory()
+
+  // The message is sent, so they've kept whatever is still underlined.
+  keep_all(edit subject, edit memory)
+  keep_all(edit body, edit memory)
+  Console.print(memory)  // {"exceptions":[],"rejections":[[{"word":"teh"}],[{"word":"teh"}]]}
+}
+
+fn keep_all(edit editor: Editor, edit memory: Text) {
+  editor.load_memory(memory)
+  editor.accept_within(Span(0, editor.text().size))
+  memory = editor.memory()
+}
+```
+
+**Accept when the writer is done with the text,** as when they send or publish it, or dismiss an underline. Each accepted correction cancels the oldest rejection of its exceptions, so a few stray rejections don't add up over months. Don't accept as they type, or just because the focus moves: an accepted correction can't be taken back, and isn't withdrawn when `the.` turns out to be the start of `teh.com`. Don't load between keys either, since a load between two Backspaces makes the first count as a rejection.
+
+A memory holds the exceptions and the rejections that still count, and so it holds those words of the writer's, but nothing else of their text.
 
 ## What gets corrected
 | Kind | Examples | To turn it off |
@@ -74,9 +118,13 @@ Some things can't be told from prose:
 - `--` in front of an address is a dash, which suits `so--e.g.` but breaks a bare `xn--bcher.com`.
 - A bare `'99` looks like the start of a quotation, so it gets an opening quote: `‘99`.
 
-After three rejections (`rules.patience`), the editor learns an exception: a word to leave alone, an abbreviation, a quote to keep straight, or a habit of spacing. NOTES.md has the finer rules.
+After three rejections (`rules.patience`), the editor learns an exception: a word to leave alone, an abbreviation, a quote to keep straight, or a habit of spacing. Capitals that are rejected after `10oz.` and `12oz.` both count towards `oz.`. NOTES.md has the finer rules.
+
+Two Backspaces in a row are erasing, so the second undoes what the first counted or taught. Someone who rejects a word and then deletes the space can't be told from someone who's erasing, so that rejection doesn't count.
 
 In a megabyte of text with 117,000 corrections, a key took about 3 µs at the end and 3 to 4 ms at the start, where every underline has to move. A quote, a replacement or a key in an address also looks back to the last white space, and a quote may look back as far as the start of its line. That took about 0.4 ms for each 100 KB.
+
+Rejections count until they're explained or cancelled, and a memory with many is slower. With 1,000 of them, loading took 10 ms and accepting that whole megabyte 0.6 s. With 5,000, those took 160 ms and 2.7 s, and a rejection under 1 ms.
 
 ## What's proved
 These hold for every call that returns, with any tables and any text. The claims are on the `Editor`'s own calls in autocorrect.stet, and proved.stet puts several calls together. The numbers are those of the rules in NOTES.md.
@@ -87,11 +135,13 @@ These hold for every call that returns, with any tables and any text. The claims
 | 2. Taken back | What Backspace or `revert` puts back is marked as off limits, and the mark follows it through every call. No correction changes a marked byte | That the rest of its word is left alone is only tested |
 | 3. Pasted and protected | The starting text, pastes and the host's edits are marked in the same way. Protected bytes stay protected until the next `protect`, and no correction changes one. A key that `press` types inside a protected span, or at the edge of one that grows, is protected too | The same for `press_each`, that a span covers no more than it should, that an empty one stays in place, and that one goes on growing are only tested |
 | 5. Underlines | They're in order, never overlap, have different ids, and each covers exactly its corrected text. One that no edit touches moves with its text, and keeps its record of what was typed. `revert` puts that record in its place, and changes no other text | |
-| 6. Learning | Backspace and `revert` count one rejection for each correction that they take back, except for a quote that one Backspace takes back together with a word's replacement or capital. No other call counts any. A correction isn't made if it has an exception, or has been rejected `patience` times since `remove_exception` last cleared it. No exception is learned from fewer than `patience` rejections | Here two corrections are the same if they have the same `suspects`, the exceptions that would prevent them. That each has the right ones, and at least one, is only tested. So is that each has the right `kind`, which is what tells a quote from a word |
+| 6. Learning | Backspace and `revert` count one rejection for each correction that they take back, except for a quote that one Backspace takes back together with a word's replacement or capital. A second Backspace straight after puts the memory back as it was. Only those two calls, accepting, loading, and adding or removing an exception change the memory. A correction isn't made if it has an exception, or has `patience` rejections that haven't been erased, cancelled, cleared by `remove_exception` or replaced by a load. Backspace and `revert` learn no exception from fewer than `patience` rejections | Here two corrections are the same if they have the same `suspects`, the exceptions that would prevent them. That each has the right ones, and at least one, is only tested. So is that each has the right `kind`, which is what tells a quote from a word, and what ends "straight after" |
 | 7. Edits | The edits that a call returns, made in order, turn the text that you had into the editor's | Where the caret ends up after an edit is only tested |
+| 8. Saving and loading | A memory that's saved and then loads has every exception that it had. Under the same patience or a higher one, it has just the same exceptions and rejections, in the same order. A load changes no text or underline, nor what Backspace would take back, and one that's refused changes nothing | The round trip is proved of the two functions that `memory` and `load_memory` call. That a saved memory is never refused, that other texts are, what a lower patience learns, and that the loaded editor then corrects alike are only tested |
+| 9. Accepting | It changes no text, selection or exception. Just the corrections that were named lose their underlines, and their text is marked as pasted text is. Each exception that rejecting one would have counted towards loses one rejection, if it has any, and no other does | That it's the oldest rejection that goes, and that `rejection_counts` reports the counts, are only tested |
 
 ## What's only tested
-- **Which corrections are chosen,** and that any is made at all. That includes rule 4, that an abbreviation's periods leave no capital, that a flag or an address stays as it's typed, that a value's quotes stay straight, and how case is ignored. An abbreviation or an address that's completed by a paste, or by editing its middle, keeps the corrections that it already had.
+- **Which corrections are chosen,** and that any is made at all. That includes rule 4, that an abbreviation's periods leave no capital, that a flag or an address stays as it's typed, that a value's quotes stay straight, and how case is ignored. An abbreviation or an address that's completed by a paste, or by editing its middle, keeps the corrections that it already had, and so does one whose corrections were accepted. That an abbreviation under an accepted correction causes no capital is only tested too.
 - **That no call panics.** Indexes and character boundaries are checked at run time. So is that a correction replaces some text and shows some, and that the ones Backspace is to take back still stand.
 
-Random sessions (tests/model.tests) mix keys, caret moves, pastes, reverts, the host's edits, exceptions, and overlapping and growing protected spans. They judge all seven rules and the rules for flags, their values and entries that end in a symbol against a model of the host's screen.
+Random sessions (tests/model.tests) mix keys, caret moves, pastes, reverts, the host's edits, exceptions, accepting, saving and loading, and overlapping and growing protected spans. They judge all nine rules and the rules for flags, their values and entries that end in a symbol against a model of the host's screen and a slow one of the memory (tests/ledger.tests).
