@@ -1,7 +1,7 @@
 # Notes
 
 ## Open questions about the spec
-None.
+- Should the word after `etc␣␣` get a capital? The ticket on two spaces says that the next word starts a sentence, and that nothing but the spaces is replaced. But their period can complete an abbreviation, and rule 4 outranks the ticket. So `etc␣␣so` gives `etc. so`, and `sq. ft␣␣` takes the capital off `Ft`, if `sq. ft.` is listed.
 
 ## Rules that must always hold
 1. Backspace right after a correction gives me back exactly what I typed.
@@ -13,6 +13,8 @@ None.
 7. The edits that my editor is handed always leave it with the same text as the package has.
 8. Saving and loading loses nothing. With the same rules, a loaded editor corrects and learns in a new text exactly as the one that saved would have, whatever characters are in my words.
 9. Accepting never changes my text, and never teaches an exception.
+10. Unless the developer turns on `double_space_period`, two spaces add no period, and nothing else is corrected or learned differently for that setting.
+11. Two spaces never add a period at the start of a line, or to a sentence that already ends in a period, a question mark or an exclamation mark.
 
 ## Other rules
 **Words and tables**
@@ -40,6 +42,13 @@ None.
 - Quotes curl the English way, and `""` is an empty quotation. After a digit they stay straight, unless a quotation is open on that line. So they do in a URL, and in a path that has a backslash, starts with `/` or `~/`, or has a period before a slash. In `AT&T's` and `he/she's` they curl.
 - An entry that starts with an apostrophe and stays the same (`'em`, `'90s`) only curls that apostrophe, and keeps the case that was typed. No entry starts at an apostrophe between digits (`1'30s`).
 - Spaces are removed before `, . ; ! ?` once a space follows the mark. Two spaces after a sentence, and runs of three or more, are kept.
+
+**Two spaces, with `double_space_period` on**
+- An ordinary space that's typed directly after one other becomes, with it, a period and a space, if they follow a word or a number. Closing brackets and quotes, curly or straight, may come between. A third space is just a space.
+- What they follow is judged as it's shown, so `½` is a number and `©` is no word. It may be pasted, protected, a flag or an address. The first space may have been typed at any time, but has to be the writer's own and uncorrected.
+- In the middle of a text they add no period if the next thing on the line, past any spaces, closing brackets and quotes, is a `.`, `?` or `!`. Before other words they split the sentence.
+- It's one spacing correction, which shares its exception with the mend of two spaces between words. It comes before any entry that ends in those spaces, and no entry matches its period.
+- The next word starts a sentence, unless the period makes a listed or learned abbreviation of the text as it's shown. Then the capitals that its inner periods caused are withdrawn too. One that a table has replaced doesn't count here (`yd.␣␣so` gives `yard. So`, with `yd.` → `yard`).
 
 **Taking back**
 - The Backspace that takes a correction back keeps the key that caused it: `teh␣` becomes `the␣`, and Backspace gives `teh␣`.
