@@ -27,6 +27,8 @@ pub fn for_run_on(document: Document, latest: [Int], key: Char) -> List<Proposal
 // The corrections for a key that has just been typed before the caret. They don't overlap, and the
 // rightmost comes first, so making one doesn't move the next.
 pub fn for_key(document: Document, rules: Rules, learning: Learning, key: Char) -> List<Proposal> {
+  if key == ' ' and for_two_spaces(document, rules, learning) is some(ending) { return ending }
+
   caret = document.selection.end
   key_span = Span(caret - key.utf8_size(), caret)
   withdrawals = for_address(document, rules, learning, key, key_span)
@@ -83,6 +85,20 @@ pub fn for_word(
   } else {
     []
   }
+}
+
+// Ends the sentence at the two spaces before the caret. Returns none if they're to stay spaces.
+fn for_two_spaces(document: Document, rules: Rules, learning: Learning) -> List<Proposal>? {
+  if not rules.double_space_period { return none }
+
+  caret = document.selection.end
+  period = try spacing.period(document.text[..caret], document.text[caret..])
+  are_as_typed = document.corrections_over(period.span).is_empty()
+  if not (are_as_typed and document.can_correct(period.span) and learning.allows(period.suspects)) {
+    return none
+  }
+
+  [period]
 }
 
 // A writer who has rejected the entry for "w/o" or "'90s" doesn't want "witho" or "‘90s" instead.

@@ -20,6 +20,8 @@ pub type Rules {
   pub quotes: Bool = true,
   // Whether spaces are mended around punctuation and between words.
   pub spacing: Bool = true,
+  // Whether two spaces after a word become a period and a space, even if `spacing` is off.
+  pub double_space_period: Bool = false,
   // How many times a correction is rejected before it stops being made.
   pub patience: Patience = 3,
   pub readonly abbreviations: Set<Text> = Set(),

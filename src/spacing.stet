@@ -1,5 +1,5 @@
 // Mends the spaces around punctuation and between words. Each mend waits for the next key, which
-// tells "a , b" from "a .5", and "a,b" from "1,000".
+// tells "a , b" from "a .5", and "a,b" from "1,000". Two spaces can also end a sentence, at once.
 
 import unicode
 import ./document { Proposal }
@@ -41,6 +41,22 @@ fn doubled_space(before: Str) -> Proposal? {
   if not (words.ends_with_word(clause) or clause.ends_with(",")) { return none }
   mend(before, clause.size, " ", habit: "  ")
 }
+
+// The period for two spaces at the end of `before`, if they follow a sentence that has no ending on
+// either side of them.
+pub fn period(before: Str, after: Str) -> Proposal? {
+  sentence = try before.strip_suffix("  ")
+  if not words.ends_with_word_or_number(words.without_last(sentence, can_close)) { return none }
+
+  (_, rest) = unicode.split_prefix_where(after, c => {
+    can_close(c) or (c.is_space() and not words.is_line_break(c))
+  })
+
+  if words.first_char(rest) is some('.' | '?' | '!') { return none }
+  mend(before, sentence.size, ". ", habit: "  ")
+}
+
+fn can_close(c: Char) -> Bool { words.is_closer(c) or c is '"' | '\'' }
 
 fn has_case(c: Char) -> Bool { unicode.is_lower(c) or unicode.is_upper(c) }
 

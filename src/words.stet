@@ -4,11 +4,10 @@ import unicode
 
 // Letters and digits, with the accents and joiners that go between them.
 pub fn is_word_char(c: Char) -> Bool {
-  unicode.is_letter(c)
-    or unicode.is_digit(c)
-    or is_accent(c)
-    or c is '\u{ad}' | '\u{200c}' | '\u{200d}'
+  unicode.is_letter(c) or unicode.is_digit(c) or is_accent(c) or is_joiner(c)
 }
+
+fn is_joiner(c: Char) -> Bool { c is '\u{ad}' | '\u{200c}' | '\u{200d}' }
 
 // A mark that's part of the letter before it. The selectors and the keycap that end many emoji are
 // marks too, but belong to no word.
@@ -55,6 +54,13 @@ pub fn without_last(text: Str, test: fn(Char) -> Bool) -> Str {
 pub fn starts_with_word(text: Str) -> Bool { first_char(text) is some(c) and is_word_char(c) }
 
 pub fn ends_with_word(text: Str) -> Bool { last_char(text) is some(c) and is_word_char(c) }
+
+// A number may be one such as ½. An accent or a joiner is no word by itself.
+pub fn ends_with_word_or_number(text: Str) -> Bool {
+  last = last_char(without_last(text, c => is_accent(c) or is_joiner(c))) else return false
+  unicode.is_letter(last)
+    or unicode.category(last) is :decimal_number | :letter_number | :other_number
+}
 
 fn starts_with_digit(text: Str) -> Bool { first_char(text) is some(c) and unicode.is_digit(c) }
 

@@ -1,0 +1,133 @@
+// Two spaces end a sentence, if the developer has turned that on.
+
+import autocorrect { Editor, Exception, Kind, Protection, Rules, Span }
+import ../english
+import ./typing { has_counts, in_english, play }
+
+const two_spaces = Exception.spacing("  ")
+
+fn period_rules(entries: [(Str, Str)] = []) -> Rules {
+  var rules = english.rules()
+  rules.double_space_period = true
+  rules.add_replacements(entries)
+  rules
+}
+
+// What an empty editor shows after these keys, with the setting on and these entries too.
+fn with_periods(keys: Str, entries: [(Str, Str)] = []) -> Text {
+  var editor = Editor(period_rules(entries))
+  play(edit editor, keys)
+}
+
+expect with_periods("we left  then it rained  ") == "We left. Then it rained. "
+expect in_english("we left  then it rained  ") == "We left then it rained  "
+expect with_periods(`(see page 12)  say "hi"  ok `) == "(See page 12). Say “hi”. Ok "
+expect with_periods(`  no!  "go."  yes,  `) == "  No!  “Go.”  Yes,  "
+expect with_periods("go   ") == "Go.  "
+expect with_periods("x fin  ", [("fin.", "The End")]) == "X fin. "
+
+test "the period has its own underline, and Backspace takes back just that" {
+  var editor = Editor(period_rules())
+  expect play(edit editor, "x teh  ") == "X the. "
+  expect editor.underlines().map(each => each.span) == [Span(0, 1), Span(2, 5), Span(5, 7)]
+  expect editor.underlines()[2].kind == Kind.spacing
+  expect play(edit editor, "⌫so ") == "X the  so "
+  expect has_counts(editor, [(two_spaces, 1)])
+}
+
+test "rejections teach the exception for two spaces" {
+  var editor = Editor(period_rules())
+  expect play(edit editor, "x a  ⌫b  ⌫c  ⌫d  e ") == "X a  b  c  d  e "
+  expect editor.exceptions() == [two_spaces]
+}
+
+test "reverting the period leaves the capital" {
+  var editor = Editor(period_rules())
+  _ = play(edit editor, "go  now ")
+  _ = editor.revert(editor.underlines()[1].id)
+  expect editor.text() == "Go  Now "
+}
+
+test "it needs neither spacing nor capitals" {
+  var rules = period_rules()
+  rules.spacing = false
+  rules.capitals = false
+  var editor = Editor(rules)
+  expect play(edit editor, "go  now ") == "go. now "
+}
+
+test "accepting the period cancels a rejection, and so does erasing" {
+  var editor = Editor(period_rules())
+  expect play(edit editor, "x  ⌫y  ⌫z  ⌫⌫ w  ✓so ") == "X  y  z  w. So "
+  expect has_counts(editor, [(two_spaces, 1)])
+}
+
+test "a memory from before the setting counts towards the period, or stops it" {
+  var editor = Editor(period_rules())
+  editor.load_memory(`{"exceptions":[],"rejections":[[{"spacing":"  "}],[{"spacing":"  "}]]}`)
+  expect play(edit editor, "a  b  ⌫c  ") == "A. B  c  "
+
+  editor = Editor(period_rules())
+  editor.load_memory(`{"exceptions":[{"spacing":"  "}],"rejections":[]}`)
+  expect play(edit editor, "a  b ") == "A  b "
+}
+
+// The text after two spaces are typed between two that were there already.
+fn spaced(before: Str, after: Str = "") -> Text {
+  var editor = Editor(period_rules(), before + after)
+  editor.move_caret(before.size)
+  play(edit editor, "  ")
+}
+
+const closers: List<Str> = ["", ")", "]", "}", "\"", "'", "”", "’", "»", "’\")"]
+
+test "the period follows any word or number, and what closes after it" {
+  word = each("go", "12", "3.5", "½", "Ⅷ", "٣", "好", "cafe\u{301}", "x.org", "-a", "Yes. No")
+  before = word + each(closers)
+  expect spaced(before) == "{before}. "
+}
+
+test "there's none at the start of a line, or after a mark or a symbol" {
+  start =
+    each("", " ", "a\n", "a\r\n", "a\u{2028}", "a.", "a?", "a!", "a…", "a,", "a (", "a©", "🙂")
+  before = start + each("", "\u{301}", "\u{200d}") + each(closers)
+  expect spaced(before) == "{before}  "
+}
+
+test "there's none in front of the sentence's own ending" {
+  after = each("", " ", "\u{a0}") + each(closers) + each(".", "?", "!")
+  expect spaced("Go", after) == "Go  {after}"
+}
+
+test "other text may follow the caret" {
+  after = each("now.", " Now.", "\n...", ")")
+  expect spaced("Go", after) == "Go. {after}"
+}
+
+test "only two ordinary spaces count" {
+  other = each("\t", "\n", "\u{a0}", "\u{3000}")
+  keys = "Go" + each("{other} ", " {other}", "{other}  ", " {other} ")
+  expect with_periods(keys) == keys
+}
+
+test "a space that was pasted, protected or taken back stays a space" {
+  var editor = Editor(period_rules(), "Go ")
+  expect play(edit editor, " ") == "Go  "
+
+  editor = Editor(period_rules(), "Go")
+  editor.protect([Protection { span: Span(0, 2), grows: true }])
+  expect play(edit editor, "  ") == "Go  "
+
+  expect with_periods("go  ⌫⌫ ") == "Go  "
+}
+
+test "the word stays as the first space left it" {
+  expect with_periods("x teh ⌫ so ") == "X teh. So "
+  expect with_periods("add 1/2  so ") == "Add ½. So "
+  expect with_periods("x fin  ", [("fin", "fin!")]) == "X fin!  "
+}
+
+test "no entry takes the period or its spaces, and an entry's own space doesn't count" {
+  expect with_periods("x a  b ", [("a. b", "no"), (". ", "no"), ("a  ", "no")]) == "X a. B "
+  expect with_periods("x~ ", [("~", " ")]) == "X  "
+}
