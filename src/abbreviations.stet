@@ -15,12 +15,22 @@ pub data Place { position: Size, word: Str = "", after: Str }
 // The longest listed or learned abbreviation in which `place.after` starts with the period or other
 // boundary that ends a later part than the first.
 pub fn find(document: Document, rules: Rules, learning: Learning, place: Place) -> Abbreviation? {
+  find_all(document, rules, learning, place).min_by(abbreviation => abbreviation.start)
+}
+
+// Each such abbreviation, and not just the longest.
+pub fn find_all(
+  document: Document,
+  rules: Rules,
+  learning: Learning,
+  place: Place,
+) -> List<Abbreviation> {
   listed = rules.abbreviations.filter_map(phrase => find_phrase(document, phrase, place))
   learned = learning.exceptions.filter_map(exception => {
     if exception is :abbreviation(phrase) { find_phrase(document, phrase, place) } else { none }
   })
 
-  (listed + learned).min_by(abbreviation => abbreviation.start)
+  listed + learned
 }
 
 // Whether a listed or learned abbreviation ends with `keys`, which were typed at `position`.

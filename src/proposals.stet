@@ -87,7 +87,8 @@ pub fn for_word(
   }
 }
 
-// Ends the sentence at the two spaces before the caret. Returns none if they're to stay spaces.
+// Ends the sentence at the two spaces before the caret, with the rightmost correction first.
+// Returns none if they're to stay spaces.
 fn for_two_spaces(document: Document, rules: Rules, learning: Learning) -> List<Proposal>? {
   if not rules.double_space_period { return none }
 
@@ -98,7 +99,14 @@ fn for_two_spaces(document: Document, rules: Rules, learning: Learning) -> List<
     return none
   }
 
-  [period]
+  // The period may complete an abbreviation on the screen, whose inner periods mustn't leave a
+  // capital. One whose letters a table has changed was neither typed nor shown.
+  place = Place { position: period.span.start, after: "." }
+  shown = abbreviations.find_all(document, rules, learning, place)
+    .filter(each => each.spoilers.is_empty())
+  abbreviation = shown.min_by(each => each.start) else return [period]
+  mends = for_parts(document, rules, learning, abbreviation, place.position)
+  [period] + mends.filter(mend => mend.span.start > abbreviation.start)
 }
 
 // A writer who has rejected the entry for "w/o" or "'90s" doesn't want "witho" or "‘90s" instead.

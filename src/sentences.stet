@@ -42,7 +42,11 @@ fn has_hidden_abbreviation(
   mark = words.last_char(body) else return false
   var start = body.size - mark.utf8_size()
   if document.record_at(position - 1) is some(last) and last.span.end > position { return false }
-  if document.record_at(start) is some(first) { start = first.span.start }
+  if document.record_at(start) is some(first) {
+    // The period for two spaces is the sentence's own, whatever keys came before them.
+    if first.kind is :spacing and first.shown == ". " { return false }
+    start = first.span.start
+  }
 
   keys = document.keys(Span(start, position))
   abbreviations.ends_with_keys(document, rules, learning, start, lead(keys).body)

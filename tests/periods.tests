@@ -131,3 +131,46 @@ test "no entry takes the period or its spaces, and an entry's own space doesn't 
   expect with_periods("x a  b ", [("a. b", "no"), (". ", "no"), ("a  ", "no")]) == "X a. B "
   expect with_periods("x~ ", [("~", " ")]) == "X  "
 }
+
+fn with_abbreviations(keys: Str) -> Text {
+  var rules = period_rules([("yd.", "yard"), ("cafe", "café"), ("prof", "teacher")])
+  rules.add_abbreviations([
+    "sq. ft.", "yd.", "op. café.", "op. teh.", "a. teh. b. c.", "b. c.", "i. e.",
+  ])
+  var editor = Editor(rules)
+  play(edit editor, keys)
+}
+
+test "a period that makes an abbreviation causes no capital" {
+  expect with_periods("see dr  who etc  so e.g  it ") == "See dr. who etc. so e.g. it "
+  expect with_periods("x (etc)  so ") == "X (etc). So "
+}
+
+test "capitals that are rejected after the period teach an abbreviation" {
+  expect with_periods("x 9oz  of ⌫2oz  to ⌫3oz  in ⌫4oz  at ")
+    == "X 9oz. of 2oz. to 3oz. in 4oz. at "
+}
+
+test "a period that completes an abbreviation takes off the capitals inside it" {
+  keys = each("x sq. ft  so ", "x sq  ft  so ", "x sq  ft. so ")
+  expect with_abbreviations(keys) == "X sq. ft. so "
+  expect with_abbreviations("sq. ft  ") == "Sq. ft. "
+  expect with_abbreviations("x op. cafe  so ") == "X op. café. so "
+  expect with_abbreviations("x sq. ft  ⌫") == "X sq. ft  "
+}
+
+test "nothing else in the words before the period changes" {
+  expect with_abbreviations("x op. teh  so ") == "X op. The. So "
+  expect with_abbreviations("x a. teh. b. c  ") == "X a. The. B. c. "
+  expect with_abbreviations("x i. e  ") == "X I. e. "
+}
+
+test "spaces that stay spaces complete no abbreviation" {
+  expect with_abbreviations("x  ⌫x  ⌫x  ⌫sq. ft  ") == "X  x  x  sq. Ft  "
+}
+
+test "the period ends the sentence where a table has replaced an abbreviation" {
+  accepted = each("", "✓")
+  expect with_abbreviations("x yd.  {accepted}so ") == "X yard. So "
+  expect with_abbreviations("x prof  {accepted}so ") == "X teacher. So "
+}
