@@ -15,22 +15,32 @@ pub data Place { position: Size, word: Str = "", after: Str }
 // The longest listed or learned abbreviation in which `place.after` starts with the period or other
 // boundary that ends a later part than the first.
 pub fn find(document: Document, rules: Rules, learning: Learning, place: Place) -> Abbreviation? {
-  find_all(document, rules, learning, place).min_by(abbreviation => abbreviation.start)
-}
-
-// Each such abbreviation, and not just the longest.
-pub fn find_all(
-  document: Document,
-  rules: Rules,
-  learning: Learning,
-  place: Place,
-) -> List<Abbreviation> {
   listed = rules.abbreviations.filter_map(phrase => find_phrase(document, phrase, place))
   learned = learning.exceptions.filter_map(exception => {
     if exception is :abbreviation(phrase) { find_phrase(document, phrase, place) } else { none }
   })
 
-  listed + learned
+  (listed + learned).min_by(abbreviation => abbreviation.start)
+}
+
+// The longest listed or learned abbreviation with an inner period that `shown` ends in, but for its
+// last period. Keys don't count here.
+pub fn awaiting_period(shown: Str, rules: Rules, learning: Learning) -> Abbreviation? {
+  listed = rules.abbreviations.filter_map(phrase => unfinished_start(shown, phrase))
+  learned = learning.exceptions.filter_map(exception => {
+    if exception is :abbreviation(phrase) { unfinished_start(shown, phrase) } else { none }
+  })
+
+  Abbreviation { start: try (listed + learned).min(), spoilers: [] }
+}
+
+fn unfinished_start(shown: Str, phrase: Str) -> Size? {
+  parts = phrase.trim_suffix(".")
+  if not (parts.has('.') and words.ends_with_phrase(shown, parts)) { return none }
+
+  var rest = shown
+  for _ in parts.chars { _ = rest.next_back() }
+  rest.size
 }
 
 // Whether a listed or learned abbreviation ends with `keys`, which were typed at `position`.

@@ -99,13 +99,11 @@ fn for_two_spaces(document: Document, rules: Rules, learning: Learning) -> List<
     return none
   }
 
-  // The period may complete an abbreviation on the screen, whose inner periods mustn't leave a
-  // capital. One whose letters a table has changed was neither typed nor shown.
-  place = Place { position: period.span.start, after: "." }
-  shown = abbreviations.find_all(document, rules, learning, place)
-    .filter(each => each.spoilers.is_empty())
-  abbreviation = shown.min_by(each => each.start) else return [period]
-  mends = for_parts(document, rules, learning, abbreviation, place.position)
+  // The period may complete an abbreviation, whose inner periods mustn't leave a capital.
+  end = period.span.start
+  abbreviation =
+    abbreviations.awaiting_period(document.text[..end], rules, learning) else return [period]
+  mends = for_parts(document, rules, learning, abbreviation, end)
   [period] + mends.filter(mend => mend.span.start > abbreviation.start)
 }
 

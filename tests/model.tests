@@ -1,6 +1,7 @@
 // Plays long random sessions against a model of the host's screen, with one cell for each
 // character. The model doesn't know which corrections should be made. It judges each one that is,
-// by the rules in NOTES.md, and reads abbreviations and flags off its own screen.
+// by the rules in NOTES.md, and reads abbreviations and flags off its own screen. Only of the
+// period for two spaces does it know just when that's due.
 
 import autocorrect { Correction, Edit, Editor, Exception, Patience, Protection, Rules, Span }
 import random
@@ -37,23 +38,32 @@ type Session {
   // The ids of the corrections that a Backspace has to take back.
   latest: List<Int> = [],
   patience: Patience,
+  double_space_period: Bool,
   ledger: Ledger = Ledger {},
   saved: Saved? = none,
   taken_back: TakenBack? = none,
   ids: Set<Int> = Set(),
 }
 
-fn session_rules(patience: Patience) -> Rules {
+fn session_rules(patience: Patience, double_space_period: Bool) -> Rules {
   var rules = sample_rules()
   rules.patience = patience
+  rules.double_space_period = double_space_period
   rules.add_abbreviations(["sq. ft. in oz.", "op. café. p.", "w/o.", "per cu. yd."])
   rules.add_replacements([("w/", "with"), ("etc.", "et cetera."), ("yd.", "yard"), ("ty!", "ta!")])
   rules
 }
 
 fn Session.new(edit rng: random.Rng) -> Session {
-  rules = session_rules(1 + rng.below(3))
-  Session { editor: Editor(rules), listed: rules.abbreviations.keys(), patience: rules.patience }
+  patience = 1 + rng.below(3)
+  double_space_period = rng.below(2) == 0
+  rules = session_rules(patience, double_space_period)
+  Session {
+    editor: Editor(rules),
+    listed: rules.abbreviations.keys(),
+    patience,
+    double_space_period,
+  }
 }
 
 fn shown(cells: [Cell]) -> Text { Text.from_chars(cells.map(cell => cell.shown)) }
@@ -273,11 +283,15 @@ fn Session.judge_capital(self, correction: Correction) {
 
   (start, _) = @indexes(correction.span)
   pressed = keys(@cells[..start]).char_list()
-  if correction.typed != "i" and reading.period_before(pressed, pressed.size) is some(last) {
+  shown_period = reading.period_before(@screen(), start)
+  follows_two_spaces = shown_period is some(at) and @cells[at].keys == "  "
+  if correction.typed != "i"
+      and not follows_two_spaces
+      and reading.period_before(pressed, pressed.size) is some(last) {
     expect reading.abbreviations_in(pressed, @abbreviations()).all(found => found.end != last + 1)
   }
 
-  period = reading.period_before(@screen(), start) else return
+  period = shown_period else return
   for found in reading.abbreviations_in(@screen(), @abbreviations()) {
     // The table gives "i" its capital wherever it's a word.
     is_from_table = correction.typed == "i" and start >= found.end
@@ -298,9 +312,8 @@ fn Session.judge_run_on(self, latest: [Int]) {
 }
 
 // Rule 4: typing an abbreviation's last period takes off the capitals that its inner ones caused.
-// Its parts count both as they're shown and as they were typed.
-fn Session.judge_last_period(self) {
-  (caret, _) = @indexes(@selection)
+// Its parts count both as they're shown and as they were typed. `caret` is just after that period.
+fn Session.judge_last_period(self, caret: Int) {
   for is_as_typed in [false, true] {
     var screen = List<Char>(), sources = List<Int>()
     for index, cell in @cells[..caret] {
@@ -323,6 +336,32 @@ fn Session.judge_last_period(self) {
   }
 }
 
+// Whether the key that's just been typed is the second of two spaces that end a sentence.
+fn Session.is_period_due(self) -> Bool {
+  (caret, _) = @indexes(@selection)
+  @double_space_period
+    and reading.ends_sentence_by_spaces(@screen(), caret)
+    and @cells[caret - 2..caret].all(cell => cell.id is none)
+    and @can_change(caret - 2, caret)
+    and not @ledger.learned.has(:spacing("  "))
+}
+
+// The period changes nothing but its two spaces, unless it completes an abbreviation on the screen.
+fn Session.judge_reach(self, edits: [Edit]) {
+  (caret, _) = @indexes(@selection)
+  ended = @screen()[..caret - 2] + ['.']
+  expect edits.first() == Edit { span: Span(@selection.end - 2, @selection.end), text: ". " }
+  expect edits.size == 1
+    or reading.abbreviations_in(ended, @abbreviations()).any(found => found.end == ended.size)
+}
+
+// Rules 10 and 11: a key adds a period just when one is due.
+fn Session.judge_period(self, is_due: Bool) {
+  made = @editor.underlines().filter(underline => @latest.has(underline.id))
+  expect made.any(underline => underline.kind is :spacing and underline.shown == ". ") == is_due
+  if is_due { @judge_last_period(@indexes(@selection).0 - 1) }
+}
+
 // It's a rejection if the correction is one of `counted`.
 fn Session.take_back(edit self, change: Edit, counted: [Correction]) {
   (start, end) = @indexes(change.span)
@@ -342,10 +381,13 @@ fn Session.press(edit self, key: Char) {
   expect edits[0] == Edit { span: @selection, text: "{key}" }
   @write_at_caret("{key}", is_typed: true)
   after = shown(@cells).size - @selection.end
+  is_period_due = @is_period_due()
+  if is_period_due { @judge_reach(edits[1..]) }
   @judge_edits(edits[1..])
   caret = shown(@cells).size - after
   expect @editor.selection() == Span(caret, caret)
-  if key == '.' { @judge_last_period() }
+  @judge_period(is_period_due)
+  if key == '.' { @judge_last_period(@indexes(@selection).0) }
   if key is '"' | '\'' { @judge_quote(key) }
   if unicode.is_letter(key) or key.is_digit() { @judge_run_on(latest) }
   if unicode.is_lower(key) { @judge_letter() }
@@ -556,7 +598,7 @@ test "random sessions keep every rule" (seed: u32) {
 
 // Few words and many Backspaces, so that rejections pile up for accepting and erasing to meet.
 fn Session.quarrel(edit self, edit rng: random.Rng) {
-  phrases: List<Str> = ["9oz. so ", "lb. so ", "oz. to ", "teh ", "teh\"", " \"", "a,b"]
+  phrases: List<Str> = ["9oz. so ", "lb. so ", "oz. to ", "teh ", "teh\"", " \"", "a,b", "a  "]
   for key in phrases[rng.below(phrases.size)].chars { @press(key) }
   if rng.below(3) > 0 { @backspace() }
   @check()
@@ -571,14 +613,16 @@ test "a loaded editor goes on in a new text just as the one that saved does" (se
   var session = Session(edit rng)
   for _ in 0..25 { session.quarrel(edit rng) }
 
-  var loaded = Editor(session_rules(session.patience))
+  var loaded = Editor(session_rules(session.patience, session.double_space_period))
   loaded.load_memory(session.editor.memory())
 
   var saver = copy session.editor
   saver.protect([])
   saver.select(0, saver.text().size)
   _ = saver.paste("")
-  choices: List<Str> = ["9oz. so ", "lb. so ", "oz. to ", "teh ", "\"", "a,b", "⌫", "⌫", "⌫", "✓"]
+  choices: List<Str> = [
+    "9oz. so ", "lb. so ", "oz. to ", "teh ", "\"", "a,b", "a  ", "⌫", "⌫", "⌫", "✓",
+  ]
   for _ in 0..40 {
     next = choices[rng.below(choices.size)]
     expect play(edit loaded, next) == play(edit saver, next) and loaded.memory() == saver.memory()
@@ -663,9 +707,37 @@ test "a flag stays as it was typed, among caret moves, pastes and reverts" (seed
   play_phrases(phrases, seed)
 }
 
+test "two spaces end a sentence, among caret moves, pastes and reverts" (seed: u32) {
+  set_time_limit(120s)
+  phrases: List<Str> = [
+    "so  teh  ",
+    "teh   so ",
+    `("so")  so `,
+    "1/2  so ",
+    "so.  ",
+    "so?)  ",
+    "\n  ",
+    "ty!  ",
+    "w/  so ",
+    " -a  --  ",
+    " dr  so ",
+    " etc.  so ",
+    " yd.  so ",
+    " u  s  a  so ",
+    " sq. ft  in oz  so ",
+    " op. cafe  p  so ",
+    " i. teh  so  so ",
+    " per cu  yd  so ",
+  ]
+
+  play_phrases(phrases, seed)
+}
+
 test "reverting every correction gives back the keys" (picks: List<u8>, others: Text) {
   pressed = picks.map(pick => fragments[Int(pick) % fragments.size]).join("") + others
-  var editor = Editor(sample_rules())
+  var rules = sample_rules()
+  rules.double_space_period = each(false, true)
+  var editor = Editor(rules)
   _ = editor.press_each(pressed)
   for id in editor.underlines().map(underline => underline.id) { _ = editor.revert(id) }
   expect editor.text() == pressed

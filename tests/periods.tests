@@ -174,3 +174,21 @@ test "the period ends the sentence where a table has replaced an abbreviation" {
   expect with_abbreviations("x yd.  {accepted}so ") == "X yard. So "
   expect with_abbreviations("x prof  {accepted}so ") == "X teacher. So "
 }
+
+test "a part that has had an exception since goes back to its keys, to lose its capital" {
+  var rules = period_rules([("cafe", "café")])
+  rules.add_abbreviations(["op. café."])
+  var editor = Editor(rules)
+  expect play(edit editor, "x op. cafe ") == "X op. Café "
+  editor.add_exception(:word("cafe"))
+  expect play(edit editor, " ") == "X op. cafe. "
+}
+
+test "the end of a longer word on the screen starts no abbreviation" {
+  var editor = Editor(period_rules([("w/", "with")]))
+  editor.add_exception(:abbreviation("u. s."))
+  _ = play(edit editor, "x u. s  w/")
+  editor.move_caret(0)
+  editor.move_caret(editor.text().size)
+  expect play(edit editor, "u. s  ") == "X u. s. withu. S. "
+}

@@ -7,6 +7,8 @@ pub data Stretch { start: Int, end: Int }
 
 fn is_alphanumeric(c: Char) -> Bool { unicode.is_letter(c) or c.is_digit() }
 
+fn is_closing(c: Char) -> Bool { c is ')' | '"' | '\'' | '”' | '’' }
+
 // Where the run of characters that pass a test starts, going back from `end`.
 fn run_start(screen: [Char], end: Int, test: fn(Char) -> Bool) -> Int {
   (screen[..end].find_last_where(c => not test(c)) else -1) + 1
@@ -39,9 +41,18 @@ pub fn abbreviations_in(screen: [Char], abbreviations: [Text]) -> List<Stretch> 
 pub fn period_before(screen: [Char], word: Int) -> Int? {
   opened = run_start(screen, word, c => c is '(' | '"' | '\'' | '“' | '‘' | '’')
   spaced = run_start(screen, opened, c => c.is_space())
-  closed = run_start(screen, spaced, c => c is ')' | '"' | '\'' | '”' | '’')
+  closed = run_start(screen, spaced, is_closing)
   is_blank_line = screen[spaced..opened].count(c => c == '\n') > 1
   if screen.get(closed - 1) == '.' and not is_blank_line { closed - 1 } else { none }
+}
+
+// Whether two spaces end at `caret`, follow a word or a number, and have no ending after them.
+pub fn ends_sentence_by_spaces(screen: [Char], caret: Int) -> Bool {
+  if not screen[..caret].ends_with([' ', ' ']) { return false }
+
+  last = screen[..caret - 2].last_where(c => not is_closing(c)) else return false
+  next = screen[caret..].first_where(c => c != ' ' and not is_closing(c)) else '\n'
+  (is_alphanumeric(last) or last == '½') and next is not '.' | '?' | '!'
 }
 
 // Whether a character is in a flag, which is one of the runs between white space.
