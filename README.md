@@ -100,6 +100,25 @@ fn keep_all(edit editor: Editor, edit memory: Text) {
 
 A memory holds the exceptions and the rejections that still count, and so it holds those words of the writer's, but nothing else of their text.
 
+## Two spaces for a period
+On a phone, people expect two taps of the space bar to end a sentence. That's off unless you turn it on, and it doesn't depend on `rules.spacing`.
+
+```stet
+import local/autocorrect { Editor }
+import local/autocorrect/english
+
+fn main() {
+  var rules = english.rules()
+  rules.double_space_period = true
+
+  var editor = Editor(rules)
+  _ = editor.press_each("we left  (at 12)  it rained!  ")
+  Console.print(editor.text())  // We left. (At 12). It rained!
+}
+```
+
+The period and its space are one spacing correction, to take back or accept as any other. Its exception is `:spacing("  ")`, which also keeps two spaces between words. Where the period makes a listed or learned abbreviation, it causes no capital, just as if it had been typed: `dr` and two spaces give `dr. `, and the next word stays as it is.
+
 ## What gets corrected
 | Kind | Examples | To turn it off |
 |-|-|-|
@@ -107,6 +126,7 @@ A memory holds the exceptions and the rejections that still count, and so it hol
 | Capitals | The first word of a sentence or a line, unless it follows an abbreviation (`9a.m. to`) or is inside one (`sq. ft.`, if that's listed) | `rules.capitals = false` |
 | Quotes | `"it's"` → `“it’s”`, while `5'10"` stays. With the starter tables, `'90s` → `’90s` | `rules.quotes = false` |
 | Spacing | `a , b` and `a,b` → `a, b`, and two spaces between words → one | `rules.spacing = false` |
+| Periods | Two spaces after a word or a number → a period and a space | It's off unless you set `rules.double_space_period = true` |
 
 A command's flag, such as `--all` or `-for-i`, stays as it's typed. So does an address or a path, such as `mary-ann@x.org` or `package-lock.json`. Both quotes of `--msg="a b"` stay straight.
 
@@ -142,6 +162,7 @@ These hold for every call that returns, with any tables and any text. The claims
 
 ## What's only tested
 - **Which corrections are chosen,** and that any is made at all. That includes rule 4, that an abbreviation's periods leave no capital, that a flag or an address stays as it's typed, that a value's quotes stay straight, and how case is ignored. An abbreviation or an address that's completed by a paste, or by editing its middle, keeps the corrections that it already had, and so does one whose corrections were accepted. That an abbreviation under an accepted correction causes no capital is only tested too.
+- **When two spaces become a period.** That includes rules 10 and 11: there's none with the setting off, at the start of a line, or after a sentence's own ending. Once it's made, the table above covers it as it does any correction.
 - **That no call panics.** Indexes and character boundaries are checked at run time. So is that a correction replaces some text and shows some, and that the ones Backspace is to take back still stand.
 
-Random sessions (tests/model.tests) mix keys, caret moves, pastes, reverts, the host's edits, exceptions, accepting, saving and loading, and overlapping and growing protected spans. They judge all nine rules and the rules for flags, their values and entries that end in a symbol against a model of the host's screen and a slow one of the memory (tests/ledger.tests).
+Random sessions (tests/model.tests) mix keys, caret moves, pastes, reverts, the host's edits, exceptions, accepting, saving and loading, and overlapping and growing protected spans. Half of them have `double_space_period` on. They judge the numbered rules and the rules for two spaces, flags, their values and entries that end in a symbol against a model of the host's screen and a slow one of the memory (tests/ledger.tests).

@@ -1,6 +1,7 @@
 // Types a megabyte, which is about a novel, then edits its start and reverts its corrections. Then
-// it types one on a single line, where a quote could look back a long way. Last, it carries a large
-// memory to another editor, and accepts a megabyte there.
+// it types one on a single line, where a quote could look back a long way, and one whose sentences
+// end with two spaces. Last, it carries a large memory to another editor, and accepts a megabyte
+// there.
 
 import autocorrect { Editor, Span }
 import ../english
@@ -15,6 +16,14 @@ fn can_type_one_line() -> Bool {
   var editor = Editor(rules)
   _ = editor.press_each(`thx! w/o w/ etc. so -m="a b" it's "c". `.repeat(26_000))
   editor.text() == `Thanks! w/o with et cetera. so -m="a b" it’s “c”. `.repeat(26_000)
+}
+
+fn can_end_sentences() -> Bool {
+  var rules = english.rules()
+  rules.double_space_period = true
+  var editor = Editor(rules)
+  _ = editor.press_each(`we left  (at 9 p.m)  say "teh"  no!  `.repeat(28_000))
+  editor.text() == `We left. (At 9 p.m). Say “the”. No!  `.repeat(28_000)
 }
 
 // A different word of letters for each number.
@@ -69,6 +78,11 @@ fn main() -> u8 {
 
   if not can_type_one_line() {
     Log.line("the long line is wrong")
+    return 1
+  }
+
+  if not can_end_sentences() {
+    Log.line("the sentences that end with two spaces are wrong")
     return 1
   }
 
