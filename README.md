@@ -147,18 +147,24 @@ In a megabyte of text with 117,000 corrections, a key took about 3 µs at the en
 Rejections count until they're explained or cancelled, and a memory with many is slower. With 1,000 of them, loading took 10 ms and accepting that whole megabyte 0.6 s. With 5,000, those took 160 ms and 2.7 s, and a rejection under 1 ms.
 
 ## What's proved
-These hold for every call that returns, with any tables and any text. The claims are on the `Editor`'s own calls in autocorrect.stet, and proved.stet puts several calls together. The numbers are those of the rules in NOTES.md.
+These hold for every call that returns, with any tables and any text. The numbers are those of the rules in NOTES.md. The claims are in autocorrect.stet and proved.stet.
 
-| Rule | What's proved | Where the proof stops |
+| Rule | What's proved | What's only tested |
 |-|-|-|
-| 1. Backspace | After `press` or `finish_word` has made corrections, Backspace takes back all of them and no others. That leaves the text that you had, with the key in it. Where the key swallowed or withdrew an earlier correction, as `---` does `--`, what was typed is back there too | The same after `press_each`, what ends "right after", and what a plain Backspace deletes are only tested |
-| 2. Taken back | What Backspace or `revert` puts back is marked as off limits, and the mark follows it through every call. No correction changes a marked byte | That the rest of its word is left alone is only tested |
-| 3. Pasted and protected | The starting text, pastes and the host's edits are marked in the same way. Protected bytes stay protected until the next `protect`, and no correction changes one. A key that `press` types inside a protected span, or at the edge of one that grows, is protected too | The same for `press_each`, that a span covers no more than it should, that an empty one stays in place, and that one goes on growing are only tested |
-| 5. Underlines | They're in order, never overlap, have different ids, and each covers exactly its corrected text. One that no edit touches moves with its text, and keeps its record of what was typed. `revert` puts that record in its place, and changes no other text | |
-| 6. Learning | Backspace and `revert` count one rejection for each correction that they take back, except for a quote that one Backspace takes back together with a word's replacement or capital. A second Backspace straight after puts the memory back as it was. Only those two calls, accepting, loading, and adding or removing an exception change the memory. A correction isn't made if it has an exception, or has `patience` rejections that haven't been erased, cancelled, cleared by `remove_exception` or replaced by a load. Backspace and `revert` learn no exception from fewer than `patience` rejections | Here two corrections are the same if they have the same `suspects`, the exceptions that would prevent them. That each has the right ones, and at least one, is only tested. So is that each has the right `kind`, which is what tells a quote from a word, and what ends "straight after" |
-| 7. Edits | The edits that a call returns, made in order, turn the text that you had into the editor's | Where the caret ends up after an edit is only tested |
-| 8. Saving and loading | A memory that's saved and then loads has every exception that it had. Under the same patience or a higher one, it has just the same exceptions and rejections, in the same order. A load changes no text or underline, nor what Backspace would take back, and one that's refused changes nothing | The round trip is proved of the two functions that `memory` and `load_memory` call. That a saved memory is never refused, that other texts are, what a lower patience learns, and that the loaded editor then corrects alike are only tested |
-| 9. Accepting | It changes no text, selection or exception. Just the corrections that were named lose their underlines, and their text is marked as pasted text is. Each exception that rejecting one would have counted towards loses one rejection, if it has any, and no other does | That it's the oldest rejection that goes, and that `rejection_counts` reports the counts, are only tested |
+| 1. Backspace | Right after `press` or `finish_word` has made corrections, Backspace takes back all of them and no others. That leaves the text that you had, with the key in it. If the key replaced or withdrew an earlier correction, as `---` does `--`, what was typed is back there too | What an ordinary Backspace deletes |
+| 2. Taken back | No correction changes the characters that Backspace or `revert` has put back, however you edit around them | That the rest of their word is left alone |
+| 3. Pasted and protected | No correction changes the starting text, a paste, a host's edit or protected text. Text stays protected until the next `protect`. A key that `press` types inside a protected span, or at the edge of one that grows, is protected too | That a span covers no more than it should, that an empty one keeps its place, and that one marked `grows` keeps growing |
+| 5. Underlines | They're in order, never overlap and have different ids, and each covers exactly its corrected text. One that no edit touches moves with its text, and remembers what was typed. `revert` puts that back, and changes no other text | |
+| 6. Counting | Backspace and `revert` count one rejection for each correction that they take back. A quote isn't counted if one Backspace takes it back together with a word's replacement or capital. A second Backspace right after puts the memory back as it was. Nothing else changes the memory, apart from accepting, loading, and adding or removing an exception | That each correction has the right `kind`, which tells a quote from a word |
+| 6. Learning | A correction isn't made if an exception applies to it, or if it has `patience` rejections that still count. Erasing, accepting, `remove_exception` and loading can clear those. Backspace and `revert` learn no exception from fewer than `patience` rejections | That each correction is matched with the right exceptions, and at least one. For example, that rejecting `teh` counts towards the word `teh`, and that this exception applies to the next `teh` |
+| 7. Edits | The edits that a call returns, made in order, turn the text that you had into the editor's. That each edit lies inside that text, and cuts no character, is checked on every call | Where the caret ends up |
+| 8. Saving and loading | If a saved memory is read back, it has every exception that it had. With the same patience or a higher one, it has just the same exceptions and rejections, in the same order. Loading changes no text or underline, nor what Backspace would take back. A load that's refused changes nothing | That `memory` and `load_memory` use the proved writer and reader correctly, and that the loaded editor then corrects alike. That a saved memory is never refused, and that other texts are. What a lower patience learns |
+| 9. Accepting | It changes no text, selection or exception. Only the corrections that you name lose their underlines, and no correction changes their text again. Each cancels one rejection, if there is one, of every exception that rejecting it would have counted towards, and of no other | That it's the oldest rejection that goes |
+
+Several of these rules share three more gaps, which are only tested:
+- What ends "right after", for both the first Backspace and the second.
+- That `press_each` acts as `press` does for Backspace, and for keys that are typed in a protected span.
+- That `exceptions()` and `rejection_counts()` report the memory correctly.
 
 ## What's only tested
 - **Which corrections are chosen,** and that any is made at all. That includes rule 4, that an abbreviation's periods leave no capital, that a flag or an address stays as it's typed, that a value's quotes stay straight, and how case is ignored. An abbreviation or an address that's completed by a paste, or by editing its middle, keeps the corrections that it already had, and so does one whose corrections were accepted. That an abbreviation under an accepted correction causes no capital is only tested too.
