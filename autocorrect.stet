@@ -19,7 +19,7 @@ import ./src/proposals
 import ./src/protection
 import ./src/rules
 import ./src/spans { edited, replayed }
-import ./src/tracking { keeps, landing, spares, writes_off_limits }
+import ./src/tracking { keeps, keeps_selection, landing, spares, writes_off_limits }
 
 pub type Patience = learning.Patience
 
@@ -367,6 +367,7 @@ pub fn Editor.note_edit(edit self, change: Edit) fails BadPosition {
       )
   }
 
+  claim if succeeds { keeps_selection(@document, old @document, change) }
   claim if fails { identical(self, old self) }
 
   @check_span(change.span)

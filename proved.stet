@@ -6,7 +6,7 @@ import ./src/learning { Exception, Learning, Patience, times }
 import ./src/memory
 import ./src/originals { uncorrected }
 import ./src/spans { Edit, edited }
-import ./src/tracking { landing }
+import ./src/tracking { is_inside, landing }
 
 // Rule 1, however many corrections the key makes, and whichever earlier ones they swallow. Returns
 // false if it makes none.
@@ -69,6 +69,26 @@ pub fn paste_then_type(edit editor: Editor, pasted: Str, caret: Int, keys: Str) 
   _ = editor.paste(pasted)
   editor.move_caret(caret)
   editor.press_each(keys)
+}
+
+// Rule 12. So does what someone else puts beside the selection, when the writer then types over it.
+pub fn note_then_type(edit editor: Editor, change: Edit, keys: Str) -> List<Edit> {
+  claim if succeeds and not is_inside(change, (old editor).selection()) {
+    outlasts(change.text.bytes, change.span.start, result, editor.text().bytes)
+  }
+
+  editor.note_edit(change)
+  editor.press_each(keys)
+}
+
+// And when they paste over it, or cut it.
+pub fn note_then_paste(edit editor: Editor, change: Edit, pasted: Str) -> List<Edit> {
+  claim if succeeds and not is_inside(change, (old editor).selection()) {
+    outlasts(change.text.bytes, change.span.start, result, editor.text().bytes)
+  }
+
+  editor.note_edit(change)
+  editor.paste(pasted)
 }
 
 // Whether no edit touches a byte of `part`, which began at `start`, and `text` still has each one.

@@ -59,6 +59,36 @@ pub spec fn writes_off_limits(after: Document, before: Document, edits: [Edit]) 
   }
 }
 
+// Whether what an edit has left of the selected text is selected, and nothing else is, apart from
+// its own text if it was made inside the selection.
+pub spec fn keeps_selection(after: Document, before: Document, change: Edit) -> Bool {
+  every at in 0..after.text.size {
+    is_selected(after, at)
+      == if at < change.span.start {
+        is_selected(before, at)
+      } else if at < change.span.start + change.text.size {
+        is_inside(change, before.selection)
+      } else {
+        is_selected(before, at - change.growth())
+      }
+  }
+}
+
+spec fn is_selected(document: Document, at: Int) -> Bool {
+  document.selection.start <= at < document.selection.end
+}
+
+// Whether an edit inserts its text strictly inside a span, or replaces text that's wholly inside
+// it.
+pub spec fn is_inside(change: Edit, outer: Span) -> Bool {
+  Span { start, end } = change.span
+  if start == end {
+    outer.start < start < outer.end
+  } else {
+    outer.start <= start and end <= outer.end
+  }
+}
+
 pub proof fn landing_in_parts(start: Int, size: Int, first: [Edit], second: [Edit]) {
   claim landing(start, size, first + second)
     == if landing(start, size, first) is some(at) { landing(at, size, second) } else { none }

@@ -448,8 +448,17 @@ fn Session.note_edit(edit self, change: Edit) {
     @move_on()
   }
 
+  (first_selected, last_selected) = @indexes(@selection)
+  (first_replaced, last_replaced) = @indexes(change.span)
   @editor.note_edit(change)
   @change_by_hand(change, is_typed: false)
+
+  // Selected text fares as protected text does. With none left, there's a caret where it ended.
+  selected = Fence { before: first_selected, inside: last_selected - first_selected, grows: false }
+  @selection = match selected.after(first_replaced, last_replaced, change.text.char_count()) {
+    some(left) => Span(@position(left.before), @position(left.before + left.inside))
+    none => Span(@selection.end, @selection.end)
+  }
 }
 
 fn Session.protect(edit self, protected: [Protection]) {

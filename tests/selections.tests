@@ -29,3 +29,20 @@ expect after_edit(6, 8, "XY").selection() == Span(4, 6)
 expect after_edit(4, 5, "XY").selection() == Span(4, 8)
 expect after_edit(5, 5, "X").selection() == Span(4, 8)
 expect after_edit(7, 7, "X").selection() == Span(4, 7)
+
+test "erasing selected text deletes what the writer selected, and nothing that was put beside it" {
+  (first, last) = (each(0..=4), each(0..=4))
+  (start, end) = (each(0..=4), each(0..=4))
+  if last <= first or end < start { return }
+
+  var editor = Editor(english.rules(), "abcd")
+  editor.select(first, last)
+  editor.note_edit(Edit { span: Span(start, end), text: "XY" })
+  if not editor.selection().is_empty() { _ = editor.backspace() }
+
+  is_inside = if start == end { first < start < last } else { first <= start and end <= last }
+  expect editor.text().contains("XY") == not is_inside
+  for at, letter in "abcd".char_list() {
+    expect editor.text().char_list().has(letter) == not (first <= at < last or start <= at < end)
+  }
+}
