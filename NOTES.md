@@ -15,6 +15,7 @@
 9. Accepting never changes my text, and never teaches an exception.
 10. Unless the developer turns on `double_space_period`, two spaces add no period, and nothing else is corrected or learned differently for that setting.
 11. Two spaces never add a period at the start of a line, or to a sentence that already ends in a period, a question mark or an exclamation mark.
+12. Typing, pasting or erasing over selected text never deletes what someone else put beside it.
 
 ## Other rules
 **Words and tables**
@@ -59,6 +60,7 @@
 - "Right after" ends with any other key, a paste, a revert, a real move of the caret, a host's edit between the correction and the caret, or accepting a correction that Backspace would take back. Otherwise Backspace deletes one visible character.
 - Editing inside a correction by hand removes its underline, and what's left of it isn't corrected again. That isn't counted as a rejection.
 - Text that replaces a selection joins a protected span only if the whole selection was inside it. A span ends when its text is replaced together with text outside it, even if it grows.
+- A host's edit joins the selection only if it's inserted strictly inside it, or replaces text that's wholly inside it. Otherwise just what's left of the selected text stays selected. If none is left, there's a caret after the edit's text.
 - The starting text and the host's own edits count as pasted. A word with any pasted, restored, accepted or protected character is left alone.
 
 **Learning**

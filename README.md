@@ -51,7 +51,7 @@ Keep one `Editor` for each text field. **Positions count UTF-8 bytes.** One that
 | The caret or the selection moves | `move_caret(position)`, `select(anchor, head)` |
 | A message is about to be sent, with its last word unfinished | `finish_word()` |
 | The writer rejects an underlined correction | `revert(underline.id)` |
-| You changed the text yourself, as for Delete, undo or a collaborator | `note_edit(change)` |
+| You changed the text yourself, as for Delete, undo or a collaborator | `note_edit(change)`. Its text joins the selection only if it's inserted strictly inside it, or replaces text that's wholly inside it |
 | You know where the code is | `protect([Protection { span }])`. With `grows: true`, it also takes in what's typed at its edges |
 | You draw the text | `underlines()`, each with its `span`, `kind`, `typed` and `shown` |
 | The writer keeps one correction, or all that lie wholly inside a span | `accept(underline.id)`, `accept_within(span)` |
@@ -160,6 +160,7 @@ These hold for every call that returns, with any tables and any text. The number
 | 7. Edits | The edits that a call returns, made in order, turn the text that you had into the editor's. That each edit lies inside that text, and cuts no character, is checked on every call | Where the caret ends up |
 | 8. Saving and loading | If a saved memory is read back, it has every exception that it had. With the same patience or a higher one, it has just the same exceptions and rejections, in the same order. Loading changes no text or underline, nor what Backspace would take back. A load that's refused changes nothing | That `memory` and `load_memory` use the proved writer and reader correctly, and that the loaded editor then corrects alike. That a saved memory is never refused, and that other texts are. What a lower patience learns |
 | 9. Accepting | It changes no text, selection or exception. Only the corrections that you name lose their underlines, and no correction changes their text again. Each cancels one rejection, if there is one, of every exception that rejecting it would have counted towards, and of no other | That it's the oldest rejection that goes |
+| 12. Selection | After `note_edit`, what's left of the selected text is selected, and nothing else is, apart from the text of an edit that was made inside it. Typing or pasting next changes none of what the edit put outside it | That Backspace deletes just the selection, and where a bare caret goes |
 
 Several of these rules share three more gaps, which are only tested:
 - What ends "right after", for both the first Backspace and the second.

@@ -354,7 +354,7 @@ pub fn Editor.select(edit self, anchor: Int, head: Int) fails BadPosition {
 }
 
 // Reports a change that the host has already made to its own copy, such as a forward delete, an
-// undo or a collaborator's edit.
+// undo or a collaborator's edit. Its text joins the selection only if it's made inside that.
 pub fn Editor.note_edit(edit self, change: Edit) fails BadPosition {
   claim fails == not change.span.fits((old self).text())
   claim if succeeds { @text().bytes == replayed((old self).text().bytes, [change]) }
@@ -379,7 +379,7 @@ pub fn Editor.note_edit(edit self, change: Edit) fails BadPosition {
     @move_on()
   }
 
-  @document.write(change, is_typed: false)
+  @document.write_for_host(change)
   _ = @document.take_edits()
 }
 

@@ -228,6 +228,14 @@ pub fn Document.write_at_caret(edit self, text: Str, is_typed: Bool) {
   @selection = Span(caret, caret)
 }
 
+// Makes someone else's change. The selection keeps to its own text, as a protected span does, and
+// is a caret if none of that is left.
+pub fn Document.write_for_host(edit self, change: Edit) {
+  left = Protection { span: @selection }.after(change)
+  @write(change, is_typed: false)
+  @selection = left?.span else Span(@selection.end, @selection.end)
+}
+
 pub fn Document.correction_ending_at(self, end: Size) -> read Correction? {
   ending_at(@corrections, end)
 }

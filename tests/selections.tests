@@ -46,3 +46,7 @@ test "erasing selected text deletes what the writer selected, and nothing that w
     expect editor.text().char_list().has(letter) == not (first <= at < last or start <= at < end)
   }
 }
+
+// Nothing of "two" is left.
+expect after_edit(3, 7, "XY").selection() == Span(5, 5)
+expect after_edit(4, 8, "XY").selection() == Span(6, 6)
