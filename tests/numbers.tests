@@ -1,5 +1,7 @@
 // No entry replaces part of a number or a citation.
 
+import autocorrect { Editor }
+import ../english
 import ./typing { english_editor, has_counts, in_english, play }
 
 test "a fraction stays where a comma joins it to a digit, and that's no rejection" {
@@ -15,3 +17,66 @@ expect in_english("a 501(c)(3) under 12(c) by Acme(tm) (c) 2027 ")
 
 // These are the limits.
 expect in_english("So 365(tm) f(c) ") == "So 365(tm) f© "
+
+// An editor in which one rejection would be enough to learn from, with an entry that shows "§".
+fn editor_with(entry: Str) -> Editor {
+  var rules = english.rules()
+  rules.patience = 1
+  rules.add_replacements([(entry, "§")])
+  Editor(rules, "So ")
+}
+
+test "an entry is replaced just if no comma joins one of its own digits to another" {
+  (entry, starts_with_digit, ends_with_digit) = each(
+    ("1/2", true, true),
+    ("2nite", true, false),
+    ("b4", false, true),
+    ("٣x٣", true, true),
+    ("omw", false, false),
+  )
+
+  (before, joins_before) =
+    each(("", false), ("1,", true), ("٣,", true), ("1, ", false), ("),", false), ("1,,", false))
+  (after, joins_after) =
+    each(("", false), (",000", true), (",٣", true), (", 0", false), (",)", false), (",,0", false))
+
+  var editor = editor_with(entry)
+  is_joined = (starts_with_digit and joins_before) or (ends_with_digit and joins_after)
+  expect play(edit editor, "{before}{entry}{after} ")
+    == "So {before}{if is_joined { entry } else { "§" }}{after} "
+
+  expect editor.underlines().is_empty() == is_joined and editor.exceptions().is_empty()
+}
+
+test "a number that has an entry in it ends up as it was typed, whichever key comes last" {
+  (number, entry) =
+    each(("1/2,5", "1/2"), ("5,1/2", "1/2"), ("7,5", "7,"), ("7,5", ",5"), ("7,5", "7"))
+  last = each(0..number.size)
+  var editor = editor_with(entry)
+  _ = play(edit editor, "{number[..last]} {number[last + 1..]} ")
+
+  // The first space holds that key's place.
+  place = editor.text().bytes[3..].find(' ') else panic("two spaces were typed")
+  editor.select(3 + place, 4 + place)
+  _ = play(edit editor, number[last..last + 1])
+  _ = editor.finish_word()
+  expect editor.text() == "So {number} " and editor.exceptions().is_empty()
+}
+
+test "an entry is replaced after a digit unless it starts with an opening bracket" {
+  (entry, is_bracketed) = each(
+    ("(c)", true),
+    ("[x]", true),
+    ("\{a", true),
+    ("（c）", true),
+    ("->", false),
+    (":)", false),
+    ("„x", false),
+    ("«x»", false),
+  )
+
+  (before, is_digit) = each(("501", true), ("٣", true), ("5 ", false), ("5f", false), ("5)", false))
+  var editor = editor_with(entry)
+  expect play(edit editor, "{before}{entry} ")
+    == "So {before}{if is_bracketed and is_digit { entry } else { "§" }} "
+}
