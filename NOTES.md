@@ -22,6 +22,8 @@
 - Any key but a letter, a digit, an accent, an apostrophe or one of ``@ / \ _ = # $ % & + ^ | ` `` finishes a word. Moving the caret or pasting doesn't.
 - An entry that ends in a symbol is replaced as soon as it's complete. If it starts with a letter, it gets a sentence's capital as any other entry does (`thx!`). The longest entry wins, and it's matched against the keys, so `---` is found after `--` has become a dash.
 - If such an entry's text ends in a letter or a digit, and the very next key is a letter or a digit, the replacement is withdrawn (`w/o`), and that isn't a rejection. A longer entry is still found when it's finished. The key has to come "right after", as a Backspace does, so a letter that's added later leaves the replacement.
+- An entry isn't replaced where a comma joins its first or last digit to another digit (`1/2,000`, `1,3/4`). Typing that digit or that comma later, on either side, withdraws it, and that isn't a rejection. A number that's completed by a paste, a deletion or a host's edit keeps the corrections that it had.
+- An entry that starts with an opening bracket, of any script, isn't replaced straight after a digit. For both rules, the digit beside the entry is judged as it's shown, so `½` isn't one.
 - An entry in lower case also matches with capitals, and passes them on. One with capitals only matches exactly. A table with an empty text on either side is refused whole.
 - Entries in lower case that differ only in `σ` and `ς` are the same entry, so the later one wins. An exception is kept and listed with `σ`, and can be added or removed with either.
 - Nothing is replaced in what looks like an address or a path, or straight after hyphens that start a word and are still hyphens (`-Teh`). If the key after a period or a colon shows that it was inside an address or an abbreviation (`www.e`, `U.S`), the correction before it is withdrawn, and that isn't a rejection.

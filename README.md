@@ -130,12 +130,15 @@ The period and its space are one spacing correction, to take back or accept as a
 
 A command's flag, such as `--all` or `-for-i`, stays as it's typed. So does an address or a path, such as `mary-ann@x.org` or `package-lock.json`. Both quotes of `--msg="a b"` stay straight.
 
+No entry is replaced where a comma joins its first or last digit to another digit, as in `1/2,000` or `1,3/4`. One that was replaced already is withdrawn when that digit is typed, but not when it's pasted. Nor is an entry that starts with an opening bracket replaced straight after a digit, as in `501(c)(3)`.
+
 Where case is ignored, in abbreviations, entries and exceptions, `Σ`, `σ` and `ς` are one letter. Otherwise it's ignored letter by letter, and by no language's own rules, so `ß` doesn't match `SS`.
 
 Some things can't be told from prose:
 - The words of a flag's value after its first space are corrected, so `--msg="a teh"` becomes `--msg="a the"`. So is all of a value that has no `=`: `-m "a b"` becomes `-m “a b”`. In single quotes, an apostrophe ends the value, as it does for a shell.
 - `ls -a . ` and `git add . then` look like slips, so they lose the space before the period. It's up to the host to `protect` commands.
 - `--` in front of an address is a dash, which suits `so--e.g.` but breaks a bare `xn--bcher.com`.
+- Only a digit marks a citation, so `365(tm)` stays, and `f(c)` still becomes `f©`.
 - A bare `'99` looks like the start of a quotation, so it gets an opening quote: `‘99`.
 
 After three rejections (`rules.patience`), the editor learns an exception: a word to leave alone, an abbreviation, a quote to keep straight, or a habit of spacing. Capitals that are rejected after `10oz.` and `12oz.` both count towards `oz.`. NOTES.md has the finer rules.
@@ -168,8 +171,8 @@ Several of these rules share three more gaps, which are only tested:
 - That `exceptions()` and `rejection_counts()` report the memory correctly.
 
 ## What's only tested
-- **Which corrections are chosen,** and that any is made at all. That includes rule 4, that an abbreviation's periods leave no capital, that a flag or an address stays as it's typed, that a value's quotes stay straight, and how case is ignored. An abbreviation or an address that's completed by a paste, or by editing its middle, keeps the corrections that it already had, and so does one whose corrections were accepted. That an abbreviation under an accepted correction causes no capital is only tested too.
+- **Which corrections are chosen,** and that any is made at all. That includes rule 4, that an abbreviation's periods leave no capital, that a flag, an address, a number or a citation stays as it's typed, that a value's quotes stay straight, and how case is ignored. An abbreviation or an address that's completed by a paste, or by editing its middle, keeps the corrections that it already had, and so does one whose corrections were accepted. That an abbreviation under an accepted correction causes no capital is only tested too.
 - **When two spaces become a period.** That includes rules 10 and 11: there's none with the setting off, at the start of a line, or after a sentence's own ending. Once it's made, the table above covers it as it does any correction.
 - **That no call panics.** Indexes and character boundaries are checked at run time. So is that a correction replaces some text and shows some, and that the ones Backspace is to take back still stand.
 
-Random sessions (tests/model.tests) mix keys, caret moves, pastes, reverts, the host's edits, exceptions, accepting, saving and loading, and overlapping and growing protected spans. Half of them have `double_space_period` on. They judge the numbered rules and the rules for two spaces, flags, their values and entries that end in a symbol against a model of the host's screen and a slow one of the memory (tests/ledger.tests).
+Random sessions (tests/model.tests) mix keys, caret moves, pastes, reverts, the host's edits, exceptions, accepting, saving and loading, and overlapping and growing protected spans. Half of them have `double_space_period` on. They judge the numbered rules and the rules for two spaces, numbers, flags, their values and entries that end in a symbol against a model of the host's screen and a slow one of the memory (tests/ledger.tests).

@@ -131,7 +131,7 @@ pub fn Editor.press(edit self, key: Char) -> List<Edit> {
   proof originals.written(written, old @document, written.unsent[0])
 
   // The key is judged by the text that it leaves once it has withdrawn an entry.
-  @latest = correct(edit @document, @learning, proposals.for_run_on(@document, @latest, key))
+  @latest = correct(edit @document, @learning, proposals.for_joined(@document, @latest, key))
   spec withdrawn = @document
   @latest += correct(
     edit @document,

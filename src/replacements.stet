@@ -19,8 +19,9 @@ pub fn Match.closes_value(self, document: Document, quote: Quote) -> Bool {
 }
 
 // The longest entry that was typed just before `end`, doesn't begin in the middle of a word or an
-// address, touches no flag, and takes no closing quote from a flag's value. It's matched against
-// the keys and not the text, so "---" is found after "--" has become a dash.
+// address, is no part of a number or a citation, touches no flag, and takes no closing quote from a
+// flag's value. It's matched against the keys and not the text, so "---" is found after "--" has
+// become a dash.
 pub fn longest_match(document: Document, rules: Rules, end: Size) -> Match? {
   var longest: Match? = none
   var start = end
@@ -37,6 +38,8 @@ pub fn longest_match(document: Document, rules: Rules, end: Size) -> Match? {
     if words.is_mark_in_number(before, typed) { continue }
 
     shown = rules.replacement(typed) else continue
+    if words.is_part_of_number(before, typed, document.text[end..]) { continue }
+    if words.is_part_of_citation(before, typed) { continue }
 
     // The apostrophe of "get'em" has curled already, so its entry has nothing to add.
     is_for_apostrophe = shown == typed and words.straightened(typed).starts_with("'")

@@ -22,6 +22,11 @@ pub fn is_in_word(c: Char) -> Bool { is_word_char(c) or is_apostrophe(c) }
 
 pub fn is_opener(c: Char) -> Bool { c is '(' | '[' | '{' | '“' | '‘' | '«' | '¿' | '¡' }
 
+// Unicode counts the low quotes as brackets too.
+fn is_opening_bracket(c: Char) -> Bool {
+  unicode.category(c) is :open_punctuation and c is not '„' | '‚'
+}
+
 pub fn is_closer(c: Char) -> Bool { c is ')' | ']' | '}' | '”' | '’' | '»' }
 
 pub fn is_line_break(c: Char) -> Bool { c is '\n' | '\r' | '\u{85}' | '\u{2028}' | '\u{2029}' }
@@ -76,6 +81,23 @@ pub fn is_word_start(before: Str) -> Bool {
 pub fn is_mark_in_number(before: Str, rest: Str) -> Bool {
   (marks, after) = unicode.split_prefix_where(rest, is_apostrophe)
   not marks.is_empty() and ends_with_digit(before) and starts_with_digit(after)
+}
+
+// Whether a comma joins the first or last digit of `part` to one outside it, as in "1/2,000".
+pub fn is_part_of_number(before: Str, part: Str, after: Str) -> Bool {
+  meet_in_number(before, part) or meet_in_number(part, after)
+}
+
+// Whether two texts meet at a comma between digits. Either may have the comma.
+fn meet_in_number(left: Str, right: Str) -> Bool {
+  left.ends_with(",") != right.starts_with(",")
+    and ends_with_digit(left.trim_suffix(","))
+    and starts_with_digit(right.trim_prefix(","))
+}
+
+// Whether `rest` starts with an opening bracket straight after a digit, as in "501(c)".
+pub fn is_part_of_citation(before: Str, rest: Str) -> Bool {
+  first_char(rest) is some(c) and ends_with_digit(before) and is_opening_bracket(c)
 }
 
 // Whether `next` makes the period or colon before it part of an address, a file's name or a number.

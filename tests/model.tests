@@ -311,6 +311,21 @@ fn Session.judge_run_on(self, latest: [Int]) {
   }
 }
 
+// A digit or a comma has just been typed. It joins no fraction to a digit, unless that's off
+// limits.
+fn Session.judge_number(self) {
+  (caret, _) = @indexes(@selection)
+  for comma in max(caret - 2, 1)..min(caret + 1, @cells.size - 1) {
+    if @cells[comma].shown != ',' { continue }
+
+    for (fraction, digit) in [(comma - 1, comma + 1), (comma + 1, comma - 1)] {
+      if @cells[fraction].keys == "1/2" and @cells[digit].shown.is_digit() {
+        expect not @can_change(fraction, fraction + 1)
+      }
+    }
+  }
+}
+
 // Rule 4: typing an abbreviation's last period takes off the capitals that its inner ones caused.
 // Its parts count both as they're shown and as they were typed. `caret` is just after that period.
 fn Session.judge_last_period(self, caret: Int) {
@@ -380,7 +395,14 @@ fn Session.press(edit self, key: Char) {
   edits = @editor.press(key)
   expect edits[0] == Edit { span: @selection, text: "{key}" }
   @write_at_caret("{key}", is_typed: true)
-  after = shown(@cells).size - @selection.end
+  var after = shown(@cells).size - @selection.end
+
+  // A digit or a comma may first withdraw a fraction that's ahead of the caret.
+  if edits.get(1) is some(ahead) and ahead.span.start >= @selection.end {
+    expect (key.is_digit() or key == ',') and ahead.text == "1/2"
+    after += ahead.text.size - (ahead.span.end - ahead.span.start)
+  }
+
   is_period_due = @is_period_due()
   if is_period_due { @judge_reach(edits[1..]) }
   @judge_edits(edits[1..])
@@ -391,6 +413,7 @@ fn Session.press(edit self, key: Char) {
   if key is '"' | '\'' { @judge_quote(key) }
   if unicode.is_letter(key) or key.is_digit() { @judge_run_on(latest) }
   if unicode.is_lower(key) { @judge_letter() }
+  if key.is_digit() or key == ',' { @judge_number() }
 }
 
 fn Session.paste(edit self, text: Str) {
@@ -713,6 +736,12 @@ test "a flag stays as it was typed, among caret moves, pastes and reverts" (seed
     " -could of ",
   ]
 
+  play_phrases(phrases, seed)
+}
+
+test "no fraction is left in a number, among caret moves, pastes and reverts" (seed: u32) {
+  set_time_limit(120s)
+  phrases: List<Str> = [" 1/2,000 ", " 1,1/2 ", " 1/2,1/2,", " 1/2, 1/2 ", " ,1/2 ", "5", ","]
   play_phrases(phrases, seed)
 }
 
