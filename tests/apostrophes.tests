@@ -1,8 +1,9 @@
 // An apostrophe in an entry's text stays straight wherever it would if that text were typed out.
 
 import autocorrect { Editor }
+import unicode
 import ../english
-import ./typing { play }
+import ./typing { in_english, play }
 
 // What an empty editor shows after these keys, with the starter tables and this entry too.
 fn with_entry(entry: Str, text: Str, keys: Str) -> Text {
@@ -21,3 +22,61 @@ expect with_entry("wiki", "https://x.org/Moore's_law", "see wiki ")
 expect with_entry("wiki", "https://x.org/Moore's_law", "see wiki ⌫") == "See wiki "
 expect with_entry("home", `C:\Users\o'brien`, "see home ") == `See C:\Users\o'brien `
 expect with_entry("ht", `5'10"`, "so ht ") == `So 5'10" `
+
+const addresses: List<Str> = [
+  "o'brien@x.org",
+  "ann.o'neil-d'arcy+it's@x.org",
+  "mailto:o'brien@x.org",
+  "https://x.org/Moore's_law",
+  "x.org/l'a?q=d'b",
+  "/home/o'brien",
+  "~/o'brien",
+  "./it's",
+  `C:\Users\o'brien`,
+]
+
+test "an address reaches the text as the table has it, whatever is around it or the entry" {
+  address = each(addresses)
+  (opener, closer) = each(
+    ("", ""),
+    ("it's ", " isn't"),
+    ("(", ")"),
+    ("\"", "\""),
+    ("'", "'"),
+    ("'see ", " now'"),
+    ("the '99 ", ""),
+  )
+  lead = each("So ", "So 'a ", "So \"", "So -m='a ")
+  entry = each("eml", "eml!")
+  expect with_entry(entry, opener + address + closer, "{lead}{entry} ").contains(address)
+}
+
+const pieces: List<Str> = [
+  "'", "'", "'", "o'b", "it's", "5", "5'1", "a", "é", " ", " ", "\n", "\"", "(", ",", ".", "-", "@",
+  " -a", " -a=", ".txt", "'90s ", "'tis ", "&", "’",
+]
+
+type Picks = List<u8> where it.size <= 10
+
+fn is_single_quote(c: Char) -> Bool { c is '\'' | '‘' | '’' }
+
+fn is_alphanumeric(c: Char) -> Bool { unicode.is_letter(c) or c.is_digit() }
+
+// Links are left to the test above, since a quotation that's open curls a typed one.
+test "an entry's apostrophe curls just if it's one that entries curl, and typing it would" (
+  picks: Picks,
+) {
+  text = picks.map(pick => pieces[Int(pick) % pieces.size]).join("") + " x"
+  typed_out = in_english(text).char_list().filter(is_single_quote)
+
+  var expected = text.char_list()
+  keys = text.char_list()
+  for at, key in keys {
+    if key != '\'' or typed_out[keys[..at].count(is_single_quote)] == '\'' { continue }
+
+    is_placed = if at == 0 { text.count("'") == 1 } else { is_alphanumeric(keys[at - 1]) }
+    if is_placed and is_alphanumeric(keys[at + 1]) { expected[at] = '’' }
+  }
+
+  expect with_entry("zz", text, "So zz ") == "So {Text.from_chars(expected)} "
+}
