@@ -16,6 +16,7 @@
 10. Unless the developer turns on `double_space_period`, two spaces add no period, and nothing else is corrected or learned differently for that setting.
 11. Two spaces never add a period at the start of a line, or to a sentence that already ends in a period, a question mark or an exclamation mark.
 12. Typing, pasting or erasing over selected text never deletes what someone else put beside it.
+13. An address in an entry's text reaches my text with the apostrophes that the table has. An address here is one for e-mail, or a URL or a path in which typed quotes stay straight.
 
 ## Other rules
 **Words and tables**
@@ -43,6 +44,7 @@
 - Until an abbreviation of several parts (`sq. ft.`, `w/o.`) is whole, its parts are corrected as words and sentences. Typing its last period withdraws the capitals that its inner periods caused, and any replacement that changed its letters, and that isn't a rejection. Its parts have to be spaced as they're listed. A later part that's typed again inside it gets no capital.
 - Words such as `eBay` and `mp3` get no capital.
 - Quotes curl the English way, and `""` is an empty quotation. After a digit they stay straight, unless a quotation is open on that line. So they do in a URL, and in a path that has a backslash, starts with `/` or `~/`, or has a period before a slash. In `AT&T's` and `he/she's` they curl.
+- In an entry's text, an apostrophe curls if it's inside a word, or is the only one and starts the text. But it stays straight wherever it would if that text were typed out on an empty line (`o'brien@x.org`, `5'10"`, `--for=o'brien`). The tables apply on that line, and the writer's exceptions don't. In a URL or a path it stays straight even inside a quotation of the entry's own, where a typed one would curl.
 - An entry that starts with an apostrophe and stays the same (`'em`, `'90s`) only curls that apostrophe, and keeps the case that was typed. No entry starts at an apostrophe between digits (`1'30s`).
 - Spaces are removed before `, . ; ! ?` once a space follows the mark. Two spaces after a sentence, and runs of three or more, are kept.
 

@@ -130,6 +130,8 @@ The period and its space are one spacing correction, to take back or accept as a
 
 A command's flag, such as `--all` or `-for-i`, stays as it's typed. So does an address or a path, such as `mary-ann@x.org` or `package-lock.json`. Both quotes of `--msg="a b"` stay straight.
 
+An apostrophe in an entry's text stays straight wherever it would if that text were typed out on an empty line, so `it's o'brien@x.org` arrives as `it’s o'brien@x.org`. A path has to look like one: `./docs/o'brien` keeps its apostrophe, and `docs/o'brien` is taken for prose, as `he/she's` is.
+
 No entry is replaced where a comma joins its first or last digit to another digit, as in `1/2,000` or `1,3/4`. One that was replaced already is withdrawn when that digit is typed, but not when it's pasted. Nor is an entry that starts with an opening bracket replaced straight after a digit, as in `501(c)(3)`.
 
 Where case is ignored, in abbreviations, entries and exceptions, `Σ`, `σ` and `ς` are one letter. Otherwise it's ignored letter by letter, and by no language's own rules, so `ß` doesn't match `SS`.
@@ -145,7 +147,7 @@ After three rejections (`rules.patience`), the editor learns an exception: a wor
 
 Two Backspaces in a row are erasing, so the second undoes what the first counted or taught. Someone who rejects a word and then deletes the space can't be told from someone who's erasing, so that rejection doesn't count.
 
-In a megabyte of text with 117,000 corrections, a key took about 3 µs at the end and 3 to 4 ms at the start, where every underline has to move. A quote, a replacement or a key in an address also looks back to the last white space, and a quote may look back as far as the start of its line. That took about 0.4 ms for each 100 KB.
+In a megabyte of text with 117,000 corrections, a key took about 3 µs at the end and 3 to 4 ms at the start, where every underline has to move. A quote, a replacement or a key in an address also looks back to the last white space, and a quote may look back as far as the start of its line. That took about 0.4 ms for each 100 KB. An entry whose text has an apostrophe takes about as long as typing that text would.
 
 Rejections count until they're explained or cancelled, and a memory with many is slower. With 1,000 of them, loading took 10 ms and accepting that whole megabyte 0.6 s. With 5,000, those took 160 ms and 2.7 s, and a rejection under 1 ms.
 
@@ -171,7 +173,7 @@ Several of these rules share three more gaps, which are only tested:
 - That `exceptions()` and `rejection_counts()` report the memory correctly.
 
 ## What's only tested
-- **Which corrections are chosen,** and that any is made at all. That includes rule 4, that an abbreviation's periods leave no capital, that a flag, an address, a number or a citation stays as it's typed, that a value's quotes stay straight, and how case is ignored. An abbreviation or an address that's completed by a paste, or by editing its middle, keeps the corrections that it already had, and so does one whose corrections were accepted. That an abbreviation under an accepted correction causes no capital is only tested too.
+- **Which corrections are chosen,** and that any is made at all. That includes rule 4, that an abbreviation's periods leave no capital, that a flag, an address, a number or a citation stays as it's typed, that a value's quotes stay straight, rule 13, that an entry's address keeps its apostrophes, and how case is ignored. An abbreviation or an address that's completed by a paste, or by editing its middle, keeps the corrections that it already had, and so does one whose corrections were accepted. That an abbreviation under an accepted correction causes no capital is only tested too.
 - **When two spaces become a period.** That includes rules 10 and 11: there's none with the setting off, at the start of a line, or after a sentence's own ending. Once it's made, the table above covers it as it does any correction.
 - **That no call panics.** Indexes and character boundaries are checked at run time. So is that a correction replaces some text and shows some, and that the ones Backspace is to take back still stand.
 

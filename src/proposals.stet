@@ -3,6 +3,7 @@
 import unicode
 import ./abbreviations { Abbreviation, Place }
 import ./addresses
+import ./apostrophes
 import ./document { Correction, Document, Proposal }
 import ./flags
 import ./learning { Exception, Learning }
@@ -333,7 +334,7 @@ fn for_quote(document: Document, rules: Rules, key: Char, key_span: Span) -> Pro
 fn replacement(document: Document, rules: Rules, learning: Learning, found: Match) -> Proposal {
   curls =
     rules.quotes and learning.allows([:quote('\'')]) and not found.closes_value(document, :single)
-  shown = if curls { quotes.with_curly_apostrophes(found.shown) } else { found.shown }
+  shown = if curls { apostrophes.curled(found.shown, rules) } else { found.shown }
   Proposal { span: found.span, kind: :replacement, shown, suspects: found.suspects() }
 }
 

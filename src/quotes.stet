@@ -44,18 +44,3 @@ fn Quote.is_open(self, before: Str) -> Bool {
 
   false
 }
-
-// Curls the apostrophes in a replacement, such as those of "don't" and "'tis". Other quotes are
-// left as the table has them, since they may be code.
-pub fn with_curly_apostrophes(text: Str) -> Text {
-  var curled = ""
-  for (at, c) in unicode.char_indices(text) {
-    is_apostrophe = c == '\''
-      and words.starts_with_word(text[at + 1..])
-      and (words.ends_with_word(text[..at]) or (at == 0 and text.count("'") == 1))
-
-    curled.push_char(if is_apostrophe { '’' } else { c })
-  }
-
-  curled
-}

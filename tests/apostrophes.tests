@@ -23,6 +23,17 @@ expect with_entry("wiki", "https://x.org/Moore's_law", "see wiki ⌫") == "See w
 expect with_entry("home", `C:\Users\o'brien`, "see home ") == `See C:\Users\o'brien `
 expect with_entry("ht", `5'10"`, "so ht ") == `So 5'10" `
 
+// The quote of "'90s" opens a flag's value here, and no quotation there.
+expect with_entry("zz", "-a='90s '5'1", "So zz ") == "So -a='90s '5'1 "
+expect with_entry("zz", "the '90s at 5'1", "So zz ") == "So the '90s at 5'1 "
+expect with_entry("zz", "--'90s -o'b", "So zz ") == "So --'90s -o'b "
+
+// Typing these texts out finishes an entry, which may be their own.
+expect with_entry("5'10", `5'10"`, "So 5'10 ") == `So 5'10" `
+expect with_entry("y'all", "y'all are", "So y'all ") == "So y’all are "
+expect with_entry("y'no", "so y'no it's 5'1", "So y'no ") == "So so y’no it’s 5'1 "
+expect with_entry("zz", "dont 5'1 it's", "So zz ") == "So dont 5'1 it’s "
+
 const addresses: List<Str> = [
   "o'brien@x.org",
   "ann.o'neil-d'arcy+it's@x.org",
@@ -53,7 +64,7 @@ test "an address reaches the text as the table has it, whatever is around it or 
 
 const pieces: List<Str> = [
   "'", "'", "'", "o'b", "it's", "5", "5'1", "a", "é", " ", " ", "\n", "\"", "(", ",", ".", "-", "@",
-  " -a", " -a=", ".txt", "'90s ", "'tis ", "&", "’",
+  " -a", " -a=", ".txt", "'90s", "'tis", "i'm", "&", "’",
 ]
 
 type Picks = List<u8> where it.size <= 10
