@@ -181,3 +181,8 @@ test "learning a suspected abbreviation does just what listing it would" (picks:
 
 expect in_english("Ο ΚΟΣ. παπάς ", ["κος."]) == "Ο ΚΟΣ. παπάς "
 expect in_english("Ο κος. παπάς ", ["ΚΟΣ."]) == "Ο κος. παπάς "
+
+expect in_english("voir l'art. suivant ", ["art.", "s."]) == "Voir l’art. suivant "
+expect in_english("so it's. then ", ["art.", "s."]) == "So it’s. Then "
+expect in_english("see Lee et\u{a0}al. for it ") == "See Lee et\u{a0}al. for it "
+expect in_english("x sq.\u{a0}ft. of ", ["sq. ft."]) == "X sq.\u{a0}ft. of "

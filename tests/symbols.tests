@@ -188,3 +188,5 @@ test "an entry keeps the capital of a sentence that an abbreviation starts, but 
   (entry, shown) = each(("sq. ft.", "X. then "), ("ft.", "Sq. x. then "), ("sq.", "sq. ft. then "))
   expect typed_with([(entry, "x.")], "sq. ft. then ", ["sq. ft."]) == shown
 }
+
+expect typed_with([("ft.", "feet")], "x sq. ft.'s size ", ["sq. ft."]) == "X sq. feet’s size "
