@@ -8,8 +8,22 @@ expect in_english("add 10oz. of milk on the 21st. then stir ", ["oz."])
   == "Add 10oz. of milk on the 21st. Then stir "
 
 test "an abbreviation counts wherever it isn't the end of a word, a number or an ordinal" {
-  lead = each("", "(", "x-", "9", "10:30", "2.5", "B2", "٣", "fir", "é", "l'")
-  abbreviation = each("oz.", "a.m.", "et al.", "µg.", "sts.", "st.", "ND.", "rd.", "th.", "1.")
+  lead = each("", "(", "x-", "9", "10:30", "2.5", "B2", "٣", "fir", "é", "l'", "qu’", "9'")
+  abbreviation = each(
+    "oz.",
+    "a.m.",
+    "et al.",
+    "µg.",
+    "sts.",
+    "st.",
+    "ND.",
+    "rd.",
+    "th.",
+    "1.",
+    "s.",
+    "é.",
+    "x4.",
+  )
   is_learned = each(true, false)
 
   var editor = english_editor(if is_learned { [] } else { [abbreviation] })
@@ -17,7 +31,8 @@ test "an abbreviation counts wherever it isn't the end of a word, a number or an
 
   counts = match lead {
     "" | "(" | "x-" => true
-    "fir" | "é" | "l'" => false
+    "fir" | "é" => false
+    "l'" | "qu’" | "9'" => abbreviation is not "1." | "s." | "é." | "x4."
     else => abbreviation is not "st." | "ND." | "rd." | "th." | "1."
   }
 

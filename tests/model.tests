@@ -709,9 +709,23 @@ fn play_phrases(phrases: [Str], seed: u32) {
 test "no abbreviation leaves a capital, among caret moves, pastes and reverts" (seed: u32) {
   set_time_limit(120s)
   phrases: List<Str> = [
-    "dr. so ", "(etc.) teh ", "1e.g.\n\"so ", "i.e. i ", "et al. omw ", "u. s. a. so ",
-    "i. teh. so. so ", "sq. ft. in oz. so ", "op. cafe. p. so ", "w/o. so ",
-    "per cu. yd.\nso ", "etc. ty! ",
+    "dr. so ",
+    "(etc.) teh ",
+    "1e.g.\n\"so ",
+    "i.e. i ",
+    "et al. omw ",
+    "u. s. a. so ",
+    "i. teh. so. so ",
+    "sq. ft. in oz. so ",
+    "op. cafe. p. so ",
+    "w/o. so ",
+    "per cu. yd.\nso ",
+    "etc. ty! ",
+    "l'etc. so ",
+    "d’u. s. a. so ",
+    "et\u{a0}al. so ",
+    "u.\u{202f}s.\u{a0}a. so ",
+    "per cu. yd.'s so ",
   ]
 
   play_phrases(phrases, seed)

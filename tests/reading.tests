@@ -14,12 +14,20 @@ fn run_start(screen: [Char], end: Int, test: fn(Char) -> Bool) -> Int {
   (screen[..end].find_last_where(c => not test(c)) else -1) + 1
 }
 
+fn plain(c: Char) -> Char {
+  match c {
+    '’' => '\''
+    '\u{a0}' | '\u{202f}' => ' '
+    else => unicode.lower_char(c)
+  }
+}
+
 // Each place that spells one of the abbreviations, and isn't the end of a longer word or number.
 pub fn abbreviations_in(screen: [Char], abbreviations: [Text]) -> List<Stretch> {
-  lower = screen.map(c => if c == '’' { '\'' } else { unicode.lower_char(c) })
+  lower = screen.map(plain)
   var found = List<Stretch>()
   for abbreviation in abbreviations {
-    wanted = abbreviation.char_list()
+    wanted = abbreviation.char_list().map(plain)
     for start in 0..lower.size {
       if not lower[start..].starts_with(wanted) { continue }
 
@@ -28,6 +36,7 @@ pub fn abbreviations_in(screen: [Char], abbreviations: [Text]) -> List<Stretch> 
         not wanted[0].is_digit() and abbreviation != "st."
       } else {
         not is_alphanumeric(previous)
+          or (lower[start - 1] == '\'' and wanted.count(unicode.is_letter) >= 2)
       }
 
       if counts { found.push(Stretch { start, end: start + wanted.size }) }

@@ -135,9 +135,14 @@ test "an accepted abbreviation follows edits around it, until it's edited itself
 }
 
 test "an entry's period still ends a sentence if its keys were no abbreviation" {
-  (entry, keys) =
-    each(("fin.", "fin."), ("st.", "1 x-fir'st."), ("etc!", "etc!"), ("etc.", "etc. x."))
-  expect typed_with([(entry, "end.")], "So {keys} next ").ends_with(". Next ")
+  (entry, keys) = each(
+    ("fin.", "fin."),
+    ("st.", "1 x-first."),
+    ("s.", "1 x-it's."),
+    ("etc!", "etc!"),
+    ("etc.", "etc. x."),
+  )
+  expect typed_with([(entry, "end.")], "So {keys} next ", ["s."]).ends_with(". Next ")
 }
 
 // The entry's text makes the abbreviation look like the end of a longer word.
@@ -190,3 +195,35 @@ test "an entry keeps the capital of a sentence that an abbreviation starts, but 
 }
 
 expect typed_with([("ft.", "feet")], "x sq. ft.'s size ", ["sq. ft."]) == "X sq. feet’s size "
+
+const gaps: List<Str> = [" ", "\u{a0}", "\u{202f}"]
+
+// The entry is any run of the abbreviation's keys from the start of a part to a period, or none.
+test "no abbreviation leaves a capital, however it's spaced, led into, replaced and carried on" {
+  parts = each<List<Str>>(["sq.", "ft."], ["et", "al."], ["p.", "e.", "x."], ["a.", "per", "yd."])
+  keys = parts.join(each(gaps))
+  listed = parts.join(each(gaps))
+  lead = each("", "(", "l'", "l’")
+  is_learned = each(true, false)
+
+  var entries: List<(Text, Text)> = [("zz", "z")]
+  for start in 0..keys.size {
+    if not keys[start].is_letter() or keys.get(start - 1) is some('a'..='z') { continue }
+
+    for end in start + 1..=keys.size {
+      if keys[end - 1] != '.' { continue }
+
+      for shown in ["feet", "x.", "two feet"] { entries.push((keys[start..end], shown)) }
+    }
+  }
+
+  for (entry, shown) in entries {
+    for ending in ["", "'s", "’s", "'", "'s'", "'s,", "-ish", ")", " ⌫s"] {
+      var editor = editor_with([(entry, shown)], if is_learned { [] } else { [listed] })
+      if is_learned { editor.add_exception(:abbreviation(listed)) }
+
+      text = play(edit editor, "so {lead}{keys}{ending} next ")
+      expect text.starts_with("So ") and text[1..] == text[1..].lower_ascii()
+    }
+  }
+}
