@@ -41,6 +41,7 @@
 - No capital follows an ellipsis, a `?` or `!` inside quotes or brackets, or a protected period. After an abbreviation, only a blank line starts a sentence.
 - An abbreviation counts both as it's shown and as it was typed. So where an entry's keys end in a listed or learned one, the period that ends its text is that abbreviation's (`etc.` → `et cetera.`), and no other ending starts a sentence either.
 - A listed or learned abbreviation counts straight after a digit (`9a.m.`), unless it's an ordinal's ending there (`21st.`) or starts with a digit itself. The end of a longer word (`first.`) is no abbreviation.
+- One of two or more letters also counts straight after a word's apostrophe, curly or straight (`l'art.`), and one of a single letter doesn't (`it's.`). A rejection there still counts against the whole word.
 - Until an abbreviation of several parts (`sq. ft.`, `w/o.`) is whole, its parts are corrected as words and sentences. Typing its last period withdraws the capitals that its inner periods caused, and any replacement that changed its letters, and that isn't a rejection. Its parts have to be spaced as they're listed. A later part that's typed again inside it gets no capital.
 - Words such as `eBay` and `mp3` get no capital.
 - Quotes curl the English way, and `""` is an empty quotation. After a digit they stay straight, unless a quotation is open on that line. So they do in a URL, and in a path that has a backslash, starts with `/` or `~/`, or has a period before a slash. In `AT&T's` and `he/she's` they curl.

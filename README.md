@@ -140,6 +140,7 @@ Some things can't be told from prose:
 - The words of a flag's value after its first space are corrected, so `--msg="a teh"` becomes `--msg="a the"`. So is all of a value that has no `=`: `-m "a b"` becomes `-m “a b”`. In single quotes, an apostrophe ends the value, as it does for a shell.
 - `ls -a . ` and `git add . then` look like slips, so they lose the space before the period. It's up to the host to `protect` commands.
 - `--` in front of an address is a dash, which suits `so--e.g.` but breaks a bare `xn--bcher.com`.
+- An elided word looks like a contraction. So a listed or learned abbreviation of two or more letters counts straight after an apostrophe, curly or straight, and one of a single letter doesn't. With `art.` listed, no capital follows `l'art.`, but with `ll.` listed, none follows `we'll.` either. With `s.` and `p.` listed, one follows `it's.`, and `l'p.` too.
 - Only a digit marks a citation, so `365(tm)` stays, and `f(c)` still becomes `f©`.
 - A bare `'99` looks like the start of a quotation, so it gets an opening quote: `‘99`.
 

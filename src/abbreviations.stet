@@ -58,7 +58,7 @@ pub fn ends_with_keys(
 }
 
 fn is_ended_by(document: Document, phrase: Str, position: Size, keys: Str) -> Bool {
-  if begins_inside(keys, phrase) { return true }
+  if begins_inside(keys, phrase, phrase) { return true }
 
   wanted = phrase.strip_suffix(words.folded(keys)) else return false
   ending_at(document, position, wanted, phrase) is not none
@@ -88,13 +88,13 @@ fn ending_at(document: Document, end: Size, text: Str, phrase: Str) -> Abbreviat
   var start = end, wanted = text, spoilers = List<Int>()
   while not wanted.is_empty() {
     if document.record_ending_at(start) is some(correction)
-        and without_keys(wanted, correction.typed) is some(rest) {
+        and without_keys(wanted, correction.typed, phrase) is some(rest) {
       if not words.is_same_but_for_case(correction.typed, correction.shown) {
         spoilers.push(correction.id)
       }
 
       start = correction.span.start
-      if begins_inside(correction.typed, wanted) { return Abbreviation { start, spoilers } }
+      if begins_inside(correction.typed, wanted, phrase) { return Abbreviation { start, spoilers } }
       wanted = rest
     } else {
       previous = try words.last_char(document.text[..start])
@@ -115,11 +115,14 @@ fn can_start_at(document: Document, start: Size, phrase: Str) -> Bool {
   words.can_start_phrase(entry.typed + document.text[end..start], phrase)
 }
 
-fn without_keys(wanted: Str, keys: Str) -> Str? {
-  if begins_inside(keys, wanted) { wanted[..0] } else { wanted.strip_suffix(words.folded(keys)) }
+fn without_keys(wanted: Str, keys: Str, phrase: Str) -> Str? {
+  if begins_inside(keys, wanted, phrase) { return wanted[..0] }
+  wanted.strip_suffix(words.folded(keys))
 }
 
-// An entry may have begun before the abbreviation did, with another word or a space.
-fn begins_inside(keys: Str, wanted: Str) -> Bool {
-  words.ends_with_phrase(keys, wanted) and keys.char_count() > wanted.char_count()
+// An entry may have begun before the abbreviation did, with another word or a space. `wanted` is
+// the start of `phrase`.
+fn begins_inside(keys: Str, wanted: Str, phrase: Str) -> Bool {
+  (lead, rest) = words.without_shared_end(keys, wanted)
+  rest.is_empty() and not lead.is_empty() and words.can_start_phrase(lead, phrase)
 }

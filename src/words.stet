@@ -175,17 +175,27 @@ pub fn as_abbreviation(text: Str) -> Text { folded(text.trim_suffix(".")) + "." 
 
 // Whether a text ends with a folded phrase, and not just with a longer word that ends the same way.
 pub fn ends_with_phrase(text: Str, phrase: Str) -> Bool {
+  (rest, wanted) = without_shared_end(text, phrase)
+  wanted.is_empty() and can_start_phrase(rest, phrase)
+}
+
+// What's left of a text and of a folded phrase, once the ending that they share is taken off both.
+pub fn without_shared_end(text: Str, phrase: Str) -> (Str, Str) {
   var rest = text, wanted = phrase
-  while wanted.next_back() is some(expected) {
-    if not (rest.next_back() is some(c) and folded_char(c) == expected) { return false }
+  while last_char(rest) is some(c) and last_char(wanted) == folded_char(c) {
+    _ = rest.next_back()
+    _ = wanted.next_back()
   }
 
-  can_start_phrase(rest, phrase)
+  (rest, wanted)
 }
 
 // A phrase can start where a word can, or straight after a number, as "oz." does in "10oz.". There
-// it mustn't be more of the number, or the ending of an ordinal such as "21st".
+// it mustn't be more of the number, or the ending of an ordinal such as "21st". After a word's
+// apostrophe it needs two letters, which tells "l'art." from "it's.".
 pub fn can_start_phrase(before: Str, phrase: Str) -> Bool {
+  follows_apostrophe = last_char(before) is some(c) and is_apostrophe(c)
+  if follows_apostrophe and phrase.char_list().count(unicode.is_letter) >= 2 { return true }
   if not ends_with_digit(before) { return is_word_start(before) }
 
   (ending, _) = unicode.split_prefix_where(phrase, is_word_char)

@@ -1,6 +1,6 @@
 import autocorrect { Editor, Protection, Span }
 import ../english
-import ./typing { english_editor, in_english, play }
+import ./typing { english_editor, has_counts, in_english, play }
 
 expect in_english("open 9a.m. to 5p.m. daily ") == "Open 9a.m. to 5p.m. daily "
 
@@ -201,3 +201,9 @@ expect in_english("voir l'art. suivant ", ["art.", "s."]) == "Voir l’art. suiv
 expect in_english("so it's. then ", ["art.", "s."]) == "So it’s. Then "
 expect in_english("see Lee et\u{a0}al. for it ") == "See Lee et\u{a0}al. for it "
 expect in_english("x sq.\u{a0}ft. of ", ["sq. ft."]) == "X sq.\u{a0}ft. of "
+
+test "a capital that's rejected after an elided word still counts towards the whole word" {
+  var editor = english_editor()
+  _ = play(edit editor, "voir l'art. suivant ⌫")
+  expect has_counts(editor, [(:abbreviation("l'art."), 1), (:word("suivant"), 1)])
+}

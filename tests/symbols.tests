@@ -227,3 +227,6 @@ test "no abbreviation leaves a capital, however it's spaced, led into, replaced 
     }
   }
 }
+
+// The entry has just one of the abbreviation's two letters.
+expect typed_with([("l'p.", "x.")], "so l'p. e. next ", ["p. e."]) == "So l'p. e. next "
