@@ -42,7 +42,7 @@
 - An abbreviation counts both as it's shown and as it was typed. So where an entry's keys end in a listed or learned one, the period that ends its text is that abbreviation's (`etc.` → `et cetera.`), and no other ending starts a sentence either.
 - A listed or learned abbreviation counts straight after a digit (`9a.m.`), unless it's an ordinal's ending there (`21st.`) or starts with a digit itself. The end of a longer word (`first.`) is no abbreviation.
 - One of two or more letters also counts straight after a word's apostrophe, curly or straight (`l'art.`), and one of a single letter doesn't (`it's.`). A rejection there still counts against the whole word.
-- Until an abbreviation of several parts (`sq. ft.`, `w/o.`) is whole, its parts are corrected as words and sentences. Typing its last period withdraws the capitals that its inner periods caused, and any replacement that changed its letters, and that isn't a rejection. Its parts have to be spaced as they're listed. A later part that's typed again inside it gets no capital.
+- Until an abbreviation of several parts (`sq. ft.`, `w/o.`) is whole, its parts are corrected as words and sentences. Typing its last period withdraws the capitals that its inner periods caused, and any replacement that changed its letters, and that isn't a rejection. Its parts have to be spaced as they're listed, except that an ordinary space and a no-break one (U+00A0 or U+202F) all match each other. An exception is still kept, listed and removed with the spaces that it was given. A later part that's typed again inside it gets no capital.
 - Words such as `eBay` and `mp3` get no capital.
 - Quotes curl the English way, and `""` is an empty quotation. After a digit they stay straight, unless a quotation is open on that line. So they do in a URL, and in a path that has a backslash, starts with `/` or `~/`, or has a period before a slash. In `AT&T's` and `he/she's` they curl.
 - In an entry's text, an apostrophe curls if it's inside a word, or is the only one and starts the text. But it stays straight wherever it would if that text were typed out on an empty line (`o'brien@x.org`, `5'10"`, `--for=o'brien`). The tables apply on that line, and the writer's exceptions don't. In a URL or a path it stays straight even inside a quotation of the entry's own, where a typed one would curl.

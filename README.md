@@ -136,6 +136,8 @@ No entry is replaced where a comma joins its first or last digit to another digi
 
 Where case is ignored, in abbreviations, entries and exceptions, `Σ`, `σ` and `ς` are one letter. Otherwise it's ignored letter by letter, and by no language's own rules, so `ß` doesn't match `SS`.
 
+Between an abbreviation's parts, an ordinary space and a no-break one (U+00A0 or U+202F) match each other. Otherwise the parts have to be spaced as they're listed.
+
 Some things can't be told from prose:
 - The words of a flag's value after its first space are corrected, so `--msg="a teh"` becomes `--msg="a the"`. So is all of a value that has no `=`: `-m "a b"` becomes `-m “a b”`. In single quotes, an apostrophe ends the value, as it does for a shell.
 - `ls -a . ` and `git add . then` look like slips, so they lose the space before the period. It's up to the host to `protect` commands.

@@ -60,21 +60,23 @@ pub fn ends_with_keys(
 fn is_ended_by(document: Document, phrase: Str, position: Size, keys: Str) -> Bool {
   if begins_inside(keys, phrase, phrase) { return true }
 
-  wanted = phrase.strip_suffix(words.folded(keys)) else return false
+  wanted = words.phrase_before(phrase, keys) else return false
   ending_at(document, position, wanted, phrase) is not none
 }
 
 fn find_phrase(document: Document, phrase: Str, place: Place) -> Abbreviation? {
-  boundary = try place.after.get(0)
-  for end in reverse 0..phrase.size {
-    if phrase[end] != boundary or not words.starts_with_folded(place.after, phrase[end..]) {
+  boundary = try words.first_char(place.after)
+  var head = phrase
+  while head.next_back() is some(c) {
+    if not (words.is_alike(boundary, c)
+        and words.starts_with_folded(place.after, phrase[head.size..])) {
       continue
     }
 
-    is_first_part = words.without_last(phrase[..end], words.is_in_word).is_empty()
+    is_first_part = words.without_last(head, words.is_in_word).is_empty()
     if is_first_part { break }
 
-    wanted = phrase[..end].strip_suffix(words.folded(place.word)) else continue
+    wanted = words.phrase_before(head, place.word) else continue
     found = ending_at(document, place.position, wanted, phrase) else continue
     if found.start < place.position { return found }
   }
@@ -98,7 +100,7 @@ fn ending_at(document: Document, end: Size, text: Str, phrase: Str) -> Abbreviat
       wanted = rest
     } else {
       previous = try words.last_char(document.text[..start])
-      if wanted.next_back() != words.folded_char(previous) { return none }
+      if not words.is_alike(words.folded_char(previous), try wanted.next_back()) { return none }
       start -= previous.utf8_size()
     }
   }
@@ -117,7 +119,7 @@ fn can_start_at(document: Document, start: Size, phrase: Str) -> Bool {
 
 fn without_keys(wanted: Str, keys: Str, phrase: Str) -> Str? {
   if begins_inside(keys, wanted, phrase) { return wanted[..0] }
-  wanted.strip_suffix(words.folded(keys))
+  words.phrase_before(wanted, keys)
 }
 
 // An entry may have begun before the abbreviation did, with another word or a space. `wanted` is

@@ -109,6 +109,8 @@ pub fn ends_with_abbreviation(body: Str, rules: Rules, learning: Learning) -> Bo
 // Whether some abbreviation has this text in it, as "U.S.A." has "s.a".
 pub fn is_part_of_abbreviation(text: Str, rules: Rules, learning: Learning) -> Bool {
   part = words.folded(text)
-  rules.abbreviations.any(listed => listed.contains(part))
-    or learning.exceptions.any(each => each is :abbreviation(learned) and learned.contains(part))
+  rules.abbreviations.any(listed => words.is_in_phrase(part, listed))
+    or learning.exceptions.any(
+      each => each is :abbreviation(learned) and words.is_in_phrase(part, learned)
+    )
 }

@@ -161,13 +161,26 @@ pub fn folded(text: Str) -> Text { Text.from_chars(text.char_list().map(folded_c
 
 pub fn is_same_but_for_case(a: Str, b: Str) -> Bool { folded(a) == folded(b) }
 
+// Whether a folded character of the text matches one of an abbreviation. Between its parts, a
+// no-break space and an ordinary one are alike.
+pub fn is_alike(c: Char, expected: Char) -> Bool {
+  c == expected or (is_gap(c) and is_gap(expected))
+}
+
+fn is_gap(c: Char) -> Bool { c is ' ' | '\u{a0}' | '\u{202f}' }
+
 pub fn starts_with_folded(text: Str, prefix: Str) -> Bool {
   var rest = text
   for expected in prefix.chars {
-    if not (rest.next_char() is some(c) and folded_char(c) == expected) { return false }
+    if not (rest.next_char() is some(c) and is_alike(folded_char(c), expected)) { return false }
   }
 
   true
+}
+
+// Whether a folded phrase has a folded part anywhere in it.
+pub fn is_in_phrase(part: Str, phrase: Str) -> Bool {
+  unicode.char_indices(phrase).any(((at, _)) => starts_with_folded(phrase[at..], part))
 }
 
 // The form in which abbreviations are kept, which is folded and has its last period.
@@ -182,12 +195,22 @@ pub fn ends_with_phrase(text: Str, phrase: Str) -> Bool {
 // What's left of a text and of a folded phrase, once the ending that they share is taken off both.
 pub fn without_shared_end(text: Str, phrase: Str) -> (Str, Str) {
   var rest = text, wanted = phrase
-  while last_char(rest) is some(c) and last_char(wanted) == folded_char(c) {
+  while last_char(rest) is some(c)
+      and last_char(wanted) is some(expected)
+      and is_alike(folded_char(c), expected) {
     _ = rest.next_back()
     _ = wanted.next_back()
   }
 
   (rest, wanted)
+}
+
+// The start of a folded phrase, if the rest of it is this text.
+pub fn phrase_before(phrase: Str, text: Str) -> Str? {
+  from phrase
+
+  (rest, wanted) = without_shared_end(text, phrase)
+  if rest.is_empty() { phrase[..wanted.size] } else { none }
 }
 
 // A phrase can start where a word can, or straight after a number, as "oz." does in "10oz.". There

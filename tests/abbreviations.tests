@@ -1,6 +1,6 @@
-import autocorrect { Editor, Protection, Span }
+import autocorrect { Editor, Exception, Protection, Span }
 import ../english
-import ./typing { english_editor, has_counts, in_english, play }
+import ./typing { english_editor, has_counts, in_english, play, typed }
 
 expect in_english("open 9a.m. to 5p.m. daily ") == "Open 9a.m. to 5p.m. daily "
 
@@ -206,4 +206,34 @@ test "a capital that's rejected after an elided word still counts towards the wh
   var editor = english_editor()
   _ = play(edit editor, "voir l'art. suivant ⌫")
   expect has_counts(editor, [(:abbreviation("l'art."), 1), (:word("suivant"), 1)])
+}
+
+test "any gap between parts matches any other, wherever an abbreviation is looked for" {
+  gaps: List<Str> = [" ", "\u{a0}", "\u{202f}"]
+  (listed, gap) = (each(gaps), each(gaps))
+  var rules = english.rules()
+  rules.double_space_period = true
+  rules.add_abbreviations(["sq.{listed}in{listed}oz.", "a{listed}b.c."])
+  rules.add_replacements([("a{gap}b", "x")])
+
+  var editor = Editor(rules)
+  expect play(edit editor, "So sq.{gap}in{gap}oz  so ") == "So sq.{gap}in{gap}oz. so "
+  editor.select(6 + gap.size, 8 + 2 * gap.size)
+  expect play(edit editor, "in{gap}") == "So sq.{gap}in{gap}oz. so "
+
+  editor = Editor(rules)
+  expect play(edit editor, "So a{gap}b.C") == "So a{gap}b.C"
+}
+
+test "other spaces match no gap, and an entry's spaces still match only themselves" {
+  space = each("\t", "\u{2009}", "\u{a0}\u{a0}")
+  expect in_english("So et{space}al. for ") == "So et{space}al. For "
+  expect typed("So could\u{a0}of ") == "So could\u{a0}of "
+}
+
+test "a memory that has an abbreviation with a no-break space loads as it was saved" {
+  var editor = english_editor()
+  editor.load_memory("\{\"exceptions\":[\{\"abbreviation\":\"op.\u{a0}cit.\"}],\"rejections\":[]}")
+  expect editor.exceptions() == [Exception.abbreviation("op.\u{a0}cit.")]
+  expect play(edit editor, "So op. cit. so ") == "So op. cit. so "
 }
