@@ -7,7 +7,7 @@
 1. Backspace right after a correction gives me back exactly what I typed.
 2. What I took back is never corrected again.
 3. What I pasted, and what's in a protected span, is never corrected.
-4. A period of a listed abbreviation, inner or last, never leaves me with a capital that I didn't type, whatever the tables do to it. The limit is an abbreviation that's completed by a paste, or by an edit in its middle, which keeps the corrections that it had, and a correction that I've accepted, which stays. An abbreviation that an accepted correction replaced still causes no capital.
+4. A period of a listed abbreviation, inner or last, never leaves me with a capital that I didn't type, whatever the tables do to it. The limit is an abbreviation that's completed by a paste, or by an edit in its middle, which keeps the corrections that it had, and a correction that I've accepted, which stays. README.md gives the limits after an apostrophe, and on spacing. An abbreviation that an accepted correction replaced still causes no capital.
 5. An underline stays on its correction however I edit around it, and reverting it changes nothing else.
 6. A correction that I keep rejecting stops being made, even if I reject it just once in each text, unless accepting cancels those rejections.
 7. The edits that my editor is handed always leave it with the same text as the package has.
@@ -42,7 +42,7 @@
 - An abbreviation counts both as it's shown and as it was typed. So where an entry's keys end in a listed or learned one, the period that ends its text is that abbreviation's (`etc.` → `et cetera.`), and no other ending starts a sentence either.
 - A listed or learned abbreviation counts straight after a digit (`9a.m.`), unless it's an ordinal's ending there (`21st.`) or starts with a digit itself. The end of a longer word (`first.`) is no abbreviation.
 - One of two or more letters also counts straight after a word's apostrophe, curly or straight (`l'art.`), and one of a single letter doesn't (`it's.`). A rejection there still counts against the whole word.
-- Until an abbreviation of several parts (`sq. ft.`, `w/o.`) is whole, its parts are corrected as words and sentences. Typing its last period withdraws the capitals that its inner periods caused, and any replacement that changed its letters, and that isn't a rejection. Its parts have to be spaced as they're listed, except that an ordinary space and a no-break one (U+00A0 or U+202F) all match each other. An exception is still kept, listed and removed with the spaces that it was given. A later part that's typed again inside it gets no capital.
+- Until an abbreviation of several parts (`sq. ft.`, `w/o.`) is whole, its parts are corrected as words and sentences. Typing its last period withdraws the capitals that its inner periods caused, and any replacement that changed its letters, and that isn't a rejection. Its parts have to be spaced as they're listed, except that an ordinary space and a no-break one (U+00A0 or U+202F) all match each other. An exception is still kept, listed and removed with the spaces that it was given. A later part that's typed again inside it gets no capital, and nor does a word that carries on from one that an entry replaced (`sq. feet’s`).
 - Words such as `eBay` and `mp3` get no capital.
 - Quotes curl the English way, and `""` is an empty quotation. After a digit they stay straight, unless a quotation is open on that line. So they do in a URL, and in a path that has a backslash, starts with `/` or `~/`, or has a period before a slash. In `AT&T's` and `he/she's` they curl.
 - In an entry's text, an apostrophe curls if it's inside a word, or is the only one and starts the text. But it stays straight wherever it would if that text were typed out on an empty line (`o'brien@x.org`, `5'10"`, `--for=o'brien`). The tables apply on that line, and the writer's exceptions don't. In a URL or a path it stays straight even inside a quotation of the entry's own, where a typed one would curl.

@@ -154,12 +154,18 @@ fn for_plain_word(
   start = words.last_word_start(before)
   if not sentences.starts_at(document, rules, learning, start) { return none }
 
+  // An entry may have taken an abbreviation's period out of the word, as in "sq. feet’s".
+  span = Span(start, before.size)
+  if not document.can_correct(span) or is_later_part(document, rules, learning, span) {
+    return none
+  }
+
   // The same word after the same period is more often an abbreviation than a name like npm.
   var suspects = List<Exception>()
   if sentences.suspected_abbreviation(before[..start]) is some(suspect) { suspects.push(suspect) }
   suspects.push(:word(words.folded(before[start..])))
   shown = words.capitalized(before[start..])
-  Proposal { span: Span(start, before.size), kind: :capital, shown, suspects }
+  Proposal { span, kind: :capital, shown, suspects }
 }
 
 // Without its abbreviation, a period would seem to end the sentence. Changing its case is harmless.
@@ -348,18 +354,19 @@ fn capitalized_replacement(
   var proposal = replacement(document, rules, learning, found)
   if sentences.starts_at(document, rules, learning, found.span.start)
       and learning.allows([:word(words.folded(words.first_word(found.shown)))])
-      and not is_later_part(document, rules, learning, found) {
+      and not is_later_part(document, rules, learning, found.span) {
     proposal.shown = words.capitalized(proposal.shown)
   }
 
   proposal
 }
 
-// Whether an entry starts inside an abbreviation, as "ft." does in "sq. ft.".
-fn is_later_part(document: Document, rules: Rules, learning: Learning, found: Match) -> Bool {
-  (word, rest) = unicode.split_prefix_where(found.typed, words.is_in_word)
-  after = "{rest}{document.text[found.span.end..]}"
-  abbreviations.find(document, rules, learning, Place { position: found.span.start, word, after })
+// Whether the keys of a word or an entry start inside an abbreviation, as "ft." does in "sq. ft.".
+fn is_later_part(document: Document, rules: Rules, learning: Learning, span: Span) -> Bool {
+  keys = document.as_typed(span)
+  (word, rest) = unicode.split_prefix_where(keys, words.is_in_word)
+  after = "{rest}{document.text[span.end..]}"
+  abbreviations.find(document, rules, learning, Place { position: span.start, word, after })
     is not none
 }
 
