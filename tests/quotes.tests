@@ -1,5 +1,5 @@
 import autocorrect { Editor, Exception, Kind, Protection, Span }
-import ./typing { play, sample_rules, typed }
+import ./typing { in_english, play, sample_rules, typed }
 
 expect typed(`"don't say 'teh' ("teh")." so `) == "“Don’t say ‘the’ (“the”).” So "
 expect typed(`"'hi,' I said—"`) == "“‘Hi,’ I said—”"
@@ -61,3 +61,6 @@ test "a quotation opens and closes, whatever it holds and wherever it stands" {
 
   expect typed("{lead}{key}{keys}{key} ".repeat(2)) == "{lead}{opening}{shown}{closing} ".repeat(2)
 }
+
+expect in_english("we use C++'s and Acme(tm)'s 5' pole, or 'this' ")
+  == "We use C++’s and Acme™’s 5' pole, or ‘this’ "
