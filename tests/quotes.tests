@@ -64,3 +64,30 @@ test "a quotation opens and closes, whatever it holds and wherever it stands" {
 
 expect in_english("we use C++'s and Acme(tm)'s 5' pole, or 'this' ")
   == "We use C++’s and Acme™’s 5' pole, or ‘this’ "
+
+test "a single quote after a name's symbol opens nothing, and a double one is as after a dash" {
+  name = each("C++", "C#", "5%", "X©", "X®", "X™", "`foo`")
+  (keys, shown) = each(
+    ("{name}'s 5' 'a'", "{name}’s 5' ‘a’"),
+    ("{name}' 5' 'a'", "{name}’ 5' ‘a’"),
+    ("'{name}' 5'", "‘{name}’ 5'"),
+    ("'{name}'s 5'", "‘{name}’s 5’"),
+    ("{name}\"a\"", "{name}“a”"),
+    ("\"{name}\"", "“{name}”"),
+  )
+
+  var editor = Editor(sample_rules())
+  (lead, rest) = keys.cut_text(name)
+  start = play(edit editor, "So {lead}{name}").size - name.size
+  if each(true, false) {
+    editor.protect([Protection { span: Span(start, start + name.size) }])
+  }
+
+  expect play(edit editor, rest else panic("the keys have the name")) == "So {shown}"
+}
+
+// A quote that isn't curled stays straight, and other symbols still open a quotation.
+expect typed("So --lang=c++'s x.org/c#'s a='b' ") == "So --lang=c++'s x.org/c#'s a=‘b’ "
+
+// This is the limit.
+expect typed("So 'a'+'b' ") == "So ‘a’+’b’ "
