@@ -144,6 +144,7 @@ Some things can't be told from prose:
 - `--` in front of an address is a dash, which suits `so--e.g.` but breaks a bare `xn--bcher.com`.
 - An elided word looks like a contraction. So a listed or learned abbreviation of two or more letters counts straight after an apostrophe, curly or straight, and one of a single letter doesn't. With `art.` listed, no capital follows `l'art.`, but with `ll.` listed, none follows `we'll.` either. With `s.` and `p.` listed, one follows `it's.`, and `l'p.` too.
 - Only a digit marks a citation, so `365(tm)` stays, and `f(c)` still becomes `f©`.
+- A single quote straight after `+`, `#`, `%`, `©`, `®`, `™` or a backtick curls as an apostrophe, which suits `C++’s`. So code such as `'a'+'b'` needs protecting, or it becomes `‘a’+’b’`.
 - A bare `'99` looks like the start of a quotation, so it gets an opening quote: `‘99`.
 
 After three rejections (`rules.patience`), the editor learns an exception: a word to leave alone, an abbreviation, a quote to keep straight, or a habit of spacing. Capitals that are rejected after `10oz.` and `12oz.` both count towards `oz.`. NOTES.md has the finer rules.

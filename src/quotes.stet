@@ -24,6 +24,9 @@ pub fn Quote.after(self, before: Str) -> Char {
   if words.is_word_char(previous) or words.is_closer(previous) { return @closing }
   if previous is '.' | ',' | '!' | '?' | '…' { return @closing }
 
+  // These can end a name, as in "C++'s".
+  if self is :single and previous is '+' | '#' | '%' | '©' | '®' | '™' | '`' { return @closing }
+
   // A dash can come on either side, as in `said—"stop—"`.
   if @is_open(before) { @closing } else { @opening }
 }
