@@ -1,7 +1,7 @@
 # Notes
 
 ## Open questions about the spec
-- Should the word after `etc␣␣` get a capital? The ticket on two spaces says that the next word starts a sentence, and that nothing but the spaces is replaced. But their period can complete an abbreviation, and rule 4 outranks the ticket. So `etc␣␣so` gives `etc. so`, and `sq. ft␣␣` takes the capital off `Ft`, if `sq. ft.` is listed.
+- Should a link's apostrophe stay straight inside a single quotation of an entry's own, as in the text `'see x.org/Moore's_law'`? Typed out, it would curl, so the rule for entries would curl it too. Rule 13 outranks that, so it stays straight.
 
 ## Rules that must always hold
 1. Backspace right after a correction gives me back exactly what I typed.
@@ -55,7 +55,7 @@
 - What they follow is judged as it's shown, so `½` is a number and `©` is no word. It may be pasted, protected, a flag or an address. The first space may have been typed at any time, but has to be the writer's own and uncorrected.
 - In the middle of a text they add no period if the next thing on the line, past any spaces, closing brackets and quotes, is a `.`, `?` or `!`. Before other words they split the sentence.
 - It's one spacing correction, which shares its exception with the mend of two spaces between words. It comes before any entry that ends in those spaces, and no entry matches its period.
-- The next word starts a sentence, unless the period makes a listed or learned abbreviation of the text as it's shown. Then its later parts lose their added capitals too. One that a table has replaced doesn't count here (`yd.␣␣so` gives `yard. So`, with `yd.` → `yard`).
+- The next word starts a sentence, unless the period makes a listed or learned abbreviation of the text as it's shown (`etc␣␣so` gives `etc. so`). Then its later parts lose their added capitals too. One that a table has replaced doesn't count here (`yd.␣␣so` gives `yard. So`, with `yd.` → `yard`).
 
 **Taking back**
 - The Backspace that takes a correction back keeps the key that caused it: `teh␣` becomes `the␣`, and Backspace gives `teh␣`.
