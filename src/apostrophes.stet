@@ -30,7 +30,10 @@ pub fn curled(text: Str, rules: Rules) -> Text {
 // For each single quote of a text, whether it's straight once that's typed out. One in a link
 // counts even if it would close a quotation, since curling it would break the link.
 fn straight_when_typed(text: Str, rules: Rules) -> List<Bool> {
-  line = typed_with_tables(text, rules) catch TooDeep { typed_out(text, Rules()) }
+  line = typed_with_tables(text, rules) catch TooDeep {
+    typed_out(text, Rules()) catch TooDeep { panic("with no tables, no entry is finished") }
+  }
+
   unicode.char_indices(line).filter_map(((at, c)) => {
     if is_single_quote(c) { c == '\'' or addresses.ends_in_link(line[..at]) } else { none }
   })
@@ -47,6 +50,8 @@ fn typed_with_tables(text: Str, rules: Rules) -> Text {
 // What an empty line shows once a text is typed on it, with one single quote for each of the
 // text's.
 fn typed_out(text: Str, rules: Rules) -> Text {
+  max_depth 2
+
   var line = Document(""), latest = List<Int>()
   for key in text.chars {
     line.write_at_caret("{key}", is_typed: true)
