@@ -1,7 +1,7 @@
 // Types a megabyte, which is about a novel, then edits its start and reverts its corrections. Then
 // it types one on a single line, where a quote could look back a long way, and one whose sentences
-// end with two spaces. Last, it carries a large memory to another editor, and accepts a megabyte
-// there.
+// end with two spaces, and one of numbers, addresses and abbreviations. Last, it carries a large
+// memory to another editor, and accepts a megabyte there.
 
 import autocorrect { Editor, Span }
 import ../english
@@ -24,6 +24,18 @@ fn can_end_sentences() -> Bool {
   var editor = Editor(rules)
   _ = editor.press_each(`we left  (at 9 p.m)  say "teh"  no!  `.repeat(28_000))
   editor.text() == `We left. (At 9 p.m). Say “the”. No!  `.repeat(28_000)
+}
+
+fn can_spare_names() -> Bool {
+  var rules = english.rules()
+  rules.add_replacements([("eml", "it's o'brien@x.org"), ("ft.", "feet")])
+  rules.add_abbreviations(["sq. ft.", "art."])
+  var editor = Editor(rules)
+  _ = editor.press_each(
+    "so eml 1/2,000 501(c) l'art. sq.\u{a0}ft.'s C++'s 5' 1/2.\n".repeat(18_000)
+  )
+  editor.text()
+    == "So it’s o'brien@x.org 1/2,000 501(c) l’art. sq.\u{a0}feet’s C++’s 5' ½.\n".repeat(18_000)
 }
 
 // A different word of letters for each number.
@@ -83,6 +95,11 @@ fn main() -> u8 {
 
   if not can_end_sentences() {
     Log.line("the sentences that end with two spaces are wrong")
+    return 1
+  }
+
+  if not can_spare_names() {
+    Log.line("the numbers, addresses or abbreviations are wrong")
     return 1
   }
 
