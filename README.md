@@ -181,4 +181,4 @@ Several of these rules share three more gaps, which are only tested:
 - **When two spaces become a period.** That includes rules 10 and 11: there's none with the setting off, at the start of a line, or after a sentence's own ending. Once it's made, the table above covers it as it does any correction.
 - **That no call panics.** Indexes and character boundaries are checked at run time. So is that a correction replaces some text and shows some, and that the ones Backspace is to take back still stand.
 
-Random sessions (tests/model.tests) mix keys, caret moves, pastes, reverts, the host's edits, exceptions, accepting, saving and loading, and overlapping and growing protected spans. Half of them have `double_space_period` on. They judge the numbered rules and the rules for two spaces, numbers, flags, their values and entries that end in a symbol against a model of the host's screen and a slow one of the memory (tests/ledger.tests).
+Random sessions (tests/model.tests) mix keys, caret moves, pastes, reverts, the host's edits, exceptions, accepting, saving and loading, and overlapping and growing protected spans. Half of them have `double_space_period` on. They judge rules 1 to 12 and the rules for two spaces, numbers, flags, their values and entries that end in a symbol against a model of the host's screen and a slow one of the memory (tests/ledger.tests). Drawn texts compare an entry's apostrophes with those of its text typed out (tests/apostrophes.tests).

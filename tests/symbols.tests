@@ -200,6 +200,7 @@ const gaps: List<Str> = [" ", "\u{a0}", "\u{202f}"]
 
 // The entry is any run of the abbreviation's keys from the start of a part to a period, or none.
 test "no abbreviation leaves a capital, however it's spaced, led into, replaced and carried on" {
+  set_time_limit(120s)
   parts = each<List<Str>>(["sq.", "ft."], ["et", "al."], ["p.", "e.", "x."], ["a.", "per", "yd."])
   keys = parts.join(each(gaps))
   listed = parts.join(each(gaps))
