@@ -1,8 +1,5 @@
 # Notes
 
-## Open questions about the spec
-- Should a link's apostrophe stay straight inside a single quotation of an entry's own, as in the text `'see x.org/Moore's_law'`? Typed out, it would curl, so the rule for entries would curl it too. Rule 13 outranks that, so it stays straight.
-
 ## Rules that must always hold
 1. Backspace right after a correction gives me back exactly what I typed.
 2. What I took back is never corrected again.
@@ -14,81 +11,73 @@
 8. Saving and loading loses nothing. With the same rules, a loaded editor corrects and learns in a new text exactly as the one that saved would have, whatever characters are in my words.
 9. Accepting never changes my text, and never teaches an exception.
 10. Unless the developer turns on `double_space_period`, two spaces add no period, and nothing else is corrected or learned differently for that setting.
-11. Two spaces never add a period at the start of a line, or to a sentence that already ends in a period, a question mark or an exclamation mark.
+11. Two spaces never add a period at the start of a line, or to a sentence that already ends in a period, a question mark or an exclamation mark. The limit is a footnote's mark or an emoticon after that ending, which is taken for a number or a word (`It ended.[1]`, `Ok! :D`).
 12. Typing, pasting or erasing over selected text never deletes what someone else put beside it.
-13. An address in an entry's text reaches my text with the apostrophes that the table has. An address here is one for e-mail, or a URL or a path in which typed quotes stay straight.
+13. An address in an entry's text reaches my text with the apostrophes that the table has, even inside a quotation of the entry's own. An address here is one for e-mail, or a URL or a path in which typed quotes stay straight.
 
 ## Other rules
-**Words and tables**
-- Any key but a letter, a digit, an accent, an apostrophe or one of ``@ / \ _ = # $ % & + ^ | ` `` finishes a word. Moving the caret or pasting doesn't.
-- An entry that ends in a symbol is replaced as soon as it's complete. If it starts with a letter, it gets a sentence's capital as any other entry does (`thx!`). The longest entry wins, and it's matched against the keys, so `---` is found after `--` has become a dash.
-- If such an entry's text ends in a letter or a digit, and the very next key is a letter or a digit, the replacement is withdrawn (`w/o`), and that isn't a rejection. A longer entry is still found when it's finished. The key has to come "right after", as a Backspace does, so a letter that's added later leaves the replacement.
-- An entry isn't replaced where a comma joins its first or last digit to another digit (`1/2,000`, `1,3/4`). Typing that digit or that comma later, on either side, withdraws it, and that isn't a rejection. A number that's completed by a paste, a deletion or a host's edit keeps the corrections that it had.
-- An entry that starts with an opening bracket, of any script, isn't replaced straight after a digit. For both rules, the digit beside the entry is judged as it's shown, so `½` isn't one.
+**Words and entries**
+- Any key but a letter, a digit, an accent, an apostrophe or one of ``@ / \ _ = # $ % & + ^ | ` `` finishes a word. Moving the caret or pasting doesn't, and nor does `finish_word` in the middle of a word or an address.
+- The starting text and the host's own edits count as pasted. A word with any pasted, restored, accepted or protected character is left alone.
+- The longest entry wins, and it's matched against the keys, so `---` is found after `--` has become a dash. One that starts with a letter gets a sentence's capital, however it ends (`thx!`).
 - An entry in lower case also matches with capitals, and passes them on. One with capitals only matches exactly. A table with an empty text on either side is refused whole.
-- Entries in lower case that differ only in `σ` and `ς` are the same entry, so the later one wins. An exception is kept and listed with `σ`, and can be added or removed with either.
-- Nothing is replaced in what looks like an address or a path, or straight after hyphens that start a word and are still hyphens (`-Teh`). If the key after a period or a colon shows that it was inside an address or an abbreviation (`www.e`, `U.S`), the correction before it is withdrawn, and that isn't a rejection.
-- An `@`, a slash or such a period also withdraws the corrections of earlier words that are joined to it by hyphens, periods or colons (`my-teh-site.com`), and an `@` straightens their apostrophes (`o'brien@`). A number's point (`pre-2.0`) doesn't. A dash ends the name, and `--` in front of an address is a dash (`so--e.g.`).
-- An address that's completed by a paste, or by an edit in its middle, keeps the corrections that it had. So does one that starts with an entry whose keys and text both end in a symbol (`etc.com`, with `etc.` → `et cetera.`).
-- `finish_word` does nothing while the caret is in the middle of a word or an address.
-- A flag is one or two hyphens, at the start of the text or after white space, followed directly by a lower-case letter, and it runs to the next white space. Typing that letter withdraws the dash, and that isn't a rejection. Nothing in a flag is replaced, no space is added to it, and its quotes stay straight unless they close a quotation that's open on that line.
-- When a quote stays straight directly after an `=` in a flag, it opens a value, and the next quote of the same kind on that line stays straight too. No entry takes or curls that one. It opens no value itself (`--key="YQ=="`), and later quotes curl as usual. A pasted straight quote counts as either. An apostrophe that a table adds (`dont`), and a quote that's typed or pasted curly, don't.
-- The space after a flag isn't part of it, so it's removed before a mark as anywhere else (`-a , b`).
-- If a corrected part of an abbreviation has had an exception since, it goes back to what was typed in order to lose its capital.
+- Where case is ignored, in entries, abbreviations and exceptions, `Σ`, `σ` and `ς` are one letter. An exception is kept and listed with `σ`.
+- No entry is replaced in what looks like an address or a path, or straight after hyphens that start a word and are still hyphens (`-Teh`). A dash ends an address.
+- Nor is one replaced where a comma joins its first or last digit to another digit (`1/2,000`, `1,3/4`), or if it starts with an opening bracket, of any script, straight after a digit (`501(c)`). The digit beside it is judged as it's shown, so `½` isn't one.
+
+**Withdrawing**
+- A correction goes back to what was typed when a later key shows that it was part of something longer. That counts neither as a rejection nor as accepting it. These keys withdraw:
+  - A letter or a digit that's typed "right after" an entry whose keys end in a symbol, if the entry's text would run into it (`w/o`).
+  - The digit or the comma, on either side, that makes an entry part of a number.
+  - The key after a period or a colon that was inside an address or an abbreviation (`www.e`, `U.S`), for the correction before that mark. An entry whose keys and text both end in a symbol stays (`etc.com`, with `etc.` → `et cetera.`).
+  - An `@`, a slash or the key after an address's period, for the earlier words that are joined to it by hyphens, periods or colons (`my-teh-site.com`). An `@` straightens their apostrophes too (`o'brien@`). A number's point (`pre-2.0`) makes no address.
+  - The letter that makes a flag, for its dash.
+  - The last period of an abbreviation of several parts (`sq. ft.`, `w/o.`), for the capitals that its inner periods caused and any replacement that changed its letters. A part whose entry has had an exception since goes back to its keys, if that's the only way to lose its capital.
+  - The key that finishes an entry that has an exception, for the shorter entries inside it (`w/` in `w/o`) and an opening quote (`'90s`).
+
+**Flags**
+- A flag is one or two hyphens, at the start of the text or after white space, followed directly by a lower-case letter, and it runs to the next white space. Nothing in it is replaced, no space is added to it, and its quotes stay straight unless they close a quotation that's open on that line.
+- When a quote stays straight directly after an `=` in a flag, it opens a value, and the next quote of the same kind on that line closes it. That one stays straight too, no entry takes it, and it opens no value itself (`--key="YQ=="`). A pasted straight quote counts as either. An apostrophe that a table adds (`dont`), and a quote that's typed or pasted curly, don't.
+
+**Abbreviations**
+- An abbreviation, listed or learned, counts both as it's shown and as it was typed. So where an entry's keys end in one, no ending of the entry's text starts a sentence (`etc.` → `et cetera.`). After an abbreviation, only a blank line does.
+- One counts straight after a digit (`9a.m.`), unless it's an ordinal's ending there (`21st.`) or starts with a digit itself. The end of a longer word (`first.`) is no abbreviation.
+- A later part that's typed again inside one gets no capital, and nor does a word that carries on from a part that an entry replaced (`sq. feet’s`).
 - A table may change an abbreviation's case (`prof. Dr.`), but not its letters, and gives no capital to a lone letter among several parts (`i. e.`). An entry that ends in a symbol is the exception: it's replaced even there, and only the last period of a longer abbreviation withdraws it.
+- Two exceptions that differ only in the kind of space between their parts match the same texts, but are listed and removed separately.
 
 **Capitals, quotes and spacing**
-- No capital follows an ellipsis, a `?` or `!` inside quotes or brackets, or a protected period. After an abbreviation, only a blank line starts a sentence.
-- An abbreviation counts both as it's shown and as it was typed. So where an entry's keys end in a listed or learned one, the period that ends its text is that abbreviation's (`etc.` → `et cetera.`), and no other ending starts a sentence either.
-- A listed or learned abbreviation counts straight after a digit (`9a.m.`), unless it's an ordinal's ending there (`21st.`) or starts with a digit itself. The end of a longer word (`first.`) is no abbreviation.
-- One of two or more letters also counts straight after a word's apostrophe, curly or straight (`l'art.`), and one of a single letter doesn't (`it's.`). A rejection there still counts against the whole word.
-- Until an abbreviation of several parts (`sq. ft.`, `w/o.`) is whole, its parts are corrected as words and sentences. Typing its last period withdraws the capitals that its inner periods caused, and any replacement that changed its letters, and that isn't a rejection. Its parts have to be spaced as they're listed, except that an ordinary space and a no-break one (U+00A0 or U+202F) all match each other. An exception is still kept, listed and removed with the spaces that it was given. A later part that's typed again inside it gets no capital, and nor does a word that carries on from one that an entry replaced (`sq. feet’s`).
+- No capital follows an ellipsis (`…` or `...`), a `?` or `!` inside quotes or brackets, or a protected period. The limit is a spaced ellipsis (`. . .`), which does cause one.
 - Words such as `eBay` and `mp3` get no capital.
-- Quotes curl the English way, and `""` is an empty quotation. After a digit they stay straight, unless a quotation is open on that line. So they do in a URL, and in a path that has a backslash, starts with `/` or `~/`, or has a period before a slash. In `AT&T's` and `he/she's` they curl.
-- Straight after `+`, `#`, `%`, `©`, `®`, `™` or a backtick, protected or not, a single quote that's curled is `’`, and opens nothing. It may close a quotation, as after a word.
-- In an entry's text, an apostrophe curls if it's inside a word, or is the only one and starts the text. But it stays straight wherever it would if that text were typed out on an empty line (`o'brien@x.org`, `5'10"`, `--for=o'brien`). The tables apply on that line, and the writer's exceptions don't. In a URL or a path it stays straight even inside a quotation of the entry's own, where a typed one would curl.
+- Quotes curl the English way, within the limits in README.md, and `""` is an empty quotation. After a digit they stay straight, unless a quotation is open on that line. So they do in a URL, and in a path that has a backslash, starts with `/` or `~/`, or has a period before a slash. In `AT&T's` and `he/she's` they curl.
+- In an entry's text, an apostrophe curls if it's inside a word, or is the only one and starts the text. But it stays straight in a link, and wherever it would if that text were typed out on an empty line (`o'brien@x.org`, `5'10"`, `--for=o'brien`). The tables apply on that line, and the writer's exceptions don't.
 - An entry that starts with an apostrophe and stays the same (`'em`, `'90s`) only curls that apostrophe, and keeps the case that was typed. No entry starts at an apostrophe between digits (`1'30s`).
 - Spaces are removed before `, . ; ! ?` once a space follows the mark. Two spaces after a sentence, and runs of three or more, are kept.
 
 **Two spaces, with `double_space_period` on**
-- An ordinary space that's typed directly after one other becomes, with it, a period and a space, if they follow a word or a number. Closing brackets and quotes, curly or straight, may come between. A third space is just a space.
-- What they follow is judged as it's shown, so `½` is a number and `©` is no word. It may be pasted, protected, a flag or an address. The first space may have been typed at any time, but has to be the writer's own and uncorrected.
-- In the middle of a text they add no period if the next thing on the line, past any spaces, closing brackets and quotes, is a `.`, `?` or `!`. Before other words they split the sentence.
-- It's one spacing correction, which shares its exception with the mend of two spaces between words. It comes before any entry that ends in those spaces, and no entry matches its period.
-- The next word starts a sentence, unless the period makes a listed or learned abbreviation of the text as it's shown (`etc␣␣so` gives `etc. so`). Then its later parts lose their added capitals too. One that a table has replaced doesn't count here (`yd.␣␣so` gives `yard. So`, with `yd.` → `yard`).
+- Both have to be ordinary spaces. The first may have been typed at any time, but has to be the writer's own and uncorrected. A third space is just a space.
+- The word or number that they follow is judged as it's shown, so `½` is a number and `©` is no word. It may be pasted, protected, a flag or an address. Any of `) ] } » ” ’ " '` may come between.
+- In the middle of a text they add no period if the next thing on the line, past any spaces and those closing marks, is a `.`, `?` or `!`. Before other words they split the sentence.
+- The period comes before any entry that ends in those spaces, and no entry matches it.
+- If it completes an abbreviation, the later parts lose their added capitals. Only the text as it's shown counts here, so with `yd.` → `yard`, `yd.␣␣so` gives `yard. So`.
 
-**Taking back**
-- The Backspace that takes a correction back keeps the key that caused it: `teh␣` becomes `the␣`, and Backspace gives `teh␣`.
-- An occurrence that was taken back ends when the last of its characters is deleted. The same word typed afresh is a new one.
-- If a span is protected after a correction was made in it, the correction stays, and the writer can still take it back.
-- One Backspace takes back all that the last key corrected, as with the word and the quote in `teh"`. Later they're reverted one at a time.
+**Taking back and editing**
+- The Backspace that takes a correction back keeps the key that caused it. It takes back all that the key corrected, as with the word and the quote in `teh"`. Later they're reverted one at a time.
 - In one call of `press_each`, what the writer sees as one character (CR LF, `👍🏽`) is one key. Each call of `press` is a key of its own.
 - "Right after" ends with any other key, a paste, a revert, a real move of the caret, a host's edit between the correction and the caret, or accepting a correction that Backspace would take back. Otherwise Backspace deletes one visible character.
-- Editing inside a correction by hand removes its underline, and what's left of it isn't corrected again. That isn't counted as a rejection.
+- An occurrence that was taken back ends when the last of its characters is deleted. The same word typed afresh is a new one.
+- Editing inside a correction by hand removes its underline, and what's left of it isn't corrected again. That counts neither as a rejection nor as accepting it.
+- If a span is protected after a correction was made in it, the correction stays, and the writer can still take it back.
 - Text that replaces a selection joins a protected span only if the whole selection was inside it. A span ends when its text is replaced together with text outside it, even if it grows.
-- A host's edit joins the selection only if it's inserted strictly inside it, or replaces text that's wholly inside it. Otherwise just what's left of the selected text stays selected. If none is left, there's a caret after the edit's text.
-- The starting text and the host's own edits count as pasted. A word with any pasted, restored, accepted or protected character is left alone.
+- If a host's edit leaves nothing of the selected text, there's a caret after the edit's text. So there is if it replaces text on both sides of a caret, but a caret stays in front of text that's inserted at it.
 
-**Learning**
-- "Keeps rejecting" is three times in all, not necessarily in a row. The developer can choose another number.
-- When one Backspace takes back a quote together with a word's replacement or capital (`teh"`), only the word's correction counts as a rejection. A quote that's taken back alone, by Backspace or `revert`, counts.
-- A word's exception ignores case, and stops both its replacement and its capital. That includes the capital of an entry's text that starts with the word.
-- Finishing an entry that has an exception withdraws the shorter entries inside it (`w/` in `w/o`), and an opening quote (`'90s`).
-- A rejected capital counts against its word, and against the whole word before the period (`gov't.`) as an abbreviation, unless a blank line came between. The first to reach the limit is learned (the abbreviation, on a tie), and those rejections then stop counting against the other.
+**Learning and accepting**
+- Rejections count in all, not just in a row. The counts are listed in the order of each exception's oldest rejection that still counts.
+- A word's exception ignores case, and stops both its replacement and its capital. That includes the capital of an entry's text that starts with the word. README.md gives the limit for a word with a hyphen.
+- A rejected capital counts against its word, and against the whole word before the period (`gov't.`, `l'art.`) as an abbreviation, unless a blank line came between. The first to reach the limit is learned (the abbreviation, on a tie), and those rejections then stop counting against the other.
 - Where that word starts with a number (`10oz.`, `3.5oz.`), the abbreviation is what follows the number, if a listed one would count there. A bare number and an ordinal (`21st.`) count whole. The number takes in its points (`.5oz.`, `10.oz.`), and apostrophes between its digits (`5'10in.`).
-- If the Backspace that took corrections back is followed straight away by another, the writer was erasing. The memory goes back to what it was before the first, so an exception that it taught goes too. A revert is never undone in this way.
-- Whatever ends "right after" ends that chance too, and so does loading, accepting a correction, or adding or removing an exception. Saving doesn't, and nor does a load that's refused or a call that finds nothing to accept.
-
-**Accepting**
-- The host accepts one correction by its id, or all that lie wholly inside a span. An id that's gone does nothing.
-- An accepted correction loses its underline, and is never taken back or withdrawn. Its text is left alone as pasted text is. Until it's edited by hand, its keys still say whether it was an abbreviation, or the quote of a flag's value.
-- For each exception that reverting it would have counted towards, accepting cancels the oldest rejection that still counts towards that exception. So it cancels none once any exception would prevent the correction. Nothing is stored up against later rejections, and no learned exception is removed.
-- A rejection that's cancelled for one exception goes on counting towards its other one, even if the first is learned or removed later.
-- A correction that's withdrawn, or edited by hand, counts neither way.
-
-**Saving and loading**
-- A saved memory is one text, with the exceptions in order and the rejections that still count. It holds nothing else of the writer's text.
-- Loading replaces the editor's own memory. It changes no text or underline, and Backspace still takes back what it would have.
-- Under a lower patience, the loaded rejections count as if they were made again in order. Under a higher one, the exceptions stay.
-- A text that isn't a saved memory, or is cut short, is refused and changes nothing.
-- The counts are listed in the order of each exception's oldest rejection that still counts.
+- A second Backspace no longer undoes the first one's rejection once "right after" has ended, or after loading, accepting a correction, or adding or removing an exception. Saving doesn't end that chance, and nor does a load that's refused or a call that finds nothing to accept. A revert is never undone in this way.
+- Accepting cancels no rejection once any exception would prevent the correction, and stores nothing up against later ones. A rejection that's cancelled for one exception goes on counting towards its other one, even if the first is learned or removed later.
+- Until an accepted correction is edited by hand, its keys still say whether it was an abbreviation, or the quote of a flag's value.
+- Accepting or reverting an id that's gone does nothing.
+- Under a lower patience, loaded rejections count as if they were made again in order.
