@@ -237,3 +237,14 @@ test "a memory that has an abbreviation with a no-break space loads as it was sa
   expect editor.exceptions() == [Exception.abbreviation("op.\u{a0}cit.")]
   expect play(edit editor, "So op. cit. so ") == "So op. cit. so "
 }
+
+test "an exception is only removed with the spaces that it was given" {
+  exception = Exception.abbreviation("op.\u{a0}cit.")
+  var editor = english_editor()
+  editor.add_exception(exception)
+  editor.remove_exception(:abbreviation("op. cit."))
+  expect editor.exceptions() == [exception]
+  expect play(edit editor, "x op. cit. so ") == "X op. cit. so "
+  editor.remove_exception(exception)
+  expect editor.exceptions().is_empty()
+}

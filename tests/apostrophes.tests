@@ -91,3 +91,13 @@ test "an entry's apostrophe curls just if it's one that entries curl, and typing
 
   expect with_entry("zz", text, "So zz ") == "So {Text.from_chars(expected)} "
 }
+
+test "a link's apostrophe stays straight inside a quotation of the entry's own" {
+  var rules = english.rules()
+  rules.add_replacements([("zz", "it's 'at x.org/Moore's_law'")])
+  var editor = Editor(rules)
+  _ = play(edit editor, "so zz")
+  _ = editor.finish_word()
+  expect editor.text() == "So it’s 'at x.org/Moore's_law'"
+  expect play(edit editor, "⌫") == "So zz"
+}

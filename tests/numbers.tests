@@ -80,3 +80,19 @@ test "an entry is replaced after a digit unless it starts with an opening bracke
   expect play(edit editor, "{before}{entry} ")
     == "So {before}{if is_bracketed and is_digit { entry } else { "§" }} "
 }
+
+test "a fraction stays replaced if a paste completes its number, or if it was accepted" {
+  var editor = english_editor()
+  _ = play(edit editor, "x 1/2,")
+  _ = editor.paste("000")
+  expect play(edit editor, " ") == "X ½,000 "
+  expect editor.underlines().map(underline => underline.shown) == ["X", "½"]
+
+  editor = english_editor()
+  expect play(edit editor, "x 1/2,✓000 ") == "X ½,000 " and editor.underlines().is_empty()
+}
+
+test "the digit beside an entry is judged as it's shown" {
+  var editor = english_editor()
+  expect play(edit editor, "x 1/2(c) or 1/2,3/4 ") == "X ½© or 1/2,3/4 " and has_counts(editor, [])
+}

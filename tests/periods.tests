@@ -24,6 +24,7 @@ expect in_english("we left  then it rained  ") == "We left then it rained  "
 expect with_periods(`(see page 12)  say "hi"  ok `) == "(See page 12). Say “hi”. Ok "
 expect with_periods(`  no!  "go."  yes,  `) == "  No!  “Go.”  Yes,  "
 expect with_periods("go   ") == "Go.  "
+expect with_periods("x 1/2,5  use C++  so ") == "X 1/2,5. Use C++  so "
 expect with_periods("x fin  ", [("fin.", "The End")]) == "X fin. "
 
 test "the period has its own underline, and Backspace takes back just that" {

@@ -50,3 +50,11 @@ test "erasing selected text deletes what the writer selected, and nothing that w
 // Nothing of "two" is left.
 expect after_edit(3, 7, "XY").selection() == Span(5, 5)
 expect after_edit(4, 8, "XY").selection() == Span(6, 6)
+
+test "a caret stays in front of an insertion, and goes after an edit that's around it" {
+  (span, text, caret) = each((Span(4, 4), "X", 4), (Span(2, 6), "XYZ", 5))
+  var editor = Editor(english.rules(), "one two")
+  editor.move_caret(4)
+  editor.note_edit(Edit { span, text })
+  expect editor.selection() == Span(caret, caret)
+}
