@@ -11,6 +11,7 @@ pub module
 
 import unicode
 import ./src/addresses
+import ./src/context { Context }
 import ./src/document { Document, Proposal }
 import ./src/learning { Learning, times }
 import ./src/memory
@@ -133,11 +134,7 @@ pub fn Editor.press(edit self, key: Char) -> List<Edit> {
   // The key is judged by the text that it leaves once it has withdrawn an entry.
   @latest = correct(edit @document, @learning, proposals.for_joined(@document, @latest, key))
   spec withdrawn = @document
-  @latest += correct(
-    edit @document,
-    @learning,
-    proposals.for_key(@document, @rules, @learning, key),
-  )
+  @latest += correct(edit @document, @learning, proposals.for_key(@context(), key))
   proof tracking.chain(@document, withdrawn, written, Span(0, 0))
   proof tracking.chain(@document, written, old @document, (old self).selection())
   @document.take_edits()
@@ -186,7 +183,7 @@ pub fn Editor.finish_word(edit self) -> List<Edit> {
   caret = @selection().end
   if not @selection().is_empty() or addresses.carries_on(@text()[caret..]) { return [] }
 
-  made = correct(edit @document, @learning, proposals.for_word(@document, @rules, @learning, caret))
+  made = correct(edit @document, @learning, proposals.for_word(@context(), caret))
   edits = @document.take_edits()
   if not edits.is_empty() {
     @move_on()
@@ -513,6 +510,10 @@ fn Editor.accept_all(edit self, span: Span) {
   @learning.accept(accepted)
   if accepted.any(each => @latest.has(each.id)) { @latest.clear() }
   @taken_back = none
+}
+
+fn Editor.context(self) -> Context {
+  Context { document: @document, rules: @rules, learning: @learning }
 }
 
 // Ends "right after", so the next Backspace neither takes anything back nor undoes a rejection.

@@ -1,9 +1,8 @@
 // Finds abbreviations that may have been corrected. A table can replace any of one, and until one
 // such as "sq. ft." is whole, its parts look like words and sentences.
 
+import ./context { Context }
 import ./document { Document }
-import ./learning { Learning }
-import ./rules { Rules }
 import ./words
 
 // `spoilers` has the ids of the corrections that have changed its letters.
@@ -14,20 +13,26 @@ pub data Place { position: Size, word: Str = "", after: Str }
 
 // The longest listed or learned abbreviation in which `place.after` starts with the period or other
 // boundary that ends a later part than the first.
-pub fn find(document: Document, rules: Rules, learning: Learning, place: Place) -> Abbreviation? {
-  listed = rules.abbreviations.filter_map(phrase => find_phrase(document, phrase, place))
-  learned = learning.exceptions.filter_map(exception => {
-    if exception is :abbreviation(phrase) { find_phrase(document, phrase, place) } else { none }
+pub fn find(context: Context, place: Place) -> Abbreviation? {
+  listed =
+    context.rules.abbreviations.filter_map(phrase => find_phrase(context.document, phrase, place))
+  learned = context.learning.exceptions.filter_map(exception => {
+    if exception is :abbreviation(phrase) {
+      find_phrase(context.document, phrase, place)
+    } else {
+      none
+    }
   })
 
   (listed + learned).min_by(abbreviation => abbreviation.start)
 }
 
-// The longest listed or learned abbreviation with an inner period that `shown` ends in, but for its
-// last period. Keys don't count here.
-pub fn awaiting_period(shown: Str, rules: Rules, learning: Learning) -> Abbreviation? {
-  listed = rules.abbreviations.filter_map(phrase => unfinished_start(shown, phrase))
-  learned = learning.exceptions.filter_map(exception => {
+// The longest listed or learned abbreviation with an inner period that would be whole with a
+// period at `end`. Keys don't count here.
+pub fn awaiting_period(context: Context, end: Size) -> Abbreviation? {
+  shown = context.text()[..end]
+  listed = context.rules.abbreviations.filter_map(phrase => unfinished_start(shown, phrase))
+  learned = context.learning.exceptions.filter_map(exception => {
     if exception is :abbreviation(phrase) { unfinished_start(shown, phrase) } else { none }
   })
 
@@ -44,16 +49,10 @@ fn unfinished_start(shown: Str, phrase: Str) -> Size? {
 }
 
 // Whether a listed or learned abbreviation ends with `keys`, which were typed at `position`.
-pub fn ends_with_keys(
-  document: Document,
-  rules: Rules,
-  learning: Learning,
-  position: Size,
-  keys: Str,
-) -> Bool {
-  rules.abbreviations.any(listed => is_ended_by(document, listed, position, keys))
-    or learning.exceptions.any(exception => {
-      exception is :abbreviation(learned) and is_ended_by(document, learned, position, keys)
+pub fn ends_with_keys(context: Context, position: Size, keys: Str) -> Bool {
+  context.rules.abbreviations.any(listed => is_ended_by(context.document, listed, position, keys))
+    or context.learning.exceptions.any(exception => {
+      exception is :abbreviation(learned) and is_ended_by(context.document, learned, position, keys)
     })
 }
 

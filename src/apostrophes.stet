@@ -2,6 +2,7 @@
 
 import unicode
 import ./addresses
+import ./context { Context }
 import ./document { Document, Proposal }
 import ./learning { Learning }
 import ./proposals
@@ -52,11 +53,13 @@ fn typed_with_tables(text: Str, rules: Rules) -> Text {
 fn typed_out(text: Str, rules: Rules) -> Text {
   max_depth 2
 
+  learning = Learning()
   var line = Document(""), latest = List<Int>()
   for key in text.chars {
     line.write_at_caret("{key}", is_typed: true)
     for joined in proposals.for_joined(line, latest, key) { _ = line.correct(joined) }
-    latest = proposals.for_key(line, rules, Learning(), key).filter_map(each => line.correct(each))
+    proposed = proposals.for_key(Context { document: line, rules, learning }, key)
+    latest = proposed.filter_map(each => line.correct(each))
   }
 
   // An entry that adds or drops one, as "dont" does, gives way to its keys, with theirs curled.

@@ -4,12 +4,12 @@ import unicode
 import ./abbreviations { Abbreviation, Place }
 import ./addresses
 import ./apostrophes
+import ./context { Context, Key }
 import ./document { Correction, Document, Proposal }
 import ./flags
-import ./learning { Exception, Learning }
+import ./learning { Exception }
 import ./quotes { Quote }
 import ./replacements { Match }
-import ./rules { Rules }
 import ./sentences
 import ./spacing
 import ./spans { Span }
@@ -49,37 +49,32 @@ fn for_run_on(document: Document, latest: [Int], key: Char) -> Proposal? {
 
 // The corrections for a key that has just been typed before the caret. They don't overlap, and the
 // rightmost comes first, so making one doesn't move the next.
-pub fn for_key(document: Document, rules: Rules, learning: Learning, key: Char) -> List<Proposal> {
-  if key == ' ' and for_two_spaces(document, rules, learning) is some(ending) { return ending }
+pub fn for_key(context: Context, pressed: Char) -> List<Proposal> {
+  key = context.key_before_caret(pressed)
+  if key.char == ' ' and for_two_spaces(context) is some(ending) { return ending }
 
-  caret = document.selection.end
-  key_span = Span(caret - key.utf8_size(), caret)
-  withdrawals = for_address(document, rules, learning, key, key_span)
+  withdrawals = for_address(context, key)
   if not withdrawals.is_empty() { return withdrawals }
 
-  at_key = for_symbol(document, rules, learning, key, key_span)
-    else for_quote(document, rules, key, key_span)
+  at_key = for_symbol(context, key) else for_quote(context, key)
   var proposals = List<Proposal>()
   if at_key is some(symbol) {
     proposals.push(symbol)
-    if symbol.span != key_span {
+    if symbol.span != key.span {
       // The entry has the last word, but its period may still have completed an abbreviation.
-      mends = for_abbreviation(document, rules, learning, key_span.start, entry: none) else []
+      mends = for_abbreviation(context, key.span.start, entry: none) else []
       return proposals + mends.filter(mend => mend.span.end <= symbol.span.start)
     }
   }
 
-  finished = if words.is_boundary(key) {
-    for_word(document, rules, learning, key_span.start)
-  } else {
-    []
-  }
+  finished = if words.is_boundary(key.char) { for_word(context, key.span.start) } else { [] }
 
   if not finished.is_empty() {
     proposals.append(finished)
-  } else if for_hyphens(document, rules, learning, key, key_span.start) is some(hyphens) {
+  } else if for_hyphens(context, key) is some(hyphens) {
     proposals.push(hyphens)
-  } else if rules.spacing and spacing.for_key(document.text[..key_span.start], key) is some(mend) {
+  } else if context.rules.spacing
+      and spacing.for_key(context.text()[..key.span.start], key.char) is some(mend) {
     proposals.push(mend)
   }
 
@@ -87,46 +82,43 @@ pub fn for_key(document: Document, rules: Rules, learning: Learning, key: Char) 
 }
 
 // The corrections for a word that has been finished at `boundary`, with the rightmost first.
-pub fn for_word(
-  document: Document,
-  rules: Rules,
-  learning: Learning,
-  boundary: Size,
-) -> List<Proposal> {
+pub fn for_word(context: Context, boundary: Size) -> List<Proposal> {
   // A closing single quote isn't a boundary, since it could have been an apostrophe.
-  before = words.without_last(document.text[..boundary], words.is_apostrophe)
+  before = words.without_last(context.text()[..boundary], words.is_apostrophe)
   is_word = words.ends_with_word(before)
-  entry = if is_word { replacements.longest_match(document, rules, before.size) } else { none }
-  if for_abbreviation(document, rules, learning, boundary, entry) is some(mends) { return mends }
-
-  if entry is some(found) and not learning.allows(found.suspects()) {
-    return for_unwanted(document, found.span)
-  }
-
-  if is_word and for_plain_word(document, rules, learning, before, entry) is some(word) {
-    [word]
+  entry = if is_word {
+    replacements.longest_match(context.document, context.rules, before.size)
   } else {
-    []
+    none
   }
+
+  if for_abbreviation(context, boundary, entry) is some(mends) { return mends }
+
+  if entry is some(found) and not context.learning.allows(found.suspects()) {
+    return for_unwanted(context.document, found.span)
+  }
+
+  if is_word and for_plain_word(context, before, entry) is some(word) { [word] } else { [] }
 }
 
 // Ends the sentence at the two spaces before the caret, with the rightmost correction first.
 // Returns none if they're to stay spaces.
-fn for_two_spaces(document: Document, rules: Rules, learning: Learning) -> List<Proposal>? {
-  if not rules.double_space_period { return none }
+fn for_two_spaces(context: Context) -> List<Proposal>? {
+  if not context.rules.double_space_period { return none }
 
-  caret = document.selection.end
-  period = try spacing.period(document.text[..caret], document.text[caret..])
-  are_as_typed = document.corrections_over(period.span).is_empty()
-  if not (are_as_typed and document.can_correct(period.span) and learning.allows(period.suspects)) {
+  caret = context.document.selection.end
+  period = try spacing.period(context.text()[..caret], context.text()[caret..])
+  are_as_typed = context.document.corrections_over(period.span).is_empty()
+  if not (are_as_typed
+      and context.document.can_correct(period.span)
+      and context.learning.allows(period.suspects)) {
     return none
   }
 
   // The period may complete an abbreviation, whose inner periods mustn't leave a capital.
   end = period.span.start
-  abbreviation =
-    abbreviations.awaiting_period(document.text[..end], rules, learning) else return [period]
-  mends = for_parts(document, rules, learning, abbreviation, end)
+  abbreviation = abbreviations.awaiting_period(context, end) else return [period]
+  mends = for_parts(context, abbreviation, end)
   [period] + mends.filter(mend => mend.span.start > abbreviation.start)
 }
 
@@ -140,25 +132,17 @@ fn for_unwanted(document: Document, entry: Span) -> List<Proposal> {
 }
 
 // The correction for the word at the end of `before`, given the tables' entry for it.
-fn for_plain_word(
-  document: Document,
-  rules: Rules,
-  learning: Learning,
-  before: Str,
-  entry: Match?,
-) -> Proposal? {
-  if entry is some(found) and not spoils_abbreviation(document.text, found, rules, learning) {
-    return capitalized_replacement(document, rules, learning, found)
+fn for_plain_word(context: Context, before: Str, entry: Match?) -> Proposal? {
+  if entry is some(found) and not spoils_abbreviation(context, found) {
+    return capitalized_replacement(context, found)
   }
 
   start = words.last_word_start(before)
-  if not sentences.starts_at(document, rules, learning, start) { return none }
+  if not sentences.starts_at(context, start) { return none }
 
   // An entry may have taken an abbreviation's period out of the word, as in "sq. feet’s".
   span = Span(start, before.size)
-  if not document.can_correct(span) or is_later_part(document, rules, learning, span) {
-    return none
-  }
+  if not context.document.can_correct(span) or is_later_part(context, span) { return none }
 
   // The same word after the same period is more often an abbreviation than a name like npm.
   var suspects = List<Exception>()
@@ -169,26 +153,20 @@ fn for_plain_word(
 }
 
 // Without its abbreviation, a period would seem to end the sentence. Changing its case is harmless.
-fn spoils_abbreviation(text: Str, found: Match, rules: Rules, learning: Learning) -> Bool {
-  text.get(found.span.end) == '.'
-    and sentences.ends_with_abbreviation(text[..found.span.end + 1], rules, learning)
+fn spoils_abbreviation(context: Context, found: Match) -> Bool {
+  context.text().get(found.span.end) == '.'
+    and sentences.ends_with_abbreviation(context, context.text()[..found.span.end + 1])
     and not words.is_same_but_for_case(found.typed, found.shown)
 }
 
 // The period that completes "u. s. a." shows that its parts were neither words nor sentences, so it
 // mends what was done to them. So does the end of a part that's typed again inside it. Returns none
 // if `boundary` is neither.
-fn for_abbreviation(
-  document: Document,
-  rules: Rules,
-  learning: Learning,
-  boundary: Size,
-  entry: Match?,
-) -> List<Proposal>? {
-  after = document.text[boundary..]
+fn for_abbreviation(context: Context, boundary: Size, entry: Match?) -> List<Proposal>? {
+  after = context.text()[boundary..]
   if not after.has('.') { return none }
 
-  as_typed = abbreviations.find(document, rules, learning, Place { position: boundary, after })
+  as_typed = abbreviations.find(context, Place { position: boundary, after })
 
   // A table may change the case of the last part, or mend a slip in it.
   if entry is some(found)
@@ -197,41 +175,40 @@ fn for_abbreviation(
     place = Place {
       position: found.span.start,
       word: found.shown,
-      after: document.text[found.span.end..],
+      after: context.text()[found.span.end..],
     }
 
-    abbreviation = try abbreviations.find(document, rules, learning, place)
-    return [replacement(document, rules, learning, found)]
-      + for_parts(document, rules, learning, abbreviation, found.span.start)
+    abbreviation = try abbreviations.find(context, place)
+    return [replacement(context, found)] + for_parts(context, abbreviation, found.span.start)
   }
 
-  for_parts(document, rules, learning, try as_typed, boundary)
+  for_parts(context, try as_typed, boundary)
 }
 
 // Mends the corrections in an abbreviation up to `end`, with the rightmost first.
-fn for_parts(
-  document: Document,
-  rules: Rules,
-  learning: Learning,
-  abbreviation: Abbreviation,
-  end: Size,
-) -> List<Proposal> {
+fn for_parts(context: Context, abbreviation: Abbreviation, end: Size) -> List<Proposal> {
   var mends = List<Proposal>()
-  for part in reverse document.corrections_over(Span(abbreviation.start, end)) {
+  for part in reverse context.document.corrections_over(Span(abbreviation.start, end)) {
     Correction { id, span, kind, typed, .. } = part
-    opens_sentence = span.start <= abbreviation.start
-      and sentences.starts_at(document, rules, learning, span.start)
+    opens_sentence = span.start <= abbreviation.start and sentences.starts_at(context, span.start)
 
     if abbreviation.spoilers.has(id) or (kind is :capital and not opens_sentence) {
-      mends.push(withdrawal(document, span))
+      mends.push(withdrawal(context.document, span))
     } else if kind is :replacement and not opens_sentence {
       // The entry stays, without the capital that a period may have added to it.
-      found = Match { span, typed, shown: rules.replacement(typed) else panic("an entry made it") }
-      mend = replacement(document, rules, learning, found)
+      found = Match {
+        span,
+        typed,
+        shown: context.rules.replacement(typed) else panic("an entry made it"),
+      }
+
+      mend = replacement(context, found)
 
       // An entry that has had an exception since can't be made again, so it goes with its capital.
-      is_stuck = mend.shown != part.shown and not learning.allows(mend.suspects)
-      mends.push(if is_initial(found) or is_stuck { withdrawal(document, span) } else { mend })
+      is_stuck = mend.shown != part.shown and not context.learning.allows(mend.suspects)
+      mends.push(
+        if is_initial(found) or is_stuck { withdrawal(context.document, span) } else { mend }
+      )
     }
   }
 
@@ -244,117 +221,90 @@ fn is_initial(found: Match) -> Bool {
 }
 
 // Withdraws what was done to the text that a key shows to be an address, with the rightmost first.
-fn for_address(
-  document: Document,
-  rules: Rules,
-  learning: Learning,
-  key: Char,
-  key_span: Span,
-) -> List<Proposal> {
-  spoilers = addresses.spoilers(document, key, key_span.start)
-  var withdrawals = spoilers.map(part => withdrawal(document, part.span))
+fn for_address(context: Context, key: Key) -> List<Proposal> {
+  spoilers = addresses.spoilers(context.document, key.char, key.span.start)
+  var withdrawals = spoilers.map(part => withdrawal(context.document, part.span))
 
   // The word before a URL's colon is found both ways.
-  if for_inner_period(document, rules, learning, key, key_span) is some(last) {
-    withdrawals.push_unique(last)
-  }
+  if for_inner_period(context, key) is some(last) { withdrawals.push_unique(last) }
 
   withdrawals.reversed()
 }
 
 // A period looks like the end of a word until the next key, so "U.S" and "www.example.com" have to
 // give back the correction that it caused.
-fn for_inner_period(
-  document: Document,
-  rules: Rules,
-  learning: Learning,
-  key: Char,
-  key_span: Span,
-) -> Proposal? {
-  before = document.text[..key_span.start]
+fn for_inner_period(context: Context, key: Key) -> Proposal? {
+  before = context.text()[..key.span.start]
   if words.last_char(before) is not some('.' | ':') { return none }
 
-  correction = try document.correction_ending_at(before.size - 1)
+  correction = try context.document.correction_ending_at(before.size - 1)
   if correction.kind is :quote | :spacing { return none }
 
-  keys = correction.typed + document.text[correction.span.end..key_span.end]
-  carries_on = words.continues_address(before, key)
-    or (words.is_word_char(key) and sentences.is_part_of_abbreviation(keys, rules, learning))
+  keys = correction.typed + context.text()[correction.span.end..key.span.end]
+  carries_on = words.continues_address(before, key.char)
+    or (words.is_word_char(key.char) and sentences.is_part_of_abbreviation(context, keys))
 
-  if carries_on { withdrawal(document, correction.span) } else { none }
+  if carries_on { withdrawal(context.document, correction.span) } else { none }
 }
 
 // Only the key after "--" shows whether it's a flag. A lower-case letter withdraws the dash, and
 // any other key makes one that was held back because such a letter used to follow.
-fn for_hyphens(
-  document: Document,
-  rules: Rules,
-  learning: Learning,
-  key: Char,
-  end: Size,
-) -> Proposal? {
-  hyphens = try flags.opening_hyphens(document, end)
-  if unicode.is_lower(key) { return withdrawal(document, hyphens) }
+fn for_hyphens(context: Context, key: Key) -> Proposal? {
+  end = key.span.start
+  hyphens = try flags.opening_hyphens(context.document, end)
+  if unicode.is_lower(key.char) { return withdrawal(context.document, hyphens) }
 
-  replacement(document, rules, learning, try replacements.longest_match(document, rules, end))
+  replacement(context, try replacements.longest_match(context.document, context.rules, end))
 }
 
 // An entry that ends in a symbol, such as "(c)", is its own boundary.
-fn for_symbol(
-  document: Document,
-  rules: Rules,
-  learning: Learning,
-  key: Char,
-  key_span: Span,
-) -> Proposal? {
-  if words.is_word_char(key) { return none }
+fn for_symbol(context: Context, key: Key) -> Proposal? {
+  if words.is_word_char(key.char) { return none }
 
-  found = try replacements.longest_match(document, rules, key_span.end)
+  found = try replacements.longest_match(context.document, context.rules, key.span.end)
 
   // A writer who has rejected the dash for "---" wants three hyphens, and not "–-".
-  if not learning.allows(found.suspects()) { return withdrawal(document, found.span) }
+  if not context.learning.allows(found.suspects()) {
+    return withdrawal(context.document, found.span)
+  }
 
   if words.first_char(found.typed) is some(first) and unicode.is_letter(first) {
-    capitalized_replacement(document, rules, learning, found)
+    capitalized_replacement(context, found)
   } else {
-    replacement(document, rules, learning, found)
+    replacement(context, found)
   }
 }
 
-fn for_quote(document: Document, rules: Rules, key: Char, key_span: Span) -> Proposal? {
-  if not rules.quotes { return none }
+fn for_quote(context: Context, key: Key) -> Proposal? {
+  if not context.rules.quotes { return none }
 
-  quote = try Quote.of_key(key)
-  if flags.is_value_open(document, quote, key_span.start) { return none }
+  quote = try Quote.of_key(key.char)
+  if flags.is_value_open(context.document, quote, key.span.start) { return none }
 
-  before = document.text[..key_span.start]
-  curled = if flags.overlap(document.text, key_span) or addresses.ends_in_link(before) {
+  before = context.text()[..key.span.start]
+  curled = if flags.overlap(context.text(), key.span) or addresses.ends_in_link(before) {
     quote.straight_unless_open(before)
   } else {
     quote.after(before)
   }
 
-  Proposal { span: key_span, kind: :quote, shown: "{curled}", suspects: [:quote(key)] }
+  Proposal { span: key.span, kind: :quote, shown: "{curled}", suspects: [:quote(key.char)] }
 }
 
-fn replacement(document: Document, rules: Rules, learning: Learning, found: Match) -> Proposal {
-  curls =
-    rules.quotes and learning.allows([:quote('\'')]) and not found.closes_value(document, :single)
-  shown = if curls { apostrophes.curled(found.shown, rules) } else { found.shown }
+fn replacement(context: Context, found: Match) -> Proposal {
+  curls = context.rules.quotes
+    and context.learning.allows([:quote('\'')])
+    and not found.closes_value(context.document, :single)
+  shown = if curls { apostrophes.curled(found.shown, context.rules) } else { found.shown }
   Proposal { span: found.span, kind: :replacement, shown, suspects: found.suspects() }
 }
 
 // The replacement, with a capital if it starts a sentence.
-fn capitalized_replacement(
-  document: Document,
-  rules: Rules,
-  learning: Learning,
-  found: Match,
-) -> Proposal {
-  var proposal = replacement(document, rules, learning, found)
-  if sentences.starts_at(document, rules, learning, found.span.start)
-      and learning.allows([:word(words.folded(words.first_word(found.shown)))])
-      and not is_later_part(document, rules, learning, found.span) {
+fn capitalized_replacement(context: Context, found: Match) -> Proposal {
+  var proposal = replacement(context, found)
+  if sentences.starts_at(context, found.span.start)
+      and context.learning.allows([:word(words.folded(words.first_word(found.shown)))])
+      and not is_later_part(context, found.span) {
     proposal.shown = words.capitalized(proposal.shown)
   }
 
@@ -362,12 +312,11 @@ fn capitalized_replacement(
 }
 
 // Whether the keys of a word or an entry start inside an abbreviation, as "ft." does in "sq. ft.".
-fn is_later_part(document: Document, rules: Rules, learning: Learning, span: Span) -> Bool {
-  keys = document.as_typed(span)
+fn is_later_part(context: Context, span: Span) -> Bool {
+  keys = context.document.as_typed(span)
   (word, rest) = unicode.split_prefix_where(keys, words.is_in_word)
-  after = "{rest}{document.text[span.end..]}"
-  abbreviations.find(document, rules, learning, Place { position: span.start, word, after })
-    is not none
+  after = "{rest}{context.text()[span.end..]}"
+  abbreviations.find(context, Place { position: span.start, word, after }) is not none
 }
 
 // Puts back what was typed in a span. It isn't a rejection, so nothing is learned or settled.

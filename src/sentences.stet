@@ -2,9 +2,8 @@
 
 import unicode
 import ./abbreviations
-import ./document { Document }
-import ./learning { Exception, Learning }
-import ./rules { Rules }
+import ./context { Context }
+import ./learning { Exception }
 import ./spans { Span }
 import ./words
 
@@ -17,39 +16,37 @@ data Lead {
 }
 
 // Whether a word at this position should have a capital.
-pub fn starts_at(document: Document, rules: Rules, learning: Learning, position: Size) -> Bool {
-  if not rules.capitals { return false }
+pub fn starts_at(context: Context, position: Size) -> Bool {
+  if not context.rules.capitals { return false }
 
-  Lead { body, closers, spaces } = lead(document.text[..position])
+  Lead { body, closers, spaces } = lead(context.text()[..position])
   line_breaks = count_line_breaks(spaces)
   if (body.is_empty() and closers.is_empty()) or line_breaks > 1 { return true }
-  if spaces.is_empty() or ends_with_abbreviation(body, rules, learning) { return false }
+  if spaces.is_empty() or ends_with_abbreviation(context, body) { return false }
 
   follows_end = line_breaks == 1
-    or (ends_sentence(body, closers) and not document.is_protected(Span(body.size - 1, body.size)))
-  follows_end and not has_hidden_abbreviation(document, rules, learning, body, position)
+    or (ends_sentence(body, closers)
+      and not context.document.is_protected(Span(body.size - 1, body.size)))
+  follows_end and not has_hidden_abbreviation(context, body, position)
 }
 
 // Whether the keys before a word end in an abbreviation, though a table has made something else of
 // it, such as "et cetera.".
-fn has_hidden_abbreviation(
-  document: Document,
-  rules: Rules,
-  learning: Learning,
-  body: Str,
-  position: Size,
-) -> Bool {
+fn has_hidden_abbreviation(context: Context, body: Str, position: Size) -> Bool {
   mark = words.last_char(body) else return false
   var start = body.size - mark.utf8_size()
-  if document.record_at(position - 1) is some(last) and last.span.end > position { return false }
-  if document.record_at(start) is some(first) {
+  if context.document.record_at(position - 1) is some(last) and last.span.end > position {
+    return false
+  }
+
+  if context.document.record_at(start) is some(first) {
     // The period for two spaces is the sentence's own, whatever keys came before them.
     if first.kind is :spacing and first.shown == ". " { return false }
     start = first.span.start
   }
 
-  keys = document.keys(Span(start, position))
-  abbreviations.ends_with_keys(document, rules, learning, start, lead(keys).body)
+  keys = context.document.keys(Span(start, position))
+  abbreviations.ends_with_keys(context, start, lead(keys).body)
 }
 
 // The word before a sentence's period, if the sentence wouldn't start here were that word an
@@ -98,19 +95,19 @@ fn ends_sentence(body: Str, closers: Str) -> Bool {
   }
 }
 
-pub fn ends_with_abbreviation(body: Str, rules: Rules, learning: Learning) -> Bool {
+pub fn ends_with_abbreviation(context: Context, body: Str) -> Bool {
   body.ends_with(".")
-    and (rules.abbreviations.any(listed => words.ends_with_phrase(body, listed))
-      or learning.exceptions.any(exception => {
+    and (context.rules.abbreviations.any(listed => words.ends_with_phrase(body, listed))
+      or context.learning.exceptions.any(exception => {
         exception is :abbreviation(learned) and words.ends_with_phrase(body, learned)
       }))
 }
 
 // Whether some abbreviation has this text in it, as "U.S.A." has "s.a".
-pub fn is_part_of_abbreviation(text: Str, rules: Rules, learning: Learning) -> Bool {
+pub fn is_part_of_abbreviation(context: Context, text: Str) -> Bool {
   part = words.folded(text)
-  rules.abbreviations.any(listed => words.is_in_phrase(part, listed))
-    or learning.exceptions.any(
+  context.rules.abbreviations.any(listed => words.is_in_phrase(part, listed))
+    or context.learning.exceptions.any(
       each => each is :abbreviation(learned) and words.is_in_phrase(part, learned)
     )
 }

@@ -1,0 +1,18 @@
+// What every rule reads to decide on a correction.
+
+import ./document { Document }
+import ./learning { Learning }
+import ./rules { Rules }
+import ./spans { Span }
+
+pub data Context { document: read Document, rules: read Rules, learning: read Learning }
+
+// A key that has just been typed, and where it is in the text.
+pub data Key { char: Char, span: Span }
+
+pub fn Context.text(self) -> Str { @document.text }
+
+pub fn Context.key_before_caret(self, char: Char) -> Key {
+  caret = @document.selection.end
+  Key { char, span: Span(caret - char.utf8_size(), caret) }
+}
