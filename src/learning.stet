@@ -2,6 +2,7 @@
 
 part proofs/learning
 
+import ./abbreviations
 import ./document { Correction }
 import ./words
 
@@ -92,7 +93,7 @@ pub fn Learning.new() -> Learning { Learning {} }
 pub fn Exception.normalized(self) -> Exception {
   match self {
     :word(text) => :word(words.folded(text))
-    :abbreviation(text) => :abbreviation(words.as_abbreviation(text))
+    :abbreviation(text) => :abbreviation(abbreviations.normalized(text))
     :quote(_) | :spacing(_) => self
   }
 }

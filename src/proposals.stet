@@ -1,7 +1,7 @@
 // Decides what a keystroke should correct. Nothing here changes the document.
 
 import unicode
-import ./abbreviations { Abbreviation, Place }
+import ./abbreviations { Occurrence, Place }
 import ./addresses
 import ./apostrophes
 import ./context { Context, Key }
@@ -155,7 +155,7 @@ fn for_plain_word(context: Context, before: Str, entry: Match?) -> Proposal? {
 // Without its abbreviation, a period would seem to end the sentence. Changing its case is harmless.
 fn spoils_abbreviation(context: Context, found: Match) -> Bool {
   context.text().get(found.span.end) == '.'
-    and sentences.ends_with_abbreviation(context, context.text()[..found.span.end + 1])
+    and abbreviations.ends_in_one(context, context.text()[..found.span.end + 1])
     and not words.is_same_but_for_case(found.typed, found.shown)
 }
 
@@ -186,7 +186,7 @@ fn for_abbreviation(context: Context, boundary: Size, entry: Match?) -> List<Pro
 }
 
 // Mends the corrections in an abbreviation up to `end`, with the rightmost first.
-fn for_parts(context: Context, abbreviation: Abbreviation, end: Size) -> List<Proposal> {
+fn for_parts(context: Context, abbreviation: Occurrence, end: Size) -> List<Proposal> {
   var mends = List<Proposal>()
   for part in reverse context.document.corrections_over(Span(abbreviation.start, end)) {
     Correction { id, span, kind, typed, .. } = part
@@ -242,7 +242,7 @@ fn for_inner_period(context: Context, key: Key) -> Proposal? {
 
   keys = correction.typed + context.text()[correction.span.end..key.span.end]
   carries_on = words.continues_address(before, key.char)
-    or (words.is_word_char(key.char) and sentences.is_part_of_abbreviation(context, keys))
+    or (words.is_word_char(key.char) and abbreviations.is_part_of_one(context, keys))
 
   if carries_on { withdrawal(context.document, correction.span) } else { none }
 }

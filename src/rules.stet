@@ -1,6 +1,7 @@
 // What the developer supplies.
 
 import unicode
+import ./abbreviations
 import ./learning { Patience }
 import ./words
 
@@ -52,7 +53,7 @@ pub fn Rules.add_replacements(edit self, table: [(Str, Str)]) fails EmptyEntry {
 pub fn Rules.add_abbreviations(edit self, table: [Str]) fails EmptyEntry {
   if table.find_where(entry => entry is "" | ".") is some(index) { fail EmptyEntry { index } }
 
-  for entry in table { @abbreviations.add(words.as_abbreviation(entry)) }
+  for entry in table { @abbreviations.add(abbreviations.normalized(entry)) }
 }
 
 internal fn Rules.could_replace(self, typed: Str) -> Bool {

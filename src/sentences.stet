@@ -1,6 +1,5 @@
 // Finds where sentences start.
 
-import unicode
 import ./abbreviations
 import ./context { Context }
 import ./learning { Exception }
@@ -22,7 +21,7 @@ pub fn starts_at(context: Context, position: Size) -> Bool {
   Lead { body, closers, spaces } = lead(context.text()[..position])
   line_breaks = count_line_breaks(spaces)
   if (body.is_empty() and closers.is_empty()) or line_breaks > 1 { return true }
-  if spaces.is_empty() or ends_with_abbreviation(context, body) { return false }
+  if spaces.is_empty() or abbreviations.ends_in_one(context, body) { return false }
 
   follows_end = line_breaks == 1
     or (ends_sentence(body, closers)
@@ -46,33 +45,16 @@ fn has_hidden_abbreviation(context: Context, body: Str, position: Size) -> Bool 
   }
 
   keys = context.document.keys(Span(start, position))
-  abbreviations.ends_with_keys(context, start, lead(keys).body)
+  abbreviations.keys_end_one(context, start, lead(keys).body)
 }
 
 // The word before a sentence's period, if the sentence wouldn't start here were that word an
-// abbreviation. Of "10oz." that's just the unit, so that every amount teaches the same one.
+// abbreviation.
 pub fn suspected_abbreviation(before: Str) -> Exception? {
   Lead { body, spaces, .. } = lead(before)
   if count_line_breaks(spaces) > 1 { return none }
 
-  rest = words.without_last(body, c => c == '.' or words.is_word_char(c) or words.is_apostrophe(c))
-  (_, word) = unicode.split_prefix_where(body[rest.size..], words.is_apostrophe)
-  if not word.ends_with(".") { return none }
-  if unit_in(word) is some(unit) { return :abbreviation(unit) }
-
-  if words.starts_with_word(word) { :abbreviation(words.as_abbreviation(word)) } else { none }
-}
-
-// What follows the number that a word starts with, if a listed abbreviation would count there.
-fn unit_in(word: Str) -> Text? {
-  (run, _) =
-    unicode.split_prefix_where(word, c => unicode.is_digit(c) or c == '.' or words.is_apostrophe(c))
-
-  number = words.without_last(run, words.is_apostrophe)
-  if number == word or not number.char_list().any(unicode.is_digit) { return none }
-
-  unit = words.as_abbreviation(word[number.size..])
-  if words.can_start_phrase(number, unit) { unit } else { none }
+  :abbreviation(try abbreviations.suspected_in(body))
 }
 
 fn count_line_breaks(spaces: Str) -> Int {
@@ -93,21 +75,4 @@ fn ends_sentence(body: Str, closers: Str) -> Bool {
     some('!' | '?') => closers.is_empty()
     else => false
   }
-}
-
-pub fn ends_with_abbreviation(context: Context, body: Str) -> Bool {
-  body.ends_with(".")
-    and (context.rules.abbreviations.any(listed => words.ends_with_phrase(body, listed))
-      or context.learning.exceptions.any(exception => {
-        exception is :abbreviation(learned) and words.ends_with_phrase(body, learned)
-      }))
-}
-
-// Whether some abbreviation has this text in it, as "U.S.A." has "s.a".
-pub fn is_part_of_abbreviation(context: Context, text: Str) -> Bool {
-  part = words.folded(text)
-  context.rules.abbreviations.any(listed => words.is_in_phrase(part, listed))
-    or context.learning.exceptions.any(
-      each => each is :abbreviation(learned) and words.is_in_phrase(part, learned)
-    )
 }

@@ -67,7 +67,7 @@ pub fn ends_with_word_or_number(text: Str) -> Bool {
     or unicode.category(last) is :decimal_number | :letter_number | :other_number
 }
 
-fn starts_with_digit(text: Str) -> Bool { first_char(text) is some(c) and unicode.is_digit(c) }
+pub fn starts_with_digit(text: Str) -> Bool { first_char(text) is some(c) and unicode.is_digit(c) }
 
 pub fn ends_with_digit(text: Str) -> Bool { last_char(text) is some(c) and unicode.is_digit(c) }
 
@@ -160,70 +160,6 @@ pub fn folded_char(c: Char) -> Char {
 pub fn folded(text: Str) -> Text { Text.from_chars(text.char_list().map(folded_char)) }
 
 pub fn is_same_but_for_case(a: Str, b: Str) -> Bool { folded(a) == folded(b) }
-
-// Whether a folded character of the text matches one of an abbreviation. Between its parts, a
-// no-break space and an ordinary one are alike.
-pub fn is_alike(c: Char, expected: Char) -> Bool {
-  c == expected or (is_gap(c) and is_gap(expected))
-}
-
-fn is_gap(c: Char) -> Bool { c is ' ' | '\u{a0}' | '\u{202f}' }
-
-pub fn starts_with_folded(text: Str, prefix: Str) -> Bool {
-  var rest = text
-  for expected in prefix.chars {
-    if not (rest.next_char() is some(c) and is_alike(folded_char(c), expected)) { return false }
-  }
-
-  true
-}
-
-// Whether a folded phrase has a folded part anywhere in it.
-pub fn is_in_phrase(part: Str, phrase: Str) -> Bool {
-  unicode.char_indices(phrase).any(((at, _)) => starts_with_folded(phrase[at..], part))
-}
-
-// The form in which abbreviations are kept, which is folded and has its last period.
-pub fn as_abbreviation(text: Str) -> Text { folded(text.trim_suffix(".")) + "." }
-
-// Whether a text ends with a folded phrase, and not just with a longer word that ends the same way.
-pub fn ends_with_phrase(text: Str, phrase: Str) -> Bool {
-  (rest, wanted) = without_shared_end(text, phrase)
-  wanted.is_empty() and can_start_phrase(rest, phrase)
-}
-
-// What's left of a text and of a folded phrase, once the ending that they share is taken off both.
-pub fn without_shared_end(text: Str, phrase: Str) -> (Str, Str) {
-  var rest = text, wanted = phrase
-  while last_char(rest) is some(c)
-      and last_char(wanted) is some(expected)
-      and is_alike(folded_char(c), expected) {
-    _ = rest.next_back()
-    _ = wanted.next_back()
-  }
-
-  (rest, wanted)
-}
-
-// The start of a folded phrase, if the rest of it is this text.
-pub fn phrase_before(phrase: Str, text: Str) -> Str? {
-  from phrase
-
-  (rest, wanted) = without_shared_end(text, phrase)
-  if rest.is_empty() { phrase[..wanted.size] } else { none }
-}
-
-// A phrase can start where a word can, or straight after a number, as "oz." does in "10oz.". There
-// it mustn't be more of the number, or the ending of an ordinal such as "21st". After a word's
-// apostrophe it needs two letters, which tells "l'art." from "it's.".
-pub fn can_start_phrase(before: Str, phrase: Str) -> Bool {
-  follows_apostrophe = last_char(before) is some(c) and is_apostrophe(c)
-  if follows_apostrophe and phrase.char_list().count(unicode.is_letter) >= 2 { return true }
-  if not ends_with_digit(before) { return is_word_start(before) }
-
-  (ending, _) = unicode.split_prefix_where(phrase, is_word_char)
-  not starts_with_digit(phrase) and ending is not "st" | "nd" | "rd" | "th"
-}
 
 // Gives the first letter a capital, unless the first word has a case of its own, as iPhone and x86
 // do, or is an address.
