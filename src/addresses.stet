@@ -21,7 +21,7 @@ pub fn spoilers(document: Document, key: Char, position: Size) -> List<Correctio
 pub fn carries_on(after: Str) -> Bool {
   (name, _) = unicode.split_prefix_where(after, is_name_char)
   words.starts_with_word(unicode.split_prefix_where(name, words.is_apostrophe).1)
-    or words.has_address_mark(name, name.size)
+    or has_address_mark(name, name.size)
 }
 
 // Whether the text ends in a URL or a path. That's narrower than an address, which takes in prose
@@ -37,6 +37,39 @@ pub fn ends_in_link(text: Str) -> Bool {
       and (folders.cut('/').0 is "" | "~" or folders.has('.') or folders.contains(":/")))
 }
 
+// Whether `next` makes the period or colon before it part of an address, a file's name or a number.
+pub fn continues_address(before: Str, next: Char) -> Bool {
+  match words.last_char(before) {
+    some('.') => not before.ends_with("..") and (unicode.is_lower(next) or unicode.is_digit(next))
+    some(':') => next == '/'
+    else => false
+  }
+}
+
+// Whether a position is inside something like a URL, a path, a tag or an option such as "-I", going
+// by what comes before it since the last space.
+pub fn is_in_address(text: Str, position: Size) -> Bool {
+  before = text[..position]
+  hyphens = before.strip_suffix("--") else before.strip_suffix("-")
+  (hyphens is some(rest) and (words.last_char(rest) else ' ').is_space())
+    or (words.ends_with_word(before) and text[position..].starts_with(":/"))
+    or has_address_mark(text, position)
+}
+
+// Whether something between the last space and a position marks an address.
+fn has_address_mark(text: Str, position: Size) -> Bool {
+  var rest = text[..position], next = words.first_char(text[position..])
+  while words.last_char(rest) is some(c) and not c.is_space() {
+    if words.is_address_char(c) or (next is some(after) and continues_address(rest, after)) {
+      return true
+    }
+
+    next = rest.next_back()
+  }
+
+  false
+}
+
 // Where the @, slash or period is that makes an address of the text before it, now that `key` has
 // been typed. A number's point, as in "pre-2.0", makes none.
 fn telltale_mark(before: Str, key: Char) -> Size? {
@@ -44,7 +77,7 @@ fn telltale_mark(before: Str, key: Char) -> Size? {
 
   name = try before.strip_suffix(".")
   is_number = words.ends_with_digit(name) and unicode.is_digit(key)
-  if words.continues_address(before, key) and not is_number { name.size } else { none }
+  if continues_address(before, key) and not is_number { name.size } else { none }
 }
 
 // A word's correction belongs to the name whatever it shows, as "a lot" does in "x-alot.org".

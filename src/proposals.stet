@@ -4,10 +4,10 @@ import unicode
 import ./abbreviations { Occurrence, Place }
 import ./addresses
 import ./apostrophes
+import ./capitals
 import ./context { Context, Key }
 import ./document { Correction, Document, Proposal }
 import ./flags
-import ./learning { Exception }
 import ./quotes { Quote }
 import ./replacements { Match }
 import ./sentences
@@ -137,19 +137,7 @@ fn for_plain_word(context: Context, before: Str, entry: Match?) -> Proposal? {
     return capitalized_replacement(context, found)
   }
 
-  start = words.last_word_start(before)
-  if not sentences.starts_at(context, start) { return none }
-
-  // An entry may have taken an abbreviation's period out of the word, as in "sq. feet’s".
-  span = Span(start, before.size)
-  if not context.document.can_correct(span) or is_later_part(context, span) { return none }
-
-  // The same word after the same period is more often an abbreviation than a name like npm.
-  var suspects = List<Exception>()
-  if sentences.suspected_abbreviation(before[..start]) is some(suspect) { suspects.push(suspect) }
-  suspects.push(:word(words.folded(before[start..])))
-  shown = words.capitalized(before[start..])
-  Proposal { span, kind: :capital, shown, suspects }
+  capitals.word_capital(context, before.size)
 }
 
 // Without its abbreviation, a period would seem to end the sentence. Changing its case is harmless.
@@ -241,7 +229,7 @@ fn for_inner_period(context: Context, key: Key) -> Proposal? {
   if correction.kind is :quote | :spacing { return none }
 
   keys = correction.typed + context.text()[correction.span.end..key.span.end]
-  carries_on = words.continues_address(before, key.char)
+  carries_on = addresses.continues_address(before, key.char)
     or (words.is_word_char(key.char) and abbreviations.is_part_of_one(context, keys))
 
   if carries_on { withdrawal(context.document, correction.span) } else { none }
@@ -302,21 +290,11 @@ fn replacement(context: Context, found: Match) -> Proposal {
 // The replacement, with a capital if it starts a sentence.
 fn capitalized_replacement(context: Context, found: Match) -> Proposal {
   var proposal = replacement(context, found)
-  if sentences.starts_at(context, found.span.start)
-      and context.learning.allows([:word(words.folded(words.first_word(found.shown)))])
-      and not is_later_part(context, found.span) {
-    proposal.shown = words.capitalized(proposal.shown)
+  if capitals.is_due_for_entry(context, found.span, found.shown) {
+    proposal.shown = capitals.capitalized(proposal.shown)
   }
 
   proposal
-}
-
-// Whether the keys of a word or an entry start inside an abbreviation, as "ft." does in "sq. ft.".
-fn is_later_part(context: Context, span: Span) -> Bool {
-  keys = context.document.as_typed(span)
-  (word, rest) = unicode.split_prefix_where(keys, words.is_in_word)
-  after = "{rest}{context.text()[span.end..]}"
-  abbreviations.find(context, Place { position: span.start, word, after }) is not none
 }
 
 // Puts back what was typed in a span. It isn't a rejection, so nothing is learned or settled.

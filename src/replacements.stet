@@ -1,5 +1,6 @@
 // Finds entries of the replacement tables in what was typed.
 
+import ./addresses
 import ./document { Document }
 import ./flags
 import ./learning { Exception }
@@ -45,7 +46,9 @@ pub fn longest_match(document: Document, rules: Rules, end: Size) -> Match? {
     is_for_apostrophe = shown == typed and words.straightened(typed).starts_with("'")
     if is_for_apostrophe and words.ends_with_word(before) { continue }
 
-    if words.is_in_address(document.text, start) or flags.overlap(document.text, span) { continue }
+    if addresses.is_in_address(document.text, start) or flags.overlap(document.text, span) {
+      continue
+    }
 
     found = Match { span, typed, shown }
     takes_quote = Quote.all.any(quote => {

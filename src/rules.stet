@@ -2,6 +2,7 @@
 
 import unicode
 import ./abbreviations
+import ./capitals
 import ./learning { Patience }
 import ./words
 
@@ -71,10 +72,10 @@ internal fn Rules.replacement(self, typed: Str) -> Text? {
   if shown == entry.typed and key.starts_with("'") { return typed }
   if key == exact { return shown }
 
-  capitals = typed.char_list().count(unicode.is_upper)
-  if capitals > 1 and typed == unicode.upper(typed) { return unicode.upper(shown) }
+  upper_count = typed.char_list().count(unicode.is_upper)
+  if upper_count > 1 and typed == unicode.upper(typed) { return unicode.upper(shown) }
   if words.first_char(typed) is some(first) and unicode.is_upper(first) {
-    return words.capitalized(shown)
+    return capitals.capitalized(shown)
   }
 
   shown

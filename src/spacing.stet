@@ -2,6 +2,7 @@
 // tells "a , b" from "a .5", and "a,b" from "1,000". Two spaces can also end a sentence, at once.
 
 import unicode
+import ./addresses
 import ./document { Proposal }
 import ./flags
 import ./spans { Span }
@@ -30,7 +31,7 @@ fn no_space_after_comma(before: Str, key: Char) -> Proposal? {
   clause = before[..before.size - 1].trim_end_chars(" ")
   letter = try words.last_char(words.without_last(clause, words.is_accent))
   if not (has_case(letter) and has_case(key)) { return none }
-  if words.is_in_address(before, clause.size) { return none }
+  if addresses.is_in_address(before, clause.size) { return none }
   if flags.overlap(before, Span(clause.size, before.size)) { return none }
   mend(before, clause.size, ", ", habit: ",")
 }

@@ -32,7 +32,7 @@ pub fn is_closer(c: Char) -> Bool { c is ')' | ']' | '}' | '”' | '’' | '»' 
 pub fn is_line_break(c: Char) -> Bool { c is '\n' | '\r' | '\u{85}' | '\u{2028}' | '\u{2029}' }
 
 // Characters that are far likelier to be in an address, a path or code than in prose.
-fn is_address_char(c: Char) -> Bool {
+pub fn is_address_char(c: Char) -> Bool {
   c is '@' | '/' | '\\' | '_' | '=' | '#' | '$' | '%' | '&' | '+' | '^' | '|' | '`'
 }
 
@@ -100,39 +100,6 @@ pub fn is_part_of_citation(before: Str, rest: Str) -> Bool {
   first_char(rest) is some(c) and ends_with_digit(before) and is_opening_bracket(c)
 }
 
-// Whether `next` makes the period or colon before it part of an address, a file's name or a number.
-pub fn continues_address(before: Str, next: Char) -> Bool {
-  match last_char(before) {
-    some('.') => not before.ends_with("..") and (unicode.is_lower(next) or unicode.is_digit(next))
-    some(':') => next == '/'
-    else => false
-  }
-}
-
-// Whether a position is inside something like a URL, a path, a tag or an option such as "-I", going
-// by what comes before it since the last space.
-pub fn is_in_address(text: Str, position: Size) -> Bool {
-  before = text[..position]
-  hyphens = before.strip_suffix("--") else before.strip_suffix("-")
-  (hyphens is some(rest) and (last_char(rest) else ' ').is_space())
-    or (ends_with_word(before) and text[position..].starts_with(":/"))
-    or has_address_mark(text, position)
-}
-
-// Whether something between the last space and a position marks an address.
-pub fn has_address_mark(text: Str, position: Size) -> Bool {
-  var rest = text[..position], next = first_char(text[position..])
-  while last_char(rest) is some(c) and not c.is_space() {
-    if is_address_char(c) or (next is some(after) and continues_address(rest, after)) {
-      return true
-    }
-
-    next = rest.next_back()
-  }
-
-  false
-}
-
 // Writes curly apostrophes as straight ones, since some keyboards type them.
 pub fn straightened(text: Str) -> Text { text.replace("’", "'") }
 
@@ -160,17 +127,3 @@ pub fn folded_char(c: Char) -> Char {
 pub fn folded(text: Str) -> Text { Text.from_chars(text.char_list().map(folded_char)) }
 
 pub fn is_same_but_for_case(a: Str, b: Str) -> Bool { folded(a) == folded(b) }
-
-// Gives the first letter a capital, unless the first word has a case of its own, as iPhone and x86
-// do, or is an address.
-pub fn capitalized(text: Str) -> Text {
-  (apostrophe, word) = unicode.split_prefix_where(text, is_apostrophe)
-  var rest = word
-  first = rest.next_char() else return text
-  (tail, _) = unicode.split_prefix_where(rest, c => not c.is_space())
-  is_special = is_in_address(tail, tail.size)
-    or tail.char_list().any(c => unicode.is_upper(c) or unicode.is_digit(c))
-
-  if is_special or not unicode.is_lower(first) { return text }
-  "{apostrophe}{unicode.title_char(first)}{rest}"
-}
