@@ -18,33 +18,31 @@ import ./words
 // Withdraws the entries that the key that has just been typed shows to be part of something longer,
 // with the rightmost first. `latest` has the ids of the corrections that were made right before it.
 pub fn for_joined(document: Document, latest: [Int], key: Char) -> List<Proposal> {
-  var withdrawals = for_number(document, key)
-  if for_run_on(document, latest, key) is some(last) { withdrawals.push_unique(last) }
-  withdrawals
-}
-
-// A digit or a comma can make a number of an entry on either side of it, as in "1/2,0" or "1,3/4".
-fn for_number(document: Document, key: Char) -> List<Proposal> {
-  if not (unicode.is_digit(key) or key == ',') { return [] }
+  can_make_number = unicode.is_digit(key) or key == ','
+  can_run_on = not latest.is_empty() and (unicode.is_letter(key) or unicode.is_digit(key))
+  if not (can_make_number or can_run_on) { return [] }
 
   // A comma may lie between the key and the entry.
   caret = document.selection.end
-  near = Span(max(caret - key.utf8_size() - 2, 0), caret + 2)
-  parts = document.corrections_over(near).filter(part => {
-    Span { start, end } = part.span
-    words.is_part_of_number(document.text[..start], part.typed, document.text[end..])
+  key_start = caret - key.utf8_size()
+  parts = document.corrections_over(Span(max(key_start - 2, 0), caret + 2)).filter(part => {
+    (can_make_number and is_in_number(document.text, part))
+      or (can_run_on and latest.has(part.id) and runs_into(part, key_start))
   })
 
   parts.reversed().map(part => withdrawal(document, part.span))
 }
 
-// Withdraws an entry such as "w/" if its text would run into the key.
-fn for_run_on(document: Document, latest: [Int], key: Char) -> Proposal? {
-  if latest.is_empty() or not (unicode.is_letter(key) or unicode.is_digit(key)) { return none }
+// A digit or a comma can make a number of an entry on either side of it, as in "1/2,0" or "1,3/4".
+fn is_in_number(text: Str, entry: Correction) -> Bool {
+  words.is_part_of_number(text[..entry.span.start], entry.typed, text[entry.span.end..])
+}
 
-  entry = try document.correction_ending_at(document.selection.end - key.utf8_size())
-  runs_on = words.ends_with_word(entry.shown) and not words.ends_with_word(entry.typed)
-  if runs_on and latest.has(entry.id) { withdrawal(document, entry.span) } else { none }
+// Whether the text of an entry such as "w/" would run into a word that starts at this position.
+fn runs_into(entry: Correction, position: Size) -> Bool {
+  entry.span.end == position
+    and words.ends_with_word(entry.shown)
+    and not words.ends_with_word(entry.typed)
 }
 
 // The corrections for a key that has just been typed before the caret. They don't overlap, and the

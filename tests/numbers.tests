@@ -1,6 +1,6 @@
 // No entry replaces part of a number or a citation.
 
-import autocorrect { Editor }
+import autocorrect { Edit, Editor, Span }
 import ../english
 import ./typing { english_editor, has_counts, in_english, play }
 
@@ -95,4 +95,17 @@ test "a fraction stays replaced if a paste completes its number, or if it was ac
 test "the digit beside an entry is judged as it's shown" {
   var editor = english_editor()
   expect play(edit editor, "x 1/2(c) or 1/2,3/4 ") == "X ½© or 1/2,3/4 " and has_counts(editor, [])
+}
+
+test "a digit that withdraws both a number's entry and the next one gives back the keys of each" {
+  entry = each("1/2", "2nite")
+  var rules = english.rules()
+  rules.add_replacements([("2nite", "tonight"), ("&", "n")])
+  var editor = Editor(rules, "So ")
+  _ = play(edit editor, entry)
+  _ = editor.finish_word()
+  editor.note_edit(Edit { span: Span(3, 3), text: "1," })
+  expect play(edit editor, "&5") == "So 1,{entry}&5" and editor.underlines().is_empty()
+  expect play(edit editor, "⌫") == "So 1,{entry}&"
+  expect editor.load_memory(editor.memory()) succeeds
 }
