@@ -10,9 +10,10 @@
 pub module
 
 import unicode
+import ./src/actions
 import ./src/addresses
-import ./src/context { Context }
-import ./src/document { Document, Proposal }
+import ./src/context { Context, Key }
+import ./src/document { Document }
 import ./src/learning { Learning, times }
 import ./src/memory
 import ./src/originals { has_same_keys }
@@ -21,6 +22,7 @@ import ./src/protection
 import ./src/rules
 import ./src/spans { edited, replayed }
 import ./src/tracking { keeps, keeps_selection, landing, spares, writes_off_limits }
+import ./src/withdrawals
 
 pub type Patience = learning.Patience
 
@@ -132,9 +134,11 @@ pub fn Editor.press(edit self, key: Char) -> List<Edit> {
   proof originals.written(written, old @document, written.unsent[0])
 
   // The key is judged by the text that it leaves once it has withdrawn an entry.
-  @latest = correct(edit @document, @learning, proposals.for_joined(@document, @latest, key))
+  joined = withdrawals.joined_entries(@document, @latest, Key.before(@selection().end, key))
+  @latest = actions.carry_out(edit @document, @learning, joined)
   spec withdrawn = @document
-  @latest += correct(edit @document, @learning, proposals.for_key(@context(), key))
+  proposed = proposals.for_key(@context(), Key.before(@selection().end, key))
+  @latest += actions.carry_out(edit @document, @learning, proposed)
   proof tracking.chain(@document, withdrawn, written, Span(0, 0))
   proof tracking.chain(@document, written, old @document, (old self).selection())
   @document.take_edits()
@@ -183,7 +187,7 @@ pub fn Editor.finish_word(edit self) -> List<Edit> {
   caret = @selection().end
   if not @selection().is_empty() or addresses.carries_on(@text()[caret..]) { return [] }
 
-  made = correct(edit @document, @learning, proposals.for_word(@context(), caret))
+  made = actions.carry_out(edit @document, @learning, proposals.for_word(@context(), caret))
   edits = @document.take_edits()
   if not edits.is_empty() {
     @move_on()
@@ -545,42 +549,4 @@ fn Editor.checked(self, position: Int) -> Size fails BadPosition {
 fn Editor.check_span(self, span: Span) fails BadPosition {
   _ = @checked(span.start)
   _ = @checked(span.end)
-}
-
-// Returns the ids of the corrections that were made.
-fn correct(edit document: Document, learning: Learning, proposed: [Proposal]) -> List<Int> {
-  claim document.sent == old document.sent
-  claim before Document.correct(_, made) { learning.allows(made.suspects) }
-  claim document.continues(old document)
-  claim document.spared(old document, Span(0, 0))
-  claim if (old document).selection.is_empty() { document.selection.is_empty() }
-  claim has_same_keys(document, old document)
-  claim document.adds_only_allowed(old document, learning)
-  claim every id in result { id >= old document.next_id }
-  claim every each in document.corrections { (old document).has(each.id) or result.has(each.id) }
-
-  // The claims hold of no edits, and each correction keeps them.
-  proof tracking.no_edits(document, document)
-  proof originals.no_change(document, document)
-  var made = List<Int>()
-  for proposal in proposed {
-    invariant document.continues(old document)
-    invariant document.spared(old document, Span(0, 0))
-    invariant if (old document).selection.is_empty() { document.selection.is_empty() }
-    invariant has_same_keys(document, old document) and document.next_id >= old document.next_id
-    invariant document.adds_only_allowed(old document, learning)
-    invariant every id in made { id >= old document.next_id }
-    invariant every each in document.corrections {
-      (old document).has(each.id) or made.has(each.id)
-    }
-
-    if not learning.allows(proposal.suspects) { continue }
-
-    spec before = document
-    if document.correct(proposal) is some(id) { made.push(id) }
-    proof tracking.chain(document, before, old document, Span(0, 0))
-    proof originals.chain(document, before, old document)
-  }
-
-  made
 }

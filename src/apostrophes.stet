@@ -1,12 +1,14 @@
 // Curls the apostrophes in an entry's text.
 
 import unicode
+import ./actions
 import ./addresses
-import ./context { Context }
+import ./context { Context, Key }
 import ./document { Document, Proposal }
 import ./learning { Learning }
 import ./proposals
 import ./rules { Rules }
+import ./withdrawals
 import ./words
 
 // Curls those of "don't" and "'tis", unless typing the text out would leave them straight. Other
@@ -57,9 +59,11 @@ fn typed_out(text: Str, rules: Rules) -> Text {
   var line = Document(""), latest = List<Int>()
   for key in text.chars {
     line.write_at_caret("{key}", is_typed: true)
-    for joined in proposals.for_joined(line, latest, key) { _ = line.correct(joined) }
-    proposed = proposals.for_key(Context { document: line, rules, learning }, key)
-    latest = proposed.filter_map(each => line.correct(each))
+    joined = withdrawals.joined_entries(line, latest, Key.before(line.text.size, key))
+    _ = actions.carry_out(edit line, learning, joined)
+    context = Context { document: line, rules, learning }
+    proposed = proposals.for_key(context, Key.before(line.text.size, key))
+    latest = actions.carry_out(edit line, learning, proposed)
   }
 
   // An entry that adds or drops one, as "dont" does, gives way to its keys, with theirs curled.

@@ -12,7 +12,6 @@ pub data Key { char: Char, span: Span }
 
 pub fn Context.text(self) -> Str { @document.text }
 
-pub fn Context.key_before_caret(self, char: Char) -> Key {
-  caret = @document.selection.end
+pub fn Key.before(caret: Size, char: Char) -> Key {
   Key { char, span: Span(caret - char.utf8_size(), caret) }
 }

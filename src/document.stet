@@ -307,8 +307,8 @@ pub fn Document.as_typed(self, span: Span) -> Text {
   typed
 }
 
-// Makes a correction if it's allowed, and returns its id. A proposal to show just what was typed
-// withdraws the corrections in its span, and isn't one itself.
+// Makes a correction if it's allowed, and returns its id. An entry may show just what was typed, as
+// "'90s" does with curling off. That's no correction, though it still ends those in its span.
 pub fn Document.correct(edit self, proposal: Proposal) -> Int? {
   require proposal.span.fits(@text)
 
@@ -371,6 +371,28 @@ pub fn Document.correct(edit self, proposal: Proposal) -> Int? {
   proof originals.one_change(self, old self, change, id)
   proof tracking.one_edit(self, old self, change, false, id)
   id
+}
+
+// Puts back what was typed in a span, unless it's off limits. It can be corrected again.
+pub fn Document.withdraw(edit self, span: Span) {
+  require span.fits(@text)
+
+  claim has_same_keys(self, old self)
+  claim every each in @corrections { each.is_one_of(old @corrections) }
+  claim @continues(old self) and @spared(old self, Span(0, 0))
+  claim if (old @selection).is_empty() { @selection.is_empty() }
+
+  if not @can_correct(span) or @corrections_over(span).is_empty() {
+    proof tracking.no_edits(self, self)
+    proof originals.no_change(self, self)
+    return
+  }
+
+  typed = @as_typed(span)
+  spec change = Edit { span, text: typed }
+  @splice(Edit { span, text: typed }, is_settled: false)
+  proof originals.one_change(self, old self, change, none)
+  proof tracking.one_edit(self, old self, change, false, none)
 }
 
 // Puts back what was typed, for good. Returns none if the correction no longer stands.

@@ -49,3 +49,15 @@ test "text that wasn't typed can't be corrected" {
   document.write_at_caret("teh", is_typed: false)
   expect document.replace(0, 3, "the") is none and document.replace(4, 7, "the") is none
 }
+
+test "withdrawing gives back the keys, unless the span is off limits or cuts a correction" {
+  var document = typed_document("i teh")
+  _ = document.replace(2, 5, "the")
+  _ = document.replace(0, 1, "I")
+  document.protect([Protection { span: Span(0, 1) }])
+  for span in [Span(0, 1), Span(1, 4)] { document.withdraw(span) }
+  expect document.text == "I the"
+
+  document.withdraw(Span(1, 5))
+  expect document.text == "I teh" and document.replace(2, 5, "the") == 3
+}

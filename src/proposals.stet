@@ -2,66 +2,37 @@
 
 import unicode
 import ./abbreviations { Occurrence, Place }
+import ./actions { Action }
 import ./addresses
 import ./apostrophes
 import ./capitals
 import ./context { Context, Key }
-import ./document { Correction, Document, Proposal }
+import ./document { Correction, Proposal }
 import ./flags
 import ./quotes { Quote }
 import ./replacements { Match }
 import ./sentences
 import ./spacing
 import ./spans { Span }
+import ./withdrawals
 import ./words
-
-// Withdraws the entries that the key that has just been typed shows to be part of something longer,
-// with the rightmost first. `latest` has the ids of the corrections that were made right before it.
-pub fn for_joined(document: Document, latest: [Int], key: Char) -> List<Proposal> {
-  can_make_number = unicode.is_digit(key) or key == ','
-  can_run_on = not latest.is_empty() and (unicode.is_letter(key) or unicode.is_digit(key))
-  if not (can_make_number or can_run_on) { return [] }
-
-  // A comma may lie between the key and the entry.
-  caret = document.selection.end
-  key_start = caret - key.utf8_size()
-  parts = document.corrections_over(Span(max(key_start - 2, 0), caret + 2)).filter(part => {
-    (can_make_number and is_in_number(document.text, part))
-      or (can_run_on and latest.has(part.id) and runs_into(part, key_start))
-  })
-
-  parts.reversed().map(part => withdrawal(document, part.span))
-}
-
-// A digit or a comma can make a number of an entry on either side of it, as in "1/2,0" or "1,3/4".
-fn is_in_number(text: Str, entry: Correction) -> Bool {
-  words.is_part_of_number(text[..entry.span.start], entry.typed, text[entry.span.end..])
-}
-
-// Whether the text of an entry such as "w/" would run into a word that starts at this position.
-fn runs_into(entry: Correction, position: Size) -> Bool {
-  entry.span.end == position
-    and words.ends_with_word(entry.shown)
-    and not words.ends_with_word(entry.typed)
-}
 
 // The corrections for a key that has just been typed before the caret. They don't overlap, and the
 // rightmost comes first, so making one doesn't move the next.
-pub fn for_key(context: Context, pressed: Char) -> List<Proposal> {
-  key = context.key_before_caret(pressed)
+pub fn for_key(context: Context, key: Key) -> List<Action> {
   if key.char == ' ' and for_two_spaces(context) is some(ending) { return ending }
 
-  withdrawals = for_address(context, key)
-  if not withdrawals.is_empty() { return withdrawals }
+  withdrawn = withdrawals.inside_name(context, key)
+  if not withdrawn.is_empty() { return withdrawn }
 
-  at_key = for_symbol(context, key) else for_quote(context, key)
-  var proposals = List<Proposal>()
+  at_key = for_symbol(context, key) else for_quote(context, key).map(quote => Action.correct(quote))
+  var proposals = List<Action>()
   if at_key is some(symbol) {
     proposals.push(symbol)
-    if symbol.span != key.span {
+    if symbol.span() != key.span {
       // The entry has the last word, but its period may still have completed an abbreviation.
       mends = for_abbreviation(context, key.span.start, entry: none) else []
-      return proposals + mends.filter(mend => mend.span.end <= symbol.span.start)
+      return proposals + mends.filter(mend => mend.span().end <= symbol.span().start)
     }
   }
 
@@ -73,14 +44,14 @@ pub fn for_key(context: Context, pressed: Char) -> List<Proposal> {
     proposals.push(hyphens)
   } else if context.rules.spacing
       and spacing.for_key(context.text()[..key.span.start], key.char) is some(mend) {
-    proposals.push(mend)
+    proposals.push(:correct(mend))
   }
 
   proposals
 }
 
 // The corrections for a word that has been finished at `boundary`, with the rightmost first.
-pub fn for_word(context: Context, boundary: Size) -> List<Proposal> {
+pub fn for_word(context: Context, boundary: Size) -> List<Action> {
   // A closing single quote isn't a boundary, since it could have been an apostrophe.
   before = words.without_last(context.text()[..boundary], words.is_apostrophe)
   is_word = words.ends_with_word(before)
@@ -93,15 +64,19 @@ pub fn for_word(context: Context, boundary: Size) -> List<Proposal> {
   if for_abbreviation(context, boundary, entry) is some(mends) { return mends }
 
   if entry is some(found) and not context.learning.allows(found.suspects()) {
-    return for_unwanted(context.document, found.span)
+    return withdrawals.inside_unwanted_entry(context.document, found.span)
   }
 
-  if is_word and for_plain_word(context, before, entry) is some(word) { [word] } else { [] }
+  if is_word and for_plain_word(context, before, entry) is some(word) {
+    [:correct(word)]
+  } else {
+    []
+  }
 }
 
 // Ends the sentence at the two spaces before the caret, with the rightmost correction first.
 // Returns none if they're to stay spaces.
-fn for_two_spaces(context: Context) -> List<Proposal>? {
+fn for_two_spaces(context: Context) -> List<Action>? {
   if not context.rules.double_space_period { return none }
 
   caret = context.document.selection.end
@@ -115,18 +90,9 @@ fn for_two_spaces(context: Context) -> List<Proposal>? {
 
   // The period may complete an abbreviation, whose inner periods mustn't leave a capital.
   end = period.span.start
-  abbreviation = abbreviations.awaiting_period(context, end) else return [period]
+  abbreviation = abbreviations.awaiting_period(context, end) else return [:correct(period)]
   mends = for_parts(context, abbreviation, end)
-  [period] + mends.filter(mend => mend.span.start > abbreviation.start)
-}
-
-// A writer who has rejected the entry for "w/o" or "'90s" doesn't want "witho" or "‘90s" instead.
-fn for_unwanted(document: Document, entry: Span) -> List<Proposal> {
-  parts = document.corrections_over(entry).filter(part => {
-    part.span != entry and (part.kind is :replacement or part.shown == "‘")
-  })
-
-  parts.reversed().map(part => withdrawal(document, part.span))
+  [Action.correct(period)] + mends.filter(mend => mend.span().start > abbreviation.start)
 }
 
 // The correction for the word at the end of `before`, given the tables' entry for it.
@@ -148,7 +114,7 @@ fn spoils_abbreviation(context: Context, found: Match) -> Bool {
 // The period that completes "u. s. a." shows that its parts were neither words nor sentences, so it
 // mends what was done to them. So does the end of a part that's typed again inside it. Returns none
 // if `boundary` is neither.
-fn for_abbreviation(context: Context, boundary: Size, entry: Match?) -> List<Proposal>? {
+fn for_abbreviation(context: Context, boundary: Size, entry: Match?) -> List<Action>? {
   after = context.text()[boundary..]
   if not after.has('.') { return none }
 
@@ -165,21 +131,22 @@ fn for_abbreviation(context: Context, boundary: Size, entry: Match?) -> List<Pro
     }
 
     abbreviation = try abbreviations.find(context, place)
-    return [replacement(context, found)] + for_parts(context, abbreviation, found.span.start)
+    return [Action.correct(replacement(context, found))]
+      + for_parts(context, abbreviation, found.span.start)
   }
 
   for_parts(context, try as_typed, boundary)
 }
 
 // Mends the corrections in an abbreviation up to `end`, with the rightmost first.
-fn for_parts(context: Context, abbreviation: Occurrence, end: Size) -> List<Proposal> {
-  var mends = List<Proposal>()
+fn for_parts(context: Context, abbreviation: Occurrence, end: Size) -> List<Action> {
+  var mends = List<Action>()
   for part in reverse context.document.corrections_over(Span(abbreviation.start, end)) {
     Correction { id, span, kind, typed, .. } = part
     opens_sentence = span.start <= abbreviation.start and sentences.starts_at(context, span.start)
 
     if abbreviation.spoilers.has(id) or (kind is :capital and not opens_sentence) {
-      mends.push(withdrawal(context.document, span))
+      mends.push(:withdraw(span))
     } else if kind is :replacement and not opens_sentence {
       // The entry stays, without the capital that a period may have added to it.
       found = Match {
@@ -192,9 +159,7 @@ fn for_parts(context: Context, abbreviation: Occurrence, end: Size) -> List<Prop
 
       // An entry that has had an exception since can't be made again, so it goes with its capital.
       is_stuck = mend.shown != part.shown and not context.learning.allows(mend.suspects)
-      mends.push(
-        if is_initial(found) or is_stuck { withdrawal(context.document, span) } else { mend }
-      )
+      mends.push(if is_initial(found) or is_stuck { :withdraw(span) } else { :correct(mend) })
     }
   }
 
@@ -206,58 +171,30 @@ fn is_initial(found: Match) -> Bool {
   found.typed.char_count() == 1 and words.is_same_but_for_case(found.typed, found.shown)
 }
 
-// Withdraws what was done to the text that a key shows to be an address, with the rightmost first.
-fn for_address(context: Context, key: Key) -> List<Proposal> {
-  spoilers = addresses.spoilers(context.document, key.char, key.span.start)
-  var withdrawals = spoilers.map(part => withdrawal(context.document, part.span))
-
-  // The word before a URL's colon is found both ways.
-  if for_inner_period(context, key) is some(last) { withdrawals.push_unique(last) }
-
-  withdrawals.reversed()
-}
-
-// A period looks like the end of a word until the next key, so "U.S" and "www.example.com" have to
-// give back the correction that it caused.
-fn for_inner_period(context: Context, key: Key) -> Proposal? {
-  before = context.text()[..key.span.start]
-  if words.last_char(before) is not some('.' | ':') { return none }
-
-  correction = try context.document.correction_ending_at(before.size - 1)
-  if correction.kind is :quote | :spacing { return none }
-
-  keys = correction.typed + context.text()[correction.span.end..key.span.end]
-  carries_on = addresses.continues_address(before, key.char)
-    or (words.is_word_char(key.char) and abbreviations.is_part_of_one(context, keys))
-
-  if carries_on { withdrawal(context.document, correction.span) } else { none }
-}
-
 // Only the key after "--" shows whether it's a flag. A lower-case letter withdraws the dash, and
 // any other key makes one that was held back because such a letter used to follow.
-fn for_hyphens(context: Context, key: Key) -> Proposal? {
+fn for_hyphens(context: Context, key: Key) -> Action? {
   end = key.span.start
   hyphens = try flags.opening_hyphens(context.document, end)
-  if unicode.is_lower(key.char) { return withdrawal(context.document, hyphens) }
+  if unicode.is_lower(key.char) { return :withdraw(hyphens) }
 
-  replacement(context, try replacements.longest_match(context.document, context.rules, end))
+  found = try replacements.longest_match(context.document, context.rules, end)
+  :correct(replacement(context, found))
 }
 
 // An entry that ends in a symbol, such as "(c)", is its own boundary.
-fn for_symbol(context: Context, key: Key) -> Proposal? {
+fn for_symbol(context: Context, key: Key) -> Action? {
   if words.is_word_char(key.char) { return none }
 
   found = try replacements.longest_match(context.document, context.rules, key.span.end)
 
   // A writer who has rejected the dash for "---" wants three hyphens, and not "–-".
-  if not context.learning.allows(found.suspects()) {
-    return withdrawal(context.document, found.span)
-  }
+  if not context.learning.allows(found.suspects()) { return :withdraw(found.span) }
 
   if words.first_char(found.typed) is some(first) and unicode.is_letter(first) {
-    capitalized_replacement(context, found)
+    :correct(capitalized_replacement(context, found))
   } else {
-    replacement(context, found)
+    :correct(replacement(context, found))
   }
 }
 
@@ -293,9 +230,4 @@ fn capitalized_replacement(context: Context, found: Match) -> Proposal {
   }
 
   proposal
-}
-
-// Puts back what was typed in a span. It isn't a rejection, so nothing is learned or settled.
-fn withdrawal(document: Document, span: Span) -> Proposal {
-  Proposal { span, kind: :replacement, shown: document.as_typed(span) }
 }
