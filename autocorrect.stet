@@ -137,7 +137,7 @@ pub fn Editor.press(edit self, key: Char) -> List<Edit> {
   joined = withdrawals.joined_entries(@document, @latest, Key.before(@selection().end, key))
   @latest = actions.carry_out(edit @document, @learning, joined)
   spec withdrawn = @document
-  proposed = proposals.for_key(@context(), Key.before(@selection().end, key))
+  proposed = proposals.choose(@context(), Key.before(@selection().end, key))
   @latest += actions.carry_out(edit @document, @learning, proposed)
   proof tracking.chain(@document, withdrawn, written, Span(0, 0))
   proof tracking.chain(@document, written, old @document, (old self).selection())
@@ -187,7 +187,7 @@ pub fn Editor.finish_word(edit self) -> List<Edit> {
   caret = @selection().end
   if not @selection().is_empty() or addresses.carries_on(@text()[caret..]) { return [] }
 
-  made = actions.carry_out(edit @document, @learning, proposals.for_word(@context(), caret))
+  made = actions.carry_out(edit @document, @learning, proposals.finish_word(@context(), caret))
   edits = @document.take_edits()
   if not edits.is_empty() {
     @move_on()

@@ -62,7 +62,7 @@ fn typed_out(text: Str, rules: Rules) -> Text {
     joined = withdrawals.joined_entries(line, latest, Key.before(line.text.size, key))
     _ = actions.carry_out(edit line, learning, joined)
     context = Context { document: line, rules, learning }
-    proposed = proposals.for_key(context, Key.before(line.text.size, key))
+    proposed = proposals.choose(context, Key.before(line.text.size, key))
     latest = actions.carry_out(edit line, learning, proposed)
   }
 

@@ -1,6 +1,10 @@
 // Chooses which way a quote curls.
 
 import unicode
+import ./addresses
+import ./context { Context, Key }
+import ./document { Proposal }
+import ./flags
 import ./words
 
 pub table Quote | straight: Char | opening: Char | closing: Char {
@@ -8,12 +12,29 @@ pub table Quote | straight: Char | opening: Char | closing: Char {
   double        | '"'            | '“'           | '”'
 }
 
-pub fn Quote.of_key(key: Char) -> Quote? { Quote.all.first_where(quote => quote.straight == key) }
+// The correction for a key that's a quote. It shows the key itself where that stays straight.
+pub fn curl(context: Context, key: Key) -> Proposal? {
+  if not context.rules.quotes { return none }
+
+  quote = try Quote.of_key(key.char)
+  if flags.is_value_open(context.document, quote, key.span.start) { return none }
+
+  before = context.text()[..key.span.start]
+  curled = if flags.overlap(context.text(), key.span) or addresses.ends_in_link(before) {
+    quote.straight_unless_open(before)
+  } else {
+    quote.after(before)
+  }
+
+  Proposal { span: key.span, kind: :quote, shown: "{curled}", suspects: [:quote(key.char)] }
+}
+
+fn Quote.of_key(key: Char) -> Quote? { Quote.all.first_where(quote => quote.straight == key) }
 
 pub fn Quote.is_straight_in(self, text: Str) -> Bool { text.contains("{@straight}") }
 
 // The form that the quote takes after this text.
-pub fn Quote.after(self, before: Str) -> Char {
+fn Quote.after(self, before: Str) -> Char {
   previous = words.last_char(before) else return @opening
   if previous == @opening { return @closing }
   if previous.is_space() or words.is_opener(previous) { return @opening }
@@ -31,7 +52,7 @@ pub fn Quote.after(self, before: Str) -> Char {
   if @is_open(before) { @closing } else { @opening }
 }
 
-pub fn Quote.straight_unless_open(self, before: Str) -> Char {
+fn Quote.straight_unless_open(self, before: Str) -> Char {
   if @is_open(before) { @closing } else { @straight }
 }
 

@@ -1,11 +1,13 @@
-// Finds entries of the replacement tables in what was typed.
+// Finds entries of the replacement tables in what was typed, and says what they become.
 
 import ./addresses
-import ./document { Document }
+import ./apostrophes
+import ./capitals
+import ./context { Context }
+import ./document { Document, Proposal }
 import ./flags
 import ./learning { Exception }
 import ./quotes { Quote }
-import ./rules { Rules }
 import ./spans { Span }
 import ./words
 
@@ -14,8 +16,29 @@ pub data Match { span: Span, typed: Text, shown: Text }
 // The exceptions that would prevent the replacement.
 pub fn Match.suspects(self) -> List<Exception> { [:word(words.folded(@typed))] }
 
+pub fn Match.changes_only_case(self) -> Bool { words.is_same_but_for_case(@typed, @shown) }
+
+// The replacement, with its apostrophes curled if a typed one would be.
+pub fn Match.proposal(self, context: Context) -> Proposal {
+  curls = context.rules.quotes
+    and context.learning.allows([:quote('\'')])
+    and not @closes_value(context.document, :single)
+  shown = if curls { apostrophes.curled(@shown, context.rules) } else { @shown }
+  Proposal { span: @span, kind: :replacement, shown, suspects: @suspects() }
+}
+
+// The same, with a capital if it starts a sentence.
+pub fn Match.capitalized_proposal(self, context: Context) -> Proposal {
+  var proposal = @proposal(context)
+  if capitals.is_due_for_entry(context, @span, @shown) {
+    proposal.shown = capitals.capitalized(proposal.shown)
+  }
+
+  proposal
+}
+
 // Whether one of its keys is the quote that closes a flag's value.
-pub fn Match.closes_value(self, document: Document, quote: Quote) -> Bool {
+fn Match.closes_value(self, document: Document, quote: Quote) -> Bool {
   quote.is_straight_in(@typed) and flags.is_value_open(document, quote, @span.start)
 }
 
@@ -23,7 +46,8 @@ pub fn Match.closes_value(self, document: Document, quote: Quote) -> Bool {
 // address, is no part of a number or a citation, touches no flag, and takes no closing quote from a
 // flag's value. It's matched against the keys and not the text, so "---" is found after "--" has
 // become a dash.
-pub fn longest_match(document: Document, rules: Rules, end: Size) -> Match? {
+pub fn longest_match(context: Context, end: Size) -> Match? {
+  Context { document, rules, .. } = context
   var longest: Match? = none
   var start = end
   while words.last_char(document.text[..start]) is some(previous) {

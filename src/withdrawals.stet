@@ -1,5 +1,5 @@
 // Finds the corrections that a later key shows to have been part of something longer, which go back
-// to what was typed.
+// to what was typed. mends.stet finds those in the parts of an abbreviation.
 
 import unicode
 import ./abbreviations

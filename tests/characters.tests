@@ -1,6 +1,5 @@
 // What the writer sees as one character may be several Chars, as "\r\n" and many emoji are.
 
-import unicode
 import ./typing { english_editor, in_english, play }
 
 test "Backspace takes back what Enter corrected, where Enter is two Chars" {
