@@ -12,8 +12,9 @@ pub module
 import unicode
 import ./src/actions
 import ./src/addresses
-import ./src/context { Context, Key }
+import ./src/context { Context }
 import ./src/document { Document }
+import ./src/keystrokes
 import ./src/learning { Learning, times }
 import ./src/memory
 import ./src/originals { has_same_keys }
@@ -22,7 +23,6 @@ import ./src/protection
 import ./src/rules
 import ./src/spans { edited, replayed }
 import ./src/tracking { keeps, keeps_selection, landing, spares, writes_off_limits }
-import ./src/withdrawals
 
 pub type Patience = learning.Patience
 
@@ -129,18 +129,7 @@ pub fn Editor.press(edit self, key: Char) -> List<Edit> {
 
   proof learning.allowed_is_seldom_rejected(@learning, @rules.patience)
   @taken_back = none
-  @document.write_at_caret("{key}", is_typed: true)
-  spec written = @document
-  proof originals.written(written, old @document, written.unsent[0])
-
-  // The key is judged by the text that it leaves once it has withdrawn an entry.
-  joined = withdrawals.joined_entries(@document, @latest, Key.before(@selection().end, key))
-  @latest = actions.carry_out(edit @document, @learning, joined)
-  spec withdrawn = @document
-  proposed = proposals.choose(@context(), Key.before(@selection().end, key))
-  @latest += actions.carry_out(edit @document, @learning, proposed)
-  proof tracking.chain(@document, withdrawn, written, Span(0, 0))
-  proof tracking.chain(@document, written, old @document, (old self).selection())
+  @latest = keystrokes.press(edit @document, @rules, @learning, @latest, key)
   @document.take_edits()
 }
 
@@ -187,7 +176,9 @@ pub fn Editor.finish_word(edit self) -> List<Edit> {
   caret = @selection().end
   if not @selection().is_empty() or addresses.carries_on(@text()[caret..]) { return [] }
 
-  made = actions.carry_out(edit @document, @learning, proposals.finish_word(@context(), caret))
+  context = Context { document: @document, rules: @rules, learning: @learning }
+  chosen = proposals.finish_word(context, caret)
+  made = actions.carry_out(edit @document, @learning, chosen)
   edits = @document.take_edits()
   if not edits.is_empty() {
     @move_on()
@@ -514,10 +505,6 @@ fn Editor.accept_all(edit self, span: Span) {
   @learning.accept(accepted)
   if accepted.any(each => @latest.has(each.id)) { @latest.clear() }
   @taken_back = none
-}
-
-fn Editor.context(self) -> Context {
-  Context { document: @document, rules: @rules, learning: @learning }
 }
 
 // Ends "right after", so the next Backspace neither takes anything back nor undoes a rejection.

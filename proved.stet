@@ -29,6 +29,7 @@ pub fn press_then_backspace(edit editor: Editor, key: Char) -> Bool {
   _ = editor.press(key)
   if editor.underlines().all(each => earlier.has(each.id)) { return false }
 
+  prove own.span.end <= (old editor).text().size
   _ = editor.backspace()
   true
 }

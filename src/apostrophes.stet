@@ -1,22 +1,21 @@
-// Curls the apostrophes in an entry's text.
+// Curls the apostrophes in an entry's text. To know which stay straight, it types that text out on
+// a spare line, with the same keystrokes as the writer's.
 
 import unicode
-import ./actions
 import ./addresses
-import ./context { Context, Key }
-import ./document { Document, Proposal }
+import ./context { Context }
+import ./document { Document }
+import ./keystrokes
 import ./learning { Learning }
-import ./proposals
 import ./rules { Rules }
-import ./withdrawals
 import ./words
 
 // Curls those of "don't" and "'tis", unless typing the text out would leave them straight. Other
 // quotes are left as the table has them, since they may be code.
-pub fn curled(text: Str, rules: Rules) -> Text {
+pub fn curled(context: Context, text: Str) -> Text {
   if not text.has('\'') { return text }
 
-  var stays_straight = straight_when_typed(text, rules), shown = ""
+  var stays_straight = straight_quotes(spare_line(context, text)), shown = ""
   stays_straight.reverse()
   for (at, c) in unicode.char_indices(text) {
     stays = is_single_quote(c) and (stays_straight.pop() else panic("typing loses no quote"))
@@ -30,54 +29,49 @@ pub fn curled(text: Str, rules: Rules) -> Text {
   shown
 }
 
-// For each single quote of a text, whether it's straight once that's typed out. One in a link
-// counts even if it would close a quotation, since curling it would break the link.
-fn straight_when_typed(text: Str, rules: Rules) -> List<Bool> {
-  line = typed_with_tables(text, rules) catch TooDeep {
-    typed_out(text, Rules()) catch TooDeep { panic("with no tables, no entry is finished") }
-  }
-
+// For each single quote of a line, whether it's straight. One in a link counts even if it has
+// closed a quotation, since curling it would break the link.
+fn straight_quotes(line: Str) -> List<Bool> {
   unicode.char_indices(line).filter_map(((at, c)) => {
     if is_single_quote(c) { c == '\'' or addresses.ends_in_link(line[..at]) } else { none }
   })
 }
 
-// Typing an entry's text may finish another entry, or the same one. That fails here, so that its
-// text can be typed with no tables, and the typing ends.
-fn typed_with_tables(text: Str, rules: Rules) -> Text {
-  max_depth 1
-
-  typed_out(text, rules)
+// Typing out one entry's text may finish another entry, or the same one, which brings us back here.
+// That one's text is typed with no tables, so it finishes no entry, and there's never a third line.
+fn spare_line(context: Context, text: Str) -> Text {
+  {
+    if context.is_spare_line { typed_out(text, Rules()) } else { typed_out(text, context.rules) }
+  } catch TooDeep {
+    panic("with no tables, no entry is finished")
+  }
 }
 
 // What an empty line shows once a text is typed on it, with one single quote for each of the
-// text's.
+// text's. The writer's exceptions don't apply there.
 fn typed_out(text: Str, rules: Rules) -> Text {
-  max_depth 2
+  max_depth 2  // This is never exceeded. It's how the compiler knows that the typing ends.
 
   learning = Learning()
   var line = Document(""), latest = List<Int>()
   for key in text.chars {
-    line.write_at_caret("{key}", is_typed: true)
-    joined = withdrawals.joined_entries(line, latest, Key.before(line.text.size, key))
-    _ = actions.carry_out(edit line, learning, joined)
-    context = Context { document: line, rules, learning }
-    proposed = proposals.choose(context, Key.before(line.text.size, key))
-    latest = actions.carry_out(edit line, learning, proposed)
+    latest = keystrokes.press(edit line, rules, learning, latest, key, is_spare_line: true)
   }
 
-  // An entry that adds or drops one, as "dont" does, gives way to its keys, with theirs curled.
-  for part in reverse copy line.corrections {
+  with_typed_quotes(line)
+}
+
+// The quotes of a text and its line are paired by their order, which an entry would upset by adding
+// or dropping one, as "dont" does. So such an entry is read as its keys, with their quotes curled.
+fn with_typed_quotes(line: Document) -> Text {
+  var text = line.text
+  for part in reverse line.corrections {
     if count_single_quotes(part.shown) != count_single_quotes(part.typed) {
-      _ = line.correct(Proposal {
-        span: part.span,
-        kind: :quote,
-        shown: part.typed.replace("'", "’"),
-      })
+      text.replace_range(part.span.start, part.span.end, part.typed.replace("'", "’"))
     }
   }
 
-  line.text
+  text
 }
 
 fn count_single_quotes(text: Str) -> Int { text.char_list().count(is_single_quote) }

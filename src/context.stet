@@ -5,7 +5,13 @@ import ./learning { Learning }
 import ./rules { Rules }
 import ./spans { Span }
 
-pub data Context { document: read Document, rules: read Rules, learning: read Learning }
+pub data Context {
+  document: read Document,
+  rules: read Rules,
+  learning: read Learning,
+  // Whether the document is a line that apostrophes.stet is typing out, and not the writer's text.
+  is_spare_line: Bool = false,
+}
 
 // A key that has just been typed, and where it is in the text.
 pub data Key { char: Char, span: Span }

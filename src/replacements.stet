@@ -23,7 +23,7 @@ pub fn Match.proposal(self, context: Context) -> Proposal {
   curls = context.rules.quotes
     and context.learning.allows([:quote('\'')])
     and not @closes_value(context.document, :single)
-  shown = if curls { apostrophes.curled(@shown, context.rules) } else { @shown }
+  shown = if curls { apostrophes.curled(context, @shown) } else { @shown }
   Proposal { span: @span, kind: :replacement, shown, suspects: @suspects() }
 }
 
