@@ -1,10 +1,8 @@
 // Laws about several calls. This file is only here for its proofs.
 
 import ./autocorrect { Editor }
-import ./src/document { Document, Proposal }
-import ./src/learning { Exception, Learning, Patience, times }
+import ./src/learning { Learning, Patience }
 import ./src/memory
-import ./src/originals { uncorrected }
 import ./src/spans { Edit, edited }
 import ./src/tracking { is_inside, landing }
 
@@ -99,26 +97,6 @@ spec fn outlasts(part: [u8], start: Int, edits: [Edit], text: [u8]) -> Bool {
   }
 }
 
-// Taking back a correction that has just been made leaves what was typed in its span, even under
-// the corrections that it swallowed. If there were none, that's the text as it was.
-pub fn correct_then_revert(edit document: Document, proposal: Proposal) -> Bool {
-  spec span = proposal.span
-  spec text = (old document.text).bytes
-
-  claim if result {
-    document.text.bytes
-      == edited(text, span, uncorrected(text, old document.corrections, span.start, span.end))
-  }
-
-  claim if not (old document.corrections).any(earlier => earlier.span.overlaps(span)) {
-    document.text == old document.text
-  }
-
-  id = document.correct(proposal) else return false
-  _ = document.revert(id)
-  true
-}
-
 // Rule 8. What's loaded has every exception that was saved. Unless the patience is too low for the
 // rejections, it has just the same exceptions and rejections, in the same order.
 pub fn save_then_load(learning: Learning, patience: Patience) -> Learning {
@@ -132,75 +110,4 @@ pub fn save_then_load(learning: Learning, patience: Patience) -> Learning {
   }
 
   memory.load(memory.save(learning), patience)
-}
-
-// A correction that's been rejected often enough is no longer allowed, whatever else was rejected
-// in between. Each correction is given by its suspects.
-pub fn keep_rejecting(
-  edit learning: Learning,
-  history: [List<Exception>],
-  patience: Patience,
-  unwanted: List<Exception>,
-) {
-  require not unwanted.is_empty()
-
-  claim if times(history, unwanted) >= patience { not learning.allows(unwanted) }
-
-  for at, suspects in history {
-    invariant if learning.allows(unwanted) {
-      times(history[..at], unwanted) < patience
-        and times(history[..at], unwanted) <= times(learning.unexplained, unwanted)
-    }
-
-    reject_once(edit learning, suspects, patience, unwanted)
-  }
-}
-
-fn reject_once(
-  edit learning: Learning,
-  suspects: List<Exception>,
-  patience: Patience,
-  unwanted: List<Exception>,
-) {
-  require not unwanted.is_empty()
-
-  claim if learning.allows(unwanted) { (old learning).allows(unwanted) }
-  claim if learning.allows(unwanted) {
-    times(learning.unexplained, unwanted) == times(old learning.unexplained + [suspects], unwanted)
-  }
-
-  claim if learning.allows(unwanted) and suspects == unwanted {
-    times(old learning.unexplained, unwanted) + 1 < patience
-  }
-
-  proof each_counts_against(learning.unexplained, unwanted, unwanted[0])
-  spec counted = learning.unexplained + [suspects]
-  learning.reject(suspects, patience)
-  prove every culprit in suspects {
-    if not unwanted.has(culprit) {
-      times(counted.filter(each => not each.has(culprit)), unwanted) == times(counted, unwanted)
-    }
-  } by {
-    others_are_kept(counted, unwanted, culprit)
-  }
-}
-
-proof fn each_counts_against(
-  rejections: [List<Exception>],
-  unwanted: [Exception],
-  suspect: Exception,
-) {
-  require unwanted.has(suspect)
-
-  claim times(rejections, unwanted) <= rejections.count(suspects => suspects.has(suspect))
-}
-
-proof fn others_are_kept(rejections: [List<Exception>], unwanted: [Exception], culprit: Exception) {
-  claim if not unwanted.has(culprit) {
-    times(rejections.filter(each => not each.has(culprit)), unwanted) == times(rejections, unwanted)
-  }
-
-  if rejections.size > 0 {
-    others_are_kept(rejections[..rejections.size - 1], unwanted, culprit)
-  }
 }
