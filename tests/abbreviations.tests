@@ -1,6 +1,6 @@
 import autocorrect { Editor, Exception, Protection, Span }
 import ../english
-import ./typing { english_editor, has_counts, in_english, play, typed }
+import ./typing { Picks, english_editor, has_counts, in_english, picked, play, typed }
 
 expect in_english("open 9a.m. to 5p.m. daily ") == "Open 9a.m. to 5p.m. daily "
 
@@ -178,11 +178,9 @@ const pieces: List<Str> = [
   "t.", "can't.", "oz.", "so ", "so ", "teh ", "9", ".", " ", "\n", "\n\n", "'", "\"", ")", "-",
 ]
 
-type Picks = List<u8> where it.size <= 12
-
 // Whatever is blamed for a capital should be what would have prevented it, and nothing more.
-test "learning a suspected abbreviation does just what listing it would" (picks: Picks) {
-  keys = picks.map(pick => pieces[Int(pick) % pieces.size]).join("") + " so "
+test "learning a suspected abbreviation does just what listing it would" (picks: Picks<12>) {
+  keys = picked(pieces, picks) + " so "
   var editor = english_editor()
   _ = play(edit editor, keys)
   for underline in editor.underlines() {

@@ -1,6 +1,6 @@
 import autocorrect { Editor }
 import ../english
-import ./typing { english_editor, in_english, play, sample_rules, typed }
+import ./typing { Picks, english_editor, in_english, picked, play, sample_rules, typed }
 
 test "addresses, paths and numbers end up as they were typed" {
   address = each(
@@ -124,12 +124,10 @@ test "a slash that's added to a finished word doesn't bring its slip back" {
 
 expect in_english("See https://x.org/Moore's_law ") == "See https://x.org/Moore's_law "
 
-type Picks = List<u8> where it.size <= 16
-
-test "a link or a path stays as it was typed, whatever is in it" (picks: Picks) {
+test "a link or a path stays as it was typed, whatever is in it" (picks: Picks<16>) {
   entries = english.spellings + english.contractions + english.symbols
   pieces = entries.map(entry => entry.0) + ["'", "'", "'", "\"", "\"", "/", "=", ",", ".", "(", "X"]
-  rest = picks.map(pick => pieces[Int(pick) % pieces.size]).join("")
+  rest = picked(pieces, picks)
   for lead in ["", "So ", "So ("] {
     for start in ["https://", "www.x.org/", "x.org/", "/", "~/", "./", "../", "C:\\"] {
       expect in_english("{lead}{start}{rest} ") == "{lead}{start}{rest} "

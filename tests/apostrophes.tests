@@ -1,38 +1,28 @@
 // An apostrophe in an entry's text stays straight wherever it would if that text were typed out.
 
-import autocorrect { Editor }
 import unicode
-import ../english
-import ./typing { in_english, play }
+import ./typing { Picks, english_editor, in_english, picked, play }
 
-// What an empty editor shows after these keys, with the starter tables and this entry too.
-fn with_entry(entry: Str, text: Str, keys: Str) -> Text {
-  var rules = english.rules()
-  rules.add_replacements([(entry, text)])
-  var editor = Editor(rules)
-  play(edit editor, keys)
-}
-
-expect with_entry("eml", "it's o'brien@x.org", "so dont mail eml ")
+expect in_english("so dont mail eml ", entries: [("eml", "it's o'brien@x.org")])
   == "So don’t mail it’s o'brien@x.org "
 
-expect with_entry("wiki", "https://x.org/Moore's_law", "see wiki ")
+expect in_english("see wiki ", entries: [("wiki", "https://x.org/Moore's_law")])
   == "See https://x.org/Moore's_law "
 
-expect with_entry("wiki", "https://x.org/Moore's_law", "see wiki ⌫") == "See wiki "
-expect with_entry("home", `C:\Users\o'brien`, "see home ") == `See C:\Users\o'brien `
-expect with_entry("ht", `5'10"`, "so ht ") == `So 5'10" `
+expect in_english("see wiki ⌫", entries: [("wiki", "https://x.org/Moore's_law")]) == "See wiki "
+expect in_english("see home ", entries: [("home", `C:\Users\o'brien`)]) == `See C:\Users\o'brien `
+expect in_english("so ht ", entries: [("ht", `5'10"`)]) == `So 5'10" `
 
 // The quote of "'90s" opens a flag's value here, and no quotation there.
-expect with_entry("zz", "-a='90s '5'1", "So zz ") == "So -a='90s '5'1 "
-expect with_entry("zz", "the '90s at 5'1", "So zz ") == "So the '90s at 5'1 "
-expect with_entry("zz", "--'90s -o'b", "So zz ") == "So --'90s -o'b "
+expect in_english("So zz ", entries: [("zz", "-a='90s '5'1")]) == "So -a='90s '5'1 "
+expect in_english("So zz ", entries: [("zz", "the '90s at 5'1")]) == "So the '90s at 5'1 "
+expect in_english("So zz ", entries: [("zz", "--'90s -o'b")]) == "So --'90s -o'b "
 
 // Typing these texts out finishes an entry, which may be their own.
-expect with_entry("5'10", `5'10"`, "So 5'10 ") == `So 5'10" `
-expect with_entry("y'all", "y'all are", "So y'all ") == "So y’all are "
-expect with_entry("y'no", "so y'no it's 5'1", "So y'no ") == "So so y’no it’s 5'1 "
-expect with_entry("zz", "dont 5'1 it's", "So zz ") == "So dont 5'1 it’s "
+expect in_english("So 5'10 ", entries: [("5'10", `5'10"`)]) == `So 5'10" `
+expect in_english("So y'all ", entries: [("y'all", "y'all are")]) == "So y’all are "
+expect in_english("So y'no ", entries: [("y'no", "so y'no it's 5'1")]) == "So so y’no it’s 5'1 "
+expect in_english("So zz ", entries: [("zz", "dont 5'1 it's")]) == "So dont 5'1 it’s "
 
 const addresses: List<Str> = [
   "o'brien@x.org",
@@ -59,7 +49,8 @@ test "an address reaches the text as the table has it, whatever is around it or 
   )
   lead = each("So ", "So 'a ", "So \"", "So -m='a ")
   entry = each("eml", "eml!")
-  expect with_entry(entry, opener + address + closer, "{lead}{entry} ").contains(address)
+  expect in_english("{lead}{entry} ", entries: [(entry, opener + address + closer)])
+    .contains(address)
 }
 
 const pieces: List<Str> = [
@@ -67,17 +58,15 @@ const pieces: List<Str> = [
   " -a", " -a=", ".txt", "'90s", "'tis", "i'm", "&", "’",
 ]
 
-type Picks = List<u8> where it.size <= 10
-
 fn is_single_quote(c: Char) -> Bool { c is '\'' | '‘' | '’' }
 
 fn is_alphanumeric(c: Char) -> Bool { unicode.is_letter(c) or c.is_digit() }
 
 // Links are left to the test above, since a quotation that's open curls a typed one.
 test "an entry's apostrophe curls just if it's one that entries curl, and typing it would" (
-  picks: Picks,
+  picks: Picks<10>,
 ) {
-  text = picks.map(pick => pieces[Int(pick) % pieces.size]).join("") + " x"
+  text = picked(pieces, picks) + " x"
   typed_out = in_english(text).char_list().filter(is_single_quote)
 
   var expected = text.char_list()
@@ -89,13 +78,11 @@ test "an entry's apostrophe curls just if it's one that entries curl, and typing
     if is_placed and is_alphanumeric(keys[at + 1]) { expected[at] = '’' }
   }
 
-  expect with_entry("zz", text, "So zz ") == "So {Text.from_chars(expected)} "
+  expect in_english("So zz ", entries: [("zz", text)]) == "So {Text.from_chars(expected)} "
 }
 
 test "a link's apostrophe stays straight inside a quotation of the entry's own" {
-  var rules = english.rules()
-  rules.add_replacements([("zz", "it's 'at x.org/Moore's_law'")])
-  var editor = Editor(rules)
+  var editor = english_editor(entries: [("zz", "it's 'at x.org/Moore's_law'")])
   _ = play(edit editor, "so zz")
   _ = editor.finish_word()
   expect editor.text() == "So it’s 'at x.org/Moore's_law'"

@@ -1,6 +1,6 @@
 // What the writer sees as one character may be several Chars, as "\r\n" and many emoji are.
 
-import ./typing { english_editor, in_english, play }
+import ./typing { Picks, english_editor, in_english, picked, play }
 
 test "Backspace takes back what Enter corrected, where Enter is two Chars" {
   var editor = english_editor()
@@ -24,8 +24,6 @@ const alike: List<(Str, Str)> = [
 
 const surroundings: List<Str> = ["teh", "so", "e.g.", "--", ",", ".", " ", " ", "\"", "'", "⌫", "⌫"]
 
-type Picks = List<u8> where it.size <= 24
-
 // What's shown after the keys, where each run between Backspaces is committed at once.
 fn committed(keys: Str) -> Text {
   var editor = english_editor()
@@ -37,10 +35,10 @@ fn committed(keys: Str) -> Text {
   editor.text()
 }
 
-test "a character of several Chars is one key" (picks: Picks) {
+test "a character of several Chars is one key" (picks: Picks<24>) {
   for (several, single) in alike {
     pieces = surroundings + [several, several, several]
-    keys = "So " + picks.map(pick => pieces[Int(pick) % pieces.size]).join("")
+    keys = "So " + picked(pieces, picks)
     expect committed(keys).replace(several, single).replace("E\u{301}", "É")
       == in_english(keys.replace(several, single))
   }

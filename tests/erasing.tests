@@ -1,7 +1,6 @@
 // Two Backspaces in a row are erasing, and reject nothing.
 
 import autocorrect { Edit, Editor, Exception, Protection, Span }
-import ../english
 import ./typing { english_editor, has_counts, play }
 
 test "backing over typos and stray quotes leaves no count" {
@@ -66,7 +65,7 @@ table Step       | ends_chance: Bool {
 
 test "what ends `right after` ends the chance, and so does a change to the memory" {
   step = each(Step.all)
-  var editor = Editor(english.rules(), "end")
+  var editor = english_editor(text: "end")
   editor.move_caret(0)
   _ = play(edit editor, "so on teh ⌫")
   match step {

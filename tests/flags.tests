@@ -1,11 +1,9 @@
 import autocorrect { Editor, Protection, Rules }
 import ../english
-import ./typing { english_editor, in_english, play }
+import ./typing { Picks, english_editor, in_english, picked, play }
 
 test "a flag stays as it was typed, and nothing is learned from that" {
-  var rules = english.rules()
-  rules.patience = 1
-  var editor = Editor(rules)
+  var editor = english_editor(patience: 1)
   expect play(edit editor, "run ls --all --teh -for-i now ") == "Run ls --all --teh -for-i now "
   expect editor.underlines().map(underline => underline.shown) == ["Run"]
   expect editor.exceptions().is_empty()
@@ -14,12 +12,10 @@ test "a flag stays as it was typed, and nothing is learned from that" {
 expect in_english("-for-i ") == "-for-i "
 expect in_english("wait -- no, a--b ---and --Mark ") == "Wait – no, a–b —and –Mark "
 
-type Picks = List<u8> where it.size <= 64
-
-test "a flag stays as it was typed, whatever is in it" (picks: Picks) {
+test "a flag stays as it was typed, whatever is in it" (picks: Picks<64>) {
   entries = english.spellings + english.contractions + english.symbols
   pieces = entries.map(entry => entry.0) + ["-", "-", "-", ",", ",", ".", "=", "\"", "'", "X", ":"]
-  rest = picks.map(pick => pieces[Int(pick) % pieces.size]).join("")
+  rest = picked(pieces, picks)
   for lead in ["", "So ", "So.\n", "So\t", "So\u{a0}"] {
     for start in ["-a", "--a", "--é-"] {
       var editor = english_editor()

@@ -58,9 +58,7 @@ test "each kind of exception that's learned can be saved, and works in another e
 }
 
 test "a learned word is left whole, though its first part is an entry" {
-  var rules = english.rules()
-  rules.add_replacements([("w/", "with"), ("w/o", "without")])
-  var editor = Editor(rules, "So ")
+  var editor = english_editor(entries: [("w/", "with"), ("w/o", "without")], text: "So ")
   expect play(edit editor, "w/o ⌫w/o ⌫w/o ⌫w/o ") == "So w/o w/o w/o w/o "
 }
 
@@ -78,11 +76,9 @@ test "any entry that has an exception stays as it's typed, whichever entries are
     ("(c)(r)", "x"),
   ]
 
-  var rules = english.rules()
-  rules.add_replacements(nested)
   (keys, _) = each(nested + english.spellings + english.contractions + english.symbols)
   boundary = each(" ", ")")
-  var editor = Editor(rules, "So ")
+  var editor = english_editor(entries: nested, text: "So ")
   editor.add_exception(:word(keys))
 
   // An apostrophe inside a word is a correction of its own, and still curls.

@@ -13,9 +13,7 @@ test "two spaces take a footnote's mark, a URL or an emoticon for a word, but no
     ("up 50%  ", "Up 50%  "),
   )
 
-  var rules = english.rules()
-  rules.double_space_period = true
-  var editor = Editor(rules)
+  var editor = english_editor(periods: true)
   expect play(edit editor, keys) == shown
 }
 

@@ -1,14 +1,11 @@
 // Saving an editor's memory, and loading it in another.
 
 import autocorrect { BadMemory, Editor, Exception, Patience }
-import ../english
 import ./typing { english_editor, has_counts, play }
 
 // An empty editor with the starter tables, and another one's memory.
 fn successor(earlier: Editor, patience: Patience = 3) -> Editor {
-  var rules = english.rules()
-  rules.patience = patience
-  var editor = Editor(rules)
+  var editor = english_editor(patience: patience)
   editor.load_memory(earlier.memory())
   editor
 }

@@ -8,7 +8,7 @@ import random
 import unicode
 import ./ledger { Ledger }
 import ./reading
-import ./typing { play, sample_rules }
+import ./typing { picked, play, sample_rules }
 
 data Cell {
   shown: Char,
@@ -502,7 +502,7 @@ fn Session.any_protections(self, edit rng: random.Rng) -> List<Protection> {
   })
 }
 
-const fragments: List<Text> = [
+const fragments: List<Str> = [
   "teh ", "teh", "i", "i.e. ", "omw,", "could of ", "would'nt ", "'tis ", "(c)", "--", "-", "...",
   "Dr. ", "é", "cafe\"", "1/2", "so ", "so. ", " ", " ", ",", ".", "?", "\"", "'", "\n", "🙂", "’",
   "u. s. ", "a.", "i. teh. ", " --", " -a", "teh-", "o'b@", "/", ":", "w/", "etc.", "ty!",
@@ -786,7 +786,7 @@ test "two spaces end a sentence, among caret moves, pastes and reverts" (seed: u
 }
 
 test "reverting every correction gives back the keys" (picks: List<u8>, others: Text) {
-  pressed = picks.map(pick => fragments[Int(pick) % fragments.size]).join("") + others
+  pressed = picked(fragments, picks) + others
   var rules = sample_rules()
   rules.double_space_period = each(false, true)
   var editor = Editor(rules)

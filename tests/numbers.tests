@@ -1,7 +1,6 @@
 // No entry replaces part of a number or a citation.
 
-import autocorrect { Edit, Editor, Span }
-import ../english
+import autocorrect { Edit, Span }
 import ./typing { english_editor, has_counts, in_english, play }
 
 test "a fraction stays where a comma joins it to a digit, and that's no rejection" {
@@ -18,14 +17,7 @@ expect in_english("a 501(c)(3) under 12(c) by Acme(tm) (c) 2027 ")
 // These are the limits.
 expect in_english("So 365(tm) f(c) ") == "So 365(tm) f© "
 
-// An editor in which one rejection would be enough to learn from, with an entry that shows "§".
-fn editor_with(entry: Str) -> Editor {
-  var rules = english.rules()
-  rules.patience = 1
-  rules.add_replacements([(entry, "§")])
-  Editor(rules, "So ")
-}
-
+// With a patience of 1, one rejection would be enough to learn from.
 test "an entry is replaced just if no comma joins one of its own digits to another" {
   (entry, starts_with_digit, ends_with_digit) = each(
     ("1/2", true, true),
@@ -40,7 +32,7 @@ test "an entry is replaced just if no comma joins one of its own digits to anoth
   (after, joins_after) =
     each(("", false), (",000", true), (",٣", true), (", 0", false), (",)", false), (",,0", false))
 
-  var editor = editor_with(entry)
+  var editor = english_editor(entries: [(entry, "§")], patience: 1, text: "So ")
   is_joined = (starts_with_digit and joins_before) or (ends_with_digit and joins_after)
   expect play(edit editor, "{before}{entry}{after} ")
     == "So {before}{if is_joined { entry } else { "§" }}{after} "
@@ -52,7 +44,7 @@ test "a number that has an entry in it ends up as it was typed, whichever key co
   (number, entry) =
     each(("1/2,5", "1/2"), ("5,1/2", "1/2"), ("7,5", "7,"), ("7,5", ",5"), ("7,5", "7"))
   last = each(0..number.size)
-  var editor = editor_with(entry)
+  var editor = english_editor(entries: [(entry, "§")], patience: 1, text: "So ")
   _ = play(edit editor, "{number[..last]} {number[last + 1..]} ")
 
   // The first space holds that key's place.
@@ -76,7 +68,7 @@ test "an entry is replaced after a digit unless it starts with an opening bracke
   )
 
   (before, is_digit) = each(("501", true), ("٣", true), ("5 ", false), ("5f", false), ("5)", false))
-  var editor = editor_with(entry)
+  var editor = english_editor(entries: [(entry, "§")], patience: 1, text: "So ")
   expect play(edit editor, "{before}{entry} ")
     == "So {before}{if is_bracketed and is_digit { entry } else { "§" }} "
 }
@@ -99,9 +91,7 @@ test "the digit beside an entry is judged as it's shown" {
 
 test "a digit that withdraws both a number's entry and the next one gives back the keys of each" {
   entry = each("1/2", "2nite")
-  var rules = english.rules()
-  rules.add_replacements([("2nite", "tonight"), ("&", "n")])
-  var editor = Editor(rules, "So ")
+  var editor = english_editor(entries: [("2nite", "tonight"), ("&", "n")], text: "So ")
   _ = play(edit editor, entry)
   _ = editor.finish_word()
   editor.note_edit(Edit { span: Span(3, 3), text: "1," })

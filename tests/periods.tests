@@ -1,34 +1,21 @@
 // Two spaces end a sentence, if the developer has turned that on.
 
-import autocorrect { Editor, Exception, Kind, Protection, Rules, Span }
+import autocorrect { Editor, Exception, Kind, Protection, Span }
 import ../english
-import ./typing { has_counts, in_english, play }
+import ./typing { english_editor, has_counts, in_english, play }
 
 const two_spaces = Exception.spacing("  ")
 
-fn period_rules(entries: [(Str, Str)] = []) -> Rules {
-  var rules = english.rules()
-  rules.double_space_period = true
-  rules.add_replacements(entries)
-  rules
-}
-
-// What an empty editor shows after these keys, with the setting on and these entries too.
-fn with_periods(keys: Str, entries: [(Str, Str)] = []) -> Text {
-  var editor = Editor(period_rules(entries))
-  play(edit editor, keys)
-}
-
-expect with_periods("we left  then it rained  ") == "We left. Then it rained. "
+expect in_english("we left  then it rained  ", periods: true) == "We left. Then it rained. "
 expect in_english("we left  then it rained  ") == "We left then it rained  "
-expect with_periods(`(see page 12)  say "hi"  ok `) == "(See page 12). Say “hi”. Ok "
-expect with_periods(`  no!  "go."  yes,  `) == "  No!  “Go.”  Yes,  "
-expect with_periods("go   ") == "Go.  "
-expect with_periods("x 1/2,5  use C++  so ") == "X 1/2,5. Use C++  so "
-expect with_periods("x fin  ", [("fin.", "The End")]) == "X fin. "
+expect in_english(`(see page 12)  say "hi"  ok `, periods: true) == "(See page 12). Say “hi”. Ok "
+expect in_english(`  no!  "go."  yes,  `, periods: true) == "  No!  “Go.”  Yes,  "
+expect in_english("go   ", periods: true) == "Go.  "
+expect in_english("x 1/2,5  use C++  so ", periods: true) == "X 1/2,5. Use C++  so "
+expect in_english("x fin  ", entries: [("fin.", "The End")], periods: true) == "X fin. "
 
 test "the period has its own underline, and Backspace takes back just that" {
-  var editor = Editor(period_rules())
+  var editor = english_editor(periods: true)
   expect play(edit editor, "x teh  ") == "X the. "
   expect editor.underlines().map(each => each.span) == [Span(0, 1), Span(2, 5), Span(5, 7)]
   expect editor.underlines()[2].kind == Kind.spacing
@@ -37,20 +24,21 @@ test "the period has its own underline, and Backspace takes back just that" {
 }
 
 test "rejections teach the exception for two spaces" {
-  var editor = Editor(period_rules())
+  var editor = english_editor(periods: true)
   expect play(edit editor, "x a  ⌫b  ⌫c  ⌫d  e ") == "X a  b  c  d  e "
   expect editor.exceptions() == [two_spaces]
 }
 
 test "reverting the period leaves the capital" {
-  var editor = Editor(period_rules())
+  var editor = english_editor(periods: true)
   _ = play(edit editor, "go  now ")
   _ = editor.revert(editor.underlines()[1].id)
   expect editor.text() == "Go  Now "
 }
 
 test "it needs neither spacing nor capitals" {
-  var rules = period_rules()
+  var rules = english.rules()
+  rules.double_space_period = true
   rules.spacing = false
   rules.capitals = false
   var editor = Editor(rules)
@@ -58,24 +46,24 @@ test "it needs neither spacing nor capitals" {
 }
 
 test "accepting the period cancels a rejection, and so does erasing" {
-  var editor = Editor(period_rules())
+  var editor = english_editor(periods: true)
   expect play(edit editor, "x  ⌫y  ⌫z  ⌫⌫ w  ✓so ") == "X  y  z  w. So "
   expect has_counts(editor, [(two_spaces, 1)])
 }
 
 test "a memory from before the setting counts towards the period, or stops it" {
-  var editor = Editor(period_rules())
+  var editor = english_editor(periods: true)
   editor.load_memory(`{"exceptions":[],"rejections":[[{"spacing":"  "}],[{"spacing":"  "}]]}`)
   expect play(edit editor, "a  b  ⌫c  ") == "A. B  c  "
 
-  editor = Editor(period_rules())
+  editor = english_editor(periods: true)
   editor.load_memory(`{"exceptions":[{"spacing":"  "}],"rejections":[]}`)
   expect play(edit editor, "a  b ") == "A  b "
 }
 
 // The text after two spaces are typed between two that were there already.
 fn spaced(before: Str, after: Str = "") -> Text {
-  var editor = Editor(period_rules(), before + after)
+  var editor = english_editor(periods: true, text: before + after)
   editor.move_caret(before.size)
   play(edit editor, "  ")
 }
@@ -108,47 +96,47 @@ test "other text may follow the caret" {
 test "only two ordinary spaces count" {
   other = each("\t", "\n", "\u{a0}", "\u{3000}")
   keys = "Go" + each("{other} ", " {other}", "{other}  ", " {other} ")
-  expect with_periods(keys) == keys
+  expect in_english(keys, periods: true) == keys
 }
 
 test "a space that was pasted, protected or taken back stays a space" {
-  var editor = Editor(period_rules(), "Go ")
+  var editor = english_editor(periods: true, text: "Go ")
   expect play(edit editor, " ") == "Go  "
 
-  editor = Editor(period_rules(), "Go")
+  editor = english_editor(periods: true, text: "Go")
   editor.protect([Protection { span: Span(0, 2), grows: true }])
   expect play(edit editor, "  ") == "Go  "
 
-  expect with_periods("go  ⌫⌫ ") == "Go  "
+  expect in_english("go  ⌫⌫ ", periods: true) == "Go  "
 }
 
 test "the word stays as the first space left it" {
-  expect with_periods("x teh ⌫ so ") == "X teh. So "
-  expect with_periods("add 1/2  so ") == "Add ½. So "
-  expect with_periods("x fin  ", [("fin", "fin!")]) == "X fin!  "
+  expect in_english("x teh ⌫ so ", periods: true) == "X teh. So "
+  expect in_english("add 1/2  so ", periods: true) == "Add ½. So "
+  expect in_english("x fin  ", entries: [("fin", "fin!")], periods: true) == "X fin!  "
 }
 
 test "no entry takes the period or its spaces, and an entry's own space doesn't count" {
-  expect with_periods("x a  b ", [("a. b", "no"), (". ", "no"), ("a  ", "no")]) == "X a. B "
-  expect with_periods("x~ ", [("~", " ")]) == "X  "
+  expect in_english(
+    "x a  b ",
+    entries: [("a. b", "no"), (". ", "no"), ("a  ", "no")],
+    periods: true,
+  ) == "X a. B "
+  expect in_english("x~ ", entries: [("~", " ")], periods: true) == "X  "
 }
 
 fn with_abbreviations(keys: Str) -> Text {
-  var rules = period_rules([("yd.", "yard"), ("cafe", "café"), ("prof", "teacher")])
-  rules.add_abbreviations([
-    "sq. ft.", "yd.", "op. café.", "op. teh.", "a. teh. b. c.", "b. c.", "i. e.",
-  ])
-  var editor = Editor(rules)
-  play(edit editor, keys)
+  listed: List<Str> = ["sq. ft.", "yd.", "op. café.", "op. teh.", "a. teh. b. c.", "b. c.", "i. e."]
+  in_english(keys, listed, [("yd.", "yard"), ("cafe", "café"), ("prof", "teacher")], periods: true)
 }
 
 test "a period that makes an abbreviation causes no capital" {
-  expect with_periods("see dr  who etc  so e.g  it ") == "See dr. who etc. so e.g. it "
-  expect with_periods("x (etc)  so ") == "X (etc). So "
+  expect in_english("see dr  who etc  so e.g  it ", periods: true) == "See dr. who etc. so e.g. it "
+  expect in_english("x (etc)  so ", periods: true) == "X (etc). So "
 }
 
 test "capitals that are rejected after the period teach an abbreviation" {
-  expect with_periods("x 9oz  of ⌫2oz  to ⌫3oz  in ⌫4oz  at ")
+  expect in_english("x 9oz  of ⌫2oz  to ⌫3oz  in ⌫4oz  at ", periods: true)
     == "X 9oz. of 2oz. to 3oz. in 4oz. at "
 }
 
@@ -177,16 +165,14 @@ test "the period ends the sentence where a table has replaced an abbreviation" {
 }
 
 test "a part that has had an exception since goes back to its keys, to lose its capital" {
-  var rules = period_rules([("cafe", "café")])
-  rules.add_abbreviations(["op. café."])
-  var editor = Editor(rules)
+  var editor = english_editor(["op. café."], [("cafe", "café")], periods: true)
   expect play(edit editor, "x op. cafe ") == "X op. Café "
   editor.add_exception(:word("cafe"))
   expect play(edit editor, " ") == "X op. cafe. "
 }
 
 test "the end of a longer word on the screen starts no abbreviation" {
-  var editor = Editor(period_rules([("w/", "with")]))
+  var editor = english_editor(entries: [("w/", "with")], periods: true)
   editor.add_exception(:abbreviation("u. s."))
   _ = play(edit editor, "x u. s  w/")
   editor.move_caret(0)

@@ -1,4 +1,4 @@
-import autocorrect { Edit, Editor, EmptyEntry, Rules, Span }
+import autocorrect { Edit, Editor, EmptyEntry, Span }
 import ./typing { play, sample_rules, typed }
 
 test "a word is replaced at a boundary, and not before" {

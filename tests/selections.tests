@@ -1,11 +1,11 @@
 // What becomes of the selection when the host reports someone else's edit.
 
 import autocorrect { Edit, Editor, Span }
-import ../english
+import ./typing { english_editor }
 
 // An editor in which "two" was selected before this edit was reported.
 fn after_edit(start: Size, end: Size, text: Str) -> Editor {
-  var editor = Editor(english.rules(), "one\ntwo\n")
+  var editor = english_editor(text: "one\ntwo\n")
   editor.select(4, 7)
   editor.note_edit(Edit { span: Span(start, end), text })
   editor
@@ -35,7 +35,7 @@ test "erasing selected text deletes what the writer selected, and nothing that w
   (start, end) = (each(0..=4), each(0..=4))
   if last <= first or end < start { return }
 
-  var editor = Editor(english.rules(), "abcd")
+  var editor = english_editor(text: "abcd")
   editor.select(first, last)
   editor.note_edit(Edit { span: Span(start, end), text: "XY" })
   if not editor.selection().is_empty() { _ = editor.backspace() }
@@ -53,7 +53,7 @@ expect after_edit(4, 8, "XY").selection() == Span(6, 6)
 
 test "a caret stays in front of an insertion, and goes after an edit that's around it" {
   (span, text, caret) = each((Span(4, 4), "X", 4), (Span(2, 6), "XYZ", 5))
-  var editor = Editor(english.rules(), "one two")
+  var editor = english_editor(text: "one two")
   editor.move_caret(4)
   editor.note_edit(Edit { span, text })
   expect editor.selection() == Span(caret, caret)

@@ -1,31 +1,17 @@
 // An entry that ends in a symbol is replaced as soon as it's complete, before the next key can say
 // what it was part of.
 
-import autocorrect { Edit, Editor, Exception, Span }
-import ../english
-import ./typing { play }
+import autocorrect { Edit, Exception, Span }
+import ./typing { english_editor, in_english, play }
 
-// An empty editor with the starter tables, and these entries and abbreviations too.
-fn editor_with(entries: [(Str, Str)], abbreviations: [Str] = []) -> Editor {
-  var rules = english.rules()
-  rules.add_replacements(entries)
-  rules.add_abbreviations(abbreviations)
-  Editor(rules)
-}
-
-fn typed_with(entries: [(Str, Str)], keys: Str, abbreviations: [Str] = []) -> Text {
-  var editor = editor_with(entries, abbreviations)
-  play(edit editor, keys)
-}
-
-expect typed_with([("w/", "with")], "go w/o it, w/ me ") == "Go w/o it, with me "
-expect typed_with([("w/", "with")], "see w/o. then ", ["w/o."]) == "See w/o. then "
-expect typed_with([("w/", "with"), ("w/o", "without")], "go w/o it ") == "Go without it "
-expect typed_with([("w/", "with"), ("w/o", "without")], "go w/o ⌫") == "Go w/o "
-expect typed_with([("w/", "with"), ("w/o", "without")], "see (c)2027 ") == "See ©2027 "
+expect in_english("go w/o it, w/ me ", entries: [("w/", "with")]) == "Go w/o it, with me "
+expect in_english("see w/o. then ", ["w/o."], entries: [("w/", "with")]) == "See w/o. then "
+expect in_english("go w/o it ", entries: [("w/", "with"), ("w/o", "without")]) == "Go without it "
+expect in_english("go w/o ⌫", entries: [("w/", "with"), ("w/o", "without")]) == "Go w/o "
+expect in_english("see (c)2027 ", entries: [("w/", "with"), ("w/o", "without")]) == "See ©2027 "
 
 test "an entry that's withdrawn by the next key hasn't been rejected" {
-  var editor = editor_with([("w/", "with")])
+  var editor = english_editor(entries: [("w/", "with")])
   expect play(edit editor, "go w/o w/o w/o w/ ") == "Go w/o w/o w/o with "
   expect editor.exceptions().is_empty()
 }
@@ -39,10 +25,7 @@ test "an entry's text never runs into the very next key, and otherwise it stays"
   is_committed = each(true, false)
 
   // One rejection would be enough to learn from.
-  var rules = english.rules()
-  rules.patience = 1
-  rules.add_replacements([(keys, shown)])
-  var editor = Editor(rules, "So ")
+  var editor = english_editor(entries: [(keys, shown)], patience: 1, text: "So ")
   if is_committed { _ = editor.press_each(keys + next) } else { _ = play(edit editor, keys + next) }
 
   is_withdrawn = ends_in_word and is_word
@@ -52,29 +35,31 @@ test "an entry's text never runs into the very next key, and otherwise it stays"
 
 test "the key that withdraws an entry does all that it would have done without the entry" {
   (entry, keys) = each(("x.", "my-teh-x.org "), ("ty,", "ty,al "), ("--", "--all "))
-  expect typed_with([(entry, "thanks")], "So {keys}") == typed_with([], "So {keys}")
+  expect in_english("So {keys}", entries: [(entry, "thanks")]) == in_english("So {keys}")
 }
 
 test "a letter that's added later leaves the entry alone" {
-  var editor = editor_with([("w/", "with")])
+  var editor = english_editor(entries: [("w/", "with")])
   _ = play(edit editor, "So w/ it")
   editor.move_caret(7)
   expect play(edit editor, "in") == "So within it"
-  expect typed_with([("w/", "with")], "So w/ ⌫in ") == "So within "
+  expect in_english("So w/ ⌫in ", entries: [("w/", "with")]) == "So within "
 }
 
 test "a letter doesn't withdraw a word's entry, even right after it was made" {
-  var editor = editor_with([])
+  var editor = english_editor()
   _ = play(edit editor, "So teh")
   _ = editor.finish_word()
   expect play(edit editor, "m") == "So them"
 }
 
 // The letter corrected nothing, so Backspace deletes it.
-expect typed_with([("w/", "with")], "So w/o⌫") == "So w/"
+expect in_english("So w/o⌫", entries: [("w/", "with")]) == "So w/"
 
-expect typed_with([("etc.", "et cetera.")], "see etc. then ") == "See et cetera. then "
-expect typed_with([("etc.", "et cetera.")], "see etc.\n\nthen ") == "See et cetera.\n\nThen "
+expect in_english("see etc. then ", entries: [("etc.", "et cetera.")]) == "See et cetera. then "
+
+expect in_english("see etc.\n\nthen ", entries: [("etc.", "et cetera.")])
+  == "See et cetera.\n\nThen "
 
 // The entry is any run of the keys that ends in a symbol and has some of the abbreviation in it. It
 // may start before that, and go on after it.
@@ -93,8 +78,9 @@ test "whatever an entry makes of an abbreviation, none of its periods leaves a c
       // That would replace the spaces outside the abbreviation too, and may end a sentence there.
       if keys[start..end] == " " { continue }
 
-      var editor =
-        editor_with([(keys[start..end], shown)], if is_learned { [] } else { [abbreviation] })
+      var editor = english_editor(if is_learned { [] } else { [abbreviation] }, entries: [
+        (keys[start..end], shown),
+      ])
       if is_learned { editor.add_exception(:abbreviation(abbreviation)) }
 
       text = play(edit editor, "{keys}next ")
@@ -104,21 +90,21 @@ test "whatever an entry makes of an abbreviation, none of its periods leaves a c
   }
 }
 
-expect typed_with([("etc.", "et cetera.")], "see etc.✓ then ") == "See et cetera. then "
-expect typed_with([("dept", "department")], "So dept ✓⌫. then ") == "So department. then "
-expect typed_with([("w/", "with")], "So w/✓'etc.' so ") == "So with’etc.’ so "
+expect in_english("see etc.✓ then ", entries: [("etc.", "et cetera.")]) == "See et cetera. then "
+expect in_english("So dept ✓⌫. then ", entries: [("dept", "department")]) == "So department. then "
+expect in_english("So w/✓'etc.' so ", entries: [("w/", "with")]) == "So with’etc.’ so "
 
 test "an abbreviation that's been replaced leaves no capital, whenever it's accepted" {
   entry = each("sq.", "ft.", "sq. ft.", "ft.)", "(sq.")
   shown = each("x.", "x!", "x")
   keys = "So (sq. ft.) next "
   at = each(0..keys.size)
-  text = typed_with([(entry, shown)], "{keys[..at]}✓{keys[at..]}", ["sq. ft."])
+  text = in_english("{keys[..at]}✓{keys[at..]}", ["sq. ft."], entries: [(entry, shown)])
   expect text.ends_with(" next ") and text[1..] == text[1..].lower_ascii()
 }
 
 test "an accepted abbreviation follows edits around it, until it's edited itself" {
-  var editor = editor_with([("etc.", "et cetera.")])
+  var editor = english_editor(entries: [("etc.", "et cetera.")])
   _ = play(edit editor, "So teh etc. adn etc. i etc. end")
 
   // Those that are accepted later lie on both sides of the first.
@@ -142,22 +128,22 @@ test "an entry's period still ends a sentence if its keys were no abbreviation" 
     ("etc!", "etc!"),
     ("etc.", "etc. x."),
   )
-  expect typed_with([(entry, "end.")], "So {keys} next ", ["s."]).ends_with(". Next ")
+  expect in_english("So {keys} next ", ["s."], entries: [(entry, "end.")]).ends_with(". Next ")
 }
 
 // The entry's text makes the abbreviation look like the end of a longer word.
-expect typed_with([("w/", "with")], "So w/ ⌫w/o. so ", ["w/o."]) == "So withw/o. so "
-expect typed_with([("w/", "with")], "So w/'etc.' so ") == "So with’etc.’ so "
+expect in_english("So w/ ⌫w/o. so ", ["w/o."], entries: [("w/", "with")]) == "So withw/o. so "
+expect in_english("So w/'etc.' so ", entries: [("w/", "with")]) == "So with’etc.’ so "
 
 test "an abbreviation that was replaced still counts when a word is typed after it later" {
-  var editor = editor_with([("etc.", "et cetera.")])
+  var editor = english_editor(entries: [("etc.", "et cetera.")])
   _ = play(edit editor, "So etc. end")
   editor.move_caret(14)
   expect play(edit editor, "teh ") == "So et cetera. the end"
 }
 
-expect typed_with([("thx!", "thanks!")], "thx! ok, thx! ") == "Thanks! Ok, thanks! "
-expect typed_with([("thx!", "thanks!")], "thx!⌫") == "thx!"
+expect in_english("thx! ok, thx! ", entries: [("thx!", "thanks!")]) == "Thanks! Ok, thanks! "
+expect in_english("thx!⌫", entries: [("thx!", "thanks!")]) == "thx!"
 
 test "an entry that starts with a letter gets the same capital, however it ends" {
   name = each("ty", "TY", "é", "no ty")
@@ -167,7 +153,8 @@ test "an entry that starts with a letter gets the same capital, however it ends"
   exception = each<Exception?>(none, :word("npm"))
 
   entry = name.lower_ascii()
-  var editor = editor_with([(entry + symbol, shown)]), plain = editor_with([(entry, shown)])
+  var editor = english_editor(entries: [(entry + symbol, shown)])
+  var plain = english_editor(entries: [(entry, shown)])
   if exception is some(word) {
     editor.add_exception(word)
     plain.add_exception(word)
@@ -180,21 +167,22 @@ test "an entry that starts with a letter gets the same capital, however it ends"
 }
 
 test "an entry that starts with a symbol gets no capital from its own last key" {
-  expect typed_with([(":)", "smile!")], ":) ") == "smile! "
+  expect in_english(":) ", entries: [(":)", "smile!")]) == "smile! "
 }
 
 test "an entry that's rejected at the start of a sentence stops being made" {
-  var editor = editor_with([("thx!", "thanks!")])
+  var editor = english_editor(entries: [("thx!", "thanks!")])
   expect play(edit editor, "thx!⌫ thx!⌫ thx!⌫ thx! ") == "thx! thx! thx! thx! "
   expect editor.exceptions() == [Exception.word("thx!")]
 }
 
 test "an entry keeps the capital of a sentence that an abbreviation starts, but no other" {
   (entry, shown) = each(("sq. ft.", "X. then "), ("ft.", "Sq. x. then "), ("sq.", "sq. ft. then "))
-  expect typed_with([(entry, "x.")], "sq. ft. then ", ["sq. ft."]) == shown
+  expect in_english("sq. ft. then ", ["sq. ft."], entries: [(entry, "x.")]) == shown
 }
 
-expect typed_with([("ft.", "feet")], "x sq. ft.'s size ", ["sq. ft."]) == "X sq. feet’s size "
+expect in_english("x sq. ft.'s size ", ["sq. ft."], entries: [("ft.", "feet")])
+  == "X sq. feet’s size "
 
 const gaps: List<Str> = [" ", "\u{a0}", "\u{202f}"]
 
@@ -220,7 +208,7 @@ test "no abbreviation leaves a capital, however it's spaced, led into, replaced 
 
   for (entry, shown) in entries {
     for ending in ["", "'s", "’s", "'", "'s'", "'s,", "-ish", ")", " ⌫s"] {
-      var editor = editor_with([(entry, shown)], if is_learned { [] } else { [listed] })
+      var editor = english_editor(if is_learned { [] } else { [listed] }, entries: [(entry, shown)])
       if is_learned { editor.add_exception(:abbreviation(listed)) }
 
       text = play(edit editor, "so {lead}{keys}{ending} next ")
@@ -230,4 +218,4 @@ test "no abbreviation leaves a capital, however it's spaced, led into, replaced 
 }
 
 // The entry has just one of the abbreviation's two letters.
-expect typed_with([("l'p.", "x.")], "so l'p. e. next ", ["p. e."]) == "So l'p. e. next "
+expect in_english("so l'p. e. next ", ["p. e."], entries: [("l'p.", "x.")]) == "So l'p. e. next "

@@ -1,6 +1,6 @@
 // Helpers that the other tests share.
 
-import autocorrect { Editor, Exception, Rules, Span }
+import autocorrect { Editor, Exception, Patience, Rules, Span }
 import ../english
 
 pub fn sample_rules() -> Rules {
@@ -49,17 +49,40 @@ pub fn typed(keys: Str) -> Text {
   play(edit editor, keys)
 }
 
-// An empty editor with the starter tables, and these abbreviations too.
-pub fn english_editor(abbreviations: [Str] = []) -> Editor {
+// An editor that starts with `text`, and has the starter tables with these abbreviations and
+// entries too. A setting that's left out keeps the package's own default.
+pub fn english_editor(
+  abbreviations: [Str] = [],
+  entries: [(Str, Str)] = [],
+  periods: Bool = false,
+  patience: Patience? = none,
+  text: Str = "",
+) -> Editor {
   var rules = english.rules()
   rules.add_abbreviations(abbreviations)
-  Editor(rules)
+  rules.add_replacements(entries)
+  if periods { rules.double_space_period = true }
+  if patience is some(rejections) { rules.patience = rejections }
+  Editor(rules, text)
 }
 
-// What that editor shows after these keys.
-pub fn in_english(keys: Str, abbreviations: [Str] = []) -> Text {
-  var editor = english_editor(abbreviations)
+// What such an editor shows after these keys, if it starts empty.
+pub fn in_english(
+  keys: Str,
+  abbreviations: [Str] = [],
+  entries: [(Str, Str)] = [],
+  periods: Bool = false,
+) -> Text {
+  var editor = english_editor(abbreviations, entries, periods)
   play(edit editor, keys)
+}
+
+// Up to `most` choices of a piece, for a test to be given.
+pub type Picks<most> = List<u8> where it.size <= most
+
+// The pieces that were chosen, as one text.
+pub fn picked(pieces: [Str], picks: [u8]) -> Text {
+  picks.map(pick => pieces[Int(pick) % pieces.size]).join("")
 }
 
 // Whether these are the editor's only counts of rejections, in this order.

@@ -1,7 +1,6 @@
 // A capital that's rejected after "10oz." counts towards the unit, whatever the amount was.
 
-import autocorrect { Editor, Exception }
-import ../english
+import autocorrect { Exception }
 import ./typing { english_editor, has_counts, play }
 
 test "different amounts teach one unit" {
@@ -40,9 +39,7 @@ test "a word counts without its number, unless it's a bare number or an ordinal"
 test "the abbreviation that's learned stops the capital, whatever came before the period" {
   pieces: List<Str> = ["", "1", "٣", ".", "'", "st", "Oz", "\u{301}"]
   word = "{each(pieces)}{each(pieces)}{each(pieces)}{each(pieces)}."
-  var rules = english.rules()
-  rules.patience = 1
-  var editor = Editor(rules, "So ")
+  var editor = english_editor(patience: 1, text: "So ")
   if play(edit editor, "{word} of ").ends_with("Of ") {
     _ = editor.backspace()
     next = if editor.exceptions() == [Exception.word("of")] { "of" } else { "to" }

@@ -1,8 +1,6 @@
 // A flag's quoted value, as in --msg="a b", keeps both of its quotes straight.
 
-import autocorrect { Editor }
-import ../english
-import ./typing { english_editor, in_english, play }
+import ./typing { Picks, english_editor, in_english, picked, play }
 
 table Mark | key: Str | opening: Str | closing: Str | other: Str {
   single   | "'"      | "‘"          | "’"          | "\""
@@ -13,7 +11,7 @@ const pieces: List<Str> = [
   " ", " ", " ", "a", "teh", "dont", "i", "5", "=", "=", ".", ",", "(", ")", "--", " -x=", "’", "”",
 ]
 
-type Values = List<List<u8>> where it.size <= 3 and it.all(picks => picks.size <= 12)
+type Values = List<Picks<12>> where it.size <= 3
 
 test "each value on a line has two straight quotes, whatever it holds, and later ones curl" (
   values: Values,
@@ -22,8 +20,7 @@ test "each value on a line has two straight quotes, whatever it holds, and later
     var editor = english_editor()
     _ = play(edit editor, "So ")
     for picks in values {
-      choices = pieces + [mark.other]
-      value = picks.map(pick => choices[Int(pick) % choices.size]).join("")
+      value = picked(pieces + [mark.other], picks)
       expect play(edit editor, "--a={mark.key}{value}{mark.key} ").ends_with("{mark.key} ")
     }
 
@@ -34,8 +31,6 @@ test "each value on a line has two straight quotes, whatever it holds, and later
 }
 
 test "no table takes a value's closing quote, or curls it" {
-  var rules = english.rules()
-  rules.add_replacements([("goin'", "going"), (`."`, "”."), (`"!`, "!”")])
   (keys, shown) = each(
     ("'a goin' ", "'a goin' "),
     (`"a b." `, `"a b." `),
@@ -45,7 +40,7 @@ test "no table takes a value's closing quote, or curls it" {
     ("'a b' goin' i'm ", "'a b' going I’m "),
   )
 
-  var editor = Editor(rules)
+  var editor = english_editor(entries: [("goin'", "going"), (`."`, "”."), (`"!`, "!”")])
   expect play(edit editor, "So -m={keys}") == "So -m={shown}"
 }
 
@@ -76,8 +71,6 @@ test "a value that was opened by a paste, or has lost its closing quote, is clos
 }
 
 test "a quote that a table added closes no value, even once it's accepted" {
-  var rules = english.rules()
-  rules.add_replacements([("inch", "\"")])
-  var editor = Editor(rules)
+  var editor = english_editor(entries: [("inch", "\"")])
   expect play(edit editor, `So -m="a inch ` + each("", "✓") + `b" `) == `So -m="a " b" `
 }
