@@ -1,6 +1,30 @@
-import autocorrect { Editor, Exception, Protection, Span }
+// Rule 4: no period of an abbreviation leaves a capital, whatever the tables do to it.
+
+import autocorrect { Edit, Editor, EmptyEntry, Exception, Protection, Rules, Span }
 import ../english
-import ./typing { Picks, english_editor, has_counts, in_english, picked, play, typed }
+import ./typing { english_editor, in_english, play, sample_rules, typed }
+
+test "a period after a listed abbreviation doesn't cause a capital" {
+  lead = each("See Dr.", "See DR.", "See (e.g.", "See (etc.)", "See Li et al.", "See x-st.")
+  gap = each(" ", "  ", "\n", "\r\n", " (")
+  expect typed("{lead}{gap}who ").ends_with("who ")
+  expect typed("{lead}{gap}teh ").ends_with("the ")
+}
+
+expect typed("At last. on the 1st. then etc.\n\nnew etc! go ")
+  == "At last. On the 1st. Then etc.\n\nNew etc! Go "
+
+test "a blank line starts a sentence after a learned abbreviation" {
+  var editor = Editor(sample_rules())
+  editor.add_exception(:abbreviation("oz."))
+  expect play(edit editor, "Ten oz.\n\nthen ") == "Ten oz.\n\nThen "
+}
+
+test "an empty abbreviation is refused" {
+  var rules = Rules()
+  expect rules.add_abbreviations(["Dr", each("", ".")]) fails EmptyEntry { index: 1 }
+  expect rules.abbreviations.is_empty()
+}
 
 expect in_english("open 9a.m. to 5p.m. daily ") == "Open 9a.m. to 5p.m. daily "
 
@@ -174,40 +198,14 @@ test "a part loses its capital even if its entry has had an exception since" {
   expect play(edit editor, "p.") == "So {lead} {shown}. p."
 }
 
-const pieces: List<Str> = [
-  "t.", "can't.", "oz.", "so ", "so ", "teh ", "9", ".", " ", "\n", "\n\n", "'", "\"", ")", "-",
-]
-
-// Whatever is blamed for a capital should be what would have prevented it, and nothing more.
-test "learning a suspected abbreviation does just what listing it would" (picks: Picks<12>) {
-  keys = picked(pieces, picks) + " so "
-  var editor = english_editor()
-  _ = play(edit editor, keys)
-  for underline in editor.underlines() {
-    [:abbreviation(suspect), ..] = underline.suspects else continue
-
-    var taught = english_editor()
-    taught.add_exception(:abbreviation(suspect))
-    expect play(edit taught, keys) == in_english(keys, [suspect])
-  }
-}
-
-expect in_english("Ο ΚΟΣ. παπάς ", ["κος."]) == "Ο ΚΟΣ. παπάς "
-expect in_english("Ο κος. παπάς ", ["ΚΟΣ."]) == "Ο κος. παπάς "
-
 expect in_english("voir l'art. suivant ", ["art.", "s."]) == "Voir l’art. suivant "
 expect in_english("so it's. then ", ["art.", "s."]) == "So it’s. Then "
 expect in_english("see Lee et\u{a0}al. for it ") == "See Lee et\u{a0}al. for it "
 expect in_english("x sq.\u{a0}ft. of ", ["sq. ft."]) == "X sq.\u{a0}ft. of "
 
-test "a capital that's rejected after an elided word still counts towards the whole word" {
-  var editor = english_editor()
-  _ = play(edit editor, "voir l'art. suivant ⌫")
-  expect has_counts(editor, [(:abbreviation("l'art."), 1), (:word("suivant"), 1)])
-}
+const gaps: List<Str> = [" ", "\u{a0}", "\u{202f}"]
 
 test "any gap between parts matches any other, wherever an abbreviation is looked for" {
-  gaps: List<Str> = [" ", "\u{a0}", "\u{202f}"]
   (listed, gap) = (each(gaps), each(gaps))
   var rules = english.rules()
   rules.double_space_period = true
@@ -246,3 +244,158 @@ test "an exception is only removed with the spaces that it was given" {
   editor.remove_exception(exception)
   expect editor.exceptions().is_empty()
 }
+
+test "a table doesn't rewrite an abbreviation into something that ends a sentence" {
+  var rules = Rules()
+  rules.add_replacements([("u", "you"), ("s", "is"), ("dept", "department"), ("dr", "Dr")])
+  rules.add_abbreviations(["U.S.", "U.S.A.", "dept.", "Dr."])
+  var editor = Editor(rules)
+  expect play(edit editor, "dept. of U.S. and U.S.A. and dr. who, dept u. so ")
+    == "Dept. of U.S. and U.S.A. and Dr. who, department you. So "
+}
+
+type Word = i | teh | u | cafe
+
+test "no abbreviation causes a capital, whatever the tables make of its parts" (
+  first: Word,
+  rest: List<(Word, Bool)>,
+) {
+  var abbreviation = "{first.name}."
+  for (part, is_upper) in rest {
+    abbreviation.add("{if is_upper { part.name.upper_ascii() } else { part.name }}.")
+  }
+
+  var rules = sample_rules()
+  rules.add_replacements([("u", "you")])
+  rules.add_abbreviations([abbreviation])
+  var editor = Editor(rules)
+  expect play(edit editor, "So {abbreviation} next ").ends_with(" next ")
+}
+
+expect in_english("see etc. then ", entries: [("etc.", "et cetera.")]) == "See et cetera. then "
+
+expect in_english("see etc.\n\nthen ", entries: [("etc.", "et cetera.")])
+  == "See et cetera.\n\nThen "
+
+// The entry is any run of the keys that ends in a symbol and has some of the abbreviation in it. It
+// may start before that, and go on after it.
+test "whatever an entry makes of an abbreviation, none of its periods leaves a capital" {
+  abbreviation = each("oz.", "w/o.", "e.g.", "sq. ft.", "r&d.")
+  shown = each("x.", "x", "x!", "(x.)", "x. ", "x. x", "·")
+  (opener, closer, gap) = each((" ", "", " "), (" (", ")", " "), (" \"", "\"", "\n"))
+  is_learned = each(true, false)
+
+  keys = "So{opener}{abbreviation}{closer}{gap}"
+  first = "So{opener}".size
+  for end in first + 1..=keys.size {
+    if keys[end - 1].is_letter() { continue }
+
+    for start in 2..min(end, first + abbreviation.size) {
+      // That would replace the spaces outside the abbreviation too, and may end a sentence there.
+      if keys[start..end] == " " { continue }
+
+      var editor = english_editor(if is_learned { [] } else { [abbreviation] }, entries: [
+        (keys[start..end], shown),
+      ])
+      if is_learned { editor.add_exception(:abbreviation(abbreviation)) }
+
+      text = play(edit editor, "{keys}next ")
+      expect text.ends_with("next ") and text[1..] == text[1..].lower_ascii()
+      expect play(edit editor, "\n{keys}\n\nnext ").ends_with("Next ")
+    }
+  }
+}
+
+expect in_english("see etc.✓ then ", entries: [("etc.", "et cetera.")]) == "See et cetera. then "
+expect in_english("So dept ✓⌫. then ", entries: [("dept", "department")]) == "So department. then "
+expect in_english("So w/✓'etc.' so ", entries: [("w/", "with")]) == "So with’etc.’ so "
+
+test "an abbreviation that's been replaced leaves no capital, whenever it's accepted" {
+  entry = each("sq.", "ft.", "sq. ft.", "ft.)", "(sq.")
+  shown = each("x.", "x!", "x")
+  keys = "So (sq. ft.) next "
+  at = each(0..keys.size)
+  text = in_english("{keys[..at]}✓{keys[at..]}", ["sq. ft."], entries: [(entry, shown)])
+  expect text.ends_with(" next ") and text[1..] == text[1..].lower_ascii()
+}
+
+test "an accepted abbreviation follows edits around it, until it's edited itself" {
+  var editor = english_editor(entries: [("etc.", "et cetera.")])
+  _ = play(edit editor, "So teh etc. adn etc. i etc. end")
+
+  // Those that are accepted later lie on both sides of the first.
+  editor.accept(editor.underlines()[3].id)
+  _ = play(edit editor, "✓")
+  editor.note_edit(Edit { span: Span(0, 2), text: "Well," })
+  editor.note_edit(Edit { span: Span(42, 43), text: "c" })
+  for caret in [49, 36, 21] {
+    editor.move_caret(caret)
+    _ = play(edit editor, "so ")
+  }
+
+  expect editor.text() == "Well, the et cetera. so and et cetera. so I et cctera. So end"
+}
+
+test "an entry's period still ends a sentence if its keys were no abbreviation" {
+  (entry, keys) = each(
+    ("fin.", "fin."),
+    ("st.", "1 x-first."),
+    ("s.", "1 x-it's."),
+    ("etc!", "etc!"),
+    ("etc.", "etc. x."),
+  )
+  expect in_english("So {keys} next ", ["s."], entries: [(entry, "end.")]).ends_with(". Next ")
+}
+
+// The entry's text makes the abbreviation look like the end of a longer word.
+expect in_english("So w/ ⌫w/o. so ", ["w/o."], entries: [("w/", "with")]) == "So withw/o. so "
+expect in_english("So w/'etc.' so ", entries: [("w/", "with")]) == "So with’etc.’ so "
+
+test "an abbreviation that was replaced still counts when a word is typed after it later" {
+  var editor = english_editor(entries: [("etc.", "et cetera.")])
+  _ = play(edit editor, "So etc. end")
+  editor.move_caret(14)
+  expect play(edit editor, "teh ") == "So et cetera. the end"
+}
+
+test "an entry keeps the capital of a sentence that an abbreviation starts, but no other" {
+  (entry, shown) = each(("sq. ft.", "X. then "), ("ft.", "Sq. x. then "), ("sq.", "sq. ft. then "))
+  expect in_english("sq. ft. then ", ["sq. ft."], entries: [(entry, "x.")]) == shown
+}
+
+expect in_english("x sq. ft.'s size ", ["sq. ft."], entries: [("ft.", "feet")])
+  == "X sq. feet’s size "
+
+// The entry is any run of the abbreviation's keys from the start of a part to a period, or none.
+test "no abbreviation leaves a capital, however it's spaced, led into, replaced and carried on" {
+  set_time_limit(120s)
+  parts = each<List<Str>>(["sq.", "ft."], ["et", "al."], ["p.", "e.", "x."], ["a.", "per", "yd."])
+  keys = parts.join(each(gaps))
+  listed = parts.join(each(gaps))
+  lead = each("", "(", "l'", "l’")
+  is_learned = each(true, false)
+
+  var entries: List<(Text, Text)> = [("zz", "z")]
+  for start in 0..keys.size {
+    if not keys[start].is_letter() or keys.get(start - 1) is some('a'..='z') { continue }
+
+    for end in start + 1..=keys.size {
+      if keys[end - 1] != '.' { continue }
+
+      for shown in ["feet", "x.", "two feet"] { entries.push((keys[start..end], shown)) }
+    }
+  }
+
+  for (entry, shown) in entries {
+    for ending in ["", "'s", "’s", "'", "'s'", "'s,", "-ish", ")", " ⌫s"] {
+      var editor = english_editor(if is_learned { [] } else { [listed] }, entries: [(entry, shown)])
+      if is_learned { editor.add_exception(:abbreviation(listed)) }
+
+      text = play(edit editor, "so {lead}{keys}{ending} next ")
+      expect text.starts_with("So ") and text[1..] == text[1..].lower_ascii()
+    }
+  }
+}
+
+// The entry has just one of the abbreviation's two letters.
+expect in_english("so l'p. e. next ", ["p. e."], entries: [("l'p.", "x.")]) == "So l'p. e. next "

@@ -23,6 +23,9 @@ test "a listed or saved abbreviation is found in any spelling" {
   expect play(edit editor, "Ο {lead}{keys}. παπάς ") == "Ο {lead}{keys}. παπάς "
 }
 
+expect in_english("Ο ΚΟΣ. παπάς ", ["κος."]) == "Ο ΚΟΣ. παπάς "
+expect in_english("Ο κος. παπάς ", ["ΚΟΣ."]) == "Ο κος. παπάς "
+
 test "an entry in lower case matches any spelling, and one with capitals only its own" {
   (entry, keys) = any_spellings()
   var rules = Rules()

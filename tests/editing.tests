@@ -29,10 +29,3 @@ test "a position outside the text or inside a character is refused" {
   expect editor.note_edit(Edit { span: Span(0, 1), text: "x" }) fails BadPosition { position: 1 }
   expect editor.text() == "é" and editor.selection() == Span(2, 2)
 }
-
-test "the selection follows its text through the host's own edits" {
-  var editor = Editor(Rules(), "one two")
-  editor.select(4, 7)
-  editor.note_edit(Edit { span: Span(0, 3), text: "1" })
-  expect editor.text() == "1 two" and editor.selection() == Span(2, 5)
-}

@@ -82,7 +82,3 @@ test "no table reaches into a flag" {
   var editor = Editor(rules)
   expect play(edit editor, "So ls -l so --all so ") == "So ls -l so --all so "
 }
-
-expect in_english(`run --msg="a b" and "c" `) == `Run --msg="a b" and “c” `
-expect in_english("run -m='a b' if it's ok ") == "Run -m='a b' if it’s ok "
-expect in_english(`run -x="y" and "c" `) == `Run -x="y" and “c” `

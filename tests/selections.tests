@@ -1,7 +1,14 @@
-// What becomes of the selection when the host reports someone else's edit.
+// Rule 12: what becomes of the selection when the host reports someone else's edit.
 
-import autocorrect { Edit, Editor, Span }
+import autocorrect { Edit, Editor, Rules, Span }
 import ./typing { english_editor }
+
+test "the selection follows its text through the host's own edits" {
+  var editor = Editor(Rules(), "one two")
+  editor.select(4, 7)
+  editor.note_edit(Edit { span: Span(0, 3), text: "1" })
+  expect editor.text() == "1 two" and editor.selection() == Span(2, 5)
+}
 
 // An editor in which "two" was selected before this edit was reported.
 fn after_edit(start: Size, end: Size, text: Str) -> Editor {

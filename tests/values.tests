@@ -2,6 +2,10 @@
 
 import ./typing { Picks, english_editor, in_english, picked, play }
 
+expect in_english(`run --msg="a b" and "c" `) == `Run --msg="a b" and “c” `
+expect in_english("run -m='a b' if it's ok ") == "Run -m='a b' if it’s ok "
+expect in_english(`run -x="y" and "c" `) == `Run -x="y" and “c” `
+
 table Mark | key: Str | opening: Str | closing: Str | other: Str {
   single   | "'"      | "‘"          | "’"          | "\""
   double   | "\""     | "“"          | "”"          | "'"
