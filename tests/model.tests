@@ -6,22 +6,10 @@
 import autocorrect { Correction, Edit, Editor, Exception, Patience, Protection, Rules, Span }
 import random
 import unicode
-import ./ledger { Ledger }
-import ./reading
+import ./model/ledger { Ledger }
+import ./model/reading
+import ./model/screen { Screen, keys, moved, plain_cells, shown }
 import ./typing { picked, play, sample_rules }
-
-data Cell {
-  shown: Char,
-  // The keys behind it. The first cell of a correction has them all.
-  keys: Text,
-  // The id of the correction that it's part of.
-  id: Int? = none,
-  is_off_limits: Bool,
-  is_accepted: Bool = false,
-}
-
-// A protected span, as the number of cells before it and inside it.
-data Fence { before: Int, inside: Int, grows: Bool }
 
 // What the model and the editor remembered at some time.
 data Saved { ledger: Ledger, memory: Text }
@@ -32,9 +20,7 @@ data TakenBack { start: Size, before: Saved }
 type Session {
   editor: Editor,
   listed: List<Text>,
-  cells: List<Cell> = [],
-  fences: List<Fence> = [],
-  selection: Span = Span(0, 0),
+  screen: Screen = Screen(),
   // The ids of the corrections that a Backspace has to take back.
   latest: List<Int> = [],
   patience: Patience,
@@ -66,75 +52,15 @@ fn Session.new(edit rng: random.Rng) -> Session {
   }
 }
 
-fn shown(cells: [Cell]) -> Text { Text.from_chars(cells.map(cell => cell.shown)) }
-
-fn keys(cells: [Cell]) -> Text { cells.map(cell => cell.keys).join("") }
-
-fn plain_cells(text: Str, is_off_limits: Bool) -> List<Cell> {
-  text.char_list().map(c => Cell { shown: c, keys: "{c}", is_off_limits })
-}
-
-fn Fence.has(self, index: Int) -> Bool { @before <= index < @before + @inside }
-
-// What's left of it once `added` cells have replaced those from `start` to `end`.
-fn Fence.after(self, start: Int, end: Int, added: Int) -> Fence? {
-  var before = @before, inside = @inside
-  for index in start..end {
-    if index < @before { before -= 1 } else if @has(index) { inside -= 1 }
-  }
-
-  is_at_edge = start == end and (start == @before or start == @before + @inside)
-  joins = if start < end {
-    @has(start) and @has(end - 1)
-  } else {
-    (@has(start - 1) and @has(start)) or (@grows and is_at_edge)
-  }
-
-  if joins { inside += added } else if start < @before or end == @before { before += added }
-
-  // One that grows can be empty, unless it was lost in a change to the text around it.
-  is_lost = not joins and start < @before + @inside and @before < end
-  if inside == 0 and (is_lost or not @grows) { return none }
-  Fence { before, inside, grows: @grows }
-}
-
-fn Session.can_change(self, start: Int, end: Int) -> Bool {
-  not @cells[start..end].any(cell => cell.is_off_limits)
-    and not @fences.any(fence => start < fence.before + fence.inside and fence.before < end)
-}
-
-fn Session.position(self, index: Int) -> Size { shown(@cells[..index]).size }
-
-fn Session.indexes(self, span: Span) -> (Int, Int) {
-  text = shown(@cells)
-  (text[..span.start].char_count(), text[..span.end].char_count())
-}
-
 // Half of these start near the caret, where they're likeliest to matter.
 fn Session.any_span(self, edit rng: random.Rng) -> Span {
   start = if rng.below(2) == 0 {
-    rng.below(@cells.size + 1)
+    rng.below(@screen.cells.size + 1)
   } else {
-    (@indexes(@selection).0 + 2 - rng.below(10)).clamp(0, @cells.size)
+    (@screen.caret() + 2 - rng.below(10)).clamp(0, @screen.cells.size)
   }
 
-  Span(@position(start), @position(min(start + rng.below(5), @cells.size)))
-}
-
-// The cells that a change replaces, or those on both sides of an insertion.
-fn Session.around(self, span: Span) -> [Cell] {
-  (start, end) = @indexes(span)
-  if start < end { return @cells[start..end] }
-  if 0 < start < @cells.size { @cells[start - 1..start + 1] } else { @cells[..0] }
-}
-
-fn Session.put(edit self, span: Span, take cells: List<Cell>) {
-  (start, end) = @indexes(span)
-  @fences = @fences.filter_map(fence => fence.after(start, end, cells.size))
-  size = shown(cells).size
-  @selection = Span(moved(@selection.start, span, size), moved(@selection.end, span, size))
-  @cells.replace_range(start, end, cells)
-  if edit @taken_back is some(last) { last.start = moved(last.start, span, size) }
+  Span(@screen.position(start), @screen.position(min(start + rng.below(5), @screen.cells.size)))
 }
 
 fn Session.move_on(edit self) {
@@ -142,34 +68,8 @@ fn Session.move_on(edit self) {
   @taken_back = none
 }
 
-// A caret keeps its distance from the start of the text, or else from its end.
-fn moved(caret: Size, replaced: Span, new_size: Size) -> Size {
-  if caret <= replaced.start {
-    caret
-  } else {
-    replaced.start + new_size + max(caret - replaced.end, 0)
-  }
-}
-
-// A change by the writer or the host ends each correction that it cuts into.
-fn Session.change_by_hand(edit self, change: Edit, is_typed: Bool) {
-  if change.span.is_empty() and change.text.is_empty() { return }
-
-  var ids = @around(change.span).map(cell => cell.id)
-  if change.span.is_empty() and ids.first() != ids.last() { ids.clear() }
-  for edit cell in @cells {
-    if cell.id is not none and ids.has(cell.id) {
-      cell = Cell { shown: cell.shown, keys: "{cell.shown}", is_off_limits: true }
-    }
-  }
-
-  @put(change.span, plain_cells(change.text, is_off_limits: not is_typed))
-}
-
 fn Session.write_at_caret(edit self, text: Str, is_typed: Bool) {
-  caret = @selection.start + text.size
-  @change_by_hand(Edit { span: @selection, text }, is_typed)
-  @selection = Span(caret, caret)
+  @screen.write_at_caret(text, is_typed)
   @move_on()
 }
 
@@ -181,9 +81,9 @@ fn Session.judge_edits(edit self, edits: [Edit]) {
 
   var next = 0
   for change in edits {
-    (start, end) = @indexes(change.span)
-    replaced = copy @cells[start..end]
-    expect start < end and @can_change(start, end)
+    (start, end) = @screen.indexes(change.span)
+    replaced = copy @screen.cells[start..end]
+    expect start < end and @screen.can_change(start, end)
 
     typed = keys(replaced)
     var cells = plain_cells(change.text, is_off_limits: false)
@@ -199,7 +99,7 @@ fn Session.judge_edits(edit self, edits: [Edit]) {
       }
     }
 
-    @put(change.span, cells)
+    @screen.put(change.span, cells)
   }
 
   expect next == made.size
@@ -207,8 +107,6 @@ fn Session.judge_edits(edit self, edits: [Edit]) {
   @latest = made.map(correction => correction.id)
   for correction in made { @judge_capital(correction) }
 }
-
-fn Session.screen(self) -> List<Char> { @cells.map(cell => cell.shown) }
 
 fn Session.abbreviations(self) -> List<Text> {
   @listed
@@ -234,41 +132,41 @@ fn Session.judge_patience(self, correction: Correction) {
 }
 
 // Nothing in a flag is corrected, apart from a quote that closes a quotation.
-fn Session.judge_flags(self, start: Int, end: Int, shown: Str) {
-  screen = @screen()
-  closes = match shown {
-    "”" => reading.is_open(screen[..start], '“', '”')
-    "’" => reading.is_open(screen[..start], '‘', '’')
+fn Session.judge_flags(self, start: Int, end: Int, text: Str) {
+  chars = @screen.chars()
+  closes = match text {
+    "”" => reading.is_open(chars[..start], '“', '”')
+    "’" => reading.is_open(chars[..start], '‘', '’')
     else => false
   }
 
-  for at in start..end { expect closes or not reading.is_in_flag(screen, at) }
+  for at in start..end { expect closes or not reading.is_in_flag(chars, at) }
 }
 
 // The letter that makes a flag gives its hyphens back, unless their dash is off limits.
 fn Session.judge_letter(self) {
-  (caret, _) = @indexes(@selection)
-  dash = @cells.get(caret - 2) else return
-  starts_flag = dash.keys == "--" and (@cells.get(caret - 3)?.shown else ' ').is_space()
-  if starts_flag { expect not @can_change(caret - 2, caret - 1) }
+  caret = @screen.caret()
+  dash = @screen.cells.get(caret - 2) else return
+  starts_flag = dash.keys == "--" and (@screen.cells.get(caret - 3)?.shown else ' ').is_space()
+  if starts_flag { expect not @screen.can_change(caret - 2, caret - 1) }
 }
 
 // The quote that closes a flag's value stays straight.
 fn Session.judge_quote(self, key: Char) {
-  (caret, _) = @indexes(@selection)
-  screen = @screen()
+  caret = @screen.caret()
+  chars = @screen.chars()
   var is_in_value = false
-  for at, cell in @cells[..caret - 1] {
+  for at, cell in @screen.cells[..caret - 1] {
     if cell.shown == '\n' { is_in_value = false }
     if cell.shown == key or cell.keys.contains("{key}") {
       is_in_value = not is_in_value
         and cell.shown == key
-        and screen.get(at - 1) == '='
-        and reading.is_in_flag(screen, at)
+        and chars.get(at - 1) == '='
+        and reading.is_in_flag(chars, at)
     }
   }
 
-  if is_in_value { expect screen[caret - 1] == key }
+  if is_in_value { expect chars[caret - 1] == key }
 }
 
 fn has_added_capital(correction: Correction) -> Bool {
@@ -281,10 +179,10 @@ fn has_added_capital(correction: Correction) -> Bool {
 fn Session.judge_capital(self, correction: Correction) {
   if not has_added_capital(correction) { return }
 
-  (start, _) = @indexes(correction.span)
-  pressed = keys(@cells[..start]).char_list()
-  shown_period = reading.period_before(@screen(), start)
-  follows_two_spaces = shown_period is some(at) and @cells[at].keys == "  "
+  (start, _) = @screen.indexes(correction.span)
+  pressed = keys(@screen.cells[..start]).char_list()
+  shown_period = reading.period_before(@screen.chars(), start)
+  follows_two_spaces = shown_period is some(at) and @screen.cells[at].keys == "  "
   if correction.typed != "i"
       and not follows_two_spaces
       and reading.period_before(pressed, pressed.size) is some(last) {
@@ -292,7 +190,7 @@ fn Session.judge_capital(self, correction: Correction) {
   }
 
   period = shown_period else return
-  for found in reading.abbreviations_in(@screen(), @abbreviations()) {
+  for found in reading.abbreviations_in(@screen.chars(), @abbreviations()) {
     // The table gives "i" its capital wherever it's a word.
     is_from_table = correction.typed == "i" and start >= found.end
     expect is_from_table or not (found.start <= period < found.end)
@@ -302,11 +200,11 @@ fn Session.judge_capital(self, correction: Correction) {
 // A letter or a digit has just been typed, right after the corrections with these ids. No entry
 // that ends in a symbol is left to run into it, unless it's off limits.
 fn Session.judge_run_on(self, latest: [Int]) {
-  (caret, _) = @indexes(@selection)
+  caret = @screen.caret()
   for underline in @editor.underlines() {
-    (start, end) = @indexes(underline.span)
+    (start, end) = @screen.indexes(underline.span)
     if latest.has(underline.id) and end == caret - 1 and underline.typed is "w/" | "yd." {
-      expect not @can_change(start, end)
+      expect not @screen.can_change(start, end)
     }
   }
 }
@@ -314,13 +212,13 @@ fn Session.judge_run_on(self, latest: [Int]) {
 // A digit or a comma has just been typed. It joins no fraction to a digit, unless that's off
 // limits.
 fn Session.judge_number(self) {
-  (caret, _) = @indexes(@selection)
-  for comma in max(caret - 2, 1)..min(caret + 1, @cells.size - 1) {
-    if @cells[comma].shown != ',' { continue }
+  caret = @screen.caret()
+  for comma in max(caret - 2, 1)..min(caret + 1, @screen.cells.size - 1) {
+    if @screen.cells[comma].shown != ',' { continue }
 
     for (fraction, digit) in [(comma - 1, comma + 1), (comma + 1, comma - 1)] {
-      if @cells[fraction].keys == "1/2" and @cells[digit].shown.is_digit() {
-        expect not @can_change(fraction, fraction + 1)
+      if @screen.cells[fraction].keys == "1/2" and @screen.cells[digit].shown.is_digit() {
+        expect not @screen.can_change(fraction, fraction + 1)
       }
     }
   }
@@ -330,20 +228,20 @@ fn Session.judge_number(self) {
 // Its parts count both as they're shown and as they were typed. `caret` is just after that period.
 fn Session.judge_last_period(self, caret: Int) {
   for is_as_typed in [false, true] {
-    var screen = List<Char>(), sources = List<Int>()
-    for index, cell in @cells[..caret] {
+    var chars = List<Char>(), sources = List<Int>()
+    for index, cell in @screen.cells[..caret] {
       for c in (if is_as_typed { cell.keys } else { "{cell.shown}" }).chars {
-        screen.push(c)
+        chars.push(c)
         sources.push(index)
       }
     }
 
-    for found in reading.abbreviations_in(screen, @abbreviations()) {
-      if found.end < screen.size { continue }
+    for found in reading.abbreviations_in(chars, @abbreviations()) {
+      if found.end < chars.size { continue }
 
       for underline in @editor.underlines() {
-        (start, end) = @indexes(underline.span)
-        if sources[found.start] < start < caret and @can_change(start, end) {
+        (start, end) = @screen.indexes(underline.span)
+        if sources[found.start] < start < caret and @screen.can_change(start, end) {
           expect not has_added_capital(underline)
         }
       }
@@ -353,19 +251,20 @@ fn Session.judge_last_period(self, caret: Int) {
 
 // Whether the key that's just been typed is the second of two spaces that end a sentence.
 fn Session.is_period_due(self) -> Bool {
-  (caret, _) = @indexes(@selection)
+  caret = @screen.caret()
   @double_space_period
-    and reading.ends_sentence_by_spaces(@screen(), caret)
-    and @cells[caret - 2..caret].all(cell => cell.id is none)
-    and @can_change(caret - 2, caret)
+    and reading.ends_sentence_by_spaces(@screen.chars(), caret)
+    and @screen.cells[caret - 2..caret].all(cell => cell.id is none)
+    and @screen.can_change(caret - 2, caret)
     and not @ledger.learned.has(:spacing("  "))
 }
 
 // The period changes nothing but its two spaces, unless it completes an abbreviation on the screen.
 fn Session.judge_reach(self, edits: [Edit]) {
-  (caret, _) = @indexes(@selection)
-  ended = @screen()[..caret - 2] + ['.']
-  expect edits.first() == Edit { span: Span(@selection.end - 2, @selection.end), text: ". " }
+  caret = @screen.caret()
+  ended = @screen.chars()[..caret - 2] + ['.']
+  expect edits.first()
+    == Edit { span: Span(@screen.selection.end - 2, @screen.selection.end), text: ". " }
   expect edits.size == 1
     or reading.abbreviations_in(ended, @abbreviations()).any(found => found.end == ended.size)
 }
@@ -374,31 +273,31 @@ fn Session.judge_reach(self, edits: [Edit]) {
 fn Session.judge_period(self, is_due: Bool) {
   made = @editor.underlines().filter(underline => @latest.has(underline.id))
   expect made.any(underline => underline.kind is :spacing and underline.shown == ". ") == is_due
-  if is_due { @judge_last_period(@indexes(@selection).0 - 1) }
+  if is_due { @judge_last_period(@screen.caret() - 1) }
 }
 
 // It's a rejection if the correction is one of `counted`.
 fn Session.take_back(edit self, change: Edit, counted: [Correction]) {
-  (start, end) = @indexes(change.span)
-  id = @cells[start].id else panic("only a correction can be taken back")
-  expect @cells.count(cell => cell.id == id) == end - start
-  expect change.text == keys(@cells[start..end])
+  (start, end) = @screen.indexes(change.span)
+  id = @screen.cells[start].id else panic("only a correction can be taken back")
+  expect @screen.cells.count(cell => cell.id == id) == end - start
+  expect change.text == keys(@screen.cells[start..end])
   for underline in counted {
     if underline.id == id { @ledger.reject(underline, @patience) }
   }
 
-  @put(change.span, plain_cells(change.text, is_off_limits: true))
+  @screen.put(change.span, plain_cells(change.text, is_off_limits: true))
 }
 
 fn Session.press(edit self, key: Char) {
   latest = @latest
   edits = @editor.press(key)
-  expect edits[0] == Edit { span: @selection, text: "{key}" }
+  expect edits[0] == Edit { span: @screen.selection, text: "{key}" }
   @write_at_caret("{key}", is_typed: true)
-  var after = shown(@cells).size - @selection.end
+  var after = @screen.text().size - @screen.selection.end
 
   // A digit or a comma may first withdraw a fraction that's ahead of the caret.
-  if edits.get(1) is some(ahead) and ahead.span.start >= @selection.end {
+  if edits.get(1) is some(ahead) and ahead.span.start >= @screen.selection.end {
     expect (key.is_digit() or key == ',') and ahead.text == "1/2"
     after += ahead.text.size - (ahead.span.end - ahead.span.start)
   }
@@ -406,10 +305,10 @@ fn Session.press(edit self, key: Char) {
   is_period_due = @is_period_due()
   if is_period_due { @judge_reach(edits[1..]) }
   @judge_edits(edits[1..])
-  caret = shown(@cells).size - after
+  caret = @screen.text().size - after
   expect @editor.selection() == Span(caret, caret)
   @judge_period(is_period_due)
-  if key == '.' { @judge_last_period(@indexes(@selection).0) }
+  if key == '.' { @judge_last_period(@screen.caret()) }
   if key is '"' | '\'' { @judge_quote(key) }
   if unicode.is_letter(key) or key.is_digit() { @judge_run_on(latest) }
   if unicode.is_lower(key) { @judge_letter() }
@@ -417,7 +316,7 @@ fn Session.press(edit self, key: Char) {
 }
 
 fn Session.paste(edit self, text: Str) {
-  expect @editor.paste(text) == [Edit { span: @selection, text }]
+  expect @editor.paste(text) == [Edit { span: @screen.selection, text }]
   @write_at_caret(text, is_typed: false)
 }
 
@@ -427,7 +326,7 @@ fn Session.backspace(edit self) {
   edits = @editor.backspace()
   if not @latest.is_empty() {
     latest = @latest.take()
-    expected = @cells
+    expected = @screen.cells
       .map(cell => if cell.id is some(id) and latest.has(id) { cell.keys } else { "{cell.shown}" })
       .join("")
 
@@ -449,55 +348,48 @@ fn Session.backspace(edit self) {
   @ledger = restored.ledger
 
   // Each character that the sessions type is one that the writer sees.
-  (start, end) = @indexes(@selection)
-  if start == end and start > 0 { @selection = Span(@position(start - 1), @selection.end) }
-  expect edits == if @selection.is_empty() { [] } else { [Edit { span: @selection, text: "" }] }
+  (start, end) = @screen.indexes(@screen.selection)
+  if start == end and start > 0 {
+    @screen.selection = Span(@screen.position(start - 1), @screen.selection.end)
+  }
+
+  expect edits
+    == if @screen.selection.is_empty() { [] } else { [Edit { span: @screen.selection, text: "" }] }
   @write_at_caret("", is_typed: false)
 }
 
 fn Session.select(edit self, span: Span) {
-  if span != @selection { @move_on() }
-  @selection = span
+  if span != @screen.selection { @move_on() }
+  @screen.selection = span
   @editor.select(span.start, span.end)
 }
 
 // The writer keeps their Backspace unless the edit meets what's between its corrections and the
 // caret.
 fn Session.note_edit(edit self, change: Edit) {
-  first = @cells.find_where(cell => cell.id is some(id) and @latest.has(id))
-  if (first.map(index => @position(index)) else @taken_back?.start) is some(start)
+  first = @screen.cells.find_where(cell => cell.id is some(id) and @latest.has(id))
+  if (first.map(index => @screen.position(index)) else @taken_back?.start) is some(start)
       and start <= change.span.end
-      and change.span.start <= @selection.end {
+      and change.span.start <= @screen.selection.end {
     @move_on()
   }
 
-  (first_selected, last_selected) = @indexes(@selection)
-  (first_replaced, last_replaced) = @indexes(change.span)
   @editor.note_edit(change)
-  @change_by_hand(change, is_typed: false)
-
-  // Selected text fares as protected text does. With none left, there's a caret where it ended.
-  selected = Fence { before: first_selected, inside: last_selected - first_selected, grows: false }
-  @selection = match selected.after(first_replaced, last_replaced, change.text.char_count()) {
-    some(left) => Span(@position(left.before), @position(left.before + left.inside))
-    none => Span(@selection.end, @selection.end)
+  @screen.write_for_host(change)
+  if edit @taken_back is some(last) {
+    last.start = moved(last.start, change.span, change.text.size)
   }
 }
 
 fn Session.protect(edit self, protected: [Protection]) {
   @editor.protect(protected)
-  @fences.clear()
-  for each in protected {
-    (start, end) = @indexes(each.span)
-    fence = Fence { before: start, inside: end - start, grows: each.grows }
-    if fence.inside > 0 or fence.grows { @fences.push(fence) }
-  }
+  @screen.protect(protected)
 }
 
 // Up to three spans, which may overlap. Some end at the caret, where the next key meets their edge.
 fn Session.any_protections(self, edit rng: random.Rng) -> List<Protection> {
   List.filled_by(rng.below(4), _ => {
-    span = if rng.below(4) == 0 { @selection } else { @any_span(edit rng) }
+    span = if rng.below(4) == 0 { @screen.selection } else { @any_span(edit rng) }
     Protection { span, grows: rng.below(2) == 0 }
   })
 }
@@ -528,11 +420,7 @@ fn Session.accept(edit self, span: Span, id: Int?) {
     @ledger.accept(underline)
     @taken_back = none
     if @latest.has(underline.id) { @latest.clear() }
-    for edit cell in @cells {
-      if cell.id == underline.id {
-        cell = Cell { ..cell, is_off_limits: true, is_accepted: true }
-      }
-    }
+    @screen.accept(underline.id)
   }
 
   if id is some(one) { @editor.accept(one) } else { @editor.accept_within(span) }
@@ -593,13 +481,13 @@ fn Session.act(edit self, step: Int, edit rng: random.Rng) {
 }
 
 fn Session.check(self) {
-  expect @editor.text() == shown(@cells) and @editor.selection() == @selection
+  expect @editor.text() == @screen.text() and @editor.selection() == @screen.selection
   expect @editor.underlines().sum(underline => underline.shown.char_count())
-    == @cells.count(cell => cell.id is not none and not cell.is_accepted)
+    == @screen.cells.count(cell => cell.id is not none and not cell.is_accepted)
 
   for underline in @editor.underlines() {
-    (start, end) = @indexes(underline.span)
-    cells = @cells[start..end]
+    (start, end) = @screen.indexes(underline.span)
+    cells = @screen.cells[start..end]
     expect cells.all(cell => cell.id == underline.id and not cell.is_accepted)
     expect underline.shown == shown(cells) and underline.typed == keys(cells)
   }
@@ -612,10 +500,7 @@ fn Session.check(self) {
     expect @editor.exceptions().has(:quote(key)) == (rejections >= @patience)
   }
 
-  expect @editor.protected() == @fences.map(fence => {
-    span = Span(@position(fence.before), @position(fence.before + fence.inside))
-    Protection { span, grows: fence.grows }
-  })
+  expect @editor.protected() == @screen.protected()
 }
 
 test "random sessions keep every rule" (seed: u32) {
@@ -663,11 +548,11 @@ test "a loaded editor goes on in a new text just as the one that saved does" (se
 
 // Something happens between two keys of a phrase, and the caret then comes back.
 fn Session.interrupt(edit self, edit rng: random.Rng) {
-  after = shown(@cells).size - @selection.end
+  after = @screen.text().size - @screen.selection.end
   if rng.below(2) == 0 { @select(Span(0, 0)) }
   @act(rng.below(other_steps), edit rng)
   @check()
-  text = shown(@cells)
+  text = @screen.text()
   caret = text.size - text.last_bytes(after).size
   @select(Span(caret, caret))
 }
@@ -684,13 +569,13 @@ fn Session.type_among_steps(edit self, phrase: Str, edit rng: random.Rng) {
 // Types some text again over itself, which finishes its words in the middle of a phrase.
 fn Session.retype(edit self, edit rng: random.Rng) {
   span = @any_span(edit rng)
-  (start, end) = @indexes(span)
-  pressed = shown(@cells[start..end]).lower_ascii()
+  (start, end) = @screen.indexes(span)
+  pressed = shown(@screen.cells[start..end]).lower_ascii()
   @select(span)
   for key in pressed.chars { @press(key) }
   if rng.below(2) == 0 { @finish_word() }
   @check()
-  @select(Span(@position(@cells.size), @position(@cells.size)))
+  @select(Span(@screen.position(@screen.cells.size), @screen.position(@screen.cells.size)))
 }
 
 // Steps that are chosen one at a time would seldom spell out a long phrase.
