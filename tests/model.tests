@@ -6,8 +6,8 @@
 import autocorrect { Correction, Edit, Editor, Exception, Patience, Protection, Rules, Span }
 import random
 import unicode
+import ./model/judges
 import ./model/ledger { Ledger }
-import ./model/reading
 import ./model/screen { Screen, keys, moved, plain_cells, shown }
 import ./typing { picked, play, sample_rules }
 
@@ -73,8 +73,8 @@ fn Session.write_at_caret(edit self, text: Str, is_typed: Bool) {
   @move_on()
 }
 
-// Checks the edits that the package made by itself.
-fn Session.judge_edits(edit self, edits: [Edit]) {
+// Makes the edits that the package made by itself, and judges each correction among them.
+fn Session.follow_edits(edit self, edits: [Edit]) {
   made = @editor.underlines()
     .filter(underline => not @ids.has(underline.id))
     .sorted_by(underline => underline.id)
@@ -91,8 +91,8 @@ fn Session.judge_edits(edit self, edits: [Edit]) {
       correction = made[next]
       next += 1
       expect @ids.add(correction.id)
-      @judge_flags(start, end, change.text)
-      @judge_patience(correction)
+      judges.spares_flags(@screen, change)
+      judges.heeds_rejections(@ledger, @patience, correction)
       for index, edit cell in cells {
         cell.id = correction.id
         cell.keys = if index == 0 { typed } else { "" }
@@ -105,175 +105,14 @@ fn Session.judge_edits(edit self, edits: [Edit]) {
   expect next == made.size
   @move_on()
   @latest = made.map(correction => correction.id)
-  for correction in made { @judge_capital(correction) }
+  for correction in made {
+    judges.owes_no_capital_to(@screen, @abbreviations(), correction)
+  }
 }
 
 fn Session.abbreviations(self) -> List<Text> {
   @listed
     + @editor.exceptions().filter_map(each => if each is :abbreviation(text) { text } else { none })
-}
-
-// Rule 6: what the writer sees as the same correction stops, whichever suspects it's given. A
-// capital isn't the same after another word, so there the suspects have to say.
-fn Session.judge_patience(self, correction: Correction) {
-  expect @ledger.rejected.count(earlier => earlier.suspects == correction.suspects) < @patience
-  if correction.kind is :capital {
-    expect correction.suspects.has(:word(unicode.lower(correction.shown).replace("’", "'")))
-    return
-  }
-
-  alike = @ledger.rejected.count(earlier => {
-    earlier.kind == correction.kind
-      and unicode.lower(earlier.typed) == unicode.lower(correction.typed)
-      and (earlier.kind is not :spacing or earlier.shown == correction.shown)
-  })
-
-  expect alike < @patience
-}
-
-// Nothing in a flag is corrected, apart from a quote that closes a quotation.
-fn Session.judge_flags(self, start: Int, end: Int, text: Str) {
-  chars = @screen.chars()
-  closes = match text {
-    "”" => reading.is_open(chars[..start], '“', '”')
-    "’" => reading.is_open(chars[..start], '‘', '’')
-    else => false
-  }
-
-  for at in start..end { expect closes or not reading.is_in_flag(chars, at) }
-}
-
-// The letter that makes a flag gives its hyphens back, unless their dash is off limits.
-fn Session.judge_letter(self) {
-  caret = @screen.caret()
-  dash = @screen.cells.get(caret - 2) else return
-  starts_flag = dash.keys == "--" and (@screen.cells.get(caret - 3)?.shown else ' ').is_space()
-  if starts_flag { expect not @screen.can_change(caret - 2, caret - 1) }
-}
-
-// The quote that closes a flag's value stays straight.
-fn Session.judge_quote(self, key: Char) {
-  caret = @screen.caret()
-  chars = @screen.chars()
-  var is_in_value = false
-  for at, cell in @screen.cells[..caret - 1] {
-    if cell.shown == '\n' { is_in_value = false }
-    if cell.shown == key or cell.keys.contains("{key}") {
-      is_in_value = not is_in_value
-        and cell.shown == key
-        and chars.get(at - 1) == '='
-        and reading.is_in_flag(chars, at)
-    }
-  }
-
-  if is_in_value { expect chars[caret - 1] == key }
-}
-
-fn has_added_capital(correction: Correction) -> Bool {
-  capitals = correction.shown.char_list().count(unicode.is_upper)
-  capitals > correction.typed.char_list().count(unicode.is_upper)
-}
-
-// Rule 4: no period of an abbreviation on the screen is the cause of a new capital, and nor is the
-// last period of one that a table has hidden.
-fn Session.judge_capital(self, correction: Correction) {
-  if not has_added_capital(correction) { return }
-
-  (start, _) = @screen.indexes(correction.span)
-  pressed = keys(@screen.cells[..start]).char_list()
-  shown_period = reading.period_before(@screen.chars(), start)
-  follows_two_spaces = shown_period is some(at) and @screen.cells[at].keys == "  "
-  if correction.typed != "i"
-      and not follows_two_spaces
-      and reading.period_before(pressed, pressed.size) is some(last) {
-    expect reading.abbreviations_in(pressed, @abbreviations()).all(found => found.end != last + 1)
-  }
-
-  period = shown_period else return
-  for found in reading.abbreviations_in(@screen.chars(), @abbreviations()) {
-    // The table gives "i" its capital wherever it's a word.
-    is_from_table = correction.typed == "i" and start >= found.end
-    expect is_from_table or not (found.start <= period < found.end)
-  }
-}
-
-// A letter or a digit has just been typed, right after the corrections with these ids. No entry
-// that ends in a symbol is left to run into it, unless it's off limits.
-fn Session.judge_run_on(self, latest: [Int]) {
-  caret = @screen.caret()
-  for underline in @editor.underlines() {
-    (start, end) = @screen.indexes(underline.span)
-    if latest.has(underline.id) and end == caret - 1 and underline.typed is "w/" | "yd." {
-      expect not @screen.can_change(start, end)
-    }
-  }
-}
-
-// A digit or a comma has just been typed. It joins no fraction to a digit, unless that's off
-// limits.
-fn Session.judge_number(self) {
-  caret = @screen.caret()
-  for comma in max(caret - 2, 1)..min(caret + 1, @screen.cells.size - 1) {
-    if @screen.cells[comma].shown != ',' { continue }
-
-    for (fraction, digit) in [(comma - 1, comma + 1), (comma + 1, comma - 1)] {
-      if @screen.cells[fraction].keys == "1/2" and @screen.cells[digit].shown.is_digit() {
-        expect not @screen.can_change(fraction, fraction + 1)
-      }
-    }
-  }
-}
-
-// Rule 4: typing an abbreviation's last period takes off the capitals that its inner ones caused.
-// Its parts count both as they're shown and as they were typed. `caret` is just after that period.
-fn Session.judge_last_period(self, caret: Int) {
-  for is_as_typed in [false, true] {
-    var chars = List<Char>(), sources = List<Int>()
-    for index, cell in @screen.cells[..caret] {
-      for c in (if is_as_typed { cell.keys } else { "{cell.shown}" }).chars {
-        chars.push(c)
-        sources.push(index)
-      }
-    }
-
-    for found in reading.abbreviations_in(chars, @abbreviations()) {
-      if found.end < chars.size { continue }
-
-      for underline in @editor.underlines() {
-        (start, end) = @screen.indexes(underline.span)
-        if sources[found.start] < start < caret and @screen.can_change(start, end) {
-          expect not has_added_capital(underline)
-        }
-      }
-    }
-  }
-}
-
-// Whether the key that's just been typed is the second of two spaces that end a sentence.
-fn Session.is_period_due(self) -> Bool {
-  caret = @screen.caret()
-  @double_space_period
-    and reading.ends_sentence_by_spaces(@screen.chars(), caret)
-    and @screen.cells[caret - 2..caret].all(cell => cell.id is none)
-    and @screen.can_change(caret - 2, caret)
-    and not @ledger.learned.has(:spacing("  "))
-}
-
-// The period changes nothing but its two spaces, unless it completes an abbreviation on the screen.
-fn Session.judge_reach(self, edits: [Edit]) {
-  caret = @screen.caret()
-  ended = @screen.chars()[..caret - 2] + ['.']
-  expect edits.first()
-    == Edit { span: Span(@screen.selection.end - 2, @screen.selection.end), text: ". " }
-  expect edits.size == 1
-    or reading.abbreviations_in(ended, @abbreviations()).any(found => found.end == ended.size)
-}
-
-// Rules 10 and 11: a key adds a period just when one is due.
-fn Session.judge_period(self, is_due: Bool) {
-  made = @editor.underlines().filter(underline => @latest.has(underline.id))
-  expect made.any(underline => underline.kind is :spacing and underline.shown == ". ") == is_due
-  if is_due { @judge_last_period(@screen.caret() - 1) }
 }
 
 // It's a rejection if the correction is one of `counted`.
@@ -290,29 +129,43 @@ fn Session.take_back(edit self, change: Edit, counted: [Correction]) {
 }
 
 fn Session.press(edit self, key: Char) {
-  latest = @latest
+  earlier = @latest
   edits = @editor.press(key)
   expect edits[0] == Edit { span: @screen.selection, text: "{key}" }
   @write_at_caret("{key}", is_typed: true)
-  var after = @screen.text().size - @screen.selection.end
 
-  // A digit or a comma may first withdraw a fraction that's ahead of the caret.
-  if edits.get(1) is some(ahead) and ahead.span.start >= @screen.selection.end {
-    expect (key.is_digit() or key == ',') and ahead.text == "1/2"
-    after += ahead.text.size - (ahead.span.end - ahead.span.start)
+  uncorrected = @screen
+  @follow_edits(edits[1..])
+  expect @editor.selection() == @screen.selection
+  judges.spares_what_follows(@screen, uncorrected, key)
+  @judge_two_spaces(uncorrected, edits[1..])
+  @judge_key(key, earlier)
+}
+
+fn Session.judge_two_spaces(self, uncorrected: Screen, edits: [Edit]) {
+  underlines = @editor.underlines()
+  is_due = @double_space_period and judges.is_period_due(uncorrected, @ledger)
+  judges.adds_period_if_due(underlines.filter(each => @latest.has(each.id)), is_due)
+  if is_due {
+    judges.adds_only_period(uncorrected, @abbreviations(), edits)
+    judges.leaves_no_inner_capital(@screen, @abbreviations(), underlines, @screen.caret() - 1)
+  }
+}
+
+// `earlier` has the ids of the corrections that were made right before the key.
+fn Session.judge_key(self, key: Char, earlier: [Int]) {
+  underlines = @editor.underlines()
+  if key == '.' {
+    judges.leaves_no_inner_capital(@screen, @abbreviations(), underlines, @screen.caret())
   }
 
-  is_period_due = @is_period_due()
-  if is_period_due { @judge_reach(edits[1..]) }
-  @judge_edits(edits[1..])
-  caret = @screen.text().size - after
-  expect @editor.selection() == Span(caret, caret)
-  @judge_period(is_period_due)
-  if key == '.' { @judge_last_period(@screen.caret()) }
-  if key is '"' | '\'' { @judge_quote(key) }
-  if unicode.is_letter(key) or key.is_digit() { @judge_run_on(latest) }
-  if unicode.is_lower(key) { @judge_letter() }
-  if key.is_digit() or key == ',' { @judge_number() }
+  if key is '"' | '\'' { judges.closes_value_straight(@screen, key) }
+  if unicode.is_letter(key) or key.is_digit() {
+    judges.leaves_no_run_on(@screen, underlines, earlier)
+  }
+
+  if unicode.is_lower(key) { judges.leaves_no_dash_in_flag(@screen) }
+  if key.is_digit() or key == ',' { judges.leaves_no_fraction_in_number(@screen) }
 }
 
 fn Session.paste(edit self, text: Str) {
@@ -410,7 +263,7 @@ fn Session.revert(edit self, id: Int) {
 
 fn Session.finish_word(edit self) {
   edits = @editor.finish_word()
-  if not edits.is_empty() { @judge_edits(edits) }
+  if not edits.is_empty() { @follow_edits(edits) }
 }
 
 fn Session.accept(edit self, span: Span, id: Int?) {
@@ -482,16 +335,7 @@ fn Session.act(edit self, step: Int, edit rng: random.Rng) {
 
 fn Session.check(self) {
   expect @editor.text() == @screen.text() and @editor.selection() == @screen.selection
-  expect @editor.underlines().sum(underline => underline.shown.char_count())
-    == @screen.cells.count(cell => cell.id is not none and not cell.is_accepted)
-
-  for underline in @editor.underlines() {
-    (start, end) = @screen.indexes(underline.span)
-    cells = @screen.cells[start..end]
-    expect cells.all(cell => cell.id == underline.id and not cell.is_accepted)
-    expect underline.shown == shown(cells) and underline.typed == keys(cells)
-  }
-
+  judges.underlines_match(@screen, @editor.underlines())
   @ledger.check(@editor)
 
   // No step adds an exception for a quote, so it's there just if it's been rejected enough.
