@@ -22,6 +22,8 @@ table Step         | weight: Int {
   swap_memory      | 1
 }
 
+const weighted_steps: List<Step> = Step.all.flat_map(step => List.filled(step.weight, step))
+
 pub const fragments: List<Str> = [
   "teh ", "teh", "i", "i.e. ", "omw,", "could of ", "would'nt ", "'tis ", "(c)", "--", "-", "...",
   "Dr. ", "é", "cafe\"", "1/2", "so ", "so. ", " ", " ", ",", ".", "?", "\"", "'", "\n", "🙂", "’",
@@ -44,11 +46,7 @@ pub fn any_of(texts: [Str], edit rng: Rng) -> Text { texts[rng.below(texts.size)
 
 // Half of the time, this types a fragment.
 pub fn take_any_step(edit session: Session, edit rng: Rng) {
-  if rng.below(2) == 0 {
-    for key in any_of(fragments, edit rng).chars { session.press(key) }
-  } else {
-    take_keyless_step(edit session, edit rng)
-  }
+  take_step(edit session, weighted_steps.get(rng.below(2 * weighted_steps.size)), edit rng)
 }
 
 // Few words and many Backspaces, so that rejections pile up for accepting and erasing to meet.
@@ -76,10 +74,19 @@ pub fn play_phrases(phrases: [Str], seed: u32) {
 }
 
 fn take_keyless_step(edit session: Session, edit rng: Rng) {
-  steps = Step.all.flat_map(step => List.filled(step.weight, step))
+  take_step(edit session, weighted_steps[rng.below(weighted_steps.size)], edit rng)
+}
+
+// With no step, this types a fragment.
+fn take_step(edit session: Session, step: Step?, edit rng: Rng) {
   fragment = any_of(fragments, edit rng)
   span = any_span(session.screen, edit rng)
-  match steps[rng.below(steps.size)] {
+  keyless = step else {
+    for key in fragment.chars { session.press(key) }
+    return
+  }
+
+  match keyless {
     :backspace => session.backspace()
     :select => session.select(span)
     :move_caret => session.select(Span(span.end, span.end))
