@@ -1,11 +1,15 @@
 # autocorrect
 
-A Stet package that applies replacements, capitals, curly quotes and spacing as someone types. One Backspace takes a correction back, and one that the writer keeps rejecting stops being made. It does no input or output: you pass in what the writer does, and get back edits, underlines and learned exceptions.
+This Stet package adds autocorrect to a text field. As someone types, it replaces slips, gives sentences their capitals, curls quotes and mends spaces. One Backspace takes a correction back, and a correction that the writer keeps rejecting stops being made. Pasted text is left alone, and so is any span that you protect, such as code.
+
+The package does no input or output. You tell it what the writer does, and it gives you edits to make, spans to underline and the exceptions that it has learned.
 
 ## Start here
 Add it to your project, where DIR is this folder:
 
     stet add DIR local/autocorrect
+
+Put this in src/main.stet, and run it with `stet run src/main.stet`:
 
 ```stet
 import local/autocorrect { Editor }
@@ -22,10 +26,11 @@ fn main() {
     for change in editor.press(key) { change.apply_to(edit field) }
   }
 
-  Console.print(field)  // Tell Capt. lee I’m on my way
+  Console.print(field)
 
+  // Backspace takes the last correction back.
   for change in editor.backspace() { change.apply_to(edit field) }
-  Console.print(field)  // Tell Capt. lee I’m omw
+  Console.print(field)
 
   for underline in editor.underlines() {
     Console.print("{underline.span.start}..{underline.span.end} was {underline.typed}")
@@ -33,7 +38,14 @@ fn main() {
 }
 ```
 
-The demo gives a short tour, or types the lines that you give it, with `<` for Backspace:
+It prints:
+
+    Tell Capt. lee I’m on my way
+    Tell Capt. lee I’m omw
+    0..4 was tell
+    15..20 was i'm
+
+To try the package without writing any code, build the demo in this folder. It gives a short tour, or types the lines that you give it, with `<` for Backspace:
 
     stet build demo/main.stet -o tmp/demo
     tmp/demo
@@ -57,6 +69,40 @@ Keep one `Editor` for each text field. **Positions count UTF-8 bytes.** One that
 | The writer keeps one correction, or all that lie wholly inside a span | `accept(underline.id)`, `accept_within(span)` |
 | You save or load what was learned | `memory()`, which is one text, and `load_memory(text)`. That fails with `BadMemory`, and changes nothing, unless it's given a whole saved memory |
 | You show or change what was learned | `exceptions()`, `rejection_counts()`, `add_exception(e)`, `remove_exception(e)` |
+
+## What gets corrected
+| Kind | What happens | To turn it off |
+|-|-|-|
+| Replacements | The entries of your tables are replaced, so `teh` becomes `the` and `(c)` becomes `©`. An entry may have several words, and a later one overrides an earlier one. One that ends in a symbol is replaced at once | Add no table |
+| Capitals | The first word of a sentence or a line gets a capital, unless it follows an abbreviation (`9a.m. to`) or is inside one (`sq. ft.`, if that's listed) | `rules.capitals = false` |
+| Quotes | `"it's"` becomes `“it’s”`, while `5'10"` stays. With the starter tables, `'90s` becomes `’90s` | `rules.quotes = false` |
+| Spacing | `a , b` and `a,b` become `a, b`, and two spaces between words become one | `rules.spacing = false` |
+
+A command's flag (`--all`), an address or a path (`mary-ann@x.org`), a number (`1/2,000`) and a citation (`501(c)`) end up as they were typed. NOTES.md has the finer rules.
+
+## Two spaces for a period
+On a phone, people expect two taps of the space bar to end a sentence. That's off unless you turn it on, and it doesn't depend on `rules.spacing`.
+
+```stet
+import local/autocorrect { Editor }
+import local/autocorrect/english
+
+fn main() {
+  var rules = english.rules()
+  rules.double_space_period = true
+
+  var editor = Editor(rules)
+  _ = editor.press_each("we left  (at 12)  it rained!  ")
+  Console.print(editor.text())  // We left. (At 12). It rained!
+}
+```
+
+The spaces have to follow a word or a number. The period and its space are one spacing correction, which can be taken back or accepted like any other. Its exception is `:spacing("  ")`, which also keeps two spaces between words. Where the period makes a listed or learned abbreviation, it causes no capital, just as if it had been typed: `dr` and two spaces give `dr. `, and the next word stays as it is.
+
+## What it learns
+A writer rejects a correction by pressing Backspace right after it, or by reverting its underline. After three rejections, or as many as `rules.patience` says, the editor learns an exception. That's a word to leave alone, an abbreviation, a quote to keep straight or a habit of spacing.
+
+Two Backspaces in a row are erasing, so the second undoes what the first counted or taught.
 
 ## One memory for several fields
 Keep one saved memory for the writer, and store it wherever you keep their settings. Loading replaces an editor's memory and doesn't merge, so the fields take turns: load when one gets the focus, and save when it loses it. Do the same around a revert or an accept in a field that doesn't have the focus.
@@ -100,60 +146,42 @@ fn keep_all(edit editor: Editor, edit memory: Text) {
 
 A memory holds the exceptions and the rejections that still count, and so it holds those words of the writer's, but nothing else of their text.
 
-## Two spaces for a period
-On a phone, people expect two taps of the space bar to end a sentence. That's off unless you turn it on, and it doesn't depend on `rules.spacing`.
+## Limits
+**Capitals and abbreviations**
+- A spaced ellipsis causes a capital, and loses its first space, so `waited . . . and` becomes `waited. . . And`.
+- An abbreviation's parts have to be spaced as they're listed, except that an ordinary space and a no-break one (U+00A0 or U+202F) all match each other.
+- An elided word looks like a contraction. So an abbreviation of two or more letters counts straight after an apostrophe, curly or straight, and one of a single letter doesn't. With `art.` listed, no capital follows `l'art.`, but with `ll.` listed, none follows `we'll.` either. With `s.` and `p.` listed, one follows `it's.`, and `l'p.` too.
+- Case is ignored letter by letter, and by no language's own rules, so `ß` doesn't match `SS`.
 
-```stet
-import local/autocorrect { Editor }
-import local/autocorrect/english
+**Quotes**
+- Some quotes face the wrong way. `5'10''` becomes `5'10'‘`, `"a","b"` becomes `“a”,”b”`, and a bare `'99` becomes `‘99`.
+- A single quote straight after `+`, `#`, `%`, `©`, `®`, `™` or a backtick, protected or not, curls as an apostrophe. That suits `C++’s`, but `'a'+'b'` becomes `‘a’+’b’`.
+- With curling off, an entry straightens a typed `I’m`.
 
-fn main() {
-  var rules = english.rules()
-  rules.double_space_period = true
+**Commands, addresses, numbers and code**
 
-  var editor = Editor(rules)
-  _ = editor.press_each("we left  (at 12)  it rained!  ")
-  Console.print(editor.text())  // We left. (At 12). It rained!
-}
-```
-
-The period and its space are one spacing correction, to take back or accept as any other. Its exception is `:spacing("  ")`, which also keeps two spaces between words. Where the period makes a listed or learned abbreviation, it causes no capital, just as if it had been typed: `dr` and two spaces give `dr. `, and the next word stays as it is.
-
-## What gets corrected
-| Kind | Examples | To turn it off |
-|-|-|-|
-| Replacements | `teh` → `the`, `Teh` → `The`, `(c)` → `©`. An entry may have several words, and a later one overrides an earlier one. One that ends in a symbol is replaced at once, but `w/` → `with` gives way to `w/o` | Add no table |
-| Capitals | The first word of a sentence or a line, unless it follows an abbreviation (`9a.m. to`) or is inside one (`sq. ft.`, if that's listed) | `rules.capitals = false` |
-| Quotes | `"it's"` → `“it’s”`, while `5'10"` stays. With the starter tables, `'90s` → `’90s` | `rules.quotes = false` |
-| Spacing | `a , b` and `a,b` → `a, b`, and two spaces between words → one | `rules.spacing = false` |
-| Periods | Two spaces after a word or a number → a period and a space | It's off unless you set `rules.double_space_period = true` |
-
-A command's flag, such as `--all` or `-for-i`, stays as it's typed. So does an address or a path, such as `mary-ann@x.org` or `package-lock.json`. Both quotes of `--msg="a b"` stay straight.
-
-An apostrophe in an entry's text stays straight wherever it would if that text were typed out on an empty line, so `it's o'brien@x.org` arrives as `it’s o'brien@x.org`. A path has to look like one: `./docs/o'brien` keeps its apostrophe, and `docs/o'brien` is taken for prose, as `he/she's` is.
-
-No entry is replaced where a comma joins its first or last digit to another digit, as in `1/2,000` or `1,3/4`. One that was replaced already is withdrawn when that digit is typed, but not when it's pasted. Nor is an entry that starts with an opening bracket replaced straight after a digit, as in `501(c)(3)`.
-
-Where case is ignored, in abbreviations, entries and exceptions, `Σ`, `σ` and `ς` are one letter. Otherwise it's ignored letter by letter, and by no language's own rules, so `ß` doesn't match `SS`.
-
-Between an abbreviation's parts, an ordinary space and a no-break one (U+00A0 or U+202F) match each other. Otherwise the parts have to be spaced as they're listed.
-
-Some things can't be told from prose:
-- The words of a flag's value after its first space are corrected, so `--msg="a teh"` becomes `--msg="a the"`. So is all of a value that has no `=`: `-m "a b"` becomes `-m “a b”`. In single quotes, an apostrophe ends the value, as it does for a shell.
-- `ls -a . ` and `git add . then` look like slips, so they lose the space before the period. It's up to the host to `protect` commands.
+It's up to you to `protect` what can't be told from prose.
+- The starter rules change `(a) (b) (c)` to `(a) (b) ©`, `a[i]` to `a[I]`, and a sentence's first `π` to `Π`.
+- Only a digit marks a citation, so `365(tm)` stays, and `f(c)` becomes `f©`.
+- The words of a flag's value after its first space are corrected, so `--msg="a teh"` becomes `--msg="a the"`. So is all of a value that has no `=`, as in `-m “a b”`. In single quotes, an apostrophe ends the value, as it does for a shell.
+- `ls -a . ` and `git add . then` look like slips, so they lose the space before the period.
 - `--` in front of an address is a dash, which suits `so--e.g.` but breaks a bare `xn--bcher.com`.
-- An elided word looks like a contraction. So a listed or learned abbreviation of two or more letters counts straight after an apostrophe, curly or straight, and one of a single letter doesn't. With `art.` listed, no capital follows `l'art.`, but with `ll.` listed, none follows `we'll.` either. With `s.` and `p.` listed, one follows `it's.`, and `l'p.` too.
-- Only a digit marks a citation, so `365(tm)` stays, and `f(c)` still becomes `f©`.
-- A single quote straight after `+`, `#`, `%`, `©`, `®`, `™` or a backtick curls as an apostrophe, which suits `C++’s`. So code such as `'a'+'b'` needs protecting, or it becomes `‘a’+’b’`.
-- A bare `'99` looks like the start of a quotation, so it gets an opening quote: `‘99`.
+- A path has to look like one, whether it's typed or in an entry's text. `./docs/o'brien` keeps its apostrophe, but `docs/o'brien` is taken for prose.
+- An abbreviation or an address that's completed by a paste, or by an edit in its middle, keeps the corrections that it already had. So does a number that's completed by a paste, a deletion or a host's edit, and so does any of them whose corrections were accepted.
 
-After three rejections (`rules.patience`), the editor learns an exception: a word to leave alone, an abbreviation, a quote to keep straight, or a habit of spacing. Capitals that are rejected after `10oz.` and `12oz.` both count towards `oz.`. NOTES.md has the finer rules.
+**Two spaces**
+- They add a period after a footnote's mark (`ended.[1]`), a URL or an emoticon (`:D`), and none after `50%`.
 
-Two Backspaces in a row are erasing, so the second undoes what the first counted or taught. Someone who rejects a word and then deletes the space can't be told from someone who's erasing, so that rejection doesn't count.
+**Learning**
+- An exception that's added for a hyphenated word, such as `k-means`, doesn't stop its capital.
+- Someone who rejects a word and then deletes the space can't be told from someone who's erasing, so that rejection doesn't count.
 
-In a megabyte of text with 117,000 corrections, a key took about 3 µs at the end and 3 to 4 ms at the start, where every underline has to move. A quote, a replacement or a key in an address also looks back to the last white space, and a quote may look back as far as the start of its line. That took about 0.4 ms for each 100 KB. An entry whose text has an apostrophe takes about as long as typing that text would.
-
-Rejections count until they're explained or cancelled, and a memory with many is slower. With 1,000 of them, loading took 10 ms and accepting that whole megabyte 0.6 s. With 5,000, those took 160 ms and 2.7 s, and a rejection under 1 ms.
+**Speed**
+- In a megabyte of text with 117,000 corrections, a key took about 3 µs at the end, and 3 to 4 ms at the start, where every underline has to move.
+- To revert many underlines, go from last to first. To accept many, use `accept_within`. In that megabyte, going through them from first to last took over a minute.
+- A quote, a replacement or a key in an address looks back to the last white space, and a quote may look back to the start of its line. That took about 0.4 ms for each 100 KB.
+- An entry whose text has an apostrophe takes about as long as typing that text would.
+- Rejections count until they're explained or cancelled, and a memory with many is slower. With 1,000 of them, loading took 10 ms and accepting that whole megabyte 0.6 s. With 5,000, those took 160 ms and 2.7 s, and a rejection under 1 ms.
 
 ## What's proved
 These hold for every call that returns, with any tables and any text. The numbers are those of the rules in NOTES.md. The claims are in autocorrect.stet and proved.stet.
@@ -177,8 +205,11 @@ Several of these rules share three more gaps, which are only tested:
 - That `exceptions()` and `rejection_counts()` report the memory correctly.
 
 ## What's only tested
-- **Which corrections are chosen,** and that any is made at all. That includes rule 4, that an abbreviation's periods leave no capital, that a flag, an address, a number or a citation stays as it's typed, that a value's quotes stay straight, rule 13, that an entry's address keeps its apostrophes, and how case is ignored. An abbreviation or an address that's completed by a paste, or by editing its middle, keeps the corrections that it already had, and so does one whose corrections were accepted. That an abbreviation under an accepted correction causes no capital is only tested too.
-- **When two spaces become a period.** That includes rules 10 and 11: there's none with the setting off, at the start of a line, or after a sentence's own ending. Once it's made, the table above covers it as it does any correction.
-- **That no call panics.** Indexes and character boundaries are checked at run time. So is that a correction replaces some text and shows some, and that the ones Backspace is to take back still stand.
+- **Which corrections are chosen is only tested,** and so is that any is made at all. That includes rule 4, that an abbreviation's periods leave no capital, even under an accepted correction, and rule 13, that an entry's address keeps its apostrophes. It also includes how case is ignored, that a flag, an address, a number or a citation stays as it's typed, and that the quotes of a flag's value stay straight.
+- **When two spaces become a period is only tested.** That includes rules 10 and 11, that there's none with the setting off, at the start of a line, or after a sentence's own ending. Once it's made, the table above covers it as it does any correction.
+- **That no call panics is only tested.** Indexes and character boundaries are checked at run time. So is that a correction replaces some text and shows some, and that the ones Backspace is to take back still stand.
 
-Random sessions (tests/model.tests) mix keys, caret moves, pastes, reverts, the host's edits, exceptions, accepting, saving and loading, and overlapping and growing protected spans. Half of them have `double_space_period` on. They judge rules 1 to 12 and the rules for two spaces, numbers, flags, their values and entries that end in a symbol against a model of the host's screen and a slow one of the memory (tests/ledger.tests). Drawn texts compare an entry's apostrophes with those of its text typed out (tests/apostrophes.tests).
+Random sessions (tests/model.tests) mix keys, caret moves, pastes, reverts, the host's edits, exceptions, accepting, saving and loading, and protected spans that overlap and grow. Half of them have `double_space_period` on. They judge rules 1 to 12, and the rules for two spaces, numbers, flags and entries that end in a symbol, against models of the host's screen and of the memory (tests/model/). Random texts compare an entry's apostrophes with those of its text typed out (tests/apostrophes.tests).
+
+## Changing the package
+autocorrect.stet has the public calls. To follow a key, start at src/keystrokes.stet, and then read src/proposals.stet, which says which rule wins and names the module of each. To check a change, run `stet prove --thorough` and then `stet test --thorough --scripts`.
