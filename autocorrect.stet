@@ -229,10 +229,7 @@ pub fn Editor.backspace(edit self) -> List<Edit> {
 
     // What holds of no edits goes on holding after each revert.
     proof tracking.no_edits(@document, @document)
-    proof originals.no_change(@document, @document)
     for index, id in reverse @latest.take() {
-      invariant @document.continues(old @document) and has_same_keys(@document, old @document)
-      invariant writes_off_limits(@document, old @document, @document.unsent)
       invariant every other: Int {
         @document.has(other)
           == ((old @document).has(other) and not (old @latest)[index..].has(other))

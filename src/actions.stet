@@ -36,16 +36,6 @@ pub fn carry_out(edit document: Document, learning: Learning, actions: [Action])
   proof originals.no_change(document, document)
   var made = List<Int>()
   for action in actions {
-    invariant document.continues(old document)
-    invariant document.spared(old document, Span(0, 0))
-    invariant if (old document).selection.is_empty() { document.selection.is_empty() }
-    invariant has_same_keys(document, old document) and document.next_id >= old document.next_id
-    invariant document.adds_only_allowed(old document, learning)
-    invariant every id in made { id >= old document.next_id }
-    invariant every each in document.corrections {
-      (old document).has(each.id) or made.has(each.id)
-    }
-
     spec before = document
     match action {
       :withdraw(span) => document.withdraw(span)

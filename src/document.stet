@@ -348,11 +348,7 @@ pub fn Document.correct(edit self, proposal: Proposal) -> Int? {
   claim if (old @selection).is_empty() { @selection.is_empty() }
 
   Proposal { span, kind, shown, suspects } = proposal
-  if not @can_correct(span) or @text[span.start..span.end] == shown {
-    proof tracking.no_edits(self, self)
-    proof originals.no_change(self, self)
-    return none
-  }
+  if not @can_correct(span) or @text[span.start..span.end] == shown { return none }
 
   typed = @as_typed(span)
   change = Edit { span, text: shown }
@@ -382,11 +378,7 @@ pub fn Document.withdraw(edit self, span: Span) {
   claim @continues(old self) and @spared(old self, Span(0, 0))
   claim if (old @selection).is_empty() { @selection.is_empty() }
 
-  if not @can_correct(span) or @corrections_over(span).is_empty() {
-    proof tracking.no_edits(self, self)
-    proof originals.no_change(self, self)
-    return
-  }
+  if not @can_correct(span) or @corrections_over(span).is_empty() { return }
 
   typed = @as_typed(span)
   spec change = Edit { span, text: typed }

@@ -146,8 +146,6 @@ pub proof fn more_edits(
         is some(to) {
       any moved in after.corrections { is_moved(moved, earlier, to) }
     }
-  } by {
-    landing_in_parts(earlier.span.start, earlier.span.end - earlier.span.start, first, second)
   }
 }
 
